@@ -1,0 +1,73 @@
+// The names of parties, employers and languages. A conflict of interest is found by comparing two
+// names that were typed at different times, so small differences in spelling mustn't hide one.
+import text_search
+import unicode
+
+// These words don't tell one organization from another.
+const filler_words: List<Text> = ["the", "and"]
+
+const legal_endings: List<Text> = [
+  "co", "company", "corp", "corporation", "inc", "incorporated", "limited", "llc",
+  "llp", "lp", "ltd", "pc", "plc", "pllc",
+]
+
+// `text` is the name as it was typed. Two names mean the same if they have the same `essence`.
+pub type Name { pub readonly text: Text, pub readonly essence: Text }
+
+pub fn Name.new(typed: Str) -> Name {
+  text = unicode.trim(typed)
+  words = telling_words(text)
+  Name { text, essence: if words.is_empty() { text_search.fold(text) } else { words.join("") } }
+}
+
+// Only the spelling is saved, so a saved name is always compared by today's rules.
+pub Name is StandIn {
+  fn stand_in(self) -> Text { @text }
+  fn from_stand_in(take text: Text) -> Name? { Name(text) }
+}
+
+pub fn Name.is_among(self, names: [Name]) -> Bool { names.any(other => other.essence == @essence) }
+
+// Periods and apostrophes go because they don't end a word, as in "L.L.C." and "O'Neill's".
+fn simplified(text: Str) -> Text {
+  text_search.fold(text).replace(".", "").replace("'", "").replace("’", "")
+}
+
+// Returns the words that tell a name from others, without their case, accents and punctuation.
+fn telling_words(text: Str) -> List<Text> {
+  var words = List<Text>()
+  for word in unicode.split_where(simplified(text), c => not unicode.is_word_char(c)) {
+    if word.is_empty() or filler_words.has(word) or legal_endings.has(word) { continue }
+    words.push(word)
+  }
+
+  words
+}
+
+// Makes a list of names from a field's entries, without blanks or repeats. A comma ends an entry
+// there, so "Acme, Inc." arrives in two pieces, which are joined again.
+pub fn from_entries(entries: [Text]) -> List<Name> {
+  var joined = List<Name>()
+  for entry in entries {
+    name = Name(entry)
+    if name.text.is_empty() { continue }
+    if legal_endings.has(simplified(name.text)) and joined.pop() is some(start) {
+      joined.push(Name("{start.text}, {name.text}"))
+    } else {
+      joined.push(name)
+    }
+  }
+
+  without_repeats(joined)
+}
+
+pub fn without_repeats(names: [Name]) -> List<Name> {
+  var kept = List<Name>()
+  for name in names {
+    if not name.is_among(kept) { kept.push(name) }
+  }
+
+  kept
+}
+
+pub fn texts(names: [Name]) -> List<Text> { names.map(name => name.text) }
