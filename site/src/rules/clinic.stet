@@ -1,0 +1,100 @@
+// What the director enters: the people, the cases and the pins.
+import json { Json }
+import time { Date }
+import ./names { Name }
+
+pub type StudentId = distinct Int
+pub type SupervisorId = distinct Int
+pub type CaseId = distinct Int
+
+pub type Hours = Int where 1 <= it <= 9999, "Enter a whole number of hours, from 1 to 9999."
+
+pub data Student {
+  name: Text,
+  employers: List<Name> = [],
+  languages: List<Name> = [],
+  exam_days: List<Date> = [],
+}
+
+pub data Supervisor { name: Text, employers: List<Name> = [] }
+
+// The people who have already begun work on a case, and have to stay on it.
+pub data Pins { students: List<StudentId> = [], supervisor: SupervisorId? = none }
+  where students.size <= 2
+
+pub data Case {
+  code_name: Text,
+  hours: Hours,
+  parties: List<Name> = [],
+  languages: List<Name> = [],
+  hearings: List<Date> = [],
+  pins: Pins = Pins {},
+}
+
+// Two different students. They're kept in order, so there's only one way to write each pair.
+pub data Pair { first: StudentId, second: StudentId } where Int(first) < Int(second)
+
+pub fn Pair.between(one: StudentId, other: StudentId) -> Pair {
+  require one != other
+
+  if Int(one) < Int(other) {
+    Pair { first: one, second: other }
+  } else {
+    Pair { first: other, second: one }
+  }
+}
+
+pub fn Pair.has(self, student: StudentId) -> Bool { student == @first or student == @second }
+pub fn Pair.overlaps(self, other: Pair) -> Bool { @has(other.first) or @has(other.second) }
+pub fn Pair.members(self) -> List<StudentId> { [@first, @second] }
+
+pub fn Pair.other_than(self, student: StudentId) -> StudentId {
+  if student == @first { @second } else { @first }
+}
+
+pub data Clinic {
+  students: Map<StudentId, Student> = Map(),
+  supervisors: Map<SupervisorId, Supervisor> = Map(),
+  cases: Map<CaseId, Case> = Map(),
+  pinned_pairs: List<Pair> = [],
+}
+
+pub Clinic is Json
+
+// A student has one partner, so this replaces any pinned pair that either of the two was in.
+pub fn Clinic.pin_pair(edit self, pair: Pair) {
+  @pinned_pairs.retain(other => not other.overlaps(pair))
+  @pinned_pairs.push(pair)
+}
+
+pub fn Clinic.unpin_pair(edit self, pair: Pair) { @pinned_pairs.retain(other => other != pair) }
+
+pub fn Clinic.splits_pinned_pair(self, pair: Pair) -> Bool {
+  @pinned_pairs.any(pinned => pinned != pair and pinned.overlaps(pair))
+}
+
+// Returns each pair that could be formed without parting any pinned partners.
+pub fn Clinic.possible_pairs(self) -> List<Pair> {
+  ids = @students.keys()
+  var pairs = List<Pair>()
+  for at, one in ids {
+    for other in ids[at + 1..] { pairs.push(Pair.between(one, other)) }
+  }
+
+  pairs.filter(pair => not @splits_pinned_pair(pair))
+}
+
+pub fn Clinic.remove_student(edit self, student: StudentId) {
+  @students.retain((id, _) => id != student)
+  @pinned_pairs.retain(pair => not pair.has(student))
+  for _, edit case in @cases { case.pins.students.retain(id => id != student) }
+}
+
+pub fn Clinic.remove_supervisor(edit self, supervisor: SupervisorId) {
+  @supervisors.retain((id, _) => id != supervisor)
+  for _, edit case in @cases {
+    if case.pins.supervisor == supervisor { case.pins.supervisor = none }
+  }
+}
+
+pub fn Clinic.remove_case(edit self, case: CaseId) { @cases.retain((id, _) => id != case) }

@@ -1,0 +1,60 @@
+// Short ways to write a clinic in a test. Each record's id is its place in its list.
+import time { Date }
+import ./clinic {
+  Case, CaseId, Clinic, Hours, Pair, Pins, Student, StudentId, Supervisor, SupervisorId,
+}
+import ./names { Name }
+
+pub fn march(day: Int) -> Date { Date.of(2027, 3, day) else panic("March has no such day") }
+
+fn to_names(texts: [Text]) -> List<Name> { texts.map(text => Name(text)) }
+
+pub fn student(
+  name: Str,
+  worked: List<Text> = [],
+  speaks: List<Text> = [],
+  exams: List<Int> = [],
+) -> Student {
+  Student {
+    name,
+    employers: to_names(worked),
+    languages: to_names(speaks),
+    exam_days: exams.map(march),
+  }
+}
+
+pub fn supervisor(name: Str, worked: List<Text> = []) -> Supervisor {
+  Supervisor { name, employers: to_names(worked) }
+}
+
+pub fn matter(
+  code_name: Str,
+  hours: Hours = 10,
+  parties: List<Text> = [],
+  needs: List<Text> = [],
+  heard: List<Int> = [],
+  pinned: List<Int> = [],
+  pinned_supervisor: Int? = none,
+) -> Case {
+  Case {
+    code_name,
+    hours,
+    parties: to_names(parties),
+    languages: to_names(needs),
+    hearings: heard.map(march),
+    pins: Pins {
+      students: pinned.map(id => StudentId(id)),
+      supervisor: pinned_supervisor.map(id => SupervisorId(id)),
+    },
+  }
+}
+
+pub fn pair_of(one: Int, other: Int) -> Pair { Pair.between(StudentId(one), StudentId(other)) }
+
+pub fn clinic_of(students: [Student], supervisors: [Supervisor], cases: [Case]) -> Clinic {
+  var made = Clinic {}
+  for id, person in students { made.students[StudentId(id)] = person }
+  for id, person in supervisors { made.supervisors[SupervisorId(id)] = person }
+  for id, case in cases { made.cases[CaseId(id)] = case }
+  made
+}
