@@ -4,6 +4,7 @@ import ./clinic {
   Case, CaseId, Clinic, Hours, Pair, Pins, Student, StudentId, Supervisor, SupervisorId,
 }
 import ./names { Name }
+import ./term { Plan, Team, Term }
 
 pub fn march(day: Int) -> Date { Date.of(2027, 3, day) else panic("March has no such day") }
 
@@ -57,4 +58,20 @@ pub fn clinic_of(students: [Student], supervisors: [Supervisor], cases: [Case]) 
   for id, person in supervisors { made.supervisors[SupervisorId(id)] = person }
   for id, case in cases { made.cases[CaseId(id)] = case }
   made
+}
+
+pub fn team_of(one: Int, other: Int, under: Int = 0) -> Team {
+  Team { pair: pair_of(one, other), supervisor: SupervisorId(under) }
+}
+
+// Pairs the students off in order, and offers each team the case that has its place in the list.
+pub fn term_of(clinic: Clinic, teams: [Team]) -> Term {
+  var plan = Plan {}
+  for first in 0..clinic.students.size - 1 by 2 { plan.pairs.push(pair_of(first, first + 1)) }
+  for id, team in teams { plan.teams[CaseId(id)] = team }
+  Term.following(clinic, plan)
+}
+
+pub fn open_names(term: Term) -> List<Text> {
+  term.open_cases().map(id => term.clinic.cases[id].code_name)
 }

@@ -1,0 +1,111 @@
+// What the director is promised about every term. This is only read by the prover, and is worded
+// apart from the code in eligibility.stet on purpose, so that one slip can't change both.
+import time { Date }
+import ./clinic { Case, CaseId, Clinic, Pair, StudentId }
+import ./names { Name }
+import ./term { Team, Term }
+
+pub spec fn is_enrolled(clinic: Clinic, pair: Pair) -> Bool {
+  clinic.students.has(pair.first) and clinic.students.has(pair.second)
+}
+
+spec fn share_nobody(one: Pair, other: Pair) -> Bool {
+  one.first != other.first
+    and one.first != other.second
+    and one.second != other.first
+    and one.second != other.second
+}
+
+pub spec fn nobody_has_two_partners(pairs: [Pair]) -> Bool {
+  every later in 0..pairs.size {
+    every earlier in 0..later { share_nobody(pairs[earlier], pairs[later]) }
+  }
+}
+
+pub spec fn keeps_pinned_partners(clinic: Clinic, pair: Pair) -> Bool {
+  every pinned in clinic.pinned_pairs { pinned == pair or share_nobody(pinned, pair) }
+}
+
+spec fn never_worked_for_a_party(employers: [Name], case: Case) -> Bool {
+  every party in case.parties {
+    every employer in employers { employer.essence != party.essence }
+  }
+}
+
+pub spec fn is_sound_team(clinic: Clinic, id: CaseId, team: Team) -> Bool {
+  case = clinic.cases.get(id) else return false
+  first = clinic.students.get(team.pair.first) else return false
+  second = clinic.students.get(team.pair.second) else return false
+  supervisor = clinic.supervisors.get(team.supervisor) else return false
+
+  is_clear = never_worked_for_a_party(first.employers, case)
+    and never_worked_for_a_party(second.employers, case)
+    and never_worked_for_a_party(supervisor.employers, case)
+
+  has_languages = every needed in case.languages {
+    (any spoken in first.languages { spoken.essence == needed.essence })
+      or (any spoken in second.languages { spoken.essence == needed.essence })
+  }
+
+  can_attend = every day in case.hearings {
+    not (first.exam_days.has(day) and second.exam_days.has(day))
+  }
+
+  has_pinned_students = every pinned in case.pins.students {
+    pinned == team.pair.first or pinned == team.pair.second
+  }
+
+  has_pinned_supervisor = case.pins.supervisor is none or case.pins.supervisor == team.supervisor
+  is_clear and has_languages and can_attend and has_pinned_students and has_pinned_supervisor
+}
+
+spec fn hearings_on(clinic: Clinic, teams: Map<CaseId, Team>, pair: Pair, day: Date) -> Int {
+  teams.count(
+    (id, team) => team.pair == pair
+      and clinic.cases.get(id) is some(case)
+      and case.hearings.has(day)
+  )
+}
+
+spec fn students_without_exams(clinic: Clinic, pair: Pair, day: Date) -> Int {
+  [pair.first, pair.second].count(
+    id => clinic.students.get(id) is some(student) and not student.exam_days.has(day)
+  )
+}
+
+// Nobody has to be in two places at once, so each of a pair's hearings has a student of its own.
+pub spec fn covers_the_day(
+  clinic: Clinic,
+  teams: Map<CaseId, Team>,
+  pair: Pair,
+  day: Date,
+) -> Bool {
+  hearings_on(clinic, teams, pair, day) <= students_without_exams(clinic, pair, day)
+}
+
+pub spec fn would_keep_rules(term: Term, id: CaseId, team: Team) -> Bool {
+  not term.teams.has(id)
+    and term.pairs.has(team.pair)
+    and is_sound_team(term.clinic, id, team)
+    and every day in term.clinic.cases[id].hearings {
+      hearings_on(term.clinic, term.teams, team.pair, day)
+        < students_without_exams(term.clinic, team.pair, day)
+    }
+}
+
+// The harm, from the client's side: someone who worked for a party is on their case, or sits on
+// any other case with someone who is.
+pub proof fn no_conflict_reaches_a_case(
+  term: Term,
+  id: CaseId,
+  conflicted: StudentId,
+  shared: CaseId,
+) {
+  require term.teams.has(id) and term.teams.has(shared)
+  require term.teams[shared].pair.has(conflicted)
+  require not never_worked_for_a_party(
+    term.clinic.students[conflicted].employers,
+    term.clinic.cases[id],
+  )
+  claim share_nobody(term.teams[shared].pair, term.teams[id].pair)
+}

@@ -1,0 +1,118 @@
+// A term is a clinic together with its pairs and teams. The rules of staffing are claims on the
+// type, so neither the planner, nor a handler, nor a saved file can make a term that breaks them.
+import json { Json }
+import time { Date }
+import ./clinic { Case, CaseId, Clinic, Pair, StudentId, SupervisorId }
+import ./eligibility { free_count, pair_qualifies, supervisor_qualifies }
+import ./promises
+
+// A team is exactly two students and one supervisor.
+pub data Team { pair: Pair, supervisor: SupervisorId }
+
+// A suggestion of pairs and teams, which nothing has checked yet.
+pub data Plan { pairs: List<Pair> = [], teams: Map<CaseId, Team> = Map() }
+
+// A case that has no entry in `teams` is open.
+pub type Term {
+  pub readonly clinic: Clinic,
+  pub readonly pairs: List<Pair>,
+  pub readonly teams: Map<CaseId, Team>,
+}
+  claim every pair in @pairs { promises.is_enrolled(@clinic, pair) }
+  claim promises.nobody_has_two_partners(@pairs)
+  claim every pair in @pairs { promises.keeps_pinned_partners(@clinic, pair) }
+  claim every id, team in @teams {
+    @pairs.has(team.pair) and promises.is_sound_team(@clinic, id, team)
+  }
+  claim every pair: Pair {
+    every day: Date { promises.covers_the_day(@clinic, @teams, pair, day) }
+  }
+
+// Returns a term in which nobody has a partner and every case is open.
+pub fn Term.new(take clinic: Clinic) -> Term { Term { clinic, pairs: [], teams: Map() } }
+
+// Returns a term with as much of the plan as the rules allow, and leaves the other cases open. If
+// two teams can't both stand, the earlier one does.
+pub fn Term.following(take clinic: Clinic, plan: Plan) -> Term {
+  claim identical(result.clinic, old clinic)
+  claim every id, team in result.teams { plan.teams.get(id) == team }
+
+  var term = Term(clinic)
+  for pair in plan.pairs { _ = term.add_pair(pair) }
+  for id, team in plan.teams { _ = term.staff(id, team) }
+  term
+}
+
+pub fn Term.pair_of(self, student: StudentId) -> Pair? {
+  @pairs.first_where(pair => pair.has(student))
+}
+
+pub fn Term.open_cases(self) -> List<CaseId> {
+  claim every id: CaseId {
+    result.has(id) == (@clinic.cases.has(id) and not @teams.has(id))
+  }
+
+  @clinic.cases.keys().filter(id => not @teams.has(id))
+}
+
+fn Term.add_pair(edit self, pair: Pair) -> Bool {
+  if not @clinic.students.has(pair.first) or not @clinic.students.has(pair.second) { return false }
+  if @pairs.any(other => other.overlaps(pair)) or @clinic.splits_pinned_pair(pair) { return false }
+  @pairs.push(pair)
+  true
+}
+
+// Whether one of the pair has neither an exam nor another hearing that day.
+pub fn Term.has_student_to_spare(self, pair: Pair, day: Date) -> Bool {
+  booked = @teams.count((id, team) => team.pair == pair and @clinic.cases[id].hearings.has(day))
+  booked < free_count(@clinic, pair, day)
+}
+
+// Whether the pair could take a case on top of those that they have.
+pub fn Term.can_take(self, pair: Pair, case: Case) -> Bool {
+  @pairs.has(pair)
+    and pair_qualifies(@clinic, pair, case)
+    and case.hearings.all(day => @has_student_to_spare(pair, day))
+}
+
+// Gives an open case to a team. Returns false, and changes nothing, if that would break a rule.
+pub fn Term.staff(edit self, id: CaseId, team: Team) -> Bool {
+  claim result == promises.would_keep_rules(old self, id, team)
+  claim if result { @teams.get(id) == team } else { identical(self, old self) }
+  claim every other: CaseId { other == id or @teams.get(other) == (old @teams).get(other) }
+  claim identical(self, Term { ..old self, teams: @teams })
+
+  case = @clinic.cases.get(id) else return false
+  if @teams.has(id) or not @can_take(team.pair, case) { return false }
+  if not supervisor_qualifies(@clinic, team.supervisor, case) { return false }
+  @teams[id] = team
+  true
+}
+
+// Returns the term as it stands after an edit to the records. Each pair and team stays if it's
+// still allowed. If two hearings now clash, a pinned case keeps its team ahead of one that isn't,
+// and then a case that wasn't edited ahead of one that was.
+pub fn Term.with_records(self, take clinic: Clinic) -> Term {
+  claim identical(result.clinic, old clinic)
+
+  var ids = @teams.keys().filter(id => clinic.cases.has(id))
+  ids.sort_by(
+    id => (clinic.cases[id].pins.students.is_empty(), clinic.cases[id] != @clinic.cases[id])
+  )
+  plan = Plan { pairs: @pairs + clinic.pinned_pairs, teams: Map.of(ids, id => (id, @teams[id])) }
+
+  Term.following(clinic, plan)
+}
+
+pub data SavedTerm { clinic: Clinic, plan: Plan }
+
+pub Term is Json
+
+// A saved term may have been edited by hand, so its teams are checked again as it's loaded.
+pub Term is StandIn {
+  fn stand_in(self) -> SavedTerm {
+    SavedTerm { clinic: @clinic, plan: Plan { pairs: @pairs, teams: @teams } }
+  }
+
+  fn from_stand_in(take saved: SavedTerm) -> Term? { Term.following(saved.clinic, saved.plan) }
+}

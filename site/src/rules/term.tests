@@ -1,0 +1,68 @@
+import ./clinic { Student }
+import ./fixtures {
+  clinic_of, march, matter, open_names, pair_of, student, supervisor, team_of, term_of,
+}
+
+fn is_staffed(first: Student, second: Student, case: Case) -> Bool {
+  records = clinic_of([first, second], [supervisor("Ruth", worked: ["Bolt"])], [case])
+  open_names(term_of(records, [team_of(0, 1)])).is_empty()
+}
+
+test "a conflict of either partner or of the supervisor keeps a case open" {
+  (ana, ben) = (student("Ana", worked: ["ACME Inc."]), student("Ben"))
+  expect is_staffed(ana, ben, matter("Wren", parties: ["Crown"]))
+  expect not is_staffed(ana, ben, matter("Wren", parties: ["Crown", "Acme"]))
+  expect not is_staffed(ben, ana, matter("Wren", parties: ["Crown", "Acme"]))
+  expect not is_staffed(ana, ben, matter("Wren", parties: ["Bolt"]))
+}
+
+test "a pin doesn't override a conflict" {
+  case = matter("Wren", parties: ["Acme"], pinned: [0, 1])
+  expect not is_staffed(student("Ana", worked: ["Acme"]), student("Ben"), case)
+}
+
+test "partners can share a case's languages and hearings between them" {
+  ana = student("Ana", speaks: ["spanish"], exams: [1, 3])
+  ben = student("Ben", speaks: ["Arabic"], exams: [2, 3])
+  expect is_staffed(ana, ben, matter("Wren", needs: ["Spanish", "Arabic"], heard: [2, 1]))
+  expect not is_staffed(ana, ben, matter("Wren", needs: ["Spanish", "Korean"]))
+  expect not is_staffed(ana, ben, matter("Wren", heard: [1, 3]))
+}
+
+fn one_pair_with(cases: [Case]) -> Term {
+  records = clinic_of([student("Ana", exams: [2]), student("Ben")], [supervisor("Ruth")], cases)
+  term_of(records, cases.map(_ => team_of(0, 1)))
+}
+
+test "each hearing on a day needs a student of its own" {
+  names = ["Wren", "Lark", "Kite"]
+  expect open_names(one_pair_with(names.map(name => matter(name, heard: [1])))) == ["Kite"]
+  expect open_names(one_pair_with(names.map(name => matter(name, heard: [2])))) == ["Lark", "Kite"]
+}
+
+test "when an edit makes two hearings clash, the edited case opens unless it's pinned" {
+  term = one_pair_with([matter("Wren"), matter("Lark", heard: [2])])
+  var records = copy term.clinic
+  records.cases[CaseId(0)].hearings = [march(2)]
+  expect open_names(term.with_records(records)) == ["Wren"]
+  records.cases[CaseId(0)].pins.students = [StudentId(1)]
+  expect open_names(term.with_records(records)) == ["Lark"]
+}
+
+test "pinning new partners forms their pair, and opens the cases of the pairs that they leave" {
+  students = ["Ana", "Ben", "Cy", "Di", "Ed", "Flo"].map(name => student(name))
+  var records = clinic_of(students, [supervisor("Ruth")], [matter("Wren"), matter("Lark")])
+  term = term_of(records, [team_of(0, 1), team_of(4, 5)])
+  records.pin_pair(pair_of(1, 2))
+  expect term.with_records(records).pairs == [pair_of(4, 5), pair_of(1, 2)]
+  expect open_names(term.with_records(records)) == ["Wren"]
+}
+
+test "a saved term reads back, but a conflict that was edited into it opens the case" {
+  students = [student("Ana", worked: ["Acme"]), student("Ben")]
+  records = clinic_of(students, [supervisor("Ruth")], [matter("Wren", parties: ["Bolt"])])
+  term = term_of(records, [team_of(0, 1)])
+  saved = json.encode(term)
+  expect json.decode<Term>(saved) == term and open_names(term).is_empty()
+  expect open_names(json.decode<Term>(saved.replace("Bolt", "acme"))) == ["Wren"]
+}
