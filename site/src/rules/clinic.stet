@@ -22,6 +22,8 @@ pub data Supervisor { name: Text, employers: List<Name> = [] }
 pub data Pins { students: List<StudentId> = [], supervisor: SupervisorId? = none }
   where students.size <= 2
 
+pub fn Pins.is_empty(self) -> Bool { @students.is_empty() and @supervisor is none }
+
 pub data Case {
   code_name: Text,
   hours: Hours,

@@ -96,9 +96,7 @@ pub fn Term.with_records(self, take clinic: Clinic) -> Term {
   claim identical(result.clinic, old clinic)
 
   var ids = @teams.keys().filter(id => clinic.cases.has(id))
-  ids.sort_by(
-    id => (clinic.cases[id].pins.students.is_empty(), clinic.cases[id] != @clinic.cases[id])
-  )
+  ids.sort_by(id => (clinic.cases[id].pins.is_empty(), clinic.cases[id] != @clinic.cases[id]))
   plan = Plan { pairs: @pairs + clinic.pinned_pairs, teams: Map.of(ids, id => (id, @teams[id])) }
 
   Term.following(clinic, plan)

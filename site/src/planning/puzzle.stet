@@ -1,0 +1,90 @@
+// A term boiled down for the search, which asks the same questions many thousands of times. Here a
+// student or a job is known by its position, and the rules' answers are worked out in advance.
+import time { Date }
+import ../rules/clinic { Case, CaseId, Clinic, Pair, StudentId }
+import ../rules/eligibility { is_free, pair_qualifies, supervisor_qualifies }
+import ../rules/term { Term }
+
+// The positions of two students.
+pub type Duo = (Int, Int)
+
+// `is_free` has an entry for each student, and `rivals` are the other jobs that are heard that day.
+pub data Hearing { is_free: List<Bool>, rivals: List<Int> }
+
+// A case that some pair and some supervisor could take. `is_able` has a row and a column for each
+// student, and says whether those two are in `able`.
+pub data Job {
+  id: CaseId,
+  hours: Int,
+  is_pinned: Bool,
+  held_by: Duo?,
+  able: List<Duo>,
+  is_able: List<List<Bool>>,
+  hearings: List<Hearing>,
+}
+
+pub data Puzzle {
+  students: List<StudentId>,
+  present_pairs: List<Duo>,
+  possible_pairs: List<Duo>,
+  jobs: List<Job>,
+}
+
+// The jobs are in the order in which they should be placed: pinned ones, and then the longest.
+pub fn Puzzle.new(term: Term) -> Puzzle {
+  clinic = term.clinic
+  possible = clinic.possible_pairs()
+  var ids = clinic.cases.keys().filter(id => could_be_staffed(clinic, possible, clinic.cases[id]))
+  ids.sort_by(id => (clinic.cases[id].pins.is_empty(), -clinic.cases[id].hours))
+
+  Puzzle {
+    students: clinic.students.keys(),
+    present_pairs: term.pairs.map(pair => duo_of(clinic, pair)),
+    possible_pairs: possible.map(pair => duo_of(clinic, pair)),
+    jobs: ids.map(id => job_for(term, id, possible, ids)),
+  }
+}
+
+fn could_be_staffed(clinic: Clinic, possible: [Pair], case: Case) -> Bool {
+  clinic.supervisors.any((id, _) => supervisor_qualifies(clinic, id, case))
+    and possible.any(pair => pair_qualifies(clinic, pair, case))
+}
+
+fn job_for(term: Term, id: CaseId, possible: [Pair], all_ids: [CaseId]) -> Job {
+  clinic = term.clinic
+  case = clinic.cases[id]
+  able =
+    possible.filter(pair => pair_qualifies(clinic, pair, case)).map(pair => duo_of(clinic, pair))
+  var is_able = List.filled(clinic.students.size, List.filled(clinic.students.size, false))
+  for (one, other) in able {
+    is_able[one][other] = true
+    is_able[other][one] = true
+  }
+
+  Job {
+    id,
+    hours: case.hours,
+    is_pinned: not case.pins.is_empty(),
+    held_by: term.teams.get(id).map(team => duo_of(clinic, team.pair)),
+    able,
+    is_able,
+    hearings: case.hearings.map(day => hearing_for(clinic, id, day, all_ids)),
+  }
+}
+
+fn hearing_for(clinic: Clinic, id: CaseId, day: Date, all_ids: [CaseId]) -> Hearing {
+  var rivals = List<Int>()
+  for position, other in all_ids {
+    if other != id and clinic.cases[other].hearings.has(day) { rivals.push(position) }
+  }
+
+  Hearing { is_free: clinic.students.map((student, _) => is_free(clinic, student, day)), rivals }
+}
+
+fn duo_of(clinic: Clinic, pair: Pair) -> Duo {
+  (position_of(clinic, pair.first), position_of(clinic, pair.second))
+}
+
+fn position_of(clinic: Clinic, student: StudentId) -> Int {
+  clinic.students.position(student) else panic("a pair has only enrolled students")
+}
