@@ -28,13 +28,17 @@ pub type Term {
     every day: Date { promises.covers_the_day(@clinic, @teams, pair, day) }
   }
 
-// Returns a term in which nobody has a partner and every case is open.
-pub fn Term.new(take clinic: Clinic) -> Term { Term { clinic, pairs: [], teams: Map() } }
+// Returns a term in which only the pinned pairs are formed, and every case is open.
+pub fn Term.new(clinic: Clinic) -> Term {
+  var term = Term { clinic, pairs: [], teams: Map() }
+  for pair in clinic.pinned_pairs { _ = term.add_pair(pair) }
+  term
+}
 
 // Returns a term with as much of the plan as the rules allow, and leaves the other cases open. If
 // two teams can't both stand, the earlier one does.
-pub fn Term.following(take clinic: Clinic, plan: Plan) -> Term {
-  claim identical(result.clinic, old clinic)
+pub fn Term.following(clinic: Clinic, plan: Plan) -> Term {
+  claim identical(result.clinic, clinic)
   claim every id, team in result.teams { plan.teams.get(id) == team }
 
   var term = Term(clinic)
@@ -92,8 +96,8 @@ pub fn Term.staff(edit self, id: CaseId, team: Team) -> Bool {
 // Returns the term as it stands after an edit to the records. Each pair and team stays if it's
 // still allowed. If two hearings now clash, a pinned case keeps its team ahead of one that isn't,
 // and then a case that wasn't edited ahead of one that was.
-pub fn Term.with_records(self, take clinic: Clinic) -> Term {
-  claim identical(result.clinic, old clinic)
+pub fn Term.with_records(self, clinic: Clinic) -> Term {
+  claim identical(result.clinic, clinic)
 
   var ids = @teams.keys().filter(id => clinic.cases.has(id))
   ids.sort_by(id => (clinic.cases[id].pins.is_empty(), clinic.cases[id] != @clinic.cases[id]))

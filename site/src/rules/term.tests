@@ -54,7 +54,7 @@ test "pinning new partners forms their pair, and opens the cases of the pairs th
   var records = clinic_of(students, [supervisor("Ruth")], [matter("Wren"), matter("Lark")])
   term = term_of(records, [team_of(0, 1), team_of(4, 5)])
   records.pin_pair(pair_of(1, 2))
-  expect term.with_records(records).pairs == [pair_of(4, 5), pair_of(1, 2)]
+  expect term.with_records(records).pairs == [pair_of(1, 2), pair_of(4, 5)]
   expect open_names(term.with_records(records)) == ["Wren"]
 }
 

@@ -1,0 +1,131 @@
+import random { Rng }
+import ../rules/clinic { CaseId, Clinic, Pair, StudentId }
+import ../rules/fixtures {
+  clinic_of, matter, open_names, pair_of, student, supervisor, team_of, term_of,
+}
+import ../rules/obstacles { obstacles }
+import ../rules/term { Team }
+
+fn supervisors_in(term: Term) -> List<Int> {
+  term.clinic.cases.keys().map(id => Int(term.teams[id].supervisor))
+}
+
+test "supervisors share the hours, around their conflicts and pins" {
+  supervisors = [supervisor("Ruth", worked: ["Acme"]), supervisor("Sam"), supervisor("Tom")]
+  cases = [matter("Wren", pinned_supervisor: 2), matter("Lark"), matter("Kite")]
+  var records = clinic_of([student("Ana"), student("Ben")], supervisors, cases)
+  chosen = supervisors_in(rerun(Term(records), steps: 400))
+  expect chosen[0] == 2 and chosen.sorted() == [0, 1, 2]
+
+  records.cases[CaseId(1)] = matter("Lark", parties: ["Acme"], pinned_supervisor: 0)
+  expect open_names(rerun(Term(records), steps: 400)) == ["Lark"]
+}
+
+test "a conflicted student is moved away from the supervisor of that case" {
+  students = [student("Ana", worked: ["Acme"]), student("Ben"), student("Cy"), student("Di")]
+  cases = [
+    matter("Wren", parties: ["Acme"], pinned_supervisor: 0),
+    matter("Lark", pinned: [0, 1]),
+    matter("Kite", hours: 20, pinned: [2, 3], pinned_supervisor: 1),
+  ]
+
+  records = clinic_of(students, [supervisor("Ruth"), supervisor("Sam")], cases)
+  evenly_shared = term_of(records, [team_of(2, 3), team_of(0, 1), team_of(2, 3, under: 1)])
+  expect supervisors_in(rerun(evenly_shared, steps: 400)) == [0, 1, 1]
+}
+
+fn some_of<T: Copy + Owned>(choices: [T], chance: F64, edit rng: Rng) -> List<T> {
+  choices.filter(_ => rng.chance(chance))
+}
+
+// There are few employers, languages and days, so that they often collide.
+fn crowded_clinic(seed: Int) -> Clinic {
+  var rng = random.new(seed)
+  firms: List<Text> = ["Acme", "Bolt", "Crown"]
+  languages: List<Text> = ["Thai", "Urdu"]
+  days = [1, 2, 3]
+
+  students = List.filled_by(
+    4 + rng.below(3),
+    _ => student(
+      "",
+      worked: some_of(firms, 0.25, edit rng),
+      speaks: some_of(languages, 0.4, edit rng),
+      exams: some_of(days, 0.5, edit rng),
+    ),
+  )
+  supervisors = List.filled_by(2, _ => supervisor("", worked: some_of(firms, 0.2, edit rng)))
+  cases = List.filled_by(
+    5,
+    _ => matter(
+      "",
+      hours: 10 + rng.below(50),
+      parties: some_of(firms, 0.3, edit rng),
+      needs: some_of(languages, 0.3, edit rng),
+      heard: some_of(days, 0.4, edit rng),
+    ),
+  )
+
+  var records = clinic_of(students, supervisors, cases)
+  if rng.chance(0.3) { records.pin_pair(pair_of(1, 3)) }
+  records
+}
+
+// The slow model tries every way to pair the students, and every way to hand out the cases.
+fn every_pairing(students: [StudentId]) -> List<List<Pair>> {
+  if students.size < 2 { return [[]] }
+  var found = if students.size % 2 == 1 { every_pairing(students[1..]) } else { [] }
+  for partner in students[1..] {
+    for rest in every_pairing(students[1..].filter(other => other != partner)) {
+      found.push(rest + [Pair.between(students[0], partner)])
+    }
+  }
+
+  found
+}
+
+// Returns how many cases are open, and how far apart the pairs' hours are.
+fn score(term: Term) -> (Int, Int) {
+  hours = term.pairs.map(
+    pair => term.teams
+      .map((id, team) => if team.pair == pair { Int(term.clinic.cases[id].hours) } else { 0 })
+      .sum()
+  )
+  gaps = hours.sum(one => hours.sum(other => (one - other) * (one - other)))
+  (term.open_cases().size, gaps.ceil_div(2 * hours.size))
+}
+
+fn best_score(term: Term, cases: [CaseId]) -> (Int, Int) {
+  id = cases.first() else return score(term)
+  var best = best_score(term, cases[1..])
+  for pair in term.pairs {
+    var next = copy term
+    if term.clinic.supervisors.any((supervisor, _) => next.staff(id, Team { pair, supervisor })) {
+      best = min(best, best_score(next, cases[1..]))
+    }
+  }
+
+  best
+}
+
+test "a small clinic gets as good a plan as trying every one would give" {
+  records = crowded_clinic(each(0..60))
+  best = every_pairing(records.students.keys())
+    .filter(pairs => records.pinned_pairs.all(pinned => pairs.has(pinned)))
+    .map(pairs => best_score(Term.following(records, Plan { pairs }), records.cases.keys()))
+    .min()
+
+  expect score(rerun(Term(records), steps: 1000)) == best
+}
+
+test "the rules accept all that's proposed, and each case that's left open has an obstacle" (
+  seed: u32,
+) {
+  records = crowded_clinic(seed)
+  plan = propose(Term(records), 20)
+  term = Term.following(records, plan)
+  expect term.pairs == plan.pairs and term.teams == plan.teams
+  expect term.pairs.size == records.students.size / 2
+  expect records.pinned_pairs.all(pinned => term.pairs.has(pinned))
+  expect term.open_cases().all(id => not obstacles(term, records.cases[id]).is_empty())
+}
