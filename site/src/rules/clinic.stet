@@ -100,3 +100,14 @@ pub fn Clinic.remove_supervisor(edit self, supervisor: SupervisorId) {
 }
 
 pub fn Clinic.remove_case(edit self, case: CaseId) { @cases.retain((id, _) => id != case) }
+
+pub fn Clinic.name_of(self, student: StudentId) -> Text { @students[student].name }
+
+// Returns a pair's students in the order of their names, which is how they're shown.
+pub fn Clinic.members_by_name(self, pair: Pair) -> List<StudentId> {
+  pair.members().sorted_by(id => @name_of(id))
+}
+
+pub fn Clinic.pair_name(self, pair: Pair) -> Text {
+  @members_by_name(pair).map(id => @name_of(id)).join(" & ")
+}

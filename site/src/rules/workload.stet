@@ -1,0 +1,17 @@
+// How much work each pair and each supervisor has.
+import ./clinic { CaseId, Pair, SupervisorId }
+import ./term { Term }
+
+pub data Load { cases: List<CaseId>, hours: Int }
+
+pub fn of_pair(term: Term, pair: Pair) -> Load {
+  load_of(term, term.clinic.cases.keys().filter(id => term.teams.get(id)?.pair == pair))
+}
+
+pub fn of_supervisor(term: Term, supervisor: SupervisorId) -> Load {
+  load_of(term, term.clinic.cases.keys().filter(id => term.teams.get(id)?.supervisor == supervisor))
+}
+
+fn load_of(term: Term, cases: [CaseId]) -> Load {
+  Load { cases, hours: cases.sum(id => term.clinic.cases[id].hours) }
+}

@@ -1,0 +1,41 @@
+// What the page tests share: a small clinic whose answers can be worked out by hand.
+import json
+import test_tabs { BrowserTab, css, open_blank_tab }
+import ../rules/fixtures { clinic_of, matter, student, supervisor, team_of, term_of }
+import ../rules/term { Term }
+
+// Ana and Ben have Wren under Ruth and Lark under Sam. Cy and Di have Kite under Ruth, and Ana is
+// conflicted on that. Ed has no partner, and Tern is open since nobody speaks Thai.
+pub fn small_term() -> Term {
+  students = [
+    student("Ana", worked: ["Acme"], speaks: ["Spanish"], exams: [2]),
+    student("Ben"),
+    student("Cy", worked: ["Crown"], exams: [9]),
+    student("Di", exams: [9]),
+    student("Ed"),
+  ]
+
+  cases = [
+    matter("Wren", hours: 30, parties: ["Dell"], needs: ["Spanish"], heard: [2, 16]),
+    matter("Lark", hours: 20, heard: [16]),
+    matter("Kite", hours: 40, parties: ["ACME Inc."], heard: [4]),
+    matter("Tern", hours: 15, needs: ["Thai"], heard: [9]),
+  ]
+
+  records = clinic_of(students, [supervisor("Ruth"), supervisor("Sam", worked: ["Bolt"])], cases)
+  term_of(records, [team_of(0, 1), team_of(0, 1, under: 1), team_of(2, 3)])
+}
+
+pub fn open_with(term: Term) -> BrowserTab {
+  tab = open_blank_tab()
+  tab.store(:local, "clinic", json.fill(`{"term": ?}`, term))
+  tab.visit("/")
+  tab
+}
+
+pub fn figures(tab: BrowserTab) -> List<Text> { tab.texts(css(".stats dd")) }
+pub fn open_cases(tab: BrowserTab) -> List<Text> { tab.texts(css(".open-case h3")) }
+
+pub fn cases_of(tab: BrowserTab, pair: Str) -> List<Text> {
+  tab.texts(css(".pair[aria-label='{pair}'] h3"))
+}

@@ -1,0 +1,44 @@
+// The sentences in which the page explains the rules' answers. They never name a party, so the
+// board can be shown or printed without giving away who is behind a code name.
+import locale
+import time { Date }
+import ../rules/clinic { Case, Clinic, StudentId }
+import ../rules/obstacles { Obstacle, barred_by }
+
+pub fn short_date(day: Date) -> Text { locale.date(day, :month_and_day) }
+
+pub fn obstacle_text(clinic: Clinic, case: Case, obstacle: Obstacle) -> Text {
+  match obstacle {
+    :no_supervisors => "The clinic has no supervisors yet."
+    :supervisors_conflicted => "Every supervisor is conflicted."
+    :pinned_supervisor_conflicted(id) =>
+      "Its pinned supervisor, {clinic.supervisors[id].name}, is conflicted."
+    :too_few_students => "The clinic needs at least two students."
+    :too_many_barred(ids) =>
+      "Fewer than two students are clear of conflicts. {why_barred(clinic, case, ids)}"
+    :pinned_student_barred(id) =>
+      "A student who is pinned to it is ruled out. {why_barred(clinic, case, [id])}"
+    :no_speaker(language) => "No student speaks {language.text}."
+    :speakers_barred(language, ids) =>
+      "Everyone who speaks {language.text} is ruled out. {why_barred(clinic, case, ids)}"
+    :all_in_exams(day) =>
+      "Every student who is clear of conflicts has an exam on {short_date(day)}."
+    :no_two_together => "No two students who are clear of conflicts cover its languages and hearings while keeping to the pins."
+    :not_paired_yet => "The students who could take it haven't been paired yet."
+    :not_partners(pair) => "None of the present pairs qualifies. {clinic.pair_name(pair)} would, but they aren't partners."
+    :pairs_booked =>
+      "Each pair that qualifies is already due at another hearing on one of its days."
+  }
+}
+
+fn why_barred(clinic: Clinic, case: Case, students: [StudentId]) -> Text {
+  sentences = students.map(id => {
+    if barred_by(clinic, id, case) is some(partner) and partner != id {
+      "{clinic.name_of(id)}'s pinned partner, {clinic.name_of(partner)}, is conflicted."
+    } else {
+      "{clinic.name_of(id)} is conflicted."
+    }
+  })
+
+  sentences.join(" ")
+}
