@@ -26,3 +26,15 @@ main { padding: 1.25rem var(--gutter) 4rem }
 .cards { display: grid; gap: 0.9rem; grid-template-columns: repeat(auto-fill, minmax(min(20rem, 100%), 1fr)) }
 .cards.roomy { grid-template-columns: repeat(auto-fill, minmax(min(28rem, 100%), 1fr)) }
 .card { padding: 1rem; overflow-wrap: anywhere; break-inside: avoid }
+
+.screen header { display: flex; flex-wrap: wrap; align-items: center; justify-content: space-between; gap: 0.75rem }
+.screen > header h2 { font-size: 1.8rem }
+
+.masthead > button { color: inherit }
+.masthead > button:is(:hover, [aria-expanded="true"]) { background: #ffffff22 }
+.masthead > button:focus-visible { outline-color: currentColor }
+
+@media print {
+  .screen-only, .masthead > button { display: none }
+  body, .masthead { background: none; color: black }
+}

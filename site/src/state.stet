@@ -1,13 +1,75 @@
 // The term that the page shows, which is saved in the browser. Every change goes through here.
 import json { Json }
 import storage
+import worker
+import extra/undo { History }
+import widgets/toasts
 import ./example { example_term }
+import ./planning/planner
 import ./rules/term { Term }
 
 data Saved { term: Term, is_example: Bool = false }
 Saved is Json
 
-live store = storage.slot("clinic", Saved { term: example_term, is_example: true })
+pub data Run { before: Term, after: Term }
+
+var history = History<Saved>.new(max_steps: 100)
+
+// Another tab's work mustn't be erased by an Undo here.
+live store = storage.slot(
+  "clinic",
+  Saved { term: example_term, is_example: true },
+  on.outside_change: @history.clear(),
+)
 
 pub live term = @store.value.term
 pub live clinic = @term.clinic
+pub live can_undo = @history.can_undo()
+pub live can_redo = @history.can_redo()
+
+var last_run: Run? = none
+
+// The latest run of the planner, for as long as its teams still stand.
+pub live standing_run: Run? = if @last_run is some(run)
+    and run.after.teams == @term.teams
+    and Set.of(run.after.pairs) == Set.of(@term.pairs) {
+  run
+} else {
+  none
+}
+
+fn save(next: Saved) {
+  if next == @store.value { return }
+  @history.record(@store.value)
+  @store.set(next)
+}
+
+fn save_term(next: Term) { save(Saved { ..@store.value, term: next }) }
+
+pub fn undo_change() {
+  var saved = copy @store.value
+  if @history.undo(edit saved) { @store.set(saved) }
+}
+
+pub fn redo_change() {
+  var saved = copy @store.value
+  if @history.redo(edit saved) { @store.set(saved) }
+}
+
+// With `from_scratch`, only the pins are kept.
+pub action run_planner(from_scratch: Bool = false) {
+  skip if running
+
+  before = copy @term
+  start = if from_scratch { Term(before.clinic) } else { before }
+  after = await worker.run(() => planner.rerun(start)) else planner.rerun(start)
+  if @term != before {
+    toasts.show("The clinic changed while the planner was working. Run it again.", kind: :warning)
+    return
+  }
+
+  save_term(after)
+  @last_run = Run { before, after }
+}
+
+pub fn dismiss_run() { @last_run = none }

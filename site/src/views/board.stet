@@ -6,9 +6,20 @@ import ../rules/names
 import ../rules/obstacles { obstacles }
 import ../rules/workload { Load }
 import ../state
+import ./running { RunButtons, RunReport }
 import ./wording { obstacle_text, short_date }
 
 pub view Board() {
+  <header>
+    <hgroup>
+      <h2>"This term's teams"</h2>
+      <p>
+        "Two students and a supervisor for each case, clear of conflicts and free for its hearings."
+      </p>
+    </hgroup>
+    <RunButtons/>
+  </header>
+  <RunReport/>
   <Figures/>
   <OpenCases/>
   <Pairs/>

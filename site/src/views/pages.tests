@@ -1,6 +1,6 @@
 // What the page tests share: a small clinic whose answers can be worked out by hand.
 import json
-import test_tabs { BrowserTab, css, open_blank_tab }
+import test_tabs { BrowserTab, becomes_true, css, open_blank_tab }
 import ../rules/fixtures { clinic_of, matter, student, supervisor, team_of, term_of }
 import ../rules/term { Term }
 
@@ -38,4 +38,9 @@ pub fn open_cases(tab: BrowserTab) -> List<Text> { tab.texts(css(".open-case h3"
 
 pub fn cases_of(tab: BrowserTab, pair: Str) -> List<Text> {
   tab.texts(css(".pair[aria-label='{pair}'] h3"))
+}
+
+pub fn run_planner(tab: BrowserTab) {
+  tab.click("Run the planner")
+  expect becomes_true(30s, () => tab.count(css(".report")) == 1)
 }

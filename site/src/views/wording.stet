@@ -2,8 +2,10 @@
 // board can be shown or printed without giving away who is behind a code name.
 import locale
 import time { Date }
+import ../rules/changes { Change }
 import ../rules/clinic { Case, Clinic, StudentId }
 import ../rules/obstacles { Obstacle, barred_by }
+import ../rules/term { Team }
 
 pub fn short_date(day: Date) -> Text { locale.date(day, :month_and_day) }
 
@@ -41,4 +43,20 @@ fn why_barred(clinic: Clinic, case: Case, students: [StudentId]) -> Text {
   })
 
   sentences.join(" ")
+}
+
+pub fn change_text(clinic: Clinic, change: Change) -> Text {
+  match change {
+    :paired(pair) => "{clinic.pair_name(pair)} become partners."
+    :parted(pair) => "{clinic.pair_name(pair)} are no longer partners."
+    :staffed(id, team) => "{clinic.cases[id].code_name} goes to {team_text(clinic, team)}."
+    :opened(id) => "{clinic.cases[id].code_name} is open again."
+    :moved(id, pair) => "{clinic.cases[id].code_name} moves to {clinic.pair_name(pair)}."
+    :handed_over(id, to) =>
+      "{clinic.cases[id].code_name} is now supervised by {clinic.supervisors[to].name}."
+  }
+}
+
+pub fn team_text(clinic: Clinic, team: Team) -> Text {
+  "{clinic.pair_name(team.pair)}, under {clinic.supervisors[team.supervisor].name}"
 }

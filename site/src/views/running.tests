@@ -1,0 +1,58 @@
+import test_tabs { css, open_tab, wait }
+import ../rules/clinic { CaseId }
+import ../rules/fixtures { matter }
+import ../rules/term { Term }
+import ./pages { cases_of, figures, open_cases, open_with, run_planner, small_term }
+
+with test_tabs
+
+fn with_new_case() -> Term {
+  var records = small_term().clinic
+  records.cases[CaseId(4)] = matter("Swift", hours: 10)
+  small_term().with_records(records)
+}
+
+// Handing Wren to Sam gives each supervisor 50 hours, and takes Ana away from Kite's supervisor.
+test "a new case goes to the least busy pair, and each change is reported" {
+  tab = open_with(with_new_case())
+  run_planner(tab)
+  expect tab.texts(css(".report li"))
+    == ["Wren is now supervised by Sam.", "Swift goes to Cy & Di, under Ruth."]
+  expect figures(tab) == ["4 of 5", "4 of 5", "50", "4 of 5"]
+
+  tab.reload()
+  expect cases_of(tab, "Cy & Di") == ["Kite", "Swift"]
+  run_planner(tab)
+  expect tab.is_visible("The planner found nothing worth changing") and tab.is_disabled("Undo")
+}
+
+test "a run can be undone and redone, and its report goes with it" {
+  tab = open_with(with_new_case())
+  run_planner(tab)
+  tab.click("Undo")
+  expect open_cases(tab) == ["Tern", "Swift"] and tab.count(css(".report")) == 0
+  tab.click("Redo")
+  expect open_cases(tab) == ["Tern"]
+  tab.press("ctrl+z")
+  expect open_cases(tab) == ["Tern", "Swift"]
+  tab.press("ctrl+shift+z")
+  expect open_cases(tab) == ["Tern"]
+}
+
+test "a change that's made while the planner works isn't overwritten" {
+  tab = open_with(with_new_case())
+  run_planner(tab)
+  tab.click("Plan from scratch")
+  tab.click("Undo")
+  wait(1s)
+  expect open_cases(tab) == ["Tern", "Swift"]
+  expect tab.is_visible("The clinic changed while the planner was working. Run it again.")
+}
+
+test "another tab's work shows here, and can't be overwritten by Redo" {
+  tab = open_with(with_new_case())
+  run_planner(tab)
+  tab.click("Undo")
+  run_planner(open_tab("/"))
+  expect open_cases(tab) == ["Tern"] and tab.is_disabled("Redo")
+}
