@@ -1,10 +1,15 @@
 import site
+import widgets/dialog
 import widgets/shortcuts { Command }
+import widgets/tabs
 import widgets/toasts
 import widgets/tooltips
 import ./state
 import ./views/board { Board }
 import ./views/masthead { Masthead }
+import ./views/screens { Screen }
+import ./views/students { Students }
+import ./views/supervisors { Supervisors }
 
 const config = site.Config { base: "./" }
 
@@ -28,8 +33,29 @@ view Page() {
     }
   >
     <Masthead/>
-    <main><div class="screen"><Board/></div></main>
+    <main><Screens/></main>
+    <dialog.ConfirmDialog/>
     <toasts.ToastList/>
     <tooltips.Tooltips/>
   </div>
+}
+
+view Screens() {
+  <tabs.Tabs
+    id="screens"
+    class="screen-only"
+    aria-label="Screens"
+    items={Screen.all}
+    selected={screens.current}
+    on.select={screens.show(value)}
+  >
+    view label(screen) { {screen.label} }
+  </tabs.Tabs>
+  <tabs.Panel id="screens" class="screen">
+    match screens.current {
+      :teams => <Board/>
+      :students => <Students/>
+      :supervisors => <Supervisors/>
+    }
+  </tabs.Panel>
 }

@@ -1,11 +1,13 @@
 // The term that the page shows, which is saved in the browser. Every change goes through here.
 import json { Json }
+import locale
 import storage
 import worker
 import extra/undo { History }
 import widgets/toasts
 import ./example { example_term }
 import ./planning/planner
+import ./rules/clinic { Clinic }
 import ./rules/term { Term }
 
 data Saved { term: Term, is_example: Bool = false }
@@ -73,3 +75,19 @@ pub action run_planner(from_scratch: Bool = false) {
 }
 
 pub fn dismiss_run() { @last_run = none }
+
+// Edits the records. A team that the edit rules out is taken off its case at once.
+pub fn edit_records(make_edit: fn(edit Clinic)) {
+  var records = copy @clinic
+  make_edit(edit records)
+  save_and_warn(@term.with_records(records))
+}
+
+fn save_and_warn(next: Term) {
+  opened = next.open_cases().filter(id => @term.teams.has(id))
+  save_term(next)
+  if opened.is_empty() { return }
+
+  code_names = locale.list(opened.map(id => next.clinic.cases[id].code_name))
+  toasts.show("That change reopened {code_names}.", kind: :warning, duration: 10s)
+}

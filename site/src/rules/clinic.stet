@@ -111,3 +111,19 @@ pub fn Clinic.members_by_name(self, pair: Pair) -> List<StudentId> {
 pub fn Clinic.pair_name(self, pair: Pair) -> Text {
   @members_by_name(pair).map(id => @name_of(id)).join(" & ")
 }
+
+// Returns every party and employer that has been entered, to suggest the same spelling next time.
+pub fn Clinic.known_names(self) -> List<Name> {
+  names.without_repeats(
+    @students.values().flat_map(student => student.employers)
+      + @supervisors.values().flat_map(supervisor => supervisor.employers)
+      + @cases.values().flat_map(case => case.parties)
+  )
+}
+
+pub fn Clinic.known_languages(self) -> List<Name> {
+  names.without_repeats(
+    @students.values().flat_map(student => student.languages)
+      + @cases.values().flat_map(case => case.languages)
+  )
+}

@@ -1,6 +1,6 @@
 // What the page tests share: a small clinic whose answers can be worked out by hand.
 import json
-import test_tabs { BrowserTab, becomes_true, css, open_blank_tab }
+import test_tabs { BrowserTab, becomes_true, css, open_blank_tab, role }
 import ../rules/fixtures { clinic_of, matter, student, supervisor, team_of, term_of }
 import ../rules/term { Term }
 
@@ -43,4 +43,11 @@ pub fn cases_of(tab: BrowserTab, pair: Str) -> List<Text> {
 pub fn run_planner(tab: BrowserTab) {
   tab.click("Run the planner")
   expect becomes_true(30s, () => tab.count(css(".report")) == 1)
+}
+
+pub fn go_to(tab: BrowserTab, screen: Str) { tab.click(role(:tab, screen)) }
+
+// Returns what's in one column of the table that's showing. The first column is 1.
+pub fn table_column(tab: BrowserTab, number: Int) -> List<Text> {
+  tab.texts(css("tbody tr:not([aria-hidden]) > :nth-child({number})"))
 }

@@ -4,10 +4,16 @@ import locale
 import time { Date }
 import ../rules/changes { Change }
 import ../rules/clinic { Case, Clinic, StudentId }
+import ../rules/names { Name }
 import ../rules/obstacles { Obstacle, barred_by }
 import ../rules/term { Team }
 
 pub fn short_date(day: Date) -> Text { locale.date(day, :month_and_day) }
+
+// The year is shown so that a mistyped one can be seen.
+pub fn dates_text(days: [Date]) -> Text { days.map(day => locale.date(day)).join(" · ") }
+
+pub fn names_text(listed: [Name]) -> Text { names.texts(listed).join(" · ") }
 
 pub fn obstacle_text(clinic: Clinic, case: Case, obstacle: Obstacle) -> Text {
   match obstacle {

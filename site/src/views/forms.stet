@@ -1,0 +1,147 @@
+// The parts that the forms for cases, students and supervisors share.
+import icons { Icon }
+import text_search
+import time { Date }
+import unicode
+import widgets/combobox
+import widgets/dialog
+import ../rules/names { Name }
+import ../state
+
+// Ids are random so that two tabs can't hand out the same one, and none is used again.
+pub fn new_id() -> Int { Random.below(1 << 50) }
+
+// A click outside doesn't close it, since that would lose a form that's half filled.
+pub view FormDialog(title: Str, on.save, on.close, children: view()) {
+  <dialog.AlertDialog class="record-form" aria-label={title} on.close={on.close()}>
+    <form on.submit={on.save()}>
+      <h2>{title}</h2>
+      children()
+      <footer>
+        <button type="button" on.click={on.close()}>"Cancel"</button>
+        <button class="primary">"Save"</button>
+      </footer>
+    </form>
+  </dialog.AlertDialog>
+}
+
+// People and cases are shown by name alone, so each needs one that no other has.
+pub fn name_problem(name: Str, taken: [Text]) -> Text? {
+  wanted = unicode.name_key(name)
+  if wanted.is_empty() { return "Enter a name." }
+  if taken.any(other => unicode.name_key(other) == wanted) { return "That name is already in use." }
+  none
+}
+
+pub view NameField(label: Str, edit name: Text, edit problem: Text?) {
+  <div class="field">
+    <label for="name">{label}</label>
+    <input
+      id="name"
+      autofocus
+      autocomplete="off"
+      aria-invalid={@problem is not none}
+      value={edit @name}
+      on.input={@problem = none}
+    />
+    if @problem is some(problem) { <small class="danger" role="alert">{problem}</small> }
+  </div>
+}
+
+pub view ChipsField(id: HtmlName, label: Str, hint: Str, known: [Name], edit chosen: List<Name>) {
+  var typed = ""
+  live matches =
+    known.filter(name => not @typed.is_blank() and text_search.contains(name.text, @typed.trim()))
+
+  <div class="field">
+    <label for={id}>{label}</label>
+    <combobox.MultiSelect
+      id={id}
+      allows_custom={true}
+      no_options=""
+      chosen={@chosen.map(to_option)}
+      options={@matches.map(to_option)}
+      on.search={@typed = value}
+      on.change={@chosen = names.from_entries(value.map(option => option.label))}
+    />
+    <small class="muted">{hint}</small>
+  </div>
+}
+
+pub view EmployersField(edit chosen: List<Name>) {
+  <ChipsField
+    id="employers"
+    label="Past employers and other ties"
+    hint="Press Enter after each. A case with any of these as a party is a conflict."
+    known={state.clinic.known_names()}
+    chosen={edit @chosen}
+  />
+}
+
+fn to_option(name: Name) -> combobox.Option {
+  combobox.Option { value: name.text, label: name.text }
+}
+
+// A field for each day. Any of them may be left blank.
+pub view DaysField(label: Str, noun: Str, edit days: List<Date?>) {
+  <div class="field" role="group" aria-label={label}>
+    <span class="caption">{label}</span>
+    <div class="days">
+      for i in 0..@days.size {
+        <span class="day">
+          <input
+            type="date"
+            aria-label="{noun} {i + 1}"
+            min="2000-01-01"
+            max="9999-12-31"
+            value={edit @days[i]}
+          />
+          <button
+            type="button"
+            class="ghost icon small"
+            aria-label="Remove {noun.lower_ascii()} {i + 1}"
+            on.click={_ = @days.remove(i)}
+          >
+            <Icon name={icons.x}/>
+          </button>
+        </span>
+      }
+      <button type="button" class="ghost small" on.click={@days.push(none)}>
+        <Icon name={icons.plus}/>"Add a day"
+      </button>
+    </div>
+  </div>
+}
+
+pub fn days_to_edit(days: [Date]) -> List<Date?> {
+  if days.is_empty() { [none] } else { days.map(day => some(day)) }
+}
+
+pub fn days_to_save(entered: [Date?]) -> List<Date> {
+  var days = List<Date>()
+  for entry in entered {
+    if entry is some(day) and not days.has(day) { days.push(day) }
+  }
+
+  days.sorted()
+}
+
+pub view RowButtons(name: Str, on.open, on.remove) {
+  <span class="row-buttons screen-only">
+    <button class="ghost icon small" aria-label="Edit {name}" data-tip="Edit" on.click={on.open()}>
+      <Icon name={icons.pencil}/>
+    </button>
+    <button
+      class="ghost icon small"
+      aria-label="Remove {name}"
+      data-tip="Remove"
+      on.click={
+        if await dialog.confirm("Remove {name}?", accept: "Remove", is_destructive: true) {
+          await on.remove()
+        }
+      }
+    >
+      <Icon name={icons.trash_2}/>
+    </button>
+  </span>
+}

@@ -1,0 +1,114 @@
+import fields
+import icons { Icon }
+import extra/data_table { DataTable, actions_column, column }
+import ../rules/clinic { Student, StudentId }
+import ../rules/workload
+import ../state
+import ./forms { ChipsField, DaysField, FormDialog, NameField, RowButtons }
+import ./wording { dates_text, names_text }
+
+data Row {
+  id: Int,
+  name: Text,
+  employers: Text,
+  languages: Text,
+  exams: Text,
+  partner: Text,
+  hours: Int,
+}
+
+pub Row is fields.Fields
+
+fn row_for(id: StudentId, student: Student) -> Row {
+  pair = state.term.pair_of(id)
+  Row {
+    id: Int(id),
+    name: student.name,
+    employers: names_text(student.employers),
+    languages: names_text(student.languages),
+    exams: dates_text(student.exam_days),
+    partner: pair.map(it => state.clinic.name_of(it.other_than(id))) else "",
+    hours: pair.map(it => workload.of_pair(state.term, it).hours) else 0,
+  }
+}
+
+pub view Students() {
+  var editing: StudentId? = none
+  live columns = [
+    column("name", "Name", cell_class: "row-title"),
+    column("employers", "Past employers", cell_class: "wrap"),
+    column("languages", "Languages", cell_class: "wrap"),
+    column("exams", "Exam days", sortable: false, cell_class: "wrap"),
+    column("partner", "Partner"),
+    column("hours", "Pair's hours"),
+    actions_column("Actions", width: 88),
+  ]
+  live table = data_table.table(
+    state.clinic.students.map((id, student) => row_for(id, student)),
+    row => "{row.id}",
+    @columns,
+    default_sort: "name",
+  )
+
+  <header>
+    <hgroup>
+      <h2>"Students"</h2><p>"Where each has worked, what they speak, and when they have exams."</p>
+    </hgroup>
+    <button class="primary screen-only" on.click={@editing = StudentId(forms.new_id())}>
+      <Icon name={icons.plus}/>"Add a student"
+    </button>
+  </header>
+  <DataTable table={@table} label="Students" empty="No students yet. A case needs two.">
+    view cell(row, field) {
+      id = StudentId(row.id)
+      if field == "actions" {
+        <RowButtons
+          name={row.name}
+          on.open={@editing = id}
+          on.remove={state.edit_records(it => it.remove_student(id))}
+        />
+      } else {
+        {@table.cell_text(row, field)}
+      }
+    }
+  </DataTable>
+  if @editing is some(id) { <StudentForm id={id} on.close={@editing = none}/> }
+}
+
+view StudentForm(id: StudentId, on.close) {
+  var draft = copy (state.clinic.students.get(id) else Student { name: "" })
+  var exam_days = forms.days_to_edit(@draft.exam_days)
+  var problem: Text? = none
+
+  fn save() {
+    others = state.clinic.students.filter((other, _) => other != id)
+    @problem = forms.name_problem(@draft.name, others.map((_, other) => other.name))
+    if @problem is not none { return Window.focus("name") }
+
+    student = Student {
+      ..@draft,
+      name: @draft.name.trim(),
+      exam_days: forms.days_to_save(@exam_days),
+    }
+
+    state.edit_records(it => it.students[id] = student)
+    on.close()
+  }
+
+  <FormDialog
+    title={if state.clinic.students.has(id) { "Edit student" } else { "New student" }}
+    on.save={save()}
+    on.close={on.close()}
+  >
+    <NameField label="Full name" name={edit @draft.name} problem={edit @problem}/>
+    <forms.EmployersField chosen={edit @draft.employers}/>
+    <ChipsField
+      id="languages"
+      label="Languages spoken"
+      hint="Besides the one that the clinic works in."
+      known={state.clinic.known_languages()}
+      chosen={edit @draft.languages}
+    />
+    <DaysField label="Exam days" noun="Exam day" days={edit @exam_days}/>
+  </FormDialog>
+}

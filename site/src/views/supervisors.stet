@@ -1,0 +1,92 @@
+import fields
+import icons { Icon }
+import extra/data_table { actions_column, column }
+import ../rules/clinic { Supervisor, SupervisorId }
+import ../rules/workload
+import ../state
+import ./forms { FormDialog, NameField, RowButtons }
+import ./wording { names_text }
+
+data Row { id: Int, name: Text, employers: Text, cases: Int, hours: Int }
+pub Row is fields.Fields
+
+fn row_for(id: SupervisorId, supervisor: Supervisor) -> Row {
+  load = workload.of_supervisor(state.term, id)
+  Row {
+    id: Int(id),
+    name: supervisor.name,
+    employers: names_text(supervisor.employers),
+    cases: load.cases.size,
+    hours: load.hours,
+  }
+}
+
+pub view Supervisors() {
+  var editing: SupervisorId? = none
+  live columns = [
+    column("name", "Name", cell_class: "row-title"),
+    column("employers", "Past employers", cell_class: "wrap"),
+    column("cases", "Caseload"),
+    column("hours", "Hours"),
+    actions_column("Actions", width: 88),
+  ]
+  live table = data_table.table(
+    state.clinic.supervisors.map((id, supervisor) => row_for(id, supervisor)),
+    row => "{row.id}",
+    @columns,
+    default_sort: "name",
+    is_paged: false,
+  )
+
+  <header>
+    <hgroup>
+      <h2>"Supervisors"</h2><p>"They're checked for conflicts just as the students are."</p>
+    </hgroup>
+    <button class="primary screen-only" on.click={@editing = SupervisorId(forms.new_id())}>
+      <Icon name={icons.plus}/>"Add a supervisor"
+    </button>
+  </header>
+  <data_table.Table
+    table={@table}
+    label="Supervisors"
+    empty="No supervisors yet. A case needs one."
+  >
+    view cell(row, field) {
+      id = SupervisorId(row.id)
+      if field == "actions" {
+        <RowButtons
+          name={row.name}
+          on.open={@editing = id}
+          on.remove={state.edit_records(it => it.remove_supervisor(id))}
+        />
+      } else {
+        {@table.cell_text(row, field)}
+      }
+    }
+  </data_table.Table>
+  if @editing is some(id) { <SupervisorForm id={id} on.close={@editing = none}/> }
+}
+
+view SupervisorForm(id: SupervisorId, on.close) {
+  var draft = copy (state.clinic.supervisors.get(id) else Supervisor { name: "" })
+  var problem: Text? = none
+
+  fn save() {
+    others = state.clinic.supervisors.filter((other, _) => other != id)
+    @problem = forms.name_problem(@draft.name, others.map((_, other) => other.name))
+    if @problem is not none { return Window.focus("name") }
+
+    supervisor = Supervisor { ..@draft, name: @draft.name.trim() }
+    state.edit_records(it => it.supervisors[id] = supervisor)
+    on.close()
+  }
+
+  <FormDialog
+    title={if state.clinic.supervisors.has(id) { "Edit supervisor" } else { "New supervisor" }}
+    on.save={save()}
+    on.close={on.close()}
+  >
+    <NameField label="Full name" name={edit @draft.name} problem={edit @problem}/>
+    <forms.EmployersField chosen={edit @draft.employers}/>
+  </FormDialog>
+}

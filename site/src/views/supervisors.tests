@@ -1,0 +1,22 @@
+import test_tabs
+import ./pages { go_to, open_with, small_term, table_column }
+
+with test_tabs
+
+test "supervisors are added, edited and removed, and lose a case that they're conflicted on" {
+  tab = open_with(small_term())
+  go_to(tab, "Supervisors")
+  tab.click("Add a supervisor")
+  tab.type("Full name", "Pia")
+  tab.press("enter")
+  expect table_column(tab, 1) == ["Pia", "Ruth", "Sam"]
+  expect table_column(tab, 3) == ["0", "2", "1"] and table_column(tab, 4) == ["0", "70", "20"]
+
+  tab.click("Edit Ruth")
+  tab.type("Past employers and other ties", "Acme")
+  tab.click("Save")
+  expect tab.is_visible("That change reopened Kite.")
+  tab.click("Remove Sam")
+  tab.click("Remove")
+  expect table_column(tab, 2) == ["", "Acme"] and table_column(tab, 4) == ["0", "30"]
+}
