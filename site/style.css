@@ -38,3 +38,6 @@ main { padding: 1.25rem var(--gutter) 4rem }
   .screen-only, .masthead > button { display: none }
   body, .masthead { background: none; color: black }
 }
+
+.side-by-side { display: grid; align-items: start; gap: 0.75rem; grid-template-columns: repeat(auto-fit, minmax(9rem, 1fr)) }
+.row-title { font-weight: 600 }

@@ -6,6 +6,8 @@ import widgets/toasts
 import widgets/tooltips
 import ./state
 import ./views/board { Board }
+import ./views/case_form { CaseForm }
+import ./views/cases { Cases }
 import ./views/masthead { Masthead }
 import ./views/screens { Screen }
 import ./views/students { Students }
@@ -34,6 +36,7 @@ view Page() {
   >
     <Masthead/>
     <main><Screens/></main>
+    if screens.edited_case is some(id) { <CaseForm id={id} on.close={screens.edit_case(none)}/> }
     <dialog.ConfirmDialog/>
     <toasts.ToastList/>
     <tooltips.Tooltips/>
@@ -54,6 +57,7 @@ view Screens() {
   <tabs.Panel id="screens" class="screen">
     match screens.current {
       :teams => <Board/>
+      :cases => <Cases/>
       :students => <Students/>
       :supervisors => <Supervisors/>
     }

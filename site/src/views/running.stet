@@ -2,6 +2,7 @@
 import icons { Icon }
 import ../rules/changes
 import ../state
+import ./cases { AddCaseButton }
 import ./wording { change_text }
 
 pub view RunButtons() {
@@ -17,6 +18,7 @@ pub view RunButtons() {
         "Plan from scratch"
       </button>
     }
+    <AddCaseButton/>
     <button class="primary" aria-busy={is_busy} on.click={state.run_planner()}>
       <Icon name={icons.refresh_cw}/>"Run the planner"
     </button>

@@ -1,0 +1,63 @@
+import ../rules/clinic { Case, CaseId, Hours }
+import ../state
+import ./forms { ChipsField, DaysField, FormDialog, NameField }
+
+const birds: List<Text> = [
+  "Avocet", "Bittern", "Curlew", "Dunlin", "Egret", "Finch", "Grebe", "Heron", "Ibis", "Junco",
+  "Kestrel", "Lark", "Merlin", "Nightjar", "Osprey", "Plover", "Quail", "Raven", "Siskin", "Tern",
+  "Vireo", "Wren", "Bunting", "Condor", "Dipper", "Eider", "Fulmar", "Gannet", "Harrier", "Linnet",
+]
+
+fn unused_code_name() -> Text {
+  birds.first_where(bird => state.clinic.cases.all((_, case) => case.code_name != bird)) else ""
+}
+
+pub view CaseForm(id: CaseId, on.close) {
+  var draft =
+    copy (state.clinic.cases.get(id) else Case { code_name: unused_code_name(), hours: 40 })
+  var hours: Hours? = @draft.hours
+  var hearings = forms.days_to_edit(@draft.hearings)
+  var problem: Text? = none
+
+  fn save() {
+    others = state.clinic.cases.filter((other, _) => other != id)
+    @problem = forms.name_problem(@draft.code_name, others.map((_, other) => other.code_name))
+    if @problem is not none { return Window.focus("name") }
+
+    case = Case {
+      ..@draft,
+      code_name: @draft.code_name.trim(),
+      hours: @hours else return,
+      hearings: forms.days_to_save(@hearings),
+    }
+
+    state.edit_records(it => it.cases[id] = case)
+    on.close()
+  }
+
+  <FormDialog
+    title={if state.clinic.cases.has(id) { "Edit case" } else { "New case" }}
+    on.save={save()}
+    on.close={on.close()}
+  >
+    <div class="side-by-side">
+      <NameField label="Code name" name={edit @draft.code_name} problem={edit @problem}/>
+      <label>"Expected hours" <input required inputmode="numeric" value={edit @hours}/></label>
+    </div>
+    <ChipsField
+      id="parties"
+      label="Parties on all sides"
+      hint="Press Enter after each. Put a name that has a comma in double quotes."
+      known={state.clinic.known_names()}
+      chosen={edit @draft.parties}
+    />
+    <ChipsField
+      id="languages"
+      label="Languages needed"
+      hint="Besides the one that the clinic works in. One of the pair has to speak each."
+      known={state.clinic.known_languages()}
+      chosen={edit @draft.languages}
+    />
+    <DaysField label="Hearing dates" noun="Hearing" days={edit @hearings}/>
+  </FormDialog>
+}

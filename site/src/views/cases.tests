@@ -1,0 +1,59 @@
+import test_tabs { css }
+import ./pages { cases_of, go_to, open_cases, open_with, run_planner, small_term, table_column }
+
+with test_tabs
+
+test "the table lists each case with its team, until it's removed" {
+  tab = open_with(small_term())
+  go_to(tab, "Cases")
+  expect table_column(tab, 1) == ["Kite", "Lark", "Tern", "Wren"]
+  expect table_column(tab, 2) == ["ACME Inc.", "", "", "Dell"]
+  expect table_column(tab, 3) == ["", "", "Thai", "Spanish"]
+  expect table_column(tab, 4)[3] == "Mar 2, 2027 · Mar 16, 2027"
+  expect table_column(tab, 5) == ["40", "20", "15", "30"]
+  expect table_column(tab, 6)
+    == ["Cy & Di, under Ruth", "Ana & Ben, under Sam", "Open", "Ana & Ben, under Ruth"]
+  tab.click("Remove Lark")
+  tab.click("Remove")
+  expect table_column(tab, 1) == ["Kite", "Tern", "Wren"]
+}
+
+test "a new case passes over the least busy pair if one of them is conflicted" {
+  tab = open_with(small_term())
+  tab.click("Add a case")
+  expect tab.value("Code name") == "Avocet"
+  tab.type("Expected hours", "5")
+  tab.type("Parties on all sides", "J. Doe, crown ltd")
+  tab.click("Save")
+  expect open_cases(tab) == ["Tern", "Avocet"]
+  run_planner(tab)
+  expect cases_of(tab, "Ana & Ben") == ["Wren", "Lark", "Avocet"]
+}
+
+test "hours that make no sense aren't saved" {
+  tab = open_with(small_term())
+  tab.click("Add a case")
+  tab.type("Expected hours", each("", "0", "-3", "2.5", "lots"))
+  tab.click("Save")
+  expect tab.count(css("dialog")) == 1
+  tab.click("Cancel")
+  expect open_cases(tab) == ["Tern"]
+}
+
+test "a hearing that moves to the day of both students' exams reopens the case" {
+  tab = open_with(small_term())
+  go_to(tab, "Cases")
+  tab.click("Edit Kite")
+  tab.type("Hearing 1", "2027-03-09")
+  tab.click("Save")
+  expect tab.is_visible("That change reopened Kite.")
+}
+
+test "removing one hearing keeps the others" {
+  tab = open_with(small_term())
+  go_to(tab, "Cases")
+  tab.click("Edit Wren")
+  tab.click("Remove hearing 1")
+  tab.click("Save")
+  expect table_column(tab, 4)[3] == "Mar 16, 2027"
+}
