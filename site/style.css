@@ -4,11 +4,10 @@
 
 :root {
   --font-heading: "Iowan Old Style", "Palatino Linotype", Palatino, Charter, Georgia, serif;
+  --background: light-dark(#f8f5f0, #171413);
   --radius: 8px;
   --gutter: max(1rem, (100% - 74rem) / 2);
 }
-
-body { background: light-dark(#f8f5f0, #171413) }
 
 h1, h2, h3 { margin: 0; font-family: var(--font-heading); letter-spacing: 0 }
 h2 { font-size: 1.4rem }
@@ -17,10 +16,10 @@ h3 { font-size: 1.15rem }
 .masthead { display: flex; align-items: center; gap: 0.25rem; padding: 0.8rem var(--gutter); background: #4a1620; color: #f8efe4 }
 .masthead h1 { flex: 1; display: flex; align-items: center; gap: 0.6rem; font-size: clamp(1rem, 4vw, 1.4rem); color: inherit }
 
-main { padding: 1.25rem var(--gutter) 4rem }
+main { padding: 0.5rem var(--gutter) 4rem }
 
 .screen, .screen section { display: grid; grid-template-columns: minmax(0, 1fr) }
-.screen { gap: 1.5rem }
+.screen { gap: 1.5rem; padding-block-start: 1.5rem }
 .screen section { gap: 0.7rem }
 
 .cards { display: grid; gap: 0.9rem; grid-template-columns: repeat(auto-fill, minmax(min(20rem, 100%), 1fr)) }

@@ -63,7 +63,7 @@ pub action run_planner(from_scratch: Bool = false) {
   skip if running
 
   before = copy @term
-  start = if from_scratch { Term(before.clinic) } else { before }
+  start = if from_scratch { before.pinned_part() } else { before }
   after = await worker.run(() => planner.rerun(start)) else planner.rerun(start)
   if @term != before {
     toasts.show("The clinic changed while the planner was working. Run it again.", kind: :warning)

@@ -10,7 +10,14 @@ import ./search
 type Seating { seats: List<Int>, desk_of_job: List<Int?> }
 
 // Each field matters more than all those after it.
-type Cost { open_pinned: Int, newly_open: Int, open: Int, unevenness_and_upheaval: Int }
+type Cost {
+  newly_open_pinned: Int = 0,
+  open_pinned: Int = 0,
+  newly_open: Int = 0,
+  open: Int = 0,
+  unevenness_and_upheaval: Int,
+}
+
 Cost is Ordered
 
 pub data Pairing { pairs: List<Pair>, holders: Map<CaseId, Pair> }
@@ -126,9 +133,6 @@ fn Seating.alter(edit self, puzzle: Puzzle, edit rng: Rng) {
 
 fn Seating.cost(self, puzzle: Puzzle) -> Cost {
   var cost = Cost {
-    open_pinned: 0,
-    newly_open: 0,
-    open: 0,
     unevenness_and_upheaval: search.unevenness(@hours_by_desk(puzzle)) + @upheaval(puzzle),
   }
 
@@ -137,13 +141,14 @@ fn Seating.cost(self, puzzle: Puzzle) -> Cost {
     cost.open += 1
     cost.open_pinned += Int(job.is_pinned)
     cost.newly_open += Int(job.held_by is not none)
+    cost.newly_open_pinned += Int(job.is_pinned and job.held_by is not none)
   }
 
   cost
 }
 
 // Prices the changes to the present teams. At this price, two pairs only trade cases if their
-// hours are more than half a typical case apart. Parting a pair costs as much as moving four cases.
+// hours are more than half a typical case apart. Parting a pair costs as much as moving ten cases.
 fn Seating.upheaval(self, puzzle: Puzzle) -> Int {
   var moved = 0
   for position, job in puzzle.jobs {
@@ -154,5 +159,5 @@ fn Seating.upheaval(self, puzzle: Puzzle) -> Int {
 
   parted = puzzle.present_pairs.count(((one, other)) => @seat_of(one) / 2 != @seat_of(other) / 2)
   typical_hours = puzzle.jobs.sum(job => job.hours) / puzzle.jobs.size
-  (moved + 4 * parted) * (1 + typical_hours * typical_hours / 16)
+  (moved + 10 * parted) * (1 + typical_hours * typical_hours / 16)
 }

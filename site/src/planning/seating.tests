@@ -63,3 +63,11 @@ test "a clinic with no cases is still paired, and one with no pairs staffs nothi
   expect choose_pairs(Term(with_ruth(plain_students(5), [])), 500).pairs.size == 2
   expect holders_in(Term(with_ruth(plain_students(each(0, 1)), [matter("Wren")]))) == [none]
 }
+
+test "a pinned case keeps its team, even if that keeps two other pinned cases open" {
+  students = [student("Ana", exams: [1, 2]), student("Ben")]
+  hearings: List<List<Int>> = [[1, 2], [1], [2]]
+  cases = hearings.map(days => matter("Wren", heard: days, pinned: [0, 1]))
+  term = term_of(with_ruth(students, cases), [team_of(0, 1)])
+  expect holders_in(each(term, term.pinned_part())) == [pair_of(0, 1), none, none]
+}

@@ -86,17 +86,39 @@ pub fn Clinic.possible_pairs(self) -> List<Pair> {
   pairs.filter(pair => not @splits_pinned_pair(pair))
 }
 
+pub fn Clinic.pinned_partner(self, student: StudentId) -> StudentId? {
+  @pinned_pairs.first_where(pair => pair.has(student))?.other_than(student)
+}
+
+pub fn Clinic.put_student(edit self, id: StudentId, student: Student, partner: StudentId?) {
+  @students[id] = student
+  if partner == @pinned_partner(id) { return }
+  @pinned_pairs.retain(pair => not pair.has(id))
+  if partner is some(other) and @students.has(other) { @pin_pair(Pair.between(id, other)) }
+}
+
+pub fn Clinic.put_case(edit self, id: CaseId, case: Case) {
+  @cases[id] = case
+  @drop_stray_pins()
+}
+
+// Takes off the pins of people who aren't in the clinic.
+pub fn Clinic.drop_stray_pins(edit self) {
+  @pinned_pairs.retain(pair => @students.has(pair.first) and @students.has(pair.second))
+  for _, edit case in @cases {
+    case.pins.students.retain(id => @students.has(id))
+    if case.pins.supervisor is some(id) and not @supervisors.has(id) { case.pins.supervisor = none }
+  }
+}
+
 pub fn Clinic.remove_student(edit self, student: StudentId) {
   @students.retain((id, _) => id != student)
-  @pinned_pairs.retain(pair => not pair.has(student))
-  for _, edit case in @cases { case.pins.students.retain(id => id != student) }
+  @drop_stray_pins()
 }
 
 pub fn Clinic.remove_supervisor(edit self, supervisor: SupervisorId) {
   @supervisors.retain((id, _) => id != supervisor)
-  for _, edit case in @cases {
-    if case.pins.supervisor == supervisor { case.pins.supervisor = none }
-  }
+  @drop_stray_pins()
 }
 
 pub fn Clinic.remove_case(edit self, case: CaseId) { @cases.retain((id, _) => id != case) }

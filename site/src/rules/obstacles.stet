@@ -80,11 +80,9 @@ fn supervisor_obstacle(clinic: Clinic, case: Case) -> Obstacle? {
 
 // Returns whose conflict bars a student from a case: their own, or else their pinned partner's.
 pub fn barred_by(clinic: Clinic, student: StudentId, case: Case) -> StudentId? {
-  partners =
-    clinic.pinned_pairs.filter(pair => pair.has(student)).map(pair => pair.other_than(student))
-  ([student] + partners).first_where(
-    id => clinic.students.get(id) is some(person) and is_conflicted(person.employers, case)
-  )
+  if is_conflicted(clinic.students[student].employers, case) { return student }
+  partner = try clinic.pinned_partner(student)
+  if is_conflicted(clinic.students[partner].employers, case) { partner } else { none }
 }
 
 // Returns what the students lack, however they're paired.

@@ -2,12 +2,14 @@
 // type, so neither the planner, nor a handler, nor a saved file can make a term that breaks them.
 import json { Json }
 import time { Date }
-import ./clinic { Case, CaseId, Clinic, Pair, StudentId, SupervisorId }
+import ./clinic { Case, CaseId, Clinic, Pair, Pins, StudentId, SupervisorId }
 import ./eligibility { free_count, pair_qualifies, supervisor_qualifies }
 import ./promises
 
 // A team is exactly two students and one supervisor.
 pub data Team { pair: Pair, supervisor: SupervisorId }
+
+pub fn Team.as_pins(self) -> Pins { Pins { students: @pair.members(), supervisor: @supervisor } }
 
 // A suggestion of pairs and teams, which nothing has checked yet.
 pub data Plan { pairs: List<Pair> = [], teams: Map<CaseId, Team> = Map() }
@@ -104,6 +106,12 @@ pub fn Term.with_records(self, clinic: Clinic) -> Term {
   plan = Plan { pairs: @pairs + clinic.pinned_pairs, teams: Map.of(ids, id => (id, @teams[id])) }
 
   Term.following(clinic, plan)
+}
+
+// Returns the term with only the teams whose two students are both pinned to their case.
+pub fn Term.pinned_part(self) -> Term {
+  teams = @teams.filter((id, _) => @clinic.cases[id].pins.students.size == 2)
+  Term.following(@clinic, Plan { pairs: teams.map((_, team) => team.pair), teams })
 }
 
 pub data SavedTerm { clinic: Clinic, plan: Plan }

@@ -9,7 +9,8 @@
 .open-case { border-inline-start: 4px solid var(--success) }
 .open-case.blocked { border-inline-start-color: var(--warning) }
 
-.members { display: grid; gap: 0.35rem }
+.corner { position: absolute; inset-block-start: 1rem; inset-inline-end: 1rem }
+.members { display: grid; gap: 0.35rem; padding-inline-end: 2rem }
 .member { display: flex; align-items: center; gap: 0.55rem }
 
 .hours { display: flex; align-items: center; gap: 0.6rem }

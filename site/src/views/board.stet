@@ -6,6 +6,7 @@ import ../rules/names
 import ../rules/obstacles { obstacles }
 import ../rules/workload { Load }
 import ../state
+import ./pins { CasePin, PairPin }
 import ./running { RunButtons, RunReport }
 import ./wording { obstacle_text, short_date }
 
@@ -73,6 +74,7 @@ view OpenCase(id: CaseId) {
       } else {
         <span class="badge warning end">{found.size.with_noun("obstacle", "obstacles")}</span>
       }
+      <CasePin id={id}/>
     </div>
     if found.is_empty() {
       <p>"Nothing is in its way. Run the planner to give it a team."</p>
@@ -121,6 +123,7 @@ view PairCard(pair: Pair, most_hours: Int) {
         </div>
       }
     </div>
+    <div class="corner"><PairPin pair={pair}/></div>
     <HoursBar load={load} most_hours={most_hours}/>
     if load.cases.is_empty() { <p class="muted">"No cases yet."</p> }
     <ul>
@@ -140,6 +143,7 @@ view CaseRow(id: CaseId) {
       <small class="supervised">{state.clinic.supervisors[team.supervisor].name}</small>
       <small class="muted needs">{needs.join(" · ")}</small>
     </div>
+    <CasePin id={id}/>
   </li>
 }
 

@@ -1,6 +1,7 @@
-import ../rules/clinic { Case, CaseId, Hours }
+import ../rules/clinic { Case, CaseId, Hours, Pins, StudentId, SupervisorId }
 import ../state
 import ./forms { ChipsField, DaysField, FormDialog, NameField }
+import ./pins { StudentSelect, SupervisorSelect }
 
 const birds: List<Text> = [
   "Avocet", "Bittern", "Curlew", "Dunlin", "Egret", "Finch", "Grebe", "Heron", "Ibis", "Junco",
@@ -12,11 +13,23 @@ fn unused_code_name() -> Text {
   birds.first_where(bird => state.clinic.cases.all((_, case) => case.code_name != bird)) else ""
 }
 
+fn pins_for(students: [Int?], supervisor: Int?) -> Pins {
+  var pinned = List<StudentId>()
+  for choice in students {
+    if choice is some(id) and not pinned.has(StudentId(id)) { pinned.push(StudentId(id)) }
+  }
+
+  Pins { students: pinned, supervisor: supervisor.map(id => SupervisorId(id)) }
+}
+
 pub view CaseForm(id: CaseId, on.close) {
   var draft =
     copy (state.clinic.cases.get(id) else Case { code_name: unused_code_name(), hours: 40 })
   var hours: Hours? = @draft.hours
   var hearings = forms.days_to_edit(@draft.hearings)
+  var first_student = @draft.pins.students.get(0).map(pinned => Int(pinned))
+  var second_student = @draft.pins.students.get(1).map(pinned => Int(pinned))
+  var supervisor = @draft.pins.supervisor.map(pinned => Int(pinned))
   var problem: Text? = none
 
   fn save() {
@@ -29,9 +42,10 @@ pub view CaseForm(id: CaseId, on.close) {
       code_name: @draft.code_name.trim(),
       hours: @hours else return,
       hearings: forms.days_to_save(@hearings),
+      pins: pins_for([@first_student, @second_student], @supervisor),
     }
 
-    state.edit_records(it => it.cases[id] = case)
+    state.edit_records(it => it.put_case(id, case))
     on.close()
   }
 
@@ -59,5 +73,10 @@ pub view CaseForm(id: CaseId, on.close) {
       chosen={edit @draft.languages}
     />
     <DaysField label="Hearing dates" noun="Hearing" days={edit @hearings}/>
+    <div class="side-by-side">
+      <StudentSelect label="Pinned student" chosen={edit @first_student}/>
+      <StudentSelect label="Second pinned student" chosen={edit @second_student}/>
+      <SupervisorSelect label="Pinned supervisor" chosen={edit @supervisor}/>
+    </div>
   </FormDialog>
 }

@@ -5,6 +5,7 @@ import ../rules/clinic { Student, StudentId }
 import ../rules/workload
 import ../state
 import ./forms { ChipsField, DaysField, FormDialog, NameField, RowButtons }
+import ./pins { StudentSelect }
 import ./wording { dates_text, names_text }
 
 data Row {
@@ -78,6 +79,7 @@ pub view Students() {
 view StudentForm(id: StudentId, on.close) {
   var draft = copy (state.clinic.students.get(id) else Student { name: "" })
   var exam_days = forms.days_to_edit(@draft.exam_days)
+  var partner = state.clinic.pinned_partner(id).map(pinned => Int(pinned))
   var problem: Text? = none
 
   fn save() {
@@ -91,7 +93,8 @@ view StudentForm(id: StudentId, on.close) {
       exam_days: forms.days_to_save(@exam_days),
     }
 
-    state.edit_records(it => it.students[id] = student)
+    pinned_partner = @partner.map(chosen => StudentId(chosen))
+    state.edit_records(it => it.put_student(id, student, pinned_partner))
     on.close()
   }
 
@@ -110,5 +113,6 @@ view StudentForm(id: StudentId, on.close) {
       chosen={edit @draft.languages}
     />
     <DaysField label="Exam days" noun="Exam day" days={edit @exam_days}/>
+    <StudentSelect label="Pinned partner" except={id} chosen={edit @partner}/>
   </FormDialog>
 }

@@ -1,0 +1,58 @@
+import test_tabs { css, wait }
+import ../rules/fixtures { clinic_of, matter, student, supervisor, team_of, term_of }
+import ./pages { cases_of, go_to, open_cases, open_with, run_planner, small_term }
+
+with test_tabs
+
+test "pinned teams stay, however uneven, until a pin is taken off" {
+  students = ["Ana", "Ben", "Cy", "Di"].map(name => student(name))
+  records =
+    clinic_of(students, [supervisor("Ruth"), supervisor("Sam")], [matter("Wren"), matter("Lark")])
+  tab = open_with(term_of(records, [team_of(0, 1), team_of(0, 1)]))
+  tab.click("Pin Wren")
+  tab.click("Pin Lark")
+  expect tab.attribute("Pin Lark", "data-tip") == "Pinned to Ana, Ben, and Ruth"
+  tab.click(each("Run the planner", "Plan from scratch"))
+  wait(1s)
+  expect cases_of(tab, "Ana & Ben") == ["Wren", "Lark"]
+  expect tab.texts(css(".supervised")) == ["Ruth", "Ruth"]
+
+  tab.click("Hide")
+  tab.click("Pin Lark")
+  run_planner(tab)
+  expect tab.texts(css(".report li"))
+    == ["Lark moves to Cy & Di.", "Lark is now supervised by Sam."]
+}
+
+test "a pinned partner's conflict keeps a case open until the pair is unpinned" {
+  tab = open_with(small_term())
+  tab.click("Pin Cy & Di")
+  tab.click("Add a case")
+  tab.type("Parties on all sides", "Crown")
+  tab.type("Pinned student", "Di")
+  tab.type("Second pinned student", "Di")
+  tab.type("Pinned supervisor", "Sam")
+  tab.click("Save")
+  expect tab.attribute("Pin Avocet", "data-tip") == "Pinned to Di and Sam"
+  run_planner(tab)
+  expect tab.texts(css(".open-case p"))[1]
+    == "A student who is pinned to it is ruled out. Di's pinned partner, Cy, is conflicted."
+
+  tab.click("Hide")
+  tab.click("Pin Cy & Di")
+  run_planner(tab)
+  expect open_cases(tab) == ["Tern"] and cases_of(tab, "Di & Ed").has("Avocet")
+}
+
+test "a partner can be pinned and unpinned on a student's form" {
+  tab = open_with(small_term())
+  for (choice, is_pressed) in [("Di", "true"), ("Planner's choice", "false")] {
+    go_to(tab, "Students")
+    tab.click("Edit Ed")
+    tab.type("Pinned partner", choice)
+    tab.click("Save")
+    go_to(tab, "Teams")
+    expect tab.attribute("Pin Di & Ed", "aria-pressed") == is_pressed
+    expect tab.is_visible("Without a partner: Cy") and open_cases(tab) == ["Kite", "Tern"]
+  }
+}
