@@ -7,6 +7,7 @@ import widgets/tooltips
 import ./state
 import ./views/board { Board }
 import ./views/case_form { CaseForm }
+import ./views/case_sheet { CaseSheet }
 import ./views/cases { Cases }
 import ./views/masthead { Masthead }
 import ./views/screens { Screen }
@@ -36,6 +37,7 @@ view Page() {
   >
     <Masthead/>
     <main><Screens/></main>
+    if screens.shown_case is some(id) { <CaseSheet id={id}/> }
     if screens.edited_case is some(id) { <CaseForm id={id} on.close={screens.edit_case(none)}/> }
     <dialog.ConfirmDialog/>
     <toasts.ToastList/>

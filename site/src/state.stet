@@ -6,8 +6,9 @@ import worker
 import extra/undo { History }
 import widgets/toasts
 import ./example { example_term }
+import ./planning/placing
 import ./planning/planner
-import ./rules/clinic { Clinic }
+import ./rules/clinic { CaseId, Clinic, Pair }
 import ./rules/term { Term }
 
 data Saved { term: Term, is_example: Bool = false }
@@ -38,6 +39,12 @@ pub live standing_run: Run? = if @last_run is some(run)
   run
 } else {
   none
+}
+
+pub fn pairs_by_name() -> List<Pair> {
+  var pairs = copy @term.pairs
+  locale.sort_by(edit pairs, pair => @clinic.pair_name(pair))
+  pairs
 }
 
 fn save(next: Saved) {
@@ -90,4 +97,8 @@ fn save_and_warn(next: Term) {
 
   code_names = locale.list(opened.map(id => next.clinic.cases[id].code_name))
   toasts.show("That change reopened {code_names}.", kind: :warning, duration: 10s)
+}
+
+pub fn give_case(id: CaseId, pair: Pair) {
+  if placing.give(@term, id, pair) is some(next) { save_and_warn(next) }
 }

@@ -6,6 +6,7 @@ import ../rules/names
 import ../rules/obstacles { obstacles }
 import ../rules/workload { Load }
 import ../state
+import ./case_sheet { CaseLink }
 import ./pins { CasePin, PairPin }
 import ./running { RunButtons, RunReport }
 import ./wording { obstacle_text, short_date }
@@ -67,7 +68,7 @@ view OpenCase(id: CaseId) {
 
   <article class="card open-case" class.blocked={not found.is_empty()}>
     <div class="row">
-      <h3>{case.code_name}</h3>
+      <h3><CaseLink id={id}/></h3>
       <span class="muted">"{case.hours} h"</span>
       if found.is_empty() {
         <span class="badge success end">"Ready to staff"</span>
@@ -83,12 +84,6 @@ view OpenCase(id: CaseId) {
   </article>
 }
 
-pub fn pairs_by_name() -> List<Pair> {
-  var pairs = copy state.term.pairs
-  locale.sort_by(edit pairs, pair => state.clinic.pair_name(pair))
-  pairs
-}
-
 view Pairs() {
   term = state.term
   most_hours = term.pairs.map(pair => workload.of_pair(term, pair).hours).max() else 0
@@ -102,7 +97,7 @@ view Pairs() {
       </p>
     }
     <div class="cards">
-      for pair in pairs_by_name() key "{pair.first}-{pair.second}" {
+      for pair in state.pairs_by_name() key "{pair.first}-{pair.second}" {
         <PairCard pair={pair} most_hours={most_hours}/>
       }
     </div>
@@ -139,7 +134,7 @@ view CaseRow(id: CaseId) {
 
   <li class="case-row tint-{tint(team.supervisor)}">
     <div>
-      <h3>{case.code_name}</h3>
+      <h3><CaseLink id={id}/></h3>
       <small class="supervised">{state.clinic.supervisors[team.supervisor].name}</small>
       <small class="muted needs">{needs.join(" · ")}</small>
     </div>

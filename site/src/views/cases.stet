@@ -3,6 +3,7 @@ import icons { Icon }
 import extra/data_table { DataTable, actions_column, column }
 import ../rules/clinic { Case, CaseId }
 import ../state
+import ./case_sheet { CaseLink }
 import ./forms { RowButtons }
 import ./screens
 import ./wording { dates_text, names_text, team_text }
@@ -59,6 +60,7 @@ pub view Cases() {
     view cell(row, field) {
       id = CaseId(row.id)
       match field {
+        "code_name" => <CaseLink id={id}/>
         "team" if not state.term.teams.has(id) => <span class="badge warning">"Open"</span>
         "actions" => <RowButtons
           name={row.code_name}

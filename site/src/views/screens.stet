@@ -9,7 +9,9 @@ pub table Screen | label: Str {
 }
 
 pub var current = Screen.teams
+pub var shown_case: CaseId? = none
 pub var edited_case: CaseId? = none
 
 pub fn show(screen: Screen) { @current = screen }
 pub fn edit_case(id: CaseId?) { @edited_case = id }
+pub fn show_case(id: CaseId?) { @shown_case = id }

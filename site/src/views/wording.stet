@@ -3,9 +3,9 @@
 import locale
 import time { Date }
 import ../rules/changes { Change }
-import ../rules/clinic { Case, Clinic, StudentId }
+import ../rules/clinic { Case, Clinic, Pair, StudentId }
 import ../rules/names { Name }
-import ../rules/obstacles { Obstacle, barred_by }
+import ../rules/obstacles { Blocker, Obstacle, barred_by }
 import ../rules/term { Team }
 
 pub fn short_date(day: Date) -> Text { locale.date(day, :month_and_day) }
@@ -65,4 +65,14 @@ pub fn change_text(clinic: Clinic, change: Change) -> Text {
 
 pub fn team_text(clinic: Clinic, team: Team) -> Text {
   "{clinic.pair_name(team.pair)}, under {clinic.supervisors[team.supervisor].name}"
+}
+
+pub fn blocker_text(clinic: Clinic, pair: Pair, blocker: Blocker) -> Text {
+  match blocker {
+    :conflict(id) => "{clinic.name_of(id)} is conflicted, which rules out {clinic.name_of(pair.other_than(id))} too."
+    :language(language) => "Neither speaks {language.text}."
+    :exams(day) => "Both have exams on {short_date(day)}."
+    :booked(day) => "Whoever is free on {short_date(day)} is due at another hearing."
+    :pinned_to(id) => "The case is pinned to {clinic.name_of(id)}."
+  }
 }
