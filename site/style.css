@@ -40,3 +40,6 @@ main { padding: 0.5rem var(--gutter) 4rem }
 
 .side-by-side { display: grid; align-items: start; gap: 0.75rem; grid-template-columns: repeat(auto-fit, minmax(9rem, 1fr)) }
 .row-title { font-weight: 600 }
+
+.notice { display: flex; flex-wrap: wrap; align-items: center; gap: 0.6rem; padding: 0.55rem 0.9rem; border-radius: var(--radius); background: light-dark(#f6e9cd, #3a2e17) }
+.notice p { flex: 1 1 14rem }

@@ -9,6 +9,7 @@ import ./views/board { Board }
 import ./views/case_form { CaseForm }
 import ./views/case_sheet { CaseSheet }
 import ./views/cases { Cases }
+import ./views/conflicts { Conflicts }
 import ./views/masthead { Masthead }
 import ./views/screens { Screen }
 import ./views/students { Students }
@@ -62,6 +63,7 @@ view Screens() {
       :cases => <Cases/>
       :students => <Students/>
       :supervisors => <Supervisors/>
+      :conflicts => <Conflicts/>
     }
   </tabs.Panel>
 }

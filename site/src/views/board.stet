@@ -7,6 +7,7 @@ import ../rules/obstacles { obstacles }
 import ../rules/workload { Load }
 import ../state
 import ./case_sheet { CaseLink }
+import ./conflicts { ConflictAlert }
 import ./pins { CasePin, PairPin }
 import ./running { RunButtons, RunReport }
 import ./wording { obstacle_text, short_date }
@@ -23,6 +24,7 @@ pub view Board() {
   </header>
   <RunReport/>
   <Figures/>
+  <ConflictAlert/>
   <OpenCases/>
   <Pairs/>
   <Supervisors/>

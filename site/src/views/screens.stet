@@ -6,6 +6,7 @@ pub table Screen | label: Str {
   cases          | "Cases"
   students       | "Students"
   supervisors    | "Supervisors"
+  conflicts      | "Conflicts"
 }
 
 pub var current = Screen.teams

@@ -1,0 +1,19 @@
+// Students and supervisors, seen alike as people who may have a conflict.
+import ./clinic { Clinic, StudentId, SupervisorId }
+import ./names { Name }
+
+pub type PersonId = student(StudentId) | supervisor(SupervisorId)
+pub data Person { id: PersonId, name: Text, employers: List<Name> }
+
+pub fn everyone(clinic: Clinic) -> List<Person> {
+  clinic.students.map((id, it) => Person {
+    id: :student(id),
+    name: it.name,
+    employers: it.employers,
+  })
+    + clinic.supervisors.map((id, it) => Person {
+      id: :supervisor(id),
+      name: it.name,
+      employers: it.employers,
+    })
+}
