@@ -59,6 +59,8 @@ pub data Clinic {
   supervisors: Map<SupervisorId, Supervisor> = Map(),
   cases: Map<CaseId, Case> = Map(),
   pinned_pairs: List<Pair> = [],
+  // Each is a party and an employer that look alike, but that the director says are different.
+  told_apart: List<(Name, Name)> = [],
 }
 
 pub Clinic is Json

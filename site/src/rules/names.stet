@@ -12,12 +12,17 @@ const legal_endings: List<Text> = [
 ]
 
 // `text` is the name as it was typed. Two names mean the same if they have the same `essence`.
-pub type Name { pub readonly text: Text, pub readonly essence: Text }
+pub type Name {
+  pub readonly text: Text,
+  pub readonly words: List<Text>,
+  pub readonly essence: Text,
+}
 
 pub fn Name.new(typed: Str) -> Name {
   text = unicode.trim(typed)
   words = telling_words(text)
-  Name { text, essence: if words.is_empty() { text_search.fold(text) } else { words.join("") } }
+  essence = if words.is_empty() { text_search.fold(text) } else { words.join("") }
+  Name { text, words, essence }
 }
 
 // Only the spelling is saved, so a saved name is always compared by today's rules.

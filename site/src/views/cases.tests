@@ -33,9 +33,12 @@ test "a new case passes over the least busy pair if one of them is conflicted" {
 test "hours that make no sense aren't saved" {
   tab = open_with(small_term())
   tab.click("Add a case")
-  tab.type("Expected hours", each("", "0", "-3", "2.5", "lots"))
-  tab.click("Save")
-  expect tab.count(css("dialog")) == 1
+  for typed in ["", "0", "-3", "2.5", "lots"] {
+    tab.type("Expected hours", typed)
+    tab.click("Save")
+    expect tab.count(css("dialog")) == 1
+  }
+
   tab.click("Cancel")
   expect open_cases(tab) == ["Tern"]
 }

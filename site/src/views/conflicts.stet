@@ -4,6 +4,7 @@ import locale
 import ../rules/trails { Trail }
 import ../state
 import ./case_sheet { CaseLink }
+import ./name_checks { Doubts, IntakeCheck }
 import ./screens
 import ./wording { names_text }
 
@@ -16,6 +17,8 @@ pub view Conflicts() {
       <p>"Whoever has a tie to a party is kept off that case, and so is their partner."</p>
     </hgroup>
   </header>
+  <IntakeCheck/>
+  <Doubts/>
   <section aria-label="How far each conflict reaches">
     <h2>"How far each conflict reaches"</h2>
     if @all_trails.is_empty() {
@@ -29,11 +32,20 @@ pub view Conflicts() {
 pub view ConflictAlert() {
   screens_needed = @all_trails.count(trail => trail.needs_screen())
 
-  if screens_needed == 0 { return }
+  doubts = name_checks.doubts.size
+
+  if screens_needed == 0 and doubts == 0 { return }
 
   <div class="notice conflict-alert screen-only">
     <Icon class="warning" name={icons.shield_alert}/>
-    <p>"{screens_needed.with_noun("conflict needs", "conflicts need")} a screen."</p>
+    <p>
+      if doubts > 0 {
+        "{doubts.with_noun("possible conflict needs", "possible conflicts need")} your decision. "
+      }
+      if screens_needed > 0 {
+        "{screens_needed.with_noun("conflict needs", "conflicts need")} a screen."
+      }
+    </p>
     <button class="small" on.click={screens.show(:conflicts)}>"Review conflicts"</button>
   </div>
 }

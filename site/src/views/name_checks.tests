@@ -1,0 +1,49 @@
+import test_tabs { BrowserTab, css }
+import ../rules/clinic { StudentId }
+import ../rules/fixtures { student }
+import ./pages { go_to, open_cases, open_with, small_term }
+
+with test_tabs
+
+fn open_with_doubt() -> BrowserTab {
+  var records = small_term().clinic
+  records.students[StudentId(1)] = student("Ben", worked: ["Dell Finance"])
+  tab = open_with(small_term().with_records(records))
+  expect tab.texts(css(".conflict-alert p"))
+    == ["1 possible conflict needs your decision. 1 conflict needs a screen."]
+  tab.click("Review conflicts")
+  expect tab.texts(css(".doubt p"))
+    == ["Ben has a tie to Dell Finance, and Dell is a party in Wren."]
+  tab
+}
+
+test "a near match that's confirmed becomes a conflict" {
+  tab = open_with_doubt()
+  tab.click("They're the same")
+  expect tab.count(css(".doubt")) == 0 and tab.is_visible("That change reopened Wren.")
+}
+
+test "a near match that's dismissed changes no team, and isn't raised again" {
+  tab = open_with_doubt()
+  tab.click("They're different")
+  tab.reload()
+  expect open_cases(tab) == ["Tern"]
+  expect tab.texts(css(".conflict-alert p")) == ["1 conflict needs a screen."]
+}
+
+test "a party can be checked without entering a case" {
+  tab = open_with(small_term())
+  go_to(tab, "Conflicts")
+  expect findings(tab, "acme") == [
+    "Ana would be conflicted, which rules out Ben too.",
+    "ACME Inc. is already a party in Kite.",
+  ]
+  expect findings(tab, "Bolt") == ["Sam would be conflicted."]
+  expect findings(tab, "Crown Hotels") == ["Cy may be conflicted, through Crown."]
+  expect findings(tab, "Zenith") == ["No employer or party has that name, or one like it."]
+}
+
+fn findings(tab: BrowserTab, party: Str) -> List<Text> {
+  tab.type("Check a party before you take a case", party)
+  tab.texts(css(".intake p"))
+}
