@@ -10,6 +10,7 @@ import ./views/case_form { CaseForm }
 import ./views/case_sheet { CaseSheet }
 import ./views/cases { Cases }
 import ./views/conflicts { Conflicts }
+import ./views/hearings { Hearings }
 import ./views/masthead { Masthead }
 import ./views/screens { Screen }
 import ./views/students { Students }
@@ -64,6 +65,7 @@ view Screens() {
       :students => <Students/>
       :supervisors => <Supervisors/>
       :conflicts => <Conflicts/>
+      :hearings => <Hearings/>
     }
   </tabs.Panel>
 }

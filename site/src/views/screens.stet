@@ -7,6 +7,7 @@ pub table Screen | label: Str {
   students       | "Students"
   supervisors    | "Supervisors"
   conflicts      | "Conflicts"
+  hearings       | "Hearings"
 }
 
 pub var current = Screen.teams

@@ -1,0 +1,58 @@
+// A small calendar for each month that has a hearing, marked with the hearings and the exams.
+import locale
+import time { Date, YearMonth }
+import ../state
+
+pub view Calendar(hearing_days: [Date]) {
+  if hearing_days.is_empty() { return }
+
+  <section aria-label="Calendar">
+    <div class="cards">
+      for month in Set.of(hearing_days.sorted().map(day => day.year_month())) key "{month}" {
+        <Month month={month}/>
+      }
+    </div>
+    <p class="row muted">
+      <span class="swatch heard"></span>"A hearing"
+      <span class="swatch uncovered"></span>"An open case's hearing"
+      <span class="swatch exams"></span>"Exams"
+    </p>
+  </section>
+}
+
+view Month(month: YearMonth) {
+  first = month.first_day()
+
+  <div class="card">
+    <h3>{locale.date(first, :month_and_year)}</h3>
+    <div class="days">
+      for weekday in 1..=7 {
+        <small class="muted">{locale.weekday_name(weekday, short: true)}</small>
+      }
+      for _ in 1..first.weekday() { <span class="blank"></span> }
+      for day in first.through(month.last_day()) key day.day { <Day day={day}/> }
+    </div>
+  </div>
+}
+
+view Day(day: Date) {
+  heard = state.clinic.cases.filter((_, case) => case.hearings.has(day))
+  sitting = state.clinic.students.count((_, student) => student.exam_days.has(day))
+  exams: List<Text> = if sitting > 0 {
+    ["{sitting.with_noun("student", "students")} in exams"]
+  } else {
+    []
+  }
+
+  notes = heard.map((_, case) => case.code_name) + exams
+
+  <span
+    class="day"
+    class.heard={not heard.is_empty()}
+    class.uncovered={heard.any((id, _) => not state.term.teams.has(id))}
+    class.exams={sitting > 0}
+    data-tip={if not notes.is_empty() { notes.join(", ") }}
+  >
+    "{day.day}"
+  </span>
+}
