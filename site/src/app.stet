@@ -15,6 +15,7 @@ import ./views/masthead { Masthead }
 import ./views/screens { Screen }
 import ./views/students { Students }
 import ./views/supervisors { Supervisors }
+import ./views/welcome { ExampleNotice }
 
 const config = site.Config { base: "./" }
 
@@ -38,6 +39,7 @@ view Page() {
     }
   >
     <Masthead/>
+    <ExampleNotice/>
     <main><Screens/></main>
     if screens.shown_case is some(id) { <CaseSheet id={id}/> }
     if screens.edited_case is some(id) { <CaseForm id={id} on.close={screens.edit_case(none)}/> }

@@ -27,6 +27,8 @@ live store = storage.slot(
 
 pub live term = @store.value.term
 pub live clinic = @term.clinic
+pub live is_example = @store.value.is_example
+pub live is_unreadable = @store.is_unreadable
 pub live can_undo = @history.can_undo()
 pub live can_redo = @history.can_redo()
 
@@ -102,3 +104,5 @@ fn save_and_warn(next: Term) {
 pub fn give_case(id: CaseId, pair: Pair) {
   if placing.give(@term, id, pair) is some(next) { save_and_warn(next) }
 }
+
+pub fn replace_term(next: Term, is_example: Bool = false) { save(Saved { term: next, is_example }) }

@@ -65,6 +65,10 @@ pub data Clinic {
 
 pub Clinic is Json
 
+pub fn Clinic.has_enough_to_plan(self) -> Bool {
+  @students.size >= 2 and not @supervisors.is_empty() and not @cases.is_empty()
+}
+
 // A student has one partner, so this replaces any pinned pair that either of the two was in.
 pub fn Clinic.pin_pair(edit self, pair: Pair) {
   @pinned_pairs.retain(other => not other.overlaps(pair))

@@ -118,11 +118,17 @@ pub data SavedTerm { clinic: Clinic, plan: Plan }
 
 pub Term is Json
 
-// A saved term may have been edited by hand, so its teams are checked again as it's loaded.
+// A saved term may have been edited by hand, so its pins and teams are checked again as it's
+// loaded.
 pub Term is StandIn {
   fn stand_in(self) -> SavedTerm {
     SavedTerm { clinic: @clinic, plan: Plan { pairs: @pairs, teams: @teams } }
   }
 
-  fn from_stand_in(take saved: SavedTerm) -> Term? { Term.following(saved.clinic, saved.plan) }
+  fn from_stand_in(take saved: SavedTerm) -> Term? {
+    var clinic = Clinic { ..saved.clinic, pinned_pairs: [] }
+    for pair in saved.clinic.pinned_pairs { clinic.pin_pair(pair) }
+    clinic.drop_stray_pins()
+    Term.following(clinic, saved.plan)
+  }
 }

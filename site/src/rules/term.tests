@@ -66,3 +66,12 @@ test "a saved term reads back, but a conflict that was edited into it opens the 
   expect json.decode<Term>(saved) == term and open_names(term).is_empty()
   expect open_names(json.decode<Term>(saved.replace("Bolt", "acme"))) == ["Wren"]
 }
+
+test "a saved term loses pins that contradict each other or name nobody" {
+  students = ["Ana", "Ben", "Cy"].map(name => student(name))
+  var clinic = clinic_of(students, [], [matter("Wren", pinned: [0, 7], pinned_supervisor: 7)])
+  clinic.pinned_pairs = [pair_of(0, 1), pair_of(1, 2), pair_of(7, 8)]
+  term = Term.from_stand_in(SavedTerm { clinic, plan: Plan {} })
+  expect term?.pairs == [pair_of(1, 2)]
+  expect term?.clinic.cases.values() == [matter("Wren", pinned: [0])]
+}

@@ -10,6 +10,7 @@ import ./case_sheet { CaseLink }
 import ./conflicts { ConflictAlert }
 import ./pins { CasePin, PairPin }
 import ./running { RunButtons, RunReport }
+import ./welcome { FirstSteps }
 import ./wording { obstacle_text, short_date }
 
 pub view Board() {
@@ -23,7 +24,7 @@ pub view Board() {
     <RunButtons/>
   </header>
   <RunReport/>
-  <Figures/>
+  if state.clinic.has_enough_to_plan() { <Figures/> } else { <FirstSteps/> }
   <ConflictAlert/>
   <OpenCases/>
   <Pairs/>
@@ -88,6 +89,9 @@ view OpenCase(id: CaseId) {
 
 view Pairs() {
   term = state.term
+
+  if term.clinic.students.is_empty() { return }
+
   most_hours = term.pairs.map(pair => workload.of_pair(term, pair).hours).max() else 0
   unpaired = term.clinic.students.keys().filter(id => term.pair_of(id) is none)
 

@@ -1,5 +1,6 @@
 import icons { Icon }
 import ../state
+import ./clinic_menu { ClinicMenu }
 
 pub view Masthead() {
   <header class="masthead">
@@ -22,5 +23,6 @@ pub view Masthead() {
     >
       <Icon name={icons.redo_2}/>
     </button>
+    <ClinicMenu/>
   </header>
 }

@@ -1,0 +1,58 @@
+import csv
+import test_tabs { BrowserTab, css, open_tab }
+import ./pages { figures, open_with, small_term }
+
+with test_tabs
+
+fn choose(tab: BrowserTab, item: Str) {
+  tab.click("Clinic menu")
+  tab.click(item)
+}
+
+fn open_file(tab: BrowserTab, contents: [u8]) {
+  choose(tab, "Open a backup")
+  tab.add_file("backup.json", "application/json", contents)
+  tab.drop_files(css(".drop-zone"), ["backup.json"])
+}
+
+test "the roster has each case's team, and no parties" {
+  tab = open_with(small_term())
+  choose(tab, "Download the roster, without parties")
+  rows = csv.rows(tab.downloads()[0].text(), ',').map(cells => cells.join("|"))
+  expect rows == [
+    "Case|Student|Partner|Supervisor|Hours|Languages|Hearings",
+    "Wren|Ana|Ben|Ruth|30|Spanish|2027-03-02; 2027-03-16",
+    "Lark|Ana|Ben|Sam|20||2027-03-16",
+    "Kite|Cy|Di|Ruth|40||2027-03-04",
+    "Tern||||15|Thai|2027-03-09",
+  ]
+}
+
+test "a backup opens in another browser" {
+  tab = open_with(small_term())
+  choose(tab, "Download a backup")
+  other = open_tab("/", browser: "laptop")
+  open_file(other, tab.downloads()[0].body)
+  expect figures(other) == ["3 of 4", "4 of 5", "40–50", "4 of 5"]
+  expect other.count(css("dialog, .example")) == 0
+}
+
+test "a file that isn't a backup changes nothing" {
+  tab = open_with(small_term())
+  open_file(tab, each(`{}`, "Dear Ruth"))
+  expect tab.is_visible("That file isn't a backup from this page, so nothing has changed.")
+  tab.click("Close")
+  expect tab.is_disabled("Undo")
+}
+
+test "replacing a clinic asks first, and can be undone" {
+  tab = open_with(small_term())
+  choose(tab, "Start an empty clinic")
+  tab.click("Cancel")
+  expect figures(tab)[0] == "3 of 4"
+  choose(tab, "Show the example")
+  tab.click("Replace")
+  expect figures(tab)[0] == "13 of 15" and tab.count(css(".example")) == 1
+  tab.click("Undo")
+  expect figures(tab)[0] == "3 of 4"
+}
