@@ -18,7 +18,7 @@ test "a director goes from an empty clinic to a staffed case" {
   add_person(tab, "Add a student", "Ana")
   go_to(tab, "Teams")
   tab.click("Add a case")
-  tab.type("Pinned student", "Ben")
+  tab.type("Pinned student 1", "Ben")
   tab.click("Save")
   expect tab.texts(css(".steps .done h3")) == ["Students", "Cases"]
   expect tab.texts(css(".open-case p")) == [

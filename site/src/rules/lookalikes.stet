@@ -23,7 +23,10 @@ pub fn undecided(clinic: Clinic) -> List<Lookalike> {
 }
 
 fn is_in_doubt(clinic: Clinic, party: Name, employer: Name) -> Bool {
-  are_alike(party, employer) and not clinic.told_apart.has((party, employer))
+  are_alike(party, employer)
+    and not clinic.told_apart.any(
+      ((one, other)) => one.essence == party.essence and other.essence == employer.essence
+    )
 }
 
 // Makes it a conflict, for everyone who has that employer, by adding the party's spelling.

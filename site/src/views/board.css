@@ -16,12 +16,32 @@
 .hours { display: flex; align-items: center; gap: 0.6rem }
 .total { min-width: 3rem; text-align: end; white-space: nowrap; font-variant-numeric: tabular-nums }
 
-.bar { flex: 1; display: flex; height: 0.65rem; border-radius: 3px; overflow: hidden; background: var(--muted) }
-.bar span { background: var(--tint); border-inline-end: 2px solid var(--card); print-color-adjust: exact }
+.bar {
+  flex: 1;
+  display: flex;
+  height: 0.65rem;
+  border-radius: 3px;
+  overflow: hidden;
+  background: var(--muted);
+}
+
+.bar span {
+  background: var(--tint);
+  border-inline-end: 2px solid var(--card);
+  print-color-adjust: exact;
+}
 
 .pair ul { display: grid; gap: 0.6rem; margin: 0; padding: 0; list-style: none }
 
-.case-row { display: flex; align-items: center; gap: 0.4rem; margin: 0; padding-inline-start: 0.65rem; border-inline-start: 3px solid var(--tint) }
+.case-row {
+  display: flex;
+  align-items: center;
+  gap: 0.4rem;
+  margin: 0;
+  padding-inline-start: 0.65rem;
+  border-inline-start: 3px solid var(--tint);
+}
+
 .case-row > div { flex: 1; display: flex; flex-wrap: wrap; align-items: baseline; gap: 0 0.6rem }
 .supervised { color: var(--tint); font-weight: 500 }
 .needs { flex-basis: 100% }

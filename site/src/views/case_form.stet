@@ -74,8 +74,8 @@ pub view CaseForm(id: CaseId, on.close) {
     />
     <DaysField label="Hearing dates" noun="Hearing" days={edit @hearings}/>
     <div class="side-by-side">
-      <StudentSelect label="Pinned student" chosen={edit @first_student}/>
-      <StudentSelect label="Second pinned student" chosen={edit @second_student}/>
+      <StudentSelect label="Pinned student 1" chosen={edit @first_student}/>
+      <StudentSelect label="Pinned student 2" chosen={edit @second_student}/>
       <SupervisorSelect label="Pinned supervisor" chosen={edit @supervisor}/>
     </div>
   </FormDialog>

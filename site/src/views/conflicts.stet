@@ -43,7 +43,7 @@ pub view ConflictAlert() {
         "{doubts.with_noun("possible conflict needs", "possible conflicts need")} your decision. "
       }
       if screens_needed > 0 {
-        "{screens_needed.with_noun("conflict needs", "conflicts need")} a screen."
+        "{screens_needed.with_noun("conflict needs", "conflicts need")} an ethical screen."
       }
     </p>
     <button class="small" on.click={screens.show(:conflicts)}>"Review conflicts"</button>
@@ -98,5 +98,5 @@ fn go_between(trail: Trail) -> Text {
 fn advice(trail: Trail) -> Text {
   shared = locale.list(trail.shared_cases.map(id => state.clinic.cases[id].code_name))
   code_name = state.clinic.cases[trail.case].code_name
-  "Needs a screen: {trail.person.name} works on {shared} with {go_between(trail)}, who mustn't discuss {code_name} there."
+  "Needs an ethical screen: {trail.person.name} works on {shared} with {go_between(trail)}, who mustn't discuss {code_name} there."
 }

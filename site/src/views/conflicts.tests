@@ -6,11 +6,11 @@ with test_tabs
 
 test "a conflict is followed through a partner to a shared supervisor, until a rerun stops it" {
   tab = open_with(small_term())
-  expect tab.texts(css(".conflict-alert p")) == ["1 conflict needs a screen."]
+  expect tab.texts(css(".conflict-alert p")) == ["1 conflict needs an ethical screen."]
   tab.click("Review conflicts")
   expect tab.texts(css(".stop strong")) == ["ACME Inc.", "Ana", "Ben", "Ruth", "Kite"]
   expect tab.texts(css(".advice"))
-    == ["Needs a screen: Ana works on Wren with Ruth, who mustn't discuss Kite there."]
+    == ["Needs an ethical screen: Ana works on Wren with Ruth, who mustn't discuss Kite there."]
 
   go_to(tab, "Teams")
   run_planner(tab)
@@ -26,6 +26,7 @@ test "a supervisor's conflict is followed through a pair that they supervise" {
   tab = open_with(term_of(records, [team_of(0, 1), team_of(0, 1, under: 1), team_of(0, 1)]))
   go_to(tab, "Conflicts")
   expect tab.texts(css(".stop strong")) == ["Bolt", "Sam", "Ana & Ben", "Wren"]
-  expect tab.texts(css(".advice"))
-    == ["Needs a screen: Sam works on Lark with Ana & Ben, who mustn't discuss Wren there."]
+  expect tab.texts(css(".advice")) == [
+    "Needs an ethical screen: Sam works on Lark with Ana & Ben, who mustn't discuss Wren there.",
+  ]
 }

@@ -10,7 +10,7 @@ fn open_with_doubt() -> BrowserTab {
   records.students[StudentId(1)] = student("Ben", worked: ["Dell Finance"])
   tab = open_with(small_term().with_records(records))
   expect tab.texts(css(".conflict-alert p"))
-    == ["1 possible conflict needs your decision. 1 conflict needs a screen."]
+    == ["1 possible conflict needs your decision. 1 conflict needs an ethical screen."]
   tab.click("Review conflicts")
   expect tab.texts(css(".doubt p"))
     == ["Ben has a tie to Dell Finance, and Dell is a party in Wren."]
@@ -28,7 +28,7 @@ test "a near match that's dismissed changes no team, and isn't raised again" {
   tab.click("They're different")
   tab.reload()
   expect open_cases(tab) == ["Tern"]
-  expect tab.texts(css(".conflict-alert p")) == ["1 conflict needs a screen."]
+  expect tab.texts(css(".conflict-alert p")) == ["1 conflict needs an ethical screen."]
 }
 
 test "a party can be checked without entering a case" {

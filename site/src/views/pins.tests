@@ -29,8 +29,8 @@ test "a pinned partner's conflict keeps a case open until the pair is unpinned" 
   tab.click("Pin Cy & Di")
   tab.click("Add a case")
   tab.type("Parties on all sides", "Crown")
-  tab.type("Pinned student", "Di")
-  tab.type("Second pinned student", "Di")
+  tab.type("Pinned student 1", "Di")
+  tab.type("Pinned student 2", "Di")
   tab.type("Pinned supervisor", "Sam")
   tab.click("Save")
   expect tab.attribute("Pin Avocet", "data-tip") == "Pinned to Di and Sam"

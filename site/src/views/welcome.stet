@@ -15,6 +15,13 @@ pub view ExampleNotice() {
       "This is a made-up clinic to try things on. Whatever you enter stays in this browser."
     </p>
     <button class="link" on.click={clinic_menu.start_empty()}>"Start your own clinic"</button>
+    <button
+      class="ghost icon small"
+      aria-label="Hide this notice"
+      on.click={state.replace_term(state.term, is_example: false)}
+    >
+      <Icon name={icons.x}/>
+    </button>
   </aside>
 }
 
