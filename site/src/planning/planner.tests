@@ -5,6 +5,7 @@ import ../rules/fixtures {
 }
 import ../rules/obstacles { obstacles }
 import ../rules/term { Team }
+import ../rules/workload
 
 fn supervisors_in(term: Term) -> List<Int> {
   term.clinic.cases.keys().map(id => Int(term.teams[id].supervisor))
@@ -128,4 +129,38 @@ test "the rules accept all that's proposed, and each case that's left open has a
   expect term.pairs.size == records.students.size / 2
   expect records.pinned_pairs.all(pinned => term.pairs.has(pinned))
   expect term.open_cases().all(id => not obstacles(term, records.cases[id]).is_empty())
+}
+
+// A clinic that's built around a hidden answer: student n and student n + 20 can take the five
+// cases whose ids leave n when divided by 20, and those come to 200 hours.
+pub fn large_clinic() -> Clinic {
+  var rng = random.new(7)
+  students = List.filled_by(
+    40,
+    n => student("Student {n}", worked: ["Firm{n}"], speaks: ["Language{n % 13}"], exams: [
+      1 + n % 7,
+      8 + n % 3,
+    ]),
+  )
+  supervisors = List.filled_by(6, n => supervisor("Supervisor {n}", worked: ["Firm{n}"]))
+  cases = List.filled_by(100, id => {
+    n = id % 20
+    matter(
+      "Case {id}",
+      hours: [10 + n, 70 - n, 20 + 2 * n, 60 - 2 * n, 40][id / 20],
+      parties: ["Firm{n + 1 + rng.below(19)}"],
+      needs: some_of(["Language{n % 13}", "Language{(n + 20) % 13}"], 0.4, edit rng),
+      heard: [1 + id / 20, 6 + id / 20],
+    )
+  })
+
+  clinic_of(students, supervisors, cases)
+}
+
+test "a large clinic is staffed in full, with hours that are close to even" {
+  set_time_limit(120s)
+  term = rerun(Term(large_clinic()))
+  expect term.open_cases() == []
+  hours = term.pairs.map(pair => workload.of_pair(term, pair).hours)
+  expect hours.filter(total => not 180 <= total <= 220) == []
 }
