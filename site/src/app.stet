@@ -42,7 +42,10 @@ view Page() {
     <ExampleNotice/>
     <main><Screens/></main>
     if screens.shown_case is some(id) { <CaseSheet id={id}/> }
-    if screens.edited_case is some(id) { <CaseForm id={id} on.close={screens.edit_case(none)}/> }
+    // The key starts the form over if another tab changes this case.
+    if screens.edited_case is some(id) {
+      <CaseForm key={state.clinic.cases.get(id)} id={id} on.close={screens.edit_case(none)}/>
+    }
     <dialog.ConfirmDialog/>
     <toasts.ToastList/>
     <tooltips.Tooltips/>

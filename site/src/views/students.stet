@@ -73,7 +73,11 @@ pub view Students() {
       }
     }
   </DataTable>
-  if @editing is some(id) { <StudentForm id={id} on.close={@editing = none}/> }
+
+  // The key starts the form over if another tab changes this student.
+  if @editing is some(id) {
+    <StudentForm key={state.clinic.students.get(id)} id={id} on.close={@editing = none}/>
+  }
 }
 
 view StudentForm(id: StudentId, on.close) {

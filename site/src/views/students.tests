@@ -1,4 +1,4 @@
-import test_tabs { css }
+import test_tabs { css, open_tab }
 import ./pages { figures, go_to, open_cases, open_with, small_term, table_column }
 
 with test_tabs
@@ -67,4 +67,19 @@ test "removing a student asks first, opens their cases, and can be undone" {
   expect figures(tab) == ["1 of 4", "2 of 4", "40", "1 of 5"]
   tab.click("Undo")
   expect open_cases(tab) == ["Tern"]
+}
+
+test "a form that was left open doesn't erase a conflict that another tab has entered" {
+  tab = open_with(small_term())
+  other = open_tab("/")
+  for each_tab in [tab, other] {
+    go_to(each_tab, "Students")
+    each_tab.click("Edit Ben")
+  }
+
+  other.type("Past employers and other ties", "Dell")
+  other.click("Save")
+  tab.type("Full name", "Benjamin")
+  tab.click("Save")
+  expect table_column(tab, 1)[1] == "Benjamin" and table_column(tab, 2)[1] == "Dell"
 }

@@ -64,7 +64,11 @@ pub view Supervisors() {
       }
     }
   </data_table.Table>
-  if @editing is some(id) { <SupervisorForm id={id} on.close={@editing = none}/> }
+
+  // The key starts the form over if another tab changes this supervisor.
+  if @editing is some(id) {
+    <SupervisorForm key={state.clinic.supervisors.get(id)} id={id} on.close={@editing = none}/>
+  }
 }
 
 view SupervisorForm(id: SupervisorId, on.close) {
