@@ -164,3 +164,23 @@ test "a large clinic is staffed in full, with hours that are close to even" {
   hours = term.pairs.map(pair => workload.of_pair(term, pair).hours)
   expect hours.filter(total => not 180 <= total <= 220) == []
 }
+
+test "a new case disturbs no team, and a rerun for it leaves no staffed case open" (seed: u32) {
+  records = crowded_clinic(seed)
+  var earlier = copy records
+  earlier.remove_case(CaseId(0))
+  planned = rerun(Term(earlier), steps: 20)
+  arrived = planned.with_records(records)
+  expect arrived.pairs == planned.pairs and arrived.teams == planned.teams
+
+  replanned = rerun(arrived, steps: 20)
+  expect planned.teams.all((id, _) => replanned.teams.has(id))
+}
+
+test "a pair is moved away from a supervisor who is conflicted on one of its cases" {
+  supervisors = [supervisor("Ruth"), supervisor("Sam", worked: ["Acme"])]
+  cases = [matter("Wren", parties: ["Acme"]), matter("Lark")]
+  records = clinic_of([student("Ana"), student("Ben")], supervisors, cases)
+  evenly_shared = term_of(records, [team_of(0, 1), team_of(0, 1, under: 1)])
+  expect supervisors_in(rerun(evenly_shared, steps: 400)) == [0, 0]
+}

@@ -1,4 +1,4 @@
-import test_tabs { css }
+import test_tabs { css, role }
 import ./pages { cases_of, go_to, open_cases, open_with, run_planner, small_term, table_column }
 
 with test_tabs
@@ -59,4 +59,16 @@ test "removing one hearing keeps the others" {
   tab.click("Remove hearing 1")
   tab.click("Save")
   expect table_column(tab, 4)[3] == "Mar 16, 2027"
+}
+
+test "a known name is suggested, but isn't chosen unless it's picked" {
+  tab = open_with(small_term())
+  go_to(tab, "Cases")
+  tab.click("Add a case")
+  tab.type("Parties on all sides", "Cro")
+  tab.press("enter")
+  tab.type("Parties on all sides", "bol")
+  tab.click(role(:option, "Bolt"))
+  tab.click("Save")
+  expect table_column(tab, 2)[0] == "Cro · Bolt"
 }

@@ -50,8 +50,7 @@ pub view NameField(label: Str, edit name: Text, edit problem: Text?) {
 
 pub view ChipsField(id: HtmlName, label: Str, hint: Str, known: [Name], edit chosen: List<Name>) {
   var typed = ""
-  live matches =
-    known.filter(name => not @typed.is_blank() and text_search.contains(name.text, @typed.trim()))
+  live offered = suggestions(Name(@typed), known, @chosen)
 
   <div class="field">
     <label for={id}>{label}</label>
@@ -60,12 +59,20 @@ pub view ChipsField(id: HtmlName, label: Str, hint: Str, known: [Name], edit cho
       allows_custom={true}
       no_options=""
       chosen={@chosen.map(to_option)}
-      options={@matches.map(to_option)}
+      options={@offered.map(to_option)}
       on.search={@typed = value}
       on.change={@chosen = names.from_entries(value.map(option => option.label))}
     />
     <small class="muted">{hint}</small>
   </div>
+}
+
+// Enter takes the first suggestion, so that has to be what was typed. Otherwise a party called
+// "Lee" could be saved as "Leeds Bank".
+fn suggestions(typed: Name, known: [Name], chosen: [Name]) -> List<Name> {
+  if typed.text.is_empty() or typed.is_among(chosen) { return [] }
+  matches = known.filter(name => text_search.contains(name.text, typed.text))
+  if matches.is_empty() { [] } else { names.without_repeats([typed] + matches) }
 }
 
 pub view EmployersField(edit chosen: List<Name>) {

@@ -1,6 +1,6 @@
 import test_tabs { css, open_tab, wait }
 import ../rules/clinic { CaseId }
-import ../rules/fixtures { matter }
+import ../rules/fixtures { clinic_of, matter, student, supervisor, team_of, term_of }
 import ../rules/term { Term }
 import ./pages { cases_of, figures, open_cases, open_with, run_planner, small_term }
 
@@ -55,4 +55,16 @@ test "another tab's work shows here, and can't be overwritten by Redo" {
   tab.click("Undo")
   run_planner(open_tab("/"))
   expect open_cases(tab) == ["Tern"] and tab.is_disabled("Redo")
+}
+
+test "planning from scratch evens out hours that a rerun would leave alone" {
+  students = ["Ana", "Ben", "Cy", "Di"].map(name => student(name))
+  cases = [42, 42, 40, 40].map(hours => matter("Wren", hours: hours))
+  teams = [team_of(0, 1), team_of(0, 1), team_of(2, 3), team_of(2, 3)]
+  tab = open_with(term_of(clinic_of(students, [supervisor("Ruth")], cases), teams))
+  run_planner(tab)
+  expect figures(tab)[2] == "80–84"
+  tab.click("Plan from scratch")
+  wait(1s)
+  expect figures(tab)[2] == "82"
 }
