@@ -1,3 +1,5 @@
+import ./fixtures { clinic_of, student, supervisor }
+
 test "shortened, reordered and mistyped names look alike" {
   (one, other) = each(
     ("Acme", "Acme Foods Inc."),
@@ -27,4 +29,12 @@ test "names that share only a word or a few letters don't" {
 
 test "it doesn't matter which name comes first" (one: Text, other: Text) {
   expect are_alike(Name(one), Name(other)) == are_alike(Name(other), Name(one))
+}
+
+test "a confirmed name is added for each student and supervisor who has that employer" {
+  students = [student("Ana", worked: ["Acme Foods"]), student("Ben", worked: ["Bolt"])]
+  var records = clinic_of(students, [supervisor("Ruth", worked: ["ACME FOODS"])], [])
+  confirm(edit records, Name("Acme"), Name("Acme Foods"))
+  expect people.everyone(records).map(person => Name("Acme").is_among(person.employers))
+    == [true, false, true]
 }

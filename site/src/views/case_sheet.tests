@@ -23,6 +23,7 @@ test "a case that's given to another pair is pinned there, and keeps its supervi
   tab.click("Lark")
   tab.click("Give and pin to Cy & Di")
   expect tab.texts(css(".standing strong")) == ["Cy & Di, under Sam"]
+  expect tab.texts(css(".verdicts div > span")) == ["Ana & Ben · 30 h", "Cy & Di · 60 h"]
   expect tab.texts(css(".verdicts small"))
     == ["The case is pinned to Cy.", "The case is pinned to Di."]
   tab.click("Close")

@@ -1,4 +1,4 @@
-import test_tabs { css, wait }
+import test_tabs { css, open_tab, wait }
 import ../rules/fixtures { clinic_of, matter, student, supervisor, team_of, term_of }
 import ./pages { cases_of, go_to, open_cases, open_with, run_planner, small_term }
 
@@ -54,5 +54,17 @@ test "a partner can be pinned and unpinned on a student's form" {
     go_to(tab, "Teams")
     expect tab.attribute("Pin Di & Ed", "aria-pressed") == is_pressed
     expect tab.is_visible("Without a partner: Cy") and open_cases(tab) == ["Kite", "Tern"]
+  }
+}
+
+test "a form that's saved untouched keeps its record and its pins" {
+  tab = open_tab("/")
+  for (screen, name) in [
+    ("Cases", "Junco"), ("Students", "Dev Raman"), ("Supervisors", "Ruth Adler"),
+  ] {
+    go_to(tab, screen)
+    tab.click("Edit {name}")
+    tab.click("Save")
+    expect tab.count(css("dialog")) == 0 and tab.is_disabled("Undo")
   }
 }
