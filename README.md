@@ -34,12 +34,12 @@ The brief leaves these open. Each says what the page does today.
 - On any day, a pair has no more hearings than it has students without an exam.
 - A staffed case has everyone who is pinned to it, and a pinned partner is never paired with anyone else. A pin never overrides the rules above: the case stays open instead.
 
-It's also proved that an open case is never refused to a present pair and a supervisor who keep those rules, that its list of obstacles is empty only if such a team could take it now, and that the planner never alters what was entered. The claims are in [term.stet](site/src/rules/term.stet), [promises.stet](site/src/rules/promises.stet), [obstacles.stet](site/src/rules/obstacles.stet) and [planner.stet](site/src/planning/planner.stet).
+It's also proved that an open case is never refused when it's offered to a present pair and a supervisor who keep those rules, that its list of obstacles is empty only if such a team could take it now, and that the planner never alters what was entered. The claims are in [term.stet](site/src/rules/term.stet), [promises.stet](site/src/rules/promises.stet), [obstacles.stet](site/src/rules/obstacles.stet) and [planner.stet](site/src/planning/planner.stet).
 
 **Only tested:**
 
 - How good a plan is. The planner is a search, and may miss the best one. It matches an exhaustive search on 60 small clinics, and fully staffs one of 40 students and 100 cases.
-- That pinned partners are always paired, and that an edit leaves alone the teams that it doesn't rule out.
+- That each case which the planner leaves open has an obstacle, that pinned partners are always paired, and that an edit leaves alone the teams that it doesn't rule out.
 - Which obstacles are named, the near matches, the ethical screens, who attends a hearing, and the totals.
 - All that the page draws, its forms, Undo, saving, backups and the roster. The printout has only been looked at.
 
