@@ -13,16 +13,6 @@ A first visit shows a made-up clinic. Try things on that, or choose **Start your
 3. **Pin** the partners and teams that have begun work. Run the planner again as cases arrive. It lists what it changed, and there's Undo.
 4. **Conflicts** follows each conflict through partners and shared supervisors, asks about names that nearly match, and checks a party before you take a case. **Hearings** says who can go to each.
 
-## Open questions
-
-The brief leaves these open. Each says what the page does today.
-
-- **Does a conflict rule out more than a partner?** No. If a conflicted person shares other cases with that case's supervisor or pair, the page says that it needs an ethical screen, and the planner tries to avoid that in choosing supervisors.
-- **Does it follow a former partner?** No. Once a pair is parted, the other student can take the case. Pin the pair to prevent that.
-- **Can a student attend two hearings on one day?** No, since hearings have no times.
-- **What about an odd number of students?** One has no partner and no cases, and the board says who.
-- **Can a supervisor supply a language?** No, one of the pair has to speak it. If that student can't attend a hearing, the case is still staffed, and the page says to book an interpreter.
-
 ## The rules
 
 **Proved,** for every set of teams that the page can hold, whether it came from the planner, an edit or a file:
@@ -46,6 +36,11 @@ It's also proved that an open case is never refused when it's offered to a prese
 **Other rules that you'd notice:**
 
 - Names match regardless of case, accents, spacing, punctuation, "the", "and" and endings such as "Inc.". A near match isn't a conflict until you say so. The page knows nothing of subsidiaries or ties that weren't entered, so it doesn't replace the clinic's own conflict check.
+- A conflict rules out a person and their partner, and a shared supervisor needs only an ethical screen. The page asks for one when a conflicted person shares other cases with that case's supervisor or pair, and the planner tries to avoid that in choosing supervisors.
+- A conflict doesn't follow a former partner. Once a pair is parted, the other student can take the case. Pin the pair to prevent that.
+- A student attends one hearing a day.
+- With an odd number of students, one stays unpaired and has no cases. The board says who.
+- A supervisor's languages don't count, so one of the pair has to speak each. If that student can't attend a hearing, the case is still staffed, and the page says to book an interpreter.
 - An edit that rules out a team reopens its case at once, with a notice.
 - The planner puts pinned cases first, then keeps staffed cases staffed, then staffs as many as it can, and then weighs even hours against changing the teams. Anything that isn't pinned may move. **Plan from scratch** sets the unpinned teams aside first.
 - The page ignores today's date. A hearing counts until it's removed, and so does a finished case.
