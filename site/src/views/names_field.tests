@@ -1,0 +1,137 @@
+import test_tabs { BrowserTab, css, open_blank_tab }
+import ../rules/fixtures { clinic_of, matter, student, supervisor, term_of }
+import ./pages { cases_of, go_to, open_cases, open_with, run_planner, table_column }
+
+with test_tabs
+
+const employers = "Past employers and other ties"
+const parties = "Parties on all sides"
+
+table Form | screen: Str   | button: Str | field: Str {
+  cy       | "Students"    | "Edit Cy"   | employers
+  ruth     | "Supervisors" | "Edit Ruth" | employers
+  wren     | "Cases"       | "Edit Wren" | parties
+}
+
+fn open_clinic() -> BrowserTab {
+  records = clinic_of([student("Cy"), student("Di")], [supervisor("Ruth")], [matter("Wren")])
+  open_with(term_of(records, []))
+}
+
+fn open_form(tab: BrowserTab, form: Form) {
+  go_to(tab, form.screen)
+  tab.click(form.button)
+}
+
+fn saved_names(tab: BrowserTab) -> Text { table_column(tab, 2)[0] }
+
+fn save_one_name(tab: BrowserTab, form: Form, name: Str) {
+  open_form(tab, form)
+  tab.type(form.field, name)
+  tab.press("enter")
+  tab.click("Save")
+  expect saved_names(tab) == name
+}
+
+fn plan_with(person: Form, employer: Str, party: Str) -> BrowserTab {
+  tab = open_clinic()
+  save_one_name(tab, person, employer)
+  save_one_name(tab, :wren, party)
+  go_to(tab, "Teams")
+  run_planner(tab)
+  tab
+}
+
+test "a name with a comma is still one name after a reload, and after it's saved again" {
+  tab = open_clinic()
+  form = each(Form.cy, Form.wren)
+  save_one_name(tab, form, "Smith, Jones & Brown LLP")
+  tab.reload()
+  open_form(tab, form)
+  expect tab.count(css(".chip")) == 1
+  tab.click("Save")
+  expect saved_names(tab) == "Smith, Jones & Brown LLP"
+}
+
+test "a comma doesn't hide a student's conflict" {
+  set_time_limit(120s)
+  party = each("Smith, Jones & Brown LLP", `"Smith, Jones & Brown LLP"`, "Smith Jones and Brown")
+  tab = plan_with(:cy, "Smith, Jones & Brown LLP", party)
+  expect open_cases(tab) == ["Wren"]
+  expect tab.texts(css(".open-case p"))
+    == ["Fewer than two students are clear of conflicts. Cy is conflicted."]
+}
+
+test "a comma doesn't hide a supervisor's conflict" {
+  tab = plan_with(
+    :ruth,
+    "Department of Children, Youth and Families",
+    "Department of Children Youth and Families",
+  )
+  expect open_cases(tab) == ["Wren"]
+  expect tab.texts(css(".open-case p")) == ["Every supervisor is conflicted."]
+}
+
+test "a comma doesn't invent a conflict" {
+  set_time_limit(120s)
+  (employer, party) =
+    each(("Meridian Bank, N.A.", "Harbor Bank, N.A."), ("Smith, Jones & Brown LLP", "Smith, Maria"))
+  tab = plan_with(:cy, employer, party)
+  go_to(tab, "Cases")
+  expect table_column(tab, 6) == ["Cy & Di, under Ruth"]
+}
+
+test "pasted names end at line breaks and semicolons, and keep their commas" {
+  tab = open_clinic()
+  open_form(tab, :wren)
+  tab.paste(parties, "Doe, Jane\nAcme, Inc.; Bolt")
+  tab.click("Save")
+  expect saved_names(tab) == "Doe, Jane · Acme, Inc. · Bolt"
+}
+
+test "commas separate languages" {
+  tab = open_clinic()
+  go_to(tab, "Students")
+  tab.click("Edit Di")
+  tab.type("Languages spoken", "Spanish, French")
+  tab.click("Save")
+  expect table_column(tab, 3) == ["", "Spanish · French"]
+  open_form(tab, :wren)
+  tab.type("Languages needed", "French")
+  tab.click("Save")
+  expect table_column(tab, 3) == ["French"]
+  go_to(tab, "Teams")
+  run_planner(tab)
+  expect cases_of(tab, "Cy & Di") == ["Wren"]
+}
+
+// The page wrote this when a comma still ended a name.
+const earlier_term = `{"clinic":{"students":[[0,{"name":"Cy",`
+  + `"employers":["Smith","Jones & Brown LLP"],"languages":[],"exam_days":[]}],`
+  + `[1,{"name":"Di","employers":[],"languages":[],"exam_days":[]}]],`
+  + `"supervisors":[[0,{"name":"Ruth","employers":[]}]],`
+  + `"cases":[[0,{"code_name":"Wren","hours":10,"parties":["\"Smith, Jones & Brown LLP\""],`
+  + `"languages":[],"hearings":[],"pins":{"students":[]}}]],"pinned_pairs":[],"told_apart":[]},`
+  + `"plan":{"pairs":[{"first":0,"second":1}],`
+  + `"teams":[[0,{"pair":{"first":0,"second":1},"supervisor":0}]]}}`
+
+test "an earlier clinic or backup opens with the names and teams that it had" {
+  tab = open_blank_tab()
+  is_backup = each(false, true)
+  if is_backup {
+    tab.visit("/")
+    tab.click("Clinic menu")
+    tab.click("Open a backup")
+    tab.add_file("backup.json", "application/json", earlier_term)
+    tab.drop_files(css(".drop-zone"), ["backup.json"])
+  } else {
+    tab.store(:local, "clinic", `{"term":` + earlier_term + `}`)
+    tab.visit("/")
+  }
+
+  expect cases_of(tab, "Cy & Di") == ["Wren"]
+  expect tab.texts(css(".conflict-alert p")) == ["1 possible conflict needs your decision."]
+  open_form(tab, :cy)
+  tab.click("Save")
+  expect saved_names(tab) == "Smith · Jones & Brown LLP"
+}
