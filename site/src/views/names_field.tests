@@ -1,3 +1,4 @@
+import random
 import test_tabs { BrowserTab, css, open_blank_tab }
 import ../rules/fixtures { clinic_of, matter, student, supervisor, term_of }
 import ./pages { cases_of, go_to, open_cases, open_with, run_planner, table_column }
@@ -87,6 +88,57 @@ test "pasted names end at line breaks and semicolons, and keep their commas" {
   tab.paste(parties, "Doe, Jane\nAcme, Inc.; Bolt")
   tab.click("Save")
   expect saved_names(tab) == "Doe, Jane · Acme, Inc. · Bolt"
+}
+
+type Ending = enter | semicolon | leaving | pasted_then_enter | pasted_line_break | pasted_tab
+
+fn enter_name(tab: BrowserTab, field: Str, name: Str, ending: Ending) {
+  match ending {
+    :enter | :leaving => tab.type(field, name)
+    :semicolon => tab.type(field, "{name};")
+    :pasted_then_enter => tab.paste(field, name)
+    :pasted_line_break => tab.paste(field, "{name}\r\n")
+    :pasted_tab => tab.paste(field, "{name}\t")
+  }
+
+  if ending is :enter | :pasted_then_enter | :leaving {
+    expect tab.value(field) == name
+    tab.press(if ending == :leaving { "tab" } else { "enter" })
+  }
+}
+
+const words: List<Text> = ["Doe", "Inc.", "N.A.", "LLP", "Jr.", "O'Neill", "Olé", "北京", `"Bo"`]
+const joints: List<Text> = [", ", ",", " , ", ",, ", " ", " & ", "-", "/", ": ", " | "]
+
+// The number keeps any two from being the same name.
+fn drawn_name(edit rng: random.Rng, number: Int) -> Text {
+  var name = "No {number}"
+  for _ in 0..=rng.below(3) {
+    name += joints[rng.below(joints.size)] + words[rng.below(words.size)]
+  }
+
+  name
+}
+
+test "whatever is entered as one name is saved as that name, however it's ended" {
+  set_time_limit(120s)
+  form = each(Form.cy, Form.ruth, Form.wren)
+  var rng = random.new(Int(form))
+  var endings = List.filled_by(3 * Ending.all.size, i => Ending.all[i % Ending.all.size])
+  rng.shuffle(edit endings)
+
+  tab = open_clinic()
+  open_form(tab, form)
+  var entered = List<Text>()
+  for number, ending in endings {
+    name = drawn_name(edit rng, number)
+    enter_name(tab, form.field, name, ending)
+    entered.push(name)
+    expect tab.count(css(".chip")) == entered.size and tab.value(form.field) == ""
+  }
+
+  tab.click("Save")
+  expect saved_names(tab) == entered.join(" · ")
 }
 
 test "commas separate languages" {
