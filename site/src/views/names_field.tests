@@ -1,5 +1,5 @@
 import random
-import test_tabs { BrowserTab, css, open_blank_tab }
+import test_tabs { BrowserTab, css, open_blank_tab, wait }
 import ../rules/fixtures { clinic_of, matter, student, supervisor, term_of }
 import ./pages { cases_of, go_to, open_cases, open_with, run_planner, table_column }
 
@@ -139,6 +139,66 @@ test "whatever is entered as one name is saved as that name, however it's ended"
 
   tab.click("Save")
   expect saved_names(tab) == entered.join(" · ")
+}
+
+fn open_with_chips() -> BrowserTab {
+  tab = open_clinic()
+  open_form(tab, :wren)
+  tab.type(parties, `Acme; ;"Bolt; Nut";ACME;Crown;`)
+  tab
+}
+
+test "a click on a name lets it be corrected, and it keeps its place" {
+  tab = open_with_chips()
+  tab.type(parties, "Dell")
+  tab.click(css(".chip > *", text: "Acme"))
+  expect tab.value(parties) == "Acme" and tab.is_focused(parties)
+  tab.type(parties, "Apex")
+  tab.click("Save")
+  expect saved_names(tab) == `Apex · "Bolt; Nut" · Crown · Dell`
+}
+
+test "Backspace begins to correct the last name, and Escape puts it back" {
+  tab = open_with_chips()
+  for _ in 0..2 { tab.press("backspace") }
+  expect tab.value(parties) == "Crow"
+  tab.press("escape")
+  tab.press("enter")
+  expect saved_names(tab) == `Acme · "Bolt; Nut" · Crown`
+}
+
+test "a name is removed by its button, by the keys, or by erasing it" {
+  tab = open_with_chips()
+  tab.type(parties, "Dell;")
+  for key in ["left", "left", "left", "right", "delete"] { tab.press(key) }
+  expect tab.is_focused(parties)
+  tab.click("Remove: Acme")
+  tab.focus(parties)
+  tab.key_down("backspace")
+  for _ in 0..8 { tab.key_repeat("backspace") }
+  tab.key_up("backspace")
+  tab.click("Save")
+  expect saved_names(tab) == `"Bolt; Nut"`
+}
+
+test "a paste goes where the caret is" {
+  tab = open_clinic()
+  open_form(tab, :wren)
+  tab.type(parties, "Aclt")
+  for _ in 0..2 { tab.press("left") }
+  tab.paste(parties, "me\nBo")
+  tab.click("Save")
+  expect saved_names(tab) == "Acme · Bolt"
+}
+
+test "Save takes one click, even if the unfinished name needs a new row" {
+  tab = open_with_chips()
+  tab.type(parties, "The Department of Children and Youth and Families of the State")
+  tab.point_at("Save", 10.0, 4.0)
+  tab.pointer_down()
+  wait(100ms)
+  tab.pointer_up()
+  expect tab.count(css("dialog")) == 0 and saved_names(tab).ends_with("of the State")
 }
 
 test "commas separate languages" {
