@@ -35,6 +35,8 @@ It's also proved that an open case is never refused when it's offered to a prese
 
 **Other rules that you'd notice:**
 
+- In the fields for parties and past employers, a comma is part of the name, typed or pasted, and needs no quotes. Enter, a semicolon, a pasted line break or tab, or leaving the field ends a name. A name that has a semicolon of its own goes in double quotes. Commas do separate languages.
+- Saved clinics and backups open with the names that they have. If one has a name in pieces, such as "Smith" and "Jones & Brown LLP", enter it again as one.
 - Names match regardless of case, accents, spacing, punctuation, "the", "and" and endings such as "Inc.". A near match isn't a conflict until you say so. The page knows nothing of subsidiaries or ties that weren't entered, so it doesn't replace the clinic's own conflict check.
 - A conflict rules out a person and their partner, and a shared supervisor needs only an ethical screen. The page asks for one when a conflicted person shares other cases with that case's supervisor or pair, and the planner tries to avoid that in choosing supervisors.
 - A conflict doesn't follow a former partner. Once a pair is parted, the other student can take the case. Pin the pair to prevent that.
@@ -56,4 +58,4 @@ It's also proved that an open case is never refused when it's offered to a prese
 
 In site/src, rules/ has the records and the rules, planning/ has the search, whose answers the rules check, state.stet has what's saved, and views/ has the screens.
 
-The tables, dialogs, tabs, menu, toasts, tooltips, shortcuts, chips, uploads, avatars and icons are Stet's own parts. extra/sortable was left out: a pair's cases have no order, and many pairs can't take a given case, so a list that says why suits a move better than dragging does.
+The tables, dialogs, tabs, menu, toasts, tooltips, shortcuts, suggestions, language chips, uploads, avatars and icons are Stet's own parts. MultiSelect was left out for parties and employers, because it always ends an entry at a comma, so their chips are drawn beside a Combobox. extra/sortable was left out: a pair's cases have no order, and many pairs can't take a given case, so a list that says why suits a move better than dragging does.

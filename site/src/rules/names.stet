@@ -49,21 +49,9 @@ fn telling_words(text: Str) -> List<Text> {
   words
 }
 
-// Makes a list of names from a field's entries, without blanks or repeats. A comma ends an entry
-// there, so "Acme, Inc." arrives in two pieces, which are joined again.
+// Makes a list of names from a field's entries, without blanks or repeats.
 pub fn from_entries(entries: [Text]) -> List<Name> {
-  var joined = List<Name>()
-  for entry in entries {
-    name = Name(entry)
-    if name.text.is_empty() { continue }
-    if legal_endings.has(simplified(name.text)) and joined.pop() is some(start) {
-      joined.push(Name("{start.text}, {name.text}"))
-    } else {
-      joined.push(name)
-    }
-  }
-
-  without_repeats(joined)
+  without_repeats(entries.map(entry => Name(entry)).filter(name => not name.text.is_empty()))
 }
 
 pub fn without_repeats(names: [Name]) -> List<Name> {

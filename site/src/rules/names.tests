@@ -16,8 +16,8 @@ test "different names stay different" {
   expect not are_same("北京银行", "上海银行")
 }
 
-test "entries lose their blanks and repeats, and a legal ending rejoins its name" {
-  expect texts(from_entries(["Acme", "Inc.", " ", "Bolt", "ACME"])) == ["Acme, Inc.", "Bolt"]
+test "entries lose their blanks and repeats, and are never joined" {
+  expect texts(from_entries(["Acme", "Inc.", " ", "Bolt", "ACME"])) == ["Acme", "Inc.", "Bolt"]
   expect texts(from_entries(["The Company"])) == ["The Company"]
   expect texts(from_entries(["Acme", "The Limited"])) == ["Acme", "The Limited"]
 }

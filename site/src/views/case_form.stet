@@ -1,6 +1,7 @@
 import ../rules/clinic { Case, CaseId, Hours, Pins, StudentId, SupervisorId }
 import ../state
-import ./forms { ChipsField, DaysField, FormDialog, NameField }
+import ./forms { DaysField, FormDialog, LanguagesField, NameField }
+import ./names_field { NamesField }
 import ./pins { StudentSelect, SupervisorSelect }
 
 const birds: List<Text> = [
@@ -58,18 +59,10 @@ pub view CaseForm(id: CaseId, on.close) {
       <NameField label="Code name" name={edit @draft.code_name} problem={edit @problem}/>
       <label>"Expected hours" <input required inputmode="numeric" value={edit @hours}/></label>
     </div>
-    <ChipsField
-      id="parties"
-      label="Parties on all sides"
-      hint="Press Enter after each. Put a name that has a comma in double quotes."
-      known={state.clinic.known_names()}
-      chosen={edit @draft.parties}
-    />
-    <ChipsField
-      id="languages"
+    <NamesField id="parties" label="Parties on all sides" chosen={edit @draft.parties}/>
+    <LanguagesField
       label="Languages needed"
       hint="Besides the one that the clinic works in. One of the pair has to speak each."
-      known={state.clinic.known_languages()}
       chosen={edit @draft.languages}
     />
     <DaysField label="Hearing dates" noun="Hearing" days={edit @hearings}/>

@@ -23,7 +23,7 @@ test "a new case passes over the least busy pair if one of them is conflicted" {
   tab.click("Add a case")
   expect tab.value("Code name") == "Avocet"
   tab.type("Expected hours", "5")
-  tab.type("Parties on all sides", "J. Doe, crown ltd")
+  tab.type("Parties on all sides", "J. Doe; crown ltd")
   tab.click("Save")
   expect open_cases(tab) == ["Tern", "Avocet"]
   run_planner(tab)

@@ -7,6 +7,7 @@ import widgets/combobox
 import widgets/dialog
 import ../rules/names { Name }
 import ../state
+import ./names_field { NamesField }
 
 // Ids are random so that two tabs can't hand out the same one, and none is used again.
 pub fn new_id() -> Int { Random.below(1 << 50) }
@@ -48,14 +49,15 @@ pub view NameField(label: Str, edit name: Text, edit problem: Text?) {
   </div>
 }
 
-pub view ChipsField(id: HtmlName, label: Str, hint: Str, known: [Name], edit chosen: List<Name>) {
+// Unlike a party or an employer, a language ends at a comma.
+pub view LanguagesField(label: Str, hint: Str, edit chosen: List<Name>) {
   var typed = ""
-  live offered = suggestions(Name(@typed), known, @chosen)
+  live offered = suggestions(Name(@typed), state.clinic.known_languages(), @chosen)
 
   <div class="field">
-    <label for={id}>{label}</label>
+    <label for="languages">{label}</label>
     <combobox.MultiSelect
-      id={id}
+      id="languages"
       allows_custom={true}
       no_options=""
       chosen={@chosen.map(to_option)}
@@ -67,8 +69,8 @@ pub view ChipsField(id: HtmlName, label: Str, hint: Str, known: [Name], edit cho
   </div>
 }
 
-// Enter takes the first suggestion, so that has to be what was typed. Otherwise a party called
-// "Lee" could be saved as "Leeds Bank".
+// Enter takes the first suggestion, so that has to be what was typed. Otherwise "Malay" could be
+// saved as "Malayalam".
 fn suggestions(typed: Name, known: [Name], chosen: [Name]) -> List<Name> {
   if typed.text.is_empty() or typed.is_among(chosen) { return [] }
   matches = known.filter(name => text_search.contains(name.text, typed.text))
@@ -76,11 +78,10 @@ fn suggestions(typed: Name, known: [Name], chosen: [Name]) -> List<Name> {
 }
 
 pub view EmployersField(edit chosen: List<Name>) {
-  <ChipsField
+  <NamesField
     id="employers"
     label="Past employers and other ties"
-    hint="Press Enter after each. A case with any of these as a party is a conflict."
-    known={state.clinic.known_names()}
+    hint="A case with any of these as a party is a conflict."
     chosen={edit @chosen}
   />
 }

@@ -129,6 +129,7 @@ test "whatever is entered as one name is saved as that name, however it's ended"
 
   tab = open_clinic()
   open_form(tab, form)
+  expect tab.has_text(css("dialog small"), "A comma is part of the name.")
   var entered = List<Text>()
   for number, ending in endings {
     name = drawn_name(edit rng, number)
@@ -199,6 +200,24 @@ test "Save takes one click, even if the unfinished name needs a new row" {
   wait(100ms)
   tab.pointer_up()
   expect tab.count(css("dialog")) == 0 and saved_names(tab).ends_with("of the State")
+}
+
+test "a long name fits a phone, and a click elsewhere ends it" {
+  tab = open_with_chips()
+  tab.resize(360, 740)
+  tab.type(parties, "The Department of Children, Youth and Families of the State")
+  tab.click("Code name")
+  expect tab.count(css(".chip")) == 4 and tab.value(parties) == ""
+  expect not tab.overflows_horizontally(css("dialog"))
+}
+
+test "Enter takes the suggestion that the arrows are on, and not what was typed too" {
+  tab = open_clinic()
+  save_one_name(tab, :cy, "Smith, Jones & Brown LLP")
+  open_form(tab, :wren)
+  tab.type(parties, "smith, j")
+  for key in ["down", "enter", "enter"] { tab.press(key) }
+  expect saved_names(tab) == "Smith, Jones & Brown LLP"
 }
 
 test "commas separate languages" {

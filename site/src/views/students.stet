@@ -4,7 +4,7 @@ import extra/data_table { DataTable, actions_column, column }
 import ../rules/clinic { Student, StudentId }
 import ../rules/workload
 import ../state
-import ./forms { ChipsField, DaysField, FormDialog, NameField, RowButtons }
+import ./forms { DaysField, FormDialog, LanguagesField, NameField, RowButtons }
 import ./pins { StudentSelect }
 import ./wording { dates_text, names_text }
 
@@ -109,11 +109,9 @@ view StudentForm(id: StudentId, on.close) {
   >
     <NameField label="Full name" name={edit @draft.name} problem={edit @problem}/>
     <forms.EmployersField chosen={edit @draft.employers}/>
-    <ChipsField
-      id="languages"
+    <LanguagesField
       label="Languages spoken"
       hint="Besides the one that the clinic works in."
-      known={state.clinic.known_languages()}
       chosen={edit @draft.languages}
     />
     <DaysField label="Exam days" noun="Exam day" days={edit @exam_days}/>
