@@ -25,3 +25,8 @@ test "entries lose their blanks and repeats, and are never joined" {
 test "a saved name reads back as the same name" (typed: Text) {
   expect Name.from_stand_in(Name(typed).stand_in()) == Name(typed)
 }
+
+test "a comma doesn't hide a match in a name that's all common words" {
+  expect are_same("The Limited, Inc.", "The Limited Inc.")
+  expect are_same(`"The Limited, Inc."`, "The Limited, Inc.")
+}
