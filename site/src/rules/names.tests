@@ -30,3 +30,30 @@ test "a comma doesn't hide a match in a name that's all common words" {
   expect are_same("The Limited, Inc.", "The Limited Inc.")
   expect are_same(`"The Limited, Inc."`, "The Limited, Inc.")
 }
+
+table Word    | text: Str {
+  smith       | "Smith"
+  initials    | "N.A."
+  article     | "The"
+  conjunction | "and"
+  limited     | "Limited"
+  inc         | "Inc."
+}
+
+table Gap | text: Str {
+  space   | " "
+  comma   | ", "
+  tight   | ","
+  loose   | " , "
+  wide    | "，"
+}
+
+test "two spellings of a name match, wherever either has commas" (
+  first: Word,
+  rest: List<(Gap, Gap, Word)>,
+  is_quoted: Bool,
+) {
+  one = first.text + rest.map(((gap, _, word)) => gap.text + word.text).join("")
+  other = first.text + rest.map(((_, gap, word)) => gap.text + word.text).join("")
+  expect are_same(one, if is_quoted { "\"{other}\"" } else { other })
+}
