@@ -20,8 +20,12 @@ pub type Name {
 
 pub fn Name.new(typed: Str) -> Name {
   text = unicode.trim(typed)
-  words = telling_words(text)
-  essence = if words.is_empty() { text_search.fold(text) } else { words.join("") }
+  all_words = plain_words(text)
+  words = all_words.filter(is_telling)
+
+  // "The Limited, Inc." has no telling word, so all of its words count.
+  counted = if words.is_empty() { all_words } else { words }
+  essence = if counted.is_empty() { text_search.fold(text) } else { counted.join("") }
   Name { text, words, essence }
 }
 
@@ -38,16 +42,17 @@ fn simplified(text: Str) -> Text {
   text_search.fold(text).replace(".", "").replace("'", "").replace("’", "")
 }
 
-// Returns the words that tell a name from others, without their case, accents and punctuation.
-fn telling_words(text: Str) -> List<Text> {
+// Returns a name's words, without their case, accents and punctuation.
+fn plain_words(text: Str) -> List<Text> {
   var words = List<Text>()
   for word in unicode.split_where(simplified(text), c => not unicode.is_word_char(c)) {
-    if word.is_empty() or filler_words.has(word) or legal_endings.has(word) { continue }
-    words.push(word)
+    if not word.is_empty() { words.push(word) }
   }
 
   words
 }
+
+fn is_telling(word: Text) -> Bool { not filler_words.has(word) and not legal_endings.has(word) }
 
 // Makes a list of names from a field's entries, without blanks or repeats.
 pub fn from_entries(entries: [Text]) -> List<Name> {
