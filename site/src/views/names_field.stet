@@ -120,6 +120,7 @@ pub view NamesField(id: HtmlName, label: Str, hint: Str = "", edit chosen: List<
     <label for={id}>{label}</label>
     <div
       class="multi-select"
+      role="presentation"
       on.click={if event.target_is_self { Window.focus(id) }}
       on.keydown={if event.in_text_field { press_in_field(event) }}
     >
