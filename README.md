@@ -36,6 +36,7 @@ It's also proved that an open case is never refused when it's offered to a prese
 **Other rules that you'd notice:**
 
 - In the fields for parties and past employers, a comma is part of the name, typed or pasted, and needs no quotes. Enter, a semicolon, a pasted line break or tab, or leaving the field ends a name. A name that has a semicolon of its own goes in double quotes. Commas do separate languages.
+- Someone may still type a list with commas. So where a party and an employer don't match, but a comma-separated part of one matches the other or one of its parts, the page asks under **Names that look alike**, and the check before intake mentions it. A part that's only a legal ending, such as "Inc." or "N.A.", doesn't count.
 - Saved clinics and backups open with the names that they have. If one has a name in pieces, such as "Smith" and "Jones & Brown LLP", enter it again as one.
 - Names match regardless of case, accents, spacing, punctuation, "the", "and" and endings such as "Inc.". A near match isn't a conflict until you say so. The page knows nothing of subsidiaries or ties that weren't entered, so it doesn't replace the clinic's own conflict check.
 - A conflict rules out a person and their partner, and a shared supervisor needs only an ethical screen. The page asks for one when a conflicted person shares other cases with that case's supervisor or pair, and the planner tries to avoid that in choosing supervisors.

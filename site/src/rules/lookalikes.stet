@@ -49,6 +49,8 @@ pub fn are_alike(one: Name, other: Name) -> Bool {
   is_short_for(one, other)
     or is_short_for(other, one)
     or begin_alike(one, other)
+    or has_part_matching(one, other)
+    or has_part_matching(other, one)
     or is_one_slip_apart(one.essence.bytes, other.essence.bytes)
 }
 
@@ -67,6 +69,11 @@ fn is_short_for(short: Name, long: Name) -> Bool {
 
 fn begin_alike(one: Name, other: Name) -> Bool {
   one.words.size >= 2 and other.words.size >= 2 and one.words[..2] == other.words[..2]
+}
+
+// "Crown, Quick-Mart" is one name, but may have been meant as two.
+fn has_part_matching(list: Name, other: Name) -> Bool {
+  list.parts.any(part => part == other.essence or other.parts.has(part))
 }
 
 // A slip is a letter that's wrong, missing or extra, or two that are swapped. Short names differ

@@ -11,14 +11,29 @@ const legal_endings: List<Text> = [
   "llp", "lp", "ltd", "pc", "plc", "pllc",
 ]
 
+// These are legal endings too, but they count in a match, since some are also names, as in "Li Na".
+const other_legal_endings: List<Text> = ["ag", "bv", "fsb", "gmbh", "lllp", "na", "nv", "pa", "sa"]
+
 // `text` is the name as it was typed. Two names mean the same if they have the same `essence`.
 pub type Name {
   pub readonly text: Text,
   pub readonly words: List<Text>,
   pub readonly essence: Text,
+  // The essence of each part between its commas, in case it was meant as a list.
+  pub readonly parts: List<Text>,
 }
 
 pub fn Name.new(typed: Str) -> Name {
+  var name = undivided(typed)
+  if not typed.has(',') { return name }
+  for part in typed.split(',') {
+    if not is_only_an_ending(part) { name.parts.push(undivided(part).essence) }
+  }
+
+  name
+}
+
+fn undivided(typed: Str) -> Name {
   text = unicode.trim(typed)
   all_words = plain_words(text)
   words = all_words.filter(is_telling)
@@ -26,7 +41,14 @@ pub fn Name.new(typed: Str) -> Name {
   // "The Limited, Inc." has no telling word, so all of its words count.
   counted = if words.is_empty() { all_words } else { words }
   essence = if counted.is_empty() { text_search.fold(text) } else { counted.join("") }
-  Name { text, words, essence }
+  Name { text, words, essence, parts: [] }
+}
+
+// This is true of "Inc.", "& Co. Ltd." and "N. A.", and of a blank, but not of "The Limited".
+fn is_only_an_ending(part: Str) -> Bool {
+  words = plain_words(part).filter(word => word != "and")
+  endings = legal_endings + other_legal_endings
+  words.all(word => endings.has(word)) or endings.has(words.join(""))
 }
 
 // Only the spelling is saved, so a saved name is always compared by today's rules.

@@ -82,6 +82,23 @@ test "a comma doesn't invent a conflict" {
   expect table_column(tab, 6) == ["Cy & Di, under Ruth"]
 }
 
+test "lists that were typed with commas are asked about, if they share a name" {
+  tab = plan_with(:cy, "Crown, Quick-Mart", "J. Doe, QuickMart")
+  expect cases_of(tab, "Cy & Di") == ["Wren"]
+  go_to(tab, "Conflicts")
+  expect tab.texts(css("[aria-label='Names that look alike'] .doubt p"))
+    == ["Cy has a tie to Crown, Quick-Mart, and J. Doe, QuickMart is a party in Wren."]
+  tab.click("They're the same")
+  expect tab.is_visible("That change reopened Wren.")
+}
+
+test "names that share only a legal ending aren't asked about" {
+  tab = plan_with(:cy, "Acme, Inc.", "Bolt, Inc.")
+  expect cases_of(tab, "Cy & Di") == ["Wren"]
+  go_to(tab, "Conflicts")
+  expect tab.count(css(".doubt")) == 0
+}
+
 test "pasted names end at line breaks and semicolons, and keep their commas" {
   tab = open_clinic()
   open_form(tab, :wren)
