@@ -26,11 +26,14 @@ A first visit shows a made-up clinic. Try things on that, or choose **Start your
 
 It's also proved that an open case is never refused when it's offered to a present pair and a supervisor who keep those rules, that its list of obstacles is empty only if such a team could take it now, and that the planner never alters what was entered. The claims are in [term.stet](site/src/rules/term.stet), [promises.stet](site/src/rules/promises.stet), [obstacles.stet](site/src/rules/obstacles.stet) and [planner.stet](site/src/planning/planner.stet).
 
+The rule that cuts a field's text into parties or employers is proved to leave whole any text that has no semicolon, tab or line break ([entries.stet](site/src/rules/entries.stet)).
+
 **Only tested:**
 
 - How good a plan is. The planner is a search, and may miss the best one. It matches an exhaustive search on 60 small clinics, and fully staffs one of 40 students and 100 cases.
 - That each case which the planner leaves open has an obstacle, that pinned partners are always paired, and that an edit leaves alone the teams that it doesn't rule out.
 - Which obstacles are named, the near matches, the ethical screens, who attends a hearing, and the totals.
+- Where a name does end, and that the forms save each name as it was entered.
 - All that the page draws, its forms, Undo, saving, backups and the roster. The printout has only been looked at.
 
 **Other rules that you'd notice:**
