@@ -73,7 +73,7 @@ fn begin_alike(one: Name, other: Name) -> Bool {
 
 // "Crown, Quick-Mart" is one name, but may have been meant as two.
 fn has_part_matching(list: Name, other: Name) -> Bool {
-  list.parts.any(part => part == other.essence or other.parts.has(part))
+  list.parts.any(part => other.readings.has(part) or other.parts.has(part))
 }
 
 // A slip is a letter that's wrong, missing or extra, or two that are swapped. Short names differ

@@ -35,6 +35,7 @@ test "a part between commas that matches the other name, or a part of it, looks 
     ("Smith, Jones & Brown LLP", "Smith, Maria"),
     ("Crown, The Limited", "The Limited, Inc."),
     ("Crown, Li Na", "Li Na, Bolt"),
+    ("Crown, Pepsi Co", "PepsiCo"),
   )
   expect not Name(one).is_among([Name(other)])
   expect are_alike(Name(one), Name(other)) and are_alike(Name(other), Name(one))

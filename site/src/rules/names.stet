@@ -5,6 +5,7 @@ import unicode
 
 // These words don't tell one organization from another.
 const filler_words: List<Text> = ["the", "and"]
+const omissions: List<List<Text>> = [[], ["the"], ["and"], filler_words]
 
 const legal_endings: List<Text> = [
   "co", "company", "corp", "corporation", "inc", "incorporated", "limited", "llc",
@@ -14,12 +15,14 @@ const legal_endings: List<Text> = [
 // These are legal endings too, but they count in a match, since some are also names, as in "Li Na".
 const other_legal_endings: List<Text> = ["ag", "bv", "fsb", "gmbh", "lllp", "na", "nv", "pa", "sa"]
 
-// `text` is the name as it was typed. Two names mean the same if they have the same `essence`.
+// `text` is the name as it was typed. Two names match if they have a reading in common.
 pub type Name {
   pub readonly text: Text,
   pub readonly words: List<Text>,
   pub readonly essence: Text,
-  // The essence of each part between its commas, in case it was meant as a list.
+  // Its letters, with and without its common words. "Pepsi Co" is both "pepsi" and "pepsico".
+  pub readonly readings: List<Text>,
+  // The readings of each part between its commas, in case it was meant as a list.
   pub readonly parts: List<Text>,
 }
 
@@ -27,7 +30,7 @@ pub fn Name.new(typed: Str) -> Name {
   var name = undivided(typed)
   if not typed.has(',') { return name }
   for part in typed.split(',') {
-    if not is_only_an_ending(part) { name.parts.push(undivided(part).essence) }
+    if not is_only_an_ending(part) { name.parts.extend(undivided(part).readings) }
   }
 
   name
@@ -40,8 +43,33 @@ fn undivided(typed: Str) -> Name {
 
   // "The Limited, Inc." has no telling word, so all of its words count.
   counted = if words.is_empty() { all_words } else { words }
-  essence = if counted.is_empty() { text_search.fold(text) } else { counted.join("") }
-  Name { text, words, essence, parts: [] }
+  essence = if counted.is_empty() { folded(text) } else { counted.join("") }
+
+  var readings: List<Text> = [essence]
+  for reading in readings_of(text) {
+    if not readings.has(reading) { readings.push(reading) }
+  }
+
+  Name { text, words, essence, readings, parts: [] }
+}
+
+// A common word may be run into its neighbor, as in "PepsiCo" and "Coop", so it can't just be
+// dropped. These are the readings that stop after each ending in turn, with and without "the"
+// and "and".
+fn readings_of(text: Str) -> List<Text> {
+  words = words_between_periods(text)
+  first = words.find_where(word => not filler_words.has(word)) else 0
+  last = words.find_last_where(is_telling) else first
+
+  var found = List<Text>()
+  for end in last + 1..words.size + 1 {
+    found.extend(omissions.map(omitted => words[..end].filter(it => not omitted.has(it)).join("")))
+
+    // "The Over the Hill Gang" can lose its first "the" and keep its second.
+    if words[0] == "the" { found.push(words[1..end].join("")) }
+  }
+
+  found.filter(reading => not reading.is_empty())
 }
 
 // This is true of "Inc.", "& Co. Ltd." and "N. A.", and of a blank, but not of "The Limited".
@@ -57,17 +85,45 @@ pub Name is StandIn {
   fn from_stand_in(take text: Text) -> Name? { Name(text) }
 }
 
-pub fn Name.is_among(self, names: [Name]) -> Bool { names.any(other => other.essence == @essence) }
-
-// Periods and apostrophes go because they don't end a word, as in "L.L.C." and "O'Neill's".
-fn simplified(text: Str) -> Text {
-  text_search.fold(text).replace(".", "").replace("'", "").replace("’", "")
+pub fn Name.is_among(self, names: [Name]) -> Bool {
+  names.any(other => @readings.any(reading => other.readings.has(reading)))
 }
 
-// Returns a name's words, without their case, accents and punctuation.
-fn plain_words(text: Str) -> List<Text> {
+// Takes away case, accents and invisible characters. `fold` alone doesn't know every alphabet's
+// capitals, or that a Korean or Hindi letter can be stored in two ways.
+fn folded(text: Str) -> Text {
+  visible = unicode.split_where(text, is_invisible_mark).join("")
+  text_search.fold(unicode.name_key(visible))
+}
+
+// These come along with pasted text, as after a trademark sign.
+fn is_invisible_mark(c: Char) -> Bool {
+  unicode.is_default_ignorable(c) and unicode.is_word_char(c)
+}
+
+// Returns a name's words, without their case, accents and punctuation. A period doesn't end a word
+// here, as in "L.L.C.".
+fn plain_words(text: Str) -> List<Text> { words_in(folded(text).replace(".", "")) }
+
+// Here a period does end a word, as in "Co.Ltd.", and a run of initials is one, as in "L. L. C.".
+fn words_between_periods(text: Str) -> List<Text> {
+  var words = List<Text>(), follows_initial = false
+  for word in words_in(folded(text)) {
+    is_initial = word.size == 1
+    if is_initial and follows_initial { words[words.size - 1].add(word) } else { words.push(word) }
+    follows_initial = is_initial
+  }
+
+  words
+}
+
+// An apostrophe doesn't end a word, as in "O'Neill's".
+fn words_in(text: Str) -> List<Text> {
+  joined = text.replace("'", "").replace("’", "")
   var words = List<Text>()
-  for word in unicode.split_where(simplified(text), c => not unicode.is_word_char(c)) {
+  for piece in unicode.split_where(joined, c => not unicode.is_word_char(c)) {
+    // A mark at the start belonged to the symbol before it.
+    (_, word) = unicode.split_prefix_where(piece, c => unicode.mark_category(c) is not none)
     if not word.is_empty() { words.push(word) }
   }
 
@@ -81,10 +137,12 @@ pub fn from_entries(entries: [Text]) -> List<Name> {
   without_repeats(entries.map(entry => Name(entry)).filter(name => not name.text.is_empty()))
 }
 
+// "Pepsi Co" doesn't repeat "Pepsi", since only one of them matches "PepsiCo".
 pub fn without_repeats(names: [Name]) -> List<Name> {
   var kept = List<Name>()
   for name in names {
-    if not name.is_among(kept) { kept.push(name) }
+    is_repeat = kept.any(other => name.readings.all(reading => other.readings.has(reading)))
+    if not is_repeat { kept.push(name) }
   }
 
   kept

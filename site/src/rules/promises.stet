@@ -26,9 +26,13 @@ pub spec fn keeps_pinned_partners(clinic: Clinic, pair: Pair) -> Bool {
   every pinned in clinic.pinned_pairs { pinned == pair or share_nobody(pinned, pair) }
 }
 
+pub spec fn are_same_name(one: Name, other: Name) -> Bool {
+  any reading in one.readings { other.readings.has(reading) }
+}
+
 spec fn never_worked_for_a_party(employers: [Name], case: Case) -> Bool {
   every party in case.parties {
-    every employer in employers { employer.essence != party.essence }
+    every employer in employers { not are_same_name(party, employer) }
   }
 }
 
@@ -43,8 +47,8 @@ pub spec fn is_sound_team(clinic: Clinic, id: CaseId, team: Team) -> Bool {
     and never_worked_for_a_party(supervisor.employers, case)
 
   has_languages = every needed in case.languages {
-    (any spoken in first.languages { spoken.essence == needed.essence })
-      or (any spoken in second.languages { spoken.essence == needed.essence })
+    (any spoken in first.languages { are_same_name(needed, spoken) })
+      or (any spoken in second.languages { are_same_name(needed, spoken) })
   }
 
   can_attend = every day in case.hearings {

@@ -73,6 +73,11 @@ test "a comma doesn't hide a supervisor's conflict" {
   expect tab.texts(css(".open-case p")) == ["Every supervisor is conflicted."]
 }
 
+test "a space before an ending doesn't hide a conflict" {
+  tab = plan_with(:cy, "Pepsi Co", "PepsiCo, Inc.")
+  expect open_cases(tab) == ["Wren"]
+}
+
 test "a comma doesn't invent a conflict" {
   set_time_limit(120s)
   (employer, party) =
