@@ -1,5 +1,6 @@
-import random { Rng }
+import random
 import ../rules/clinic { CaseId, Clinic, Pair, StudentId }
+import ../rules/drawn { crowded_clinic, some_of }
 import ../rules/fixtures {
   clinic_of, matter, open_names, pair_of, student, supervisor, team_of, term_of,
 }
@@ -33,43 +34,6 @@ test "a conflicted student is moved away from the supervisor of that case" {
   records = clinic_of(students, [supervisor("Ruth"), supervisor("Sam")], cases)
   evenly_shared = term_of(records, [team_of(2, 3), team_of(0, 1), team_of(2, 3, under: 1)])
   expect supervisors_in(rerun(evenly_shared, steps: 400)) == [0, 1, 1]
-}
-
-fn some_of<T: Copy + Owned>(choices: [T], chance: F64, edit rng: Rng) -> List<T> {
-  choices.filter(_ => rng.chance(chance))
-}
-
-// There are few employers, languages and days, so that they often collide.
-fn crowded_clinic(seed: Int) -> Clinic {
-  var rng = random.new(seed)
-  firms: List<Text> = ["Acme", "Bolt", "Crown"]
-  languages: List<Text> = ["Thai", "Urdu"]
-  days = [1, 2, 3]
-
-  students = List.filled_by(
-    4 + rng.below(3),
-    _ => student(
-      "",
-      worked: some_of(firms, 0.25, edit rng),
-      speaks: some_of(languages, 0.4, edit rng),
-      exams: some_of(days, 0.5, edit rng),
-    ),
-  )
-  supervisors = List.filled_by(2, _ => supervisor("", worked: some_of(firms, 0.2, edit rng)))
-  cases = List.filled_by(
-    5,
-    _ => matter(
-      "",
-      hours: 10 + rng.below(50),
-      parties: some_of(firms, 0.3, edit rng),
-      needs: some_of(languages, 0.3, edit rng),
-      heard: some_of(days, 0.4, edit rng),
-    ),
-  )
-
-  var records = clinic_of(students, supervisors, cases)
-  if rng.chance(0.3) { records.pin_pair(pair_of(1, 3)) }
-  records
 }
 
 // The slow model tries every way to pair the students, and every way to hand out the cases.

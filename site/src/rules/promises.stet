@@ -3,6 +3,7 @@
 import time { Date }
 import ./clinic { Case, CaseId, Clinic, Pair, StudentId }
 import ./names { Name }
+import ./people { PersonId }
 import ./term { Team, Term }
 
 pub spec fn is_enrolled(clinic: Clinic, pair: Pair) -> Bool {
@@ -112,4 +113,45 @@ pub proof fn no_conflict_reaches_a_case(
     term.clinic.cases[id],
   )
   claim share_nobody(term.teams[shared].pair, term.teams[id].pair)
+}
+
+pub spec fn employers_of(clinic: Clinic, person: PersonId) -> List<Name>? {
+  match person {
+    :student(id) => clinic.students.get(id)?.employers
+    :supervisor(id) => clinic.supervisors.get(id)?.employers
+  }
+}
+
+pub spec fn is_conflicted_on(clinic: Clinic, person: PersonId, id: CaseId) -> Bool {
+  case = clinic.cases.get(id) else return false
+  employers = employers_of(clinic, person) else return false
+  not never_worked_for_a_party(employers, case)
+}
+
+pub spec fn are_partners(term: Term, person: PersonId, other: StudentId) -> Bool {
+  :student(id) = person else return false
+  any pair in term.pairs {
+    (pair.first, pair.second) == (id, other) or (pair.first, pair.second) == (other, id)
+  }
+}
+
+pub spec fn is_on_case(term: Term, person: PersonId, id: CaseId) -> Bool {
+  team = term.teams.get(id) else return false
+  person == :student(team.pair.first)
+    or person == :student(team.pair.second)
+    or person == :supervisor(team.supervisor)
+}
+
+// Whether the person is on the case `shared` together with any of the three who are on `id`.
+pub spec fn shares_work_with_team(
+  term: Term,
+  person: PersonId,
+  id: CaseId,
+  shared: CaseId,
+) -> Bool {
+  team = term.teams.get(id) else return false
+  has_member = is_on_case(term, :student(team.pair.first), shared)
+    or is_on_case(term, :student(team.pair.second), shared)
+    or is_on_case(term, :supervisor(team.supervisor), shared)
+  has_member and is_on_case(term, person, shared)
 }

@@ -2,6 +2,7 @@
 import ./clinic { CaseId, StudentId }
 import ./names { Name }
 import ./people { Person, PersonId }
+import ./promises { is_conflicted_on, shares_work_with_team }
 import ./term { Term }
 import ./workload
 
@@ -19,32 +20,125 @@ pub fn Trail.needs_screen(self) -> Bool { not @shared_cases.is_empty() }
 
 // Returns a trail for each person and each case that they're conflicted on, the nearest first.
 pub fn follow_all(term: Term) -> List<Trail> {
+  // The harm: a conflicted person works with someone who is on the case, and nobody is told.
+  claim every person: PersonId {
+    every id, _ in term.teams {
+      every shared, _ in term.teams {
+        if is_conflicted_on(term.clinic, person, id)
+            and shares_work_with_team(term, person, id, shared) {
+          any trail in result {
+            trail.case == id
+              and trail.person.id == person
+              and trail.shared_cases.has(shared)
+              and trail.needs_screen()
+          }
+        }
+      }
+    }
+  }
+
+  // Every conflict is listed, even one that needs no screen.
+  claim every person: PersonId {
+    every id, _ in term.clinic.cases {
+      if is_conflicted_on(term.clinic, person, id) {
+        any trail in result { trail.case == id and trail.person.id == person }
+      }
+    }
+  }
+
+  // No conflict or screen is invented.
+  claim every trail in result { is_true_trail(term, trail) }
+
   everyone = people.everyone(term.clinic)
   var found = List<Trail>()
-  for id, case in term.clinic.cases {
-    for person in everyone {
-      parties = case.parties.filter(party => party.is_among(person.employers))
-      if parties.is_empty() { continue }
-      shared_cases = cases_shared_with_team(term, person.id, id)
-      found.push(Trail {
-        case: id,
-        person,
-        parties,
-        partner: partner_of(term, person.id),
-        shared_cases,
-      })
+  for id, _ in term.clinic.cases {
+    invariant every trail in found { is_true_trail(term, trail) }
+    invariant every done, _ in term.clinic.cases {
+      every person: PersonId {
+        if not _rest.has(done) and is_conflicted_on(term.clinic, person, done) {
+          any trail in found { trail.case == done and trail.person.id == person }
+        }
+      }
     }
+
+    found.extend(trails_of_case(term, everyone, id))
   }
 
   found.sorted_by(trail => not trail.needs_screen())
 }
 
+spec fn is_true_trail(term: Term, trail: Trail) -> Bool {
+  person = trail.person.id
+  has_right_cases = every shared: CaseId {
+    trail.shared_cases.has(shared) == shares_work_with_team(term, person, trail.case, shared)
+  }
+
+  has_right_partner = every other: StudentId {
+    (trail.partner == other) == promises.are_partners(term, person, other)
+  }
+
+  is_conflicted_on(term.clinic, person, trail.case) and has_right_cases and has_right_partner
+}
+
+fn trails_of_case(term: Term, everyone: [Person], id: CaseId) -> List<Trail> {
+  proved require every person in everyone {
+    promises.employers_of(term.clinic, person.id) == person.employers
+  }
+
+  proved require every person: PersonId {
+    if promises.employers_of(term.clinic, person) is not none {
+      any it in everyone { it.id == person }
+    }
+  }
+
+  claim every trail in result { is_true_trail(term, trail) }
+  claim every person: PersonId {
+    if is_conflicted_on(term.clinic, person, id) {
+      any trail in result { trail.case == id and trail.person.id == person }
+    }
+  }
+
+  case = term.clinic.cases[id]
+  var found = List<Trail>()
+  for at, person in everyone {
+    invariant every trail in found { is_true_trail(term, trail) }
+    invariant every done in everyone[..at] {
+      if is_conflicted_on(term.clinic, done.id, id) {
+        any trail in found { trail.case == id and trail.person.id == done.id }
+      }
+    }
+
+    parties = case.parties.filter(party => party.is_among(person.employers))
+    prove parties.is_empty() == not is_conflicted_on(term.clinic, person.id, id)
+    if parties.is_empty() { continue }
+    shared_cases = cases_shared_with_team(term, person.id, id)
+    found.push(Trail {
+      case: id,
+      person,
+      parties,
+      partner: partner_of(term, person.id),
+      shared_cases,
+    })
+  }
+
+  found
+}
+
 pub fn partner_of(term: Term, person: PersonId) -> StudentId? {
+  claim every other: StudentId {
+    (result == other) == promises.are_partners(term, person, other)
+  }
+
   :student(id) = person else return none
   term.pair_of(id)?.other_than(id)
 }
 
 fn cases_shared_with_team(term: Term, person: PersonId, case: CaseId) -> List<CaseId> {
+  proved require is_conflicted_on(term.clinic, person, case)
+  claim every shared: CaseId {
+    result.has(shared) == shares_work_with_team(term, person, case, shared)
+  }
+
   team = term.teams.get(case) else return []
   (pair, supervisor) = match person {
     :student(id) => (term.pair_of(id) else return [], team.supervisor)

@@ -1,5 +1,8 @@
 import test_tabs { css }
+import ../rules/clinic { CaseId }
+import ../rules/drawn { crowded_clinic, haphazard_term }
 import ../rules/fixtures { clinic_of, matter, student, supervisor, team_of, term_of }
+import ../rules/term { Term }
 import ./pages { go_to, open_with, run_planner, small_term }
 
 with test_tabs
@@ -29,4 +32,56 @@ test "a supervisor's conflict is followed through a pair that they supervise" {
   expect tab.texts(css(".advice")) == [
     "Needs an ethical screen: Sam works on Lark with Ana & Ben, who mustn't discuss Wren there.",
   ]
+}
+
+// Returns the names of the three who are on a case, or nothing if it's open.
+fn staff_of(term: Term, id: CaseId) -> List<Text> {
+  team = term.teams.get(id) else return []
+  students = team.pair.members().map(it => term.clinic.students[it].name)
+  students + [term.clinic.supervisors[team.supervisor].name]
+}
+
+fn as_phrase(items: [Text]) -> Text {
+  if items.size <= 2 { return items.join(" and ") }
+  "{items[..items.size - 1].join(", ")}, and {items[items.size - 1]}"
+}
+
+// The slow model compares every two cases, and knows nothing of partners or roles.
+fn needed_advice(term: Term) -> List<Text> {
+  clinic = term.clinic
+  everyone = clinic.students.values().map(it => (it.name, it.employers))
+    + clinic.supervisors.values().map(it => (it.name, it.employers))
+
+  var found = List<Text>()
+  for id, case in clinic.cases {
+    for (name, employers) in everyone {
+      if not employers.any(employer => case.parties.has(employer)) { continue }
+      team = staff_of(term, id)
+      shared = clinic.cases.keys().filter(
+        other => staff_of(term, other).has(name) and staff_of(term, other).any(it => team.has(it))
+      )
+      first = shared.first() else continue
+      cases = as_phrase(shared.map(other => clinic.cases[other].code_name))
+      others = staff_of(term, first).filter(it => team.has(it)).join(" & ")
+      found.push(
+        "Needs an ethical screen: {name} works on {cases} with {others}, who mustn't discuss {case.code_name} there."
+      )
+    }
+  }
+
+  found
+}
+
+test "the page asks for just the screens that comparing every two teams finds" {
+  set_time_limit(120s)
+  terms = List
+    .filled_by(40, seed => haphazard_term(crowded_clinic(seed), seed))
+    .filter(term => not needed_advice(term).is_empty())
+  term = terms[each(0..8)]
+  needed = needed_advice(term)
+
+  tab = open_with(term)
+  expect tab.has_text(css(".conflict-alert p"), "{needed.size} conflict")
+  tab.click("Review conflicts")
+  expect tab.texts(css(".advice")) == needed
 }

@@ -1,0 +1,60 @@
+// Small clinics and terms that are drawn from a seed.
+import random { Rng }
+import ./clinic { Clinic }
+import ./fixtures { clinic_of, matter, pair_of, student, supervisor }
+import ./term { Plan, Team, Term }
+
+pub fn some_of<T: Copy + Owned>(choices: [T], chance: F64, edit rng: Rng) -> List<T> {
+  choices.filter(_ => rng.chance(chance))
+}
+
+// There are few employers, languages and days, so that they often collide.
+pub fn crowded_clinic(seed: Int) -> Clinic {
+  var rng = random.new(seed)
+  firms: List<Text> = ["Acme", "Bolt", "Crown"]
+  languages: List<Text> = ["Thai", "Urdu"]
+  days = [1, 2, 3]
+
+  students = List.filled_by(
+    4 + rng.below(3),
+    n => student(
+      "Student {n}",
+      worked: some_of(firms, 0.25, edit rng),
+      speaks: some_of(languages, 0.4, edit rng),
+      exams: some_of(days, 0.5, edit rng),
+    ),
+  )
+  supervisors = List.filled_by(2, n => supervisor("Supervisor {n}", worked: some_of(firms, 0.2, edit rng)))
+  cases = List.filled_by(
+    5,
+    n => matter(
+      "Case {n}",
+      hours: 10 + rng.below(50),
+      parties: some_of(firms, 0.3, edit rng),
+      needs: some_of(languages, 0.3, edit rng),
+      heard: some_of(days, 0.4, edit rng),
+    ),
+  )
+
+  var records = clinic_of(students, supervisors, cases)
+  if rng.chance(0.3) { records.pin_pair(pair_of(1, 3)) }
+  records
+}
+
+// Pairs and staffs a clinic at random, with none of the planner's care to avoid ethical screens.
+pub fn haphazard_term(clinic: Clinic, seed: Int) -> Term {
+  var rng = random.new(seed)
+  var pairs = clinic.possible_pairs()
+  rng.shuffle(edit pairs)
+  var term = Term.following(clinic, Plan { pairs })
+
+  var teams = term.pairs.flat_map(
+    pair => clinic.supervisors.keys().map(id => Team { pair, supervisor: id })
+  )
+  for id, _ in clinic.cases {
+    rng.shuffle(edit teams)
+    for team in teams { _ = term.staff(id, team) }
+  }
+
+  term
+}
