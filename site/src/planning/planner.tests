@@ -1,6 +1,6 @@
 import random
-import ../rules/clinic { CaseId, Clinic, Pair, StudentId }
-import ../rules/drawn { crowded_clinic, some_of }
+import ../rules/clinic { CaseId, Clinic, Pair, Pins, StudentId }
+import ../rules/drawn { crowded_clinic, haphazard_term, pinned_clinic, some_of }
 import ../rules/fixtures {
   clinic_of, matter, open_names, pair_of, student, supervisor, team_of, term_of,
 }
@@ -85,14 +85,68 @@ test "a small clinic gets as good a plan as trying every one would give" {
 
 test "the rules accept all that's proposed, and each case that's left open has an obstacle" (
   seed: u32,
+  has_pins: Bool,
 ) {
-  records = crowded_clinic(seed)
+  records = if has_pins { pinned_clinic(seed) } else { crowded_clinic(seed) }
   plan = propose(Term(records), 20)
   term = Term.following(records, plan)
   expect term.pairs == plan.pairs and term.teams == plan.teams
   expect term.pairs.size == records.students.size / 2
   expect records.pinned_pairs.all(pinned => term.pairs.has(pinned))
   expect term.open_cases().all(id => not obstacles(term, records.cases[id]).is_empty())
+}
+
+// Counts the open cases in README's order of importance: pinned ones that had a team, all pinned
+// ones, any that had a team, and then all of them.
+fn shortfall(before: Term, after: Term) -> (Int, Int, Int, Int) {
+  open = after.open_cases()
+  pinned = open.filter(id => after.clinic.cases[id].pins != Pins {})
+  (
+    pinned.count(id => before.teams.has(id)),
+    pinned.size,
+    open.count(id => before.teams.has(id)),
+    open.size,
+  )
+}
+
+fn least_shortfall(before: Term, term: Term, cases: [CaseId]) -> (Int, Int, Int, Int) {
+  id = cases.first() else return shortfall(before, term)
+  var least = least_shortfall(before, term, cases[1..])
+  for pair in term.pairs {
+    var next = copy term
+    if term.clinic.supervisors.any((supervisor, _) => next.staff(id, Team { pair, supervisor })) {
+      least = min(least, least_shortfall(before, next, cases[1..]))
+    }
+  }
+
+  least
+}
+
+test "pinned cases come first, then staffed ones, as well as trying every plan could manage" {
+  set_time_limit(120s)
+  seed = each(0..300)
+  records = pinned_clinic(seed)
+  before = if seed % 3 == 0 { Term(records) } else { haphazard_term(records, seed) }
+  least = every_pairing(records.students.keys())
+    .map(pairs => Term.following(records, Plan { pairs }))
+    .map(paired => least_shortfall(before, paired, records.cases.keys()))
+    .min()
+
+  expect shortfall(before, rerun(before, steps: 200)) == least
+}
+
+test "however short the search, a rerun takes no pinned case from its team" (
+  seed: u32,
+  is_from_scratch: Bool,
+) {
+  planned = haphazard_term(pinned_clinic(seed), seed)
+  start = if is_from_scratch { planned.pinned_part() } else { planned }
+  after = rerun(start, steps: 10)
+  for id, team in planned.teams {
+    pins = planned.clinic.cases[id].pins
+    if pins.students.size == 2 { expect after.teams.get(id)?.pair == team.pair }
+    if pins != Pins {} and not is_from_scratch { expect after.teams.has(id) }
+  }
 }
 
 // A clinic that's built around a hidden answer: student n and student n + 20 can take the five

@@ -1,6 +1,6 @@
 // Small clinics and terms that are drawn from a seed.
 import random { Rng }
-import ./clinic { Clinic }
+import ./clinic { Clinic, Pins, SupervisorId }
 import ./fixtures { clinic_of, matter, pair_of, student, supervisor }
 import ./term { Plan, Team, Term }
 
@@ -24,7 +24,8 @@ pub fn crowded_clinic(seed: Int) -> Clinic {
       exams: some_of(days, 0.5, edit rng),
     ),
   )
-  supervisors = List.filled_by(2, n => supervisor("Supervisor {n}", worked: some_of(firms, 0.2, edit rng)))
+  supervisors =
+    List.filled_by(2, n => supervisor("Supervisor {n}", worked: some_of(firms, 0.2, edit rng)))
   cases = List.filled_by(
     5,
     n => matter(
@@ -41,6 +42,26 @@ pub fn crowded_clinic(seed: Int) -> Clinic {
   records
 }
 
+// Pins one student, two, a supervisor or a whole team to about half of the cases. As on the page,
+// nothing stops a pin that can't be kept.
+pub fn pinned_clinic(seed: Int) -> Clinic {
+  var rng = random.new(seed + 1)
+  var records = crowded_clinic(seed)
+  if rng.chance(0.2) { records.pin_pair(pair_of(0, 2)) }
+
+  var students = records.students.keys()
+  for _, edit case in records.cases {
+    if rng.chance(0.4) { continue }
+    rng.shuffle(edit students)
+    case.pins = Pins {
+      students: students[..rng.below(3)],
+      supervisor: if rng.chance(0.4) { SupervisorId(rng.below(2)) } else { none },
+    }
+  }
+
+  records
+}
+
 // Pairs and staffs a clinic at random, with none of the planner's care to avoid ethical screens.
 pub fn haphazard_term(clinic: Clinic, seed: Int) -> Term {
   var rng = random.new(seed)
@@ -48,9 +69,8 @@ pub fn haphazard_term(clinic: Clinic, seed: Int) -> Term {
   rng.shuffle(edit pairs)
   var term = Term.following(clinic, Plan { pairs })
 
-  var teams = term.pairs.flat_map(
-    pair => clinic.supervisors.keys().map(id => Team { pair, supervisor: id })
-  )
+  var teams =
+    term.pairs.flat_map(pair => clinic.supervisors.keys().map(id => Team { pair, supervisor: id }))
   for id, _ in clinic.cases {
     rng.shuffle(edit teams)
     for team in teams { _ = term.staff(id, team) }
