@@ -2,6 +2,7 @@
 import json { Json }
 import time { Date }
 import ./names { Name }
+import ./promises
 
 pub type StudentId = distinct Int
 pub type SupervisorId = distinct Int
@@ -105,26 +106,64 @@ pub fn Clinic.put_student(edit self, id: StudentId, student: Student, partner: S
 
 pub fn Clinic.put_case(edit self, id: CaseId, case: Case) {
   @cases[id] = case
-  @drop_stray_pins()
+  @tidy()
 }
 
-// Takes off the pins of people who aren't in the clinic.
-pub fn Clinic.drop_stray_pins(edit self) {
+// Takes off the pins of people who aren't in the clinic, the earlier of two pinned pairs that
+// overlap, and any hearing day that a case lists twice.
+pub fn Clinic.tidy(edit self) {
+  claim promises.is_tidy(self) and promises.keeps_the_records(old self, self)
+
+  @pinned_pairs = latest_of_each(@pinned_pairs)
   @pinned_pairs.retain(pair => @students.has(pair.first) and @students.has(pair.second))
   for _, edit case in @cases {
     case.pins.students.retain(id => @students.has(id))
     if case.pins.supervisor is some(id) and not @supervisors.has(id) { case.pins.supervisor = none }
+    case.hearings = each_once(case.hearings)
   }
+}
+
+fn latest_of_each(pairs: [Pair]) -> List<Pair> {
+  claim promises.nobody_has_two_partners(result)
+  claim if promises.nobody_has_two_partners(pairs) { result == pairs }
+
+  var kept = List<Pair>()
+  for at, pair in pairs {
+    invariant promises.nobody_has_two_partners(kept)
+    invariant if promises.nobody_has_two_partners(pairs) { kept == pairs[..at] }
+
+    kept.retain(other => not other.overlaps(pair))
+    kept.push(pair)
+  }
+
+  kept
+}
+
+fn each_once(days: [Date]) -> List<Date> {
+  claim promises.are_different_days(result)
+  claim if promises.are_different_days(days) { result == days }
+  claim every day: Date { result.has(day) == days.has(day) }
+
+  var kept = List<Date>()
+  for at, day in days {
+    invariant promises.are_different_days(kept)
+    invariant if promises.are_different_days(days) { kept == days[..at] }
+    invariant every it: Date { kept.has(it) == days[..at].has(it) }
+
+    if not kept.has(day) { kept.push(day) }
+  }
+
+  kept
 }
 
 pub fn Clinic.remove_student(edit self, student: StudentId) {
   @students.retain((id, _) => id != student)
-  @drop_stray_pins()
+  @tidy()
 }
 
 pub fn Clinic.remove_supervisor(edit self, supervisor: SupervisorId) {
   @supervisors.retain((id, _) => id != supervisor)
-  @drop_stray_pins()
+  @tidy()
 }
 
 pub fn Clinic.remove_case(edit self, case: CaseId) { @cases.retain((id, _) => id != case) }

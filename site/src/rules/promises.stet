@@ -27,6 +27,39 @@ pub spec fn keeps_pinned_partners(clinic: Clinic, pair: Pair) -> Bool {
   every pinned in clinic.pinned_pairs { pinned == pair or share_nobody(pinned, pair) }
 }
 
+pub spec fn are_different_days(days: [Date]) -> Bool {
+  every later in 0..days.size {
+    every earlier in 0..later { days[earlier] != days[later] }
+  }
+}
+
+spec fn is_tidy_case(clinic: Clinic, case: Case) -> Bool {
+  (every id in case.pins.students { clinic.students.has(id) })
+    and (if case.pins.supervisor is some(id) { clinic.supervisors.has(id) })
+    and are_different_days(case.hearings)
+}
+
+// Pins name only people who are in the clinic, nobody is pinned to two partners, and no hearing is
+// listed twice.
+pub spec fn is_tidy(clinic: Clinic) -> Bool {
+  (every pair in clinic.pinned_pairs { is_enrolled(clinic, pair) })
+    and nobody_has_two_partners(clinic.pinned_pairs)
+    and every _, case in clinic.cases { is_tidy_case(clinic, case) }
+}
+
+// A tidy clinic is left as it is. Any other loses only pins, and repeats of a hearing.
+pub spec fn keeps_the_records(entered: Clinic, kept: Clinic) -> Bool {
+  has_each_case = every id, case in entered.cases {
+    kept.cases.get(id) is some(other)
+      and identical(other, Case { ..case, pins: other.pins, hearings: other.hearings })
+      and every day: Date { other.hearings.has(day) == case.hearings.has(day) }
+  }
+
+  (if is_tidy(entered) { identical(kept, entered) })
+    and identical(kept, Clinic { ..entered, cases: kept.cases, pinned_pairs: kept.pinned_pairs })
+    and has_each_case
+}
+
 pub spec fn are_same_name(one: Name, other: Name) -> Bool {
   any reading in one.readings { other.readings.has(reading) }
 }

@@ -20,6 +20,8 @@ pub type Term {
   pub readonly pairs: List<Pair>,
   pub readonly teams: Map<CaseId, Team>,
 }
+  claim promises.is_tidy(@clinic)
+  claim every pinned in @clinic.pinned_pairs { @pairs.has(pinned) }
   claim every pair in @pairs { promises.is_enrolled(@clinic, pair) }
   claim promises.nobody_has_two_partners(@pairs)
   claim every pair in @pairs { promises.keeps_pinned_partners(@clinic, pair) }
@@ -30,17 +32,18 @@ pub type Term {
     every day: Date { promises.covers_the_day(@clinic, @teams, pair, day) }
   }
 
-// Returns a term in which only the pinned pairs are formed, and every case is open.
+// Returns a term in which only the pinned pairs are formed, and every case is open. The clinic is
+// tidied, since it may have come from a file.
 pub fn Term.new(clinic: Clinic) -> Term {
-  var term = Term { clinic, pairs: [], teams: Map() }
-  for pair in clinic.pinned_pairs { _ = term.add_pair(pair) }
-  term
+  var tidied = copy clinic
+  tidied.tidy()
+  Term { pairs: tidied.pinned_pairs, clinic: tidied, teams: Map() }
 }
 
 // Returns a term with as much of the plan as the rules allow, and leaves the other cases open. If
 // two teams can't both stand, the earlier one does.
 pub fn Term.following(clinic: Clinic, plan: Plan) -> Term {
-  claim identical(result.clinic, clinic)
+  claim promises.keeps_the_records(clinic, result.clinic)
   claim every id, team in result.teams { plan.teams.get(id) == team }
 
   var term = Term(clinic)
@@ -99,7 +102,7 @@ pub fn Term.staff(edit self, id: CaseId, team: Team) -> Bool {
 // still allowed. If two hearings now clash, a pinned case keeps its team ahead of one that isn't,
 // and then a case that wasn't edited ahead of one that was.
 pub fn Term.with_records(self, clinic: Clinic) -> Term {
-  claim identical(result.clinic, clinic)
+  claim promises.keeps_the_records(clinic, result.clinic)
 
   var ids = @teams.keys().filter(id => clinic.cases.has(id))
   ids.sort_by(id => (clinic.cases[id].pins.is_empty(), clinic.cases[id] != @clinic.cases[id]))
@@ -125,10 +128,5 @@ pub Term is StandIn {
     SavedTerm { clinic: @clinic, plan: Plan { pairs: @pairs, teams: @teams } }
   }
 
-  fn from_stand_in(take saved: SavedTerm) -> Term? {
-    var clinic = Clinic { ..saved.clinic, pinned_pairs: [] }
-    for pair in saved.clinic.pinned_pairs { clinic.pin_pair(pair) }
-    clinic.drop_stray_pins()
-    Term.following(clinic, saved.plan)
-  }
+  fn from_stand_in(take saved: SavedTerm) -> Term? { Term.following(saved.clinic, saved.plan) }
 }

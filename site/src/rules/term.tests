@@ -75,3 +75,19 @@ test "a saved term loses pins that contradict each other or name nobody" {
   expect term?.pairs == [pair_of(1, 2)]
   expect term?.clinic.cases.values() == [matter("Wren", pinned: [0])]
 }
+
+test "a hearing that a file lists twice is one hearing" {
+  records = clinic_of([], [], [matter("Wren", heard: [4, 2, 4, 4])])
+  term = Term.from_stand_in(SavedTerm { clinic: records, plan: Plan {} })
+  expect term?.clinic.cases.values() == [matter("Wren", heard: [4, 2])]
+}
+
+test "an edit can't leave a pin on someone who has gone" {
+  term = one_pair_with([matter("Wren", pinned: [0, 1], pinned_supervisor: 0)])
+  var records = copy term.clinic
+  records.pin_pair(pair_of(0, 1))
+  _ = records.students.swap_remove(StudentId(0))
+  records.supervisors.clear()
+  edited = term.with_records(records).clinic
+  expect edited.pinned_pairs == [] and edited.cases.values() == [matter("Wren", pinned: [1])]
+}
