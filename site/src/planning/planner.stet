@@ -1,14 +1,69 @@
 // Plans a term. The searches only propose, and Term decides what may stand, so a mistake in this
 // folder could make a plan worse but couldn't make it break a rule.
-import ../rules/term { Plan, Term }
+import ../rules/clinic { CaseId }
+import ../rules/eligibility { supervisor_qualifies }
+import ../rules/obstacles { obstacles }
+import ../rules/promises { allows_nothing_new, would_keep_rules }
+import ../rules/term { Plan, Team, Term }
 import ./seating { choose_pairs }
 import ./supervision { choose_supervisors }
 
 // Staffs as many cases as it can and evens out the hours, with few changes to the present teams.
 pub fn rerun(term: Term, steps: Size = 8000) -> Term {
   claim identical(result.clinic, term.clinic)
+  claim every id, case in result.clinic.cases {
+    if obstacles(result, case) returns found { result.teams.has(id) or not found.is_empty() }
+  }
 
-  Term.following(term.clinic, propose(term, steps))
+  // The harm: a client is left waiting, though one of the pairs and a supervisor could start today.
+  claim every id: CaseId {
+    every team: Team { not would_keep_rules(result, id, team) }
+  }
+
+  var next = Term.following(term.clinic, propose(term, steps))
+  staff_leftovers(edit next)
+  prove every id, case in next.clinic.cases {
+    every pair in next.pairs {
+      every supervisor, _ in next.clinic.supervisors {
+        would_keep_rules(next, id, Team { pair, supervisor })
+          == (not next.teams.has(id)
+            and next.can_take(pair, case)
+            and supervisor_qualifies(next.clinic, supervisor, case))
+      }
+    }
+  }
+
+  next
+}
+
+// The search shouldn't leave anything for this to do, but that isn't proved.
+fn staff_leftovers(edit term: Term) {
+  claim identical(term.clinic, old term.clinic)
+  claim every id: CaseId {
+    every team: Team { not would_keep_rules(term, id, team) }
+  }
+
+  open = term.open_cases()
+  for at, id in open {
+    invariant identical(term.clinic, old term.clinic) and allows_nothing_new(old term, term)
+    invariant every done in open[..at] {
+      every team: Team { not would_keep_rules(term, done, team) }
+    }
+
+    offer_to_everyone(edit term, id)
+  }
+}
+
+fn offer_to_everyone(edit term: Term, id: CaseId) {
+  claim identical(term.clinic, old term.clinic) and allows_nothing_new(old term, term)
+  claim every team: Team { not would_keep_rules(term, id, team) }
+
+  case = term.clinic.cases.get(id) else return
+  pair = term.pairs.first_where(it => term.can_take(it, case)) else return
+  supervisor = term.clinic.supervisors.keys()
+      .first_where(it => supervisor_qualifies(term.clinic, it, case))
+    else return
+  _ = term.staff(id, Team { pair, supervisor })
 }
 
 fn propose(term: Term, steps: Size) -> Plan {

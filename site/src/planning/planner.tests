@@ -96,6 +96,15 @@ test "the rules accept all that's proposed, and each case that's left open has a
   expect term.open_cases().all(id => not obstacles(term, records.cases[id]).is_empty())
 }
 
+test "a case that the search passed over is staffed if anyone can take it" {
+  students = [student("Ana", worked: ["Acme"]), student("Ben"), student("Cy"), student("Di")]
+  supervisors = [supervisor("Ruth", worked: ["Acme"]), supervisor("Sam")]
+  cases = [matter("Wren", needs: ["Thai"]), matter("Lark", parties: ["Acme"])]
+  var term = term_of(clinic_of(students, supervisors, cases), [])
+  staff_leftovers(edit term)
+  expect open_names(term) == ["Wren"] and term.teams.values() == [team_of(2, 3, under: 1)]
+}
+
 // Counts the open cases in README's order of importance: pinned ones that had a team, all pinned
 // ones, any that had a team, and then all of them.
 fn shortfall(before: Term, after: Term) -> (Int, Int, Int, Int) {

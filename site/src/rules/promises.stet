@@ -131,6 +131,15 @@ pub spec fn would_keep_rules(term: Term, id: CaseId, team: Team) -> Bool {
     }
 }
 
+// Staffing one case never makes room for another, so a team that was refused stays refused.
+pub spec fn allows_nothing_new(before: Term, after: Term) -> Bool {
+  every id: CaseId {
+    every team: Team {
+      if would_keep_rules(after, id, team) { would_keep_rules(before, id, team) }
+    }
+  }
+}
+
 // The harm, from the client's side: someone who worked for a party is on their case, or sits on
 // any other case with someone who is.
 pub proof fn no_conflict_reaches_a_case(

@@ -90,6 +90,7 @@ pub fn Term.staff(edit self, id: CaseId, team: Team) -> Bool {
   claim if result { @teams.get(id) == team } else { identical(self, old self) }
   claim every other: CaseId { other == id or @teams.get(other) == (old @teams).get(other) }
   claim identical(self, Term { ..old self, teams: @teams })
+  claim promises.allows_nothing_new(old self, self)
 
   case = @clinic.cases.get(id) else return false
   if @teams.has(id) or not @can_take(team.pair, case) { return false }
