@@ -1,12 +1,26 @@
 // The director's own choice of a pair for one case.
+import time { Date }
 import ../rules/clinic { CaseId, Pair }
 import ../rules/eligibility { supervisor_qualifies }
+import ../rules/promises
 import ../rules/term { Team, Term }
 import ../rules/workload
 
 // Gives a case to a pair and pins it to them, or returns none if the rules don't allow that. The
 // case keeps its supervisor, and one that was open gets the least busy who qualifies.
 pub fn give(term: Term, id: CaseId, pair: Pair) -> Term? {
+  claim if result is some(next) {
+    next.teams.get(id)?.pair == pair
+      and next.clinic.cases[id].pins.students == [pair.first, pair.second]
+  }
+
+  // The harm: giving out one case moves or reopens another.
+  claim if result is some(next) {
+    every other: CaseId {
+      other == id or next.teams.get(other) == term.teams.get(other)
+    }
+  }
+
   case = try term.clinic.cases.get(id)
   if not term.can_take(pair, case) { return none }
 
@@ -16,6 +30,18 @@ pub fn give(term: Term, id: CaseId, pair: Pair) -> Term? {
 
   var records = copy term.clinic
   records.cases[id].pins.students = pair.members()
+  prove promises.is_tidy(records)
   var next = term.with_records(records)
+  prove identical(next.clinic, records)
+  prove every it in term.pairs { next.pairs.has(it) }
+  prove every other, it in term.teams { other == id or promises.is_sound_team(records, other, it) }
+  prove every it: Pair {
+    every day: Date { promises.covers_the_day(records, term.teams, it, day) }
+  }
+
+  prove every other, it in term.teams {
+    other == id or promises.can_stay(next, term.teams, other, it)
+  }
+
   if next.staff(id, team) { next } else { none }
 }

@@ -58,6 +58,7 @@ pub spec fn keeps_the_records(entered: Clinic, kept: Clinic) -> Bool {
   (if is_tidy(entered) { identical(kept, entered) })
     and identical(kept, Clinic { ..entered, cases: kept.cases, pinned_pairs: kept.pinned_pairs })
     and has_each_case
+    and every id, _ in kept.cases { entered.cases.has(id) }
 }
 
 pub spec fn are_same_name(one: Name, other: Name) -> Bool {
@@ -138,6 +139,51 @@ pub spec fn allows_nothing_new(before: Term, after: Term) -> Bool {
       if would_keep_rules(after, id, team) { would_keep_rules(before, id, team) }
     }
   }
+}
+
+// Whether a team is within the rules, even if all of `teams` go on with their cases too.
+pub spec fn can_stay(term: Term, teams: Map<CaseId, Team>, id: CaseId, team: Team) -> Bool {
+  term.pairs.has(team.pair)
+    and is_sound_team(term.clinic, id, team)
+    and every day in term.clinic.cases[id].hearings {
+      covers_the_day(term.clinic, teams, team.pair, day)
+    }
+}
+
+// A term that has only some of the teams has room for any other that can stay.
+pub proof fn has_room_for(term: Term, teams: Map<CaseId, Team>, id: CaseId, team: Team) {
+  require every other, it in term.teams { teams.get(other) == it }
+  require teams.get(id) == team
+  claim if can_stay(term, teams, id, team) {
+    term.teams.has(id) or would_keep_rules(term, id, team)
+  }
+
+  if not can_stay(term, teams, id, team) or term.teams.has(id) { return }
+  prove every day in term.clinic.cases[id].hearings {
+    hearings_on(term.clinic, term.teams, team.pair, day)
+      < hearings_on(term.clinic, teams, team.pair, day)
+  } by {
+    spec some_ids = heard_on(term.clinic, term.teams, team.pair, day)
+    pigeonhole(some_ids + [id], it => it, heard_on(term.clinic, teams, team.pair, day))
+  }
+}
+
+pub spec fn heard_on(clinic: Clinic, teams: Map<CaseId, Team>, pair: Pair, day: Date) -> [CaseId] {
+  claim result.size == hearings_on(clinic, teams, pair, day) and result.all_distinct(id => id)
+  claim every id: CaseId {
+    result.has(id)
+      == (teams.get(id)?.pair == pair
+        and clinic.cases.get(id) is some(case)
+        and case.hearings.has(day))
+  }
+
+  teams.entry_list()
+    .filter(
+      it => it.value.pair == pair
+        and clinic.cases.get(it.key) is some(case)
+        and case.hearings.has(day)
+    )
+    .map(it => it.key)
 }
 
 // The harm, from the client's side: someone who worked for a party is on their case, or sits on

@@ -45,10 +45,44 @@ pub fn Term.new(clinic: Clinic) -> Term {
 pub fn Term.following(clinic: Clinic, plan: Plan) -> Term {
   claim promises.keeps_the_records(clinic, result.clinic)
   claim every id, team in result.teams { plan.teams.get(id) == team }
+  claim every id, team in plan.teams { not promises.would_keep_rules(result, id, team) }
+  claim every id, team in plan.teams {
+    if promises.can_stay(result, plan.teams, id, team) { result.teams.get(id) == team }
+  }
+
+  claim every pair in result.pairs { plan.pairs.has(pair) or result.clinic.pinned_pairs.has(pair) }
+  claim every pair in plan.pairs {
+    if promises.is_enrolled(result.clinic, pair) {
+      any other in result.pairs { other.overlaps(pair) }
+    }
+  }
 
   var term = Term(clinic)
-  for pair in plan.pairs { _ = term.add_pair(pair) }
-  for id, team in plan.teams { _ = term.staff(id, team) }
+  spec tidied = term.clinic
+  for pair in plan.pairs {
+    invariant identical(term.clinic, tidied) and term.teams.is_empty()
+    invariant every it in term.pairs { plan.pairs.has(it) or tidied.pinned_pairs.has(it) }
+
+    _ = term.add_pair(pair)
+  }
+
+  spec pairs = term.pairs
+  for id, team in plan.teams {
+    invariant identical(term.clinic, tidied) and term.pairs == pairs
+    invariant every done, it in term.teams { plan.teams.get(done) == it }
+    invariant every done, it in plan.teams {
+      _rest.has(done) or not promises.would_keep_rules(term, done, it)
+    }
+
+    _ = term.staff(id, team)
+  }
+
+  prove every id, team in plan.teams {
+    if promises.can_stay(term, plan.teams, id, team) { term.teams.has(id) }
+  } by {
+    promises.has_room_for(term, plan.teams, id, team)
+  }
+
   term
 }
 
@@ -104,18 +138,61 @@ pub fn Term.staff(edit self, id: CaseId, team: Team) -> Bool {
 // and then a case that wasn't edited ahead of one that was.
 pub fn Term.with_records(self, clinic: Clinic) -> Term {
   claim promises.keeps_the_records(clinic, result.clinic)
+  claim every pair in @pairs {
+    result.pairs.has(pair)
+      == (promises.is_enrolled(result.clinic, pair)
+        and promises.keeps_pinned_partners(result.clinic, pair))
+  }
+
+  claim every pair in result.pairs { @pairs.has(pair) or result.clinic.pinned_pairs.has(pair) }
+  claim every id, team in result.teams { @teams.get(id) == team }
+
+  claim every id, team in @teams {
+    if promises.can_stay(result, @teams, id, team) { result.teams.get(id) == team }
+  }
+
+  // The harm: a team is taken off a case that it could be given straight back.
+  claim every id, team in @teams {
+    result.teams.get(id) == team
+      or not (result.teams.has(id) or promises.would_keep_rules(result, id, team))
+  }
 
   var ids = @teams.keys().filter(id => clinic.cases.has(id))
   ids.sort_by(id => (clinic.cases[id].pins.is_empty(), clinic.cases[id] != @clinic.cases[id]))
-  plan = Plan { pairs: @pairs + clinic.pinned_pairs, teams: Map.of(ids, id => (id, @teams[id])) }
+  plan = Plan { pairs: @pairs, teams: Map.of(ids, id => (id, @teams[id])) }
+  prove every id, team in @teams {
+    if clinic.cases.has(id) { plan.teams.get(id) == team }
+  }
 
-  Term.following(clinic, plan)
+  next = Term.following(clinic, plan)
+  prove every id, team in @teams {
+    if promises.can_stay(next, @teams, id, team) { next.teams.has(id) }
+  } by {
+    promises.has_room_for(next, @teams, id, team)
+  }
+
+  next
 }
 
 // Returns the term with only the teams whose two students are both pinned to their case.
 pub fn Term.pinned_part(self) -> Term {
+  claim identical(result.clinic, @clinic)
+  claim every id, team in result.teams { @teams.get(id) == team }
+  claim every id, _ in @teams {
+    result.teams.has(id) == (@clinic.cases[id].pins.students.size == 2)
+  }
+
   teams = @teams.filter((id, _) => @clinic.cases[id].pins.students.size == 2)
-  Term.following(@clinic, Plan { pairs: teams.map((_, team) => team.pair), teams })
+  plan = Plan { pairs: teams.map((_, team) => team.pair), teams }
+  next = Term.following(@clinic, plan)
+  prove every pair in next.pairs { @pairs.has(pair) }
+  prove every _, team in plan.teams { next.pairs.has(team.pair) }
+  prove every id, team in plan.teams { promises.can_stay(next, @teams, id, team) }
+  prove every id, team in plan.teams { next.teams.has(id) } by {
+    promises.has_room_for(next, @teams, id, team)
+  }
+
+  next
 }
 
 pub data SavedTerm { clinic: Clinic, plan: Plan }
@@ -130,4 +207,14 @@ pub Term is StandIn {
   }
 
   fn from_stand_in(take saved: SavedTerm) -> Term? { Term.following(saved.clinic, saved.plan) }
+}
+
+// A reload, a backup and the planner's worker all get the term that was saved.
+pub proof fn reads_back(term: Term) {
+  claim if Term.from_stand_in(term.stand_in()) returns loaded {
+    loaded is some(it)
+      and identical(it.clinic, term.clinic)
+      and (every id: CaseId { it.teams.get(id) == term.teams.get(id) })
+      and every pair: Pair { it.pairs.has(pair) == term.pairs.has(pair) }
+  }
 }

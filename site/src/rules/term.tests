@@ -1,4 +1,5 @@
 import ./clinic { Student }
+import ./drawn { haphazard_term, pinned_clinic }
 import ./fixtures {
   clinic_of, march, matter, open_names, pair_of, student, supervisor, team_of, term_of,
 }
@@ -90,4 +91,19 @@ test "an edit can't leave a pin on someone who has gone" {
   records.supervisors.clear()
   edited = term.with_records(records).clinic
   expect edited.pinned_pairs == [] and edited.cases.values() == [matter("Wren", pinned: [1])]
+}
+
+test "after an edit, a pinned case keeps its team if it would with no unpinned case in the way" (
+  seed: u32,
+  new_hearings: [Bool; 5],
+) {
+  term = haphazard_term(pinned_clinic(seed), seed)
+  var records = copy term.clinic
+  for id, edit case in records.cases {
+    if new_hearings[Int(id)] { case.hearings = [march(1 + Int(seed) % 4)] }
+  }
+
+  edited = term.with_records(records)
+  records.cases.retain((_, case) => case.pins != Pins {})
+  expect edited.teams.filter((id, _) => records.cases.has(id)) == term.with_records(records).teams
 }
