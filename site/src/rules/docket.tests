@@ -1,3 +1,4 @@
+import ./drawn { crowded_clinic, haphazard_term }
 import ./fixtures { clinic_of, matter, student, supervisor, team_of, term_of }
 
 type Day = Int where 1 <= it <= 6
@@ -25,4 +26,30 @@ test "partners who split up send the speaker to the case that needs them" {
   cases = [matter("Wren", needs: ["Thai"], heard: [1]), matter("Lark", heard: [1])]
   term = term_of(clinic_of(students, [supervisor("Ruth")], cases), [team_of(0, 1), team_of(0, 1)])
   expect hearings(term).flat_map(hearing => hearing.attending) == [StudentId(1), StudentId(0)]
+}
+
+fn missing(term: Term, id: CaseId, student: StudentId) -> Int {
+  spoken = term.clinic.students[student].languages
+  term.clinic.cases[id].languages.count(language => not spoken.has(language))
+}
+
+test "all who are free are listed, and partners who split up need as few interpreters as can be" (
+  seed: u32,
+) {
+  term = haphazard_term(crowded_clinic(seed), seed)
+  listed = hearings(term)
+  expect listed.size == term.clinic.cases.values().sum(case => case.hearings.size)
+  expect listed.map(it => it.day) == listed.map(it => it.day).sorted()
+
+  for hearing in listed {
+    pair = term.teams.get(hearing.case)?.pair else continue
+    that_day = listed.filter(it => it.day == hearing.day and term.teams.get(it.case)?.pair == pair)
+    free = pair.members().filter(id => not term.clinic.students[id].exam_days.has(hearing.day))
+    expect Set.of(that_day.flat_map(it => it.attending)) == Set.of(free)
+
+    [one, other] = that_day else continue
+    swapped =
+      missing(term, one.case, other.attending[0]) + missing(term, other.case, one.attending[0])
+    expect one.unspoken.size + other.unspoken.size <= swapped
+  }
 }

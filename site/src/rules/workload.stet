@@ -6,6 +6,7 @@ pub data Load { cases: List<CaseId>, hours: Int }
 
 pub fn of_pair(term: Term, pair: Pair) -> Load {
   claim every id: CaseId { result.cases.has(id) == (term.teams.get(id)?.pair == pair) }
+  claim result.cases.all_distinct(id => id)
 
   prove every id, _ in term.teams { term.clinic.cases.has(id) }
   load_of(term, term.clinic.cases.keys().filter(id => term.teams.get(id)?.pair == pair))
