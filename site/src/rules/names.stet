@@ -27,6 +27,8 @@ pub type Name {
 }
 
 pub fn Name.new(typed: Str) -> Name {
+  claim is_read_as_typed(result, typed)
+
   var name = undivided(typed)
   if not typed.has(',') { return name }
   for part in typed.split(',') {
@@ -37,6 +39,8 @@ pub fn Name.new(typed: Str) -> Name {
 }
 
 fn undivided(typed: Str) -> Name {
+  claim is_read_as_typed(result, typed)
+
   text = unicode.trim(typed)
   all_words = plain_words(text)
   words = all_words.filter(is_telling)
@@ -50,6 +54,7 @@ fn undivided(typed: Str) -> Name {
     if not readings.has(reading) { readings.push(reading) }
   }
 
+  prove every reading in readings_of(text) { readings.has(reading) }
   Name { text, words, essence, readings, parts: [] }
 }
 
@@ -57,12 +62,18 @@ fn undivided(typed: Str) -> Name {
 // dropped. These are the readings that stop after each ending in turn, with and without "the"
 // and "and".
 fn readings_of(text: Str) -> List<Text> {
+  claim has_all_letters(result, text)
+
   words = words_between_periods(text)
   first = words.find_where(word => not filler_words.has(word)) else 0
   last = words.find_last_where(is_telling) else first
 
   var found = List<Text>()
   for end in last + 1..words.size + 1 {
+    invariant end <= words.size or words.is_empty() or found.has(words.join(""))
+
+    prove omissions[0].is_empty()
+    prove words[..end].filter(it => not omissions[0].has(it)) == words[..end]
     found.extend(omissions.map(omitted => words[..end].filter(it => not omitted.has(it)).join("")))
 
     // "The Over the Hill Gang" can lose its first "the" and keep its second.
@@ -139,6 +150,9 @@ pub fn from_entries(entries: [Text]) -> List<Name> {
 
 // "Pepsi Co" doesn't repeat "Pepsi", since only one of them matches "PepsiCo".
 pub fn without_repeats(names: [Name]) -> List<Name> {
+  // The harm: a name is dropped as a repeat, and a conflict goes with it.
+  claim every party: Name { party.is_among(result) == party.is_among(names) }
+
   var kept = List<Name>()
   for name in names {
     is_repeat = kept.any(other => name.readings.all(reading => other.readings.has(reading)))
@@ -149,3 +163,28 @@ pub fn without_repeats(names: [Name]) -> List<Name> {
 }
 
 pub fn texts(names: [Name]) -> List<Text> { names.map(name => name.text) }
+
+// Returns a name's letters and digits, with nothing between them.
+fn letters_of(text: Str) -> Text { words_between_periods(text).join("") }
+
+spec fn has_all_letters(readings: [Text], text: Str) -> Bool {
+  if letters_of(text) returns letters { letters.is_empty() or readings.has(letters) }
+}
+
+spec fn is_read_as_typed(name: Name, typed: Str) -> Bool {
+  name.readings.has(name.essence)
+    and has_all_letters(name.readings, unicode.trim(typed))
+    and (name.words.is_empty() or name.essence == name.words.join(""))
+}
+
+// These hold whatever `words_in` and `folded` make of each character, which is left to the tests.
+pub proof fn spellings_match(one: Name, other: Name, typed: Str, retyped: Str) {
+  require is_read_as_typed(one, typed) and is_read_as_typed(other, retyped)
+  claim one.is_among([one]) and one.is_among([other]) == other.is_among([one])
+  claim if not one.words.is_empty() and one.words == other.words { one.is_among([other]) }
+  claim if letters_of(unicode.trim(typed)) returns letters {
+    if letters_of(unicode.trim(retyped)) returns others {
+      if letters == others and not letters.is_empty() { one.is_among([other]) }
+    }
+  }
+}
