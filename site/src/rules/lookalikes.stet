@@ -31,10 +31,26 @@ fn is_in_doubt(clinic: Clinic, party: Name, employer: Name) -> Bool {
 
 // Makes it a conflict, for everyone who has that employer, by adding the party's spelling.
 pub fn confirm(edit clinic: Clinic, party: Name, employer: Name) {
+  claim every id, before in old clinic.students {
+    clinic.students.get(id) is some(after)
+      and gains_tie(before.employers, after.employers, party, employer)
+  }
+
+  claim every id, before in old clinic.supervisors {
+    clinic.supervisors.get(id) is some(after)
+      and gains_tie(before.employers, after.employers, party, employer)
+  }
+
   for _, edit student in clinic.students { add_spelling(edit student.employers, party, employer) }
   for _, edit supervisor in clinic.supervisors {
     add_spelling(edit supervisor.employers, party, employer)
   }
+}
+
+// Nobody loses a tie, and only those who have the employer gain one.
+spec fn gains_tie(before: [Name], after: [Name], party: Name, employer: Name) -> Bool {
+  if not employer.is_among(before) { return after == before }
+  (party.readings.is_empty() or party.is_among(after)) and every name in before { after.has(name) }
 }
 
 fn add_spelling(edit employers: List<Name>, party: Name, employer: Name) {
