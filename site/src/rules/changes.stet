@@ -13,9 +13,29 @@ pub type Change =
 
 // A case that has been removed isn't counted as a change.
 pub fn between(before: Term, after: Term) -> List<Change> {
+  // The harm: someone is moved, and the director isn't told.
+  claim every pair: Pair {
+    result.has(:parted(pair)) == (before.pairs.has(pair) and not after.pairs.has(pair))
+  }
+
+  claim every pair: Pair {
+    result.has(:paired(pair)) == (after.pairs.has(pair) and not before.pairs.has(pair))
+  }
+
+  claim every id, _ in after.clinic.cases {
+    tells_of(result, id, before.teams.get(id), after.teams.get(id))
+  }
+
   parted = before.pairs.filter(pair => not after.pairs.has(pair)).map(pair => Change.parted(pair))
   paired = after.pairs.filter(pair => not before.pairs.has(pair)).map(pair => Change.paired(pair))
   parted + paired + after.clinic.cases.keys().flat_map(id => of_case(id, before, after))
+}
+
+spec fn tells_of(listed: [Change], id: CaseId, before: Team?, after: Team?) -> Bool {
+  team = after else return before is none or listed.has(:opened(id))
+  former = before else return listed.has(:staffed(id, team))
+  (former.pair == team.pair or listed.has(:moved(id, team.pair)))
+    and (former.supervisor == team.supervisor or listed.has(:handed_over(id, team.supervisor)))
 }
 
 fn of_case(id: CaseId, before: Term, after: Term) -> List<Change> {

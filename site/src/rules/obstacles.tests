@@ -1,4 +1,5 @@
 import ./clinic { Student }
+import ./drawn { haphazard_term, pinned_clinic }
 import ./fixtures { clinic_of, march, matter, pair_of, student, supervisor, team_of, term_of }
 
 const ana = StudentId(0)
@@ -60,4 +61,65 @@ test "needs that can each be met, but not together, are explained" {
     == [:no_two_together]
   expect obstacles(term, matter("Lark", heard: [2])) == [:pairs_booked]
   expect obstacles(Term(term.clinic), matter("Lark")) == [:not_paired_yet]
+}
+
+// The model below reads the records itself. A drawn clinic spells each name in only one way.
+fn worked_for_a_party(employers: [Name], case: Case) -> Bool {
+  employers.any(employer => case.parties.has(employer))
+}
+
+fn is_ruled_out(clinic: Clinic, id: StudentId, case: Case) -> Bool {
+  tied = [id] + clinic.pinned_pairs.filter(pair => pair.has(id)).flat_map(pair => pair.members())
+  tied.any(it => worked_for_a_party(clinic.students[it].employers, case))
+}
+
+fn would_do(clinic: Clinic, pair: Pair, case: Case) -> Bool {
+  students = pair.members().map(id => clinic.students[id])
+  clinic.pinned_pairs.all(pinned => pinned == pair or not pinned.overlaps(pair))
+    and not students.any(it => worked_for_a_party(it.employers, case))
+    and case.languages.all(language => students.any(it => it.languages.has(language)))
+    and case.hearings.all(day => students.any(it => not it.exam_days.has(day)))
+    and case.pins.students.all(id => pair.has(id))
+}
+
+// Whether the sentence that the page shows for an obstacle is true.
+fn is_so(term: Term, case: Case, obstacle: Obstacle) -> Bool {
+  clinic = term.clinic
+  everyone = clinic.students.keys()
+  clear = everyone.filter(id => not is_ruled_out(clinic, id, case))
+  able = everyone
+    .flat_map(one => everyone.filter(it => it != one).map(other => Pair.between(one, other)))
+    .filter(pair => would_do(clinic, pair, case))
+
+  match obstacle {
+    :no_supervisors => clinic.supervisors.is_empty()
+    :supervisors_conflicted =>
+      clinic.supervisors.all((_, it) => worked_for_a_party(it.employers, case))
+    :pinned_supervisor_conflicted(id) =>
+      case.pins.supervisor == id and worked_for_a_party(clinic.supervisors[id].employers, case)
+    :too_few_students => everyone.size < 2
+    :too_many_barred(ids) => clear.size < 2 and ids == everyone.filter(id => not clear.has(id))
+    :pinned_student_barred(id) => case.pins.students.has(id) and not clear.has(id)
+    :no_speaker(language) => case.languages.has(language)
+      and not clinic.students.any((_, it) => it.languages.has(language))
+    :speakers_barred(language, ids) => case.languages.has(language)
+      and ids == everyone.filter(id => clinic.students[id].languages.has(language))
+      and not ids.any(id => clear.has(id))
+    :all_in_exams(day) =>
+      case.hearings.has(day) and clear.all(id => clinic.students[id].exam_days.has(day))
+    :no_two_together => able.is_empty()
+    :not_paired_yet => able.any(pair => not term.pairs.any(other => other.overlaps(pair)))
+    :not_partners(pair) => able.has(pair) and not able.any(it => term.pairs.has(it))
+    :pairs_booked => able.any(pair => term.pairs.has(pair))
+      and term.pairs.all(pair => not term.can_take(pair, case))
+  }
+}
+
+test "each obstacle that's named is real" (seed: u32, is_paired: Bool) {
+  records = pinned_clinic(seed)
+  term = if is_paired { haphazard_term(records, seed) } else { Term(records) }
+  for id in term.open_cases() {
+    case = records.cases[id]
+    expect obstacles(term, case).filter(obstacle => not is_so(term, case, obstacle)) == []
+  }
 }
