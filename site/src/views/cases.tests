@@ -1,4 +1,4 @@
-import test_tabs { css, role }
+import test_tabs { css, open_tab, role }
 import ./pages { cases_of, go_to, open_cases, open_with, run_planner, small_term, table_column }
 
 with test_tabs
@@ -71,4 +71,24 @@ test "a known name is suggested, but isn't chosen unless it's picked" {
   tab.click(role(:option, "Bolt"))
   tab.click("Save")
   expect table_column(tab, 2)[0] == "Cro · Bolt"
+}
+
+test "a case's or a supervisor's form doesn't erase a name that another tab has entered" {
+  (screen, button, field, row) = each(
+    ("Cases", "Edit Lark", "Parties on all sides", 1),
+    ("Supervisors", "Edit Ruth", "Past employers and other ties", 0),
+  )
+
+  tab = open_with(small_term())
+  other = open_tab("/")
+  for each_tab in [tab, other] {
+    go_to(each_tab, screen)
+    each_tab.click(button)
+  }
+
+  other.type(field, "Zenith")
+  other.press("enter")
+  other.click("Save")
+  tab.click("Save")
+  expect table_column(tab, 2)[row] == "Zenith"
 }

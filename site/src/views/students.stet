@@ -74,9 +74,13 @@ pub view Students() {
     }
   </DataTable>
 
-  // The key starts the form over if another tab changes this student.
+  // The key starts the form over if another tab changes this student or their pinned partner.
   if @editing is some(id) {
-    <StudentForm key={state.clinic.students.get(id)} id={id} on.close={@editing = none}/>
+    <StudentForm
+      key={(state.clinic.students.get(id), state.clinic.pinned_partner(id))}
+      id={id}
+      on.close={@editing = none}
+    />
   }
 }
 

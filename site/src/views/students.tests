@@ -83,3 +83,16 @@ test "a form that was left open doesn't erase a conflict that another tab has en
   tab.click("Save")
   expect table_column(tab, 1)[1] == "Benjamin" and table_column(tab, 2)[1] == "Dell"
 }
+
+test "a form that was left open doesn't undo another tab's change of pinned partner" {
+  was_pinned = each(false, true)
+  tab = open_with(small_term())
+  if was_pinned { tab.click("Pin Ana & Ben") }
+  go_to(tab, "Students")
+  tab.click("Edit Ben")
+  open_tab("/").click("Pin Ana & Ben")
+
+  tab.click("Save")
+  go_to(tab, "Teams")
+  expect tab.attribute("Pin Ana & Ben", "aria-pressed") == "{not was_pinned}"
+}
