@@ -9,6 +9,7 @@ import ./views/board { Board }
 import ./views/case_form { CaseForm }
 import ./views/case_sheet { CaseSheet }
 import ./views/cases { Cases }
+import ./views/clinic_menu
 import ./views/conflicts { Conflicts }
 import ./views/hearings { Hearings }
 import ./views/masthead { Masthead }
@@ -18,6 +19,12 @@ import ./views/supervisors { Supervisors }
 import ./views/welcome { ExampleNotice }
 
 const config = site.Config { base: "./" }
+
+// What's entered stays in the browser.
+claim never uses network
+
+// No handler throws a clinic away without asking.
+claim before state.replace_term(_, _) { clinic_menu.may_replace_clinic() returned true }
 
 type Shortcut = undo | redo
 

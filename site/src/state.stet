@@ -106,3 +106,5 @@ pub fn give_case(id: CaseId, pair: Pair) {
 }
 
 pub fn replace_term(next: Term, is_example: Bool = false) { save(Saved { term: next, is_example }) }
+
+pub fn hide_example_notice() { save(Saved { ..@store.value, is_example: false }) }

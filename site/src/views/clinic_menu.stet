@@ -51,7 +51,7 @@ action show_example() {
 }
 
 // Asks first, unless there's no work to lose.
-fn may_replace_clinic() -> Bool {
+pub fn may_replace_clinic() -> Bool {
   if state.clinic == Clinic {} or state.clinic == example_term.clinic { return true }
   await dialog.confirm(
     "Replace this clinic?",

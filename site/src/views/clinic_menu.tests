@@ -56,3 +56,22 @@ test "replacing a clinic asks first, and can be undone" {
   tab.click("Undo")
   expect figures(tab)[0] == "3 of 4"
 }
+
+test "work that was entered over the example isn't replaced without asking" {
+  tab = open_tab("/")
+  tab.click("Pin Avocet")
+  tab.click("Hide this notice")
+  tab.reload()
+  expect tab.count(css(".example")) == 0
+  choose(tab, each("Start an empty clinic", "Show the example"))
+  tab.click("Cancel")
+  expect tab.attribute("Pin Avocet", "aria-pressed") == "true"
+}
+
+test "a backup doesn't replace a clinic without asking" {
+  tab = open_with(small_term())
+  open_file(tab, json.encode(Term(Clinic {})))
+  tab.click("Cancel")
+  tab.click("Close")
+  expect figures(tab)[0] == "3 of 4" and tab.is_disabled("Undo")
+}

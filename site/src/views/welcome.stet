@@ -18,7 +18,7 @@ pub view ExampleNotice() {
     <button
       class="ghost icon small"
       aria-label="Hide this notice"
-      on.click={state.replace_term(state.term, is_example: false)}
+      on.click={state.hide_example_notice()}
     >
       <Icon name={icons.x}/>
     </button>
