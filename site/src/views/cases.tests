@@ -33,7 +33,7 @@ test "a new case passes over the least busy pair if one of them is conflicted" {
 test "hours that make no sense aren't saved" {
   tab = open_with(small_term())
   tab.click("Add a case")
-  for typed in ["", "0", "-3", "2.5", "lots"] {
+  for typed in ["", "0", "-3", "2.5", "lots", "10000"] {
     tab.type("Expected hours", typed)
     tab.click("Save")
     expect tab.count(css("dialog")) == 1
@@ -41,6 +41,20 @@ test "hours that make no sense aren't saved" {
 
   tab.click("Cancel")
   expect open_cases(tab) == ["Tern"]
+}
+
+test "a case can have from 1 to 9,999 hours, but not another's code name" {
+  hours = each("1", "9999")
+  tab = open_with(small_term())
+  go_to(tab, "Cases")
+  tab.click("Add a case")
+  tab.type("Expected hours", hours)
+  tab.type("Code name", " wren")
+  tab.click("Save")
+  expect tab.is_visible("That name is already in use.")
+  tab.type("Code name", "Avocet")
+  tab.click("Save")
+  expect table_column(tab, 5)[0].replace(",", "") == hours
 }
 
 test "a hearing that moves to the day of both students' exams reopens the case" {

@@ -39,6 +39,15 @@ test "a run can be undone and redone, and its report goes with it" {
   expect open_cases(tab) == ["Tern"]
 }
 
+test "Undo goes back 100 steps, and no further" {
+  set_time_limit(120s)
+  tab = open_with(small_term())
+  tab.click("Pin Wren")
+  for _ in 0..100 { tab.click("Pin Kite") }
+  for _ in 0..100 { tab.click("Undo") }
+  expect tab.is_disabled("Undo") and tab.attribute("Pin Wren", "aria-pressed") == "true"
+}
+
 test "a change that's made while the planner works isn't overwritten" {
   tab = open_with(with_new_case())
   run_planner(tab)

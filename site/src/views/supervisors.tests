@@ -20,3 +20,12 @@ test "supervisors are added, edited and removed, and lose a case that they're co
   tab.click("Remove")
   expect table_column(tab, 2) == ["", "Acme"] and table_column(tab, 4) == ["0", "30"]
 }
+
+test "a supervisor can't be given another's name" {
+  tab = open_with(small_term())
+  go_to(tab, "Supervisors")
+  tab.click("Edit Sam")
+  tab.type("Full name", "RUTH")
+  tab.click("Save")
+  expect tab.is_visible("That name is already in use.")
+}
