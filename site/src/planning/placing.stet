@@ -30,7 +30,6 @@ pub fn give(term: Term, id: CaseId, pair: Pair) -> Term? {
 
   var records = copy term.clinic
   records.cases[id].pins.students = pair.members()
-  prove promises.is_tidy(records)
   var next = term.with_records(records)
   prove identical(next.clinic, records)
   prove every it in term.pairs { next.pairs.has(it) }

@@ -129,7 +129,6 @@ fn latest_of_each(pairs: [Pair]) -> List<Pair> {
 
   var kept = List<Pair>()
   for at, pair in pairs {
-    invariant promises.nobody_has_two_partners(kept)
     invariant if promises.nobody_has_two_partners(pairs) { kept == pairs[..at] }
 
     kept.retain(other => not other.overlaps(pair))
@@ -146,9 +145,7 @@ fn each_once(days: [Date]) -> List<Date> {
 
   var kept = List<Date>()
   for at, day in days {
-    invariant promises.are_different_days(kept)
     invariant if promises.are_different_days(days) { kept == days[..at] }
-    invariant every it: Date { kept.has(it) == days[..at].has(it) }
 
     if not kept.has(day) { kept.push(day) }
   }

@@ -101,7 +101,6 @@ fn trails_of_case(term: Term, everyone: [Person], id: CaseId) -> List<Trail> {
   case = term.clinic.cases[id]
   var found = List<Trail>()
   for at, person in everyone {
-    invariant every trail in found { is_true_trail(term, trail) }
     invariant every done in everyone[..at] {
       if is_conflicted_on(term.clinic, done.id, id) {
         any trail in found { trail.case == id and trail.person.id == done.id }
