@@ -15,33 +15,42 @@ A first visit shows a made-up clinic. Try things on that, or choose **Start your
 
 ## The rules
 
-**Proved,** for every set of teams that the page can hold, whether it came from the planner, an edit or a file:
+**Proved,** for every set of teams that the page can hold, whether it came from the planner, an edit or a file ([term.stet](site/src/rules/term.stet), [promises.stet](site/src/rules/promises.stet)):
 
 - Every staffed case has exactly two different students and one supervisor, all of them in the clinic.
 - Those two are partners, and no student has a second partner.
-- None of the three has a past employer whose name matches a party's. So nobody is on a case that they're conflicted on, and neither is their partner. Which spellings count as a match is only tested.
+- None of the three has a past employer whose name matches a party's. So nobody is on a case that they're conflicted on, and neither is their partner.
 - One of the two speaks each language that the case needs, by the same matching.
 - On any day, a pair has no more hearings than it has students without an exam.
-- A staffed case has everyone who is pinned to it, and a pinned partner is never paired with anyone else. A pin never overrides the rules above: the case stays open instead.
+- Pinned partners are always paired, and a staffed case has everyone who is pinned to it. A pin never overrides the rules above: the case stays open instead.
 
-It's also proved that an open case is never refused when it's offered to a present pair and a supervisor who keep those rules, that its list of obstacles is empty only if such a team could take it now, and that the planner never alters what was entered. The claims are in [term.stet](site/src/rules/term.stet), [promises.stet](site/src/rules/promises.stet), [obstacles.stet](site/src/rules/obstacles.stet) and [planner.stet](site/src/planning/planner.stet).
+**Also proved,** each with the place where its proof stops:
 
-The rule that cuts a field's text into parties or employers is proved to leave whole any text that has no semicolon, tab or line break ([entries.stet](site/src/rules/entries.stet)).
+| About | Proved | Only tested |
+|-|-|-|
+| [Names](site/src/rules/names.stet) | Two names match if they have the same letters, wherever the words break, or the same words apart from common ones. Dropping a repeat never loses a match. | Finding a name's letters and words, which is tried on every character below U+20000. Names that differ in both ways at once, and that different names don't match. |
+| [Entering names](site/src/rules/entries.stet) | Text with no semicolon, tab or line break is left whole. | Where a name does end, and that the forms save it as it was entered. |
+| [Near matches](site/src/rules/lookalikes.stet) | One that you confirm becomes a conflict for everyone who has that employer, and nobody else gains a tie. | Which names are asked about, and the check before intake. |
+| [Ethical screens](site/src/rules/trails.stet) | Every conflict is listed, with the student's partner. It needs a screen just when that person shares a case with someone on the case's team, and all such cases are named. | That the planner avoids screens. |
+| [Open cases](site/src/rules/obstacles.stet) | An open case is never refused when it's offered to a present pair and a supervisor who keep the rules. Its list of obstacles is empty just when such a team could take it now. | Which obstacles are named, and that each is real. |
+| [The planner](site/src/planning/planner.stet) | It never alters what was entered. No pair that it forms could take a case that it leaves open, so each of those has an obstacle. [Its report](site/src/rules/changes.stet) has every change of partner or team. | That it pairs everyone it can, its priorities, that a rerun opens no pinned case, and how good the plan is. |
+| [Edits](site/src/rules/term.stet) | An edit keeps each pair and team that's still within the rules, and takes no team off a case that it could be given straight back. [Giving a case](site/src/planning/placing.stet) to a pair pins it to them, and touches no other case. | Which of two teams stays when their hearings clash, the notice, and that a case can be given whenever the rules allow. |
+| [Hearings](site/src/rules/docket.stet) | Each is listed. A staffed one has a student from its pair, and nobody with an exam. No student has two on a day. An interpreter is asked for just when nobody who's attending speaks the language. | That everyone who's free is listed, and which way partners split up. |
+| [Saving](site/src/rules/term.stet) | Checking a saved term as it's loaded keeps all of its records, pairs and teams. | Writing and reading the JSON, the browser's storage, backups, other tabs and Undo. |
+| [Any handler](site/src/app.stet) | The page's code makes no network request, and replaces a clinic only after a yes from the step that asks. Both rest on Stet's experimental model of a page. | That this step skips its question only for an empty clinic or the untouched example. |
 
-**Only tested:**
+The planner is a search, and may miss the best plan. It matches an exhaustive search on 60 small clinics, keeps its priorities as well as one on 300 more that have pins, and fully staffs one of 40 students and 100 cases.
 
-- How good a plan is. The planner is a search, and may miss the best one. It matches an exhaustive search on 60 small clinics, and fully staffs one of 40 students and 100 cases.
-- That each case which the planner leaves open has an obstacle, that pinned partners are always paired, and that an edit leaves alone the teams that it doesn't rule out.
-- Which obstacles are named, the near matches, the ethical screens, who attends a hearing, and the totals.
-- Where a name does end, and that the forms save each name as it was entered.
-- All that the page draws, its forms, Undo, saving, backups and the roster. The printout has only been looked at.
+No proof says what the page draws, or that the code never panics. The screens, their totals, the forms and the roster are only tested, and so is their naming no party. The printout has only been looked at. That a case's hours are in range is checked as they're typed or loaded.
 
 **Other rules that you'd notice:**
 
 - In the fields for parties and past employers, a comma is part of the name, typed or pasted, and needs no quotes. Enter, a semicolon, a pasted line break or tab, or leaving the field ends a name. A name that has a semicolon of its own goes in double quotes. Commas do separate languages.
 - Someone may still type a list with commas. So where a party and an employer don't match, but a comma-separated part of one matches the other or one of its parts, the page asks under **Names that look alike**, and the check before intake mentions it. A part that's only a legal ending, such as "Inc." or "N.A.", doesn't count.
-- Saved clinics and backups open with the names that they have. If one has a name in pieces, such as "Smith" and "Jones & Brown LLP", enter it again as one.
-- Names match regardless of case, accents, spacing, punctuation, "the", "and" and endings such as "Inc.". A near match isn't a conflict until you say so. The page knows nothing of subsidiaries or ties that weren't entered, so it doesn't replace the clinic's own conflict check.
+- Saved clinics and backups open with the names that they have. If one has a name in pieces, such as "Smith" and "Jones & Brown LLP", enter it again as one. Their teams are checked by today's matching, so a case opens if it has a conflict that an earlier version missed. A file that was edited by hand loses any pin that names nobody or contradicts a later one, and a hearing that it lists twice is one hearing.
+- Names match regardless of case, accents, spacing, punctuation, "the", "and" and endings such as "Inc.". Such a word is only ignored where it stands apart, so "Pepsi Co" matches both "Pepsi" and "PepsiCo", but those two don't match each other. It's ignored anywhere in a name, so "L.P. Smith" matches "Smith".
+- A name that's entered twice in a field is kept once, unless the second spelling would match more.
+- A near match isn't a conflict until you say so. The page knows nothing of subsidiaries or ties that weren't entered, so it doesn't replace the clinic's own conflict check.
 - A conflict rules out a person and their partner, and a shared supervisor needs only an ethical screen. The page asks for one when a conflicted person shares other cases with that case's supervisor or pair, and the planner tries to avoid that in choosing supervisors.
 - A conflict doesn't follow a former partner. Once a pair is parted, the other student can take the case. Pin the pair to prevent that.
 - A student attends one hearing a day.
@@ -52,13 +61,15 @@ The rule that cuts a field's text into parties or employers is proved to leave w
 - The page ignores today's date. A hearing counts until it's removed, and so does a finished case.
 - A case has 1 to 9,999 hours, which count in full for its pair and for its supervisor. No two students, supervisors or cases can be given the same name.
 - The Teams and Hearings screens and the roster name no party. A case's own panel, the other screens and a backup do.
-- Undo goes back 100 steps, until a reload or a change in another tab. A form starts over if another tab changes its record.
+- Undo goes back 100 steps, until a reload or a change in another tab. A form starts over if another tab changes its record, or its student's pinned partner.
 
 ## Working on it
 
     stet run --watch                  # serves the page, and needs Node 22.15 or later
     stet prove --thorough
     stet test --thorough --scripts    # needs Chromium
+
+A change to the code that loads a term, such as names.stet, sets off Stet's check of saved types, which takes minutes. So does `stet accept`, which has to follow it.
 
 In site/src, rules/ has the records and the rules, planning/ has the search, whose answers the rules check, state.stet has what's saved, and views/ has the screens.
 

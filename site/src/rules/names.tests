@@ -122,6 +122,11 @@ test "letters that only look like a common word don't invent a match" {
   expect not are_same(one, other) and not are_same(other, one)
 }
 
+test "a common word is ignored anywhere in a name, but only where it stands apart" {
+  expect are_same("L.P. Smith", "Smith") and are_same("Pepsi Co", "Pepsi")
+  expect not are_same("PepsiCo", "Pepsi")
+}
+
 test "a name that would match more is no repeat" {
   expect texts(from_entries(["Pepsi", "PepsiCo", "Pepsi Co", "PEPSI-CO"]))
     == ["Pepsi", "PepsiCo", "Pepsi Co"]
