@@ -34,12 +34,12 @@ A first visit shows a made-up clinic. Try things on that, or choose **Start your
 | [Ethical screens](site/src/rules/trails.stet) | Every conflict is listed, with the student's partner. It needs a screen just when that person shares a case with someone on the case's team, and all such cases are named. | That the planner avoids screens. |
 | [Open cases](site/src/rules/obstacles.stet) | An open case is never refused when it's offered to a present pair and a supervisor who keep the rules. Its list of obstacles is empty just when such a team could take it now. | Which obstacles are named, and that each is real. |
 | [The planner](site/src/planning/planner.stet) | It never alters what was entered. No pair that it forms could take a case that it leaves open, so each of those has an obstacle. [Its report](site/src/rules/changes.stet) has every change of partner or team. | That it pairs everyone it can, its priorities, that a rerun opens no pinned case, and how good the plan is. |
-| [Edits](site/src/rules/term.stet) | An edit keeps each pair and team that's still within the rules, and takes no team off a case that it could be given straight back. [Giving a case](site/src/planning/placing.stet) to a pair pins it to them, and touches no other case. | Which of two teams stays when their hearings clash, the notice, and that a case can be given whenever the rules allow. |
+| [Edits](site/src/rules/term.stet) | An edit keeps each pair and team that's still within the rules, and takes no team off a case that it could be given straight back. [Giving a case](site/src/planning/placing.stet) to a pair pins it to them, and leaves every other case's team alone. | Which of two teams stays when their hearings clash, the notice, and that a case can be given whenever the rules allow. |
 | [Hearings](site/src/rules/docket.stet) | Each is listed. A staffed one has a student from its pair, and nobody with an exam. No student has two on a day. An interpreter is asked for just when nobody who's attending speaks the language. | That everyone who's free is listed, and which way partners split up. |
 | [Saving](site/src/rules/term.stet) | Checking a saved term as it's loaded keeps all of its records, pairs and teams. | Writing and reading the JSON, the browser's storage, backups, other tabs and Undo. |
 | [Any handler](site/src/app.stet) | The page's code makes no network request, and replaces a clinic only after a yes from the step that asks. Both rest on Stet's experimental model of a page. | That this step skips its question only for an empty clinic or the untouched example. |
 
-The planner is a search, and may miss the best plan. It matches an exhaustive search on 60 small clinics, keeps its priorities as well as one on 300 more that have pins, and fully staffs one of 40 students and 100 cases.
+The planner is a search, and may miss the best plan. It matches an exhaustive search on 60 small clinics, and fully staffs one of 40 students and 100 cases. On 300 small clinics with pins, no plan does better at putting pinned and staffed cases first.
 
 No proof says what the page draws, or that the code never panics. The screens, their totals, the forms and the roster are only tested, and so is their naming no party. The printout has only been looked at. That a case's hours are in range is checked as they're typed or loaded.
 

@@ -84,10 +84,11 @@ test "no character's case, or way of being stored, hides a match" {
   expect hiding == []
 }
 
+// U+0345 is left out of the accents because it's a Greek letter, whose capital is Ι.
 test "no accent, space, punctuation mark or invisible character hides a match" {
   set_time_limit(120s)
   marks = characters().filter(
-    c => c is '\u{300}'..='\u{344}'
+    c => c is '\u{300}'..='\u{344}' | '\u{346}'..='\u{36f}'
       or c.is_space()
       or unicode.is_punctuation_or_symbol(c)
       or unicode.is_default_ignorable(c)
