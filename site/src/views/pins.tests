@@ -68,3 +68,23 @@ test "a form that's saved untouched keeps its record and its pins" {
     expect tab.count(css("dialog")) == 0 and tab.is_disabled("Undo")
   }
 }
+
+// Ana can have only one partner, so only one of her two cases can be staffed.
+test "planning from scratch doesn't drop a case that its pinned student has begun" {
+  students = [
+    student("Ana"),
+    student("Ben", speaks: ["Thai"]),
+    student("Cy", speaks: ["Urdu"]),
+    student("Di"),
+  ]
+  cases = [
+    matter("Wren", hours: 40, needs: ["Thai"], pinned: [0]),
+    matter("Lark", needs: ["Urdu"], pinned: [0]),
+  ]
+
+  tab = open_with(term_of(clinic_of(students, [supervisor("Ruth")], cases), [team_of(0, 1)]))
+  tab.click("Plan from scratch")
+  wait(1s)
+  expect tab.count(css(".report")) == 1
+  expect cases_of(tab, "Ana & Ben") == ["Wren"] and open_cases(tab) == ["Lark"]
+}
