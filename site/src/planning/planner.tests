@@ -154,7 +154,7 @@ test "however short the search, a rerun takes no pinned case from its team" (
   for id, team in planned.teams {
     pins = planned.clinic.cases[id].pins
     if pins.students.size == 2 { expect after.teams.get(id)?.pair == team.pair }
-    if pins != Pins {} and not is_from_scratch { expect after.teams.has(id) }
+    if pins != Pins {} { expect after.teams.has(id) }
   }
 }
 

@@ -178,9 +178,9 @@ pub fn Term.with_records(self, clinic: Clinic) -> Term {
 pub fn Term.pinned_part(self) -> Term {
   claim identical(result.clinic, @clinic)
   claim every id, team in result.teams { @teams.get(id) == team }
-  claim every id, _ in @teams {
-    result.teams.has(id) == (@clinic.cases[id].pins.students.size == 2)
-  }
+
+  // The harm: work that someone has begun is set aside, and has to compete for a team again.
+  claim every id, _ in @teams { result.teams.has(id) == (@clinic.cases[id].pins != Pins {}) }
 
   teams = @teams.filter((id, _) => @clinic.cases[id].pins.students.size == 2)
   plan = Plan { pairs: teams.map((_, team) => team.pair), teams }
