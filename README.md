@@ -57,7 +57,7 @@ No proof says what the page draws, or that the code never panics. The screens, t
 - With an odd number of students, one stays unpaired and has no cases. The board says who.
 - A supervisor's languages don't count, so one of the pair has to speak each. If that student can't attend a hearing, the case is still staffed, and the page says to book an interpreter.
 - An edit that rules out a team reopens its case at once, with a notice.
-- The planner puts pinned cases first, then keeps staffed cases staffed, then staffs as many as it can, and then weighs even hours against changing the teams. Anything that isn't pinned may move. **Plan from scratch** sets the unpinned teams aside first.
+- The planner puts pinned cases first, then keeps staffed cases staffed, then staffs as many as it can, and then weighs even hours against changing the teams. Anything that isn't pinned may move. **Plan from scratch** sets the unpinned teams aside first, and doesn't weigh changes. Either way, a staffed case with anyone pinned to it stays staffed.
 - The page ignores today's date. A hearing counts until it's removed, and so does a finished case.
 - A case has 1 to 9,999 hours, which count in full for its pair and for its supervisor. No two students, supervisors or cases can be given the same name.
 - The Teams and Hearings screens and the roster name no party. A case's own panel, the other screens and a backup do.

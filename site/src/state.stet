@@ -72,8 +72,8 @@ pub action run_planner(from_scratch: Bool = false) {
   skip if running
 
   before = copy @term
-  start = if from_scratch { before.pinned_part() } else { before }
-  after = await worker.run(() => planner.rerun(start)) else planner.rerun(start)
+  after = await worker.run(() => planner.rerun(before, from_scratch: from_scratch))
+    else planner.rerun(before, from_scratch: from_scratch)
   if @term != before {
     toasts.show("The clinic changed while the planner was working. Run it again.", kind: :warning)
     return

@@ -9,7 +9,8 @@ import ./seating { choose_pairs }
 import ./supervision { choose_supervisors }
 
 // Staffs as many cases as it can and evens out the hours, with few changes to the present teams.
-pub fn rerun(term: Term, steps: Size = 8000) -> Term {
+// With `from_scratch`, changes are free, and only a pinned case has to stay staffed.
+pub fn rerun(term: Term, steps: Size = 8000, from_scratch: Bool = false) -> Term {
   claim identical(result.clinic, term.clinic)
   claim every id, case in result.clinic.cases {
     if obstacles(result, case) returns found { result.teams.has(id) or not found.is_empty() }
@@ -20,7 +21,7 @@ pub fn rerun(term: Term, steps: Size = 8000) -> Term {
     every team: Team { not would_keep_rules(result, id, team) }
   }
 
-  var next = Term.following(term.clinic, propose(term, steps))
+  var next = Term.following(term.clinic, propose(term, steps, from_scratch))
   staff_leftovers(edit next)
   prove every id, case in next.clinic.cases {
     every pair in next.pairs {
@@ -66,7 +67,11 @@ fn offer_to_everyone(edit term: Term, id: CaseId) {
   _ = term.staff(id, Team { pair, supervisor })
 }
 
-fn propose(term: Term, steps: Size) -> Plan {
-  pairing = choose_pairs(term, steps)
-  Plan { pairs: pairing.pairs, teams: choose_supervisors(term, pairing, steps / 4) }
+// Even from scratch, the pinned cases start with their teams, so that they stay staffed. Whoever on
+// those teams isn't pinned is then free to move.
+fn propose(term: Term, steps: Size, from_scratch: Bool = false) -> Plan {
+  start = if from_scratch { term.pinned_part() } else { term }
+  pairing = choose_pairs(start, steps, minds_changes: not from_scratch)
+  supervised = if from_scratch { Term(term.clinic) } else { term }
+  Plan { pairs: pairing.pairs, teams: choose_supervisors(supervised, pairing, steps / 4) }
 }

@@ -149,13 +149,21 @@ test "however short the search, a rerun takes no pinned case from its team" (
   is_from_scratch: Bool,
 ) {
   planned = haphazard_term(pinned_clinic(seed), seed)
-  start = if is_from_scratch { planned.pinned_part() } else { planned }
-  after = rerun(start, steps: 10)
+  after = rerun(planned, steps: 10, from_scratch: is_from_scratch)
   for id, team in planned.teams {
     pins = planned.clinic.cases[id].pins
     if pins.students.size == 2 { expect after.teams.get(id)?.pair == team.pair }
     if pins != Pins {} { expect after.teams.has(id) }
   }
+}
+
+test "planning from scratch still moves the students on a case whose supervisor is pinned" {
+  students = ["Ana", "Ben", "Cy", "Di"].map(name => student(name))
+  cases = [42, 42, 40, 40].map(hours => matter("Wren", hours: hours, pinned_supervisor: 0))
+  teams = [team_of(0, 1), team_of(0, 1), team_of(2, 3), team_of(2, 3)]
+  before = term_of(clinic_of(students, [supervisor("Ruth")], cases), teams)
+  after = rerun(before, steps: 200, from_scratch: true)
+  expect after.pairs.map(pair => workload.of_pair(after, pair).hours) == [82, 82]
 }
 
 // A clinic that's built around a hidden answer: student n and student n + 20 can take the five

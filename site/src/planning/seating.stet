@@ -22,12 +22,16 @@ Cost is Ordered
 
 pub data Pairing { pairs: List<Pair>, holders: Map<CaseId, Pair> }
 
-pub fn choose_pairs(term: Term, steps: Size) -> Pairing {
+pub fn choose_pairs(term: Term, steps: Size, minds_changes: Bool = true) -> Pairing {
   puzzle = Puzzle(term)
   var seating = Seating(puzzle)
   if not puzzle.jobs.is_empty() {
-    seating =
-      search.improve(seating, steps, it => it.cost(puzzle), (it, rng) => it.alter(puzzle, edit rng))
+    seating = search.improve(
+      seating,
+      steps,
+      it => it.cost(puzzle, minds_changes),
+      (it, rng) => it.alter(puzzle, edit rng),
+    )
   }
 
   pairs = seating.seats.chunks(2)
@@ -131,10 +135,9 @@ fn Seating.alter(edit self, puzzle: Puzzle, edit rng: Rng) {
   @place_open_jobs(puzzle)
 }
 
-fn Seating.cost(self, puzzle: Puzzle) -> Cost {
-  var cost = Cost {
-    unevenness_and_upheaval: search.unevenness(@hours_by_desk(puzzle)) + @upheaval(puzzle),
-  }
+fn Seating.cost(self, puzzle: Puzzle, minds_changes: Bool) -> Cost {
+  upheaval = if minds_changes { @upheaval(puzzle) } else { 0 }
+  var cost = Cost { unevenness_and_upheaval: search.unevenness(@hours_by_desk(puzzle)) + upheaval }
 
   for position, job in puzzle.jobs {
     if @desk_of_job[position] is not none { continue }

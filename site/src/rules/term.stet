@@ -174,7 +174,7 @@ pub fn Term.with_records(self, clinic: Clinic) -> Term {
   next
 }
 
-// Returns the term with only the teams whose two students are both pinned to their case.
+// Returns the term with only the teams of cases that have someone pinned to them.
 pub fn Term.pinned_part(self) -> Term {
   claim identical(result.clinic, @clinic)
   claim every id, team in result.teams { @teams.get(id) == team }
@@ -182,7 +182,7 @@ pub fn Term.pinned_part(self) -> Term {
   // The harm: work that someone has begun is set aside, and has to compete for a team again.
   claim every id, _ in @teams { result.teams.has(id) == (@clinic.cases[id].pins != Pins {}) }
 
-  teams = @teams.filter((id, _) => @clinic.cases[id].pins.students.size == 2)
+  teams = @teams.filter((id, _) => not @clinic.cases[id].pins.is_empty())
   plan = Plan { pairs: teams.map((_, team) => team.pair), teams }
   next = Term.following(@clinic, plan)
   prove every pair in next.pairs { @pairs.has(pair) }
