@@ -73,3 +73,12 @@ test "a confirmed name is added for each student and supervisor who has that emp
   expect people.everyone(records).map(person => Name("Acme").is_among(person.employers))
     == [true, false, true]
 }
+
+test "a slip or an abbreviation is noticed outside the Latin alphabet" {
+  (one, other) = each(
+    ("Сбербанк", "Сбербнк"),
+    ("Сбербанк", "Сберабнк"),
+    ("МГУ", "Московский Государственный Университет"),
+  )
+  expect are_alike(Name(one), Name(other))
+}
