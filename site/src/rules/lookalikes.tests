@@ -1,3 +1,4 @@
+import random
 import ./fixtures { clinic_of, student, supervisor }
 
 test "shortened, reordered and mistyped names look alike" {
@@ -81,4 +82,45 @@ test "a slip or an abbreviation is noticed outside the Latin alphabet" {
     ("МГУ", "Московский Государственный Университет"),
   )
   expect are_alike(Name(one), Name(other))
+}
+
+// These letters can't spell a common word or a legal ending. They take 1, 2, 3 and 4 bytes.
+const alphabets: List<Text> = ["bemrsu", "бемрсу", "ბემრსუ", "𐐺𐐯𐑋𐑉𐑅𐐭"]
+
+fn drawn_words(edit rng: random.Rng) -> List<Text> {
+  List.filled_by(
+    1 + rng.below(3),
+    _ => List.filled_by(1 + rng.below(6), _ => "{alphabets[0].char_list()[rng.below(6)]}").join(""),
+  )
+}
+
+// Returns the name with a letter dropped, changed or swapped, or cut down to its initials.
+fn mistyped(words: [Text], edit rng: random.Rng) -> Text {
+  var letters = words.join(" ").char_list()
+  at = rng.below(letters.size)
+  match rng.below(5) {
+    0 => _ = letters.remove(at)
+    1 => letters[at] = 'u'
+    2 => letters.swap(at, (at + 1) % letters.size)
+    3 => return words.map(word => word.first_chars(1)).join("")
+    else => return "{words[0].first_chars(1)} {drawn_words(edit rng).join(" ")}"
+  }
+
+  letters.map(letter => "{letter}").join("")
+}
+
+fn written_in(alphabet: Str, latin: Str) -> Name {
+  letters = latin.char_list()
+    .map(c => alphabets[0].char_list().find(c).map(at => alphabet.char_list()[at]) else c)
+  Name(letters.map(letter => "{letter}").join(""))
+}
+
+test "two names look just as alike in any alphabet" (seed: u32) {
+  var rng = random.new(seed)
+  words = drawn_words(edit rng)
+  (one, other) = (words.join(" "), mistyped(words, edit rng))
+  for alphabet in alphabets {
+    expect are_alike(written_in(alphabet, one), written_in(alphabet, other))
+      == are_alike(Name(one), Name(other))
+  }
 }
