@@ -67,19 +67,19 @@ pub fn are_alike(one: Name, other: Name) -> Bool {
     or begin_alike(one, other)
     or has_part_matching(one, other)
     or has_part_matching(other, one)
-    or is_one_slip_apart(one.essence.bytes, other.essence.bytes)
+    or is_one_slip_apart(one.essence.char_list(), other.essence.char_list())
 }
 
 // "Acme" is short for "Acme Foods", "J. Doe" for "Jane Doe", and "CHA" for "City Housing
 // Authority".
 fn is_short_for(short: Name, long: Name) -> Bool {
-  if short.words.any(word => word.size > 1 and long.words.has(word)) {
+  if short.words.any(word => word.char_count() > 1 and long.words.has(word)) {
     return short.words.all(word => long.words.any(full => full.starts_with(word)))
   }
 
-  if short.words.size != 1 or short.essence.size > long.words.size { return false }
+  if short.words.size != 1 or short.essence.char_count() > long.words.size { return false }
   initials =
-    long.words.filter(word => word != "of" and word != "for").map(word => word.first_bytes(1))
+    long.words.filter(word => word != "of" and word != "for").map(word => word.first_chars(1))
   initials.size > 1 and initials.join("") == short.essence
 }
 
@@ -94,7 +94,7 @@ fn has_part_matching(list: Name, other: Name) -> Bool {
 
 // A slip is a letter that's wrong, missing or extra, or two that are swapped. Short names differ
 // that little by chance.
-fn is_one_slip_apart(one: [u8], other: [u8]) -> Bool {
+fn is_one_slip_apart(one: [Char], other: [Char]) -> Bool {
   if one.size > other.size { return is_one_slip_apart(other, one) }
   if one.size < 5 or other.size - one.size > 1 { return false }
 
