@@ -1,6 +1,6 @@
 import test_tabs { BrowserTab, css }
 import ../rules/clinic { StudentId }
-import ../rules/fixtures { student }
+import ../rules/fixtures { clinic_of, matter, student, supervisor, team_of, term_of }
 import ./pages { go_to, open_cases, open_with, small_term }
 
 with test_tabs
@@ -46,4 +46,23 @@ test "a party can be checked without entering a case" {
 fn findings(tab: BrowserTab, party: Str) -> List<Text> {
   tab.type("Check a party before you take a case", party)
   tab.texts(css(".intake p"))
+}
+
+test "a shorter form of an employer's name is asked about, however either is spaced" {
+  (employer, party) = each(
+    ("Wal-Mart Stores, Inc.", "Walmart"),
+    ("J. P. Morgan Chase", "JPMorgan"),
+    ("Citibank, N.A.", "Citi Bank"),
+    ("Amazon.com, Inc.", "Amazon"),
+    ("PepsiCo", "Pepsi"),
+    ("Jane Doe", "J.Doe"),
+  )
+
+  students = [student("Ana", worked: [employer]), student("Ben")]
+  records = clinic_of(students, [supervisor("Ruth")], [matter("Wren", parties: [party])])
+  tab = open_with(term_of(records, [team_of(0, 1)]))
+  go_to(tab, "Conflicts")
+  expect tab.texts(css(".doubt p"))
+    == ["Ana has a tie to {employer}, and {party} is a party in Wren."]
+  expect findings(tab, party)[0] == "Ana may be conflicted, through {employer}."
 }
