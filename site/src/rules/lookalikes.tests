@@ -124,3 +124,62 @@ test "two names look just as alike in any alphabet" (seed: u32) {
       == are_alike(Name(one), Name(other))
   }
 }
+
+fn is_noticed(one: Str, other: Str) -> Bool {
+  Name(one).is_among([Name(other)]) or are_alike(Name(one), Name(other))
+}
+
+// A blank or a period runs two words together.
+const gaps: List<Text> = ["", ".", " ", "-", ". ", " & "]
+
+fn joined(pieces: [Text], edit rng: random.Rng) -> Text {
+  pieces.map(piece => "{piece}{gaps[rng.below(gaps.size)]}").join("")
+}
+
+// Runs some of the words together, and breaks others in two.
+fn respaced(words: [Text], edit rng: random.Rng) -> Text {
+  pieces: List<Text> = words.flat_map(word => {
+    at = if rng.chance(0.3) { rng.below(word.size + 1) } else { 0 }
+    [word[..at], word[at..]]
+  })
+
+  joined(pieces, edit rng)
+}
+
+const name_words: List<Text> = ["acme", "walmart", "pepsi", "co", "the", "j", "p", "bank", "12"]
+
+fn some_words(most: Int, edit rng: random.Rng) -> List<Text> {
+  List.filled_by(rng.below(most + 1), _ => name_words[rng.below(name_words.size)])
+}
+
+test "a name of five letters or more is noticed in a longer one, however either is spaced" (
+  seed: u32,
+) {
+  var rng = random.new(seed)
+  short = some_words(1, edit rng) + ["crown"] + some_words(1, edit rng)
+  long = some_words(2, edit rng) + short + some_words(2, edit rng)
+  expect is_noticed(respaced(short, edit rng), respaced(long, edit rng))
+}
+
+test "a name that keeps one word and shortens others is noticed, however it's spaced" (seed: u32) {
+  var rng = random.new(seed)
+  long = drawn_words(edit rng) + ["doe"]
+  var short: List<Text> =
+    long.map(word => if word == "doe" { word } else { word[..rng.below(word.size + 1)] })
+  rng.shuffle(edit short)
+  expect is_noticed(respaced(short, edit rng), long.join(" "))
+}
+
+test "two names that begin with the same two words are noticed, however one is spaced" (seed: u32) {
+  var rng = random.new(seed)
+  opening = [drawn_words(edit rng)[0], drawn_words(edit rng)[0]]
+  expect is_noticed("{opening.join(" ")} East", "{respaced(opening, edit rng)} Holdings")
+}
+
+test "initials are noticed, however they're spaced" (seed: u32) {
+  var rng = random.new(seed)
+  words = drawn_words(edit rng) + drawn_words(edit rng)
+  initials: List<Text> = words.map(word => word.first_chars(1))
+  expect is_noticed(joined(initials, edit rng), words.join(" "))
+  expect is_noticed(joined(initials, edit rng), "{joined(initials, edit rng)} Holdings")
+}
