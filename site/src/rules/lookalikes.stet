@@ -4,6 +4,9 @@ import ./eligibility { is_conflicted }
 import ./names { Name }
 import ./people { Person }
 
+// A name with fewer letters is too often inside another, or one slip from it, by chance.
+const telling_size = 5
+
 pub data Lookalike { case: CaseId, party: Name, person: Person, employer: Name }
 
 // Returns each near match that could still turn out to be a conflict.
@@ -62,29 +65,64 @@ pub fn dismiss(edit clinic: Clinic, party: Name, employer: Name) {
 }
 
 pub fn are_alike(one: Name, other: Name) -> Bool {
-  is_short_for(one, other)
-    or is_short_for(other, one)
-    or begin_alike(one, other)
-    or has_part_matching(one, other)
-    or has_part_matching(other, one)
+  resembles(one, other)
+    or resembles(other, one)
     or is_one_slip_apart(one.essence.char_list(), other.essence.char_list())
 }
 
-// "Acme" is short for "Acme Foods", "J. Doe" for "Jane Doe", and "CHA" for "City Housing
-// Authority".
+// These go by letters where they can, since two people may break a name into different words.
+fn resembles(one: Name, other: Name) -> Bool {
+  is_inside(one, other)
+    or is_short_for(one, other)
+    or is_initials_of(one, other)
+    or begins_like(one, other)
+    or has_part_matching(one, other)
+}
+
+// "Walmart" is inside "Wal-Mart Stores", and "Pepsi" inside "PepsiCo".
+fn is_inside(short: Name, long: Name) -> Bool {
+  short.readings.any(
+    letters => letters.char_count() >= telling_size
+      and long.readings.any(it => it.contains(letters))
+  )
+}
+
+// "Acme" is short for "Acme Foods", and "J.Doe" for "Jane Doe". One word has to be kept whole.
 fn is_short_for(short: Name, long: Name) -> Bool {
-  if short.words.any(word => word.char_count() > 1 and long.words.has(word)) {
-    return short.words.all(word => long.words.any(full => full.starts_with(word)))
+  long.words.any(word => word.char_count() > 1 and short.essence.contains(word))
+    and is_made_of_beginnings(short.essence, long.words)
+}
+
+// Whether the letters can be cut into pieces that each begin one of the words.
+fn is_made_of_beginnings(letters: Str, words: [Text]) -> Bool {
+  var covered = 0
+  for at in 0..letters.size {
+    if at > covered { return false }
+    rest = letters.slice(at, letters.size) else continue
+    for word in words { covered = max(covered, at + rest.common_prefix(word).size) }
   }
 
-  if short.words.size != 1 or short.essence.char_count() > long.words.size { return false }
+  covered == letters.size
+}
+
+// "CHA" and "C. H. A." are the initials of "City Housing Authority".
+fn is_initials_of(short: Name, long: Name) -> Bool {
+  if short.essence.char_count() > long.words.size { return false }
   initials =
     long.words.filter(word => word != "of" and word != "for").map(word => word.first_chars(1))
   initials.size > 1 and initials.join("") == short.essence
 }
 
-fn begin_alike(one: Name, other: Name) -> Bool {
-  one.words.size >= 2 and other.words.size >= 2 and one.words[..2] == other.words[..2]
+// Whether two or more words at the start of one name spell the first word or words of the other.
+fn begins_like(one: Name, other: Name) -> Bool {
+  shared = one.essence.common_prefix(other.essence).size
+  shared > 0
+    and word_ends(one).any(end => one.words[0].size < end <= shared and word_ends(other).has(end))
+}
+
+// Returns where each of a name's words ends in its essence.
+fn word_ends(name: Name) -> List<Int> {
+  List.filled_by(name.words.size, last => name.words[..last + 1].sum(word => word.size))
 }
 
 // "Crown, Quick-Mart" is one name, but may have been meant as two.
@@ -92,11 +130,10 @@ fn has_part_matching(list: Name, other: Name) -> Bool {
   list.parts.any(part => other.readings.has(part) or other.parts.has(part))
 }
 
-// A slip is a letter that's wrong, missing or extra, or two that are swapped. Short names differ
-// that little by chance.
+// A slip is a letter that's wrong, missing or extra, or two that are swapped.
 fn is_one_slip_apart(one: [Char], other: [Char]) -> Bool {
   if one.size > other.size { return is_one_slip_apart(other, one) }
-  if one.size < 5 or other.size - one.size > 1 { return false }
+  if one.size < telling_size or other.size - one.size > 1 { return false }
 
   var at = 0
   while at < one.size and one[at] == other[at] { at += 1 }

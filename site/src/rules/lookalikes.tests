@@ -24,6 +24,11 @@ test "names that share only a word or a few letters don't" {
     ("Bolt", "Colt"),
     ("Meridian", "Mediator"),
     ("The Company", "Acme"),
+    ("Stanford", "Ford"),
+    ("J. Doe", "J. Roe"),
+    ("A. L. Jones", "Alvarez"),
+    ("Legal Aid Society", "Legal Services"),
+    ("Acme Corporation", "Bolt Corporation"),
   )
   expect not are_alike(Name(one), Name(other)) and not are_alike(Name(other), Name(one))
 }
