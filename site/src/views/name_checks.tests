@@ -31,6 +31,23 @@ test "a near match that's dismissed changes no team, and isn't raised again" {
   expect tab.texts(css(".conflict-alert p")) == ["1 conflict needs an ethical screen."]
 }
 
+test "saying that one client isn't a tie doesn't answer for a later client of the same name" {
+  students = [student("Ana", worked: ["Jane Doe"]), student("Ben")]
+  records = clinic_of(students, [supervisor("Ruth")], [matter("Wren", parties: ["J. Doe"])])
+  tab = open_with(term_of(records, [team_of(0, 1)]))
+  tab.click("Review conflicts")
+  tab.click("They're different")
+
+  go_to(tab, "Teams")
+  tab.click("Add a case")
+  tab.type("Parties on all sides", "J. Doe;")
+  tab.click("Save")
+  expect tab.count(css(".conflict-alert")) == 1
+  tab.click("Review conflicts")
+  expect tab.texts(css(".doubt p"))
+    .has("Ana has a tie to Jane Doe, and J. Doe is a party in Avocet.")
+}
+
 test "a party can be checked without entering a case" {
   tab = open_with(small_term())
   go_to(tab, "Conflicts")
