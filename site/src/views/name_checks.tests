@@ -48,6 +48,40 @@ test "saying that one client isn't a tie doesn't answer for a later client of th
     .has("Ana has a tie to Jane Doe, and J. Doe is a party in Avocet.")
 }
 
+fn enter_name(tab: BrowserTab, screen: Str, button: Str, name: Str) {
+  go_to(tab, screen)
+  tab.click(button)
+  if button.starts_with("Add") { tab.type(css("#name"), "Zed") }
+  tab.type(css("#parties, #employers"), "{name};")
+  tab.click("Save")
+  go_to(tab, "Conflicts")
+}
+
+test "a person and a case that she hasn't answered for are asked about, however they're entered" {
+  (screen, button, name, person, case) = each(
+    ("Cases", "Add a case", "Dell", "Ben", "Zed"),
+    ("Cases", "Edit Lark", "Dell", "Ben", "Lark"),
+    ("Students", "Add a student", "Dell Finance", "Zed", "Wren"),
+    ("Students", "Edit Cy", "Dell Finance", "Cy", "Wren"),
+    ("Supervisors", "Add a supervisor", "Dell Finance", "Zed", "Wren"),
+    ("Supervisors", "Edit Sam", "Dell Finance", "Sam", "Wren"),
+  )
+
+  tab = open_with_doubt()
+  tab.click("They're different")
+  enter_name(tab, screen, button, name)
+  expect tab.texts(css(".doubt p"))
+    .has("{person} has a tie to Dell Finance, and Dell is a party in {case}.")
+}
+
+test "an answer stands when its own case or person gains another name" {
+  (screen, button) = each(("Cases", "Edit Wren"), ("Students", "Edit Ben"))
+  tab = open_with_doubt()
+  tab.click("They're different")
+  enter_name(tab, screen, button, "Zenith")
+  expect tab.count(css(".doubt")) == 0
+}
+
 test "a party can be checked without entering a case" {
   tab = open_with(small_term())
   go_to(tab, "Conflicts")
