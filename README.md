@@ -51,6 +51,7 @@ No proof says what the page draws, or that the code never panics. The screens, t
 - Names match regardless of case, accents, spacing, punctuation, "the", "and" and endings such as "Inc.". Such a word is only ignored where it stands apart, so "Pepsi Co" matches both "Pepsi" and "PepsiCo", but those two don't match each other. It's ignored anywhere in a name, so "L.P. Smith" matches "Smith".
 - A name that's entered twice in a field is kept once, unless the second spelling would match more.
 - The page asks about a name that's inside another or one slip from it, if it has five letters or more. It also asks about shortened words, initials, and names that begin with the same two words. So it asks about "Pepsi" and "PepsiCo", but not "St. Anne's" and "Saint Anne's".
+- "They're different" answers for the cases and people that have those two names at the time. If either name is entered anywhere new, the page asks again about all of them. "They're the same" adds the party's spelling to the ties of everyone who has that employer.
 - A near match isn't a conflict until you say so. The page knows nothing of subsidiaries or ties that weren't entered, so it doesn't replace the clinic's own conflict check.
 - A conflict rules out a person and their partner, and a shared supervisor needs only an ethical screen. The page asks for one when a conflicted person shares other cases with that case's supervisor or pair, and the planner tries to avoid that in choosing supervisors.
 - A conflict doesn't follow a former partner. Once a pair is parted, the other student can take the case. Pin the pair to prevent that.

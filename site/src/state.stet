@@ -9,6 +9,7 @@ import ./example { example_term }
 import ./planning/placing
 import ./planning/planner
 import ./rules/clinic { CaseId, Clinic, Pair }
+import ./rules/lookalikes
 import ./rules/term { Term }
 
 data Saved { term: Term, is_example: Bool = false }
@@ -89,6 +90,7 @@ pub fn dismiss_run() { @last_run = none }
 pub fn edit_records(make_edit: fn(edit Clinic)) {
   var records = copy @clinic
   make_edit(edit records)
+  lookalikes.forget_lapsed_answers(@clinic, edit records)
   save_and_warn(@term.with_records(records))
 }
 

@@ -2,7 +2,7 @@
 import ./clinic { CaseId, Clinic }
 import ./eligibility { is_conflicted }
 import ./names { Name }
-import ./people { Person }
+import ./people { Person, PersonId }
 
 // A name with fewer letters is too often inside another, or one slip from it, by chance.
 const telling_size = 5
@@ -62,6 +62,30 @@ fn add_spelling(edit employers: List<Name>, party: Name, employer: Name) {
 
 pub fn dismiss(edit clinic: Clinic, party: Name, employer: Name) {
   clinic.told_apart.push((party, employer))
+}
+
+// Follows an edit. "They're different" was said of the cases and people that had those names then,
+// and the next "J. Doe" may be someone else. So an answer lapses if either name is entered anywhere
+// new, or is gone.
+pub fn forget_lapsed_answers(before: Clinic, edit after: Clinic) {
+  after.told_apart = after.told_apart.filter(
+    ((party, employer)) => are_some_of(cases_with(after, party), cases_with(before, party))
+      and are_some_of(people_with(after, employer), people_with(before, employer))
+  )
+}
+
+fn are_some_of<T: Equal>(ids: [T], known: [T]) -> Bool {
+  not ids.is_empty() and ids.all(id => known.has(id))
+}
+
+fn cases_with(clinic: Clinic, party: Name) -> List<CaseId> {
+  clinic.cases.keys().filter(id => clinic.cases[id].parties.any(it => it.essence == party.essence))
+}
+
+fn people_with(clinic: Clinic, employer: Name) -> List<PersonId> {
+  people.everyone(clinic)
+    .filter(person => person.employers.any(it => it.essence == employer.essence))
+    .map(person => person.id)
 }
 
 pub fn are_alike(one: Name, other: Name) -> Bool {

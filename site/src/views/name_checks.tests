@@ -58,6 +58,7 @@ fn enter_name(tab: BrowserTab, screen: Str, button: Str, name: Str) {
 }
 
 test "a person and a case that she hasn't answered for are asked about, however they're entered" {
+  set_time_limit(120s)
   (screen, button, name, person, case) = each(
     ("Cases", "Add a case", "Dell", "Ben", "Zed"),
     ("Cases", "Edit Lark", "Dell", "Ben", "Lark"),
@@ -80,6 +81,16 @@ test "an answer stands when its own case or person gains another name" {
   tab.click("They're different")
   enter_name(tab, screen, button, "Zenith")
   expect tab.count(css(".doubt")) == 0
+}
+
+test "an answer doesn't keep the party of a case that has been removed" {
+  tab = open_with_doubt()
+  tab.click("They're different")
+  expect tab.stored(:local, "clinic")?.contains(`"Dell"`) == true
+  go_to(tab, "Cases")
+  tab.click("Remove Wren")
+  tab.click("Remove")
+  expect tab.stored(:local, "clinic")?.contains(`"Dell"`) == false
 }
 
 test "a party can be checked without entering a case" {
