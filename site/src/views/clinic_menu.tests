@@ -1,6 +1,6 @@
 import csv
-import test_tabs { BrowserTab, css, open_tab }
-import ./pages { figures, open_with, small_term }
+import test_tabs { BrowserTab, css, open_blank_tab, open_tab }
+import ./pages { figures, open_cases, open_with, small_term }
 
 with test_tabs
 
@@ -35,6 +35,16 @@ test "a backup opens in another browser" {
   open_file(other, tab.downloads()[0].body)
   expect figures(other) == ["3 of 4", "4 of 5", "40–50", "4 of 5"]
   expect other.count(css("dialog, .example")) == 0
+}
+
+// An earlier version didn't see that Ana's employer is Wren's party.
+test "a saved team that turns out to be conflicted isn't taken off its case in silence" {
+  saved = json.encode(small_term()).replace(`"Dell"`, `"Acme L. L. C."`)
+  tab = open_blank_tab()
+  tab.store(:local, "clinic", `{"term":` + saved + `}`)
+  tab.visit("/")
+  expect open_cases(tab) == ["Wren", "Tern"]
+  expect tab.is_visible("Reopened Wren, since the team that was saved breaks a rule.")
 }
 
 test "a file that isn't a backup changes nothing" {
