@@ -1,5 +1,6 @@
 import csv
 import test_tabs { BrowserTab, css, open_blank_tab, open_tab }
+import ../rules/drawn { crowded_clinic, haphazard_term, pinned_clinic }
 import ./pages { figures, open_cases, open_with, small_term }
 
 with test_tabs
@@ -45,6 +46,40 @@ test "a saved team that turns out to be conflicted isn't taken off its case in s
   tab.visit("/")
   expect open_cases(tab) == ["Wren", "Tern"]
   expect tab.is_visible("Reopened Wren, since the team that was saved breaks a rule.")
+}
+
+type Source = visit | backup | other_tab
+
+fn load(saved: Str, source: Source) -> BrowserTab {
+  tab = open_blank_tab()
+  if source != :visit { tab.visit("/") }
+  if source == :backup {
+    open_file(tab, saved)
+  } else {
+    tab.store(:local, "clinic", `{"term":` + saved + `}`)
+  }
+
+  if source == :visit { tab.visit("/") }
+  tab
+}
+
+// The teams are saved with the records of another clinic, so they may break any of the rules.
+test "just the cases whose saved teams are refused are named, wherever a term is loaded from" {
+  set_time_limit(120s)
+  (seed, source) = (each(0..5), each(Source.all))
+  staffed = haphazard_term(crowded_clinic(seed), seed)
+  records = if seed == 0 { staffed.clinic } else { pinned_clinic(seed + 100) }
+  saved = json.encode(staffed).replace(json.encode(staffed.clinic), json.encode(records))
+  tab = load(saved, source)
+
+  shown = tab.texts(css(".case-row h3"))
+  lost =
+    staffed.teams.keys().map(id => records.cases[id].code_name).filter(name => not shown.has(name))
+  notices = tab.screen().lines().filter(line => line.contains("Reopened"))
+  expect notices.size == Int(not lost.is_empty()) and lost.is_empty() == (seed == 0)
+  for _, case in records.cases {
+    expect notices.any(notice => notice.contains(case.code_name)) == lost.has(case.code_name)
+  }
 }
 
 test "a file that isn't a backup changes nothing" {
