@@ -47,7 +47,7 @@ No proof says what the page draws, or that the code never panics. The screens, t
 
 - In the fields for parties and past employers, a comma is part of the name, typed or pasted, and needs no quotes. Enter, a semicolon, a pasted line break or tab, or leaving the field ends a name. A name that has a semicolon of its own goes in double quotes. Commas do separate languages.
 - Someone may still type a list with commas. So where a party and an employer don't match, but a comma-separated part of one matches the other or one of its parts, the page asks under **Names that look alike**, and the check before intake mentions it. A part that's only a legal ending, such as "Inc." or "N.A.", doesn't count.
-- Saved clinics and backups open with the names that they have. If one has a name in pieces, such as "Smith" and "Jones & Brown LLP", enter it again as one. Their teams are checked by today's matching, so a case opens if it has a conflict that an earlier version missed. A file that was edited by hand loses any pin that names nobody or contradicts a later one, and a hearing that it lists twice is one hearing.
+- Saved clinics and backups open with the names that they have. If one has a name in pieces, such as "Smith" and "Jones & Brown LLP", enter it again as one. Their teams are checked by today's matching, so a case opens, with a notice, if it has a conflict that an earlier version missed. A file that was edited by hand loses any pin that names nobody or contradicts a later one, and a hearing that it lists twice is one hearing.
 - Names match regardless of case, accents, spacing, punctuation, "the", "and" and endings such as "Inc.". Such a word is only ignored where it stands apart, so "Pepsi Co" matches both "Pepsi" and "PepsiCo", but those two don't match each other. It's ignored anywhere in a name, so "L.P. Smith" matches "Smith".
 - A name that's entered twice in a field is kept once, unless the second spelling would match more.
 - The page asks about a name that's inside another or one slip from it, if it has five letters or more. It also asks about shortened words, initials, and names that begin with the same two words. So it asks about "Pepsi" and "PepsiCo", but not "St. Anne's" and "Saint Anne's".

@@ -10,21 +10,35 @@ import ./planning/placing
 import ./planning/planner
 import ./rules/clinic { CaseId, Clinic, Pair }
 import ./rules/lookalikes
-import ./rules/term { Term }
+import ./rules/term { Plan, Term }
 
 data Saved { term: Term, is_example: Bool = false }
 Saved is Json
 
+// The teams as they were written, before the rules have checked them.
+pub data Unchecked { plan: Plan }
+pub Unchecked is Json
+
+data UncheckedSaved { term: Unchecked }
+UncheckedSaved is Json
+
 pub data Run { before: Term, after: Term }
+
+const storage_key = "clinic"
 
 var history = History<Saved>.new(max_steps: 100)
 
 // Another tab's work mustn't be erased by an Undo here.
 live store = storage.slot(
-  "clinic",
+  storage_key,
   Saved { term: example_term, is_example: true },
-  on.outside_change: @history.clear(),
+  on.outside_change: {
+    @history.clear()
+    check_stored_teams()
+  },
 )
+
+task check_at_start { check_stored_teams() }
 
 pub live term = @store.value.term
 pub live clinic = @term.clinic
@@ -101,6 +115,23 @@ fn save_and_warn(next: Term) {
 
   code_names = locale.list(opened.map(id => next.clinic.cases[id].code_name))
   toasts.show("That change reopened {code_names}.", kind: :warning, duration: 10s)
+}
+
+fn check_stored_teams() {
+  text = Storage.get(:local, storage_key) else return
+  if json.try_decode<UncheckedSaved>(text) is some(saved) and not @is_unreadable {
+    warn_of_refused_teams(saved.term)
+  }
+}
+
+// Follows the loading of a term. The notice stays, since she did nothing to make her expect one.
+pub fn warn_of_refused_teams(saved: Unchecked) {
+  opened = @term.open_cases().filter(id => saved.plan.teams.has(id))
+  if opened.is_empty() { return }
+
+  code_names = locale.list(opened.map(id => @clinic.cases[id].code_name))
+  reason = if opened.size == 1 { "team that was saved breaks" } else { "teams that were saved break" }
+  toasts.show("Reopened {code_names}, since the {reason} a rule.", kind: :warning, duration: 0s)
 }
 
 pub fn give_case(id: CaseId, pair: Pair) {

@@ -74,6 +74,9 @@ view OpenBackup(on.close) {
     if restored is some(term) and await may_replace_clinic() {
       state.replace_term(term)
       toasts.show("The backup is open.", kind: :success)
+      state.warn_of_refused_teams(
+        json.try_decode<state.Unchecked>(text) else panic("a term has a plan")
+      )
       await on.close()
     }
   }
