@@ -1,4 +1,5 @@
 import test_tabs { css, open_tab }
+import ../rules/fixtures { clinic_of, matter, term_of }
 import ./pages { go_to, open_with, small_term, table_column }
 
 with test_tabs
@@ -33,4 +34,12 @@ test "February and March 2027 begin on a Monday, and April on a Thursday" {
   expect tab.texts(css(".card h3")) == ["February 2027", "March 2027", "April 2027"]
   expect tab.count(css(".day")) == 28 + 31 + 30
   expect tab.texts(css(".days > .day:nth-child(11)")) == ["4", "4", "1"]
+}
+
+test "the printout has every hearing, and not just the first 25" {
+  cases = List.filled_by(26, n => matter("Case {n}", heard: [1 + n]))
+  tab = open_with(term_of(clinic_of([], [], cases), []))
+  go_to(tab, "Hearings")
+  tab.set_printing(true)
+  expect table_column(tab, 1).last() == "Mar 26, 2027"
 }
