@@ -1,4 +1,5 @@
 import test_tabs { BrowserTab, css, open_blank_tab, open_tab }
+import ./rules/fixtures { clinic_of, matter, student, supervisor, term_of }
 import ./views/pages { cases_of, figures, go_to, open_with, run_planner, small_term }
 
 with test_tabs
@@ -48,6 +49,26 @@ test "every screen fits a phone" {
   for screen in Screen.all {
     go_to(tab, screen.label)
     expect not tab.overflows_horizontally(css("html"))
+  }
+}
+
+// Each case has a conflict with one student, so that every screen has 120 things to list.
+test "every screen prints all of its records" {
+  set_time_limit(120s)
+  codes = List.filled_by(120, n => "{1000 + n}")
+  records = clinic_of(
+    codes.map(code => student("Student {code}", worked: ["{code}-{code}"])),
+    codes.map(code => supervisor("Supervisor {code}")),
+    codes.map(code => matter("Case {code}", parties: ["{code}-{code}"], heard: [1])),
+  )
+
+  tab = open_with(term_of(records, []))
+  for screen in Screen.all {
+    go_to(tab, screen.label)
+    tab.set_printing(true)
+    printed = tab.screen()
+    expect (screen, codes.count(code => printed.contains(code))) == (screen, codes.size)
+    tab.set_printing(false)
   }
 }
 
