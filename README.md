@@ -41,7 +41,7 @@ A first visit shows a made-up clinic. Try things on that, or choose **Start your
 
 The planner is a search, and may miss the best plan. It matches an exhaustive search on 60 small clinics, and fully staffs one of 40 students and 100 cases. On 300 small clinics with pins, no plan does better at putting pinned and staffed cases first.
 
-No proof says what the page draws, or that the code never panics. The screens, their totals, the forms and the roster are only tested, and so is their naming no party. The printout has only been looked at. That a case's hours are in range is checked as they're typed or loaded.
+No proof says what the page draws, or that the code never panics. The screens, their totals, the forms and the roster are only tested, and so is their naming no party. That each screen prints all of its rows is tested, but its layout on paper has only been looked at. That a case's hours are in range is checked as they're typed or loaded.
 
 **Other rules that you'd notice:**
 

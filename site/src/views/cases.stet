@@ -47,6 +47,7 @@ pub view Cases() {
     row => "{row.id}",
     @columns,
     default_sort: "code_name",
+    is_paged: false,
   )
 
   <header>

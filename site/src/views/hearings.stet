@@ -43,7 +43,13 @@ pub view Hearings() {
     column("supervisor", "Supervisor"),
     column("notes", "Notes", sortable: false, cell_class: "wrap"),
   ]
-  live table = data_table.table(@rows, row => "{row.case} {row.day}", @columns, default_sort: "day")
+  live table = data_table.table(
+    @rows,
+    row => "{row.case} {row.day}",
+    @columns,
+    default_sort: "day",
+    is_paged: false,
+  )
 
   <header>
     <hgroup>

@@ -49,6 +49,7 @@ pub view Students() {
     row => "{row.id}",
     @columns,
     default_sort: "name",
+    is_paged: false,
   )
 
   <header>
