@@ -114,6 +114,9 @@ pub fn Clinic.put_case(edit self, id: CaseId, case: Case) {
 pub fn Clinic.tidy(edit self) {
   claim promises.is_tidy(self) and promises.keeps_the_records(old self, self)
 
+  // The harm: one student leaves, and other people's pins go too.
+  claim promises.keeps_the_pins(old self, self)
+
   @pinned_pairs = latest_of_each(@pinned_pairs)
   @pinned_pairs.retain(pair => @students.has(pair.first) and @students.has(pair.second))
   for _, edit case in @cases {

@@ -61,6 +61,26 @@ pub spec fn keeps_the_records(entered: Clinic, kept: Clinic) -> Bool {
     and every id, _ in kept.cases { entered.cases.has(id) }
 }
 
+// Whoever is still in the clinic stays pinned to their cases, and to a partner who is too.
+pub spec fn keeps_the_pins(entered: Clinic, kept: Clinic) -> Bool {
+  keeps_case_pins = every id, case in entered.cases {
+    kept.cases.get(id) is some(other)
+      and (every it in case.pins.students {
+        if entered.students.has(it) { other.pins.students.has(it) }
+      })
+      and if case.pins.supervisor is some(it) and entered.supervisors.has(it) {
+        other.pins.supervisor == it
+      }
+  }
+
+  keeps_case_pins
+    and if nobody_has_two_partners(entered.pinned_pairs) {
+      every pair in entered.pinned_pairs {
+        if is_enrolled(entered, pair) { kept.pinned_pairs.has(pair) }
+      }
+    }
+}
+
 pub spec fn are_same_name(one: Name, other: Name) -> Bool {
   any reading in one.readings { other.readings.has(reading) }
 }
