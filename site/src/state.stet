@@ -130,7 +130,12 @@ pub fn warn_of_refused_teams(saved: Unchecked) {
   if opened.is_empty() { return }
 
   code_names = locale.list(opened.map(id => @clinic.cases[id].code_name))
-  reason = if opened.size == 1 { "team that was saved breaks" } else { "teams that were saved break" }
+  reason = if opened.size == 1 {
+    "team that was saved breaks"
+  } else {
+    "teams that were saved break"
+  }
+
   toasts.show("Reopened {code_names}, since the {reason} a rule.", kind: :warning, duration: 0s)
 }
 
