@@ -13,6 +13,17 @@ A first visit shows a made-up clinic. Try things on that, or choose **Start your
 3. **Pin** the partners and teams that have begun work. Run the planner again as cases arrive. It lists what it changed, and there's Undo.
 4. **Conflicts** follows each conflict through partners and shared supervisors, asks about names that nearly match, and checks a party before you take a case. **Hearings** says who can go to each.
 
+## Open questions
+
+Each says what the page does today, and then the alternative.
+
+- **Should an ending be ignored only at the end of a name?** It's ignored anywhere, so "P.C. Richard" matches "L.P. Richard", and "Co Nguyen" matches "Nguyen". That keeps people off a case needlessly, and can't be overruled. Asking about such names instead would take some conflicts out of saved clinics.
+- **Should the planner wait for an answer about a near match?** It staffs the case, and the board says that a decision is needed. It could keep those people off the case until then.
+- **Should pinning a partner ask first, if they're pinned to someone else?** A student's form replaces the earlier pin, and only says so if a case reopens.
+- **Should Escape ask before it closes a form?** It discards what was typed, as Cancel does.
+- **Should a saved clinic that can't be read be offered as a file?** The page says so and shows the example. At the next change, the text moves to "clinic.unread" in the browser's storage, which the page has no way to open.
+- **Should saves outlast a crash of the browser?** One can lose the last minute of changes. Stet has a safer area, which saved clinics would have to be moved to.
+
 ## The rules
 
 **Proved,** for every set of teams that the page can hold, whether it came from the planner, an edit or a file ([term.stet](site/src/rules/term.stet), [promises.stet](site/src/rules/promises.stet)):
@@ -30,14 +41,14 @@ A first visit shows a made-up clinic. Try things on that, or choose **Start your
 |-|-|-|
 | [Names](site/src/rules/names.stet) | Two names match if they have the same letters, wherever the words break, or the same words apart from common ones. Dropping a repeat never loses a match. | Finding a name's letters and words, which is tried on every character below U+20000. Names that differ in both ways at once, and that different names don't match. |
 | [Entering names](site/src/rules/entries.stet) | Text with no semicolon, tab or line break is left whole. | Where a name does end, and that the forms save it as it was entered. |
-| [Near matches](site/src/rules/lookalikes.stet) | One that you confirm becomes a conflict for everyone who has that employer, and nobody else gains a tie. | Which names are asked about, and the check before intake. |
+| [Near matches](site/src/rules/lookalikes.stet) | One that you confirm becomes a conflict for everyone who has that employer, and nobody else gains a tie. | Which names are asked about, when an answer lapses, and the check before intake. |
 | [Ethical screens](site/src/rules/trails.stet) | Every conflict is listed, with the student's partner. It needs a screen just when that person shares a case with someone on the case's team, and all such cases are named. | That the planner avoids screens. |
 | [Open cases](site/src/rules/obstacles.stet) | An open case is never refused when it's offered to a present pair and a supervisor who keep the rules. Its list of obstacles is empty just when such a team could take it now. | Which obstacles are named, and that each is real. |
-| [The planner](site/src/planning/planner.stet) | It never alters what was entered. No pair that it forms could take a case that it leaves open, so each of those has an obstacle. [Its report](site/src/rules/changes.stet) has every change of partner or team. | That it pairs everyone it can, its priorities, that a rerun opens no pinned case, and how good the plan is. |
-| [Edits](site/src/rules/term.stet) | An edit keeps each pair and team that's still within the rules, and takes no team off a case that it could be given straight back. [Giving a case](site/src/planning/placing.stet) to a pair pins it to them, and leaves every other case's team alone. | Which of two teams stays when their hearings clash, the notice, and that a case can be given whenever the rules allow. |
+| [The planner](site/src/planning/planner.stet) | It never alters what was entered. No pair that it forms could take a case that it leaves open, so each of those has an obstacle. Planning from scratch starts with the team of every pinned case. [Its report](site/src/rules/changes.stet) has every change of partner or team. | That it pairs everyone it can, its priorities, that the search opens no pinned case, and how good the plan is. |
+| [Edits](site/src/rules/term.stet) | An edit keeps each pair and team that's still within the rules, and takes no team off a case that it could be given straight back. [Clearing away](site/src/rules/clinic.stet) the pins of someone who has left takes off no others. [Giving a case](site/src/planning/placing.stet) to a pair pins it to them, and leaves every other case's team alone. | Which of two teams stays when their hearings clash, the notice, and that a case can be given whenever the rules allow. |
 | [Hearings](site/src/rules/docket.stet) | Each is listed. A staffed one has a student from its pair, and nobody with an exam. No student has two on a day. An interpreter is asked for just when nobody who's attending speaks the language. | That everyone who's free is listed, and which way partners split up. |
-| [Saving](site/src/rules/term.stet) | Checking a saved term as it's loaded keeps all of its records, pairs and teams. | Writing and reading the JSON, the browser's storage, backups, other tabs and Undo. |
-| [Any handler](site/src/app.stet) | The page's code makes no network request, and replaces a clinic only after a yes from the step that asks. Both rest on Stet's experimental model of a page. | That this step skips its question only for an empty clinic or the untouched example. |
+| [Saving](site/src/rules/term.stet) | Checking a term that this version saved, as it's loaded, keeps all of its records, pairs and teams. | Writing and reading the JSON, the browser's storage, backups, other tabs, Undo, and the notice when a saved team is refused. |
+| [Any handler](site/src/app.stet) | The page's code makes no network request. The function that opens a backup, the example or an empty clinic is only called after a yes from the step that asks. Both rest on Stet's experimental model of a page. | That this step skips its question only for an empty clinic or the untouched example. Edits, Undo and Redo don't go through that function. |
 
 The planner is a search, and may miss the best plan. It matches an exhaustive search on 60 small clinics, and fully staffs one of 40 students and 100 cases. On 300 small clinics with pins, no plan does better at putting pinned and staffed cases first.
 

@@ -23,7 +23,7 @@ const config = site.Config { base: "./" }
 // What's entered stays in the browser.
 claim never uses network
 
-// No handler throws a clinic away without asking.
+// No handler opens another clinic in place of this one without asking.
 claim before state.replace_term(_, _) { clinic_menu.may_replace_clinic() returned true }
 
 type Shortcut = undo | redo
