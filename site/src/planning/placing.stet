@@ -21,6 +21,9 @@ pub fn give(term: Term, id: CaseId, pair: Pair) -> Term? {
     }
   }
 
+  // The harm: someone reads a file, and only then turns out to be conflicted on it.
+  claim if result is some(next) { promises.newcomers_are_clear(term, id, next.teams[id]) }
+
   case = try term.clinic.cases.get(id)
   if not term.can_take(pair, case) { return none }
 

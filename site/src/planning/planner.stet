@@ -1,9 +1,9 @@
 // Plans a term. The searches only propose, and Term decides what may stand, so a mistake in this
 // folder could make a plan worse but couldn't make it break a rule.
-import ../rules/clinic { CaseId }
+import ../rules/clinic { CaseId, Pins }
 import ../rules/eligibility { supervisor_qualifies }
 import ../rules/obstacles { obstacles }
-import ../rules/promises { allows_nothing_new, would_keep_rules }
+import ../rules/promises { allows_nothing_new, awaits_no_answer, newcomers_are_clear, would_keep_rules }
 import ../rules/term { Plan, Team, Term }
 import ./seating { choose_pairs }
 import ./supervision { choose_supervisors }
@@ -19,6 +19,14 @@ pub fn rerun(term: Term, steps: Size = 8000, from_scratch: Bool = false) -> Term
   // The harm: a client is left waiting, though one of the pairs and a supervisor could start today.
   claim every id: CaseId {
     every team: Team { not would_keep_rules(result, id, team) }
+  }
+
+  // The harm: someone reads a file, and only then turns out to be conflicted on it.
+  claim every id, team in result.teams { newcomers_are_clear(term, id, team) }
+  claim every id, team in result.teams {
+    if from_scratch and term.clinic.cases[id].pins == Pins {} {
+      awaits_no_answer(term.clinic, id, team)
+    }
   }
 
   var next = Term.following(term.clinic, propose(term, steps, from_scratch))

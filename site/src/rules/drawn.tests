@@ -2,6 +2,7 @@
 import random { Rng }
 import ./clinic { Clinic, Pins, SupervisorId }
 import ./fixtures { clinic_of, matter, pair_of, student, supervisor }
+import ./names { Name }
 import ./term { Plan, Team, Term }
 
 pub fn some_of<T: Copy + Owned>(choices: [T], chance: F64, edit rng: Rng) -> List<T> {
@@ -60,6 +61,22 @@ pub fn pinned_clinic(seed: Int) -> Clinic {
   }
 
   records
+}
+
+// About half of the ties, such as "Acme Foods", only look like a party. Some have been told apart.
+pub fn doubtful_clinic(seed: Int) -> Clinic {
+  var rng = random.new(seed + 2)
+  var records = pinned_clinic(seed)
+  for _, edit person in records.students { blur(edit person.employers, edit rng) }
+  for _, edit person in records.supervisors { blur(edit person.employers, edit rng) }
+  if rng.chance(0.3) { records.told_apart.push((Name("Acme"), Name("Acme Foods"))) }
+  records
+}
+
+fn blur(edit employers: List<Name>, edit rng: Rng) {
+  for edit employer in employers {
+    if rng.chance(0.6) { employer = Name("{employer.text} Foods") }
+  }
 }
 
 // Pairs and staffs a clinic at random, with none of the planner's care to avoid ethical screens.

@@ -25,7 +25,7 @@ pub fn undecided(clinic: Clinic) -> List<Lookalike> {
   found
 }
 
-fn is_in_doubt(clinic: Clinic, party: Name, employer: Name) -> Bool {
+pub fn is_in_doubt(clinic: Clinic, party: Name, employer: Name) -> Bool {
   are_alike(party, employer)
     and not clinic.told_apart.any(
       ((one, other)) => one.essence == party.essence and other.essence == employer.essence

@@ -2,6 +2,7 @@
 // apart from the code in eligibility.stet on purpose, so that one slip can't change both.
 import time { Date }
 import ./clinic { Case, CaseId, Clinic, Pair, StudentId }
+import ./lookalikes { is_in_doubt }
 import ./names { Name }
 import ./people { PersonId }
 import ./term { Team, Term }
@@ -262,4 +263,34 @@ pub spec fn shares_work_with_team(
     or is_on_case(term, :student(team.pair.second), shared)
     or is_on_case(term, :supervisor(team.supervisor), shared)
   has_member and is_on_case(term, person, shared)
+}
+
+// Whether the director has yet to say if one of a person's ties is a party in the case. Someone who
+// is conflicted on it anyway isn't asked about.
+pub spec fn is_unanswered(clinic: Clinic, person: PersonId, id: CaseId) -> Bool {
+  case = clinic.cases.get(id) else return false
+  employers = employers_of(clinic, person) else return false
+  never_worked_for_a_party(employers, case) and any party in case.parties {
+    any employer in employers { is_in_doubt(clinic, party, employer) }
+  }
+}
+
+pub spec fn awaits_no_answer(clinic: Clinic, id: CaseId, team: Team) -> Bool {
+  not is_unanswered(clinic, :student(team.pair.first), id)
+    and not is_unanswered(clinic, :student(team.pair.second), id)
+    and not is_unanswered(clinic, :supervisor(team.supervisor), id)
+}
+
+// Whoever on the team is new to the case has no unanswered near match with it, and neither has
+// their partner.
+pub spec fn newcomers_are_clear(before: Term, id: CaseId, team: Team) -> Bool {
+  first = PersonId.student(team.pair.first)
+  second = PersonId.student(team.pair.second)
+  supervisor = PersonId.supervisor(team.supervisor)
+  is_pair_clear =
+    not is_unanswered(before.clinic, first, id) and not is_unanswered(before.clinic, second, id)
+
+  (is_on_case(before, first, id) or is_pair_clear)
+    and (is_on_case(before, second, id) or is_pair_clear)
+    and (is_on_case(before, supervisor, id) or not is_unanswered(before.clinic, supervisor, id))
 }
