@@ -2,6 +2,7 @@
 import time { Date }
 import ../rules/clinic { CaseId, Pair }
 import ../rules/eligibility { supervisor_qualifies }
+import ../rules/holds { Hold }
 import ../rules/promises
 import ../rules/term { Team, Term }
 import ../rules/workload
@@ -27,7 +28,11 @@ pub fn give(term: Term, id: CaseId, pair: Pair) -> Term? {
   case = try term.clinic.cases.get(id)
   if not term.can_take(pair, case) { return none }
 
-  able = term.clinic.supervisors.keys().filter(it => supervisor_qualifies(term.clinic, it, case))
+  hold = Hold.on(term, id)
+  if not hold.allows_pair(pair) { return none }
+
+  able = term.clinic.supervisors.keys()
+    .filter(it => supervisor_qualifies(term.clinic, it, case) and hold.allows_supervisor(it))
   least_busy = try able.min_by(it => workload.of_supervisor(term, it).hours)
   team = Team { pair, supervisor: term.teams.get(id)?.supervisor else least_busy }
 

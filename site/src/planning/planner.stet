@@ -1,9 +1,12 @@
-// Plans a term. The searches only propose, and Term decides what may stand, so a mistake in this
-// folder could make a plan worse but couldn't make it break a rule.
+// Plans a term. The searches only propose, and Hold and Term decide what may stand, so a mistake in
+// a search could make a plan worse but couldn't make it break a rule.
 import ../rules/clinic { CaseId, Pins }
 import ../rules/eligibility { supervisor_qualifies }
+import ../rules/holds { Hold }
 import ../rules/obstacles { obstacles }
-import ../rules/promises { allows_nothing_new, awaits_no_answer, newcomers_are_clear, would_keep_rules }
+import ../rules/promises {
+  allows_nothing_new, awaits_no_answer, newcomers_are_clear, would_keep_rules,
+}
 import ../rules/term { Plan, Team, Term }
 import ./seating { choose_pairs }
 import ./supervision { choose_supervisors }
@@ -18,7 +21,9 @@ pub fn rerun(term: Term, steps: Size = 8000, from_scratch: Bool = false) -> Term
 
   // The harm: a client is left waiting, though one of the pairs and a supervisor could start today.
   claim every id: CaseId {
-    every team: Team { not would_keep_rules(result, id, team) }
+    every team: Team {
+      not (would_keep_rules(result, id, team) and may_be_given(term, id, team, from_scratch))
+    }
   }
 
   // The harm: someone reads a file, and only then turns out to be conflicted on it.
@@ -29,57 +34,115 @@ pub fn rerun(term: Term, steps: Size = 8000, from_scratch: Bool = false) -> Term
     }
   }
 
-  var next = Term.following(term.clinic, propose(term, steps, from_scratch))
-  staff_leftovers(edit next)
-  prove every id, case in next.clinic.cases {
-    every pair in next.pairs {
-      every supervisor, _ in next.clinic.supervisors {
-        would_keep_rules(next, id, Team { pair, supervisor })
-          == (not next.teams.has(id)
-            and next.can_take(pair, case)
-            and supervisor_qualifies(next.clinic, supervisor, case))
-      }
+  // Even from scratch, the pinned cases start with their teams, so that they stay staffed. Whoever
+  // on those teams isn't pinned is then free to move.
+  start = if from_scratch { term.pinned_part() } else { term }
+  prove every id: CaseId {
+    every team: Team {
+      newcomers_are_clear(start, id, team) == may_be_given(term, id, team, from_scratch)
     }
+  }
+
+  next = settle(start, propose(start, steps, minds_changes: not from_scratch))
+  prove every id, case in next.clinic.cases {
+    if not next.teams.has(id) {
+      if obstacles(next, case) returns found { not found.is_empty() }
+    }
+  } by {
+    has_an_obstacle(next, start, id)
   }
 
   next
 }
 
-// The search shouldn't leave anything for this to do, but that isn't proved.
-fn staff_leftovers(edit term: Term) {
-  claim identical(term.clinic, old term.clinic)
-  claim every id: CaseId {
-    every team: Team { not would_keep_rules(term, id, team) }
+// Follows as much of the plan as is allowed, and then staffs whatever else can be.
+fn settle(start: Term, take plan: Plan) -> Term {
+  claim identical(result.clinic, start.clinic)
+  claim every id, team in result.teams { newcomers_are_clear(start, id, team) }
+  claim every id: CaseId { has_no_taker(result, start, id) }
+
+  plan.teams.retain((id, team) => Hold.on(start, id).allows(team))
+  var next = Term.following(start.clinic, plan)
+  staff_leftovers(edit next, start)
+  next
+}
+
+proof fn has_an_obstacle(term: Term, start: Term, id: CaseId) {
+  require identical(term.clinic, start.clinic) and has_no_taker(term, start, id)
+  require term.clinic.cases.has(id) and not term.teams.has(id)
+  claim if obstacles(term, term.clinic.cases[id]) returns found { not found.is_empty() }
+
+  case = term.clinic.cases[id]
+  prove every pair in term.pairs {
+    every supervisor, _ in term.clinic.supervisors {
+      would_keep_rules(term, id, Team { pair, supervisor })
+        == (term.can_take(pair, case) and supervisor_qualifies(term.clinic, supervisor, case))
+    }
   }
+
+  prove every team: Team {
+    if awaits_no_answer(term.clinic, id, team) { newcomers_are_clear(start, id, team) }
+  }
+}
+
+// From scratch, everyone is new to a case that has no pins.
+spec fn may_be_given(term: Term, id: CaseId, team: Team, from_scratch: Bool) -> Bool {
+  if from_scratch and term.clinic.cases.get(id)?.pins == Pins {} {
+    awaits_no_answer(term.clinic, id, team)
+  } else {
+    newcomers_are_clear(term, id, team)
+  }
+}
+
+spec fn has_no_taker(term: Term, start: Term, id: CaseId) -> Bool {
+  every team: Team {
+    not (would_keep_rules(term, id, team) and newcomers_are_clear(start, id, team))
+  }
+}
+
+spec fn adds_only_clear_teams(before: Term, after: Term, start: Term) -> Bool {
+  every id, team in after.teams {
+    before.teams.get(id) == team or newcomers_are_clear(start, id, team)
+  }
+}
+
+// The search shouldn't leave anything for this to do, but that isn't proved.
+fn staff_leftovers(edit term: Term, start: Term) {
+  proved require identical(term.clinic, start.clinic)
+  claim identical(term.clinic, old term.clinic) and adds_only_clear_teams(old term, term, start)
+  claim every id: CaseId { has_no_taker(term, start, id) }
 
   open = term.open_cases()
   for at, id in open {
     invariant identical(term.clinic, old term.clinic) and allows_nothing_new(old term, term)
-    invariant every done in open[..at] {
-      every team: Team { not would_keep_rules(term, done, team) }
-    }
+    invariant adds_only_clear_teams(old term, term, start)
+    invariant every done in open[..at] { has_no_taker(term, start, done) }
 
-    offer_to_everyone(edit term, id)
+    offer_to_everyone(edit term, start, id)
   }
 }
 
-fn offer_to_everyone(edit term: Term, id: CaseId) {
+fn offer_to_everyone(edit term: Term, start: Term, id: CaseId) {
+  proved require identical(term.clinic, start.clinic)
   claim identical(term.clinic, old term.clinic) and allows_nothing_new(old term, term)
-  claim every team: Team { not would_keep_rules(term, id, team) }
+  claim adds_only_clear_teams(old term, term, start) and has_no_taker(term, start, id)
 
   case = term.clinic.cases.get(id) else return
-  pair = term.pairs.first_where(it => term.can_take(it, case)) else return
+  hold = Hold.on(start, id)
+  prove every team: Team {
+    if would_keep_rules(term, id, team) {
+      term.can_take(team.pair, case) and supervisor_qualifies(term.clinic, team.supervisor, case)
+    }
+  }
+
+  pair = term.pairs.first_where(it => term.can_take(it, case) and hold.allows_pair(it)) else return
   supervisor = term.clinic.supervisors.keys()
-      .first_where(it => supervisor_qualifies(term.clinic, it, case))
+      .first_where(it => supervisor_qualifies(term.clinic, it, case) and hold.allows_supervisor(it))
     else return
   _ = term.staff(id, Team { pair, supervisor })
 }
 
-// Even from scratch, the pinned cases start with their teams, so that they stay staffed. Whoever on
-// those teams isn't pinned is then free to move.
-fn propose(term: Term, steps: Size, from_scratch: Bool = false) -> Plan {
-  start = if from_scratch { term.pinned_part() } else { term }
-  pairing = choose_pairs(start, steps, minds_changes: not from_scratch)
-  supervised = if from_scratch { Term(term.clinic) } else { term }
-  Plan { pairs: pairing.pairs, teams: choose_supervisors(supervised, pairing, steps / 4) }
+fn propose(start: Term, steps: Size, minds_changes: Bool = true) -> Plan {
+  pairing = choose_pairs(start, steps, minds_changes: minds_changes)
+  Plan { pairs: pairing.pairs, teams: choose_supervisors(start, pairing, steps / 4, minds_changes) }
 }

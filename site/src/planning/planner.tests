@@ -1,6 +1,6 @@
 import random
 import ../rules/clinic { CaseId, Clinic, Pair, Pins, StudentId }
-import ../rules/drawn { crowded_clinic, haphazard_term, pinned_clinic, some_of }
+import ../rules/drawn { crowded_clinic, doubtful_clinic, haphazard_term, pinned_clinic, some_of }
 import ../rules/fixtures {
   clinic_of, matter, open_names, pair_of, student, supervisor, team_of, term_of,
 }
@@ -101,7 +101,7 @@ test "a case that the search passed over is staffed if anyone can take it" {
   supervisors = [supervisor("Ruth", worked: ["Acme"]), supervisor("Sam")]
   cases = [matter("Wren", needs: ["Thai"]), matter("Lark", parties: ["Acme"])]
   var term = term_of(clinic_of(students, supervisors, cases), [])
-  staff_leftovers(edit term)
+  staff_leftovers(edit term, Term(term.clinic))
   expect open_names(term) == ["Wren"] and term.teams.values() == [team_of(2, 3, under: 1)]
 }
 
@@ -157,6 +157,44 @@ test "however short the search, a rerun takes no pinned case from its team" (
   }
 }
 
+test "a near match opens no staffed case in a rerun, and no pinned one from scratch" {
+  (seed, is_from_scratch) = (each(0..100), each(false, true))
+  before = haphazard_term(doubtful_clinic(seed), seed)
+  after = rerun(before, steps: 10, from_scratch: is_from_scratch)
+  has_waiting_pins = before.open_cases().any(id => before.clinic.cases[id].pins != Pins {})
+  for id, _ in before.teams {
+    is_pinned = before.clinic.cases[id].pins != Pins {}
+    if is_pinned or not (is_from_scratch or has_waiting_pins) { expect after.teams.has(id) }
+  }
+}
+
+test "the search proposes nobody who is held back" (seed: u32) {
+  start = haphazard_term(doubtful_clinic(seed), seed)
+  expect propose(start, 20).teams.all((id, team) => Hold.on(start, id).allows(team))
+}
+
+test "a case may be moved away from a team that has a near match with it" {
+  students = [student("Ana", worked: ["Acme Foods"]), student("Ben"), student("Cy"), student("Di")]
+  cases = [matter("Wren", parties: ["Acme"]), matter("Lark", pinned: [0, 1])]
+  before = term_of(clinic_of(students, [supervisor("Ruth")], cases), [team_of(0, 1), team_of(0, 1)])
+  expect rerun(before, steps: 200).teams[CaseId(0)] == team_of(2, 3)
+}
+
+test "from scratch, a team with a near match keeps its case only if that has a pin" {
+  (ana, ruth) = each(("Acme Foods", "Bolt"), ("Bolt", "Acme Foods"))
+  students = [student("Ana", worked: [ana]), student("Ben")]
+  cases = [
+    matter("Wren", parties: ["Acme"]),
+    matter("Lark", parties: ["Acme"], pinned: [1]),
+    matter("Kite", parties: ["Acme"], pinned_supervisor: 0),
+  ]
+
+  records = clinic_of(students, [supervisor("Ruth", worked: [ruth])], cases)
+  before = term_of(records, cases.map(_ => team_of(0, 1)))
+  expect open_names(rerun(before, steps: 20)) == []
+  expect open_names(rerun(before, steps: 20, from_scratch: true)) == ["Wren"]
+}
+
 test "planning from scratch still moves the students on a case whose supervisor is pinned" {
   students = ["Ana", "Ben", "Cy", "Di"].map(name => student(name))
   cases = [42, 42, 40, 40].map(hours => matter("Wren", hours: hours, pinned_supervisor: 0))
@@ -166,24 +204,27 @@ test "planning from scratch still moves the students on a case whose supervisor 
   expect after.pairs.map(pair => workload.of_pair(after, pair).hours) == [82, 82]
 }
 
+// No two of these look alike, as "Firm1" and "Firm2" would.
+fn firm(n: Int) -> Text { "{100 + n}-{100 + n}" }
+
 // A clinic that's built around a hidden answer: student n and student n + 20 can take the five
 // cases whose ids leave n when divided by 20, and those come to 200 hours.
 pub fn large_clinic() -> Clinic {
   var rng = random.new(7)
   students = List.filled_by(
     40,
-    n => student("Student {n}", worked: ["Firm{n}"], speaks: ["Language{n % 13}"], exams: [
+    n => student("Student {n}", worked: [firm(n)], speaks: ["Language{n % 13}"], exams: [
       1 + n % 7,
       8 + n % 3,
     ]),
   )
-  supervisors = List.filled_by(6, n => supervisor("Supervisor {n}", worked: ["Firm{n}"]))
+  supervisors = List.filled_by(6, n => supervisor("Supervisor {n}", worked: [firm(n)]))
   cases = List.filled_by(100, id => {
     n = id % 20
     matter(
       "Case {id}",
       hours: [10 + n, 70 - n, 20 + 2 * n, 60 - 2 * n, 40][id / 20],
-      parties: ["Firm{n + 1 + rng.below(19)}"],
+      parties: [firm(n + 1 + rng.below(19))],
       needs: some_of(["Language{n % 13}", "Language{(n + 20) % 13}"], 0.4, edit rng),
       heard: [1 + id / 20, 6 + id / 20],
     )

@@ -1,8 +1,9 @@
 // A term boiled down for the search, which asks the same questions many thousands of times. Here a
 // student or a job is known by its position, and the rules' answers are worked out in advance.
 import time { Date }
-import ../rules/clinic { Case, CaseId, Clinic, Pair, StudentId }
+import ../rules/clinic { CaseId, Clinic, Pair, StudentId }
 import ../rules/eligibility { is_free, pair_qualifies, supervisor_qualifies }
+import ../rules/holds { Hold }
 import ../rules/term { Term }
 
 // The positions of two students.
@@ -34,27 +35,34 @@ pub data Puzzle {
 pub fn Puzzle.new(term: Term) -> Puzzle {
   clinic = term.clinic
   possible = clinic.possible_pairs()
-  var ids = clinic.cases.keys().filter(id => could_be_staffed(clinic, possible, clinic.cases[id]))
+  able = Map.of(clinic.cases.keys(), id => (id, able_pairs(term, id, possible)))
+  var ids = clinic.cases.keys().filter(id => not able[id].is_empty())
   ids.sort_by(id => (clinic.cases[id].pins.is_empty(), -clinic.cases[id].hours))
 
   Puzzle {
     students: clinic.students.keys(),
     present_pairs: term.pairs.map(pair => duo_of(clinic, pair)),
     possible_pairs: possible.map(pair => duo_of(clinic, pair)),
-    jobs: ids.map(id => job_for(term, id, possible, ids)),
+    jobs: ids.map(id => job_for(term, id, able[id], ids)),
   }
 }
 
-fn could_be_staffed(clinic: Clinic, possible: [Pair], case: Case) -> Bool {
-  clinic.supervisors.any((id, _) => supervisor_qualifies(clinic, id, case))
-    and possible.any(pair => pair_qualifies(clinic, pair, case))
-}
-
-fn job_for(term: Term, id: CaseId, possible: [Pair], all_ids: [CaseId]) -> Job {
+// Returns the pairs that could be given a case, and none of them if no supervisor could.
+fn able_pairs(term: Term, id: CaseId, possible: [Pair]) -> List<Pair> {
   clinic = term.clinic
   case = clinic.cases[id]
-  able =
-    possible.filter(pair => pair_qualifies(clinic, pair, case)).map(pair => duo_of(clinic, pair))
+  hold = Hold.on(term, id)
+  has_supervisor = clinic.supervisors.any(
+    (it, _) => supervisor_qualifies(clinic, it, case) and hold.allows_supervisor(it)
+  )
+  if not has_supervisor { return [] }
+  possible.filter(pair => pair_qualifies(clinic, pair, case) and hold.allows_pair(pair))
+}
+
+fn job_for(term: Term, id: CaseId, pairs: [Pair], all_ids: [CaseId]) -> Job {
+  clinic = term.clinic
+  case = clinic.cases[id]
+  able = pairs.map(pair => duo_of(clinic, pair))
   var is_able = List.filled(clinic.students.size, List.filled(clinic.students.size, false))
   for (one, other) in able {
     is_able[one][other] = true

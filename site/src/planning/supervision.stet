@@ -2,6 +2,7 @@
 import random { Rng }
 import ../rules/clinic { CaseId, Clinic, Pair }
 import ../rules/eligibility { is_conflicted, supervisor_qualifies }
+import ../rules/holds { Hold }
 import ../rules/term { Team, Term }
 import ./search
 import ./seating { Pairing }
@@ -18,12 +19,12 @@ type Duty {
 
 type Rota { duties: List<Duty>, pair_count: Size, supervisor_count: Size }
 
-pub fn choose_supervisors(term: Term, pairing: Pairing, steps: Size) -> Map<CaseId, Team> {
+pub fn choose_supervisors(term: Term, pairing: Pairing, steps: Size, minds_changes: Bool) -> Map<CaseId, Team> {
   var teams = Map<CaseId, Team>()
   if pairing.holders.is_empty() { return teams }
 
   rota = Rota {
-    duties: pairing.holders.map((id, _) => duty_for(term, pairing, id)),
+    duties: pairing.holders.map((id, _) => duty_for(term, pairing, id, minds_changes)),
     pair_count: pairing.pairs.size,
     supervisor_count: term.clinic.supervisors.size,
   }
@@ -41,14 +42,15 @@ pub fn choose_supervisors(term: Term, pairing: Pairing, steps: Size) -> Map<Case
   teams
 }
 
-fn duty_for(term: Term, pairing: Pairing, id: CaseId) -> Duty {
+fn duty_for(term: Term, pairing: Pairing, id: CaseId, minds_changes: Bool) -> Duty {
   clinic = term.clinic
   case = clinic.cases[id]
+  hold = Hold.on(term, id)
   Duty {
     hours: case.hours,
     pair: pairing.pairs.find(pairing.holders[id]) else panic("a case is held by one of the pairs"),
-    able: positions_where(clinic.supervisors.keys(), it => supervisor_qualifies(clinic, it, case)),
-    held_by: if term.teams.get(id) is some(team) {
+    able: positions_where(clinic.supervisors.keys(), it => supervisor_qualifies(clinic, it, case) and hold.allows_supervisor(it)),
+    held_by: if minds_changes and term.teams.get(id) is some(team) {
       clinic.supervisors.position(team.supervisor)
     } else {
       none

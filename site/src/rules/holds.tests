@@ -3,6 +3,7 @@ import ../planning/placing
 import ../planning/planner
 import ./clinic { CaseId, Pins }
 import ./drawn { doubtful_clinic, haphazard_term }
+import ./eligibility { supervisor_qualifies }
 import ./lookalikes
 import ./people { PersonId }
 import ./term { Term }
@@ -42,6 +43,23 @@ test "nor can the director give it to them" {
       if placing.give(before, id, pair) is some(after) {
         expect given_too_soon(before, after) == []
       }
+    }
+  }
+}
+
+test "a case can be given to any pair that the rules allow and the page isn't asking about" {
+  seed = each(0..100)
+  term = haphazard_term(doubtful_clinic(seed), seed)
+  for id, case in term.clinic.cases {
+    asked = lookalikes.undecided(term.clinic).filter(it => it.case == id).map(it => it.person.id)
+    has_supervisor = term.teams.has(id)
+      or term.clinic.supervisors.any(
+        (it, _) => supervisor_qualifies(term.clinic, it, case) and not asked.has(:supervisor(it))
+      )
+    for pair in term.pairs.filter(it => term.teams.get(id)?.pair != it) {
+      is_clear = not pair.members().any(it => asked.has(:student(it)))
+      expect (placing.give(term, id, pair) is not none)
+        == (term.can_take(pair, case) and is_clear and has_supervisor)
     }
   }
 }

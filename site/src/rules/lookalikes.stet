@@ -1,8 +1,9 @@
 // Names that don't match, but are close enough that the director should decide.
-import ./clinic { CaseId, Clinic }
+import ./clinic { Case, CaseId, Clinic }
 import ./eligibility { is_conflicted }
 import ./names { Name }
 import ./people { Person, PersonId }
+import ./promises
 
 // A name with fewer letters is too often inside another, or one slip from it, by chance.
 const telling_size = 5
@@ -23,6 +24,14 @@ pub fn undecided(clinic: Clinic) -> List<Lookalike> {
   }
 
   found
+}
+
+// Whether `undecided` asks about this case, for someone who has these employers.
+pub fn awaits_answer(clinic: Clinic, employers: [Name], case: Case) -> Bool {
+  claim result == promises.has_tie_in_doubt(clinic, employers, case)
+
+  not is_conflicted(employers, case)
+    and case.parties.any(party => employers.any(it => is_in_doubt(clinic, party, it)))
 }
 
 pub fn is_in_doubt(clinic: Clinic, party: Name, employer: Name) -> Bool {

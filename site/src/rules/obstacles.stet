@@ -4,12 +4,17 @@ import ./clinic { Case, Clinic, Pair, StudentId, SupervisorId }
 import ./eligibility {
   free_count, is_conflicted, is_free, pair_qualifies, speaks, supervisor_qualifies,
 }
+import ./holds { Hold }
+import ./lookalikes { awaits_answer }
 import ./names { Name }
+import ./people { PersonId }
+import ./promises { is_unanswered, neither_is_unanswered }
 import ./term { Term }
 
 // Something that stops one pair from taking a case.
 pub type Blocker =
   | conflict(StudentId)
+  | unanswered(StudentId)
   | language(Name)
   | exams(Date)
   | booked(Date)
@@ -17,15 +22,18 @@ pub type Blocker =
 
 pub fn blockers(term: Term, pair: Pair, case: Case) -> List<Blocker> {
   require term.pairs.has(pair)
-  claim result.is_empty() == term.can_take(pair, case)
+  claim result.is_empty()
+    == (term.can_take(pair, case) and neither_is_unanswered(term.clinic, pair, case))
 
   clinic = term.clinic
   conflicted = pair.members().filter(id => is_conflicted(clinic.students[id].employers, case))
+  awaited = pair.members().filter(id => awaits_answer(clinic, clinic.students[id].employers, case))
   unspoken = case.languages.filter(language => not speaks(clinic, pair, language))
   missed = case.hearings.filter(day => not term.has_student_to_spare(pair, day))
   left_out = case.pins.students.filter(id => not pair.has(id))
 
   conflicted.map(id => Blocker.conflict(id))
+    + awaited.map(id => Blocker.unanswered(id))
     + unspoken.map(language => Blocker.language(language))
     + missed.map(day => if free_count(clinic, pair, day) == 0 {
       Blocker.exams(day)
@@ -51,31 +59,41 @@ pub type Obstacle =
   | not_paired_yet
   | not_partners(Pair)  // These two qualify, but at least one has another partner.
   | pairs_booked
+  | unanswered(PersonId)  // This person would qualify, but for a near match.
 
 // Lists what keeps an open case from being staffed. That's empty only if a team could take it now.
 pub fn obstacles(term: Term, case: Case) -> List<Obstacle> {
-  spec has_pair = any pair in term.pairs { term.can_take(pair, case) }
+  spec has_pair = any pair in term.pairs {
+    term.can_take(pair, case) and neither_is_unanswered(term.clinic, pair, case)
+  }
+
   spec has_supervisor = any id, _ in term.clinic.supervisors {
     supervisor_qualifies(term.clinic, id, case)
+      and not is_unanswered(term.clinic, :supervisor(id), case)
   }
 
   claim result.is_empty() == (has_pair and has_supervisor)
 
+  hold = Hold(term.clinic, case)
   var found = List<Obstacle>()
-  if not term.pairs.any(pair => term.can_take(pair, case)) {
+  if not term.pairs.any(pair => term.can_take(pair, case) and hold.allows_pair(pair)) {
     found = roster_obstacles(term.clinic, case)
-    if found.is_empty() { found.push(pairing_obstacle(term, case)) }
+    if found.is_empty() { found = pairing_obstacles(term, case, hold) }
   }
 
-  if supervisor_obstacle(term.clinic, case) is some(obstacle) { found.push(obstacle) }
-  found
+  found + supervisor_obstacles(term.clinic, case, hold)
 }
 
-fn supervisor_obstacle(clinic: Clinic, case: Case) -> Obstacle? {
-  if clinic.supervisors.any((id, _) => supervisor_qualifies(clinic, id, case)) { return none }
-  if clinic.supervisors.is_empty() { return :no_supervisors }
-  pinned = case.pins.supervisor else return :supervisors_conflicted
-  :pinned_supervisor_conflicted(pinned)
+fn supervisor_obstacles(clinic: Clinic, case: Case, hold: Hold) -> List<Obstacle> {
+  qualified = clinic.supervisors.keys().filter(id => supervisor_qualifies(clinic, id, case))
+  if qualified.any(id => hold.allows_supervisor(id)) { return [] }
+  if not qualified.is_empty() {
+    return qualified.map(id => Obstacle.unanswered(:supervisor(id)))
+  }
+
+  if clinic.supervisors.is_empty() { return [:no_supervisors] }
+  pinned = case.pins.supervisor else return [:supervisors_conflicted]
+  [:pinned_supervisor_conflicted(pinned)]
 }
 
 // Returns whose conflict bars a student from a case: their own, or else their pinned partner's.
@@ -115,8 +133,20 @@ fn roster_obstacles(clinic: Clinic, case: Case) -> List<Obstacle> {
 }
 
 // Explains a case that none of the present pairs can take, though the students have all it needs.
-fn pairing_obstacle(term: Term, case: Case) -> Obstacle {
-  able = term.clinic.possible_pairs().filter(pair => pair_qualifies(term.clinic, pair, case))
+fn pairing_obstacles(term: Term, case: Case, hold: Hold) -> List<Obstacle> {
+  claim not result.is_empty()
+
+  qualified = term.clinic.possible_pairs().filter(pair => pair_qualifies(term.clinic, pair, case))
+  able = qualified.filter(pair => hold.allows_pair(pair))
+  var found = hold.awaited
+    .filter(person => person is :student(id) and qualified.any(pair => pair.has(id)))
+    .map(person => Obstacle.unanswered(person))
+  if found.is_empty() or not able.is_empty() { found.push(pairing_obstacle(term, able)) }
+  found
+}
+
+// `able` are the pairs that could be formed for the case, and that nothing holds back.
+fn pairing_obstacle(term: Term, able: [Pair]) -> Obstacle {
   if able.any(pair => term.pairs.has(pair)) { return :pairs_booked }
   easiest = able.min_by(pair => term.pairs.count(other => other.overlaps(pair)))
     else return :no_two_together

@@ -1,5 +1,5 @@
 import ./clinic { Student }
-import ./drawn { haphazard_term, pinned_clinic }
+import ./drawn { doubtful_clinic, haphazard_term, pinned_clinic }
 import ./fixtures { clinic_of, march, matter, pair_of, student, supervisor, team_of, term_of }
 
 const ana = StudentId(0)
@@ -63,6 +63,20 @@ test "needs that can each be met, but not together, are explained" {
   expect obstacles(Term(term.clinic), matter("Lark")) == [:not_paired_yet]
 }
 
+test "a near match is named beside whatever else would get the case staffed" {
+  students = [
+    student("Ana", worked: ["Acme Foods"]),
+    student("Ben", speaks: ["Thai"]),
+    student("Cy"),
+  ]
+  term = term_of(clinic_of(students, [supervisor("Ruth", worked: ["Bolt Foods"])], []), [])
+  expect obstacles(term, matter("Lark", parties: ["Acme", "Bolt"], needs: ["Thai"])) == [
+    :unanswered(:student(ana)),
+    :not_partners(pair_of(1, 2)),
+    :unanswered(:supervisor(SupervisorId(0))),
+  ]
+}
+
 // The model below reads the records itself. A drawn clinic spells each name in only one way.
 fn worked_for_a_party(employers: [Name], case: Case) -> Bool {
   employers.any(employer => case.parties.has(employer))
@@ -71,6 +85,18 @@ fn worked_for_a_party(employers: [Name], case: Case) -> Bool {
 fn is_ruled_out(clinic: Clinic, id: StudentId, case: Case) -> Bool {
   tied = [id] + clinic.pinned_pairs.filter(pair => pair.has(id)).flat_map(pair => pair.members())
   tied.any(it => worked_for_a_party(clinic.students[it].employers, case))
+}
+
+// A drawn tie such as "Acme Foods" only looks like its party.
+fn is_asked_about(clinic: Clinic, employers: [Name], case: Case) -> Bool {
+  not worked_for_a_party(employers, case) and case.parties.any(party => {
+    lookalike = Name("{party.text} Foods")
+    employers.has(lookalike) and not clinic.told_apart.has((party, lookalike))
+  })
+}
+
+fn is_held_back(clinic: Clinic, pair: Pair, case: Case) -> Bool {
+  pair.members().any(id => is_asked_about(clinic, clinic.students[id].employers, case))
 }
 
 fn would_do(clinic: Clinic, pair: Pair, case: Case) -> Bool {
@@ -87,9 +113,10 @@ fn is_so(term: Term, case: Case, obstacle: Obstacle) -> Bool {
   clinic = term.clinic
   everyone = clinic.students.keys()
   clear = everyone.filter(id => not is_ruled_out(clinic, id, case))
-  able = everyone
+  qualified = everyone
     .flat_map(one => everyone.filter(it => it != one).map(other => Pair.between(one, other)))
     .filter(pair => would_do(clinic, pair, case))
+  able = qualified.filter(pair => not is_held_back(clinic, pair, case))
 
   match obstacle {
     :no_supervisors => clinic.supervisors.is_empty()
@@ -107,16 +134,20 @@ fn is_so(term: Term, case: Case, obstacle: Obstacle) -> Bool {
       and not ids.any(id => clear.has(id))
     :all_in_exams(day) =>
       case.hearings.has(day) and clear.all(id => clinic.students[id].exam_days.has(day))
-    :no_two_together => able.is_empty()
+    :no_two_together => qualified.is_empty()
     :not_paired_yet => able.any(pair => not term.pairs.any(other => other.overlaps(pair)))
     :not_partners(pair) => able.has(pair) and not able.any(it => term.pairs.has(it))
     :pairs_booked => able.any(pair => term.pairs.has(pair))
-      and term.pairs.all(pair => not term.can_take(pair, case))
+      and term.pairs.all(pair => not term.can_take(pair, case) or is_held_back(clinic, pair, case))
+    :unanswered(:student(id)) => is_asked_about(clinic, clinic.students[id].employers, case)
+      and qualified.any(pair => pair.has(id))
+    :unanswered(:supervisor(id)) => is_asked_about(clinic, clinic.supervisors[id].employers, case)
+      and (case.pins.supervisor else id) == id
   }
 }
 
-test "each obstacle that's named is real" (seed: u32, is_paired: Bool) {
-  records = pinned_clinic(seed)
+test "each obstacle that's named is real" (seed: u32, is_paired: Bool, has_doubts: Bool) {
+  records = if has_doubts { doubtful_clinic(seed) } else { pinned_clinic(seed) }
   term = if is_paired { haphazard_term(records, seed) } else { Term(records) }
   for id in term.open_cases() {
     case = records.cases[id]

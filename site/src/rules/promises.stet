@@ -265,32 +265,41 @@ pub spec fn shares_work_with_team(
   has_member and is_on_case(term, person, shared)
 }
 
-// Whether the director has yet to say if one of a person's ties is a party in the case. Someone who
-// is conflicted on it anyway isn't asked about.
-pub spec fn is_unanswered(clinic: Clinic, person: PersonId, id: CaseId) -> Bool {
-  case = clinic.cases.get(id) else return false
-  employers = employers_of(clinic, person) else return false
+// Whether the director has yet to say if one of these ties is a party in the case. Someone who is
+// conflicted on it anyway isn't asked about.
+pub spec fn has_tie_in_doubt(clinic: Clinic, employers: [Name], case: Case) -> Bool {
+  opaque
+
   never_worked_for_a_party(employers, case) and any party in case.parties {
     any employer in employers { is_in_doubt(clinic, party, employer) }
   }
 }
 
+pub spec fn is_unanswered(clinic: Clinic, person: PersonId, case: Case) -> Bool {
+  employers_of(clinic, person) is some(employers) and has_tie_in_doubt(clinic, employers, case)
+}
+
+pub spec fn neither_is_unanswered(clinic: Clinic, pair: Pair, case: Case) -> Bool {
+  not is_unanswered(clinic, :student(pair.first), case)
+    and not is_unanswered(clinic, :student(pair.second), case)
+}
+
 pub spec fn awaits_no_answer(clinic: Clinic, id: CaseId, team: Team) -> Bool {
-  not is_unanswered(clinic, :student(team.pair.first), id)
-    and not is_unanswered(clinic, :student(team.pair.second), id)
-    and not is_unanswered(clinic, :supervisor(team.supervisor), id)
+  case = clinic.cases.get(id) else return false
+  neither_is_unanswered(clinic, team.pair, case)
+    and not is_unanswered(clinic, :supervisor(team.supervisor), case)
 }
 
 // Whoever on the team is new to the case has no unanswered near match with it, and neither has
 // their partner.
 pub spec fn newcomers_are_clear(before: Term, id: CaseId, team: Team) -> Bool {
-  first = PersonId.student(team.pair.first)
-  second = PersonId.student(team.pair.second)
-  supervisor = PersonId.supervisor(team.supervisor)
-  is_pair_clear =
-    not is_unanswered(before.clinic, first, id) and not is_unanswered(before.clinic, second, id)
+  opaque
 
-  (is_on_case(before, first, id) or is_pair_clear)
-    and (is_on_case(before, second, id) or is_pair_clear)
-    and (is_on_case(before, supervisor, id) or not is_unanswered(before.clinic, supervisor, id))
+  case = before.clinic.cases.get(id) else return false
+  supervisor = PersonId.supervisor(team.supervisor)
+  is_pair_clear = neither_is_unanswered(before.clinic, team.pair, case)
+
+  (is_on_case(before, :student(team.pair.first), id) or is_pair_clear)
+    and (is_on_case(before, :student(team.pair.second), id) or is_pair_clear)
+    and (is_on_case(before, supervisor, id) or not is_unanswered(before.clinic, supervisor, case))
 }

@@ -1,13 +1,15 @@
 // What the page does while a near match is unanswered.
-import test_tabs { css }
-import ../rules/clinic { Clinic, StudentId }
+import test_tabs { BrowserTab, becomes_true, css }
+import ../rules/clinic { CaseId, Clinic, StudentId, SupervisorId }
 import ../rules/fixtures { clinic_of, matter, pair_of, student, supervisor, team_of, term_of }
 import ../rules/names { Name }
-import ./pages { cases_of, open_with, run_planner }
+import ./pages { cases_of, go_to, open_cases, open_with, run_planner }
 
 with test_tabs
 
 const cy = StudentId(2)
+const ruth = SupervisorId(0)
+const avocet = CaseId(2)
 const tie = Name("Wal-Mart Stores, Inc.")
 
 // Cy and Di have the fewest hours, and so has Ruth, so they would be the first choice for Avocet.
@@ -25,18 +27,86 @@ fn two_pairs() -> Clinic {
   }
 }
 
-test "the planner passes over a pair whose near match is unanswered" {
+fn with_tie_for_cy() -> Clinic {
   var records = two_pairs()
   records.students[cy].employers = [tie]
-  tab = open_with(term_of(records, [team_of(0, 1, under: 1), team_of(2, 3)]))
-  run_planner(tab)
+  records
+}
+
+fn with_tie_for_ruth() -> Clinic {
+  var records = two_pairs()
+  records.supervisors[ruth].employers = [tie]
+  records
+}
+
+fn open_staffed(records: Clinic) -> BrowserTab {
+  open_with(term_of(records, [team_of(0, 1, under: 1), team_of(2, 3)]))
+}
+
+fn plan(tab: BrowserTab, button: Str) {
+  if tab.count(css(".report")) > 0 { tab.click("Hide") }
+  tab.click(button)
+  expect becomes_true(30s, () => tab.count(css(".report")) == 1)
+}
+
+fn answer(tab: BrowserTab, button: Str) {
+  tab.click("Review conflicts")
+  tab.click(button)
+  go_to(tab, "Teams")
+}
+
+test "the planner passes over a pair whose near match is unanswered" {
+  tab = open_staffed(with_tie_for_cy())
+  plan(tab, each("Run the planner", "Plan from scratch"))
   expect cases_of(tab, "Ana & Ben") == ["Wren", "Avocet"]
 }
 
 test "a pair whose near match is unanswered isn't offered the case" {
-  var records = two_pairs()
-  records.students[cy].employers = [tie]
-  tab = open_with(term_of(records, [team_of(0, 1, under: 1), team_of(2, 3)]))
+  tab = open_staffed(with_tie_for_cy())
   tab.click("Avocet")
   expect tab.count(css(".verdicts button")) == 1 and tab.is_visible("Give and pin to Ana & Ben")
+  expect tab.texts(css(".verdicts li:nth-child(2) small"))
+    == ["Cy's possible conflict is unanswered, which holds back Di too."]
+}
+
+test "a case that nobody else can take waits for the answer" {
+  var records = with_tie_for_cy()
+  records.cases[avocet].languages = [Name("Spanish")]
+  tab = open_staffed(records)
+  run_planner(tab)
+  expect tab.texts(css(".open-case p")) == ["Cy's possible conflict awaits your answer."]
+  expect not ["Walmart", "Wal-Mart"].any(party => tab.screen().contains(party))
+
+  are_different = each(true, false)
+  answer(tab, if are_different { "They're different" } else { "They're the same" })
+  expect tab.is_visible("Ready to staff") == are_different
+  plan(tab, "Run the planner")
+  if are_different {
+    expect cases_of(tab, "Cy & Di") == ["Kite", "Avocet"]
+  } else {
+    expect tab.texts(css(".open-case p"))
+      == ["Everyone who speaks Spanish is ruled out. Di's pinned partner, Cy, is conflicted."]
+  }
+}
+
+test "a supervisor whose near match is unanswered is passed over" {
+  tab = open_staffed(with_tie_for_ruth())
+  is_planned = each(true, false)
+  if is_planned { run_planner(tab) }
+  tab.click("Avocet")
+  if not is_planned { tab.click("Give and pin to Cy & Di") }
+  expect tab.texts(css(".standing strong")) == ["Cy & Di, under Sam"]
+}
+
+test "a pin doesn't override an unanswered near match" {
+  name = each("Ruth", "Cy")
+  var records = if name == "Ruth" { with_tie_for_ruth() } else { with_tie_for_cy() }
+  edit pins = records.cases[avocet].pins
+  if name == "Ruth" { pins.supervisor = ruth } else { pins.students = [cy] }
+  tab = open_staffed(records)
+  run_planner(tab)
+  expect open_cases(tab) == ["Avocet"]
+  expect tab.texts(css(".open-case p")) == ["{name}'s possible conflict awaits your answer."]
+  tab.click("Avocet")
+  expect tab.count(css(".verdicts button")) == 0
 }

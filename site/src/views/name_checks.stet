@@ -13,7 +13,10 @@ pub view Doubts() {
 
   <section aria-label="Names that look alike">
     <h2>"Names that look alike"</h2>
-    <p class="muted">"These don't count as conflicts unless you say that they're the same."</p>
+    <p class="muted">
+      "These don't count as conflicts unless you say that they're the same. Until you answer, the "
+      "case isn't newly given to that person or their partner."
+    </p>
     for i, doubt in @doubts key i { <Doubt doubt={doubt}/> }
   </section>
 }

@@ -36,8 +36,12 @@ pub fn obstacle_text(clinic: Clinic, case: Case, obstacle: Obstacle) -> Text {
     :not_partners(pair) => "None of the present pairs qualifies. {clinic.pair_name(pair)} would, but they aren't partners."
     :pairs_booked =>
       "Each pair that qualifies is already due at another hearing on one of its days."
+    :unanswered(:student(id)) => awaited_text(clinic.name_of(id))
+    :unanswered(:supervisor(id)) => awaited_text(clinic.supervisors[id].name)
   }
 }
+
+fn awaited_text(name: Str) -> Text { "{name}'s possible conflict awaits your answer." }
 
 fn why_barred(clinic: Clinic, case: Case, students: [StudentId]) -> Text {
   sentences = students.map(id => {
@@ -70,6 +74,7 @@ pub fn team_text(clinic: Clinic, team: Team) -> Text {
 pub fn blocker_text(clinic: Clinic, pair: Pair, blocker: Blocker) -> Text {
   match blocker {
     :conflict(id) => "{clinic.name_of(id)} is conflicted, which rules out {clinic.name_of(pair.other_than(id))} too."
+    :unanswered(id) => "{clinic.name_of(id)}'s possible conflict is unanswered, which holds back {clinic.name_of(pair.other_than(id))} too."
     :language(language) => "Neither speaks {language.text}."
     :exams(day) => "Both have exams on {short_date(day)}."
     :booked(day) => "Whoever is free on {short_date(day)} is due at another hearing."

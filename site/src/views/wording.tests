@@ -24,6 +24,8 @@ test "each obstacle has its sentence" {
     :not_paired_yet,
     :not_partners(pair_of(1, 4)),
     :pairs_booked,
+    :unanswered(:student(ana)),
+    :unanswered(:supervisor(SupervisorId(1))),
   ]
 
   expect listed.map(obstacle => obstacle_text(clinic, clinic.cases[CaseId(2)], obstacle)) == [
@@ -40,6 +42,8 @@ test "each obstacle has its sentence" {
     "The students who could take it haven't been paired yet.",
     "None of the present pairs qualifies. Ben & Ed would, but they aren't partners.",
     "Each pair that qualifies is already due at another hearing on one of its days.",
+    "Ana's possible conflict awaits your answer.",
+    "Sam's possible conflict awaits your answer.",
   ]
 }
 
