@@ -41,7 +41,7 @@ Each says what the page does today, and then the alternative.
 | [Names](site/src/rules/names.stet) | Two names match if they have the same letters, wherever the words break, or the same words apart from common ones. Dropping a repeat never loses a match. | Finding a name's letters and words, which is tried on every character below U+20000. Names that differ in both ways at once, and that different names don't match. |
 | [Entering names](site/src/rules/entries.stet) | Text with no semicolon, tab or line break is left whole. | Where a name does end, and that the forms save it as it was entered. |
 | [Near matches](site/src/rules/lookalikes.stet) | One that you confirm becomes a conflict for everyone who has that employer, and nobody else gains a tie. | Which names are asked about, when an answer lapses, and the check before intake. |
-| [Unanswered near matches](site/src/rules/holds.stet) | Neither the planner nor **Give and pin** newly gives anyone a case while their own near match with it, or their partner's, is unanswered, whatever is pinned. From scratch, a case with no pins counts as newly given. | Which names are near matches, that the Conflicts screen asks about just those, and that a rerun keeps such a team's case staffed. |
+| [Unanswered near matches](site/src/rules/holds.stet) | Neither the planner nor **Give and pin** newly gives anyone a case while their own near match with it, or their partner's, is unanswered, whatever is pinned. From scratch, a case with no pins counts as newly given. | Which names are near matches, that the Conflicts screen asks about just those, the mark on the board, and that a rerun keeps such a team's case staffed. |
 | [Ethical screens](site/src/rules/trails.stet) | Every conflict is listed, with the student's partner. It needs a screen just when that person shares a case with someone on the case's team, and all such cases are named. | That the planner avoids screens. |
 | [Open cases](site/src/rules/obstacles.stet) | An open case is never refused when it's offered to a present pair and a supervisor who keep the rules. Its list of obstacles is empty just when such a team, with no unanswered near match, could take it now. | Which obstacles are named, and that each is real. |
 | [The planner](site/src/planning/planner.stet) | It never alters what was entered. No pair that it forms could be given a case that it leaves open, so each of those has an obstacle. Planning from scratch starts with the team of every pinned case. [Its report](site/src/rules/changes.stet) has every change of partner or team. | That it pairs everyone it can, its priorities, that the search opens no pinned case, and how good the plan is. |
@@ -64,7 +64,7 @@ No proof says what the page draws, or that the code never panics. The screens, t
 - The page asks about a name that's inside another or one slip from it, if it has five letters or more. It also asks about shortened words, initials, and names that begin with the same two words. So it asks about "Pepsi" and "PepsiCo", but not "St. Anne's" and "Saint Anne's".
 - "They're different" answers for the cases and people that have those two names at the time. If either name is entered anywhere new, the page asks again about all of them. "They're the same" adds the party's spelling to the ties of everyone who has that employer.
 - Until you answer a near match, its case isn't newly given to that supervisor, or to a pair with that student. If nobody else can take it, the case stays open and says whose possible conflict awaits your answer. Its panel says so beside each pair that's held back.
-- A question alone takes nobody off a case. The planner may leave that team or move the case, but gives that student no new partner on it. **Plan from scratch** gives out anew each case that has no pins, so there the team is held back like any other.
+- A question alone takes nobody off a case. The board marks a case that has a possible conflict on its team, in print too. The planner may leave that team or move the case, but gives that student no new partner on it. **Plan from scratch** gives out anew each case that has no pins, so there the team is held back like any other.
 - A near match isn't a conflict until you say so, and needs no ethical screen. The page knows nothing of subsidiaries or ties that weren't entered, so it doesn't replace the clinic's own conflict check.
 - A conflict rules out a person and their partner, and a shared supervisor needs only an ethical screen. The page asks for one when a conflicted person shares other cases with that case's supervisor or pair, and the planner tries to avoid that in choosing supervisors.
 - A conflict doesn't follow a former partner. Once a pair is parted, the other student can take the case. Pin the pair to prevent that.

@@ -1,7 +1,7 @@
 // An unanswered near match holds people back from a case that they don't have yet. That's a rule
 // about giving a case out, so unlike the rules in term.stet, it never takes a team off one.
 import ./clinic { Case, CaseId, Clinic, Pair, SupervisorId }
-import ./lookalikes
+import ./lookalikes { awaits_answer }
 import ./people { PersonId }
 import ./promises
 import ./term { Team, Term }
@@ -16,7 +16,7 @@ pub fn Hold.new(clinic: Clinic, case: Case, holders: Team? = none) -> Hold {
   }
 
   awaited = people.everyone(clinic)
-    .filter(person => lookalikes.awaits_answer(clinic, person.employers, case))
+    .filter(person => awaits_answer(clinic, person.employers, case))
     .map(person => person.id)
   Hold { awaited, holders }
 }
@@ -41,4 +41,14 @@ pub fn Hold.allows_supervisor(self, id: SupervisorId) -> Bool {
 
 pub fn Hold.allows(self, team: Team) -> Bool {
   @allows_pair(team.pair) and @allows_supervisor(team.supervisor)
+}
+
+// Whether someone on a case's team has an unanswered near match with it.
+pub fn is_team_in_doubt(clinic: Clinic, id: CaseId, team: Team) -> Bool {
+  claim result == not promises.awaits_no_answer(clinic, id, team)
+
+  case = clinic.cases[id]
+  awaits_answer(clinic, clinic.students[team.pair.first].employers, case)
+    or awaits_answer(clinic, clinic.students[team.pair.second].employers, case)
+    or awaits_answer(clinic, clinic.supervisors[team.supervisor].employers, case)
 }

@@ -45,6 +45,7 @@
 .case-row > div { flex: 1; display: flex; flex-wrap: wrap; align-items: baseline; gap: 0 0.6rem }
 .supervised { color: var(--tint); font-weight: 500 }
 .needs { flex-basis: 100% }
+.in-doubt { margin-block-start: 0.2rem }
 
 @media (prefers-reduced-motion: no-preference) {
   .bar span { transition: width 0.4s }

@@ -2,6 +2,7 @@
 import avatar { Avatar }
 import locale
 import ../rules/clinic { CaseId, Pair, SupervisorId }
+import ../rules/holds
 import ../rules/names
 import ../rules/obstacles { obstacles }
 import ../rules/workload { Load }
@@ -143,6 +144,9 @@ view CaseRow(id: CaseId) {
       <h3><CaseLink id={id}/></h3>
       <small class="supervised">{state.clinic.supervisors[team.supervisor].name}</small>
       <small class="muted needs">{needs.join(" · ")}</small>
+      if holds.is_team_in_doubt(state.clinic, id, team) {
+        <span class="badge warning in-doubt">"Possible conflict on its team"</span>
+      }
     </div>
     <CasePin id={id}/>
   </li>

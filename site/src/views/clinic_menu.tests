@@ -1,20 +1,9 @@
 import csv
 import test_tabs { BrowserTab, css, open_blank_tab, open_tab }
 import ../rules/drawn { crowded_clinic, haphazard_term, pinned_clinic }
-import ./pages { figures, open_cases, open_with, small_term }
+import ./pages { choose, figures, open_cases, open_file, open_with, small_term }
 
 with test_tabs
-
-fn choose(tab: BrowserTab, item: Str) {
-  tab.click("Clinic menu")
-  tab.click(item)
-}
-
-fn open_file(tab: BrowserTab, contents: [u8]) {
-  choose(tab, "Open a backup")
-  tab.add_file("backup.json", "application/json", contents)
-  tab.drop_files(css(".drop-zone"), ["backup.json"])
-}
 
 test "the roster has each case's team, and no parties" {
   tab = open_with(small_term())

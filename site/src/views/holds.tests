@@ -1,9 +1,9 @@
 // What the page does while a near match is unanswered.
-import test_tabs { BrowserTab, becomes_true, css }
+import test_tabs { BrowserTab, becomes_true, css, open_tab }
 import ../rules/clinic { CaseId, Clinic, StudentId, SupervisorId }
 import ../rules/fixtures { clinic_of, matter, pair_of, student, supervisor, team_of, term_of }
 import ../rules/names { Name }
-import ./pages { cases_of, go_to, open_cases, open_with, run_planner }
+import ./pages { cases_of, choose, go_to, open_cases, open_file, open_with, run_planner }
 
 with test_tabs
 
@@ -109,4 +109,65 @@ test "a pin doesn't override an unanswered near match" {
   expect tab.texts(css(".open-case p")) == ["{name}'s possible conflict awaits your answer."]
   tab.click("Avocet")
   expect tab.count(css(".verdicts button")) == 0
+}
+
+fn add_party(tab: BrowserTab, case: Str, party: Str) {
+  go_to(tab, "Cases")
+  tab.click("Edit {case}")
+  tab.type("Parties on all sides", "{party};")
+  tab.click("Save")
+  go_to(tab, "Teams")
+}
+
+fn marked_cases(tab: BrowserTab) -> List<Text> { tab.texts(css(".case-row:has(.in-doubt) h3")) }
+
+fn expect_kite_kept_and_marked(tab: BrowserTab) {
+  expect cases_of(tab, "Cy & Di")[0] == "Kite" and marked_cases(tab) == ["Kite"]
+  expect tab.texts(css(".case-row:has(.in-doubt) .supervised")) == ["Ruth"]
+  expect not ["Walmart", "Wal-Mart", "Reopened", "reopened"].any(it => tab.screen().contains(it))
+}
+
+test "a question takes nobody off a case, and the board marks it" {
+  set_time_limit(120s)
+  tab = open_staffed(each(with_tie_for_cy(), with_tie_for_ruth()))
+  expect marked_cases(tab) == []
+  add_party(tab, "Kite", "Walmart")
+  expect_kite_kept_and_marked(tab)
+  tab.reload()
+  expect_kite_kept_and_marked(tab)
+
+  choose(tab, "Download a backup")
+  other = open_tab("/", browser: "laptop")
+  open_file(other, tab.downloads()[0].body)
+  expect_kite_kept_and_marked(other)
+
+  for button in ["Run the planner", "Plan from scratch"] {
+    plan(tab, button)
+    expect_kite_kept_and_marked(tab)
+  }
+
+  tab.set_printing(true)
+  expect tab.is_visible("Possible conflict on its team")
+}
+
+fn with_doubt_on_kite() -> BrowserTab {
+  var records = with_tie_for_cy()
+  records.remove_case(avocet)
+  tab = open_staffed(records)
+  add_party(tab, "Kite", "Walmart")
+  tab
+}
+
+test "the mark goes when the names are told apart, and comes back if that answer lapses" {
+  tab = with_doubt_on_kite()
+  answer(tab, "They're different")
+  expect marked_cases(tab) == [] and cases_of(tab, "Cy & Di") == ["Kite"]
+  add_party(tab, "Wren", "Walmart")
+  expect_kite_kept_and_marked(tab)
+}
+
+test "a marked case reopens when the names are the same" {
+  tab = with_doubt_on_kite()
+  answer(tab, "They're the same")
+  expect open_cases(tab) == ["Kite"] and tab.is_visible("That change reopened Kite.")
 }

@@ -47,6 +47,17 @@ pub fn run_planner(tab: BrowserTab) {
 
 pub fn go_to(tab: BrowserTab, screen: Str) { tab.click(role(:tab, screen)) }
 
+pub fn choose(tab: BrowserTab, item: Str) {
+  tab.click("Clinic menu")
+  tab.click(item)
+}
+
+pub fn open_file(tab: BrowserTab, contents: [u8]) {
+  choose(tab, "Open a backup")
+  tab.add_file("backup.json", "application/json", contents)
+  tab.drop_files(css(".drop-zone"), ["backup.json"])
+}
+
 // Returns what's in one column of the table that's showing. The first column is 1.
 pub fn table_column(tab: BrowserTab, number: Int) -> List<Text> {
   tab.texts(css("tbody tr:not([aria-hidden]) > :nth-child({number})"))
