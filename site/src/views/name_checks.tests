@@ -128,3 +128,42 @@ test "a shorter form of an employer's name is asked about, however either is spa
     == ["Ana has a tie to {employer}, and {party} is a party in Wren."]
   expect findings(tab, party)[0] == "Ana may be conflicted, through {employer}."
 }
+
+fn open_conflicts(employer: Str, party: Str) -> BrowserTab {
+  students = [student("Cy", worked: [employer]), student("Di")]
+  records = clinic_of(students, [supervisor("Ruth")], [matter("Avocet", parties: [party])])
+  tab = open_with(term_of(records, []))
+  go_to(tab, "Conflicts")
+  tab
+}
+
+test "names that differ in a leading ending are asked about, and can be told apart" {
+  (employer, party) = each(
+    ("P.C. Richard", "L.P. Richard"),
+    ("Co Nguyen", "Nguyen"),
+    ("Corporation Service Company", "Service Corp."),
+    ("LLC Romashka", "Romashka LLC"),
+  )
+
+  tab = open_conflicts(employer, party)
+  expect tab.count(css(".trail")) == 0
+  expect tab.texts(css(".doubt p"))
+    == ["Cy has a tie to {employer}, and {party} is a party in Avocet."]
+  tab.click("They're different")
+  expect tab.count(css(".trail, .doubt")) == 0
+  tab.click("Undo")
+  tab.click("They're the same")
+  expect tab.count(css(".trail")) == 1 and tab.count(css(".doubt")) == 0
+}
+
+test "names that differ only in a later ending are a conflict" {
+  (employer, party) = each(
+    ("P.C. Richard", "The PC Richard Co."),
+    ("Co-op Bank", "Coop Bank"),
+    ("Acme Inc. Pension Plan", "Acme Pension Plan"),
+    ("The Limited", "The Limited, Inc."),
+  )
+
+  tab = open_conflicts(employer, party)
+  expect tab.count(css(".trail")) == 1 and tab.count(css(".doubt")) == 0
+}
