@@ -188,3 +188,43 @@ test "initials are noticed, however they're spaced" (seed: u32) {
   expect is_noticed(joined(initials, edit rng), words.join(" "))
   expect is_noticed(joined(initials, edit rng), "{joined(initials, edit rng)} Holdings")
 }
+
+// This list is the test's own, so that an ending can't go missing from both.
+const endings: List<Text> = [
+  "Co.", "Company", "Corp", "Corporation", "Inc.", "Incorporated", "Limited", "L.L.C.", "LLP",
+  "L.P.", "Ltd", "P.C.", "PLC", "PLLC",
+]
+
+// Some are too short to be asked about for being inside a longer name.
+const cores: List<List<Text>> = [
+  ["Li"],
+  ["X"],
+  ["Op", "Bank"],
+  ["Richard"],
+  ["Acme", "Pension", "Plan"],
+]
+
+fn some_endings(edit rng: random.Rng) -> List<Text> {
+  List.filled_by(rng.below(3), _ => endings[rng.below(endings.size)])
+}
+
+// Puts "the" and "and" anywhere, and more endings after any word of the core.
+fn dressed(leading: [Text], core: [Text], edit rng: random.Rng) -> Name {
+  words = leading + core.flat_map(word => [word] + some_endings(edit rng))
+  fillers: List<Text> = ["", "", "", "The ", "and ", "& "]
+  Name(words.map(word => "{fillers[rng.below(fillers.size)]}{word}").join(" "))
+}
+
+test "names that differ in their endings match if they lead with the same, and else look alike" (
+  seed: u32,
+) {
+  var rng = random.new(seed)
+  for core in cores {
+    leading = some_endings(edit rng)
+    other_leading = if rng.chance(0.3) { leading } else { some_endings(edit rng) }
+    (one, other) = (dressed(leading, core, edit rng), dressed(other_leading, core, edit rng))
+    expect (one.text, other.text, one.is_among([other]))
+      == (one.text, other.text, leading == other_leading)
+    expect one.is_among([other]) or are_alike(one, other)
+  }
+}
