@@ -17,7 +17,6 @@ A first visit shows a made-up clinic. Try things on that, or choose **Start your
 
 Each says what the page does today, and then the alternative.
 
-- **Should an ending be ignored only at the end of a name?** It's ignored anywhere, so "P.C. Richard" matches "L.P. Richard", and "Co Nguyen" matches "Nguyen". That keeps people off a case needlessly, and can't be overruled. Asking about such names instead would take some conflicts out of saved clinics.
 - **Should pinning a partner ask first, if they're pinned to someone else?** A student's form replaces the earlier pin, and only says so if a case reopens.
 - **Should Escape ask before it closes a form?** It discards what was typed, as Cancel does.
 - **Should a saved clinic that can't be read be offered as a file?** The page says so and shows the example. At the next change, the text moves to "clinic.unread" in the browser's storage, which the page has no way to open.
@@ -38,7 +37,7 @@ Each says what the page does today, and then the alternative.
 
 | About | Proved | Only tested |
 |-|-|-|
-| [Names](site/src/rules/names.stet) | Two names match if they have the same letters, wherever the words break, or the same words apart from common ones. Dropping a repeat never loses a match. | Finding a name's letters and words, which is tried on every character below U+20000. Names that differ in both ways at once, and that different names don't match. |
+| [Names](site/src/rules/names.stet) | Two names match if they have the same letters, wherever the words break, or the same words apart from those that are ignored. Two that would match if their leading endings were ignored too either match or look alike. Dropping a repeat never loses either kind. | Finding a name's letters and words, which is tried on every character below U+20000. Names that differ in both ways at once, and that different names don't match. |
 | [Entering names](site/src/rules/entries.stet) | Text with no semicolon, tab or line break is left whole. | Where a name does end, and that the forms save it as it was entered. |
 | [Near matches](site/src/rules/lookalikes.stet) | One that you confirm becomes a conflict for everyone who has that employer, and nobody else gains a tie. | Which names are asked about, when an answer lapses, and the check before intake. |
 | [Unanswered near matches](site/src/rules/holds.stet) | Neither the planner nor **Give and pin** newly gives anyone a case while their own near match with it, or their partner's, is unanswered, whatever is pinned. From scratch, a case with no pins counts as newly given. | Which names are near matches, that the Conflicts screen asks about just those, the mark on the board, and that a rerun keeps such a team's case staffed. |
@@ -59,7 +58,8 @@ No proof says what the page draws, or that the code never panics. The screens, t
 - In the fields for parties and past employers, a comma is part of the name, typed or pasted, and needs no quotes. Enter, a semicolon, a pasted line break or tab, or leaving the field ends a name. A name that has a semicolon of its own goes in double quotes. Commas do separate languages.
 - Someone may still type a list with commas. So where a party and an employer don't match, but a comma-separated part of one matches the other or one of its parts, the page asks under **Names that look alike**, and the check before intake mentions it. A part that's only a legal ending, such as "Inc." or "N.A.", doesn't count.
 - Saved clinics and backups open with the names that they have. If one has a name in pieces, such as "Smith" and "Jones & Brown LLP", enter it again as one. Their teams are checked by today's matching, so a case opens, with a notice, if it has a conflict that an earlier version missed. A file that was edited by hand loses any pin that names nobody or contradicts a later one, and a hearing that it lists twice is one hearing.
-- Names match regardless of case, accents, spacing, punctuation, "the", "and" and endings such as "Inc.". Such a word is only ignored where it stands apart, so "Pepsi Co" matches both "Pepsi" and "PepsiCo", but those two don't match each other. It's ignored anywhere in a name, so "L.P. Smith" matches "Smith".
+- Names match regardless of case, accents, spacing, punctuation, "the", "and" and these legal endings: Co, Company, Corp, Corporation, Inc, Incorporated, Limited, LLC, LLP, LP, Ltd, PC, PLC and PLLC. Such a word is only ignored where it stands apart, so "Pepsi Co" matches both "Pepsi" and "PepsiCo", but those two don't match each other. Any other ending counts, so "Meridian Bank, N.A." against "Meridian Bank" is only a question.
+- An ending that comes before a name's first other word, not counting "the" and "and", is part of the name. Names that differ only there, such as "P.C. Richard" and "L.P. Richard", or "Co Nguyen" and "Nguyen", are a near match, in saved clinics too. Anywhere later it's ignored, so "Acme Inc. Pension Plan" matches "Acme Pension Plan".
 - A name that's entered twice in a field is kept once, unless the second spelling would match more.
 - The page asks about a name that's inside another or one slip from it, if it has five letters or more. It also asks about shortened words, initials, and names that begin with the same two words. So it asks about "Pepsi" and "PepsiCo", but not "St. Anne's" and "Saint Anne's".
 - "They're different" answers for the cases and people that have those two names at the time. If either name is entered anywhere new, the page asks again about all of them. "They're the same" adds the party's spelling to the ties of everyone who has that employer.

@@ -19,7 +19,12 @@ type Duty {
 
 type Rota { duties: List<Duty>, pair_count: Size, supervisor_count: Size }
 
-pub fn choose_supervisors(term: Term, pairing: Pairing, steps: Size, minds_changes: Bool) -> Map<CaseId, Team> {
+pub fn choose_supervisors(
+  term: Term,
+  pairing: Pairing,
+  steps: Size,
+  minds_changes: Bool,
+) -> Map<CaseId, Team> {
   var teams = Map<CaseId, Team>()
   if pairing.holders.is_empty() { return teams }
 
@@ -49,7 +54,10 @@ fn duty_for(term: Term, pairing: Pairing, id: CaseId, minds_changes: Bool) -> Du
   Duty {
     hours: case.hours,
     pair: pairing.pairs.find(pairing.holders[id]) else panic("a case is held by one of the pairs"),
-    able: positions_where(clinic.supervisors.keys(), it => supervisor_qualifies(clinic, it, case) and hold.allows_supervisor(it)),
+    able: positions_where(
+      clinic.supervisors.keys(),
+      it => supervisor_qualifies(clinic, it, case) and hold.allows_supervisor(it),
+    ),
     held_by: if minds_changes and term.teams.get(id) is some(team) {
       clinic.supervisors.position(team.supervisor)
     } else {

@@ -1,7 +1,7 @@
 // Names that don't match, but are close enough that the director should decide.
 import ./clinic { Case, CaseId, Clinic }
 import ./eligibility { is_conflicted }
-import ./names { Name }
+import ./names { Name, stems_match }
 import ./people { Person, PersonId }
 import ./promises
 
@@ -34,10 +34,14 @@ pub fn awaits_answer(clinic: Clinic, employers: [Name], case: Case) -> Bool {
     and case.parties.any(party => employers.any(it => is_in_doubt(clinic, party, it)))
 }
 
+// Names whose stems match need an answer of their own. An earlier version took them for a conflict,
+// so an answer that it saved about other spellings wasn't meant for them.
 pub fn is_in_doubt(clinic: Clinic, party: Name, employer: Name) -> Bool {
   are_alike(party, employer)
     and not clinic.told_apart.any(
-      ((one, other)) => one.essence == party.essence and other.essence == employer.essence
+      ((one, other)) => one.essence == party.essence
+        and other.essence == employer.essence
+        and stems_match(one, other) == stems_match(party, employer)
     )
 }
 
@@ -98,6 +102,15 @@ fn people_with(clinic: Clinic, employer: Name) -> List<PersonId> {
 }
 
 pub fn are_alike(one: Name, other: Name) -> Bool {
+  // The harm: a leading ending hides a conflict, and nobody is asked.
+  claim if stems_match(one, other) { result or one.is_among([other]) }
+
+  if are_close(one, other) { return true }
+  (one.has_leading_ending() or other.has_leading_ending())
+    and (stems_match(one, other) or are_close(one.as_stem(), other.as_stem()))
+}
+
+fn are_close(one: Name, other: Name) -> Bool {
   resembles(one, other)
     or resembles(other, one)
     or is_one_slip_apart(one.essence.char_list(), other.essence.char_list())

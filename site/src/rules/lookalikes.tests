@@ -1,5 +1,5 @@
 import random
-import ./fixtures { clinic_of, student, supervisor }
+import ./fixtures { clinic_of, matter, student, supervisor }
 
 test "shortened, reordered and mistyped names look alike" {
   (one, other) = each(
@@ -227,4 +227,27 @@ test "names that differ in their endings match if they lead with the same, and e
       == (one.text, other.text, leading == other_leading)
     expect one.is_among([other]) or are_alike(one, other)
   }
+}
+
+test "a name that leads with an ending looks like others both with it and without it" {
+  (one, other) = each(
+    ("P.C. Richard", "Richards"),
+    ("P.C. Richard", "PCRichart"),
+    ("LLC Bolt", "Bolt Foods"),
+    ("LLC Harbor Property Group", "Harbor Property Management"),
+    ("Crown, Co Li", "Bolt, Li"),
+  )
+  expect are_alike(Name(one), Name(other)) and are_alike(Name(other), Name(one))
+}
+
+test "an answer about other spellings doesn't settle names that differ in a leading ending" {
+  (employer, answered, party) = each(
+    ("L.P. Richard", "PCRichard", "P.C. Richard"),
+    ("L.P. Richard", "Co Richard", "P.C. Richard"),
+  )
+
+  cases = [matter("Wren", parties: [answered]), matter("Lark", parties: [party])]
+  var records = clinic_of([student("Ana", worked: [employer])], [], cases)
+  dismiss(edit records, Name(answered), Name(employer))
+  expect undecided(records).map(doubt => doubt.party.text) == [party]
 }

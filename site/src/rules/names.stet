@@ -3,7 +3,7 @@
 import text_search
 import unicode
 
-// These words don't tell one organization from another.
+// These words don't tell one organization from another, unless an ending leads a name.
 const filler_words: List<Text> = ["the", "and"]
 const omissions: List<List<Text>> = [[], ["the"], ["and"], filler_words]
 
@@ -18,7 +18,9 @@ const other_legal_endings: List<Text> = ["ag", "bv", "fsb", "gmbh", "lllp", "na"
 // `text` is the name as it was typed. Two names match if they have a reading in common.
 pub type Name {
   pub readonly text: Text,
+  // The words that count: any legal endings that lead it, as in "P.C. Richard", and then its stem.
   pub readonly words: List<Text>,
+  pub readonly stem: List<Text>,
   pub readonly essence: Text,
   // Its letters, with and without its common words. "Pepsi Co" is both "pepsi" and "pepsico".
   pub readonly readings: List<Text>,
@@ -32,7 +34,7 @@ pub fn Name.new(typed: Str) -> Name {
   var name = undivided(typed)
   if not typed.has(',') { return name }
   for part in typed.split(',') {
-    if not is_only_an_ending(part) { name.parts.extend(undivided(part).readings) }
+    if not is_only_an_ending(part) { name.parts.extend(undivided(part).as_stem().readings) }
   }
 
   name
@@ -43,7 +45,9 @@ fn undivided(typed: Str) -> Name {
 
   text = unicode.trim(typed)
   all_words = plain_words(text)
-  words = all_words.filter(is_telling)
+  stem = all_words.filter(is_telling)
+  lead = all_words[..all_words.find_where(is_telling) else 0]
+  words = lead.filter(word => legal_endings.has(word)) + stem
 
   // "The Limited, Inc." has no telling word, so all of its words count.
   counted = if words.is_empty() { all_words } else { words }
@@ -55,7 +59,7 @@ fn undivided(typed: Str) -> Name {
   }
 
   prove every reading in readings_of(text) { readings.has(reading) }
-  Name { text, words, essence, readings, parts: [] }
+  Name { text, words, stem, essence, readings, parts: [] }
 }
 
 // A common word may be run into its neighbor, as in "PepsiCo" and "Coop", so it can't just be
@@ -99,6 +103,18 @@ pub Name is StandIn {
 pub fn Name.is_among(self, names: [Name]) -> Bool {
   names.any(other => @readings.any(reading => other.readings.has(reading)))
 }
+
+pub fn Name.has_leading_ending(self) -> Bool { @words != @stem }
+
+// Returns the name as it reads if its leading endings are ignored too. That's only for finding near
+// matches.
+pub fn Name.as_stem(self) -> Name {
+  if not @has_leading_ending() { return self }
+  essence = @stem.join("")
+  Name { ..self, words: @stem, essence, readings: @readings + [essence] }
+}
+
+pub fn stems_match(one: Name, other: Name) -> Bool { one.as_stem().is_among([other.as_stem()]) }
 
 // Takes away case, accents and invisible characters. `fold` alone doesn't know every alphabet's
 // capitals, or that a Korean or Hindi letter can be stored in two ways.
@@ -148,18 +164,26 @@ pub fn from_entries(entries: [Text]) -> List<Name> {
   without_repeats(entries.map(entry => Name(entry)).filter(name => not name.text.is_empty()))
 }
 
-// "Pepsi Co" doesn't repeat "Pepsi", since only one of them matches "PepsiCo".
+// "Pepsi Co" doesn't repeat "Pepsi", since only one of them matches "PepsiCo". Nor does "Co Li"
+// repeat "Coli", since only one of them looks like "Li".
 pub fn without_repeats(names: [Name]) -> List<Name> {
   // The harm: a name is dropped as a repeat, and a conflict goes with it.
   claim every party: Name { party.is_among(result) == party.is_among(names) }
+  claim every party: Name {
+    result.any(name => stems_match(party, name)) == names.any(name => stems_match(party, name))
+  }
 
   var kept = List<Name>()
   for name in names {
-    is_repeat = kept.any(other => name.readings.all(reading => other.readings.has(reading)))
+    is_repeat = kept.any(other => covers(other, name) and covers(other.as_stem(), name.as_stem()))
     if not is_repeat { kept.push(name) }
   }
 
   kept
+}
+
+fn covers(one: Name, other: Name) -> Bool {
+  other.readings.all(reading => one.readings.has(reading))
 }
 
 pub fn texts(names: [Name]) -> List<Text> { names.map(name => name.text) }
@@ -182,6 +206,7 @@ pub proof fn spellings_match(one: Name, other: Name, typed: Str, retyped: Str) {
   require is_read_as_typed(one, typed) and is_read_as_typed(other, retyped)
   claim one.is_among([one]) and one.is_among([other]) == other.is_among([one])
   claim if not one.words.is_empty() and one.words == other.words { one.is_among([other]) }
+  claim if not one.stem.is_empty() and one.stem == other.stem { stems_match(one, other) }
   claim if letters_of(unicode.trim(typed)) returns letters {
     if letters_of(unicode.trim(retyped)) returns others {
       if letters == others and not letters.is_empty() { one.is_among([other]) }

@@ -1,4 +1,5 @@
 import random
+import ./lookalikes { are_alike }
 
 fn are_same(one: Str, other: Str) -> Bool { Name(one).is_among([Name(other)]) }
 
@@ -123,14 +124,15 @@ test "letters that only look like a common word don't invent a match" {
   expect not are_same(one, other) and not are_same(other, one)
 }
 
-test "a common word is ignored anywhere in a name, but only where it stands apart" {
-  expect are_same("L.P. Smith", "Smith") and are_same("Pepsi Co", "Pepsi")
+test "a common word is ignored only where it stands apart, and an ending only if it doesn't lead" {
+  expect not are_same("L.P. Smith", "Smith") and are_same("Pepsi Co", "Pepsi")
   expect not are_same("PepsiCo", "Pepsi")
 }
 
 test "a name that would match more is no repeat" {
   expect texts(from_entries(["Pepsi", "PepsiCo", "Pepsi Co", "PEPSI-CO"]))
     == ["Pepsi", "PepsiCo", "Pepsi Co"]
+  expect texts(from_entries(["Coli", "Co Li", "Li", "CO-LI"])) == ["Coli", "Co Li", "Li"]
 }
 
 const vocabulary: List<Text> = [
@@ -208,5 +210,35 @@ test "names that differ in a telling word don't match, however they're spelled" 
     other =
       respelled(words[..at] + [one_of<Text>(["south", "norths"], edit rng)] + words[at..], edit rng)
     expect not are_same(dressed(one, edit rng), dressed(other, edit rng))
+  }
+}
+
+// How an earlier version read a name, which was to ignore an ending wherever it came.
+fn former_readings(text: Str) -> List<Text> {
+  words = plain_words(text)
+  counted = if words.any(is_telling) { words.filter(is_telling) } else { words }
+  [counted.join("")] + readings_of(text)
+}
+
+fn leads_with_an_ending(text: Str) -> Bool {
+  words = plain_words(text).filter(word => word != "the" and word != "and")
+  words.any(is_telling) and not is_telling(words[0])
+}
+
+test "names that used to match still do, or else one leads with an ending and they look alike" (
+  seed: u32,
+) {
+  var rng = random.new(seed)
+  pieces: List<Text> = ["the", "and", "co", "l.p.", "l", "p", "li", "lico", "coli"]
+  typed = List.filled_by(12, _ => {
+    words = List.filled_by(1 + rng.below(4), _ => one_of(pieces, edit rng))
+    words.join(one_of<Text>([" ", " ", ", ", "."], edit rng))
+  })
+
+  for one in typed {
+    for other in typed.filter(it => former_readings(it).any(r => former_readings(one).has(r))) {
+      has_lead = leads_with_an_ending(one) or leads_with_an_ending(other)
+      expect are_same(one, other) or (has_lead and are_alike(Name(one), Name(other)))
+    }
   }
 }
