@@ -1,6 +1,8 @@
-import test_tabs { css, open_tab, wait }
-import ../rules/fixtures { clinic_of, matter, student, supervisor, team_of, term_of }
-import ./pages { cases_of, go_to, open_cases, open_with, run_planner, small_term }
+import test_tabs { BrowserTab, css, open_tab, wait }
+import ../rules/clinic { Clinic }
+import ../rules/fixtures { clinic_of, matter, pair_of, student, supervisor, team_of, term_of }
+import ../rules/term { Term }
+import ./pages { cases_of, go_to, open_cases, open_with, run_planner, small_term, table_column }
 
 with test_tabs
 
@@ -87,4 +89,40 @@ test "planning from scratch doesn't drop a case that its pinned student has begu
   wait(1s)
   expect tab.count(css(".report")) == 1
   expect cases_of(tab, "Ana & Ben") == ["Wren"] and open_cases(tab) == ["Lark"]
+}
+
+// Ana and Ben are pinned partners, and so are Cy and Di. Ed and Flo have none.
+fn open_students() -> BrowserTab {
+  students = ["Ana", "Ben", "Cy", "Di", "Ed", "Flo"].map(name => student(name))
+  records = Clinic { ..clinic_of(students, [], []), pinned_pairs: [pair_of(0, 1), pair_of(2, 3)] }
+  tab = open_with(Term(records))
+  go_to(tab, "Students")
+  tab
+}
+
+fn partners(tab: BrowserTab) -> List<Text> { table_column(tab, 5) }
+
+test "choosing a partner who is pinned to someone else asks first" {
+  tab = open_students()
+  saved = tab.stored(:local, "clinic")
+  tab.click("Edit Ed")
+  tab.type("Languages spoken", "Thai")
+  tab.type("Pinned partner", "Ana")
+  tab.click("Save")
+  expect tab.is_visible("Part Ana and Ben?")
+  if each(true, false) { tab.click("Go back") } else { tab.press("escape") }
+  expect tab.stored(:local, "clinic") == saved
+  expect tab.has_text(css(".record-form .chip"), "Thai")
+
+  tab.click("Save")
+  tab.click("Part them")
+  expect tab.count(css("dialog")) == 0
+  expect partners(tab) == ["Ed", "", "Di", "Cy", "Ana", ""] and table_column(tab, 3)[4] == "Thai"
+  go_to(tab, "Teams")
+  expect tab.attribute("Pin Ana & Ed", "aria-pressed") == "true"
+
+  tab.click("Undo")
+  expect tab.attribute("Pin Ana & Ben", "aria-pressed") == "true"
+  go_to(tab, "Students")
+  expect partners(tab) == ["Ben", "Ana", "Di", "Cy", "", ""] and table_column(tab, 3)[4] == ""
 }
