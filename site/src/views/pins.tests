@@ -126,3 +126,48 @@ test "choosing a partner who is pinned to someone else asks first" {
   go_to(tab, "Students")
   expect partners(tab) == ["Ben", "Ana", "Di", "Cy", "", ""] and table_column(tab, 3)[4] == ""
 }
+
+// Ana has a pinned partner of her own, and Ed hasn't.
+test "a form asks just when it would part two other students, and parts nobody until then" {
+  set_time_limit(120s)
+  (edited, chosen) = (each("Ana", "Ed"), each("Ben", "Cy", "Di", "Flo", "Planner's choice"))
+  everyone: List<Text> = ["Ana", "Ben", "Cy", "Di", "Ed", "Flo"]
+  tab = open_students()
+  before = partners(tab)
+  saved = tab.stored(:local, "clinic")
+  tab.click("Edit {edited}")
+  tab.type("Pinned partner", chosen)
+  tab.click("Save")
+
+  asked = everyone.filter(name => tab.is_visible("Part {chosen} and {name}?"))
+  if not asked.is_empty() {
+    expect tab.stored(:local, "clinic") == saved
+    tab.click("Part them")
+  }
+
+  after = partners(tab)
+  left_behind = everyone.filter(name => {
+    at = everyone.find(name) else panic("each name is in the list")
+    before[at] != after[at] and not [edited, chosen].has(name) and before[at] != edited
+  })
+
+  expect asked == left_behind and tab.count(css("dialog")) == 0
+}
+
+test "a yes doesn't part a pair that another tab pinned while the question was showing" {
+  tab = open_students()
+  other = open_tab("/")
+  tab.click("Edit Ed")
+  tab.type("Pinned partner", "Ana")
+  tab.click("Save")
+
+  go_to(other, "Students")
+  other.click("Edit Ana")
+  other.type("Pinned partner", "Flo")
+  other.click("Save")
+
+  tab.click("Part them")
+  expect tab.is_visible("Part Ana and Flo?")
+  tab.click("Go back")
+  expect partners(other) == ["Flo", "", "Di", "Cy", "", "Ana"]
+}
