@@ -17,7 +17,6 @@ A first visit shows a made-up clinic. Try things on that, or choose **Start your
 
 Each says what the page does today, and then the alternative.
 
-- **Should pinning a partner ask first, if they're pinned to someone else?** A student's form replaces the earlier pin, and only says so if a case reopens.
 - **Should Escape ask before it closes a form?** It discards what was typed, as Cancel does.
 - **Should a saved clinic that can't be read be offered as a file?** The page says so and shows the example. At the next change, the text moves to "clinic.unread" in the browser's storage, which the page has no way to open.
 - **Should saves outlast a crash of the browser?** One can lose the last minute of changes. Stet has a safer area, which saved clinics would have to be moved to.
@@ -68,6 +67,7 @@ No proof says what the page draws, or that the code never panics. The screens, t
 - A near match isn't a conflict until you say so, and needs no ethical screen. The page knows nothing of subsidiaries or ties that weren't entered, so it doesn't replace the clinic's own conflict check.
 - A conflict rules out a person and their partner, and a shared supervisor needs only an ethical screen. The page asks for one when a conflicted person shares other cases with that case's supervisor or pair, and the planner tries to avoid that in choosing supervisors.
 - A conflict doesn't follow a former partner. Once a pair is parted, the other student can take the case. Pin the pair to prevent that.
+- A student's form asks before it pins a partner who is pinned to someone else, and names both. A no leaves the form open as it was.
 - A student attends one hearing a day.
 - With an odd number of students, one stays unpaired and has no cases. The board says who.
 - A supervisor's languages don't count, so one of the pair has to speak each. If that student can't attend a hearing, the case is still staffed, and the page says to book an interpreter.

@@ -1,6 +1,7 @@
 import fields
 import icons { Icon }
 import extra/data_table { DataTable, actions_column, column }
+import widgets/dialog
 import ../rules/clinic { Student, StudentId }
 import ../rules/workload
 import ../state
@@ -91,10 +92,34 @@ view StudentForm(id: StudentId, on.close) {
   var partner = state.clinic.pinned_partner(id).map(pinned => Int(pinned))
   var problem: Text? = none
 
-  fn save() {
+  live chosen_partner = @partner.map(chosen => StudentId(chosen))
+
+  // The chosen partner, and the other student to whom they're pinned now.
+  live parted: (StudentId, StudentId)? = if @chosen_partner is some(chosen)
+      and state.clinic.pinned_partner(chosen) is some(other)
+      and other != id {
+    (chosen, other)
+  } else {
+    none
+  }
+
+  fn check_name() -> Bool {
     others = state.clinic.students.filter((other, _) => other != id)
     @problem = forms.name_problem(@draft.name, others.map((_, other) => other.name))
-    if @problem is not none { return Window.focus("name") }
+    if @problem is not none { Window.focus("name") }
+    @problem is none
+  }
+
+  action save() {
+    skip if running
+
+    if not check_name() { return }
+
+    // Another tab may change the pins or take the name while she's being asked.
+    while @parted is some(asked) {
+      if not await may_part(asked.0, asked.1, @draft.name.trim()) or not check_name() { return }
+      if @parted == asked { break }
+    }
 
     student = Student {
       ..@draft,
@@ -102,9 +127,9 @@ view StudentForm(id: StudentId, on.close) {
       exam_days: forms.days_to_save(@exam_days),
     }
 
-    pinned_partner = @partner.map(chosen => StudentId(chosen))
+    pinned_partner = @chosen_partner
     state.edit_records(it => it.put_student(id, student, pinned_partner))
-    on.close()
+    await on.close()
   }
 
   <FormDialog
@@ -122,4 +147,14 @@ view StudentForm(id: StudentId, on.close) {
     <DaysField label="Exam days" noun="Exam day" days={edit @exam_days}/>
     <StudentSelect label="Pinned partner" except={id} chosen={edit @partner}/>
   </FormDialog>
+}
+
+fn may_part(chosen: StudentId, other: StudentId, new_partner: Str) -> Bool {
+  (taken, left) = (state.clinic.name_of(chosen), state.clinic.name_of(other))
+  await dialog.confirm(
+    "Part {taken} and {left}?",
+    detail: "They're pinned as partners. Pinning {taken} to {new_partner} leaves {left} without one.",
+    accept: "Part them",
+    decline: "Go back",
+  )
 }
