@@ -80,21 +80,33 @@ test "a space before an ending doesn't hide a conflict" {
 
 test "a comma doesn't invent a conflict" {
   set_time_limit(120s)
-  (employer, party) =
-    each(("Meridian Bank, N.A.", "Harbor Bank, N.A."), ("Smith, Jones & Brown LLP", "Smith, Maria"))
+  (employer, party, is_asked) = each(
+    ("Meridian Bank, N.A.", "Harbor Bank, N.A.", false),
+    ("Smith, Jones & Brown LLP", "Smith, Maria", true),
+  )
   tab = plan_with(:cy, employer, party)
+  if is_asked {
+    tab.click("Hide")
+    tab.click("Review conflicts")
+    tab.click("They're different")
+    go_to(tab, "Teams")
+    run_planner(tab)
+  }
+
   go_to(tab, "Cases")
   expect table_column(tab, 6) == ["Cy & Di, under Ruth"]
 }
 
 test "lists that were typed with commas are asked about, if they share a name" {
   tab = plan_with(:cy, "Crown, Quick-Mart", "J. Doe, QuickMart")
-  expect cases_of(tab, "Cy & Di") == ["Wren"]
+  expect tab.texts(css(".open-case p")) == ["Cy's possible conflict awaits your answer."]
   go_to(tab, "Conflicts")
   expect tab.texts(css("[aria-label='Names that look alike'] .doubt p"))
     == ["Cy has a tie to Crown, Quick-Mart, and J. Doe, QuickMart is a party in Wren."]
   tab.click("They're the same")
-  expect tab.is_visible("That change reopened Wren.")
+  go_to(tab, "Teams")
+  expect tab.texts(css(".open-case p"))
+    == ["Fewer than two students are clear of conflicts. Cy is conflicted."]
 }
 
 test "names that share only a legal ending aren't asked about" {
