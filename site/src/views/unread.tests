@@ -1,5 +1,6 @@
 // A saved clinic that can't be read.
-import test_tabs { BrowserTab, css, open_blank_tab }
+import random
+import test_tabs { BrowserTab, css, open_blank_tab, open_tab, role, wait }
 import ./pages { choose, go_to, table_column }
 
 with test_tabs
@@ -39,4 +40,63 @@ test "an unreadable clinic can be downloaded until it's discarded" {
   tab.reload()
   go_to(tab, "Students")
   expect table_column(tab, 1) == ["Ana"]
+}
+
+fn menu_items(tab: BrowserTab, verb: Str) -> List<Text> {
+  tab.click("Clinic menu")
+  items =
+    tab.texts(role(:menuitem)).filter(it => it.starts_with(verb) and it.contains("unreadable"))
+  tab.press("escape")
+  items
+}
+
+fn download_each(tab: BrowserTab) -> List<Text> {
+  already = tab.downloads().size
+  for item in menu_items(tab, "Download") { choose(tab, item) }
+  wait(2s)
+  downloaded(tab)[already..]
+}
+
+fn is_anywhere_in_storage(tab: BrowserTab, text: Str) -> Bool {
+  tab.stored_keys(:local).any(key => tab.stored(:local, key) == text)
+}
+
+const damaged: List<Text> = [broken, "", " \u{feff}Olé\r\n\u{0}😀 ", `{"term": 7}`, "[]"]
+
+// Storage may be damaged more than once, and either of two tabs may act next.
+test "the menu gives just the texts that were unreadable and haven't been discarded" {
+  set_time_limit(240s)
+  var rng = random.new(each(0..4))
+  var to_come = copy damaged
+  rng.shuffle(edit to_come)
+  var kept: List<Text> = [to_come.remove(0)]
+  tabs = [open_stored(kept[0]), open_tab("/")]
+  expect download_each(tabs[0]) == kept
+
+  for _ in 0..8 {
+    tab = tabs[rng.below(2)]
+    match rng.below(5) {
+      0 => tab.reload()
+      1 | 2 => {
+        // A change is saved first, since the page can't help what's overwritten from outside.
+        tab.click("Pin Avocet")
+        if rng.chance(0.7) and to_come.pop() is some(text) {
+          tab.store(:local, "clinic", text)
+          kept.push(text)
+        }
+      }
+      else => {
+        if kept.is_empty() { continue }
+        at = rng.below(kept.size)
+        text = download_each(tab)[at]
+        choose(tab, menu_items(tab, "Discard")[at])
+        is_sure = rng.chance(0.6)
+        tab.click(if is_sure { "Discard" } else { "Cancel" })
+        if is_sure { kept.retain(other => other != text) }
+      }
+    }
+
+    expect download_each(tabs[rng.below(2)]).sorted() == kept.sorted()
+    expect damaged.filter(text => is_anywhere_in_storage(tab, text)).sorted() == kept.sorted()
+  }
 }
