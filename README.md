@@ -18,7 +18,6 @@ A first visit shows a made-up clinic. Try things on that, or choose **Start your
 Each says what the page does today, and then the alternative.
 
 - **Should Escape ask before it closes a form?** It discards what was typed, as Cancel does.
-- **Should a saved clinic that can't be read be offered as a file?** The page says so and shows the example. At the next change, the text moves to "clinic.unread" in the browser's storage, which the page has no way to open.
 - **Should saves outlast a crash of the browser?** One can lose the last minute of changes. Stet has a safer area, which saved clinics would have to be moved to.
 
 ## The rules
@@ -46,7 +45,7 @@ Each says what the page does today, and then the alternative.
 | [Edits](site/src/rules/term.stet) | An edit keeps each pair and team that's still within the rules, and takes no team off a case that it could be given straight back. [Clearing away](site/src/rules/clinic.stet) the pins of someone who has left takes off no others. [Giving a case](site/src/planning/placing.stet) to a pair pins it to them, and leaves every other case's team alone. | Which of two teams stays when their hearings clash, the notice, and that a case can be given whenever the rules allow. |
 | [Hearings](site/src/rules/docket.stet) | Each is listed. A staffed one has a student from its pair, and nobody with an exam. No student has two on a day. An interpreter is asked for just when nobody who's attending speaks the language. | That everyone who's free is listed, and which way partners split up. |
 | [Saving](site/src/rules/term.stet) | Checking a term that this version saved, as it's loaded, keeps all of its records, pairs and teams. | Writing and reading the JSON, the browser's storage, backups, other tabs, Undo, and the notice when a saved team is refused. |
-| [Any handler](site/src/app.stet) | The page's code makes no network request. The function that opens a backup, the example or an empty clinic is only called after a yes from the step that asks. Both rest on Stet's experimental model of a page. | That this step skips its question only for an empty clinic or the untouched example. Edits, Undo and Redo don't go through that function. |
+| [Any handler](site/src/app.stet) | The page's code makes no network request. The function that opens a backup, the example or an empty clinic is only called after a yes from the step that asks, and the one that discards an unreadable clinic only after a yes in a dialog. These rest on Stet's experimental model of a page. | That the step skips its question only for an empty clinic or the untouched example. Edits, Undo and Redo don't go through that function. That nothing else loses an unreadable clinic, and that a form asks before it parts pinned partners. |
 
 The planner is a search, and may miss the best plan. It matches an exhaustive search on 60 small clinics, and fully staffs one of 40 students and 100 cases. On 300 small clinics with pins, no plan does better at putting pinned and staffed cases first.
 
@@ -57,6 +56,7 @@ No proof says what the page draws, or that the code never panics. The screens, t
 - In the fields for parties and past employers, a comma is part of the name, typed or pasted, and needs no quotes. Enter, a semicolon, a pasted line break or tab, or leaving the field ends a name. A name that has a semicolon of its own goes in double quotes. Commas do separate languages.
 - Someone may still type a list with commas. So where a party and an employer don't match, but a comma-separated part of one matches the other or one of its parts, the page asks under **Names that look alike**, and the check before intake mentions it. A part that's only a legal ending, such as "Inc." or "N.A.", doesn't count.
 - Saved clinics and backups open with the names that they have. If one has a name in pieces, such as "Smith" and "Jones & Brown LLP", enter it again as one. Their teams are checked by today's matching, so a case opens, with a notice, if it has a conflict that an earlier version missed. A file that was edited by hand loses any pin that names nobody or contradicts a later one, and a hearing that it lists twice is one hearing.
+- If the saved clinic can't be read, the page says so and shows the example. That notice and the menu offer the text as a file, exactly as it was stored. The menu keeps offering it until you discard it and confirm, which can't be undone, and if there are several it numbers them. Once it's repaired, the part under "term" opens as a backup.
 - Names match regardless of case, accents, spacing, punctuation, "the", "and" and these legal endings: Co, Company, Corp, Corporation, Inc, Incorporated, Limited, LLC, LLP, LP, Ltd, PC, PLC and PLLC. Such a word is only ignored where it stands apart, so "Pepsi Co" matches both "Pepsi" and "PepsiCo", but those two don't match each other. Any other ending counts, so "Meridian Bank, N.A." against "Meridian Bank" is only a question.
 - An ending that comes before a name's first other word, not counting "the" and "and", is part of the name. Names that differ only there, such as "P.C. Richard" and "L.P. Richard", or "Co Nguyen" and "Nguyen", are a near match, in saved clinics too. Anywhere later it's ignored, so "Acme Inc. Pension Plan" matches "Acme Pension Plan".
 - A name that's entered twice in a field is kept once, unless the second spelling would match more.

@@ -26,6 +26,9 @@ claim never uses network
 // No handler opens another clinic in place of this one without asking.
 claim before state.replace_term(_, _) { clinic_menu.may_replace_clinic() returned true }
 
+// Nor does one discard a clinic that couldn't be read.
+claim before state.discard_unread(_) { dialog.confirm returned true }
+
 type Shortcut = undo | redo
 
 const commands = [

@@ -40,6 +40,10 @@ live store = storage.slot(
 
 task check_at_start { check_stored_teams() }
 
+// Each text that was saved as the clinic but couldn't be read, and hasn't been discarded.
+pub var unread_texts = find_unread_texts()
+live other_tabs = storage.watch(storage_key, on.outside_change: @unread_texts = find_unread_texts())
+
 pub live term = @store.value.term
 pub live clinic = @term.clinic
 pub live is_example = @store.value.is_example
@@ -146,3 +150,29 @@ pub fn give_case(id: CaseId, pair: Pair) {
 pub fn replace_term(next: Term, is_example: Bool = false) { save(Saved { term: next, is_example }) }
 
 pub fn hide_example_notice() { save(Saved { ..@store.value, is_example: false }) }
+
+// Such a text stays under the slot's key until the next save, when the slot moves it to
+// "clinic.unread", or to "clinic.unread.2" and so on if that's taken.
+fn unread_keys() -> List<Text> {
+  moved = Storage.keys(:local).filter(key => key.starts_with("{storage_key}.unread"))
+  if unread_in_place() is none { moved } else { moved + [storage_key] }
+}
+
+pub fn unread_in_place() -> Text? {
+  text = try Storage.get(:local, storage_key)
+  if json.try_decode<Saved>(text) is none { text } else { none }
+}
+
+fn find_unread_texts() -> List<Text> { unread_keys().filter_map(key => Storage.get(:local, key)) }
+
+// This goes by the text, since another tab's save may have moved it to another key.
+pub fn discard_unread(text: Str) {
+  // If there was no room to move the text, the work that's been done since isn't saved yet.
+  unsaved: Saved? = if @store.has_failed { copy @store.value } else { none }
+  for key in unread_keys() {
+    if Storage.get(:local, key) == text { _ = Storage.set(:local, key, none) }
+  }
+
+  if unsaved is some(work) { @store.set(work) }
+  @unread_texts = find_unread_texts()
+}

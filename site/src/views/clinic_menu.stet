@@ -11,6 +11,7 @@ import ../rules/clinic { Clinic }
 import ../rules/roster
 import ../rules/term { Term }
 import ../state
+import ./unread { UnreadItems }
 
 pub view ClinicMenu() {
   var is_opening = false
@@ -27,6 +28,7 @@ pub view ClinicMenu() {
     <MenuItem on.click={@is_opening = true}>"Open a backup"</MenuItem>
     <MenuItem on.click={start_empty()}>"Start an empty clinic"</MenuItem>
     <MenuItem on.click={show_example()}>"Show the example"</MenuItem>
+    <UnreadItems/>
   </Menu>
   if @is_opening { <OpenBackup on.close={@is_opening = false}/> }
 }

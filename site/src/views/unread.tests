@@ -100,3 +100,53 @@ test "the menu gives just the texts that were unreadable and haven't been discar
     expect damaged.filter(text => is_anywhere_in_storage(tab, text)).sorted() == kept.sorted()
   }
 }
+
+test "with no unreadable clinic, the menu doesn't mention one" {
+  tab = open_tab("/")
+  if each(false, true) { tab.click("Pin Avocet") }
+  expect menu_items(tab, "") == []
+}
+
+test "one that's discarded before any change takes its notice with it, and doesn't come back" {
+  tab = open_stored(broken)
+  expect tab.is_visible("Download it")
+  choose(tab, discard)
+  tab.click("Discard")
+  expect not tab.is_visible("Download it")
+  tab.click("Pin Avocet")
+  expect not is_anywhere_in_storage(tab, broken) and menu_items(tab, "") == []
+}
+
+test "the notice gives the text that it's about, and not an earlier one" {
+  tab = open_stored("earlier")
+  tab.click("Pin Avocet")
+  tab.store(:local, "clinic", broken)
+  tab.click("Download it")
+  expect downloaded(tab) == [broken] and download_each(tab) == ["earlier", broken]
+}
+
+test "a discard keeps the work that another tab saved while the question was showing" {
+  tab = open_stored(broken)
+  choose(tab, discard)
+  open_tab("/").click("Pin Avocet")
+  tab.click("Discard")
+  tab.reload()
+  expect tab.attribute("Pin Avocet", "aria-pressed") == "true"
+  expect not is_anywhere_in_storage(tab, broken)
+}
+
+test "one that there's no room to move is still offered, and discarding it loses no other work" {
+  tab = open_stored(broken)
+  tab.set_storage_full(true)
+  tab.click("Pin Avocet")
+  expect tab.attribute("Pin Avocet", "aria-pressed") == "true"
+  expect download_each(tab) == [broken]
+
+  choose(tab, discard)
+  tab.set_storage_full(false)
+  tab.click("Discard")
+  expect tab.attribute("Pin Avocet", "aria-pressed") == "true"
+  tab.reload()
+  expect tab.attribute("Pin Avocet", "aria-pressed") == "true"
+  expect not is_anywhere_in_storage(tab, broken)
+}

@@ -3,6 +3,7 @@ import icons { Icon }
 import ../state
 import ./clinic_menu
 import ./screens { Screen }
+import ./unread { download_unread }
 
 pub view ExampleNotice() {
   if not state.is_example { return }
@@ -11,6 +12,10 @@ pub view ExampleNotice() {
     <p>
       if state.is_unreadable {
         <strong>"The clinic that was saved here couldn't be read. "</strong>
+        <button class="link" on.click={download_unread(state.unread_in_place() else return)}>
+          "Download it"
+        </button>
+        ". "
       }
       "This is a made-up clinic to try things on. Whatever you enter stays in this browser."
     </p>
