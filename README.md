@@ -11,14 +11,7 @@ A first visit shows a made-up clinic. Try things on that, or choose **Start your
 1. Enter the **Students**, **Supervisors** and **Cases**.
 2. On **Teams**, choose **Run the planner**. Click a case to see what stops each pair from taking it, or to give it to one yourself.
 3. **Pin** the partners and teams that have begun work. Run the planner again as cases arrive. It lists what it changed, and there's Undo.
-4. **Conflicts** follows each conflict through partners and shared supervisors, asks about names that nearly match, and checks a party before you take a case. **Hearings** says who can go to each.
-
-## Open questions
-
-Each says what the page does today, and then the alternative.
-
-- **Should Escape ask before it closes a form?** It discards what was typed, as Cancel does.
-- **Should saves outlast a crash of the browser?** One can lose the last minute of changes. Stet has a safer area, which saved clinics would have to be moved to.
+4. **Conflicts** follows each conflict through partners and shared supervisors, asks about names that nearly match, which hold people back until you answer, and checks a party before you take a case. **Hearings** says who can go to each.
 
 ## The rules
 
@@ -35,10 +28,10 @@ Each says what the page does today, and then the alternative.
 
 | About | Proved | Only tested |
 |-|-|-|
-| [Names](site/src/rules/names.stet) | Two names match if they have the same letters, wherever the words break, or the same words apart from those that are ignored. Two that would match if their leading endings were ignored too either match or look alike. Dropping a repeat never loses either kind. | Finding a name's letters and words, which is tried on every character below U+20000. Names that differ in both ways at once, and that different names don't match. |
+| [Names](site/src/rules/names.stet) | Two names match if they have the same letters, wherever the words break, or the same words apart from those that are ignored. Two that would match if their leading endings were ignored too either match or look alike. Dropping a repeat never loses either kind. | Finding a name's letters and words, which is tried on every character below U+20000. Which endings lead a name, names that differ in both ways at once, and that different names don't match. That no match of the last version goes unnoticed. |
 | [Entering names](site/src/rules/entries.stet) | Text with no semicolon, tab or line break is left whole. | Where a name does end, and that the forms save it as it was entered. |
 | [Near matches](site/src/rules/lookalikes.stet) | One that you confirm becomes a conflict for everyone who has that employer, and nobody else gains a tie. | Which names are asked about, when an answer lapses, and the check before intake. |
-| [Unanswered near matches](site/src/rules/holds.stet) | Neither the planner nor **Give and pin** newly gives anyone a case while their own near match with it, or their partner's, is unanswered, whatever is pinned. From scratch, a case with no pins counts as newly given. | Which names are near matches, that the Conflicts screen asks about just those, the mark on the board, and that a rerun keeps such a team's case staffed. |
+| [Unanswered near matches](site/src/rules/holds.stet) | Neither the planner nor **Give and pin** newly gives anyone a case while their own near match with it, or their partner's, is unanswered, whatever is pinned. From scratch, a case with no pins counts as newly given. | Which names are near matches and which an answer covers, that the Conflicts screen asks about just those, the mark on the board, and that a rerun keeps such a team's case staffed. |
 | [Ethical screens](site/src/rules/trails.stet) | Every conflict is listed, with the student's partner. It needs a screen just when that person shares a case with someone on the case's team, and all such cases are named. | That the planner avoids screens. |
 | [Open cases](site/src/rules/obstacles.stet) | An open case is never refused when it's offered to a present pair and a supervisor who keep the rules. Its list of obstacles is empty just when such a team, with no unanswered near match, could take it now. | Which obstacles are named, and that each is real. |
 | [The planner](site/src/planning/planner.stet) | It never alters what was entered. No pair that it forms could be given a case that it leaves open, so each of those has an obstacle. Planning from scratch starts with the team of every pinned case. [Its report](site/src/rules/changes.stet) has every change of partner or team. | That it pairs everyone it can, its priorities, that the search opens no pinned case, and how good the plan is. |
@@ -76,6 +69,8 @@ No proof says what the page draws, or that the code never panics. The screens, t
 - The page ignores today's date. A hearing counts until it's removed, and so does a finished case.
 - A case has 1 to 9,999 hours, which count in full for its pair and for its supervisor. No two students, supervisors or cases can be given the same name.
 - The Teams and Hearings screens and the roster name no party. A case's own panel, the other screens and a backup do.
+- Escape closes a form and discards what was typed, as Cancel does.
+- A crash of the browser can lose the last minute of changes.
 - Undo goes back 100 steps, until a reload or a change in another tab. A form starts over if another tab changes its record, or its student's pinned partner.
 
 ## Working on it
