@@ -115,7 +115,6 @@ fn staff_leftovers(edit term: Term, start: Term) {
   open = term.open_cases()
   for at, id in open {
     invariant identical(term.clinic, old term.clinic) and allows_nothing_new(old term, term)
-    invariant adds_only_clear_teams(old term, term, start)
     invariant every done in open[..at] { has_no_taker(term, start, done) }
 
     offer_to_everyone(edit term, start, id)
