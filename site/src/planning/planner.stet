@@ -67,6 +67,7 @@ fn settle(start: Term, take plan: Plan) -> Term {
   next
 }
 
+// If nobody may be given an open case, the page lists an obstacle to it.
 proof fn has_an_obstacle(term: Term, start: Term, id: CaseId) {
   require identical(term.clinic, start.clinic) and has_no_taker(term, start, id)
   require term.clinic.cases.has(id) and not term.teams.has(id)
@@ -106,7 +107,8 @@ spec fn adds_only_clear_teams(before: Term, after: Term, start: Term) -> Bool {
   }
 }
 
-// The search shouldn't leave anything for this to do, but that isn't proved.
+// The search shouldn't leave anything for this to do, but that isn't proved. `start` says who had
+// each case before the search, and so isn't held back from it.
 fn staff_leftovers(edit term: Term, start: Term) {
   proved require identical(term.clinic, start.clinic)
   claim identical(term.clinic, old term.clinic) and adds_only_clear_teams(old term, term, start)
