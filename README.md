@@ -11,7 +11,7 @@ A first visit shows a made-up clinic. Try things on that, or choose **Start your
 1. Enter the **Students**, **Supervisors** and **Cases**.
 2. On **Teams**, choose **Run the planner**. Click a case to see what stops each pair from taking it, or to give it to one yourself.
 3. **Pin** the partners and teams that have begun work. Run the planner again as cases arrive. It lists what it changed, and there's Undo.
-4. **Conflicts** follows each conflict through partners and shared supervisors, asks about names that nearly match, which hold people back until you answer, and checks a party before you take a case. **Hearings** says who can go to each.
+4. **Conflicts** follows each conflict through partners and shared supervisors, asks about names that nearly match, which hold people back until you answer, and checks a party before you take a case. **Hearings** says which students can go to each and which supervisor attends, and lets you choose that supervisor.
 
 ## The rules
 
@@ -62,10 +62,19 @@ No proof says what the page draws, or that the code never panics. The screens, t
 - A conflict doesn't follow a former partner. Once a pair is parted, the other student can take the case. Pin the pair to prevent that.
 - A student's form asks before it pins a partner who is pinned to someone else, and names both. A no leaves the form open as it was.
 - A student attends one hearing a day.
+- Each hearing of a staffed case gets one supervisor: its own, or a stand-in for that hearing alone. A supervisor attends one hearing a day, and none on a day away. A stand-in has no conflict and no unanswered near match with the case, but its own supervisor attends despite an unanswered one.
+- On each day your choices come first. Then as many hearings as possible get a supervisor, and then as many as possible get their own. A tie goes the same way after a reload, and takes no account of ethical screens.
+- Standing in changes no team, pin or hours, and isn't in the roster. For ethical screens, a stand-in counts as one of that case's team.
+- If no supervisor can attend a hearing, its case keeps its team, and can still be newly staffed. The hearing is marked, with the first reason that applies to each supervisor: away, conflicted, awaiting your answer, or at another hearing. The Teams screen counts such hearings, "Hearings covered" leaves them out, and the calendar marks their days. An open case's hearings aren't among them, and have a mark of their own.
+- On the Hearings screen or a case's panel, you can choose who attends a staffed case's hearing, from those whom these rules allow and whom you haven't chosen for another hearing that day. The choice lasts through runs, plans from scratch, a move to another pair, reloads and backups. It ends, with a notice, when that supervisor is removed or no longer allowed, the hearing's date changes, or the case reopens. Removing a hearing or a case removes its choices with no notice, but removing one day and adding another in the same edit counts as a change of date.
+- If you chose a case's own supervisor, and they have an unanswered near match with it, the planner leaves the case with them so that your choice lasts. From scratch, a case with no pins is still held back from them, and the choice ends.
 - With an odd number of students, one stays unpaired and has no cases. The board says who.
 - A supervisor's languages don't count, so one of the pair has to speak each. If that student can't attend a hearing, the case is still staffed, and the page says to book an interpreter.
 - An edit that rules out a team reopens its case at once, with a notice.
 - The planner puts pinned cases first, then keeps staffed cases staffed, then staffs as many as it can, and then weighs even hours against changing the teams. Anything that isn't pinned may move. **Plan from scratch** sets the unpinned teams aside first, and doesn't weigh changes. Either way, a staffed case with anyone pinned to it stays staffed.
+- In choosing supervisors, the planner first leaves as few hearings as it can without one, and then needs as few stand-ins as it can, changing unpinned supervisors to do so. Only then does it weigh ethical screens, including those that a stand-in brings, against even hours and changes. So it accepts a screen to save a stand-in, and never the reverse. Pin a case's supervisor if you'd rather have the stand-in.
+- **Give and pin** gives an open case the supervisor who has the fewest of its hearing days taken by a day away, a hearing of their own or your choice. Among those it prefers one who isn't standing in on those days, and then the one with the fewest hours.
+- Clinics and backups that were saved before there were days away open with the same teams, no days away and no choices.
 - The page ignores today's date. A hearing counts until it's removed, and so does a finished case.
 - A case has 1 to 9,999 hours, which count in full for its pair and for its supervisor. No two students, supervisors or cases can be given the same name.
 - The Teams and Hearings screens and the roster name no party. A case's own panel, the other screens and a backup do.
