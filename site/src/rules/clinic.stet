@@ -17,7 +17,7 @@ pub data Student {
   exam_days: List<Date> = [],
 }
 
-pub data Supervisor { name: Text, employers: List<Name> = [] }
+pub data Supervisor { name: Text, employers: List<Name> = [], days_away: List<Date> = [] }
 
 // The people who have already begun work on a case, and have to stay on it.
 pub data Pins { students: List<StudentId> = [], supervisor: SupervisorId? = none }

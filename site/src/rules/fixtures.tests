@@ -24,8 +24,8 @@ pub fn student(
   }
 }
 
-pub fn supervisor(name: Str, worked: List<Text> = []) -> Supervisor {
-  Supervisor { name, employers: to_names(worked) }
+pub fn supervisor(name: Str, worked: List<Text> = [], away: List<Int> = []) -> Supervisor {
+  Supervisor { name, employers: to_names(worked), days_away: away.map(march) }
 }
 
 pub fn matter(

@@ -4,10 +4,10 @@ import extra/data_table { actions_column, column }
 import ../rules/clinic { Supervisor, SupervisorId }
 import ../rules/workload
 import ../state
-import ./forms { FormDialog, NameField, RowButtons }
-import ./wording { names_text }
+import ./forms { DaysField, FormDialog, NameField, RowButtons }
+import ./wording { dates_text, names_text }
 
-data Row { id: Int, name: Text, employers: Text, cases: Int, hours: Int }
+data Row { id: Int, name: Text, employers: Text, days_away: Text, cases: Int, hours: Int }
 pub Row is fields.Fields
 
 fn row_for(id: SupervisorId, supervisor: Supervisor) -> Row {
@@ -16,6 +16,7 @@ fn row_for(id: SupervisorId, supervisor: Supervisor) -> Row {
     id: Int(id),
     name: supervisor.name,
     employers: names_text(supervisor.employers),
+    days_away: dates_text(supervisor.days_away),
     cases: load.cases.size,
     hours: load.hours,
   }
@@ -26,6 +27,7 @@ pub view Supervisors() {
   live columns = [
     column("name", "Name", cell_class: "row-title"),
     column("employers", "Past employers", cell_class: "wrap"),
+    column("days_away", "Days away", sortable: false, cell_class: "wrap"),
     column("cases", "Caseload"),
     column("hours", "Hours"),
     actions_column("Actions", width: 88),
@@ -73,6 +75,7 @@ pub view Supervisors() {
 
 view SupervisorForm(id: SupervisorId, on.close) {
   var draft = copy (state.clinic.supervisors.get(id) else Supervisor { name: "" })
+  var days_away = forms.days_to_edit(@draft.days_away)
   var problem: Text? = none
 
   fn save() {
@@ -80,7 +83,12 @@ view SupervisorForm(id: SupervisorId, on.close) {
     @problem = forms.name_problem(@draft.name, others.map((_, other) => other.name))
     if @problem is not none { return Window.focus("name") }
 
-    supervisor = Supervisor { ..@draft, name: @draft.name.trim() }
+    supervisor = Supervisor {
+      ..@draft,
+      name: @draft.name.trim(),
+      days_away: forms.days_to_save(@days_away),
+    }
+
     state.edit_records(it => it.supervisors[id] = supervisor)
     on.close()
   }
@@ -92,5 +100,6 @@ view SupervisorForm(id: SupervisorId, on.close) {
   >
     <NameField label="Full name" name={edit @draft.name} problem={edit @problem}/>
     <forms.EmployersField chosen={edit @draft.employers}/>
+    <DaysField label="Days away" noun="Day away" days={edit @days_away}/>
   </FormDialog>
 }

@@ -38,7 +38,7 @@ pub view FirstSteps() {
       "At least two, with their past employers, languages and exam days."
     </Step>
     <Step screen={:supervisors} is_done={not clinic.supervisors.is_empty()}>
-      "At least one, with their past employers."
+      "At least one, with their past employers and days away."
     </Step>
     <Step screen={:cases} is_done={not clinic.cases.is_empty()}>
       "Each under a code name, with its parties, languages and hearings. Then run the planner."
