@@ -95,3 +95,27 @@ pub fn haphazard_term(clinic: Clinic, seed: Int) -> Term {
 
   term
 }
+
+// Up to four supervisors, who are often away, conflicted or in doubt, and cases that are often
+// heard on the same day.
+pub fn busy_clinic(seed: Int) -> Clinic {
+  var rng = random.new(seed + 3)
+  firms: List<Text> = ["Acme", "Bolt", "Crown"]
+  days = [1, 2, 3]
+
+  supervisors = List.filled_by(
+    2 + rng.below(3),
+    n => supervisor("Supervisor {n}", worked: some_of(firms, 0.4, edit rng), away: some_of(days, 0.2, edit rng)),
+  )
+  cases = List.filled_by(
+    5,
+    n => matter("Case {n}", hours: 10 + rng.below(90), parties: some_of(firms, 0.35, edit rng), heard: some_of(days, 0.55, edit rng)),
+  )
+
+  var records = clinic_of(List.filled_by(6, n => student("Student {n}")), supervisors, cases)
+  for _, edit person in records.supervisors { blur(edit person.employers, edit rng) }
+  if rng.chance(0.3) { records.told_apart.push((Name("Acme"), Name("Acme Foods"))) }
+  records
+}
+
+pub fn busy_term(seed: Int) -> Term { haphazard_term(busy_clinic(seed), seed) }

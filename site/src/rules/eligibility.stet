@@ -1,6 +1,8 @@
 // Who could take a case, leaving aside whatever else they've been given.
 import time { Date }
 import ./clinic { Case, Clinic, Pair, Student, StudentId, SupervisorId }
+import ./lookalikes { awaits_answer }
+import ./matching { Fit }
 import ./names { Name }
 
 pub fn is_conflicted(employers: [Name], case: Case) -> Bool {
@@ -32,4 +34,11 @@ pub fn pair_qualifies(clinic: Clinic, pair: Pair, case: Case) -> Bool {
 pub fn supervisor_qualifies(clinic: Clinic, id: SupervisorId, case: Case) -> Bool {
   supervisor = clinic.supervisors.get(id) else return false
   not is_conflicted(supervisor.employers, case) and (case.pins.supervisor else id) == id
+}
+
+// Whether a supervisor may attend the case's hearing on a day, leaving aside other hearings.
+pub fn fit_for(clinic: Clinic, id: SupervisorId, case: Case, day: Date) -> Fit {
+  supervisor = clinic.supervisors.get(id) else return :barred
+  if supervisor.days_away.has(day) or is_conflicted(supervisor.employers, case) { return :barred }
+  if awaits_answer(clinic, supervisor.employers, case) { :if_own } else { :free }
 }

@@ -1,7 +1,8 @@
 // What the director is promised about every term. This is only read by the prover, and is worded
 // apart from the code in eligibility.stet on purpose, so that one slip can't change both.
 import time { Date }
-import ./clinic { Case, CaseId, Clinic, Pair, StudentId }
+import ./clinic { Case, CaseId, Clinic, Pair, StudentId, SupervisorId }
+import ./cover { Attendance }
 import ./lookalikes { is_in_doubt }
 import ./names { Name }
 import ./people { PersonId }
@@ -302,4 +303,39 @@ pub spec fn newcomers_are_clear(before: Term, id: CaseId, team: Team) -> Bool {
   (is_on_case(before, :student(team.pair.first), id) or is_pair_clear)
     and (is_on_case(before, :student(team.pair.second), id) or is_pair_clear)
     and (is_on_case(before, supervisor, id) or not is_unanswered(before.clinic, supervisor, case))
+}
+
+// The case is staffed and heard that day, and the supervisor is neither away nor conflicted. Unless
+// it's their own case, they have no unanswered near match with it.
+pub spec fn may_attend(clinic: Clinic, teams: Map<CaseId, Team>, id: CaseId, day: Date, who: SupervisorId) -> Bool {
+  team = teams.get(id) else return false
+  case = clinic.cases.get(id) else return false
+  supervisor = clinic.supervisors.get(who) else return false
+  case.hearings.has(day)
+    and not supervisor.days_away.has(day)
+    and never_worked_for_a_party(supervisor.employers, case)
+    and (who == team.supervisor or not has_tie_in_doubt(clinic, supervisor.employers, case))
+}
+
+pub spec fn is_sound_attendance(term: Term, day: Date, attending: Attendance) -> Bool {
+  every id, who in attending {
+    may_attend(term.clinic, term.teams, id, day, who)
+      and every other, it in attending { other == id or it != who }
+  }
+}
+
+pub spec fn with_own_supervisor(term: Term, attending: Attendance) -> Int {
+  attending.count((id, who) => term.teams.get(id)?.supervisor == who)
+}
+
+// No other way to arrange the day covers more hearings, or as many with more of their own
+// supervisors.
+pub spec fn is_best_attendance(term: Term, day: Date, attending: Attendance) -> Bool {
+  is_sound_attendance(term, day, attending) and every other: Attendance {
+    if is_sound_attendance(term, day, other) {
+      other.size <= attending.size and if other.size == attending.size {
+        with_own_supervisor(term, other) <= with_own_supervisor(term, attending)
+      }
+    }
+  }
 }
