@@ -9,6 +9,7 @@ import ./example { example_term }
 import ./planning/placing
 import ./planning/planner
 import ./rules/clinic { CaseId, Clinic, Pair }
+import ./rules/cover { Cover }
 import ./rules/lookalikes
 import ./rules/term { Plan, Term }
 
@@ -46,6 +47,7 @@ live other_tabs = storage.watch(storage_key, on.outside_change: @unread_texts = 
 
 pub live term = @store.value.term
 pub live clinic = @term.clinic
+pub live cover = Cover(@term)
 pub live is_example = @store.value.is_example
 pub live is_unreadable = @store.is_unreadable
 pub live can_undo = @history.can_undo()

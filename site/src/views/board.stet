@@ -7,6 +7,7 @@ import ../rules/names
 import ../rules/obstacles { obstacles }
 import ../rules/workload { Load }
 import ../state
+import ./attendance { GapAlert }
 import ./case_sheet { CaseLink }
 import ./conflicts { ConflictAlert }
 import ./pins { CasePin, PairPin }
@@ -26,6 +27,7 @@ pub view Board() {
   </header>
   <RunReport/>
   if state.clinic.has_enough_to_plan() { <Figures/> } else { <FirstSteps/> }
+  <GapAlert/>
   <ConflictAlert/>
   <OpenCases/>
   <Pairs/>
@@ -35,7 +37,7 @@ pub view Board() {
 view Figures() {
   term = state.term
   hours = term.pairs.map(pair => workload.of_pair(term, pair).hours)
-  covered = term.teams.keys().sum(id => term.clinic.cases[id].hearings.size)
+  covered = state.cover.days.values().sum(attending => attending.size)
   hearings = term.clinic.cases.values().sum(case => case.hearings.size)
 
   <dl class="stats">

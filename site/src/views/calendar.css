@@ -26,3 +26,10 @@
   outline: 2px dashed #8a5a00;
   outline-offset: -2px;
 }
+
+/* A day that has an open case's hearing too keeps that one's dashes. */
+.unsupervised {
+  background: #ffd9d4;
+  color: #8f1007;
+  box-shadow: 0 0 0 2px #c4261a;
+}

@@ -2,6 +2,7 @@
 import locale
 import time { Date, YearMonth }
 import ../state
+import ./attendance { is_gap }
 
 pub view Calendar(hearing_days: [Date]) {
   if hearing_days.is_empty() { return }
@@ -15,6 +16,7 @@ pub view Calendar(hearing_days: [Date]) {
     <p class="row muted">
       <span class="swatch heard"></span>"A hearing"
       <span class="swatch uncovered"></span>"An open case's hearing"
+      <span class="swatch unsupervised"></span>"A hearing with no supervisor"
       <span class="swatch exams"></span>"Exams"
     </p>
   </section>
@@ -44,12 +46,13 @@ view Day(day: Date) {
     []
   }
 
-  notes = heard.map((_, case) => case.code_name) + exams
+  notes = heard.map((id, case) => if is_gap(id, day) { "{case.code_name} (no supervisor)" } else { case.code_name }) + exams
 
   <span
     class="day"
     class.heard={not heard.is_empty()}
     class.uncovered={heard.any((id, _) => not state.term.teams.has(id))}
+    class.unsupervised={heard.any((id, _) => is_gap(id, day))}
     class.exams={sitting > 0}
     data-tip={if not notes.is_empty() { notes.join(", ") }}
   >

@@ -6,6 +6,7 @@ import ../rules/clinic { Case, CaseId, Pair }
 import ../rules/obstacles { blockers, obstacles }
 import ../rules/workload
 import ../state
+import ./attendance { CaseHearings }
 import ./pins { CasePin, pinned_names }
 import ./screens
 import ./wording { blocker_text, dates_text, names_text, obstacle_text, team_text }
@@ -43,6 +44,7 @@ pub view CaseSheet(id: CaseId) {
         <Fact label="Hours" text="{case.hours}"/>
         <Fact label="Pinned to" text={pinned_names(case)}/>
       </dl>
+      <CaseHearings id={id}/>
       if not state.term.pairs.is_empty() {
         <h3>"Who could take it"</h3>
         <ul class="list verdicts" tabindex="-1">

@@ -6,6 +6,7 @@ import ../rules/clinic { CaseId }
 import ../rules/docket { Hearing }
 import ../rules/eligibility { is_free }
 import ../state
+import ./attendance { Attendant, attendant_text, excuses }
 import ./calendar { Calendar }
 import ./case_sheet { CaseLink }
 
@@ -13,13 +14,12 @@ data Row { case: Int, day: Date, code_name: Text, attending: Text, supervisor: T
 pub Row is fields.Fields
 
 fn row_for(hearing: Hearing) -> Row {
-  team = state.term.teams.get(hearing.case)
   Row {
     case: Int(hearing.case),
     day: hearing.day,
     code_name: state.clinic.cases[hearing.case].code_name,
     attending: hearing.attending.map(id => state.clinic.name_of(id)).join(" & "),
-    supervisor: team.map(it => state.clinic.supervisors[it.supervisor].name) else "",
+    supervisor: attendant_text(hearing.case, hearing.day),
     notes: notes_on(hearing).join(" "),
   }
 }
@@ -31,7 +31,9 @@ fn notes_on(hearing: Hearing) -> List<Text> {
     "{state.clinic.name_of(id)} has {reason}."
   })
 
-  absences + hearing.unspoken.map(language => "Book an interpreter for {language.text}.")
+  excuses(hearing.case, hearing.day)
+    + absences
+    + hearing.unspoken.map(language => "Book an interpreter for {language.text}.")
 }
 
 pub view Hearings() {
@@ -40,7 +42,7 @@ pub view Hearings() {
     column("day", "Date"),
     column("code_name", "Case", cell_class: "row-title"),
     column("attending", "Free to attend", cell_class: "wrap"),
-    column("supervisor", "Supervisor"),
+    column("supervisor", "Supervisor", cell_class: "wrap"),
     column("notes", "Notes", sortable: false, cell_class: "wrap"),
   ]
   live table = data_table.table(
@@ -53,7 +55,8 @@ pub view Hearings() {
 
   <header>
     <hgroup>
-      <h2>"Hearings"</h2><p>"Who is free for each one, around exams and their other cases."</p>
+      <h2>"Hearings"</h2>
+      <p>"Which students are free for each one, and which supervisor attends."</p>
     </hgroup>
   </header>
   <Calendar hearing_days={@rows.map(row => row.day)}/>
@@ -63,6 +66,7 @@ pub view Hearings() {
         "day" => "{locale.date(row.day)}"
         "code_name" => <CaseLink id={CaseId(row.case)}/>
         "attending" if row.attending.is_empty() => <span class="badge warning">"Nobody yet"</span>
+        "supervisor" => <Attendant id={CaseId(row.case)} day={row.day}/>
         else => "{@table.cell_text(row, field)}"
       }
     }

@@ -1,7 +1,8 @@
 // What the page tests share: a small clinic whose answers can be worked out by hand.
 import json
 import test_tabs { BrowserTab, becomes_true, css, open_blank_tab, role }
-import ../rules/fixtures { clinic_of, matter, student, supervisor, team_of, term_of }
+import ../rules/clinic { Case, Supervisor }
+import ../rules/fixtures { clinic_of, matter, pair_of, student, supervisor, team_of, term_of }
 import ../rules/term { Term }
 
 // Ana and Ben have Wren under Ruth and Lark under Sam. Cy and Di have Kite under Ruth, and Ana is
@@ -24,6 +25,35 @@ pub fn small_term() -> Term {
 
   records = clinic_of(students, [supervisor("Ruth"), supervisor("Sam", worked: ["Bolt"])], cases)
   term_of(records, [team_of(0, 1), team_of(0, 1, under: 1), team_of(2, 3)])
+}
+
+// A case that's pinned to Ana and Ben under Ruth.
+pub fn wren(heard: List<Int> = [2]) -> Case {
+  matter("Wren", parties: ["Dell"], heard: heard, pinned: [0, 1], pinned_supervisor: 0)
+}
+
+// A case that's pinned to Cy and Di under Ruth.
+pub fn kite() -> Case {
+  matter("Kite", parties: ["Acme"], heard: [2], pinned: [2, 3], pinned_supervisor: 0)
+}
+
+// Each case that's pinned to a whole team has it. Unless they're replaced, Ruth's two cases are
+// both heard on March 2.
+pub fn clashing_term(
+  ruth: Supervisor = supervisor("Ruth"),
+  sam: Supervisor = supervisor("Sam"),
+  cases: List<Case> = [wren(), kite()],
+) -> Term {
+  var records = clinic_of(["Ana", "Ben", "Cy", "Di"].map(name => student(name)), [ruth, sam], cases)
+  records.pinned_pairs = [pair_of(0, 1), pair_of(2, 3)]
+  var term = Term(records)
+  for id, case in records.cases {
+    if case.pins.students is [one, other] and case.pins.supervisor is some(pinned) {
+      _ = term.staff(id, team_of(Int(one), Int(other), under: Int(pinned)))
+    }
+  }
+
+  term
 }
 
 pub fn open_with(term: Term) -> BrowserTab {
@@ -61,4 +91,13 @@ pub fn open_file(tab: BrowserTab, contents: [u8]) {
 // Returns what's in one column of the table that's showing. The first column is 1.
 pub fn table_column(tab: BrowserTab, number: Int) -> List<Text> {
   tab.texts(css("tbody tr:not([aria-hidden]) > :nth-child({number})"))
+}
+
+// Goes to the Hearings screen, and returns each hearing's case and supervisor.
+pub fn attendants(tab: BrowserTab) -> List<Text> {
+  go_to(tab, "Hearings")
+  supervisors = table_column(tab, 4)
+  var found = table_column(tab, 2)
+  for at, edit line in found { line.add(": {supervisors[at]}") }
+  found
 }

@@ -3,7 +3,8 @@
 import locale
 import time { Date }
 import ../rules/changes { Change }
-import ../rules/clinic { Case, Clinic, Pair, StudentId }
+import ../rules/clinic { Case, Clinic, Pair, StudentId, SupervisorId }
+import ../rules/cover { Excuse }
 import ../rules/names { Name }
 import ../rules/obstacles { Blocker, Obstacle, barred_by }
 import ../rules/term { Team }
@@ -79,5 +80,15 @@ pub fn blocker_text(clinic: Clinic, pair: Pair, blocker: Blocker) -> Text {
     :exams(day) => "Both have exams on {short_date(day)}."
     :booked(day) => "Whoever is free on {short_date(day)} is due at another hearing."
     :pinned_to(id) => "The case is pinned to {clinic.name_of(id)}."
+  }
+}
+
+pub fn excuse_text(clinic: Clinic, supervisor: SupervisorId, excuse: Excuse) -> Text {
+  name = clinic.supervisors[supervisor].name
+  match excuse {
+    :away => "{name} is away."
+    :conflicted => "{name} is conflicted."
+    :unanswered => awaited_text(name)
+    :elsewhere(id) => "{name} is at {clinic.cases[id].code_name}'s hearing."
   }
 }
