@@ -2,7 +2,7 @@
 // apart from the code in eligibility.stet on purpose, so that one slip can't change both.
 import time { Date }
 import ./clinic { Case, CaseId, Clinic, Pair, StudentId, SupervisorId }
-import ./cover { Attendance }
+import ./cover { Attendance, Cover }
 import ./lookalikes { is_in_doubt }
 import ./names { Name }
 import ./people { PersonId }
@@ -252,18 +252,25 @@ pub spec fn is_on_case(term: Term, person: PersonId, id: CaseId) -> Bool {
     or person == :supervisor(team.supervisor)
 }
 
-// Whether the person is on the case `shared` together with any of the three who are on `id`.
+// For ethical screens, whoever stands in at a case's hearing is one of its team.
+pub spec fn works_on(term: Term, cover: Cover, person: PersonId, id: CaseId) -> Bool {
+  stands_in = person is :supervisor(who)
+    and term.teams.has(id)
+    and any day in term.clinic.cases[id].hearings { cover.at(id, day) == who }
+  is_on_case(term, person, id) or stands_in
+}
+
+// Whether the person works on the case `shared` together with anyone who works on `id`.
 pub spec fn shares_work_with_team(
   term: Term,
+  cover: Cover,
   person: PersonId,
   id: CaseId,
   shared: CaseId,
 ) -> Bool {
-  team = term.teams.get(id) else return false
-  has_member = is_on_case(term, :student(team.pair.first), shared)
-    or is_on_case(term, :student(team.pair.second), shared)
-    or is_on_case(term, :supervisor(team.supervisor), shared)
-  has_member and is_on_case(term, person, shared)
+  works_on(term, cover, person, shared) and any member: PersonId {
+    works_on(term, cover, member, id) and works_on(term, cover, member, shared)
+  }
 }
 
 // Whether the director has yet to say if one of these ties is a party in the case. Someone who is

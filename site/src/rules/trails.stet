@@ -1,31 +1,33 @@
 // Follows each conflict of interest outward through the teams, to see how near it gets to its case.
 import ./clinic { CaseId, StudentId }
+import ./cover { Cover }
 import ./names { Name }
 import ./people { Person, PersonId }
-import ./promises { is_conflicted_on, shares_work_with_team }
+import ./promises { is_conflicted_on, shares_work_with_team, works_on }
 import ./term { Term }
-import ./workload
 
 // A conflicted person and their partner are never on the case. But they may share other cases with
 // someone who is, and those are `shared_cases`. If there are any, the conflict needs a screen.
+// `go_betweens` are those on its team who work on any of them. A stand-in counts as one of a team.
 pub data Trail {
   case: CaseId,
   person: Person,
   parties: List<Name>,
   partner: StudentId?,
   shared_cases: List<CaseId>,
+  go_betweens: List<PersonId>,
 }
 
 pub fn Trail.needs_screen(self) -> Bool { not @shared_cases.is_empty() }
 
 // Returns a trail for each person and each case that they're conflicted on, the nearest first.
-pub fn follow_all(term: Term) -> List<Trail> {
+pub fn follow_all(term: Term, cover: Cover) -> List<Trail> {
   // The harm: a conflicted person works with someone who is on the case, and nobody is told.
   claim every person: PersonId {
     every id, _ in term.teams {
       every shared, _ in term.teams {
         if is_conflicted_on(term.clinic, person, id)
-            and shares_work_with_team(term, person, id, shared) {
+            and shares_work_with_team(term, cover, person, id, shared) {
           any trail in result {
             trail.case == id
               and trail.person.id == person
@@ -47,12 +49,13 @@ pub fn follow_all(term: Term) -> List<Trail> {
   }
 
   // No conflict or screen is invented.
-  claim every trail in result { is_true_trail(term, trail) }
+  claim every trail in result { is_true_trail(term, cover, trail) }
 
   everyone = people.everyone(term.clinic)
+  staff = Map.of(term.clinic.cases.keys(), id => (id, staff_of(term, cover, id)))
   var found = List<Trail>()
   for id, _ in term.clinic.cases {
-    invariant every trail in found { is_true_trail(term, trail) }
+    invariant every trail in found { is_true_trail(term, cover, trail) }
     invariant every done, _ in term.clinic.cases {
       every person: PersonId {
         if not _rest.has(done) and is_conflicted_on(term.clinic, person, done) {
@@ -61,16 +64,16 @@ pub fn follow_all(term: Term) -> List<Trail> {
       }
     }
 
-    found.extend(trails_of_case(term, everyone, id))
+    found.extend(trails_of_case(term, cover, staff, everyone, id))
   }
 
   found.sorted_by(trail => not trail.needs_screen())
 }
 
-spec fn is_true_trail(term: Term, trail: Trail) -> Bool {
+spec fn is_true_trail(term: Term, cover: Cover, trail: Trail) -> Bool {
   person = trail.person.id
   has_right_cases = every shared: CaseId {
-    trail.shared_cases.has(shared) == shares_work_with_team(term, person, trail.case, shared)
+    trail.shared_cases.has(shared) == shares_work_with_team(term, cover, person, trail.case, shared)
   }
 
   has_right_partner = every other: StudentId {
@@ -80,7 +83,14 @@ spec fn is_true_trail(term: Term, trail: Trail) -> Bool {
   is_conflicted_on(term.clinic, person, trail.case) and has_right_cases and has_right_partner
 }
 
-fn trails_of_case(term: Term, everyone: [Person], id: CaseId) -> List<Trail> {
+fn trails_of_case(
+  term: Term,
+  cover: Cover,
+  staff: Staff,
+  everyone: [Person],
+  id: CaseId,
+) -> List<Trail> {
+  proved require is_whole_staff(term, cover, staff)
   proved require every person in everyone {
     promises.employers_of(term.clinic, person.id) == person.employers
   }
@@ -91,7 +101,7 @@ fn trails_of_case(term: Term, everyone: [Person], id: CaseId) -> List<Trail> {
     }
   }
 
-  claim every trail in result { is_true_trail(term, trail) }
+  claim every trail in result { is_true_trail(term, cover, trail) }
   claim every person: PersonId {
     if is_conflicted_on(term.clinic, person, id) {
       any trail in result { trail.case == id and trail.person.id == person }
@@ -110,13 +120,14 @@ fn trails_of_case(term: Term, everyone: [Person], id: CaseId) -> List<Trail> {
     parties = case.parties.filter(party => party.is_among(person.employers))
     prove parties.is_empty() == not is_conflicted_on(term.clinic, person.id, id)
     if parties.is_empty() { continue }
-    shared_cases = cases_shared_with_team(term, person.id, id)
+    shared_cases = cases_shared_with_team(staff, person.id, id)
     found.push(Trail {
       case: id,
       person,
       parties,
       partner: partner_of(term, person.id),
       shared_cases,
+      go_betweens: staff[id].filter(it => shared_cases.any(shared => staff[shared].has(it))),
     })
   }
 
@@ -132,17 +143,35 @@ pub fn partner_of(term: Term, person: PersonId) -> StudentId? {
   term.pair_of(id)?.other_than(id)
 }
 
-fn cases_shared_with_team(term: Term, person: PersonId, case: CaseId) -> List<CaseId> {
-  proved require is_conflicted_on(term.clinic, person, case)
-  claim every shared: CaseId {
-    result.has(shared) == shares_work_with_team(term, person, case, shared)
+// Everyone who works on each case, stand-ins included.
+type Staff = Map<CaseId, List<PersonId>>
+
+spec fn is_whole_staff(term: Term, cover: Cover, staff: Staff) -> Bool {
+  every id: CaseId {
+    staff.has(id) == term.clinic.cases.has(id) and every person: PersonId {
+      (staff.has(id) and staff[id].has(person)) == works_on(term, cover, person, id)
+    }
+  }
+}
+
+fn staff_of(term: Term, cover: Cover, id: CaseId) -> List<PersonId> {
+  claim every person: PersonId { result.has(person) == works_on(term, cover, person, id) }
+
+  team = term.teams.get(id) else return []
+  var found: List<PersonId> = [
+    :student(team.pair.first),
+    :student(team.pair.second),
+    :supervisor(team.supervisor),
+  ]
+  for day in term.clinic.cases[id].hearings {
+    if cover.at(id, day) is some(who) and not found.has(:supervisor(who)) {
+      found.push(:supervisor(who))
+    }
   }
 
-  team = term.teams.get(case) else return []
-  (pair, supervisor) = match person {
-    :student(id) => (term.pair_of(id) else return [], team.supervisor)
-    :supervisor(id) => (team.pair, id)
-  }
+  found
+}
 
-  workload.of_pair(term, pair).cases.filter(other => term.teams[other].supervisor == supervisor)
+fn cases_shared_with_team(staff: Staff, person: PersonId, case: CaseId) -> List<CaseId> {
+  staff.keys().filter(id => staff[id].has(person) and staff[id].any(it => staff[case].has(it)))
 }

@@ -8,7 +8,7 @@ import ./name_checks { Doubts, IntakeCheck }
 import ./screens
 import ./wording { names_text }
 
-live all_trails = trails.follow_all(state.term)
+live all_trails = trails.follow_all(state.term, state.cover)
 
 pub view Conflicts() {
   <header>
@@ -88,11 +88,14 @@ view Stop(kind: Literal, caption: Str, children: view()) {
 
 // Names those on the case's team who also work with the conflicted person.
 fn go_between(trail: Trail) -> Text {
-  team = state.term.teams[trail.case]
-  match trail.person.id {
-    :student(_) => state.clinic.supervisors[team.supervisor].name
-    :supervisor(_) => state.clinic.pair_name(team.pair)
+  pair = state.term.teams[trail.case].pair
+  var found = List<Text>()
+  for member in trail.go_betweens {
+    if member == :student(pair.first) { found.push(state.clinic.pair_name(pair)) }
+    if member is :supervisor(id) { found.push(state.clinic.supervisors[id].name) }
   }
+
+  locale.list(found)
 }
 
 fn advice(trail: Trail) -> Text {

@@ -1,14 +1,17 @@
 import test_tabs { css }
 import ../rules/clinic { CaseId }
-import ../rules/drawn { crowded_clinic, haphazard_term }
+import ../rules/cover { Cover }
+import ../rules/drawn { busy_term, crowded_clinic, haphazard_term }
 import ../rules/fixtures { clinic_of, matter, student, supervisor, team_of, term_of }
 import ../rules/term { Term }
-import ./pages { go_to, open_with, run_planner, small_term }
+import ./pages {
+  attendants, clashing_term, go_to, open_with, run_planner, small_term_without_clash,
+}
 
 with test_tabs
 
 test "a conflict is followed through a partner to a shared supervisor, until a rerun stops it" {
-  tab = open_with(small_term())
+  tab = open_with(small_term_without_clash())
   expect tab.texts(css(".conflict-alert p")) == ["1 conflict needs an ethical screen."]
   tab.click("Review conflicts")
   expect tab.texts(css(".stop strong")) == ["ACME Inc.", "Ana", "Ben", "Ruth", "Kite"]
@@ -34,11 +37,30 @@ test "a supervisor's conflict is followed through a pair that they supervise" {
   ]
 }
 
-// Returns the names of the three who are on a case, or nothing if it's open.
+test "a stand-in needs a screen, until the hearings no longer clash" {
+  tab = open_with(clashing_term(sam: supervisor("Sam", worked: ["Acme"])))
+  expect attendants(tab) == ["Wren: Sam, standing in for Ruth", "Kite: Ruth"]
+  go_to(tab, "Conflicts")
+  expect tab.texts(css(".advice"))
+    == ["Needs an ethical screen: Sam works on Wren with Ruth, who mustn't discuss Kite there."]
+
+  go_to(tab, "Cases")
+  tab.click("Edit Wren")
+  tab.type("Hearing 1", "2027-03-03")
+  tab.click("Save")
+  expect attendants(tab) == ["Kite: Ruth", "Wren: Ruth"]
+  go_to(tab, "Conflicts")
+  expect tab.count(css(".advice")) == 0 and tab.is_visible("Stops here")
+}
+
+// Returns the names of the three who are on a case and of its stand-ins, or nothing if it's open.
 fn staff_of(term: Term, id: CaseId) -> List<Text> {
   team = term.teams.get(id) else return []
   students = team.pair.members().map(it => term.clinic.students[it].name)
-  students + [term.clinic.supervisors[team.supervisor].name]
+  attending = term.clinic.cases[id].hearings.filter_map(day => Cover(term).at(id, day))
+  var found = students
+  for who in Set.of([team.supervisor] + attending) { found.push(term.clinic.supervisors[who].name) }
+  found
 }
 
 fn as_phrase(items: [Text]) -> Text {
@@ -60,9 +82,11 @@ fn needed_advice(term: Term) -> List<Text> {
       shared = clinic.cases.keys().filter(
         other => staff_of(term, other).has(name) and staff_of(term, other).any(it => team.has(it))
       )
-      first = shared.first() else continue
+      if shared.is_empty() { continue }
       cases = as_phrase(shared.map(other => clinic.cases[other].code_name))
-      others = staff_of(term, first).filter(it => team.has(it)).join(" & ")
+      var between = team.filter(it => shared.any(other => staff_of(term, other).has(it)))
+      if between[0] == team[0] { between = ["{team[0]} & {team[1]}"] + between[2..] }
+      others = as_phrase(between)
       found.push(
         "Needs an ethical screen: {name} works on {cases} with {others}, who mustn't discuss {case.code_name} there."
       )
@@ -74,8 +98,13 @@ fn needed_advice(term: Term) -> List<Text> {
 
 test "the page asks for just the screens that comparing every two teams finds" {
   set_time_limit(120s)
+  is_busy = each(false, true)
   terms = List
-    .filled_by(40, seed => haphazard_term(crowded_clinic(seed), seed))
+    .filled_by(40, seed => if is_busy {
+      busy_term(seed)
+    } else {
+      haphazard_term(crowded_clinic(seed), seed)
+    })
     .filter(term => not needed_advice(term).is_empty())
   term = terms[each(0..8)]
   needed = needed_advice(term)

@@ -1,8 +1,8 @@
 // What the page tests share: a small clinic whose answers can be worked out by hand.
 import json
 import test_tabs { BrowserTab, becomes_true, css, open_blank_tab, role }
-import ../rules/clinic { Case, Supervisor }
-import ../rules/fixtures { clinic_of, matter, pair_of, student, supervisor, team_of, term_of }
+import ../rules/clinic { Case, CaseId, Supervisor }
+import ../rules/fixtures { clinic_of, march, matter, pair_of, student, supervisor, team_of, term_of }
 import ../rules/term { Term }
 
 // Ana and Ben have Wren under Ruth and Lark under Sam. Cy and Di have Kite under Ruth, and Ana is
@@ -25,6 +25,13 @@ pub fn small_term() -> Term {
 
   records = clinic_of(students, [supervisor("Ruth"), supervisor("Sam", worked: ["Bolt"])], cases)
   term_of(records, [team_of(0, 1), team_of(0, 1, under: 1), team_of(2, 3)])
+}
+
+// With Lark heard a day later, one supervisor can attend all of Ana and Ben's hearings.
+pub fn small_term_without_clash() -> Term {
+  var records = small_term().clinic
+  records.cases[CaseId(1)].hearings = [march(17)]
+  small_term().with_records(records)
 }
 
 // A case that's pinned to Ana and Ben under Ruth.
