@@ -25,6 +25,8 @@ pub fn give(term: Term, id: CaseId, pair: Pair) -> Term? {
   // The harm: someone reads a file, and only then turns out to be conflicted on it.
   claim if result is some(next) { promises.newcomers_are_clear(term, id, next.teams[id]) }
 
+  claim if result is some(next) { promises.keeps_the_choices(term.choices, next) }
+
   case = try term.clinic.cases.get(id)
   if not term.can_take(pair, case) { return none }
 
@@ -50,5 +52,5 @@ pub fn give(term: Term, id: CaseId, pair: Pair) -> Term? {
     other == id or promises.can_stay(next, term.teams, other, it)
   }
 
-  if next.staff(id, team) { next } else { none }
+  if next.staff(id, team) { next.with_choices(term.choices) } else { none }
 }

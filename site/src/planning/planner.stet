@@ -5,7 +5,7 @@ import ../rules/eligibility { supervisor_qualifies }
 import ../rules/holds { Hold }
 import ../rules/obstacles { obstacles }
 import ../rules/promises {
-  allows_nothing_new, awaits_no_answer, newcomers_are_clear, would_keep_rules,
+  allows_nothing_new, awaits_no_answer, keeps_the_choices, newcomers_are_clear, would_keep_rules,
 }
 import ../rules/term { Plan, Team, Term }
 import ./seating { choose_pairs }
@@ -14,7 +14,7 @@ import ./supervision { choose_supervisors }
 // Staffs as many cases as it can and evens out the hours, with few changes to the present teams.
 // With `from_scratch`, changes are free, and only a pinned case has to stay staffed.
 pub fn rerun(term: Term, steps: Size = 8000, from_scratch: Bool = false) -> Term {
-  claim identical(result.clinic, term.clinic)
+  claim identical(result.clinic, term.clinic) and keeps_the_choices(term.choices, result)
   claim every id, case in result.clinic.cases {
     if obstacles(result, case) returns found { result.teams.has(id) or not found.is_empty() }
   }
@@ -43,7 +43,7 @@ pub fn rerun(term: Term, steps: Size = 8000, from_scratch: Bool = false) -> Term
     }
   }
 
-  next = settle(start, propose(start, steps, minds_changes: not from_scratch))
+  next = settle(start, propose(start, steps, minds_changes: not from_scratch)).with_choices(term.choices)
   prove every id, case in next.clinic.cases {
     if not next.teams.has(id) {
       if obstacles(next, case) returns found { not found.is_empty() }

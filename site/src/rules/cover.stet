@@ -1,11 +1,11 @@
 // Which supervisor attends each hearing. That follows from the term, and isn't saved.
 import time { Date }
-import ./clinic { CaseId, SupervisorId }
+import ./clinic { CaseId, Clinic, SupervisorId }
 import ./eligibility { fit_for, is_conflicted }
 import ./lookalikes { awaits_answer }
-import ./matching
+import ./matching { Fit }
 import ./promises
-import ./term { Term }
+import ./term { Choice, Term }
 
 // Who attends the hearing of each case on one day. A case that has nobody has no entry.
 pub type Attendance = Map<CaseId, SupervisorId>
@@ -56,7 +56,7 @@ pub fn attendance_on(term: Term, day: Date) -> Attendance {
   supervisors = clinic.supervisors.keys()
   heard =
     clinic.cases.keys().filter(id => term.teams.has(id) and clinic.cases[id].hearings.has(day))
-  fits = heard.map(id => supervisors.map(it => fit_for(clinic, it, clinic.cases[id], day)))
+  fits = heard.map(id => fits_for(clinic, term.choices, id, day))
   owners = heard.map(
     id => supervisors.find(term.teams[id].supervisor)
       else panic("a team's supervisor is in the clinic")
@@ -68,6 +68,15 @@ pub fn attendance_on(term: Term, day: Date) -> Attendance {
   }
 
   attending
+}
+
+// Returns whether each supervisor may attend a hearing. A choice bars everyone else from its
+// hearing, and its supervisor from the day's others, so the two are always put together.
+pub fn fits_for(clinic: Clinic, choices: [Choice], id: CaseId, day: Date) -> List<Fit> {
+  clinic.supervisors.keys().map(supervisor => {
+    is_ruled_out = choices.any(it => it.clashes_with(Choice { case: id, day, supervisor }))
+    if is_ruled_out { Fit.barred } else { fit_for(clinic, supervisor, clinic.cases[id], day) }
+  })
 }
 
 // Why a supervisor isn't at a hearing that has nobody.

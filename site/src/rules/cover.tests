@@ -1,5 +1,5 @@
 import json
-import ./drawn { busy_term }
+import ./drawn { busy_term, with_some_choices }
 import ./fixtures { clinic_of, march, matter, student, supervisor, team_of, term_of }
 
 // The slow model goes by the ticket's words. In a drawn clinic, a near match is a party's name with
@@ -29,7 +29,12 @@ pub fn every_attendance(term: Term, day: Date) -> List<Attendance> {
     }
   }
 
-  found
+  choices = term.choices.filter(it => it.day == day)
+  found.filter(attending => choices.all(it => attending.get(it.case) == it.supervisor))
+}
+
+fn drawn_term(seed: Int, has_choices: Bool) -> Term {
+  if has_choices { with_some_choices(busy_term(seed), seed) } else { busy_term(seed) }
 }
 
 // Returns how many hearings have a supervisor, and how many have their own.
@@ -38,7 +43,7 @@ pub fn score(term: Term, attending: Attendance) -> (Int, Int) {
 }
 
 test "each day is covered as well as trying every arrangement would cover it" {
-  term = busy_term(each(0..200))
+  term = drawn_term(each(0..200), each(false, true))
   cover = Cover(term)
   for day in [1, 2, 3, 4].map(march) {
     possible = every_attendance(term, day)
@@ -48,7 +53,7 @@ test "each day is covered as well as trying every arrangement would cover it" {
 }
 
 test "every supervisor has a true reason for missing a hearing that has nobody" {
-  term = busy_term(each(0..200))
+  term = drawn_term(each(0..200), each(false, true))
   cover = Cover(term)
   for (id, day) in cover.gaps(term) {
     for who, person in term.clinic.supervisors {
@@ -60,8 +65,11 @@ test "every supervisor has a true reason for missing a hearing that has nobody" 
   }
 }
 
-test "ties go the same way after a reload, and after an edit that changes nothing" (seed: u32) {
-  term = busy_term(seed)
+test "ties go the same way after a reload, and after an edit that changes nothing" (
+  seed: u32,
+  has_choices: Bool,
+) {
+  term = drawn_term(seed, has_choices)
   expect Cover(json.decode<Term>(json.encode(term))) == Cover(term)
   expect Cover(term.with_records(term.clinic)) == Cover(term)
 }
@@ -77,4 +85,17 @@ test "a case's own supervisor attends despite an unanswered near match, but no s
   expect cover.at(CaseId(0), march(1)) == SupervisorId(0)
   expect cover.gaps(term) == [(CaseId(0), march(2))]
   expect cover.excuse(term, CaseId(0), march(2), SupervisorId(1)) == :unanswered
+}
+
+test "just those who are allowed, and aren't chosen elsewhere that day, can be chosen" {
+  term = drawn_term(each(0..100), true)
+  for (id, day) in staffed_hearings(term) {
+    elsewhere = term.choices.filter(it => it.day == day and it.case != id).map(it => it.supervisor)
+    for who, _ in term.clinic.supervisors {
+      is_offered = is_allowed(term, id, day, who) and not elsewhere.has(who)
+      expect term.choosable(id, day).has(who) == is_offered
+      next = term.choosing(id, day, who)
+      expect if is_offered { Cover(next).at(id, day) == who } else { next == term }
+    }
+  }
 }

@@ -119,3 +119,16 @@ pub fn busy_clinic(seed: Int) -> Clinic {
 }
 
 pub fn busy_term(seed: Int) -> Term { haphazard_term(busy_clinic(seed), seed) }
+
+// Tries a supervisor at random for about a third of the hearings.
+pub fn with_some_choices(term: Term, seed: Int) -> Term {
+  var rng = random.new(seed + 4)
+  var chosen = copy term
+  for id, case in term.clinic.cases {
+    for day in some_of(case.hearings, 0.35, edit rng) {
+      chosen = chosen.choosing(id, day, rng.choice(term.clinic.supervisors.keys()))
+    }
+  }
+
+  chosen
+}

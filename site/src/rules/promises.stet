@@ -6,7 +6,7 @@ import ./cover { Attendance, Cover }
 import ./lookalikes { is_in_doubt }
 import ./names { Name }
 import ./people { PersonId }
-import ./term { Team, Term }
+import ./term { Choice, Team, Term }
 
 pub spec fn is_enrolled(clinic: Clinic, pair: Pair) -> Bool {
   clinic.students.has(pair.first) and clinic.students.has(pair.second)
@@ -324,8 +324,31 @@ pub spec fn may_attend(clinic: Clinic, teams: Map<CaseId, Team>, id: CaseId, day
     and (who == team.supervisor or not has_tie_in_doubt(clinic, supervisor.employers, case))
 }
 
+// No hearing has two supervisors, and no supervisor has two hearings on a day.
+pub spec fn can_all_be_kept(choices: [Choice]) -> Bool {
+  every one in choices {
+    every other in choices {
+      if one.day == other.day and (one.case == other.case or one.supervisor == other.supervisor) { one == other }
+    }
+  }
+}
+
+// The term has just those of the choices that the rules still allow.
+pub spec fn keeps_the_choices(made: [Choice], term: Term) -> Bool {
+  every it: Choice {
+    term.choices.has(it) == (made.has(it) and may_attend(term.clinic, term.teams, it.case, it.day, it.supervisor))
+  }
+}
+
+pub spec fn may_be_chosen(term: Term, id: CaseId, day: Date, who: SupervisorId) -> Bool {
+  may_attend(term.clinic, term.teams, id, day, who) and every it in term.choices {
+    if it.day == day and it.supervisor == who { it.case == id }
+  }
+}
+
+// The director's choices are kept, and everyone attends a hearing that they may, and no second one.
 pub spec fn is_sound_attendance(term: Term, day: Date, attending: Attendance) -> Bool {
-  every id, who in attending {
+  (every it in term.choices { it.day != day or attending.get(it.case) == it.supervisor }) and every id, who in attending {
     may_attend(term.clinic, term.teams, id, day, who)
       and every other, it in attending { other == id or it != who }
   }

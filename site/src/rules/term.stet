@@ -3,7 +3,7 @@
 import json { Json }
 import time { Date }
 import ./clinic { Case, CaseId, Clinic, Pair, Pins, StudentId, SupervisorId }
-import ./eligibility { free_count, pair_qualifies, supervisor_qualifies }
+import ./eligibility { fit_for, free_count, pair_qualifies, supervisor_qualifies }
 import ./promises
 
 // A team is exactly two students and one supervisor.
@@ -14,11 +14,22 @@ pub fn Team.as_pins(self) -> Pins { Pins { students: @pair.members(), supervisor
 // A suggestion of pairs and teams, which nothing has checked yet.
 pub data Plan { pairs: List<Pair> = [], teams: Map<CaseId, Team> = Map() }
 
+// The director's own choice of who attends a case's hearing.
+pub data Choice { case: CaseId, day: Date, supervisor: SupervisorId }
+
+pub fn Choice.is_for(self, id: CaseId, day: Date) -> Bool { @case == id and @day == day }
+
+// Whether the two give one hearing two supervisors, or one supervisor two hearings on a day.
+pub fn Choice.clashes_with(self, other: Choice) -> Bool {
+  @day == other.day and (@case == other.case) != (@supervisor == other.supervisor)
+}
+
 // A case that has no entry in `teams` is open.
 pub type Term {
   pub readonly clinic: Clinic,
   pub readonly pairs: List<Pair>,
   pub readonly teams: Map<CaseId, Team>,
+  pub readonly choices: List<Choice>,
 }
   claim promises.is_tidy(@clinic)
   claim every pinned in @clinic.pinned_pairs { @pairs.has(pinned) }
@@ -31,13 +42,17 @@ pub type Term {
   claim every pair: Pair {
     every day: Date { promises.covers_the_day(@clinic, @teams, pair, day) }
   }
+  claim every it in @choices {
+    promises.may_attend(@clinic, @teams, it.case, it.day, it.supervisor)
+  }
+  claim promises.can_all_be_kept(@choices)
 
 // Returns a term in which only the pinned pairs are formed, and every case is open. The clinic is
 // tidied, since it may have come from a file.
 pub fn Term.new(clinic: Clinic) -> Term {
   var tidied = copy clinic
   tidied.tidy()
-  Term { pairs: tidied.pinned_pairs, clinic: tidied, teams: Map() }
+  Term { pairs: tidied.pinned_pairs, clinic: tidied, teams: Map(), choices: [] }
 }
 
 // Returns a term with as much of the plan as the rules allow, and leaves the other cases open. If
@@ -133,9 +148,79 @@ pub fn Term.staff(edit self, id: CaseId, team: Team) -> Bool {
   true
 }
 
-// Returns the term as it stands after an edit to the records. Each pair and team stays if it's
-// still allowed. If two hearings now clash, a pinned case keeps its team ahead of one that isn't,
-// and then a case that wasn't edited ahead of one that was.
+// Whether the rules let a supervisor attend a hearing, leaving aside the day's other hearings.
+fn Term.allows(self, choice: Choice) -> Bool {
+  claim result == promises.may_attend(@clinic, @teams, choice.case, choice.day, choice.supervisor)
+
+  team = @teams.get(choice.case) else return false
+  case = @clinic.cases[choice.case]
+  case.hearings.has(choice.day) and match fit_for(@clinic, choice.supervisor, case, choice.day) {
+    :barred => false
+    :if_own => choice.supervisor == team.supervisor
+    :free => true
+  }
+}
+
+// Returns the term with those of the choices that the rules allow, in place of its own. If two
+// clash, as in a file that was edited by hand, the earlier one stands.
+pub fn Term.with_choices(self, wanted: [Choice]) -> Term {
+  claim identical(result, Term { ..self, choices: result.choices })
+  claim every choice in result.choices { wanted.has(choice) }
+  claim if promises.can_all_be_kept(wanted) { promises.keeps_the_choices(wanted, result) }
+
+  var kept = List<Choice>()
+  for choice in wanted {
+    if @allows(choice) and not kept.any(it => it == choice or it.clashes_with(choice)) {
+      kept.push(choice)
+    }
+  }
+
+  Term { ..self, choices: kept }
+}
+
+pub fn Term.chosen_for(self, id: CaseId, day: Date) -> SupervisorId? {
+  @choices.first_where(it => it.is_for(id, day))?.supervisor
+}
+
+// Returns whom the director may choose for a hearing, including anyone she has chosen for it.
+pub fn Term.choosable(self, id: CaseId, day: Date) -> List<SupervisorId> {
+  claim every who: SupervisorId {
+    result.has(who) == promises.may_be_chosen(self, id, day, who)
+  }
+
+  @clinic.supervisors.keys().filter(
+    supervisor => @allows(Choice { case: id, day, supervisor })
+      and not @choices.any(it => it.day == day and it.supervisor == supervisor and it.case != id)
+  )
+}
+
+// Chooses who attends a hearing, or with none takes that choice off. Someone who can't be chosen
+// changes nothing.
+pub fn Term.choosing(self, id: CaseId, day: Date, chosen: SupervisorId?) -> Term {
+  claim identical(result, Term { ..self, choices: result.choices })
+  claim if chosen is some(who) and not promises.may_be_chosen(self, id, day, who) {
+    identical(result, self)
+  } else {
+    result.chosen_for(id, day) == chosen
+  }
+
+  // The harm: one choice undoes another.
+  claim every it: Choice {
+    (it.case, it.day) == (id, day) or result.choices.has(it) == @choices.has(it)
+  }
+
+  var choices = @choices.filter(it => not it.is_for(id, day))
+  if chosen is some(supervisor) {
+    if not @choosable(id, day).has(supervisor) { return self }
+    choices.push(Choice { case: id, day, supervisor })
+  }
+
+  Term { ..self, choices }
+}
+
+// Returns the term as it stands after an edit to the records. Each pair, team and choice stays if
+// it's still allowed. If two hearings now clash, a pinned case keeps its team ahead of one that
+// isn't, and then a case that wasn't edited ahead of one that was.
 pub fn Term.with_records(self, clinic: Clinic) -> Term {
   claim promises.keeps_the_records(clinic, result.clinic)
   claim every pair in @pairs {
@@ -157,6 +242,8 @@ pub fn Term.with_records(self, clinic: Clinic) -> Term {
       or not (result.teams.has(id) or promises.would_keep_rules(result, id, team))
   }
 
+  claim promises.keeps_the_choices(@choices, result)
+
   var ids = @teams.keys().filter(id => clinic.cases.has(id))
   ids.sort_by(id => (clinic.cases[id].pins.is_empty(), clinic.cases[id] != @clinic.cases[id]))
   plan = Plan { pairs: @pairs, teams: Map.of(ids, id => (id, @teams[id])) }
@@ -171,7 +258,7 @@ pub fn Term.with_records(self, clinic: Clinic) -> Term {
     promises.has_room_for(next, @teams, id, team)
   }
 
-  next
+  next.with_choices(@choices)
 }
 
 // Returns the term with only the teams of cases that have someone pinned to them.
@@ -195,18 +282,20 @@ pub fn Term.pinned_part(self) -> Term {
   next
 }
 
-pub data SavedTerm { clinic: Clinic, plan: Plan }
+pub data SavedTerm { clinic: Clinic, plan: Plan, choices: List<Choice> = [] }
 
 pub Term is Json
 
-// A saved term may have been edited by hand, so its pins and teams are checked again as it's
-// loaded.
+// A saved term may have been edited by hand, so its pins, teams and choices are checked again as
+// it's loaded.
 pub Term is StandIn {
   fn stand_in(self) -> SavedTerm {
-    SavedTerm { clinic: @clinic, plan: Plan { pairs: @pairs, teams: @teams } }
+    SavedTerm { clinic: @clinic, plan: Plan { pairs: @pairs, teams: @teams }, choices: @choices }
   }
 
-  fn from_stand_in(take saved: SavedTerm) -> Term? { Term.following(saved.clinic, saved.plan) }
+  fn from_stand_in(take saved: SavedTerm) -> Term? {
+    Term.following(saved.clinic, saved.plan).with_choices(saved.choices)
+  }
 }
 
 // A reload, a backup and the planner's worker all get the term that was saved.
@@ -215,6 +304,7 @@ pub proof fn reads_back(term: Term) {
     loaded is some(it)
       and identical(it.clinic, term.clinic)
       and (every id: CaseId { it.teams.get(id) == term.teams.get(id) })
+      and (every choice: Choice { it.choices.has(choice) == term.choices.has(choice) })
       and every pair: Pair { it.pairs.has(pair) == term.pairs.has(pair) }
   }
 }

@@ -107,3 +107,25 @@ test "after an edit, a pinned case keeps its team if it would with no unpinned c
   records.cases.retain((_, case) => case.pins != Pins {})
   expect edited.teams.filter((id, _) => records.cases.has(id)) == term.with_records(records).teams
 }
+
+test "a saved term loses choices that break a rule or clash with an earlier one" {
+  supervisors = [supervisor("Ruth"), supervisor("Sam", worked: ["Acme"], away: [3])]
+  cases = [
+    matter("Wren", heard: [2, 3]),
+    matter("Kite", parties: ["Acme"], heard: [2, 4]),
+    matter("Tern", heard: [5]),
+  ]
+  records = clinic_of([student("Ana"), student("Ben")], supervisors, cases)
+  term = term_of(records, [team_of(0, 1), team_of(0, 1)])
+  choices = [
+    (1, 4, 1), (0, 3, 1), (0, 9, 0), (2, 5, 0), (7, 2, 0), (0, 3, 7),  // None of these is allowed.
+    (0, 2, 0), (0, 2, 0), (0, 2, 1), (1, 2, 0), (1, 4, 0),
+  ].map(((id, day, who)) => Choice {
+    case: CaseId(id),
+    day: march(day),
+    supervisor: SupervisorId(who),
+  })
+
+  loaded = Term.from_stand_in(SavedTerm { ..term.stand_in(), choices })
+  expect loaded?.choices == [choices[6], choices[10]] and loaded?.teams == term.teams
+}
