@@ -2,22 +2,25 @@
 import json { Json }
 import locale
 import storage
+import time { Date }
 import worker
 import extra/undo { History }
 import widgets/toasts
 import ./example { example_term }
 import ./planning/placing
 import ./planning/planner
-import ./rules/clinic { CaseId, Clinic, Pair }
+import ./rules/changes
+import ./rules/clinic { CaseId, Clinic, Pair, SupervisorId }
 import ./rules/cover { Cover }
 import ./rules/lookalikes
-import ./rules/term { Plan, Term }
+import ./rules/term { Choice, Plan, Term }
+import ./views/wording { ended_choices_text }
 
 data Saved { term: Term, is_example: Bool = false }
 Saved is Json
 
-// The teams as they were written, before the rules have checked them.
-pub data Unchecked { plan: Plan }
+// The teams and choices as they were written, before the rules have checked them.
+pub data Unchecked { plan: Plan, choices: List<Choice> = [] }
 pub Unchecked is Json
 
 data UncheckedSaved { term: Unchecked }
@@ -102,6 +105,7 @@ pub action run_planner(from_scratch: Bool = false) {
 
   save_term(after)
   @last_run = Run { before, after }
+  warn_of_ended_choices(changes.ended_choices(before, after))
 }
 
 pub fn dismiss_run() { @last_run = none }
@@ -116,11 +120,18 @@ pub fn edit_records(make_edit: fn(edit Clinic)) {
 
 fn save_and_warn(next: Term) {
   opened = next.open_cases().filter(id => @term.teams.has(id))
+  ended = changes.ended_choices(@term, next)
   save_term(next)
+  warn_of_ended_choices(ended)
   if opened.is_empty() { return }
 
   code_names = locale.list(opened.map(id => next.clinic.cases[id].code_name))
   toasts.show("That change reopened {code_names}.", kind: :warning, duration: 10s)
+}
+
+fn warn_of_ended_choices(ended: [Choice], duration: Duration = 10s) {
+  if ended.is_empty() { return }
+  toasts.show(ended_choices_text(@clinic, ended), kind: :warning, duration: duration)
 }
 
 fn check_stored_teams() {
@@ -132,6 +143,9 @@ fn check_stored_teams() {
 
 // Follows the loading of a term. The notice stays, since she did nothing to make her expect one.
 pub fn warn_of_refused_teams(saved: Unchecked) {
+  ended = saved.choices.filter(it => @clinic.cases.has(it.case) and not @term.choices.has(it))
+  warn_of_ended_choices(ended, duration: 0s)
+
   opened = @term.open_cases().filter(id => saved.plan.teams.has(id))
   if opened.is_empty() { return }
 
@@ -147,6 +161,10 @@ pub fn warn_of_refused_teams(saved: Unchecked) {
 
 pub fn give_case(id: CaseId, pair: Pair) {
   if placing.give(@term, id, pair) is some(next) { save_and_warn(next) }
+}
+
+pub fn choose_attendant(id: CaseId, day: Date, chosen: SupervisorId?) {
+  save_term(@term.choosing(id, day, chosen))
 }
 
 pub fn replace_term(next: Term, is_example: Bool = false) { save(Saved { term: next, is_example }) }

@@ -1,7 +1,7 @@
 // What differs between the teams of two terms, so that nobody is moved without the director's
 // knowing.
 import ./clinic { CaseId, Pair, SupervisorId }
-import ./term { Team, Term }
+import ./term { Choice, Team, Term }
 
 pub type Change =
   | paired(Pair)
@@ -50,4 +50,25 @@ fn of_case(id: CaseId, before: Term, after: Term) -> List<Change> {
       found
     }
   }
+}
+
+// Returns the choices that a change has ended, apart from those that went with a hearing or a case
+// that was removed. If a case loses one day and gains another, a hearing's date has changed.
+pub fn ended_choices(before: Term, after: Term) -> List<Choice> {
+  claim every it in result { before.choices.has(it) and not after.choices.has(it) }
+
+  // The harm: a hearing that's still to be heard loses her choice, and she isn't told.
+  claim every it in before.choices {
+    if after.clinic.cases.get(it.case) is some(case) and not after.choices.has(it) {
+      result.has(it) or every day in case.hearings {
+        day != it.day and before.clinic.cases[it.case].hearings.has(day)
+      }
+    }
+  }
+
+  before.choices.filter(choice => {
+    days = after.clinic.cases.get(choice.case)?.hearings else return false
+    has_new_day = days.any(day => not before.clinic.cases[choice.case].hearings.has(day))
+    not after.choices.has(choice) and (days.has(choice.day) or has_new_day)
+  })
 }

@@ -2,7 +2,7 @@
 import icons { Icon }
 import locale
 import time { Date }
-import ../rules/clinic { CaseId }
+import ../rules/clinic { CaseId, SupervisorId }
 import ../state
 import ./screens
 import ./wording { excuse_text }
@@ -39,6 +39,24 @@ pub view Attendant(id: CaseId, day: Date) {
   </span>
 }
 
+pub view ChoiceSelect(id: CaseId, day: Date) {
+  if not state.term.teams.has(id) { return }
+
+  offered = state.term.choosable(id, day).map(it => (Int(it), state.clinic.supervisors[it].name))
+
+  <select
+    class="choice"
+    aria-label="Who attends {state.clinic.cases[id].code_name} on {locale.date(day)}"
+    value={state.term.chosen_for(id, day).map(it => Int(it))}
+    on.change={state.choose_attendant(id, day, value.map(it => SupervisorId(it)))}
+  >
+    <option value="">"No choice"</option>
+    for (who, name) in offered.sorted_by(person => person.1) key who {
+      <option value="{who}">{name}</option>
+    }
+  </select>
+}
+
 pub view CaseHearings(id: CaseId) {
   case = state.clinic.cases.get(id) else return
 
@@ -54,6 +72,7 @@ pub view CaseHearings(id: CaseId) {
           <Attendant id={id} day={day}/>
           if not reasons.is_empty() { <small>{reasons.join(" ")}</small> }
         </div>
+        <ChoiceSelect id={id} day={day}/>
       </li>
     }
   </ul>

@@ -1,8 +1,10 @@
-import test_tabs { BrowserTab, css, open_blank_tab }
-import ../rules/fixtures { matter, supervisor }
+import json
+import test_tabs { BrowserTab, becomes_true, css, open_blank_tab, open_tab }
+import ../rules/fixtures { clinic_of, march, matter, student, supervisor, team_of, term_of }
+import ../rules/term { Term }
 import ./pages {
-  attendants, cases_of, clashing_term, figures, go_to, kite, open_file, open_with, run_planner,
-  table_column, wren,
+  attendants, cases_of, choose, clashing_term, figures, go_to, kite, open_file, open_with,
+  run_planner, table_column, wren,
 }
 
 with test_tabs
@@ -122,4 +124,166 @@ test "a supervisor leaves their own hearing to a stand-in, if that covers one mo
   expect table_column(tab, 4)[..2].sorted() == ["Ruth", "Sam, standing in for Ruth"]
   go_to(tab, "Teams")
   expect figures(tab)[3] == "3 of 3"
+}
+
+const for_wren = "Who attends Wren on Mar 2, 2027"
+const for_kite = "Who attends Kite on Mar 2, 2027"
+const wren_notice = "Your choice of who attends Wren's hearing on Mar 2 has ended."
+const with_noor: List<Text> = ["Wren: Noor, standing in for Ruth", "Kite: Ruth"]
+
+fn offers(tab: BrowserTab, label: Str) -> List<Text> {
+  tab.texts(css("select[aria-label='{label}'] option:not([value=''])"))
+}
+
+fn notices(tab: BrowserTab) -> List<Text> {
+  tab.screen().lines().filter(line => line.contains(" ended.")).map(line => "{line}")
+}
+
+// Noor has been added, and chosen for Wren's hearing.
+fn chosen_term() -> Term {
+  var records = clashing_term().clinic
+  records.supervisors[SupervisorId(2)] = supervisor("Noor")
+  clashing_term().with_records(records).choosing(CaseId(0), march(2), SupervisorId(2))
+}
+
+fn edit_record(tab: BrowserTab, screen: Str, name: Str, field: Str, text: Str) {
+  go_to(tab, screen)
+  tab.click("Edit {name}")
+  tab.type(field, text)
+  tab.click("Save")
+}
+
+test "a choice lasts through a run, a plan from scratch, a reload and a backup" {
+  tab = open_with(clashing_term())
+  go_to(tab, "Supervisors")
+  tab.click("Add a supervisor")
+  tab.type("Full name", "Noor")
+  tab.click("Save")
+  go_to(tab, "Hearings")
+  expect offers(tab, for_kite) == ["Noor", "Ruth", "Sam"]
+  tab.type(for_wren, "Noor")
+  expect attendants(tab) == with_noor and offers(tab, for_kite) == ["Ruth", "Sam"]
+
+  go_to(tab, "Teams")
+  run_planner(tab)
+  tab.click("Hide")
+  tab.click("Plan from scratch")
+  expect becomes_true(30s, () => tab.count(css(".report")) == 1)
+  expect attendants(tab) == with_noor and notices(tab) == []
+  tab.reload()
+  expect attendants(tab) == with_noor and notices(tab) == []
+
+  choose(tab, "Download a backup")
+  other = open_tab("/", browser: "laptop")
+  open_file(other, tab.downloads()[0].body)
+  expect attendants(other) == with_noor and offers(other, for_kite) == ["Ruth", "Sam"]
+  expect other.texts(css(".choice option:checked")) == ["Noor", "No choice"]
+}
+
+test "a choice ends with a notice when its supervisor is no longer allowed, until an Undo" {
+  (field, text) = each(
+    ("Day away 1", "2027-03-02"),
+    ("Past employers and other ties", "Dell"),
+    ("Past employers and other ties", "Dell Foods"),
+  )
+
+  tab = open_with(chosen_term())
+  edit_record(tab, "Supervisors", "Noor", field, text)
+  expect tab.is_visible(wren_notice)
+  go_to(tab, "Teams")
+  expect figures(tab)[0] == "2 of 2"
+  go_to(tab, "Hearings")
+  expect table_column(tab, 4).sorted() == ["Ruth", "Sam, standing in for Ruth"]
+  expect offers(tab, for_wren) == ["Ruth", "Sam"]
+  tab.click("Undo")
+  expect attendants(tab) == with_noor
+  expect tab.texts(css(".choice option:checked")) == ["Noor", "No choice"]
+}
+
+type Ending = supervisor_removed | date_changed | reopened | hearing_removed | case_removed
+
+test "a choice ends with its supervisor, date or team, and goes in silence with its hearing" {
+  ending = each(Ending.all)
+  tab = open_with(chosen_term())
+  match ending {
+    :date_changed => edit_record(tab, "Cases", "Wren", "Hearing 1", "2027-03-03")
+    :reopened => edit_record(tab, "Students", "Ana", "Past employers and other ties", "Dell")
+    :hearing_removed => edit_record(tab, "Cases", "Wren", "Hearing 1", "")
+    :supervisor_removed | :case_removed => {
+      go_to(tab, if ending == :case_removed { "Cases" } else { "Supervisors" })
+      tab.click(if ending == :case_removed { "Remove Wren" } else { "Remove Noor" })
+      tab.click("Remove")
+    }
+  }
+
+  is_told = ending is not (:hearing_removed | :case_removed)
+  expect tab.is_visible(wren_notice) == is_told and notices(tab).size == Int(is_told)
+  expect tab.stored(:local, "clinic") is some(saved) and saved.contains(`"choices":[]`)
+  tab.click("Undo")
+  expect attendants(tab) == with_noor
+}
+
+test "a choice comes before covering the most hearings, until it's taken off" {
+  tab = open_with(clashing_term(sam: supervisor("Sam", worked: ["Acme"])))
+  go_to(tab, "Hearings")
+  expect offers(tab, for_kite) == ["Ruth"]
+  tab.type(for_wren, "Ruth")
+  expect attendants(tab) == ["Wren: Ruth", "Kite: No supervisor"] and offers(tab, for_kite) == []
+  expect table_column(tab, 5) == ["", "Ruth is at Wren's hearing. Sam is conflicted."]
+
+  go_to(tab, "Teams")
+  tab.click("Wren")
+  tab.type(for_wren, "No choice")
+  tab.click("Close")
+  expect attendants(tab) == ["Wren: Sam, standing in for Ruth", "Kite: Ruth"] and notices(tab) == []
+  tab.click("Undo")
+  expect attendants(tab) == ["Wren: Ruth", "Kite: No supervisor"]
+}
+
+test "a choice lasts when its case is given to another pair" {
+  term = clashing_term()
+  var records = copy term.clinic
+  records.cases[CaseId(0)].pins.students = []
+  tab = open_with(term.with_records(records).choosing(CaseId(0), march(2), SupervisorId(1)))
+  tab.click("Wren")
+  tab.click("Give and pin to Cy & Di")
+  expect tab.texts(css(".standing strong")) == ["Cy & Di, under Ruth"]
+  expect tab.texts(css(".choice option:checked")) == ["Sam"] and notices(tab) == []
+}
+
+// Lark is pinned to Ana and Ben, who have only Ben to send on March 2.
+test "a run that reopens a case says that its choice has ended" {
+  cases = [matter("Wren", needs: ["Thai"], heard: [2]), matter("Lark", heard: [2], pinned: [0, 1])]
+  students = [student("Ana", speaks: ["Thai"], exams: [2]), student("Ben")]
+  term = term_of(clinic_of(students, [supervisor("Ruth")], cases), [team_of(0, 1)])
+  tab = open_with(term.choosing(CaseId(0), march(2), SupervisorId(0)))
+  run_planner(tab)
+  expect cases_of(tab, "Ana & Ben") == ["Lark"] and tab.is_visible(wren_notice)
+}
+
+test "a saved choice that breaks a rule isn't dropped in silence" {
+  saved = json.encode(chosen_term()).replace(`"Noor","employers":[]`, `"Noor","employers":["Dell"]`)
+  tab = open_blank_tab()
+  tab.store(:local, "clinic", `{"term":` + saved + `}`)
+  tab.visit("/")
+  expect tab.is_visible(wren_notice)
+}
+
+test "two tabs can't choose one supervisor for two hearings on a day" {
+  tab = open_with(clashing_term())
+  other = open_tab("/")
+  for each_tab in [tab, other] { go_to(each_tab, "Hearings") }
+  tab.type(for_wren, "Sam")
+  expect offers(other, for_kite) == ["Ruth"]
+  other.type(for_kite, "Ruth")
+  expect tab.texts(css(".choice option:checked")) == ["Sam", "Ruth"]
+}
+
+test "a choice in the example is work that isn't replaced without asking" {
+  tab = open_tab("/")
+  tab.click("Junco")
+  tab.type("Who attends Junco on Apr 27, 2027", "Marcus Bell")
+  tab.click("Close")
+  choose(tab, "Start an empty clinic")
+  expect tab.is_visible("Replace this clinic?")
 }

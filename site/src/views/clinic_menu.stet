@@ -54,7 +54,8 @@ action show_example() {
 
 // Asks first, unless there's no work to lose.
 pub fn may_replace_clinic() -> Bool {
-  if state.clinic == Clinic {} or state.clinic == example_term.clinic { return true }
+  is_untouched_example = state.clinic == example_term.clinic and state.term.choices.is_empty()
+  if state.clinic == Clinic {} or is_untouched_example { return true }
   await dialog.confirm(
     "Replace this clinic?",
     detail: "Undo can bring it back until you close or reload the page.",

@@ -6,7 +6,7 @@ import ../rules/clinic { CaseId }
 import ../rules/docket { Hearing }
 import ../rules/eligibility { is_free }
 import ../state
-import ./attendance { Attendant, attendant_text, excuses }
+import ./attendance { Attendant, ChoiceSelect, attendant_text, excuses }
 import ./calendar { Calendar }
 import ./case_sheet { CaseLink }
 
@@ -44,6 +44,7 @@ pub view Hearings() {
     column("attending", "Free to attend", cell_class: "wrap"),
     column("supervisor", "Supervisor", cell_class: "wrap"),
     column("notes", "Notes", sortable: false, cell_class: "wrap"),
+    column("choice", "Your choice", sortable: false, has_data: false),
   ]
   live table = data_table.table(
     @rows,
@@ -67,6 +68,7 @@ pub view Hearings() {
         "code_name" => <CaseLink id={CaseId(row.case)}/>
         "attending" if row.attending.is_empty() => <span class="badge warning">"Nobody yet"</span>
         "supervisor" => <Attendant id={CaseId(row.case)} day={row.day}/>
+        "choice" => <ChoiceSelect id={CaseId(row.case)} day={row.day}/>
         else => "{@table.cell_text(row, field)}"
       }
     }

@@ -7,7 +7,7 @@ import ../rules/clinic { Case, Clinic, Pair, StudentId, SupervisorId }
 import ../rules/cover { Excuse }
 import ../rules/names { Name }
 import ../rules/obstacles { Blocker, Obstacle, barred_by }
-import ../rules/term { Team }
+import ../rules/term { Choice, Team }
 
 pub fn short_date(day: Date) -> Text { locale.date(day, :month_and_day) }
 
@@ -90,5 +90,14 @@ pub fn excuse_text(clinic: Clinic, supervisor: SupervisorId, excuse: Excuse) -> 
     :conflicted => "{name} is conflicted."
     :unanswered => awaited_text(name)
     :elsewhere(id) => "{name} is at {clinic.cases[id].code_name}'s hearing."
+  }
+}
+
+pub fn ended_choices_text(clinic: Clinic, ended: [Choice]) -> Text {
+  hearings = locale.list(ended.map(it => "{clinic.cases[it.case].code_name}'s hearing on {short_date(it.day)}"))
+  if ended.size == 1 {
+    "Your choice of who attends {hearings} has ended."
+  } else {
+    "Your choices of who attends {hearings} have ended."
   }
 }
