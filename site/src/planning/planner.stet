@@ -7,7 +7,7 @@ import ../rules/obstacles { obstacles }
 import ../rules/promises {
   allows_nothing_new, awaits_no_answer, keeps_the_choices, newcomers_are_clear, would_keep_rules,
 }
-import ../rules/term { Plan, Team, Term }
+import ../rules/term { Choice, Plan, Team, Term }
 import ./seating { choose_pairs }
 import ./supervision { choose_supervisors }
 
@@ -43,7 +43,10 @@ pub fn rerun(term: Term, steps: Size = 8000, from_scratch: Bool = false) -> Term
     }
   }
 
-  next = settle(start, propose(start, steps, minds_changes: not from_scratch)).with_choices(term.choices)
+  next = settle(
+    start,
+    propose(start, steps, minds_changes: not from_scratch, choices: term.choices),
+  ).with_choices(term.choices)
   prove every id, case in next.clinic.cases {
     if not next.teams.has(id) {
       if obstacles(next, case) returns found { not found.is_empty() }
@@ -143,7 +146,15 @@ fn offer_to_everyone(edit term: Term, start: Term, id: CaseId) {
   _ = term.staff(id, Team { pair, supervisor })
 }
 
-fn propose(start: Term, steps: Size, minds_changes: Bool = true) -> Plan {
+fn propose(
+  start: Term,
+  steps: Size,
+  minds_changes: Bool = true,
+  choices: List<Choice> = [],
+) -> Plan {
   pairing = choose_pairs(start, steps, minds_changes: minds_changes)
-  Plan { pairs: pairing.pairs, teams: choose_supervisors(start, pairing, steps / 4, minds_changes) }
+  Plan {
+    pairs: pairing.pairs,
+    teams: choose_supervisors(start, pairing, choices, steps / 4, minds_changes),
+  }
 }

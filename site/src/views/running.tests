@@ -2,14 +2,16 @@ import test_tabs { css, open_tab, wait }
 import ../rules/clinic { CaseId }
 import ../rules/fixtures { clinic_of, matter, student, supervisor, team_of, term_of }
 import ../rules/term { Term }
-import ./pages { cases_of, figures, open_cases, open_with, run_planner, small_term }
+import ./pages {
+  cases_of, figures, open_cases, open_with, run_planner, small_term, small_term_without_clash,
+}
 
 with test_tabs
 
 fn with_new_case() -> Term {
-  var records = small_term().clinic
+  var records = small_term_without_clash().clinic
   records.cases[CaseId(4)] = matter("Swift", hours: 10)
-  small_term().with_records(records)
+  small_term_without_clash().with_records(records)
 }
 
 // Handing Wren to Sam gives each supervisor 50 hours, and takes Ana away from Kite's supervisor.

@@ -1,0 +1,55 @@
+// The days of hearings, boiled down for the search that chooses supervisors. Here a case or a
+// supervisor is known by its position.
+import time { Date }
+import ../rules/clinic { CaseId, Clinic }
+import ../rules/cover { fits_for }
+import ../rules/matching { Fit }
+import ../rules/term { Choice }
+
+// `duties` are the cases that are heard that day, and `fits` has a row for each.
+pub data CourtDay { duties: List<Int>, fits: List<List<Fit>>, most_covered: Int }
+
+// Each stand-in is a case and the supervisor who attends it.
+pub data Outcome { unsupervised: Int, stand_ins: List<(Int, Int)> = [] }
+
+pub fn of_cases(clinic: Clinic, ids: [CaseId], choices: [Choice]) -> List<CourtDay> {
+  // This is the order that Cover goes by, so ties go as the page will show them.
+  var heard = Map<Date, List<Int>>()
+  for id, case in clinic.cases {
+    position = ids.find(id) else continue
+    for day in case.hearings { heard.get_or_insert(day, []).push(position) }
+  }
+
+  heard.map((day, duties) => {
+    fits = duties.map(duty => fits_for(clinic, choices, ids[duty], day))
+    var on_hand = 0
+    for supervisor in 0..clinic.supervisors.size {
+      on_hand += Int(fits.any(row => row[supervisor] != :barred))
+    }
+
+    CourtDay { duties, fits, most_covered: min(duties.size, on_hand) }
+  })
+}
+
+// `chosen` has each case's own supervisor.
+pub fn CourtDay.outcome(self, chosen: [Int], supervisor_count: Size) -> Outcome {
+  owners = @duties.map(duty => chosen[duty])
+
+  // On most days there's nothing for a stand-in to add, which is far quicker to see.
+  var at_own = List<Int>()
+  for at, owner in owners {
+    if @fits[at][owner] != :barred and not at_own.has(owner) { at_own.push(owner) }
+  }
+
+  if at_own.size == @most_covered { return Outcome { unsupervised: owners.size - at_own.size } }
+
+  var outcome = Outcome { unsupervised: 0 }
+  for at, seat in matching.best(@fits, owners, supervisor_count) {
+    match seat {
+      none => outcome.unsupervised += 1
+      some(supervisor) => if supervisor != owners[at] { outcome.stand_ins.push((@duties[at], supervisor)) }
+    }
+  }
+
+  outcome
+}

@@ -1,0 +1,113 @@
+import ../rules/clinic { Student, SupervisorId }
+import ../rules/cover { Cover, staffed_hearings }
+import ../rules/drawn { busy_term, with_some_choices }
+import ../rules/fixtures { clinic_of, march, matter, student, supervisor, team_of, term_of }
+import ../rules/term { Plan }
+import ../rules/trails
+import ./planner { rerun }
+
+// Returns how many hearings have no supervisor, and how many have a stand-in.
+fn shortfall(term: Term) -> (Int, Int) {
+  cover = Cover(term)
+  stand_ins = staffed_hearings(term)
+    .count(((id, day)) => cover.at(id, day) is some(who) and who != term.teams[id].supervisor)
+  (cover.gaps(term).size, stand_ins)
+}
+
+// The slow model tries every supervisor who may have each case, and keeps every choice.
+fn least_shortfall(term: Term, teams: Map<CaseId, Team>, ids: [CaseId]) -> (Int, Int)? {
+  if ids.is_empty() {
+    next = Term.following(term.clinic, Plan { pairs: term.pairs, teams }).with_choices(term.choices)
+    is_whole = next.teams.size == teams.size and next.choices == term.choices
+    return if is_whole { shortfall(next) } else { none }
+  }
+
+  found = term.clinic.supervisors.keys().filter_map(who => {
+    if not Hold.on(term, ids[0]).allows_supervisor(who) { return none }
+    var others = copy teams
+    others[ids[0]].supervisor = who
+    least_shortfall(term, others, ids[1..])
+  })
+
+  found.min()
+}
+
+test "a run needs as few stand-ins as trying every supervisor would, and keeps each choice" {
+  set_time_limit(120s)
+  seed = each(0..60)
+  before = if seed % 2 == 0 { busy_term(seed) } else { with_some_choices(busy_term(seed), seed) }
+  after = rerun(before, steps: 1000)
+  expect after.choices == before.choices
+  expect shortfall(after) == least_shortfall(after, after.teams, after.teams.keys())
+}
+
+test "however short the search, a rerun ends no choice" (seed: u32) {
+  before = with_some_choices(busy_term(seed), seed)
+  expect rerun(before, steps: 10).choices == before.choices
+}
+
+fn two_pairs() -> List<Student> { ["Ana", "Ben", "Cy", "Di"].map(name => student(name)) }
+
+test "a supervisor who is chosen despite a near match keeps the case, unless it's given out anew" {
+  supervisors = [supervisor("Ruth", worked: ["Acme Foods"], away: [3, 4]), supervisor("Sam")]
+  cases = [matter("Kite", parties: ["Acme"], heard: [2, 3, 4])]
+  term = term_of(clinic_of(two_pairs(), supervisors, cases), [team_of(0, 1)])
+  expect rerun(term, steps: 200).teams[CaseId(0)].supervisor == SupervisorId(1)
+
+  chosen = term.choosing(CaseId(0), march(2), SupervisorId(0))
+  expect chosen.choices.size == 1 and rerun(chosen, steps: 200) == chosen
+  anew = rerun(chosen, steps: 200, from_scratch: true)
+  expect anew.teams[CaseId(0)].supervisor == SupervisorId(1) and anew.choices == []
+}
+
+test "a plan from scratch keeps the choices of unpinned cases, and plans around them" {
+  cases = [matter("Wren", heard: [2]), matter("Kite", heard: [2])]
+  records = clinic_of(two_pairs(), [supervisor("Ruth"), supervisor("Sam")], cases)
+  who = SupervisorId(each(0, 1))
+  before = term_of(records, [team_of(0, 1), team_of(2, 3)]).choosing(CaseId(0), march(2), who)
+  after = rerun(before, steps: 200, from_scratch: true)
+  expect after.choices == before.choices and after.teams[CaseId(0)].supervisor == who
+  expect shortfall(after) == (0, 0)
+}
+
+fn screens_in(term: Term) -> Int {
+  trails.follow_all(term, Cover(term)).count(trail => trail.needs_screen())
+}
+
+// Sam has to stand in at Wren, so Kite needs a screen if it shares Wren's supervisor.
+test "a screen that a stand-in would bring is avoided, at the cost of even hours" {
+  supervisors = [
+    supervisor("Ruth", away: [2]),
+    supervisor("Sam", worked: ["Acme"]),
+    supervisor("Tom", away: [2]),
+  ]
+  cases = [
+    matter("Wren", heard: [2], pinned: [0, 1], pinned_supervisor: 0),
+    matter("Kite", parties: ["Acme"], pinned: [2, 3]),
+    matter("Lark", hours: 20, pinned: [2, 3], pinned_supervisor: 2),
+  ]
+
+  before = term_of(clinic_of(two_pairs(), supervisors, cases), [
+    team_of(0, 1),
+    team_of(2, 3),
+    team_of(2, 3, under: 2),
+  ])
+  expect screens_in(before) == 1 and screens_in(rerun(before, steps: 200)) == 0
+}
+
+// Only Sam can have Lark without a stand-in, but he's also on Wren, where Ana is conflicted.
+test "a screen is accepted to save a stand-in" {
+  students = [student("Ana", worked: ["Acme"])] + two_pairs()[1..]
+  supervisors = [supervisor("Ruth", away: [2]), supervisor("Sam"), supervisor("Tom", away: [3])]
+  cases = [
+    matter("Wren", parties: ["Acme"], pinned: [2, 3], pinned_supervisor: 1),
+    matter("Lark", heard: [2, 3], pinned: [0, 1]),
+  ]
+
+  teams = [team_of(2, 3, under: 1), team_of(0, 1)]
+  before = term_of(clinic_of(students, supervisors, cases), teams)
+    .choosing(CaseId(1), march(2), SupervisorId(2))
+  expect (shortfall(before), screens_in(before)) == ((0, 1), 0)
+  after = rerun(before.with_choices([]), steps: 200)
+  expect (shortfall(after), screens_in(after)) == ((0, 0), 1)
+}
