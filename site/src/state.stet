@@ -160,7 +160,7 @@ pub fn warn_of_refused_teams(saved: Unchecked) {
 }
 
 pub fn give_case(id: CaseId, pair: Pair) {
-  if placing.give(@term, id, pair) is some(next) { save_and_warn(next) }
+  if placing.give(@term, @cover, id, pair) is some(next) { save_and_warn(next) }
 }
 
 pub fn choose_attendant(id: CaseId, day: Date, chosen: SupervisorId?) {

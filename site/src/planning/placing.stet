@@ -1,6 +1,7 @@
 // The director's own choice of a pair for one case.
 import time { Date }
-import ../rules/clinic { CaseId, Pair }
+import ../rules/clinic { Case, CaseId, Pair, SupervisorId }
+import ../rules/cover { Cover }
 import ../rules/eligibility { supervisor_qualifies }
 import ../rules/holds { Hold }
 import ../rules/promises
@@ -8,8 +9,9 @@ import ../rules/term { Team, Term }
 import ../rules/workload
 
 // Gives a case to a pair and pins it to them, or returns none if the rules don't allow that. The
-// case keeps its supervisor, and one that was open gets the least busy who qualifies.
-pub fn give(term: Term, id: CaseId, pair: Pair) -> Term? {
+// case keeps its supervisor, and one that was open gets the least busy who qualifies. `cover` is
+// the term's, and says who is busy on its hearing days.
+pub fn give(term: Term, cover: Cover, id: CaseId, pair: Pair) -> Term? {
   claim if result is some(next) {
     next.teams.get(id)?.pair == pair
       and next.clinic.cases[id].pins.students == [pair.first, pair.second]
@@ -35,7 +37,7 @@ pub fn give(term: Term, id: CaseId, pair: Pair) -> Term? {
 
   able = term.clinic.supervisors.keys()
     .filter(it => supervisor_qualifies(term.clinic, it, case) and hold.allows_supervisor(it))
-  least_busy = try able.min_by(it => workload.of_supervisor(term, it).hours)
+  least_busy = try able.min_by(it => busyness(term, cover, case, it))
   team = Team { pair, supervisor: term.teams.get(id)?.supervisor else least_busy }
 
   var records = copy term.clinic
@@ -53,4 +55,20 @@ pub fn give(term: Term, id: CaseId, pair: Pair) -> Term? {
   }
 
   if next.staff(id, team) { next.with_choices(term.choices) } else { none }
+}
+
+// Returns how many of a case's hearing days the supervisor is tied up on, how many they stand in on
+// where someone else might, and their hours. Each matters more than those after it.
+fn busyness(term: Term, cover: Cover, case: Case, who: SupervisorId) -> (Int, Int, Int) {
+  var tied_up = 0, standing_in = 0
+  for day in case.hearings {
+    if cover.attended_by(who, day) is some(other) {
+      is_tied = term.teams[other].supervisor == who or term.chosen_for(other, day) == who
+      if is_tied { tied_up += 1 } else { standing_in += 1 }
+    } else if term.clinic.supervisors[who].days_away.has(day) {
+      tied_up += 1
+    }
+  }
+
+  (tied_up, standing_in, workload.of_supervisor(term, who).hours)
 }

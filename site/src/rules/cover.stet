@@ -26,6 +26,10 @@ pub fn Cover.new(term: Term) -> Cover {
 pub fn Cover.on(self, day: Date) -> Attendance { @days.get(day) else Map() }
 pub fn Cover.at(self, id: CaseId, day: Date) -> SupervisorId? { @days.get(day)?.get(id) }
 
+pub fn Cover.attended_by(self, who: SupervisorId, day: Date) -> CaseId? {
+  @on(day).keys().first_where(id => @at(id, day) == who)
+}
+
 // Returns the hearings of staffed cases that no supervisor attends.
 pub fn Cover.gaps(self, term: Term) -> List<(CaseId, Date)> {
   claim every id: CaseId {
@@ -99,6 +103,7 @@ pub fn Cover.excuse(self, term: Term, id: CaseId, day: Date, supervisor: Supervi
     return :unanswered
   }
 
-  other = @on(day).keys().first_where(it => @at(it, day) == supervisor)
-  :elsewhere(other else panic("a supervisor who could attend isn't left idle"))
+  :elsewhere(
+    @attended_by(supervisor, day) else panic("a supervisor who could attend isn't left idle")
+  )
 }

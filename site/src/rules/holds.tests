@@ -2,6 +2,7 @@
 import ../planning/placing
 import ../planning/planner
 import ./clinic { CaseId, Pins }
+import ./cover { Cover }
 import ./drawn { doubtful_clinic, haphazard_term }
 import ./eligibility { supervisor_qualifies }
 import ./lookalikes
@@ -40,7 +41,7 @@ test "nor can the director give it to them" {
   before = haphazard_term(doubtful_clinic(seed), seed)
   for id, _ in before.clinic.cases {
     for pair in before.pairs {
-      if placing.give(before, id, pair) is some(after) {
+      if placing.give(before, Cover(before), id, pair) is some(after) {
         expect given_too_soon(before, after) == []
       }
     }
@@ -58,7 +59,7 @@ test "a case can be given to any pair that the rules allow and the page isn't as
       )
     for pair in term.pairs.filter(it => term.teams.get(id)?.pair != it) {
       is_clear = not pair.members().any(it => asked.has(:student(it)))
-      expect (placing.give(term, id, pair) is not none)
+      expect (placing.give(term, Cover(term), id, pair) is not none)
         == (term.can_take(pair, case) and is_clear and has_supervisor)
     }
   }

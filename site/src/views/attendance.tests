@@ -287,3 +287,30 @@ test "a choice in the example is work that isn't replaced without asking" {
   choose(tab, "Start an empty clinic")
   expect tab.is_visible("Replace this clinic?")
 }
+
+// Sam has 100 hours to Ruth's 10, and she has Wren's hearing on March 2.
+test "a run and Give and pin both prefer a supervisor who is free to one with fewer hours" {
+  set_time_limit(120s)
+  (day, away, pinned, chosen, stand_ins): (Int, Int, Int?, Text, Int) = each(
+    (2, 9, none, "Sam", 0),
+    (3, 9, none, "Ruth", 0),
+    (3, 3, none, "Sam", 0),
+    (2, 9, some(0), "Ruth", 1),
+  )
+
+  cases = [
+    wren(),
+    matter("Kite", parties: ["Acme"], heard: [day], pinned_supervisor: pinned),
+    matter("Lark", hours: 100, pinned: [0, 1], pinned_supervisor: 1),
+  ]
+
+  tab = open_with(clashing_term(ruth: supervisor("Ruth", away: [away]), cases: cases))
+  is_run = each(true, false)
+  if is_run { run_planner(tab) }
+  tab.click("Kite")
+  if not is_run { tab.click("Give and pin to Cy & Di") }
+  expect tab.texts(css(".standing strong")) == ["Cy & Di, under {chosen}"]
+  tab.click("Close")
+  expect figures(tab)[3] == "2 of 2"
+  expect attendants(tab).count(line => line.contains("standing in")) == stand_ins
+}

@@ -105,7 +105,7 @@ view Verdict(id: CaseId, case: Case, pair: Pair) {
     </div>
     if has_it {
       <span class="badge success">"Has it"</span>
-    } else if placing.give(state.term, id, pair) is not none {
+    } else if placing.give(state.term, state.cover, id, pair) is not none {
       <button
         class="small"
         aria-label="Give and pin to {name}"
