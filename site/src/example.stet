@@ -24,8 +24,9 @@ const students = [
   student("Luis Ortega", [], ["Spanish"], [(3, 9), (4, 28)]),
 ]
 
+// Ruth is pinned to Junco and away for its first hearing, so someone has to stand in.
 const supervisors = [
-  Supervisor { name: "Ruth Adler", employers: [Name("Pike & Dunn LLP")] },
+  Supervisor { name: "Ruth Adler", employers: [Name("Pike & Dunn LLP")], days_away: in_spring([(2, 9)]) },
   Supervisor { name: "Marcus Bell", employers: [Name("City Housing Authority")] },
   Supervisor { name: "Noor Siddiqui" },
 ]

@@ -314,3 +314,11 @@ test "a run and Give and pin both prefer a supervisor who is free to one with fe
   expect figures(tab)[3] == "2 of 2"
   expect attendants(tab).count(line => line.contains("standing in")) == stand_ins
 }
+
+test "the example has a day away that needs a stand-in, even after a run" {
+  tab = open_tab("/")
+  if each(false, true) { run_planner(tab) }
+  expect tab.count(css(".gap-alert")) == 0
+  [line] = attendants(tab).filter(it => it.contains("standing in")) else panic("not one stand-in")
+  expect line.starts_with("Junco: ") and line.ends_with(", standing in for Ruth Adler")
+}
