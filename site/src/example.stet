@@ -26,7 +26,11 @@ const students = [
 
 // Ruth is pinned to Junco and away for its first hearing, so someone has to stand in.
 const supervisors = [
-  Supervisor { name: "Ruth Adler", employers: [Name("Pike & Dunn LLP")], days_away: in_spring([(2, 9)]) },
+  Supervisor {
+    name: "Ruth Adler",
+    employers: [Name("Pike & Dunn LLP")],
+    days_away: in_spring([(2, 9)]),
+  },
   Supervisor { name: "Marcus Bell", employers: [Name("City Housing Authority")] },
   Supervisor { name: "Noor Siddiqui" },
 ]

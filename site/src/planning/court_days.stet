@@ -47,7 +47,9 @@ pub fn CourtDay.outcome(self, chosen: [Int], supervisor_count: Size) -> Outcome 
   for at, seat in matching.best(@fits, owners, supervisor_count) {
     match seat {
       none => outcome.unsupervised += 1
-      some(supervisor) => if supervisor != owners[at] { outcome.stand_ins.push((@duties[at], supervisor)) }
+      some(supervisor) => if supervisor != owners[at] {
+        outcome.stand_ins.push((@duties[at], supervisor))
+      }
     }
   }
 

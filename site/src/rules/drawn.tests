@@ -105,11 +105,20 @@ pub fn busy_clinic(seed: Int) -> Clinic {
 
   supervisors = List.filled_by(
     2 + rng.below(3),
-    n => supervisor("Supervisor {n}", worked: some_of(firms, 0.4, edit rng), away: some_of(days, 0.2, edit rng)),
+    n => supervisor(
+      "Supervisor {n}",
+      worked: some_of(firms, 0.4, edit rng),
+      away: some_of(days, 0.2, edit rng),
+    ),
   )
   cases = List.filled_by(
     5,
-    n => matter("Case {n}", hours: 10 + rng.below(90), parties: some_of(firms, 0.35, edit rng), heard: some_of(days, 0.55, edit rng)),
+    n => matter(
+      "Case {n}",
+      hours: 10 + rng.below(90),
+      parties: some_of(firms, 0.35, edit rng),
+      heard: some_of(days, 0.55, edit rng),
+    ),
   )
 
   var records = clinic_of(List.filled_by(6, n => student("Student {n}")), supervisors, cases)

@@ -314,7 +314,13 @@ pub spec fn newcomers_are_clear(before: Term, id: CaseId, team: Team) -> Bool {
 
 // The case is staffed and heard that day, and the supervisor is neither away nor conflicted. Unless
 // it's their own case, they have no unanswered near match with it.
-pub spec fn may_attend(clinic: Clinic, teams: Map<CaseId, Team>, id: CaseId, day: Date, who: SupervisorId) -> Bool {
+pub spec fn may_attend(
+  clinic: Clinic,
+  teams: Map<CaseId, Team>,
+  id: CaseId,
+  day: Date,
+  who: SupervisorId,
+) -> Bool {
   team = teams.get(id) else return false
   case = clinic.cases.get(id) else return false
   supervisor = clinic.supervisors.get(who) else return false
@@ -328,7 +334,9 @@ pub spec fn may_attend(clinic: Clinic, teams: Map<CaseId, Team>, id: CaseId, day
 pub spec fn can_all_be_kept(choices: [Choice]) -> Bool {
   every one in choices {
     every other in choices {
-      if one.day == other.day and (one.case == other.case or one.supervisor == other.supervisor) { one == other }
+      if one.day == other.day and (one.case == other.case or one.supervisor == other.supervisor) {
+        one == other
+      }
     }
   }
 }
@@ -336,7 +344,8 @@ pub spec fn can_all_be_kept(choices: [Choice]) -> Bool {
 // The term has just those of the choices that the rules still allow.
 pub spec fn keeps_the_choices(made: [Choice], term: Term) -> Bool {
   every it: Choice {
-    term.choices.has(it) == (made.has(it) and may_attend(term.clinic, term.teams, it.case, it.day, it.supervisor))
+    term.choices.has(it)
+      == (made.has(it) and may_attend(term.clinic, term.teams, it.case, it.day, it.supervisor))
   }
 }
 
@@ -348,10 +357,11 @@ pub spec fn may_be_chosen(term: Term, id: CaseId, day: Date, who: SupervisorId) 
 
 // The director's choices are kept, and everyone attends a hearing that they may, and no second one.
 pub spec fn is_sound_attendance(term: Term, day: Date, attending: Attendance) -> Bool {
-  (every it in term.choices { it.day != day or attending.get(it.case) == it.supervisor }) and every id, who in attending {
-    may_attend(term.clinic, term.teams, id, day, who)
-      and every other, it in attending { other == id or it != who }
-  }
+  (every it in term.choices { it.day != day or attending.get(it.case) == it.supervisor })
+    and every id, who in attending {
+      may_attend(term.clinic, term.teams, id, day, who)
+        and every other, it in attending { other == id or it != who }
+    }
 }
 
 pub spec fn with_own_supervisor(term: Term, attending: Attendance) -> Int {
@@ -363,9 +373,10 @@ pub spec fn with_own_supervisor(term: Term, attending: Attendance) -> Int {
 pub spec fn is_best_attendance(term: Term, day: Date, attending: Attendance) -> Bool {
   is_sound_attendance(term, day, attending) and every other: Attendance {
     if is_sound_attendance(term, day, other) {
-      other.size <= attending.size and if other.size == attending.size {
-        with_own_supervisor(term, other) <= with_own_supervisor(term, attending)
-      }
+      other.size <= attending.size
+        and if other.size == attending.size {
+          with_own_supervisor(term, other) <= with_own_supervisor(term, attending)
+        }
     }
   }
 }

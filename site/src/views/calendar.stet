@@ -46,7 +46,11 @@ view Day(day: Date) {
     []
   }
 
-  notes = heard.map((id, case) => if is_gap(id, day) { "{case.code_name} (no supervisor)" } else { case.code_name }) + exams
+  notes = heard.map((id, case) => if is_gap(id, day) {
+    "{case.code_name} (no supervisor)"
+  } else {
+    case.code_name
+  }) + exams
 
   <span
     class="day"

@@ -2,7 +2,9 @@
 import json
 import test_tabs { BrowserTab, becomes_true, css, open_blank_tab, role }
 import ../rules/clinic { Case, CaseId, Supervisor }
-import ../rules/fixtures { clinic_of, march, matter, pair_of, student, supervisor, team_of, term_of }
+import ../rules/fixtures {
+  clinic_of, march, matter, pair_of, student, supervisor, team_of, term_of,
+}
 import ../rules/term { Term }
 
 // Ana and Ben have Wren under Ruth and Lark under Sam. Cy and Di have Kite under Ruth, and Ana is

@@ -94,7 +94,9 @@ pub fn excuse_text(clinic: Clinic, supervisor: SupervisorId, excuse: Excuse) -> 
 }
 
 pub fn ended_choices_text(clinic: Clinic, ended: [Choice]) -> Text {
-  hearings = locale.list(ended.map(it => "{clinic.cases[it.case].code_name}'s hearing on {short_date(it.day)}"))
+  hearings = locale.list(
+    ended.map(it => "{clinic.cases[it.case].code_name}'s hearing on {short_date(it.day)}")
+  )
   if ended.size == 1 {
     "Your choice of who attends {hearings} has ended."
   } else {
