@@ -69,6 +69,12 @@ main { padding: 0.5rem var(--gutter) 4rem }
 }
 
 .row-title { font-weight: 600 }
+.data-table td.row-title { white-space: normal }
+
+/* The table's usual gap after a number would come out of the team's room. */
+@media (min-width: 50rem), print {
+  .cases-table .numeric + :not(.table-actions) { padding-inline-start: 1.25rem }
+}
 
 .notice {
   display: flex;
@@ -91,5 +97,8 @@ main { padding: 0.5rem var(--gutter) 4rem }
 @media print {
   :root { --background: white }
   .screen-only, .masthead > button { display: none !important }
+  .data-table:has(td.screen-only:last-child) th:last-child { display: none }
+  .cases-table th { width: auto }
+  .cases-table td.wrap { min-width: 6.5rem }
   .masthead { background: none; color: black }
 }

@@ -45,7 +45,7 @@ pub view ChoiceSelect(id: CaseId, day: Date) {
   offered = state.term.choosable(id, day).map(it => (Int(it), state.clinic.supervisors[it].name))
 
   <select
-    class="choice"
+    class="choice screen-only"
     aria-label="Who attends {state.clinic.cases[id].code_name} on {locale.date(day)}"
     value={state.term.chosen_for(id, day).map(it => Int(it))}
     on.change={state.choose_attendant(id, day, value.map(it => SupervisorId(it)))}

@@ -15,7 +15,7 @@
 }
 
 .swatch { width: 1rem; height: 1rem }
-.swatch ~ .swatch { margin-inline-start: 0.75rem }
+.legend { column-gap: 1.25rem }
 
 .exams { background: light-dark(#dcebec, #1d3436); border-color: light-dark(#4d9da2, #3f8f94) }
 .heard { background: var(--primary); color: var(--primary-foreground); font-weight: 600 }

@@ -13,11 +13,13 @@ pub view Calendar(hearing_days: [Date]) {
         <Month month={month}/>
       }
     </div>
-    <p class="row muted">
-      <span class="swatch heard"></span>"A hearing"
-      <span class="swatch uncovered"></span>"An open case's hearing"
-      <span class="swatch unsupervised"></span>"A hearing with no supervisor"
-      <span class="swatch exams"></span>"Exams"
+    <p class="row muted legend">
+      <span class="row"><span class="swatch heard"></span>"A hearing"</span>
+      <span class="row"><span class="swatch uncovered"></span>"An open case's hearing"</span>
+      <span class="row">
+        <span class="swatch unsupervised"></span>"A hearing with no supervisor"
+      </span>
+      <span class="row"><span class="swatch exams"></span>"Exams"</span>
     </p>
   </section>
 }

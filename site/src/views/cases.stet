@@ -34,11 +34,11 @@ fn row_for(id: CaseId, case: Case) -> Row {
 
 pub view Cases() {
   live columns = [
-    column("code_name", "Case", cell_class: "row-title"),
+    column("code_name", "Case", width: 104, cell_class: "row-title"),
     column("parties", "Parties", cell_class: "wrap"),
-    column("languages", "Languages", cell_class: "wrap"),
-    column("hearings", "Hearings", sortable: false, cell_class: "wrap"),
-    column("hours", "Hours"),
+    column("languages", "Languages", width: 120, cell_class: "wrap"),
+    column("hearings", "Hearings", sortable: false, width: 128, cell_class: "wrap"),
+    column("hours", "Hours", width: 80),
     column("team", "Team", cell_class: "wrap"),
     actions_column("Actions", width: 88),
   ]
@@ -57,7 +57,7 @@ pub view Cases() {
     </hgroup>
     <AddCaseButton class="primary screen-only"/>
   </header>
-  <DataTable table={@table} label="Cases" empty="No cases yet.">
+  <DataTable class="cases-table" table={@table} label="Cases" empty="No cases yet.">
     view cell(row, field) {
       id = CaseId(row.id)
       match field {

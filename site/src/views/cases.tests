@@ -106,3 +106,13 @@ test "a case's or a supervisor's form doesn't erase a name that another tab has 
   tab.click("Save")
   expect table_column(tab, 2)[row] == "Zenith"
 }
+
+test "each of the example's teams takes two lines at most, and the table fits the window" {
+  tab = open_tab("/")
+  tab.resize(each(1024, 1280), 1200)
+  go_to(tab, "Cases")
+  expect not tab.overflows_horizontally(css(".data-table"))
+  heights =
+    List.filled_by(15, row => tab.bounding_box(css("tbody tr[aria-rowindex='{row + 2}']")).height)
+  expect heights.filter(height => height > 50.0) == []
+}

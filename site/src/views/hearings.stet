@@ -39,12 +39,19 @@ fn notes_on(hearing: Hearing) -> List<Text> {
 pub view Hearings() {
   live rows = docket.hearings(state.term).map(row_for)
   live columns = [
-    column("day", "Date"),
-    column("code_name", "Case", cell_class: "row-title"),
+    column("day", "Date", width: 112),
+    column("code_name", "Case", width: 120, cell_class: "row-title"),
     column("attending", "Free to attend", cell_class: "wrap"),
     column("supervisor", "Supervisor", cell_class: "wrap"),
     column("notes", "Notes", sortable: false, cell_class: "wrap"),
-    column("choice", "Your choice", sortable: false, has_data: false),
+    column(
+      "choice",
+      "Your choice",
+      sortable: false,
+      width: 168,
+      cell_class: "screen-only",
+      has_data: false,
+    ),
   ]
   live table = data_table.table(
     @rows,
