@@ -8,13 +8,14 @@ import ./court_days { CourtDay, Outcome }
 import ./search
 import ./seating { Pairing }
 
-// A case that needs a supervisor. Here a pair or a supervisor is known by its position. `rivals`
-// are the other duties that are heard on one of its days.
+// A case that needs a supervisor. Here a pair or a supervisor is known by its position. `away`
+// are the supervisors who are away on one of its days, and `rivals` the other duties heard on one.
 type Duty {
   hours: Int,
   pair: Int,
   able: List<Int>,
   held_by: Int?,
+  away: List<Int>,
   rivals: List<Int>,
   conflicted_pairs: List<Int>,
   conflicted_supervisors: List<Int>,
@@ -101,6 +102,10 @@ fn duty_for(
     } else {
       none
     },
+    away: positions_where(
+      clinic.supervisors.values(),
+      it => it.days_away.any(day => case.hearings.has(day)),
+    ),
     rivals: positions_where(
       pairing.holders.keys(),
       other => other != id and clinic.cases[other].hearings.any(day => case.hearings.has(day)),
@@ -120,22 +125,21 @@ fn positions_where<T>(items: [T], is_wanted: fn(T) -> Bool) -> List<Int> {
   List.filled_by(items.size, position => position).filter(position => is_wanted(items[position]))
 }
 
-// Hands a supervisor one case, or all that they can take of its pair's cases.
+// Hands a supervisor one case, or with it all of its pair's cases that they're free for.
 fn Rota.alter(self, edit draft: Draft, edit rng: Rng) {
   before = copy draft.chosen
   picked = rng.below(@duties.size)
   supervisor = search.pick(@duties[picked].able, edit rng)
   draft.chosen[picked] = supervisor
-  if rng.chance(0.5) {
-    @trade_back(edit draft.chosen, picked, before[picked], edit rng)
-  } else {
+  if not rng.chance(0.5) {
     for position, duty in @duties {
-      if duty.pair == @duties[picked].pair and duty.able.has(supervisor) {
+      if duty.pair == @duties[picked].pair and duty.is_open_to(supervisor, draft.chosen) {
         draft.chosen[position] = supervisor
       }
     }
   }
 
+  @make_way(edit draft.chosen, picked, edit rng)
   for at, day in @days {
     if day.duties.any(duty => draft.chosen[duty] != before[duty]) {
       draft.outcomes[at] = day.outcome(draft.chosen, @supervisor_count)
@@ -143,13 +147,20 @@ fn Rota.alter(self, edit draft: Draft, edit rng: Rng) {
   }
 }
 
-// If a case's new supervisor has another on one of its days, that one may go to its former
-// supervisor. Two such cases couldn't change hands one at a time without needing a stand-in.
-fn Rota.trade_back(self, edit chosen: List<Int>, picked: Int, former: Int, edit rng: Rng) {
+// Whether a supervisor could have the case, and is free on all of its days.
+fn Duty.is_open_to(self, supervisor: Int, chosen: [Int]) -> Bool {
+  @able.has(supervisor)
+    and not @away.has(supervisor)
+    and @rivals.all(rival => chosen[rival] != supervisor)
+}
+
+// Hands on the other cases that a case's supervisor has on its days, where someone is free for
+// them. Otherwise most changes would need a stand-in, and be thrown away.
+fn Rota.make_way(self, edit chosen: List<Int>, picked: Int, edit rng: Rng) {
   for rival in @duties[picked].rivals {
-    if chosen[rival] == chosen[picked] and @duties[rival].able.has(former) and rng.chance(0.5) {
-      chosen[rival] = former
-    }
+    if chosen[rival] != chosen[picked] { continue }
+    free = @duties[rival].able.filter(it => @duties[rival].is_open_to(it, chosen))
+    if rng.choice(free) is some(other) { chosen[rival] = other }
   }
 }
 

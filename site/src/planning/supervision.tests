@@ -1,9 +1,11 @@
+import random
 import ../rules/clinic { Student, SupervisorId }
 import ../rules/cover { Cover, staffed_hearings }
 import ../rules/drawn { busy_term, with_some_choices }
 import ../rules/fixtures { clinic_of, march, matter, student, supervisor, team_of, term_of }
 import ../rules/term { Plan }
 import ../rules/trails
+import ../rules/workload
 import ./planner { rerun }
 
 // Returns how many hearings have no supervisor, and how many have a stand-in.
@@ -110,4 +112,56 @@ test "a screen is accepted to save a stand-in" {
   expect (shortfall(before), screens_in(before)) == ((0, 1), 0)
   after = rerun(before.with_choices([]), steps: 200)
   expect (shortfall(after), screens_in(after)) == ((0, 0), 1)
+}
+
+// Forty students, six supervisors who are each away on three days, and 100 cases with two hearings.
+fn full_calendar(day_count: Int, seed: Int) -> Clinic {
+  var rng = random.new(seed)
+  days = List.filled_by(day_count, n => march(1).plus_days(n) else panic("the term ends in 2027"))
+  firms: List<Text> = List.filled_by(150, n => "{100 + n}-{100 + n}")
+  var records = clinic_of(
+    List.filled_by(40, n => student("Student {n}", worked: several(firms, 2, edit rng))),
+    List.filled_by(6, n => supervisor("Supervisor {n}", worked: several(firms, 3, edit rng))),
+    List.filled_by(
+      100,
+      n => matter("Case {n}", hours: 10 + rng.below(70), parties: several(firms, 1, edit rng)),
+    ),
+  )
+
+  for _, edit person in records.supervisors { person.days_away = several(days, 3, edit rng) }
+  for _, edit case in records.cases { case.hearings = several(days, 2, edit rng) }
+  records
+}
+
+fn several<T: Copy + Owned>(choices: [T], count: Size, edit rng: Rng) -> List<T> {
+  var shuffled: List<T> = choices.map(it => it)
+  rng.shuffle(edit shuffled)
+  shuffled[..count]
+}
+
+test "a full calendar is planned with no stand-ins, and hours that are close to even" {
+  set_time_limit(120s)
+  term = rerun(Term(full_calendar(each(30, 70), 1)))
+  expect term.open_cases() == [] and shortfall(term).1 == 0
+  hours = term.clinic.supervisors.keys().map(id => workload.of_supervisor(term, id).hours)
+  average = hours.sum() / hours.size
+  expect hours.filter(total => (total - average).abs() > average / 10) == []
+}
+
+test "the search sees the same stand-ins and gaps as the page shows" (seed: u32) {
+  term = with_some_choices(busy_term(seed), seed)
+  (ids, supervisors) = (term.teams.keys().reversed(), term.clinic.supervisors.keys())
+  chosen = ids.map(id => Int(term.teams[id].supervisor))
+  outcomes = court_days.of_cases(term.clinic, ids, term.choices)
+    .map(day => day.outcome(chosen, supervisors.size))
+  seen = outcomes.flat_map(it => it.stand_ins).map(((duty, who)) => (Int(ids[duty]), who))
+
+  cover = Cover(term)
+  shown = staffed_hearings(term).filter_map(((id, day)) => {
+    who = try cover.at(id, day)
+    if who == term.teams[id].supervisor { none } else { (Int(id), Int(who)) }
+  })
+
+  expect seen.sorted() == shown.sorted()
+  expect outcomes.sum(it => it.unsupervised) == cover.gaps(term).size
 }

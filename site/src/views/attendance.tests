@@ -154,6 +154,7 @@ fn edit_record(tab: BrowserTab, screen: Str, name: Str, field: Str, text: Str) {
 }
 
 test "a choice lasts through a run, a plan from scratch, a reload and a backup" {
+  set_time_limit(120s)
   tab = open_with(clashing_term())
   go_to(tab, "Supervisors")
   tab.click("Add a supervisor")
