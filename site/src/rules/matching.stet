@@ -21,13 +21,7 @@ pub fn best(fits: [List<Fit>], owners: [Int], supervisor_count: Size) -> Seats {
   }
 
   // The harm: a hearing goes without, while someone who could attend it has nothing to do.
-  claim every hearing, row in fits {
-    every supervisor, fit in row {
-      if result[hearing] is none and may_sit(fit, supervisor == owners[hearing]) {
-        result.has(some(supervisor))
-      }
-    }
-  }
+  claim leaves_nobody_idle(fits, owners, result)
 
   unit = min(fits.size, supervisor_count) + 1
   var seats: Seats = List.filled(fits.size, none)
@@ -107,6 +101,16 @@ pub spec fn is_allowed(fits: [List<Fit>], owners: [Int], seats: [Int?]) -> Bool 
       fits[hearing].get(supervisor) is some(fit)
         and may_sit(fit, supervisor == owners[hearing])
         and every other in 0..seats.size { other == hearing or seats[other] != seat }
+    }
+  }
+}
+
+pub spec fn leaves_nobody_idle(fits: [List<Fit>], owners: [Int], seats: [Int?]) -> Bool {
+  every hearing, row in fits {
+    every supervisor, fit in row {
+      if seats[hearing] is none and may_sit(fit, supervisor == owners[hearing]) {
+        seats.has(some(supervisor))
+      }
     }
   }
 }

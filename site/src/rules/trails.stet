@@ -52,7 +52,7 @@ pub fn follow_all(term: Term, cover: Cover) -> List<Trail> {
   claim every trail in result { is_true_trail(term, cover, trail) }
 
   everyone = people.everyone(term.clinic)
-  staff = Map.of(term.clinic.cases.keys(), id => (id, staff_of(term, cover, id)))
+  staff = whole_staff(term, cover)
   var found = List<Trail>()
   for id, _ in term.clinic.cases {
     invariant every trail in found { is_true_trail(term, cover, trail) }
@@ -121,6 +121,10 @@ fn trails_of_case(
     prove parties.is_empty() == not is_conflicted_on(term.clinic, person.id, id)
     if parties.is_empty() { continue }
     shared_cases = cases_shared_with_team(staff, person.id, id)
+    prove every shared: CaseId {
+      shared_cases.has(shared) == shares_work_with_team(term, cover, person.id, id, shared)
+    }
+
     found.push(Trail {
       case: id,
       person,
@@ -154,6 +158,25 @@ spec fn is_whole_staff(term: Term, cover: Cover, staff: Staff) -> Bool {
   }
 }
 
+fn whole_staff(term: Term, cover: Cover) -> Staff {
+  claim is_whole_staff(term, cover, result)
+
+  var staff: Staff = Map()
+  for id, _ in term.clinic.cases {
+    invariant every it: CaseId {
+      staff.has(it) == (term.clinic.cases.has(it) and not _rest.has(it))
+    }
+
+    invariant every it, members in staff {
+      every person: PersonId { members.has(person) == works_on(term, cover, person, it) }
+    }
+
+    staff[id] = staff_of(term, cover, id)
+  }
+
+  staff
+}
+
 fn staff_of(term: Term, cover: Cover, id: CaseId) -> List<PersonId> {
   claim every person: PersonId { result.has(person) == works_on(term, cover, person, id) }
 
@@ -173,5 +196,13 @@ fn staff_of(term: Term, cover: Cover, id: CaseId) -> List<PersonId> {
 }
 
 fn cases_shared_with_team(staff: Staff, person: PersonId, case: CaseId) -> List<CaseId> {
+  require staff.has(case)
+  claim every shared: CaseId {
+    result.has(shared)
+      == (staff.has(shared)
+        and staff[shared].has(person)
+        and any it: PersonId { staff[case].has(it) and staff[shared].has(it) })
+  }
+
   staff.keys().filter(id => staff[id].has(person) and staff[id].any(it => staff[case].has(it)))
 }
