@@ -16,10 +16,8 @@ pub fn Cover.new(term: Term) -> Cover {
   claim every day: Date { promises.is_best_attendance(term, day, result.on(day)) }
 
   var days = Map<Date, Attendance>()
-  hearings = staffed_hearings(term)
-  for at, (_, day) in hearings {
+  for (_, day) in staffed_hearings(term) {
     invariant every it, attending in days { promises.is_best_attendance(term, it, attending) }
-    invariant every done in hearings[..at] { days.has(done.1) }
 
     if not days.has(day) { days[day] = attendance_on(term, day) }
   }
@@ -300,7 +298,6 @@ proof fn can_be_seated(
   claim says_the_same(heard, supervisors, seats, attending)
     and matching.is_allowed(fits, owners, seats)
 
-  prove every id, who in attending { is_open_to(term, id, day, who) }
   prove says_the_same(heard, supervisors, seats, attending)
 }
 

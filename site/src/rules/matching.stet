@@ -27,7 +27,10 @@ pub fn best(fits: [List<Fit>], owners: [Int], supervisor_count: Size) -> Seats {
   var seats: Seats = List.filled(fits.size, none)
   var prices = List.filled(supervisor_count, 0)
   for newcomer in 0..fits.size {
+    // With the next, this makes the final prices a proof that no other seating is better.
     invariant is_market(fits, owners, seats, prices, supervisor_count)
+
+    // No hearing that has had its turn wants to bid again.
     invariant every it in 0..newcomer { is_content(fits[it], owners[it], seats[it], prices, unit) }
     invariant every it in newcomer..fits.size { seats[it] is none }
 
@@ -38,8 +41,6 @@ pub fn best(fits: [List<Fit>], owners: [Int], supervisor_count: Size) -> Seats {
       invariant every it in 0..=newcomer {
         it == bidder or is_content(fits[it], owners[it], seats[it], prices, unit)
       }
-
-      invariant every it in newcomer + 1..fits.size { seats[it] is none }
 
       outbid = seats.find(some(supervisor))
       seats[bidder] = supervisor
@@ -83,8 +84,6 @@ fn best_buy(row: [Fit], owner: Int, prices: [Int], unit: Int) -> Int? {
   var found: Int? = none, most = 0
   for supervisor, fit in row {
     invariant most == gain_from(row, owner, found, prices, unit)
-    invariant if found is some(it) { 0 <= it < row.size and most > 0 }
-    invariant every it in 0..supervisor { gain_from(row, owner, it, prices, unit) <= most }
 
     gain = worth(fit, supervisor == owner, unit) - prices[supervisor]
     if gain > most { (found, most) = (supervisor, gain) }
@@ -125,6 +124,8 @@ pub spec fn is_as_good(owners: [Int], seats: [Int?], other: [Int?]) -> Bool {
   covered(other) <= covered(seats)
     and if covered(other) == covered(seats) { with_own(owners, other) <= with_own(owners, seats) }
 }
+
+// The rest shows that when the bidding stops, no other seating is better.
 
 spec fn value_of(fit: Fit, is_own: Bool, unit: Int) -> Int {
   if not may_sit(fit, is_own) { 0 } else if is_own { unit * unit + unit } else { unit * unit }
@@ -177,8 +178,6 @@ proof fn nothing_is_better(
   gains_no_more(fits, owners, seats, prices, unit, other, fits.size)
   pays_no_more(prices, seats, other)
   covers_few(seats, prices.size)
-  owns_are_covered(owners, seats, seats.size)
-  prove seats[..fits.size] == seats and other[..fits.size] == other
   in_order_of_worth(
     unit,
     covered(seats),
@@ -210,10 +209,6 @@ proof fn gain_grows(
   claim gain_before(owners, seats, prices, unit, at + 1)
     == gain_before(owners, seats, prices, unit, at)
       + gain_from(fits[at], owners[at], seats[at], prices, unit)
-
-  prove covered(seats[..at + 1]) == covered(seats[..at]) + Int(seats[at] is not none)
-  prove owns_before(owners, seats, at + 1)
-    == owns_before(owners, seats, at) + Int(seats[at] == owners[at])
 }
 
 proof fn gains_no_more(
@@ -267,17 +262,8 @@ proof fn covers_few(seats: [Int?], count: Int) {
   pigeonhole_in_range(seats.filter(seat => seat is not none), seat => seat else 0, 0, count)
 }
 
-proof fn owns_are_covered(owners: [Int], seats: [Int?], end: Int) {
-  require 0 <= end <= seats.size and owners.size == seats.size
-  claim 0 <= owns_before(owners, seats, end) <= covered(seats[..end])
-
-  if end > 0 { owns_are_covered(owners, seats, end - 1) }
-}
-
 proof fn in_order_of_worth(unit: Int, cover: Int, own: Int, other_cover: Int, other_own: Int) {
   require 0 <= own <= cover < unit and 0 <= other_own
   require unit * unit * other_cover + unit * other_own <= unit * unit * cover + unit * own + cover
   claim other_cover < cover or (other_cover == cover and other_own <= own)
-
-  prove unit * other_cover + other_own <= unit * cover + own
 }
