@@ -1,6 +1,6 @@
 # Law Clinic Case Teams
 
-A web page that gives each of a law clinic's cases a pair of students and a supervisor, around conflicts of interest, languages, hearings and exams. It has no server: what you enter stays in your browser, unencrypted, so download a backup from the menu now and then.
+A web page that gives each of a law clinic's cases a pair of students and a supervisor, around conflicts of interest, languages, hearings and exams, and puts a supervisor at each hearing. It has no server: what you enter stays in your browser, unencrypted, so download a backup from the menu now and then.
 
 It's written in Stet, whose pages are experimental, and has only been tried in Chromium.
 
@@ -23,6 +23,7 @@ A first visit shows a made-up clinic. Try things on that, or choose **Start your
 - One of the two speaks each language that the case needs, by the same matching.
 - On any day, a pair has no more hearings than it has students without an exam.
 - Pinned partners are always paired, and a staffed case has everyone who is pinned to it. A pin never overrides the rules above: the case stays open instead.
+- Each of your choices of who attends is for a hearing of a staffed case, and names a supervisor who isn't away, conflicted, or a stand-in with an unanswered near match. No hearing has two, and nobody is chosen for two hearings on a day.
 
 **Also proved,** each with the place where its proof stops:
 
@@ -32,23 +33,25 @@ A first visit shows a made-up clinic. Try things on that, or choose **Start your
 | [Entering names](site/src/rules/entries.stet) | Text with no semicolon, tab or line break is left whole. | Where a name does end, and that the forms save it as it was entered. |
 | [Near matches](site/src/rules/lookalikes.stet) | One that you confirm becomes a conflict for everyone who has that employer, and nobody else gains a tie. | Which names are asked about, when an answer lapses, and the check before intake. |
 | [Unanswered near matches](site/src/rules/holds.stet) | Neither the planner nor **Give and pin** newly gives anyone a case while their own near match with it, or their partner's, is unanswered, whatever is pinned. From scratch, a case with no pins counts as newly given. | Which names are near matches and which an answer covers, that the Conflicts screen asks about just those, the mark on the board, and that a rerun keeps such a team's case staffed. |
-| [Ethical screens](site/src/rules/trails.stet) | Every conflict is listed, with the student's partner. It needs a screen just when that person shares a case with someone on the case's team, and all such cases are named. | That the planner avoids screens. |
+| [Ethical screens](site/src/rules/trails.stet) | Every conflict is listed, with the student's partner. It needs a screen just when that person shares a case with someone on the case's team, counting stand-ins on both cases, and all such cases are named. | Who is named as the go-between, and that the planner avoids screens. |
 | [Open cases](site/src/rules/obstacles.stet) | An open case is never refused when it's offered to a present pair and a supervisor who keep the rules. Its list of obstacles is empty just when such a team, with no unanswered near match, could take it now. | Which obstacles are named, and that each is real. |
-| [The planner](site/src/planning/planner.stet) | It never alters what was entered. No pair that it forms could be given a case that it leaves open, so each of those has an obstacle. Planning from scratch starts with the team of every pinned case. [Its report](site/src/rules/changes.stet) has every change of partner or team. | That it pairs everyone it can, its priorities, that the search opens no pinned case, and how good the plan is. |
-| [Edits](site/src/rules/term.stet) | An edit keeps each pair and team that's still within the rules, and takes no team off a case that it could be given straight back. [Clearing away](site/src/rules/clinic.stet) the pins of someone who has left takes off no others. [Giving a case](site/src/planning/placing.stet) to a pair pins it to them, and leaves every other case's team alone. | Which of two teams stays when their hearings clash, the notice, and that a case can be given whenever the rules allow. |
+| [The planner](site/src/planning/planner.stet) | It never alters what was entered. No pair that it forms could be given a case that it leaves open, so each of those has an obstacle. Planning from scratch starts with the team of every pinned case. [Its report](site/src/rules/changes.stet) has every change of partner or team. | That it pairs everyone it can, its priorities, that the search opens no pinned case, that it avoids stand-ins, and how good the plan is. |
+| [Edits](site/src/rules/term.stet) | An edit keeps each pair and team that's still within the rules, and takes no team off a case that it could be given straight back. [Clearing away](site/src/rules/clinic.stet) the pins of someone who has left takes off no others. [Giving a case](site/src/planning/placing.stet) to a pair pins it to them, and leaves every other case's team alone. | Which of two teams stays when their hearings clash, the notice, that a case can be given whenever the rules allow, and which supervisor it gets. |
 | [Hearings](site/src/rules/docket.stet) | Each is listed. A staffed one has a student from its pair, and nobody with an exam. No student has two on a day. An interpreter is asked for just when nobody who's attending speaks the language. | That everyone who's free is listed, and which way partners split up. |
-| [Saving](site/src/rules/term.stet) | Checking a term that this version saved, as it's loaded, keeps all of its records, pairs and teams. | Writing and reading the JSON, the browser's storage, backups, other tabs, Undo, and the notice when a saved team is refused. |
+| [Who attends](site/src/rules/cover.stet) | No supervisor attends a hearing on a day away, two on one day, or one in a case that they're conflicted on. Nobody stands in while their near match with the case is unanswered. Your choices are kept, and no other arrangement of a day that keeps them covers more hearings, or as many with more of their own supervisors. Each staffed hearing that has nobody is listed, and each reason that's given for it is true. | Which names are near matches, that ties stay put on a reload, that every supervisor has a reason and which comes first, and "Hearings covered". |
+| [Your choices](site/src/rules/term.stet) | You're offered just those whom the rules allow and whom you haven't chosen for another hearing that day. Making a choice or taking it off changes no team and no other hearing's choice. An edit, a run and **Give and pin** keep just the choices that the rules still allow afterward. [Each that ends](site/src/rules/changes.stet) is listed for the notice, unless its case was removed, or lost that day and gained none. | The notice itself, and that a run doesn't end a choice by taking the case from a supervisor who has a near match. |
+| [Saving](site/src/rules/term.stet) | Checking a term that this version saved, as it's loaded, keeps all of its records, pairs, teams and choices. | Writing and reading the JSON, the browser's storage, backups, other tabs, Undo, and the notice when a saved team or choice is refused. |
 | [Any handler](site/src/app.stet) | The page's code makes no network request. The function that opens a backup, the example or an empty clinic is only called after a yes from the step that asks, and the one that discards an unreadable clinic only after a yes in a dialog. These rest on Stet's experimental model of a page. | That the step skips its question only for an empty clinic or the untouched example. Edits, Undo and Redo don't go through that function. That nothing else loses an unreadable clinic, and that a form asks before it parts pinned partners. |
 
-The planner is a search, and may miss the best plan. It matches an exhaustive search on 60 small clinics, and fully staffs one of 40 students and 100 cases. On 300 small clinics with pins, no plan does better at putting pinned and staffed cases first.
+The planner is a search, and may miss the best plan. It matches an exhaustive search on 60 small clinics, and fully staffs one of 40 students and 100 cases. On 300 small clinics with pins, no plan does better at putting pinned and staffed cases first. On 60 with clashing hearings, no other supervisors for its teams would need fewer stand-ins. With 100 cases on a full calendar, it can leave a few screens that a longer search would avoid, so a second run may still change some supervisors.
 
-No proof says what the page draws, or that the code never panics. The screens, their totals, the forms and the roster are only tested, and so is their naming no party. That each screen prints all of its rows is tested, but its layout on paper has only been looked at. That a case's hours are in range is checked as they're typed or loaded.
+No proof says what the page draws, or that the code never panics or hangs. The screens, their totals, the forms and the roster are only tested, and so is their naming no party. That each screen prints all of its rows is tested, but its layout on paper has only been looked at. That a case's hours are in range is checked as they're typed or loaded.
 
 **Other rules that you'd notice:**
 
 - In the fields for parties and past employers, a comma is part of the name, typed or pasted, and needs no quotes. Enter, a semicolon, a pasted line break or tab, or leaving the field ends a name. A name that has a semicolon of its own goes in double quotes. Commas do separate languages.
 - Someone may still type a list with commas. So where a party and an employer don't match, but a comma-separated part of one matches the other or one of its parts, the page asks under **Names that look alike**, and the check before intake mentions it. A part that's only a legal ending, such as "Inc." or "N.A.", doesn't count.
-- Saved clinics and backups open with the names that they have. If one has a name in pieces, such as "Smith" and "Jones & Brown LLP", enter it again as one. Their teams are checked by today's matching, so a case opens, with a notice, if it has a conflict that an earlier version missed. A file that was edited by hand loses any pin that names nobody or contradicts a later one, and a hearing that it lists twice is one hearing.
+- Saved clinics and backups open with the names that they have. If one has a name in pieces, such as "Smith" and "Jones & Brown LLP", enter it again as one. Their teams are checked by today's matching, so a case opens, with a notice, if it has a conflict that an earlier version missed. A file that was edited by hand loses any pin that names nobody or contradicts a later one, and any choice that breaks a rule or clashes with an earlier one, and a hearing that it lists twice is one hearing.
 - If the saved clinic can't be read, the page says so and shows the example. That notice and the menu offer the text as a file, exactly as it was stored. The menu keeps offering it until you discard it and confirm, which can't be undone, and if there are several it numbers them. Once it's repaired, the part under "term" opens as a backup.
 - Names match regardless of case, accents, spacing, punctuation, "the", "and" and these legal endings: Co, Company, Corp, Corporation, Inc, Incorporated, Limited, LLC, LLP, LP, Ltd, PC, PLC and PLLC. Such a word is only ignored where it stands apart, so "Pepsi Co" matches both "Pepsi" and "PepsiCo", but those two don't match each other. Any other ending counts, so "Meridian Bank, N.A." against "Meridian Bank" is only a question.
 - An ending that comes before a name's first other word, not counting "the" and "and", is part of the name. Names that differ only there, such as "P.C. Richard" and "L.P. Richard", or "Co Nguyen" and "Nguyen", are a near match, in saved clinics too. Anywhere later it's ignored, so "Acme Inc. Pension Plan" matches "Acme Pension Plan".
@@ -58,7 +61,7 @@ No proof says what the page draws, or that the code never panics. The screens, t
 - Until you answer a near match, its case isn't newly given to that supervisor, or to a pair with that student. If nobody else can take it, the case stays open and says whose possible conflict awaits your answer. Its panel says so beside each pair that's held back.
 - A question alone takes nobody off a case. The board marks a case that has a possible conflict on its team, in print too. The planner may leave that team or move the case, but gives that student no new partner on it. **Plan from scratch** gives out anew each case that has no pins, so there the team is held back like any other.
 - A near match isn't a conflict until you say so, and needs no ethical screen. The page knows nothing of subsidiaries or ties that weren't entered, so it doesn't replace the clinic's own conflict check.
-- A conflict rules out a person and their partner, and a shared supervisor needs only an ethical screen. The page asks for one when a conflicted person shares other cases with that case's supervisor or pair, and the planner tries to avoid that in choosing supervisors.
+- A conflict rules out a person and their partner, and a shared supervisor needs only an ethical screen. The page asks for one when a conflicted person shares other cases with that case's supervisor, stand-ins or pair, and the planner tries to avoid that in choosing supervisors.
 - A conflict doesn't follow a former partner. Once a pair is parted, the other student can take the case. Pin the pair to prevent that.
 - A student's form asks before it pins a partner who is pinned to someone else, and names both. A no leaves the form open as it was.
 - A student attends one hearing a day.
@@ -88,7 +91,7 @@ No proof says what the page draws, or that the code never panics. The screens, t
     stet prove --thorough
     stet test --thorough --scripts    # needs Chromium
 
-A change to the code that loads a term, such as names.stet, sets off Stet's check of saved types, which takes minutes. So does `stet accept`, which has to follow it.
+A change to the code that loads a term, such as names.stet or lookalikes.stet, sets off Stet's check of saved types, which takes minutes. So does `stet accept`, which has to follow it.
 
 In site/src, rules/ has the records and the rules, planning/ has the search, whose answers the rules check, state.stet has what's saved, and views/ has the screens.
 
