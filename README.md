@@ -43,7 +43,7 @@ A first visit shows a made-up clinic. Try things on that, or choose **Start your
 | [Saving](site/src/rules/term.stet) | Checking a term that this version saved, as it's loaded, keeps all of its records, pairs, teams and choices. | Writing and reading the JSON, the browser's storage, backups, other tabs, Undo, and the notice when a saved team or choice is refused. |
 | [Any handler](site/src/app.stet) | The page's code makes no network request. The function that opens a backup, the example or an empty clinic is only called after a yes from the step that asks, and the one that discards an unreadable clinic only after a yes in a dialog. These rest on Stet's experimental model of a page. | That the step skips its question only for an empty clinic or the untouched example. Edits, Undo and Redo don't go through that function. That nothing else loses an unreadable clinic, and that a form asks before it parts pinned partners. |
 
-The planner is a search, and may miss the best plan. It matches an exhaustive search on 60 small clinics, and fully staffs one of 40 students and 100 cases. On 300 small clinics with pins, no plan does better at putting pinned and staffed cases first. On 60 with clashing hearings, no other supervisors for its teams would need fewer stand-ins. With 100 cases on a full calendar, it can leave a few screens that a longer search would avoid, so a second run may still change some supervisors.
+The planner is a search, and may miss the best plan. It matches an exhaustive search on 60 small clinics, and fully staffs one of 40 students and 100 cases. On 300 small clinics with pins, no plan does better at putting pinned and staffed cases first. On 60 with clashing hearings, no other supervisors for its teams would need fewer stand-ins. With 100 cases on a full calendar, it can leave screens that a longer search would avoid, so a second run may still change some supervisors.
 
 No proof says what the page draws, or that the code never panics or hangs. The screens, their totals, the forms and the roster are only tested, and so is their naming no party. That each screen prints all of its rows is tested, but its layout on paper has only been looked at. That a case's hours are in range is checked as they're typed or loaded.
 
