@@ -9,7 +9,7 @@ import ../rules/workload
 import ./planner { rerun }
 
 // Returns how many hearings have no supervisor, and how many have a stand-in.
-fn shortfall(term: Term) -> (Int, Int) {
+pub fn shortfall(term: Term) -> (Int, Int) {
   cover = Cover(term)
   stand_ins = staffed_hearings(term)
     .count(((id, day)) => cover.at(id, day) is some(who) and who != term.teams[id].supervisor)
