@@ -1,12 +1,16 @@
+import random
 import ../rules/changes
 import ../rules/clinic { CaseId, Hours, SupervisorId }
 import ../rules/fixtures {
   clinic_of, march, matter, pair_of, student, supervisor, team_of, term_of,
 }
-import ../rules/term { Term }
+import ../rules/drawn { busy_term, with_some_choices }
+import ../rules/holds { Hold }
+import ../rules/names { Name }
+import ../rules/term { Plan, Team, Term }
 import ../rules/workload
 import ./planner { rerun }
-import ./supervision { shortfall }
+import ./supervision { screens_in, several, shortfall }
 
 const ruth = SupervisorId(0)
 
@@ -131,4 +135,129 @@ test "a new supervisor is handed her share, and nothing else changes" {
   found = changes.between(before, after)
   expect found.size == 6 and found.all(change => change is :handed_over(_, who) and who == noor)
   expect hours_in(after) == [240, 240, 240, 240] and shortfall(after) == (0, 0)
+}
+
+// A planned clinic in which every pair has begun work, and a few supervisors are pinned too.
+pub fn settled(seed: Int, case_count: Size, steps: Size = 400) -> Term {
+  var rng = random.new(seed)
+  days = List.filled_by(31, n => 1 + n)
+  firms: List<Text> = List.filled_by(3 * case_count, n => "{100 + n}-{100 + n}")
+  students = List.filled_by(
+    case_count / 2,
+    n => student("Student {n}", worked: several(firms, rng.below(3), edit rng)),
+  )
+  supervisors = List.filled_by(
+    3 + rng.below(3),
+    n => supervisor("Supervisor {n}", worked: several(firms, rng.below(3), edit rng)),
+  )
+  cases = List.filled_by(
+    case_count,
+    n => matter(
+      "Case {n}",
+      hours: 10 + rng.below(70),
+      parties: several(firms, 1, edit rng),
+      heard: several(days, 1 + rng.below(2), edit rng),
+    ),
+  )
+
+  planned = rerun(Term(clinic_of(students, supervisors, cases)), steps: steps)
+  var records = copy planned.clinic
+  for pair in planned.pairs { records.pin_pair(pair) }
+  for id, team in planned.teams {
+    records.cases[id].pins.students = team.pair.members()
+    if rng.chance(0.1) { records.cases[id].pins.supervisor = team.supervisor }
+  }
+
+  planned.with_records(records)
+}
+
+// What may happen to a case between two runs, short of its losing its team.
+pub type Upset = day_away | other_attendant | more_hours | new_conflict | near_match
+
+pub fn upset(term: Term, kind: Upset, seed: Int) -> Term {
+  var rng = random.new(seed + 1)
+  id = several(term.teams.keys(), 1, edit rng)[0]
+  (case, own) = (term.clinic.cases[id], term.teams[id].supervisor)
+  other = several(term.clinic.supervisors.keys().filter(it => it != own), 1, edit rng)[0]
+  var records = copy term.clinic
+  match kind {
+    :day_away => records.supervisors[own].days_away.push(case.hearings[0])
+    :other_attendant => return term.choosing(id, case.hearings[0], other)
+    :more_hours => records.cases[id].hours += 100
+    :new_conflict => records.supervisors[other].employers.push(case.parties[0])
+    :near_match => records.supervisors[other].employers.push(Name("{case.parties[0].text} Foods"))
+  }
+
+  term.with_records(records)
+}
+
+type Teams = Map<CaseId, Team>
+
+// The slow model lists every way to hand over at most `most` of the cases, starting from `teams`.
+fn every_way(before: Term, teams: Teams, ids: [CaseId], most: Int) -> List<Teams> {
+  if most < 0 { return [] }
+  id = ids.first() else return [teams]
+  before.clinic.supervisors.keys().flat_map(who => {
+    var next = copy teams
+    next[id].supervisor = who
+    is_handover = before.teams.get(id) is some(team) and team.supervisor != who
+    every_way(before, next, ids[1..], most - Int(is_handover))
+  })
+}
+
+// Returns none if the teams break a rule or a pin, go to someone who's held back, or end a choice.
+fn with_teams(before: Term, after: Term, teams: Teams) -> Term? {
+  next =
+    Term.following(after.clinic, Plan { pairs: after.pairs, teams }).with_choices(after.choices)
+  is_whole = next.teams.size == teams.size and next.choices == after.choices
+  if is_whole and teams.all((id, team) => Hold.on(before, id).allows(team)) { next } else { none }
+}
+
+fn hours_with(term: Term, teams: Teams) -> List<Int> {
+  term.clinic.supervisors.keys().map(
+    who => teams.map((id, it) => Int(it.supervisor == who) * term.clinic.cases[id].hours).sum()
+  )
+}
+
+fn has_no_more_faults(one: Term, other: Term) -> Bool {
+  shortfall(one).0 <= shortfall(other).0
+    and shortfall(one).1 <= shortfall(other).1
+    and screens_in(one) <= screens_in(other)
+}
+
+// Returns the cases of a way to hand over at most two that would do in place of the run's plan.
+pub fn two_that_would_do(before: Term, after: Term) -> List<CaseId>? {
+  average_case = hours_in(after).sum() / after.teams.size
+  every_way(before, before.teams, before.teams.keys(), 2)
+    .filter(teams => spread(hours_with(after, teams)) <= average_case)
+    .filter_map(teams => with_teams(before, after, teams))
+    .first_where(other => has_no_more_faults(other, after))
+    .map(other => handed_over(before, other))
+}
+
+test "however short the search, a run hands over at most two whenever two or fewer would do" {
+  set_time_limit(120s)
+  (seed, steps) = (each(0..60), each(40, 2000))
+  var before = settled(seed, 20 + seed % 11)
+  for n in 0..=seed % 3 {
+    before = upset(before, Upset.all[n * seed % Upset.all.size], seed + n)
+  }
+
+  after = rerun(before, steps: steps)
+  expect after.teams.keys().sorted_by(id => Int(id)) == before.teams.keys().sorted_by(id => Int(id))
+  expect handed_over(before, after).size <= 2 or two_that_would_do(before, after) is none
+}
+
+// Adds up the squares of the differences between each two supervisors' hours.
+fn differences(hours: [Int]) -> Int { hours.sum(one => hours.sum(other => (one - other).pow(2))) }
+
+test "in a small clinic, no plan that's as good as a run's hands over fewer cases" {
+  set_time_limit(120s)
+  seed = each(0..300)
+  before = if seed % 2 == 0 { busy_term(seed) } else { with_some_choices(busy_term(seed), seed) }
+  after = rerun(before, steps: 400)
+  fewer = every_way(before, after.teams, after.teams.keys(), handed_over(before, after).size - 1)
+    .filter(teams => differences(hours_with(after, teams)) <= differences(hours_in(after)))
+    .filter_map(teams => with_teams(before, after, teams))
+  expect fewer.filter(it => has_no_more_faults(it, after)).map(it => handed_over(before, it)) == []
 }

@@ -72,7 +72,7 @@ test "a plan from scratch keeps the choices of unpinned cases, and plans around 
   expect shortfall(after) == (0, 0)
 }
 
-fn screens_in(term: Term) -> Int {
+pub fn screens_in(term: Term) -> Int {
   trails.follow_all(term, Cover(term)).count(trail => trail.needs_screen())
 }
 
@@ -133,7 +133,7 @@ fn full_calendar(day_count: Int, seed: Int) -> Clinic {
   records
 }
 
-fn several<T: Copy + Owned>(choices: [T], count: Size, edit rng: Rng) -> List<T> {
+pub fn several<T: Copy + Owned>(choices: [T], count: Size, edit rng: Rng) -> List<T> {
   var shuffled: List<T> = choices.map(it => it)
   rng.shuffle(edit shuffled)
   shuffled[..count]
