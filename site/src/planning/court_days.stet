@@ -31,18 +31,24 @@ pub fn of_cases(clinic: Clinic, ids: [CaseId], choices: [Choice]) -> List<CourtD
   })
 }
 
-// `chosen` has each case's own supervisor.
-pub fn CourtDay.outcome(self, chosen: [Int], supervisor_count: Size) -> Outcome {
-  owners = @duties.map(duty => chosen[duty])
-
-  // On most days there's nothing for a stand-in to add, which is far quicker to see.
+// Returns the most hearings that their own supervisors could attend. `chosen` has each case's own.
+pub fn CourtDay.most_with_own(self, chosen: [Int]) -> Int {
   var at_own = List<Int>()
-  for at, owner in owners {
+  for at, duty in @duties {
+    owner = chosen[duty]
     if @fits[at][owner] != :barred and not at_own.has(owner) { at_own.push(owner) }
   }
 
-  if at_own.size == @most_covered { return Outcome { unsupervised: owners.size - at_own.size } }
+  at_own.size
+}
 
+pub fn CourtDay.outcome(self, chosen: [Int], supervisor_count: Size) -> Outcome {
+  // On most days there's nothing for a stand-in to add, which is far quicker to see.
+  if @most_with_own(chosen) == @most_covered {
+    return Outcome { unsupervised: @duties.size - @most_covered }
+  }
+
+  owners = @duties.map(duty => chosen[duty])
   var outcome = Outcome { unsupervised: 0 }
   for at, seat in matching.best(@fits, owners, supervisor_count) {
     match seat {

@@ -184,7 +184,10 @@ pub fn upset(term: Term, kind: Upset, seed: Int) -> Term {
     :day_away => records.supervisors[own].days_away.push(case.hearings[0])
     :other_attendant => return term.choosing(id, case.hearings[0], other)
     :more_hours => records.cases[id].hours += 100
-    :new_conflict => records.supervisors[other].employers.push(case.parties[0])
+    :new_conflict => {
+      records.cases[id].parties.push(Name("Acme {seed}"))
+      records.supervisors[other].employers.push(Name("Acme {seed}"))
+    }
     :near_match => records.supervisors[other].employers.push(Name("{case.parties[0].text} Foods"))
   }
 

@@ -5,7 +5,7 @@ import ./court_days { CourtDay, Outcome }
 import ./search
 
 // A case that needs a supervisor. `away` are the supervisors who are away on one of its `days`, and
-// `rivals` the other duties heard on one.
+// `rivals` the other duties heard on one. `familiar` are those whom its pair reports to already.
 pub data Duty {
   hours: Int,
   pair: Int,
@@ -14,6 +14,7 @@ pub data Duty {
   days: List<Int>,
   away: List<Int>,
   rivals: List<Int>,
+  familiar: List<Int>,
   conflicted_pairs: List<Int>,
   conflicted_supervisors: List<Int>,
 }
@@ -24,8 +25,24 @@ pub data Rota { duties: List<Duty>, days: List<CourtDay>, pair_count: Size, supe
 // each ethical screen that it needs.
 pub data Draft { chosen: List<Int>, outcomes: List<Outcome>, screened: List<Int> }
 
+pub fn Draft.stand_ins(self) -> List<(Int, Int)> { stand_ins_of(@outcomes) }
+
+fn stand_ins_of(outcomes: [Outcome]) -> List<(Int, Int)> {
+  var found = List<(Int, Int)>()
+  for outcome in outcomes {
+    for stand_in in outcome.stand_ins { found.push(stand_in) }
+  }
+
+  found
+}
+
 // Each field matters more than all those after it.
-pub data Cost { unsupervised: Int, stand_ins: Int, unevenness_and_faults: Int }
+pub data Cost {
+  unsupervised: Int,
+  stand_ins: Int,
+  unevenness_and_faults: Int,
+  handed_to_strangers: Int,
+}
 
 pub Cost is Ordered
 
@@ -42,6 +59,16 @@ pub fn Rota.redraft(self, edit draft: Draft, take chosen: List<Int>) {
 
   draft.screened = @screened(chosen, draft.outcomes)
   draft.chosen = chosen
+}
+
+// Returns the most hearings that `chosen` could add to those that their own supervisors attend in
+// the draft. It's negative if some are sure to be lost.
+pub fn Rota.most_gained(self, draft: Draft, chosen: [Int]) -> Int {
+  @days_changed(draft.chosen, chosen).sum(at => {
+    outcome = draft.outcomes[at]
+    with_own = @days[at].duties.size - outcome.unsupervised - outcome.stand_ins.size
+    @days[at].most_with_own(chosen) - with_own
+  })
 }
 
 fn Rota.days_changed(self, before: [Int], after: [Int]) -> List<Int> {
@@ -73,36 +100,53 @@ pub fn Rota.make_way(self, edit chosen: List<Int>, picked: Int, edit rng: Rng) {
   }
 }
 
-// Weighs uneven hours against three faults. The worst is a team that shares other work with
-// someone who's conflicted on its case, then a change of supervisor, and then a pair that has to
-// report to one more supervisor.
-pub fn Rota.cost(self, draft: Draft) -> Cost {
+pub fn Rota.hours(self, chosen: [Int]) -> List<Int> {
   var hours = List.filled(@supervisor_count, 0)
-  var reports_to = List.filled(@pair_count, List<Int>())
-  var faults = 16 * draft.screened.size
+  for position, duty in @duties { hours[chosen[position]] += duty.hours }
+  hours
+}
+
+// Weighs uneven hours against three faults. The worst is a team that shares other work with
+// someone who's conflicted on its case, then a handover, and then a new case that has its pair
+// report to one more supervisor. At this price, no handover pays for evening out hours that are
+// within a typical case of each other.
+pub fn Rota.cost(self, draft: Draft) -> Cost {
+  var handovers = 0, handed_to_strangers = 0, new_cases = 0, introductions = 0
+  var is_introduced = List.filled(@pair_count * @supervisor_count, false)
   for position, duty in @duties {
     supervisor = draft.chosen[position]
-    hours[supervisor] += duty.hours
-    if not reports_to[duty.pair].has(supervisor) { reports_to[duty.pair].push(supervisor) }
-    if duty.held_by is some(holder) and holder != supervisor { faults += 2 }
+    if duty.held_by == supervisor { continue }
+    is_stranger = not duty.familiar.has(supervisor)
+    if duty.held_by is none {
+      new_cases += 1
+      cell = duty.pair * @supervisor_count + supervisor
+      introductions += Int(is_stranger and not is_introduced[cell])
+      is_introduced[cell] = true
+    } else {
+      handovers += 1
+      handed_to_strangers += Int(is_stranger)
+    }
   }
 
-  faults += reports_to.sum(supervisors => supervisors.size)
+  hours = @hours(draft.chosen)
   typical_hours = hours.sum() / @duties.size
+  fault = 1 + typical_hours * typical_hours / 4
+
+  // Saving introductions is no reason for a handover, so together they have to cost less than one.
+  introduction = if new_cases == @duties.size { fault } else { 2 * fault / (new_cases + 1) }
   Cost {
     unsupervised: draft.outcomes.sum(outcome => outcome.unsupervised),
     stand_ins: draft.outcomes.sum(outcome => outcome.stand_ins.size),
     unevenness_and_faults: search.unevenness(hours)
-      + faults * (1 + typical_hours * typical_hours / 4),
+      + (16 * draft.screened.size + 2 * handovers) * fault
+      + introductions * introduction,
+    handed_to_strangers,
   }
 }
 
 // Finds the conflicts that need an ethical screen. A stand-in is one of a case's team here.
 fn Rota.screened(self, chosen: [Int], outcomes: [Outcome]) -> List<Int> {
-  var stand_ins = List<(Int, Int)>()
-  for outcome in outcomes {
-    for stand_in in outcome.stand_ins { stand_ins.push(stand_in) }
-  }
+  stand_ins = stand_ins_of(outcomes)
 
   // Each has a column for each supervisor, and says whether the two share a case.
   width = @supervisor_count

@@ -42,6 +42,10 @@ pub fn pick<T: Copy>(choices: [T], edit rng: Rng) -> T {
   rng.choice(choices) else panic("the search is only given work that someone can take")
 }
 
+pub fn positions_where<T>(items: [T], is_wanted: fn(T) -> Bool) -> List<Int> {
+  List.filled_by(items.size, position => position).filter(position => is_wanted(items[position]))
+}
+
 // Returns the sum of the squares of each load's distance from the average, which is 0 if they're
 // all equal.
 pub fn unevenness(loads: [Int]) -> Int {

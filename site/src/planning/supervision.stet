@@ -5,8 +5,9 @@ import ../rules/eligibility { fit_for, is_conflicted, supervisor_qualifies }
 import ../rules/holds { Hold }
 import ../rules/term { Choice, Team, Term }
 import ./court_days { CourtDay }
+import ./handovers
 import ./rota { Draft, Duty, Rota }
-import ./search
+import ./search { positions_where }
 import ./seating { Pairing }
 
 pub fn choose_supervisors(
@@ -30,9 +31,11 @@ pub fn choose_supervisors(
     supervisor_count: term.clinic.supervisors.size,
   }
 
-  start = rota.draft(rota.duties.map(duty => duty.held_by else duty.able[0]))
-  best =
-    search.improve(start, steps, it => rota.cost(it), (it, rng) => alter(rota, edit it, edit rng))
+  var best = with_new_cases_placed(rota, steps)
+  if rota.duties.any(duty => duty.held_by is not none) {
+    best = handovers.choose(rota, best, 2 * steps)
+  }
+
   for position, id in pairing.holders.keys() {
     teams[id] = Team {
       pair: pairing.holders[id],
@@ -75,11 +78,7 @@ fn duty_for(
         and hold.allows_supervisor(it)
         and (kept else it) == it,
     ),
-    held_by: if minds_changes and term.teams.get(id) is some(team) {
-      clinic.supervisors.position(team.supervisor)
-    } else {
-      none
-    },
+    held_by: holder_of(term, id, minds_changes),
     days: positions_where(days, day => day.duties.has(position)),
     away: positions_where(
       clinic.supervisors.values(),
@@ -89,6 +88,9 @@ fn duty_for(
       pairing.holders.keys(),
       other => other != id and clinic.cases[other].hearings.any(day => case.hearings.has(day)),
     ),
+    familiar: pairing.holders.keys()
+      .filter(other => pairing.holders[other] == pairing.holders[id])
+      .filter_map(other => holder_of(term, other, minds_changes)),
     conflicted_pairs: positions_where(
       pairing.pairs,
       pair => pair.members().any(it => is_conflicted(clinic.students[it].employers, case)),
@@ -100,14 +102,31 @@ fn duty_for(
   }
 }
 
-fn positions_where<T>(items: [T], is_wanted: fn(T) -> Bool) -> List<Int> {
-  List.filled_by(items.size, position => position).filter(position => is_wanted(items[position]))
+fn holder_of(term: Term, id: CaseId, minds_changes: Bool) -> Int? {
+  if not minds_changes { return none }
+  term.clinic.supervisors.position(try term.teams.get(id)?.supervisor)
+}
+
+// Shares out the cases that have no supervisor yet, and leaves the others where they are.
+fn with_new_cases_placed(take rota: Rota, steps: Size) -> Draft {
+  for edit duty in rota.duties {
+    if duty.held_by is some(holder) { duty.able = [holder] }
+  }
+
+  start = rota.draft(rota.duties.map(duty => duty.able[0]))
+  new_cases = positions_where(rota.duties, duty => duty.held_by is none)
+  if new_cases.is_empty() { return start }
+  search.improve(
+    start,
+    steps * new_cases.size / rota.duties.size,
+    it => rota.cost(it),
+    (it, rng) => alter(rota, edit it, search.pick(new_cases, edit rng), edit rng),
+  )
 }
 
 // Hands a supervisor one case, or with it all of its pair's cases that they're free for.
-fn alter(rota: Rota, edit draft: Draft, edit rng: Rng) {
+fn alter(rota: Rota, edit draft: Draft, picked: Int, edit rng: Rng) {
   var chosen = copy draft.chosen
-  picked = rng.below(rota.duties.size)
   supervisor = search.pick(rota.duties[picked].able, edit rng)
   chosen[picked] = supervisor
   if not rng.chance(0.5) {
