@@ -3,10 +3,13 @@
 import random { Rng }
 import ./rota { Draft, Rota }
 import ./search { positions_where }
+import ./trimming
 
 // In `present`, each case that has a supervisor is still with them.
 pub fn choose(rota: Rota, present: Draft, steps: Size) -> Draft {
-  search.improve(present, steps, it => rota.cost(it), (it, rng) => nudge(rota, edit it, edit rng))
+  found =
+    search.improve(present, steps, it => rota.cost(it), (it, rng) => nudge(rota, edit it, edit rng))
+  trimming.trim(rota, found)
 }
 
 // Gives one case to another supervisor, often its former one, who may give up a case in return.

@@ -264,3 +264,31 @@ test "in a small clinic, no plan that's as good as a run's hands over fewer case
     .filter_map(teams => with_teams(before, after, teams))
   expect fewer.filter(it => has_no_more_faults(it, after)).map(it => handed_over(before, it)) == []
 }
+
+// Returns the cases of a way to take back one or two handovers that's as good as the run's plan.
+fn needless_handovers(before: Term, after: Term) -> List<CaseId>? {
+  handed = handed_over(before, after)
+  for at, one in handed {
+    for other in handed[..=at] {
+      var teams = copy after.teams
+      for id in [one, other] { teams[id].supervisor = before.teams[id].supervisor }
+      if differences(hours_with(after, teams)) > differences(hours_in(after)) { continue }
+      if with_teams(before, after, teams) is some(it) and has_no_more_faults(it, after) {
+        return [one, other]
+      }
+    }
+  }
+
+  none
+}
+
+test "however short the search, no one or two of a run's handovers could be taken back" {
+  set_time_limit(120s)
+  (seed, steps) = (each(0..40), each(40, 400))
+  var before = settled(seed, 40)
+  for n in 0..6 {
+    before = upset(before, Upset.all[(n + seed) % Upset.all.size], seed + n)
+  }
+
+  expect needless_handovers(before, rerun(before, steps: steps)) is none
+}

@@ -1,0 +1,86 @@
+// A search may settle on more handovers than it needs. This tries every small way to do with fewer.
+import ./rota { Draft, Rota }
+import ./search
+
+// Gives one case to one supervisor.
+type Move { duty: Int, to: Int }
+
+// Returns a plan that no other with fewer handovers would do in place of, if that other hands over
+// at most two cases, or only takes back one or two of its handovers.
+pub fn trim(rota: Rota, take plan: Draft) -> Draft {
+  loop { plan = with_fewer_handovers(rota, plan) else return plan }
+}
+
+fn with_fewer_handovers(rota: Rota, plan: Draft) -> Draft? {
+  var possible = List<Move>(), returns = List<Move>()
+  for position, duty in rota.duties {
+    holder = duty.held_by else continue
+    possible.extend(duty.able.filter(to => to != holder).map(to => Move { duty: position, to }))
+    if plan.chosen[position] != holder { returns.push(Move { duty: position, to: holder }) }
+  }
+
+  for count in 1..=2 {
+    if best_that_would_do(rota, plan, plan, returns, count) is some(found) { return found }
+  }
+
+  present = rota.draft(after(plan.chosen, returns))
+  for count in 0..min(3, returns.size) {
+    if best_that_would_do(rota, plan, present, possible, count) is some(found) { return found }
+  }
+
+  none
+}
+
+// Tries each way to make `count` of the moves in `base`. One would do in place of the plan if it
+// has no more unsupervised hearings, stand-ins or screens, and its hours are as even as the plan's
+// or within a typical case of each other. The quickest tests come first.
+fn best_that_would_do(rota: Rota, plan: Draft, base: Draft, moves: [Move], count: Int) -> Draft? {
+  (limit, base_cost) = (rota.cost(plan), rota.cost(base))
+  to_gain = base_cost.unsupervised + base_cost.stand_ins - limit.unsupervised - limit.stand_ins
+  most_uneven = search.unevenness(rota.hours(plan.chosen))
+  base_hours = rota.hours(base.chosen)
+  typical_hours = base_hours.sum() / rota.duties.size
+
+  var best: Draft? = none
+  each_way(moves, count, way => {
+    var hours = copy base_hours
+    for move in way {
+      hours[base.chosen[move.duty]] -= rota.duties[move.duty].hours
+      hours[move.to] += rota.duties[move.duty].hours
+    }
+
+    is_close = hours.all(one => hours.all(other => one - other <= typical_hours))
+    if not is_close and search.unevenness(hours) > most_uneven { return }
+    chosen = after(base.chosen, way)
+    if rota.most_gained(base, chosen) < to_gain { return }
+
+    var draft = copy base
+    rota.redraft(edit draft, chosen)
+    if draft.screened.size > plan.screened.size { return }
+    cost = rota.cost(draft)
+    if cost.unsupervised > limit.unsupervised or cost.stand_ins > limit.stand_ins { return }
+    if not (best is some(other) and rota.cost(other) <= cost) { best = draft }
+  })
+
+  best
+}
+
+// Visits each choice of `count` moves that are of different cases.
+fn each_way(moves: [Move], count: Int, visit: fn([Move])) {
+  require 0 <= count <= 2
+
+  if count == 0 { visit([]) }
+  for at, move in moves {
+    if count == 1 { visit([move]) }
+    if count != 2 { continue }
+    for earlier in moves[..at] {
+      if earlier.duty != move.duty { visit([earlier, move]) }
+    }
+  }
+}
+
+fn after(chosen: [Int], moves: [Move]) -> List<Int> {
+  var next: List<Int> = chosen
+  for move in moves { next[move.duty] = move.to }
+  next
+}
