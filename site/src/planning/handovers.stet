@@ -7,9 +7,43 @@ import ./trimming
 
 // In `present`, each case that has a supervisor is still with them.
 pub fn choose(rota: Rota, present: Draft, steps: Size) -> Draft {
-  found =
-    search.improve(present, steps, it => rota.cost(it), (it, rng) => nudge(rota, edit it, edit rng))
-  trimming.trim(rota, found)
+  found = improve(rota, present, steps)
+  untangled = rota.draft(untangle(rota, found.chosen, 4 * steps))
+  (before, after) = (rota.cost(found), rota.cost(untangled))
+  covers_better = (after.unsupervised, after.stand_ins) < (before.unsupervised, before.stand_ins)
+  trimming.trim(rota, if covers_better { improve(rota, untangled, steps) } else { found })
+}
+
+fn improve(rota: Rota, start: Draft, steps: Size) -> Draft {
+  search.improve(start, steps, it => rota.cost(it), (it, rng) => nudge(rota, edit it, edit rng))
+}
+
+// Has as many hearings as it can attended by their own supervisors. On a tight calendar that takes
+// a long chain of changes, which a search that counts handovers would give up on.
+fn untangle(rota: Rota, take chosen: List<Int>, steps: Size) -> List<Int> {
+  var rng = random.new(1)
+  var shortfalls = rota.days.map(day => day.most_covered - day.most_with_own(chosen))
+  var best = copy chosen, least = shortfalls.sum()
+  for _ in 0..steps {
+    short_day = rng.choice(positions_where(shortfalls, it => it > 0)) else break
+    picked = search.pick(rota.days[short_day].duties, edit rng)
+    giver = replace(edit chosen[picked], search.pick(rota.duties[picked].able, edit rng))
+    var next = copy shortfalls
+    for at in rota.duties[picked].days {
+      next[at] = rota.days[at].most_covered - rota.days[at].most_with_own(chosen)
+    }
+
+    // A rare step backward gets it out of a dead end.
+    if next.sum() <= shortfalls.sum() + Int(rng.chance(0.03)) {
+      shortfalls = next
+    } else {
+      chosen[picked] = giver
+    }
+
+    if shortfalls.sum() < least { (best, least) = (chosen, shortfalls.sum()) }
+  }
+
+  best
 }
 
 // Gives one case to another supervisor, often its former one, who may give up a case in return.

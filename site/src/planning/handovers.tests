@@ -10,7 +10,7 @@ import ../rules/names { Name }
 import ../rules/term { Plan, Team, Term }
 import ../rules/workload
 import ./planner { rerun }
-import ./supervision { screens_in, several, shortfall }
+import ./supervision { full_calendar, screens_in, several, shortfall }
 
 const ruth = SupervisorId(0)
 
@@ -291,4 +291,35 @@ test "however short the search, no one or two of a run's handovers could be take
   }
 
   expect needless_handovers(before, rerun(before, steps: steps)) is none
+}
+
+// Six supervisors have 100 cases, each with three hearings in 60 days. There's a way to share them
+// out that needs no stand-in, but one case in five has strayed from it.
+fn strayed(seed: Int) -> Term {
+  var rng = random.new(seed)
+  dealt = dealt_out(20, 6, 100)
+  days = List.filled_by(60, n => march(1).plus_days(n) else panic("the term ends in 2027"))
+  var diaries = List.filled_by(6, _ => several(days, days.size, edit rng))
+  var records = copy dealt.clinic, teams = copy dealt.teams
+  for id, edit team in teams {
+    edit diary = diaries[Int(team.supervisor)]
+    records.cases[id].hearings = List.filled_by(3, _ => diary.remove(0))
+    if rng.chance(0.2) { team.supervisor = SupervisorId(rng.below(6)) }
+  }
+
+  Term.following(records, Plan { pairs: dealt.pairs, teams })
+}
+
+test "on a tight calendar, a run finds its way back to needing no stand-in" {
+  set_time_limit(120s)
+  before = strayed(each(0..8))
+  expect shortfall(before).1 > 20 and shortfall(rerun(before)) == (0, 0)
+}
+
+test "sparing handovers costs no stand-in, even if saving one takes a long chain of them" {
+  set_time_limit(120s)
+  before = rerun(Term(full_calendar(58, each(0..4), hearings_each: 3)), steps: 400)
+  after = rerun(before)
+  expect shortfall(before).1 > 0 and shortfall(after).1 == 0
+  expect shortfall(after) <= shortfall(rerun(before, from_scratch: true))
 }

@@ -114,8 +114,8 @@ test "a screen is accepted to save a stand-in" {
   expect (shortfall(after), screens_in(after)) == ((0, 0), 1)
 }
 
-// Forty students, six supervisors who are each away on three days, and 100 cases with two hearings.
-fn full_calendar(day_count: Int, seed: Int) -> Clinic {
+// Forty students, six supervisors who are each away on three days, and 100 cases.
+pub fn full_calendar(day_count: Int, seed: Int, hearings_each: Size = 2) -> Clinic {
   var rng = random.new(seed)
   days = List.filled_by(day_count, n => march(1).plus_days(n) else panic("the term ends in 2027"))
   firms: List<Text> = List.filled_by(150, n => "{100 + n}-{100 + n}")
@@ -129,7 +129,7 @@ fn full_calendar(day_count: Int, seed: Int) -> Clinic {
   )
 
   for _, edit person in records.supervisors { person.days_away = several(days, 3, edit rng) }
-  for _, edit case in records.cases { case.hearings = several(days, 2, edit rng) }
+  for _, edit case in records.cases { case.hearings = several(days, hearings_each, edit rng) }
   records
 }
 
