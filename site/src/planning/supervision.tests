@@ -114,6 +114,20 @@ test "a screen is accepted to save a stand-in" {
   expect (shortfall(after), screens_in(after)) == ((0, 0), 1)
 }
 
+// Lark needs a screen for both Ana and Ben if it's Ruth's, and for Ana alone if it's Sam's.
+test "partners who are both conflicted count as two screens" {
+  students = [student("Ana", worked: ["Acme", "Bolt"]), student("Ben", worked: ["Acme"])]
+  cases = [
+    matter("Wren", parties: ["Acme"], pinned: [2, 3], pinned_supervisor: 0),
+    matter("Kite", parties: ["Bolt"], pinned: [2, 3], pinned_supervisor: 1),
+    matter("Lark", pinned: [0, 1]),
+  ]
+
+  records = clinic_of(students + two_pairs()[2..], [supervisor("Ruth"), supervisor("Sam")], cases)
+  before = term_of(records, [team_of(2, 3), team_of(2, 3, under: 1), team_of(0, 1)])
+  expect screens_in(before) == 2 and screens_in(rerun(before, steps: 200)) == 1
+}
+
 // Forty students, six supervisors who are each away on three days, and 100 cases.
 pub fn full_calendar(day_count: Int, seed: Int, hearings_each: Size = 2) -> Clinic {
   var rng = random.new(seed)
