@@ -20,17 +20,7 @@ pub fn choose_supervisors(
   var teams = Map<CaseId, Team>()
   if pairing.holders.is_empty() { return teams }
 
-  lasting = choices.filter(choice => pairing.holders.has(choice.case) and can_last(term, choice))
-  days = court_days.of_cases(term.clinic, pairing.holders.keys(), lasting)
-  rota = Rota {
-    duties: pairing.holders.map(
-      (id, _) => duty_for(term, pairing, lasting, days, id, minds_changes)
-    ),
-    days,
-    pair_count: pairing.pairs.size,
-    supervisor_count: term.clinic.supervisors.size,
-  }
-
+  rota = rota_for(term, pairing, choices, minds_changes)
   var best = with_new_cases_placed(rota, steps)
   if rota.duties.any(duty => duty.held_by is not none) {
     best = handovers.choose(rota, best, 2 * steps)
@@ -44,6 +34,19 @@ pub fn choose_supervisors(
   }
 
   teams
+}
+
+fn rota_for(term: Term, pairing: Pairing, choices: [Choice], minds_changes: Bool) -> Rota {
+  lasting = choices.filter(choice => pairing.holders.has(choice.case) and can_last(term, choice))
+  days = court_days.of_cases(term.clinic, pairing.holders.keys(), lasting)
+  Rota {
+    duties: pairing.holders.map(
+      (id, _) => duty_for(term, pairing, lasting, days, id, minds_changes)
+    ),
+    days,
+    pair_count: pairing.pairs.size,
+    supervisor_count: term.clinic.supervisors.size,
+  }
 }
 
 // Someone with an unanswered near match can only attend as the case's own supervisor.

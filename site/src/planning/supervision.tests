@@ -1,8 +1,9 @@
 import random
 import ../rules/clinic { Student, SupervisorId }
 import ../rules/cover { Cover, staffed_hearings }
-import ../rules/drawn { busy_term, with_some_choices }
+import ../rules/drawn { busy_clinic, busy_term, haphazard_term, some_of, with_some_choices }
 import ../rules/fixtures { clinic_of, march, matter, student, supervisor, team_of, term_of }
+import ../rules/names { Name }
 import ../rules/term { Plan }
 import ../rules/trails
 import ../rules/workload
@@ -178,4 +179,19 @@ test "the search sees the same stand-ins and gaps as the page shows" (seed: u32)
 
   expect seen.sorted() == shown.sorted()
   expect outcomes.sum(it => it.unsupervised) == cover.gaps(term).size
+}
+
+test "the search sees the same screens as the page shows" (seed: u32) {
+  var rng = random.new(seed), records = busy_clinic(seed)
+  firms = [Name("Acme"), Name("Bolt"), Name("Crown")]
+  for _, edit person in records.students { person.employers = some_of(firms, 0.35, edit rng) }
+  term = with_some_choices(haphazard_term(records, seed), seed)
+
+  ids = term.teams.keys()
+  pairing = Pairing { pairs: term.pairs, holders: Map.of(ids, id => (id, term.teams[id].pair)) }
+  draft =
+    rota_for(term, pairing, term.choices, true).draft(ids.map(id => Int(term.teams[id].supervisor)))
+  shown = trails.follow_all(term, Cover(term)).filter(trail => trail.needs_screen())
+  expect draft.screened.map(duty => Int(ids[duty])).sorted()
+    == shown.map(trail => Int(trail.case)).sorted()
 }
