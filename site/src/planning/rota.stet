@@ -6,6 +6,7 @@ import ./search
 
 // A case that needs a supervisor. `away` are the supervisors who are away on one of its `days`, and
 // `rivals` the other duties heard on one. `familiar` are those whom its pair reports to already.
+// A pair is in `conflicted_pairs` once for each of its students who's conflicted.
 pub data Duty {
   hours: Int,
   pair: Int,

@@ -95,9 +95,9 @@ fn duty_for(
       .filter(other => pairing.holders[other] == pairing.holders[id])
       .filter_map(other => holder_of(term, other, minds_changes)),
     conflicted_pairs: positions_where(
-      pairing.pairs,
-      pair => pair.members().any(it => is_conflicted(clinic.students[it].employers, case)),
-    ),
+      pairing.pairs.flat_map(pair => pair.members()),
+      it => is_conflicted(clinic.students[it].employers, case),
+    ).map(seat => seat / 2),
     conflicted_supervisors: positions_where(
       clinic.supervisors.values(),
       it => is_conflicted(it.employers, case),
