@@ -1,49 +1,12 @@
-// Decides which cases to hand over to another supervisor. Each handover is a client to tell and a
-// file to learn, so this starts from the present supervisors and changes few cases at a time.
+// The searches that change few cases at a time, for a term that's under way. Each handover is a
+// client to tell and a file to learn.
 import random { Rng }
-import ./rota { Draft, Rota }
+import ./rota { Draft, Duty, Rota }
 import ./search { positions_where }
-import ./trimming
 
-// In `present`, each case that has a supervisor is still with them.
-pub fn choose(rota: Rota, present: Draft, steps: Size) -> Draft {
-  found = improve(rota, present, steps)
-  untangled = rota.draft(untangle(rota, found.chosen, 4 * steps))
-  (before, after) = (rota.cost(found), rota.cost(untangled))
-  covers_better = (after.unsupervised, after.stand_ins) < (before.unsupervised, before.stand_ins)
-  trimming.trim(rota, if covers_better { improve(rota, untangled, steps) } else { found })
-}
-
-fn improve(rota: Rota, start: Draft, steps: Size) -> Draft {
+// Hands over, trades and takes back single cases, wherever that's worth it.
+pub fn refine(rota: Rota, start: Draft, steps: Size) -> Draft {
   search.improve(start, steps, it => rota.cost(it), (it, rng) => nudge(rota, edit it, edit rng))
-}
-
-// Has as many hearings as it can attended by their own supervisors. On a tight calendar that takes
-// a long chain of changes, which a search that counts handovers would give up on.
-fn untangle(rota: Rota, take chosen: List<Int>, steps: Size) -> List<Int> {
-  var rng = random.new(1)
-  var shortfalls = rota.days.map(day => day.most_covered - day.most_with_own(chosen))
-  var best = copy chosen, least = shortfalls.sum()
-  for _ in 0..steps {
-    short_day = rng.choice(positions_where(shortfalls, it => it > 0)) else break
-    picked = search.pick(rota.days[short_day].duties, edit rng)
-    giver = replace(edit chosen[picked], search.pick(rota.duties[picked].able, edit rng))
-    var next = copy shortfalls
-    for at in rota.duties[picked].days {
-      next[at] = rota.days[at].most_covered - rota.days[at].most_with_own(chosen)
-    }
-
-    // A rare step backward gets it out of a dead end.
-    if next.sum() <= shortfalls.sum() + Int(rng.chance(0.03)) {
-      shortfalls = next
-    } else {
-      chosen[picked] = giver
-    }
-
-    if shortfalls.sum() < least { (best, least) = (chosen, shortfalls.sum()) }
-  }
-
-  best
 }
 
 // Gives one case to another supervisor, often its former one, who may give up a case in return.
@@ -51,11 +14,7 @@ fn nudge(rota: Rota, edit draft: Draft, edit rng: Rng) {
   suspect = if rng.chance(0.7) { rng.choice(suspects(rota, draft, edit rng)) } else { none }
   picked = suspect else rng.below(rota.duties.size)
   giver = draft.chosen[picked]
-  taker = if rota.duties[picked].held_by is some(holder) and holder != giver and rng.chance(0.5) {
-    holder
-  } else {
-    search.pick(rota.duties[picked].able, edit rng)
-  }
+  taker = next_taker(rota.duties[picked], giver, true, edit rng)
 
   var chosen = copy draft.chosen
   chosen[picked] = taker
@@ -74,6 +33,14 @@ fn nudge(rota: Rota, edit draft: Draft, edit rng: Rng) {
   // Working out who would stand in is slow, and a change that adds a stand-in is thrown away unless
   // it's a jolt. So just enough of those are made to jolt the search out of a dead end.
   if rng.chance(0.15) or rota.most_gained(draft, chosen) >= 0 { rota.redraft(edit draft, chosen) }
+}
+
+fn next_taker(duty: Duty, giver: Int, favors_holder: Bool, edit rng: Rng) -> Int {
+  if favors_holder and duty.held_by is some(holder) and holder != giver and rng.chance(0.5) {
+    return holder
+  }
+
+  search.pick(duty.able, edit rng)
 }
 
 // Returns the cases behind the stand-ins, or those behind one screen, or those that are new to
@@ -101,4 +68,35 @@ fn suspects(rota: Rota, draft: Draft, edit rng: Rng) -> List<Int> {
   }
 
   found
+}
+
+// Looks for fewer stand-ins, whatever the handovers. On a tight calendar that takes a long chain of
+// them, which a search that counts them would give up on.
+pub fn untangle(rota: Rota, start: Draft, steps: Size) -> Draft {
+  var rng = random.new(1)
+  var chosen = copy start.chosen, best = copy start.chosen
+  var shortfalls = rota.days.map(day => day.most_covered - day.most_with_own(chosen))
+  var least = shortfalls.sum()
+  for step in 0..steps {
+    short_day = rng.choice(positions_where(shortfalls, it => it > 0)) else break
+    picked = search.pick(rota.days[short_day].duties, edit rng)
+    giver = chosen[picked]
+
+    // It looks near the present supervisors first.
+    chosen[picked] = next_taker(rota.duties[picked], giver, step < steps / 2, edit rng)
+    var next = copy shortfalls
+    for at in rota.duties[picked].days {
+      next[at] = rota.days[at].most_covered - rota.days[at].most_with_own(chosen)
+    }
+
+    // Mending this day at the cost of two others can get it out of a dead end.
+    slack = Int(next[short_day] < shortfalls[short_day] and rng.chance(0.3))
+    if next.sum() <= shortfalls.sum() + slack { shortfalls = next } else { chosen[picked] = giver }
+
+    if shortfalls.sum() < least { (best, least) = (chosen, shortfalls.sum()) }
+  }
+
+  // A supervisor may be needed at another's hearing, so the shortfalls don't tell the whole story.
+  found = rota.draft(best)
+  if rota.cost(found) < rota.cost(start) { found } else { start }
 }

@@ -9,6 +9,7 @@ import ./handovers
 import ./rota { Draft, Duty, Rota }
 import ./search { positions_where }
 import ./seating { Pairing }
+import ./trimming
 
 pub fn choose_supervisors(
   term: Term,
@@ -22,9 +23,7 @@ pub fn choose_supervisors(
 
   rota = rota_for(term, pairing, choices, minds_changes)
   var best = with_new_cases_placed(rota, steps)
-  if rota.duties.any(duty => duty.held_by is not none) {
-    best = handovers.choose(rota, best, 2 * steps)
-  }
+  if rota.duties.any(duty => duty.held_by is not none) { best = with_handovers(rota, best, steps) }
 
   for position, id in pairing.holders.keys() {
     teams[id] = Team {
@@ -119,11 +118,24 @@ fn with_new_cases_placed(take rota: Rota, steps: Size) -> Draft {
   start = rota.draft(rota.duties.map(duty => duty.able[0]))
   new_cases = positions_where(rota.duties, duty => duty.held_by is none)
   if new_cases.is_empty() { return start }
+  reshuffle(rota, start, new_cases, steps * new_cases.size / rota.duties.size)
+}
+
+// Small changes come first, so that the two bolder searches have a good plan to beat. Those may
+// hand over far more cases than their gain needs, which the last two steps take back.
+fn with_handovers(rota: Rota, present: Draft, steps: Size) -> Draft {
+  var best = handovers.refine(rota, present, steps)
+  best = handovers.untangle(rota, best, 20 * steps)
+  best = reshuffle(rota, best, positions_where(rota.duties, _ => true), steps)
+  trimming.trim(rota, handovers.refine(rota, best, steps))
+}
+
+fn reshuffle(rota: Rota, start: Draft, cases: [Int], steps: Size) -> Draft {
   search.improve(
     start,
-    steps * new_cases.size / rota.duties.size,
+    steps,
     it => rota.cost(it),
-    (it, rng) => alter(rota, edit it, search.pick(new_cases, edit rng), edit rng),
+    (it, rng) => alter(rota, edit it, search.pick(cases, edit rng), edit rng),
   )
 }
 
