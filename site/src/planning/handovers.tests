@@ -10,7 +10,7 @@ import ../rules/names { Name }
 import ../rules/term { Plan, Team, Term }
 import ../rules/workload
 import ./planner { rerun }
-import ./supervision { full_calendar, screens_in, several, shortfall }
+import ./supervision { full_calendar, screens_in, several, shortfall, two_pairs }
 
 const ruth = SupervisorId(0)
 
@@ -138,7 +138,7 @@ test "a new supervisor is handed her share, and nothing else changes" {
 }
 
 // A planned clinic in which every pair has begun work, and a few supervisors are pinned too.
-pub fn settled(seed: Int, case_count: Size, steps: Size = 400) -> Term {
+fn settled(seed: Int, case_count: Size, steps: Size = 400) -> Term {
   var rng = random.new(seed)
   days = List.filled_by(31, n => 1 + n)
   firms: List<Text> = List.filled_by(3 * case_count, n => "{100 + n}-{100 + n}")
@@ -172,9 +172,9 @@ pub fn settled(seed: Int, case_count: Size, steps: Size = 400) -> Term {
 }
 
 // What may happen to a case between two runs, short of its losing its team.
-pub type Upset = day_away | other_attendant | more_hours | new_conflict | near_match
+type Upset = day_away | other_attendant | more_hours | new_conflict | near_match
 
-pub fn upset(term: Term, kind: Upset, seed: Int) -> Term {
+fn upset(term: Term, kind: Upset, seed: Int) -> Term {
   var rng = random.new(seed + 1)
   id = several(term.teams.keys(), 1, edit rng)[0]
   (case, own) = (term.clinic.cases[id], term.teams[id].supervisor)
@@ -229,7 +229,7 @@ fn has_no_more_faults(one: Term, other: Term) -> Bool {
 }
 
 // Returns the cases of a way to hand over at most two that would do in place of the run's plan.
-pub fn two_that_would_do(before: Term, after: Term) -> List<CaseId>? {
+fn two_that_would_do(before: Term, after: Term) -> List<CaseId>? {
   average_case = hours_in(after).sum() / after.teams.size
   every_way(before, before.teams, before.teams.keys(), 2)
     .filter(teams => spread(hours_with(after, teams)) <= average_case)
@@ -254,15 +254,42 @@ test "however short the search, a run hands over at most two whenever two or few
 // Adds up the squares of the differences between each two supervisors' hours.
 fn differences(hours: [Int]) -> Int { hours.sum(one => hours.sum(other => (one - other).pow(2))) }
 
+// Returns the cases of each plan that's as good as the run's, and hands over fewer.
+fn thriftier_plans(before: Term, after: Term) -> List<List<CaseId>> {
+  every_way(before, after.teams, after.teams.keys(), handed_over(before, after).size - 1)
+    .filter(teams => differences(hours_with(after, teams)) <= differences(hours_in(after)))
+    .filter_map(teams => with_teams(before, after, teams))
+    .filter(other => has_no_more_faults(other, after))
+    .map(other => handed_over(before, other))
+}
+
 test "in a small clinic, no plan that's as good as a run's hands over fewer cases" {
   set_time_limit(120s)
   seed = each(0..300)
   before = if seed % 2 == 0 { busy_term(seed) } else { with_some_choices(busy_term(seed), seed) }
-  after = rerun(before, steps: 400)
-  fewer = every_way(before, after.teams, after.teams.keys(), handed_over(before, after).size - 1)
-    .filter(teams => differences(hours_with(after, teams)) <= differences(hours_in(after)))
-    .filter_map(teams => with_teams(before, after, teams))
-  expect fewer.filter(it => has_no_more_faults(it, after)).map(it => handed_over(before, it)) == []
+  expect thriftier_plans(before, rerun(before, steps: 400)) == []
+}
+
+fn with_new_cases(term: Term, count: Int) -> Term {
+  teams = term.teams.filter((id, _) => Int(id) >= count)
+  Term.following(term.clinic, Plan { pairs: term.pairs, teams })
+}
+
+test "nor does one when a small clinic has new cases to staff" {
+  set_time_limit(120s)
+  seed = each(0..300)
+  before = with_new_cases(busy_term(seed), 1 + seed % 3)
+  expect thriftier_plans(before, rerun(before, steps: 400)) == []
+}
+
+// Ruth and Sam have a case each, so hours are even whoever gets which new one.
+test "a new case goes to the supervisor whom its pair reports to already" {
+  under = each(0, 1)
+  cases = [[0, 1], [2, 3], [0, 1], [2, 3]].map(pair => matter("Wren", pinned: pair))
+  records = clinic_of(two_pairs(), [supervisor("Ruth"), supervisor("Sam")], cases)
+  after = rerun(term_of(records, [team_of(0, 1, under: under), team_of(2, 3, under: 1 - under)]))
+  expect records.cases.keys().map(id => Int(after.teams[id].supervisor))
+    == [under, 1 - under, under, 1 - under]
 }
 
 // Returns the cases of a way to take back one or two handovers that's as good as the run's plan.

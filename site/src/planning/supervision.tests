@@ -49,7 +49,7 @@ test "however short the search, a rerun ends no choice" (seed: u32) {
   expect rerun(before, steps: 10).choices == before.choices
 }
 
-fn two_pairs() -> List<Student> { ["Ana", "Ben", "Cy", "Di"].map(name => student(name)) }
+pub fn two_pairs() -> List<Student> { ["Ana", "Ben", "Cy", "Di"].map(name => student(name)) }
 
 test "a supervisor who is chosen despite a near match keeps the case, unless it's given out anew" {
   supervisors = [supervisor("Ruth", worked: ["Acme Foods"], away: [3, 4]), supervisor("Sam")]

@@ -1,4 +1,5 @@
 import test_tabs { css, open_tab, wait }
+import ../planning/handovers { dealt_out, with_ruth_away }
 import ../rules/clinic { CaseId }
 import ../rules/fixtures { clinic_of, matter, student, supervisor, team_of, term_of }
 import ../rules/term { Term }
@@ -26,6 +27,15 @@ test "a new case goes to the least busy pair, and each change is reported" {
   expect cases_of(tab, "Cy & Di") == ["Kite", "Swift"]
   run_planner(tab)
   expect tab.is_visible("The planner found nothing worth changing") and tab.is_disabled("Undo")
+}
+
+test "after one day away, the report has just a trade of two cases" {
+  set_time_limit(120s)
+  tab = open_with(with_ruth_away(dealt_out(6, 3, 24), [1]))
+  run_planner(tab)
+  report = tab.texts(css(".report li"))
+  expect report.size == 2 and report[0] == "Case 1 is now supervised by Supervisor 3."
+  expect report[1].ends_with(" is now supervised by Ruth.")
 }
 
 test "a run can be undone and redone, and its report goes with it" {
