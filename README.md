@@ -35,7 +35,7 @@ A first visit shows a made-up clinic. Try things on that, or choose **Start your
 | [Unanswered near matches](site/src/rules/holds.stet) | Neither the planner nor **Give and pin** newly gives anyone a case while their own near match with it, or their partner's, is unanswered, whatever is pinned. From scratch, a case with no pins counts as newly given. | Which names are near matches and which an answer covers, that the Conflicts screen asks about just those, the mark on the board, and that a rerun keeps such a team's case staffed. |
 | [Ethical screens](site/src/rules/trails.stet) | Every conflict is listed, with the student's partner. It needs a screen just when that person shares a case with someone on the case's team, counting stand-ins on both cases, and all such cases are named. | Who is named as the go-between, and that the planner avoids screens. |
 | [Open cases](site/src/rules/obstacles.stet) | An open case is never refused when it's offered to a present pair and a supervisor who keep the rules. Its list of obstacles is empty just when such a team, with no unanswered near match, could take it now. | Which obstacles are named, and that each is real. |
-| [The planner](site/src/planning/planner.stet) | It never alters what was entered. No pair that it forms could be given a case that it leaves open, so each of those has an obstacle. Planning from scratch starts with the team of every pinned case. [Its report](site/src/rules/changes.stet) has every change of partner or team. | That it pairs everyone it can, its priorities, that the search opens no pinned case, that it avoids stand-ins, and how good the plan is. |
+| [The planner](site/src/planning/planner.stet) | It never alters what was entered. No pair that it forms could be given a case that it leaves open, so each of those has an obstacle. Planning from scratch starts with the team of every pinned case. [Its report](site/src/rules/changes.stet) has every change of partner or team. | That it pairs everyone it can, its priorities, that the search opens no pinned case, that it avoids stand-ins, how few cases it hands over, and how good the plan is. |
 | [Edits](site/src/rules/term.stet) | An edit keeps each pair and team that's still within the rules, and takes no team off a case that it could be given straight back. [Clearing away](site/src/rules/clinic.stet) the pins of someone who has left takes off no others. [Giving a case](site/src/planning/placing.stet) to a pair pins it to them, and leaves every other case's team alone. | Which of two teams stays when their hearings clash, the notice, that a case can be given whenever the rules allow, and which supervisor it gets. |
 | [Hearings](site/src/rules/docket.stet) | Each is listed. A staffed one has a student from its pair, and nobody with an exam. No student has two on a day. An interpreter is asked for just when nobody who's attending speaks the language. | That everyone who's free is listed, and which way partners split up. |
 | [Who attends](site/src/rules/cover.stet) | No supervisor attends a hearing on a day away, two on one day, or one in a case that they're conflicted on. Nobody stands in while their near match with the case is unanswered. Your choices are kept, and no other arrangement of a day that keeps them covers more hearings, or as many with more of their own supervisors. Each staffed hearing that has nobody is listed, and each reason that's given for it is true. | Which names are near matches, that ties stay put on a reload, that every supervisor has a reason and which comes first, and "Hearings covered". |
@@ -43,7 +43,9 @@ A first visit shows a made-up clinic. Try things on that, or choose **Start your
 | [Saving](site/src/rules/term.stet) | Checking a term that this version saved, as it's loaded, keeps all of its records, pairs, teams and choices. | Writing and reading the JSON, the browser's storage, backups, other tabs, Undo, and the notice when a saved team or choice is refused. |
 | [Any handler](site/src/app.stet) | The page's code makes no network request. The function that opens a backup, the example or an empty clinic is only called after a yes from the step that asks, and the one that discards an unreadable clinic only after a yes in a dialog. These rest on Stet's experimental model of a page. | That the step skips its question only for an empty clinic or the untouched example. Edits, Undo and Redo don't go through that function. That nothing else loses an unreadable clinic, and that a form asks before it parts pinned partners. |
 
-The planner is a search, and may miss the best plan. It matches an exhaustive search on 60 small clinics, and fully staffs one of 40 students and 100 cases. On 300 small clinics with pins, no plan does better at putting pinned and staffed cases first. On 60 with clashing hearings, no other supervisors for its teams would need fewer stand-ins. With 100 cases on a full calendar, it can leave screens that a longer search would avoid, so a second run may still change some supervisors.
+The planner is a search, and may miss the best plan. It matches an exhaustive search on 60 small clinics, and fully staffs one of 40 students and 100 cases. On 300 small clinics with pins, no plan does better at putting pinned and staffed cases first. On 60 with clashing hearings, no other supervisors for its teams would need fewer stand-ins. On a full calendar it can leave screens, and now and then a stand-in, that a longer search would avoid. So a later run may hand over cases to save one, even if nothing has changed.
+
+**The limit on fewest handovers.** A run tries every way to hand over two cases or fewer, and every way to take back one or two of its own handovers, with its pairs and its new cases' supervisors held as they are. Beyond that it only searches, so a plan of four handovers or more may have a few that another could do without. So may one that staffs new cases. This is tested, against trying every such way, on 100 clinics of 20 to 40 cases. On 600 of five cases, no plan at all is as good with fewer.
 
 No proof says what the page draws, or that the code never panics or hangs. The screens, their totals, the forms and the roster are only tested, and so is their naming no party. That each screen prints all of its rows is tested, but its layout on paper has only been looked at. That a case's hours are in range is checked as they're typed or loaded.
 
@@ -76,6 +78,9 @@ No proof says what the page draws, or that the code never panics or hangs. The s
 - An edit that rules out a team reopens its case at once, with a notice.
 - The planner puts pinned cases first, then keeps staffed cases staffed, then staffs as many as it can, and then weighs even hours against changing the teams. Anything that isn't pinned may move. **Plan from scratch** sets the unpinned teams aside first, and doesn't weigh changes. Either way, a staffed case with anyone pinned to it stays staffed.
 - In choosing supervisors, the planner first leaves as few hearings as it can without one, and then needs as few stand-ins as it can, changing unpinned supervisors to do so. Only then does it weigh ethical screens, including those that a stand-in brings, against even hours and changes. So it accepts a screen to save a stand-in, and never the reverse. Pin a case's supervisor if you'd rather have the stand-in.
+- A run hands a case to another supervisor only to cover a hearing, save a stand-in or a screen, or make hours more even. A hearing or a stand-in is worth any number of handovers, and a screen about eight. Hours that are within an average case of each other are even enough, so none is made just for them. The average is that of the staffed cases.
+- A run that staffs no new case, and moves none to another pair, hands over at most two whenever two or fewer would do. They'd do if they left no more unsupervised hearings, stand-ins or screens than its plan, and put the supervisors' hours within an average case of each other. Screens count as on the Conflicts screen, one for each person and case.
+- A new case tends to go to a supervisor whom its pair reports to already. That's never a reason for a handover, and only settles a tie between two.
 - **Give and pin** gives an open case the supervisor who has the fewest of its hearing days taken by a day away, a hearing of their own or your choice. Among those it prefers one who isn't standing in on those days, and then the one with the fewest hours.
 - Clinics and backups that were saved before there were days away open with the same teams, no days away and no choices.
 - The page ignores today's date. A hearing counts until it's removed, and so does a finished case.
