@@ -45,7 +45,7 @@ A first visit shows a made-up clinic. Try things on that, or choose **Start your
 
 The planner is a search, and may miss the best plan. It matches an exhaustive search on 60 small clinics, and fully staffs one of 40 students and 100 cases. On 300 small clinics with pins, no plan does better at putting pinned and staffed cases first. On 60 with clashing hearings, no other supervisors for its teams would need fewer stand-ins. On a full calendar it can leave screens, and now and then a stand-in, that a longer search would avoid. So a later run may hand over cases to save one, even if nothing has changed.
 
-**The limit on fewest handovers.** A run tries every way to hand over two cases or fewer, and every way to take back one or two of its own handovers, with its pairs and its new cases' supervisors held as they are. Beyond that it only searches, so a plan of four handovers or more may have a few that another could do without. So may one that staffs new cases. This is tested, against trying every such way, on 100 clinics of 20 to 40 cases. On 600 of five cases, no plan at all is as good with fewer.
+**The limit on fewest handovers.** A run tries every way to hand over two cases or fewer, and every way to take back one or two of its own handovers, with its pairs and its new cases' supervisors held as they are. Beyond that it only searches, so a plan of four handovers or more may have some that another could do without, and so may a plan that staffs new cases. The first promise is tested on 60 clinics of 20 to 30 cases, and the second on 40 clinics of 40. In 300 clinics of five cases, with new cases and without, no other supervisors at all are as good with fewer handovers.
 
 No proof says what the page draws, or that the code never panics or hangs. The screens, their totals, the forms and the roster are only tested, and so is their naming no party. That each screen prints all of its rows is tested, but its layout on paper has only been looked at. That a case's hours are in range is checked as they're typed or loaded.
 
@@ -80,7 +80,7 @@ No proof says what the page draws, or that the code never panics or hangs. The s
 - In choosing supervisors, the planner first leaves as few hearings as it can without one, and then needs as few stand-ins as it can, changing unpinned supervisors to do so. Only then does it weigh ethical screens, including those that a stand-in brings, against even hours and changes. So it accepts a screen to save a stand-in, and never the reverse. Pin a case's supervisor if you'd rather have the stand-in.
 - A run hands a case to another supervisor only to cover a hearing, save a stand-in or a screen, or make hours more even. A hearing or a stand-in is worth any number of handovers, and a screen about eight. Hours that are within an average case of each other are even enough, so none is made just for them. The average is that of the staffed cases.
 - A run that staffs no new case, and moves none to another pair, hands over at most two whenever two or fewer would do. They'd do if they left no more unsupervised hearings, stand-ins or screens than its plan, and put the supervisors' hours within an average case of each other. Screens count as on the Conflicts screen, one for each person and case.
-- A new case tends to go to a supervisor whom its pair reports to already. That's never a reason for a handover, and only settles a tie between two.
+- A new case tends to go to a supervisor whom its pair reports to already. That alone is never a reason for a handover, though it settles a tie between two handovers.
 - **Give and pin** gives an open case the supervisor who has the fewest of its hearing days taken by a day away, a hearing of their own or your choice. Among those it prefers one who isn't standing in on those days, and then the one with the fewest hours.
 - Clinics and backups that were saved before there were days away open with the same teams, no days away and no choices.
 - The page ignores today's date. A hearing counts until it's removed, and so does a finished case.

@@ -37,7 +37,8 @@ fn stand_ins_of(outcomes: [Outcome]) -> List<(Int, Int)> {
   found
 }
 
-// Each field matters more than all those after it.
+// Each field matters more than all those after it. A stranger is a supervisor whom the case's pair
+// doesn't report to yet.
 pub data Cost {
   unsupervised: Int,
   stand_ins: Int,
@@ -108,9 +109,9 @@ pub fn Rota.hours(self, chosen: [Int]) -> List<Int> {
 }
 
 // Weighs uneven hours against three faults. The worst is a team that shares other work with
-// someone who's conflicted on its case, then a handover, and then a new case that has its pair
-// report to one more supervisor. At this price, no handover pays for evening out hours that are
-// within a typical case of each other.
+// someone who's conflicted on its case, then a handover, and then a new case that introduces its
+// pair to a stranger. At this price, no handover pays for evening out hours that are within a
+// typical case of each other.
 pub fn Rota.cost(self, draft: Draft) -> Cost {
   var handovers = 0, handed_to_strangers = 0, new_cases = 0, introductions = 0
   var is_introduced = List.filled(@pair_count * @supervisor_count, false)

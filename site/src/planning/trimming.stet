@@ -5,8 +5,8 @@ import ./search
 // Gives one case to one supervisor.
 type Move { duty: Int, to: Int }
 
-// Returns a plan that no other with fewer handovers would do in place of, if that other hands over
-// at most two cases, or only takes back one or two of its handovers.
+// Looks among the plans that take back one or two handovers, and those that have at most two. If
+// one has fewer and would do as well, it takes the plan's place, until none is left that would.
 pub fn trim(rota: Rota, take plan: Draft) -> Draft {
   loop { plan = with_fewer_handovers(rota, plan) else return plan }
 }
