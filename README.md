@@ -4,6 +4,10 @@ A web page that gives each of a law clinic's cases a pair of students and a supe
 
 It's written in Stet, whose pages are experimental, and has only been tried in Chromium.
 
+## An open question
+
+Should **Hand over cases** go ahead when the colleague can't take them all? Its ticket says that her staffed cases go to the colleague, and that none reopens. But nobody may have a case that they're conflicted on, or be newly given one while their near match with it is unanswered. For now those cases stay with her and the rest go, and the page says so before and after. The other way would be to hand over nothing.
+
 ## Using it
 
 A first visit shows a made-up clinic. Try things on that, or choose **Start your own clinic**.
@@ -12,6 +16,7 @@ A first visit shows a made-up clinic. Try things on that, or choose **Start your
 2. On **Teams**, choose **Run the planner**. Click a case to see what stops each pair from taking it, or to give it to one yourself.
 3. **Pin** the partners and teams that have begun work. Run the planner again as cases arrive. It lists what it changed, and there's Undo.
 4. **Conflicts** follows each conflict through partners and shared supervisors, asks about names that nearly match, which hold people back until you answer, and checks a party before you take a case. **Hearings** says which students can go to each and which supervisor attends, and lets you choose that supervisor.
+5. When a supervisor goes on leave, choose **Hand over cases** in her row on **Supervisors**, and say which colleague takes them.
 
 ## The rules
 
@@ -82,6 +87,9 @@ No proof says what the page draws, or that the code never panics or hangs. The s
 - A run that staffs no new case, and moves none to another pair, hands over at most two whenever two or fewer would do. They'd do if they left no more unsupervised hearings, stand-ins or screens than its plan, and put the supervisors' hours within an average case of each other. Screens count as on the Conflicts screen, one for each person and case.
 - A new case tends to go to a supervisor whom its pair reports to already. That alone is never a reason for a handover, though it settles a tie between two handovers.
 - **Give and pin** gives an open case the supervisor who has the fewest of its hearing days taken by a day away, a hearing of their own or your choice. Among those it prefers one who isn't standing in on those days, and then the one with the fewest hours.
+- **Hand over cases** is offered for a supervisor who has a staffed case, if the clinic has another. Her staffed cases go to the colleague at once, however uneven the hours become. Each keeps its pair and its pins to students, and is pinned to the colleague. A notice names them, and one Undo puts everything back. Open cases keep their pins, even to her. She stays in the clinic, so she may still stand in, and a run may give her other cases.
+- A case stays with her, with its pins as they were, if the colleague is conflicted on it or has an unanswered near match with it. The dialog says so under each colleague, and the notice says so again, without naming a party. A colleague who could take none of her cases is listed, but can't be chosen.
+- Your choices of who attends last through **Hand over cases**, even a choice of her. That one ends, with a notice, only if she has an unanswered near match with the case, since she would now be a stand-in.
 - Clinics and backups that were saved before there were days away open with the same teams, no days away and no choices.
 - The page ignores today's date. A hearing counts until it's removed, and so does a finished case.
 - A case has 1 to 9,999 hours, which count in full for its pair and for its supervisor. No two students, supervisors or cases can be given the same name.
