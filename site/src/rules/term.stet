@@ -261,6 +261,25 @@ pub fn Term.with_records(self, clinic: Clinic) -> Term {
   next.with_choices(@choices)
 }
 
+// Returns the term with these staffed cases given and pinned to a supervisor. Each keeps its pair.
+pub fn Term.with_supervisor(self, ids: [CaseId], supervisor: SupervisorId) -> Term {
+  proved require @clinic.supervisors.has(supervisor)
+  proved require every id in ids {
+    @teams.has(id) and not promises.is_conflicted_on(@clinic, :supervisor(supervisor), id)
+  }
+
+  var clinic = copy @clinic, teams = copy @teams
+  for id, edit case in clinic.cases {
+    if ids.has(id) { case.pins.supervisor = supervisor }
+  }
+
+  for id, edit team in teams {
+    if ids.has(id) { team.supervisor = supervisor }
+  }
+
+  Term { clinic, pairs: @pairs, teams, choices: [] }.with_choices(@choices)
+}
+
 // Returns the term with only the teams of cases that have someone pinned to them.
 pub fn Term.pinned_part(self) -> Term {
   claim identical(result.clinic, @clinic)
