@@ -13,8 +13,9 @@ import ./rules/changes
 import ./rules/clinic { CaseId, Clinic, Pair, SupervisorId }
 import ./rules/cover { Cover }
 import ./rules/lookalikes
+import ./rules/takeover { Takeover }
 import ./rules/term { Choice, Plan, Term }
-import ./views/wording { ended_choices_text }
+import ./views/wording { ended_choices_text, handed_over_text, staying_text }
 
 data Saved { term: Term, is_example: Bool = false }
 Saved is Json
@@ -161,6 +162,14 @@ pub fn warn_of_refused_teams(saved: Unchecked) {
 
 pub fn give_case(id: CaseId, pair: Pair) {
   if placing.give(@term, @cover, id, pair) is some(next) { save_and_warn(next) }
+}
+
+pub fn hand_over(from: SupervisorId, to: SupervisorId) {
+  offer = Takeover(@term, from, to)
+  staying = staying_text(@clinic, from, to, offer)
+  toasts.show(handed_over_text(@clinic, to, offer.taken), kind: :success, duration: 10s)
+  if not staying.is_empty() { toasts.show(staying, kind: :warning, duration: 10s) }
+  save_and_warn(takeover.hand_over(@term, from, to))
 }
 
 pub fn choose_attendant(id: CaseId, day: Date, chosen: SupervisorId?) {

@@ -134,8 +134,9 @@ pub fn days_to_save(entered: [Date?]) -> List<Date> {
   days.sorted()
 }
 
-pub view RowButtons(name: Str, on.open, on.remove) {
+pub view RowButtons(name: Str, on.open, on.remove, children: view() = view() {}) {
   <span class="row-buttons screen-only">
+    children()
     <button class="ghost icon small" aria-label="Edit {name}" data-tip="Edit" on.click={on.open()}>
       <Icon name={icons.pencil}/>
     </button>

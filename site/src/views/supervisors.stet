@@ -1,10 +1,11 @@
 import fields
 import icons { Icon }
-import extra/data_table { actions_column, column }
+import extra/data_table { Column, actions_column, column }
 import ../rules/clinic { Supervisor, SupervisorId }
 import ../rules/workload
 import ../state
 import ./forms { DaysField, FormDialog, NameField, RowButtons }
+import ./hand_over { HandOverDialog }
 import ./wording { dates_text, names_text }
 
 data Row { id: Int, name: Text, employers: Text, days_away: Text, cases: Int, hours: Int }
@@ -24,13 +25,14 @@ fn row_for(id: SupervisorId, supervisor: Supervisor) -> Row {
 
 pub view Supervisors() {
   var editing: SupervisorId? = none
+  var handing_over: SupervisorId? = none
   live columns = [
     column("name", "Name", cell_class: "row-title"),
     column("employers", "Past employers", cell_class: "wrap"),
     column("days_away", "Days away", sortable: false, cell_class: "wrap"),
-    column("cases", "Caseload"),
-    column("hours", "Hours"),
-    actions_column("Actions", width: 88),
+    column("cases", "Caseload", width: 112),
+    column("hours", "Hours", width: 88),
+    Column { ..actions_column("Actions", width: 208), cell_class: "screen-only" },
   ]
   live table = data_table.table(
     state.clinic.supervisors.map((id, supervisor) => row_for(id, supervisor)),
@@ -60,7 +62,17 @@ pub view Supervisors() {
           name={row.name}
           on.open={@editing = id}
           on.remove={state.edit_records(it => it.remove_supervisor(id))}
-        />
+        >
+          if hand_over.is_offered(id) {
+            <button
+              class="small"
+              aria-label="Hand over cases from {row.name}"
+              on.click={@handing_over = id}
+            >
+              "Hand over cases"
+            </button>
+          }
+        </RowButtons>
       } else {
         {@table.cell_text(row, field)}
       }
@@ -70,6 +82,10 @@ pub view Supervisors() {
   // The key starts the form over if another tab changes this supervisor.
   if @editing is some(id) {
     <SupervisorForm key={state.clinic.supervisors.get(id)} id={id} on.close={@editing = none}/>
+  }
+
+  if @handing_over is some(id) {
+    <HandOverDialog from={id} on.close={@handing_over = none}/>
   }
 }
 

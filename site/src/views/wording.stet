@@ -3,10 +3,11 @@
 import locale
 import time { Date }
 import ../rules/changes { Change }
-import ../rules/clinic { Case, Clinic, Pair, StudentId, SupervisorId }
+import ../rules/clinic { Case, CaseId, Clinic, Pair, StudentId, SupervisorId }
 import ../rules/cover { Excuse }
 import ../rules/names { Name }
 import ../rules/obstacles { Blocker, Obstacle, barred_by }
+import ../rules/takeover { Takeover }
 import ../rules/term { Choice, Team }
 
 pub fn short_date(day: Date) -> Text { locale.date(day, :month_and_day) }
@@ -91,6 +92,27 @@ pub fn excuse_text(clinic: Clinic, supervisor: SupervisorId, excuse: Excuse) -> 
     :unanswered => awaited_text(name)
     :elsewhere(id) => "{name} is at {clinic.cases[id].code_name}'s hearing."
   }
+}
+
+pub fn handed_over_text(clinic: Clinic, to: SupervisorId, taken: [CaseId]) -> Text {
+  "Handed over {code_names_text(clinic, taken)} to {clinic.supervisors[to].name}."
+}
+
+// This is empty if the colleague can take all of her cases.
+pub fn staying_text(clinic: Clinic, from: SupervisorId, to: SupervisorId, offer: Takeover) -> Text {
+  (holder, colleague) = (clinic.supervisors[from].name, clinic.supervisors[to].name)
+  reasons = [
+    (offer.conflicted, "{colleague} is conflicted."),
+    (offer.unanswered, awaited_text(colleague)),
+  ]
+
+  reasons.filter(((ids, _)) => not ids.is_empty())
+    .map(((ids, reason)) => "{holder} keeps {code_names_text(clinic, ids)}, since {reason}")
+    .join(" ")
+}
+
+fn code_names_text(clinic: Clinic, ids: [CaseId]) -> Text {
+  locale.list(ids.map(id => clinic.cases[id].code_name))
 }
 
 pub fn ended_choices_text(clinic: Clinic, ended: [Choice]) -> Text {

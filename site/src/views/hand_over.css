@@ -1,0 +1,1 @@
+.hand-over { width: min(26rem, 100vw - 2rem); overflow-wrap: anywhere }

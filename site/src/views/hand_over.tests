@@ -1,0 +1,167 @@
+import csv
+import json
+import test_tabs { BrowserTab, becomes_true, css }
+import ../rules/clinic { CaseId, Clinic }
+import ../rules/fixtures { clinic_of, march, matter, student, supervisor, team_of, term_of }
+import ../rules/term { Term }
+import ./pages { attendants, choose, go_to, open_with, table_column }
+
+with test_tabs
+
+const ruth = SupervisorId(0)
+const sam = SupervisorId(1)
+const noor = SupervisorId(2)
+const wren = CaseId(0)
+const kite = CaseId(1)
+const lark = CaseId(2)
+
+fn four_cases() -> Clinic {
+  clinic_of(
+    ["Ana", "Ben", "Cy", "Di"].map(name => student(name)),
+    ["Ruth", "Sam", "Noor"].map(name => supervisor(name)),
+    [
+      matter("Wren", hours: 30, heard: [2]),
+      matter("Kite", hours: 20, heard: [3]),
+      matter("Lark", hours: 10, heard: [4]),
+      matter("Tern", hours: 40, heard: [5]),
+    ],
+  )
+}
+
+// Ruth has Wren and Kite, Sam has Lark, and Noor has Tern.
+fn staffed(records: Clinic = four_cases()) -> Term {
+  term_of(records, [team_of(0, 1), team_of(2, 3), team_of(0, 1, under: 1), team_of(2, 3, under: 2)])
+}
+
+fn open_dialog(tab: BrowserTab) {
+  go_to(tab, "Supervisors")
+  tab.click("Hand over cases from Ruth")
+}
+
+fn pick(tab: BrowserTab, name: Str) { tab.click(css("dialog strong", text: name)) }
+
+fn handed_to_sam(term: Term) -> BrowserTab {
+  tab = open_with(term)
+  open_dialog(tab)
+  pick(tab, "Sam")
+  tab.click("Hand over")
+  tab
+}
+
+fn notices(tab: BrowserTab) -> List<Text> { tab.texts(css(".toast > :not(button)")) }
+
+fn backed_up(tab: BrowserTab) -> Term {
+  choose(tab, "Download a backup")
+  json.decode<Term>(tab.downloads().last()?.text() else panic("nothing was downloaded"))
+}
+
+// Returns a case's team and its pins, as its panel gives them.
+fn standing(tab: BrowserTab, case: Str) -> Text {
+  go_to(tab, "Teams")
+  tab.click(case)
+  found = tab.texts(css(".standing strong, .facts dd:last-child")).join(" | ")
+  tab.click("Close")
+  found
+}
+
+test "her cases go to the colleague and are pinned to him, and everything else follows" {
+  tab = open_with(staffed())
+  open_dialog(tab)
+  expect tab.texts(css("dialog p")) == ["Ruth has 2 cases and 50 hours."]
+  expect tab.texts(css("dialog label")) == ["Noor 40 hours", "Sam 10 hours"]
+  expect tab.is_disabled("Hand over")
+  pick(tab, "Sam")
+  tab.click("Hand over")
+  expect notices(tab) == ["Handed over Wren and Kite to Sam."]
+  expect table_column(tab, 1) == ["Noor", "Ruth", "Sam"]
+  expect table_column(tab, 5) == ["40", "0", "60"]
+  expect ["Wren", "Kite", "Lark", "Tern"].map(case => standing(tab, case)) == [
+    "Ana & Ben, under Sam | Sam",
+    "Cy & Di, under Sam | Sam",
+    "Ana & Ben, under Sam | –",
+    "Cy & Di, under Noor | –",
+  ]
+
+  expect attendants(tab) == ["Wren: Sam", "Kite: Sam", "Lark: Sam", "Tern: Noor"]
+  choose(tab, "Download the roster, without parties")
+  expect csv.rows(tab.downloads()[0].text(), ',').map(cells => "{cells[0]}: {cells[3]}")
+    == ["Case: Supervisor", "Wren: Sam", "Kite: Sam", "Lark: Sam", "Tern: Noor"]
+}
+
+test "one Undo puts everything back, and Redo lasts through a reload" {
+  tab = handed_to_sam(staffed())
+  tab.click("Undo")
+  expect backed_up(tab) == staffed() and tab.is_disabled("Undo")
+  tab.click("Redo")
+  tab.reload()
+  expect ["Wren", "Kite"].map(case => standing(tab, case))
+    == ["Ana & Ben, under Sam | Sam", "Cy & Di, under Sam | Sam"]
+}
+
+test "neither a run nor a plan from scratch gives the cases back" {
+  tab = handed_to_sam(staffed())
+  go_to(tab, "Teams")
+  for button in ["Run the planner", "Plan from scratch"] {
+    tab.click(button)
+    expect becomes_true(30s, () => tab.count(css(".report")) == 1)
+    tab.click("Hide")
+    teams = backed_up(tab).teams
+    expect teams[wren].supervisor == sam and teams[kite].supervisor == sam
+  }
+}
+
+test "pins to students stay, and so does an open case's pin to her" {
+  var records = four_cases()
+  records.cases[wren].pins = team_of(0, 1).as_pins()
+  records.cases[CaseId(4)] = matter("Owl", pinned_supervisor: 0)
+  tab = handed_to_sam(staffed(records: records))
+  expect notices(tab) == ["Handed over Wren and Kite to Sam."]
+  expect standing(tab, "Wren") == "Ana & Ben, under Sam | Ana, Ben, and Sam"
+  expect standing(tab, "Owl") == "This case is open. | Ruth"
+}
+
+test "she stands in when two of the colleague's hearings now clash" {
+  var records = four_cases()
+  records.cases[lark].hearings = [march(3)]
+  records.supervisors[noor].days_away = [march(3)]
+  tab = handed_to_sam(staffed(records: records))
+  expect table_column(tab, 4) == ["1", "0", "3"]
+  expect attendants(tab)
+    == ["Wren: Sam", "Kite: Sam", "Lark: Ruth, standing in for Sam", "Tern: Noor"]
+}
+
+test "a choice of who attends lasts, even a choice of her" {
+  (chosen, name) = each((noor, "Noor"), (ruth, "Ruth"))
+  tab = handed_to_sam(staffed().choosing(kite, march(3), chosen))
+  expect notices(tab) == ["Handed over Wren and Kite to Sam."]
+  expect attendants(tab)[1] == "Kite: {name}, standing in for Sam"
+}
+
+test "Escape and Cancel change nothing" {
+  tab = open_with(staffed())
+  open_dialog(tab)
+  pick(tab, "Sam")
+  if each(true, false) { tab.press("escape") } else { tab.click("Cancel") }
+  expect tab.count(css("dialog")) == 0 and tab.is_focused("Hand over cases from Ruth")
+  expect notices(tab) == [] and tab.is_disabled("Undo") and backed_up(tab) == staffed()
+}
+
+fn offered_for(tab: BrowserTab) -> List<Str> {
+  go_to(tab, "Supervisors")
+  ["Noor", "Ruth", "Sam"].filter(name => tab.is_visible("Hand over cases from {name}"))
+}
+
+test "it's offered only for someone who has a staffed case" {
+  tab = handed_to_sam(staffed())
+  expect offered_for(tab) == ["Noor", "Sam"]
+  tab.click("Undo")
+  expect offered_for(tab) == ["Noor", "Ruth", "Sam"]
+}
+
+test "it isn't offered for the only supervisor" {
+  var records = four_cases()
+  records.remove_supervisor(sam)
+  records.remove_supervisor(noor)
+  tab = open_with(staffed(records: records))
+  expect offered_for(tab) == [] and table_column(tab, 4) == ["2"]
+}
