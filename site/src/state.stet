@@ -167,9 +167,9 @@ pub fn give_case(id: CaseId, pair: Pair) {
 pub fn hand_over(from: SupervisorId, to: SupervisorId) {
   offer = Takeover(@term, from, to)
   staying = staying_text(@clinic, from, to, offer)
-  toasts.show(handed_over_text(@clinic, to, offer.taken), kind: :success, duration: 10s)
-  if not staying.is_empty() { toasts.show(staying, kind: :warning, duration: 10s) }
   save_and_warn(takeover.hand_over(@term, from, to))
+  if not staying.is_empty() { toasts.show(staying, kind: :warning, duration: 10s) }
+  toasts.show(handed_over_text(@clinic, to, offer.taken), kind: :success, duration: 10s)
 }
 
 pub fn choose_attendant(id: CaseId, day: Date, chosen: SupervisorId?) {

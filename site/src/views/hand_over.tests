@@ -1,8 +1,9 @@
 import csv
 import json
 import test_tabs { BrowserTab, becomes_true, css }
-import ../rules/clinic { CaseId, Clinic }
+import ../rules/clinic { CaseId, Clinic, StudentId }
 import ../rules/fixtures { clinic_of, march, matter, student, supervisor, team_of, term_of }
+import ../rules/names { Name }
 import ../rules/term { Term }
 import ./pages { attendants, choose, go_to, open_with, table_column }
 
@@ -164,4 +165,110 @@ test "it isn't offered for the only supervisor" {
   records.remove_supervisor(noor)
   tab = open_with(staffed(records: records))
   expect offered_for(tab) == [] and table_column(tab, 4) == ["2"]
+}
+
+// Sam is conflicted on Kite or only may be, and Noor is conflicted on both of Ruth's cases.
+fn with_ties(for_sam: Str) -> Clinic {
+  var records = four_cases()
+  records.cases[wren].parties = [Name("Dell")]
+  records.cases[kite].parties = [Name("Walmart")]
+  records.cases[kite].pins.supervisor = ruth
+  records.supervisors[sam] = supervisor("Sam", worked: [for_sam])
+  records.supervisors[noor] = supervisor("Noor", worked: ["Dell", "Walmart"])
+  records
+}
+
+test "she keeps a case that the colleague may not take, and the page says so before and after" {
+  (tie, staying) = each(
+    ("Walmart Inc.", "Ruth keeps Kite, since Sam is conflicted."),
+    ("Wal-Mart Stores", "Ruth keeps Kite, since Sam's possible conflict awaits your answer."),
+  )
+
+  tab = open_with(staffed(records: with_ties(tie)))
+  open_dialog(tab)
+  expect tab.texts(css("dialog small"))
+    == ["Ruth keeps Wren and Kite, since Noor is conflicted.", staying]
+  expect tab.count(css("dialog input:disabled")) == 1
+  pick(tab, "Sam")
+  tab.click("Hand over")
+  expect notices(tab) == ["Handed over Wren to Sam.", staying]
+  expect ["Wren", "Kite"].map(case => standing(tab, case))
+    == ["Ana & Ben, under Sam | Sam", "Cy & Di, under Ruth | Ruth"]
+}
+
+test "a choice of her ends if she can't stand in, and the same Undo brings it back" {
+  var records = four_cases()
+  records.cases[kite].parties = [Name("Walmart")]
+  records.supervisors[ruth] = supervisor("Ruth", worked: ["Wal-Mart Stores"])
+  before = staffed(records: records).choosing(kite, march(3), ruth)
+  tab = handed_to_sam(before)
+  expect notices(tab) == [
+    "Handed over Wren and Kite to Sam.",
+    "Your choice of who attends Kite's hearing on Mar 3 has ended.",
+  ]
+
+  expect attendants(tab)[1] == "Kite: Sam"
+  tab.click("Undo")
+  expect backed_up(tab) == before
+}
+
+test "ethical screens follow from the new teams" {
+  var records = four_cases()
+  records.cases[kite].parties = [Name("Acme")]
+  records.students[StudentId(0)] = student("Ana", worked: ["Acme"])
+  tab = handed_to_sam(staffed(records: records))
+  go_to(tab, "Conflicts")
+  expect tab.texts(css(".stop strong")) == ["Acme", "Ana", "Ben", "Sam", "Kite"]
+}
+
+fn save_in_another_tab(tab: BrowserTab, term: Term) {
+  tab.store(:local, "clinic", json.fill(`{"term": ?}`, term))
+}
+
+test "the dialog follows another tab that rules out or removes the colleague, or removes her" {
+  var records = with_ties("Bolt")
+  tab = open_with(staffed(records: records))
+  open_dialog(tab)
+  pick(tab, "Sam")
+  expect not tab.is_disabled("Hand over")
+  if each(true, false) {
+    records.supervisors[sam].employers = [Name("Dell"), Name("Walmart")]
+  } else {
+    records.remove_supervisor(sam)
+  }
+
+  save_in_another_tab(tab, staffed(records: records))
+  expect tab.is_disabled("Hand over") and tab.count(css("dialog input:checked")) == 0
+
+  records.remove_supervisor(ruth)
+  save_in_another_tab(tab, staffed(records: records))
+  expect tab.count(css("dialog")) == 0
+  save_in_another_tab(tab, staffed())
+  expect tab.count(css("dialog")) == 0
+}
+
+test "it works by keyboard, and the focus stays in the table" {
+  tab = open_with(staffed())
+  go_to(tab, "Supervisors")
+  tab.focus("Remove Noor")
+  for key in ["tab", "enter", "down", "tab", "tab", "enter"] { tab.press(key) }
+  expect notices(tab) == ["Handed over Wren and Kite to Sam."]
+  expect tab.count(css(".data-table:focus-within")) == 1
+  tab.press("ctrl+z")
+  expect table_column(tab, 5) == ["40", "50", "10"]
+}
+
+test "it fits a phone, and isn't printed" {
+  var records = with_ties("Walmart")
+  records.supervisors[noor].name = "Noor Wolfeschlegelsteinhausenbergerdorff-Siddiqui"
+  tab = open_with(staffed(records: records))
+  tab.resize(360, 740)
+  open_dialog(tab)
+  expect not ["html", ".data-table", "dialog"].any(part => tab.overflows_horizontally(css(part)))
+  box = tab.bounding_box(css("dialog"))
+  expect box.x >= 0.0 and box.x + box.width <= 360.0
+
+  expect tab.screen().contains("Hand over")
+  tab.set_printing(true)
+  expect tab.screen().contains("Ruth") and not tab.screen().contains("Hand over")
 }
