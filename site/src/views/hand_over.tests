@@ -73,7 +73,7 @@ test "her cases go to the colleague and are pinned to him, and everything else f
   expect tab.is_disabled("Hand over")
   pick(tab, "Sam")
   tab.click("Hand over")
-  expect notices(tab) == ["Handed over Wren and Kite to Sam."]
+  expect notices(tab) == ["Handed over to Sam: Wren and Kite."]
   expect table_column(tab, 1) == ["Noor", "Ruth", "Sam"]
   expect table_column(tab, 5) == ["40", "0", "60"]
   expect ["Wren", "Kite", "Lark", "Tern"].map(case => standing(tab, case)) == [
@@ -116,7 +116,7 @@ test "pins to students stay, and so does an open case's pin to her" {
   records.cases[wren].pins = team_of(0, 1).as_pins()
   records.cases[CaseId(4)] = matter("Owl", pinned_supervisor: 0)
   tab = handed_to_sam(staffed(records: records))
-  expect notices(tab) == ["Handed over Wren and Kite to Sam."]
+  expect notices(tab) == ["Handed over to Sam: Wren and Kite."]
   expect standing(tab, "Wren") == "Ana & Ben, under Sam | Ana, Ben, and Sam"
   expect standing(tab, "Owl") == "This case is open. | Ruth"
 }
@@ -134,7 +134,7 @@ test "she stands in when two of the colleague's hearings now clash" {
 test "a choice of who attends lasts, even a choice of her" {
   (chosen, name) = each((noor, "Noor"), (ruth, "Ruth"))
   tab = handed_to_sam(staffed().choosing(kite, march(3), chosen))
-  expect notices(tab) == ["Handed over Wren and Kite to Sam."]
+  expect notices(tab) == ["Handed over to Sam: Wren and Kite."]
   expect attendants(tab)[1] == "Kite: {name}, standing in for Sam"
 }
 
@@ -191,7 +191,7 @@ test "she keeps a case that the colleague may not take, and the page says so bef
   expect tab.count(css("dialog input:disabled")) == 1
   pick(tab, "Sam")
   tab.click("Hand over")
-  expect notices(tab) == ["Handed over Wren to Sam.", staying]
+  expect notices(tab) == ["Handed over to Sam: Wren.", staying]
   expect ["Wren", "Kite"].map(case => standing(tab, case))
     == ["Ana & Ben, under Sam | Sam", "Cy & Di, under Ruth | Ruth"]
 }
@@ -203,7 +203,7 @@ test "a choice of her ends if she can't stand in, and the same Undo brings it ba
   before = staffed(records: records).choosing(kite, march(3), ruth)
   tab = handed_to_sam(before)
   expect notices(tab) == [
-    "Handed over Wren and Kite to Sam.",
+    "Handed over to Sam: Wren and Kite.",
     "Your choice of who attends Kite's hearing on Mar 3 has ended.",
   ]
 
@@ -252,7 +252,7 @@ test "it works by keyboard, and the focus stays in the table" {
   go_to(tab, "Supervisors")
   tab.focus("Remove Noor")
   for key in ["tab", "enter", "down", "tab", "tab", "enter"] { tab.press(key) }
-  expect notices(tab) == ["Handed over Wren and Kite to Sam."]
+  expect notices(tab) == ["Handed over to Sam: Wren and Kite."]
   expect tab.count(css(".data-table:focus-within")) == 1
   tab.press("ctrl+z")
   expect table_column(tab, 5) == ["40", "50", "10"]

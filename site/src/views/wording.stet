@@ -95,7 +95,7 @@ pub fn excuse_text(clinic: Clinic, supervisor: SupervisorId, excuse: Excuse) -> 
 }
 
 pub fn handed_over_text(clinic: Clinic, to: SupervisorId, taken: [CaseId]) -> Text {
-  "Handed over {code_names_text(clinic, taken)} to {clinic.supervisors[to].name}."
+  "Handed over to {clinic.supervisors[to].name}: {code_names_text(clinic, taken)}."
 }
 
 // This is empty if the colleague can take all of her cases.
