@@ -26,6 +26,11 @@ pub fn Takeover.new(term: Term, from: SupervisorId, to: SupervisorId) -> Takeove
 
   ties = term.clinic.supervisors[to].employers
   hers = workload.of_supervisor(term, from).cases
+  prove every id in hers {
+    is_conflicted(ties, term.clinic.cases[id])
+      == promises.is_conflicted_on(term.clinic, :supervisor(to), id)
+  }
+
   conflicted = hers.filter(id => is_conflicted(ties, term.clinic.cases[id]))
   unanswered = hers.filter(id => awaits_answer(term.clinic, ties, term.clinic.cases[id]))
   taken = hers.filter(id => not conflicted.has(id) and not unanswered.has(id))

@@ -268,6 +268,22 @@ pub fn Term.with_supervisor(self, ids: [CaseId], supervisor: SupervisorId) -> Te
     @teams.has(id) and not promises.is_conflicted_on(@clinic, :supervisor(supervisor), id)
   }
 
+  claim identical(result.clinic, Clinic { ..@clinic, cases: result.clinic.cases })
+  claim result.pairs == @pairs and promises.keeps_the_choices(@choices, result)
+  claim every id: CaseId { result.clinic.cases.has(id) == @clinic.cases.has(id) }
+  claim every id, case in @clinic.cases {
+    pins = if ids.has(id) { Pins { ..case.pins, supervisor } } else { case.pins }
+    identical(result.clinic.cases[id], Case { ..case, pins })
+  }
+
+  claim every id: CaseId {
+    if ids.has(id) {
+      result.teams.get(id) == Team { ..@teams[id], supervisor }
+    } else {
+      result.teams.get(id) == @teams.get(id)
+    }
+  }
+
   var clinic = copy @clinic, teams = copy @teams
   for id, edit case in clinic.cases {
     if ids.has(id) { case.pins.supervisor = supervisor }
