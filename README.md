@@ -42,6 +42,7 @@ A first visit shows a made-up clinic. Try things on that, or choose **Start your
 | [Open cases](site/src/rules/obstacles.stet) | An open case is never refused when it's offered to a present pair and a supervisor who keep the rules. Its list of obstacles is empty just when such a team, with no unanswered near match, could take it now. | Which obstacles are named, and that each is real. |
 | [The planner](site/src/planning/planner.stet) | It never alters what was entered. No pair that it forms could be given a case that it leaves open, so each of those has an obstacle. Planning from scratch starts with the team of every pinned case. [Its report](site/src/rules/changes.stet) has every change of partner or team. | That it pairs everyone it can, its priorities, that the search opens no pinned case, that it avoids stand-ins, how few cases it hands over, and how good the plan is. |
 | [Edits](site/src/rules/term.stet) | An edit keeps each pair and team that's still within the rules, and takes no team off a case that it could be given straight back. [Clearing away](site/src/rules/clinic.stet) the pins of someone who has left takes off no others. [Giving a case](site/src/planning/placing.stet) to a pair pins it to them, and leaves every other case's team alone. | Which of two teams stays when their hearings clash, the notice, that a case can be given whenever the rules allow, and which supervisor it gets. |
+| [Hand over cases](site/src/rules/takeover.stet) | Just those of her staffed cases go to the colleague on which he has no conflict and no unanswered near match. Each keeps its pair and its pins to students, and is pinned to him. No pair changes, no case reopens, and every other team, pin and record stays as it was. Just the choices that the rules still allow are kept. The cases that are listed as going, or as staying for either reason, are the right ones. | Which names are near matches, who is offered the button, what the dialog and the notices say, that the page passes on the two people whom you chose, and Undo. |
 | [Hearings](site/src/rules/docket.stet) | Each is listed. A staffed one has a student from its pair, and nobody with an exam. No student has two on a day. An interpreter is asked for just when nobody who's attending speaks the language. | That everyone who's free is listed, and which way partners split up. |
 | [Who attends](site/src/rules/cover.stet) | No supervisor attends a hearing on a day away, two on one day, or one in a case that they're conflicted on. Nobody stands in while their near match with the case is unanswered. Your choices are kept, and no other arrangement of a day that keeps them covers more hearings, or as many with more of their own supervisors. Each staffed hearing that has nobody is listed, and each reason that's given for it is true. | Which names are near matches, that ties stay put on a reload, that every supervisor has a reason and which comes first, and "Hearings covered". |
 | [Your choices](site/src/rules/term.stet) | You're offered just those whom the rules allow and whom you haven't chosen for another hearing that day. Making a choice or taking it off changes no team and no other hearing's choice. An edit, a run and **Give and pin** keep just the choices that the rules still allow afterward. [Each that ends](site/src/rules/changes.stet) is listed for the notice, unless its case was removed, or lost that day and gained none. | The notice itself, and that a run doesn't end a choice by taking the case from a supervisor who has a near match. |
@@ -88,7 +89,7 @@ No proof says what the page draws, or that the code never panics or hangs. The s
 - A new case tends to go to a supervisor whom its pair reports to already. That alone is never a reason for a handover, though it settles a tie between two handovers.
 - **Give and pin** gives an open case the supervisor who has the fewest of its hearing days taken by a day away, a hearing of their own or your choice. Among those it prefers one who isn't standing in on those days, and then the one with the fewest hours.
 - **Hand over cases** is offered for a supervisor who has a staffed case, if the clinic has another. Her staffed cases go to the colleague at once, however uneven the hours become. Each keeps its pair and its pins to students, and is pinned to the colleague. A notice names them, and one Undo puts everything back. Open cases keep their pins, even to her. She stays in the clinic, so she may still stand in, and a run may give her other cases.
-- A case stays with her, with its pins as they were, if the colleague is conflicted on it or has an unanswered near match with it. The dialog says so under each colleague, and the notice says so again, without naming a party. A colleague who could take none of her cases is listed, but can't be chosen.
+- A case stays with her, with its pins as they were, if the colleague is conflicted on it or has an unanswered near match with it. The dialog says so under each colleague, and the notice says so again, without naming a party. A colleague who could take none of her cases is listed, but can't be chosen. The dialog follows changes in another tab, and closes if she no longer has cases or colleagues.
 - Your choices of who attends last through **Hand over cases**, even a choice of her. That one ends, with a notice, only if she has an unanswered near match with the case, since she would now be a stand-in.
 - Clinics and backups that were saved before there were days away open with the same teams, no days away and no choices.
 - The page ignores today's date. A hearing counts until it's removed, and so does a finished case.
@@ -108,4 +109,4 @@ A change to the code that loads a term, such as names.stet or lookalikes.stet, s
 
 In site/src, rules/ has the records and the rules, planning/ has the search, whose answers the rules check, state.stet has what's saved, and views/ has the screens.
 
-The tables, dialogs, tabs, menu, toasts, tooltips, shortcuts, suggestions, language chips, uploads, avatars and icons are Stet's own parts. MultiSelect was left out for parties and employers, because it always ends an entry at a comma, so their chips are drawn beside a Combobox. extra/sortable was left out: a pair's cases have no order, and many pairs can't take a given case, so a list that says why suits a move better than dragging does.
+The tables, dialogs, tabs, menu, toasts, tooltips, shortcuts, suggestions, language chips, uploads, avatars and icons are Stet's own parts. MultiSelect was left out for parties and employers, because it always ends an entry at a comma, so their chips are drawn beside a Combobox. extra/sortable was left out: a pair's cases have no order, and many pairs can't take a given case, so a list that says why suits a move better than dragging does. **Hand over cases** lists colleagues as radio buttons and not in a select from widgets/menus, so that everyone's hours and conflicts can be compared without opening anything.
