@@ -13,7 +13,9 @@ pub fn of_pair(term: Term, pair: Pair) -> Load {
 }
 
 pub fn of_supervisor(term: Term, supervisor: SupervisorId) -> Load {
-  claim every id: CaseId { result.cases.has(id) == (term.teams.get(id)?.supervisor == supervisor) }
+  claim every id: CaseId {
+    result.cases.has(id) == (term.teams.get(id)?.supervisor == supervisor)
+  }
 
   prove every id, _ in term.teams { term.clinic.cases.has(id) }
   load_of(term, term.clinic.cases.keys().filter(id => term.teams.get(id)?.supervisor == supervisor))

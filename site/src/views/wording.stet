@@ -106,7 +106,8 @@ pub fn staying_text(clinic: Clinic, from: SupervisorId, to: SupervisorId, offer:
     (offer.unanswered, awaited_text(colleague)),
   ]
 
-  reasons.filter(((ids, _)) => not ids.is_empty())
+  reasons
+    .filter(((ids, _)) => not ids.is_empty())
     .map(((ids, reason)) => "{holder} keeps {code_names_text(clinic, ids)}, since {reason}")
     .join(" ")
 }
