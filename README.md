@@ -30,24 +30,25 @@ A first visit shows a made-up clinic. Try things on that, or choose **Start your
 - Pinned partners are always paired, and a staffed case has everyone who is pinned to it. A pin never overrides the rules above: the case stays open instead.
 - Each of your choices of who attends is for a hearing of a staffed case, and names a supervisor who isn't away, conflicted, or a stand-in with an unanswered near match. No hearing has two, and nobody is chosen for two hearings on a day.
 
-**Also proved,** each with the place where its proof stops:
+**Also proved,** each with the place where its proof stops. All of these rules share two gaps. First, apart from what the first row says, which names match or nearly match is only tested. Second, so is the page itself: that a click acts on the case, person or question that you meant, and that screens and notices show the rules' answers. [REVIEWS.md](REVIEWS.md) has bugs in both.
 
 | About | Proved | Only tested |
 |-|-|-|
-| [Names](site/src/rules/names.stet) | Two names match if they have the same letters, wherever the words break, or the same words apart from those that are ignored. Two that would match if their leading endings were ignored too either match or look alike. Dropping a repeat never loses either kind. | Finding a name's letters and words, which is tried on every character below U+20000. Which endings lead a name, names that differ in both ways at once, and that different names don't match. That no match of the last version goes unnoticed. |
-| [Entering names](site/src/rules/entries.stet) | Text with no semicolon, tab or line break is left whole. | Where a name does end, and that the forms save it as it was entered. |
-| [Near matches](site/src/rules/lookalikes.stet) | One that you confirm becomes a conflict for everyone who has that employer, and nobody else gains a tie. | Which names are asked about, when an answer lapses, and the check before intake. |
-| [Unanswered near matches](site/src/rules/holds.stet) | Neither the planner nor **Give and pin** newly gives anyone a case while their own near match with it, or their partner's, is unanswered, whatever is pinned. From scratch, a case with no pins counts as newly given. | Which names are near matches and which an answer covers, that the Conflicts screen asks about just those, the mark on the board, and that a rerun keeps such a team's case staffed. |
-| [Ethical screens](site/src/rules/trails.stet) | Every conflict is listed, with the student's partner. It needs a screen just when that person shares a case with someone on the case's team, counting stand-ins on both cases, and all such cases are named. | Who is named as the go-between, and that the planner avoids screens. |
-| [Open cases](site/src/rules/obstacles.stet) | An open case is never refused when it's offered to a present pair and a supervisor who keep the rules. Its list of obstacles is empty just when such a team, with no unanswered near match, could take it now. | Which obstacles are named, and that each is real. |
-| [The planner](site/src/planning/planner.stet) | It never alters what was entered. No pair that it forms could be given a case that it leaves open, so each of those has an obstacle. Planning from scratch starts with the team of every pinned case. [Its report](site/src/rules/changes.stet) has every change of partner or team. | That it pairs everyone it can, its priorities, that the search opens no pinned case, that it avoids stand-ins, how few cases it hands over, and how good the plan is. |
-| [Edits](site/src/rules/term.stet) | An edit keeps each pair and team that's still within the rules, and takes no team off a case that it could be given straight back. [Clearing away](site/src/rules/clinic.stet) the pins of someone who has left takes off no others. [Giving a case](site/src/planning/placing.stet) to a pair pins it to them, and leaves every other case's team alone. | Which of two teams stays when their hearings clash, the notice, that a case can be given whenever the rules allow, and which supervisor it gets. |
-| [Hand over cases](site/src/rules/takeover.stet) | Just those of her staffed cases go to the colleague on which he has no conflict and no unanswered near match. Each keeps its pair and its pins to students, and is pinned to him. No pair changes, no case reopens, and every other team, pin and record stays as it was. Just the choices that the rules still allow are kept. The cases that are listed as going, or as staying for either reason, are the right ones. | Which names are near matches, who is offered the button, what the dialog and the notices say, that the page passes on the two people whom you chose, and Undo. |
-| [Hearings](site/src/rules/docket.stet) | Each is listed. A staffed one has a student from its pair, and nobody with an exam. No student has two on a day. An interpreter is asked for just when nobody who's attending speaks the language. | That everyone who's free is listed, and which way partners split up. |
-| [Who attends](site/src/rules/cover.stet) | No supervisor attends a hearing on a day away, two on one day, or one in a case that they're conflicted on. Nobody stands in while their near match with the case is unanswered. Your choices are kept, and no other arrangement of a day that keeps them covers more hearings, or as many with more of their own supervisors. Each staffed hearing that has nobody is listed, and each reason that's given for it is true. | Which names are near matches, that ties stay put on a reload, that every supervisor has a reason and which comes first, and "Hearings covered". |
-| [Your choices](site/src/rules/term.stet) | You're offered just those whom the rules allow and whom you haven't chosen for another hearing that day. Making a choice or taking it off changes no team and no other hearing's choice. An edit, a run and **Give and pin** keep just the choices that the rules still allow afterward. [Each that ends](site/src/rules/changes.stet) is listed for the notice, unless its case was removed, or lost that day and gained none. | The notice itself, and that a run doesn't end a choice by taking the case from a supervisor who has a near match. |
-| [Saving](site/src/rules/term.stet) | Checking a term that this version saved, as it's loaded, keeps all of its records, pairs, teams and choices. | Writing and reading the JSON, the browser's storage, backups, other tabs, Undo, and the notice when a saved team or choice is refused. |
-| [Any handler](site/src/app.stet) | The page's code makes no network request. The function that opens a backup, the example or an empty clinic is only called after a yes from the step that asks, and the one that discards an unreadable clinic only after a yes in a dialog. These rest on Stet's experimental model of a page. | That the step skips its question only for an empty clinic or the untouched example. Edits, Undo and Redo don't go through that function. That nothing else loses an unreadable clinic, and that a form asks before it parts pinned partners. |
+| [Names](site/src/rules/names.stet) | Two names match if they have the same letters, wherever the words break, or the same words apart from ignored ones such as "the" and "Inc.". Names that differ only in a legal ending at the start, such as "P.C. Richard" and "Richard", either match or are a near match. Dropping a repeated name from a field never loses a match, though it can lose a near match. | Finding a name's letters and words, and which words are ignored. Names that differ in both spacing and ignored words. That different names don't match. That names which the last version matched still match, or are asked about. |
+| [Entering names](site/src/rules/entries.stet) | Text with no semicolon, tab or line break is never cut into several names. | Where a name does end, and that the forms save it as it was entered. |
+| [Near matches](site/src/rules/lookalikes.stet) | One that you confirm becomes a conflict for everyone who has that employer, and nobody else gains a tie. | Which near matches an answer covers, when it lapses, and the check before intake. |
+| [Unanswered near matches](site/src/rules/holds.stet) | Neither the planner nor **Give and pin** newly gives anyone a case while they or their partner have an unanswered near match with it, whatever is pinned. In **Plan from scratch**, every case with no pins counts as newly given. | That the Conflicts screen asks about each one that holds someone back, and that a rerun keeps a case staffed if its own team has one. |
+| [Ethical screens](site/src/rules/trails.stet) | Every conflict is listed, with the student's present partner. It needs a screen just when the conflicted person now shares another case with someone on the case's team, and all such cases are named. Stand-ins count on both cases. | Who is named as the go-between, and that the planner avoids screens. |
+| [Open cases](site/src/rules/obstacles.stet) | An open case has an obstacle listed just when no present pair and supervisor could take it, within the rules and with no unanswered near match. | Which obstacles are named, and that each is real. |
+| [The planner](site/src/planning/planner.stet) | It changes no student, supervisor, case or pin. It leaves a case open only if none of the pairs that it ends with could be given it, though other pairs might. [Its report](site/src/rules/changes.stet) has every change of partner or team in the latest run. | That it pairs everyone it can and evens out the hours. That a staffed case with a pin stays staffed, even from scratch. Its priorities, that it avoids stand-ins, and how few cases it hands over. |
+| [Edits](site/src/rules/term.stet) | An edit keeps each pair and team that's still within the rules, and takes no team off a case that it could be given straight back. [Removing someone's pins](site/src/rules/clinic.stet) when they leave takes off nobody else's. | Which of two teams stays when their hearings clash. |
+| [Give and pin](site/src/planning/placing.stet) | It gives the case to that pair, pins it to them, and leaves every other case's team alone. | That it's offered whenever the rules allow, and which supervisor the case gets. |
+| [Hand over cases](site/src/rules/takeover.stet) | Each of a supervisor's staffed cases goes to the colleague, unless he has a conflict or an unanswered near match with it. Each that goes keeps its pair and its pins to students, and is pinned to him. No pair changes, no case reopens, and every other team, pin and record stays as it was. The lists of which cases go, and which stay and why, are right. | Who is offered the button. |
+| [Hearings](site/src/rules/docket.stet) | Every hearing is listed. If its case is staffed, at least one of the pair goes, and nobody who has an exam. No student has two on a day. An interpreter is asked for just when no student who goes speaks the language. | That everyone who's free is listed, and which way partners split up. |
+| [Who attends](site/src/rules/cover.stet) | No supervisor attends a hearing on a day away, two on one day, or one in a case that they're conflicted on. Nobody stands in while their near match with the case is unanswered. Your choices are kept. Given those and the present teams, each day has as many hearings covered as it can, and then as many as it can by their own supervisors. Each staffed hearing that has nobody is listed, and each reason that's given for it is true. | That ties stay put on a reload, that every supervisor has a reason and which comes first, and "Hearings covered". |
+| [Your choices of who attends](site/src/rules/term.stet) | You're offered just those whom the rules allow and whom you haven't chosen for another hearing that day. Making a choice or taking it off changes no team and no other choice. An edit, a run, **Give and pin** and **Hand over cases** end a choice just when the rules no longer allow it. [Each that ends](site/src/rules/changes.stet) is listed for the notice, unless you removed its case, or removed its hearing and added no other. | That a run doesn't end a choice by taking the case from a supervisor who has a near match. |
+| [Saving](site/src/rules/term.stet) | A clinic is checked against the rules as it's loaded. If this version saved it, that check drops no record, pair, team or choice. | Writing and reading the saved text, the browser's storage, backups, other tabs, and every use of Undo and Redo. |
+| [The whole page](site/src/app.stet) | Its code makes no network request. Opening a backup, the example or an empty clinic always goes through the step that asks "Replace this clinic?". Discarding an unreadable clinic always takes a yes in a dialog. These rest on Stet's experimental model of a page. | That the question is skipped only for an empty clinic or the untouched example. That nothing else loses your clinic or an unreadable one, and that a form asks before it parts pinned partners. |
 
 The planner is a search, and may miss the best plan. It matches an exhaustive search on 60 small clinics, and fully staffs one of 40 students and 100 cases. On 300 small clinics with pins, no plan does better at putting pinned and staffed cases first. On 60 with clashing hearings, no other supervisors for its teams would need fewer stand-ins. On a full calendar it can leave screens, and now and then a stand-in, that a longer search would avoid. So a later run may hand over cases to save one, even if nothing has changed.
 
