@@ -42,3 +42,37 @@ README.md or the ticket allows each of these. I saw each, and each could hurt so
 - **Two people with one name are always a conflict.** A tie to one "Maria Garcia" bars a student from any "María García", and that can't be overruled.
 - **A party in two cases isn't flagged** unless she uses the check before intake. One pair was given both, and the page doesn't know which side the party is on in each.
 - **The planner can leave open a case that could be staffed.** In 2 of the 95 clinics, all of which could be staffed in full, the first run left one case open and a second run staffed it. In one of those, **Plan from scratch** then opened a case again.
+
+## 2027-01-08, a second review, of 4fac554
+
+The code is the same as above, so bugs 1 to 5 stand, and I looked elsewhere. In Chromium I counted how many cases a rerun moves between pairs, and tried 51 pairs of names, half-typed dates, suggestions, Japanese input, touch, the tables' search, five time zones and locales, blocked storage, and a tab that was frozen or reached by Back. On 150 drawn clinics, separate code agreed with all 781 obstacles and all 101 ethical screens that the page gave, and found no screen missing. Some 2,800 random clicks and keys in two tabs raised no error. With 60 students and 120 cases, a run took under four seconds.
+
+### Bugs, worst first
+
+**6. A rerun moves half of the cases between pairs, where three moves would do the same.**
+- Input: enter 20 students, one supervisor and 40 cases of 40 hours, with no ties, languages, dates or pins. Run the planner, which gives each pair 160 hours. Add one case of 160 hours, and run it again.
+- Right: three cases move. One pair takes the new case and gives up three, which leaves four pairs with 200 hours and six with 160. README.md says that a run weighs even hours against changing the teams, and any further move gains nothing.
+- Seen: 22 of the 40 cases move to another pair, for just those hours. The report lists them, and Undo takes them back, but the new case is then open again.
+- Adding two students in place of the case moves 23, and again three would give the same hours. With 12 students and 24 cases it moves 9 where 3 would do, and with 40 and 100 it moves 80 where 4 would do.
+- The latest ticket leaves "the way that a run moves cases between pairs" as it is, and README.md says that anything unpinned may move. I still count this, since the owner said of needless changes of supervisor, in the ticket of 0cc08b6, "I can't use such a plan".
+
+**7. Initials aren't asked about if they include the "of" or the "Corporation".**
+- Input: the clinic is Ana, Ben and Ruth. Ana worked for "Department of Justice", and Wren's party is "DOJ". Or they're "Bank of America" and "BOA", or "Federal Deposit Insurance Corporation" and "FDIC". Run the planner.
+- Right: the page asks, and holds Ana back. README.md says that it asks about initials, and it does for "DMV", and even for "DJ" against "Department of Justice".
+- Seen: there's no question, and Wren goes to Ana & Ben. The check before intake doesn't mention Ana either.
+
+**8. A mistyped date is erased, and the hearing with it, if she goes on with the form.**
+- Input: Wren is staffed, with a hearing on March 15, 2027. In its form, type 04 and 31 over the month and day. Then add a party, or click **Add a day**, and save.
+- Right: the form refuses April 31, as it does if she saves straight away, and Wren keeps its hearing until she corrects the date.
+- Seen: the date's field goes blank, and the form saves with no message. Wren is still staffed, and the hearing is gone. If she types the party and clicks Save, the date is there until that click. A date with its month deleted goes the same way, and so do exam days and days away. A date in a field that was blank is refused as it should be.
+
+### For the owner to decide
+
+I saw each of these, and README.md allows it or doesn't say.
+
+- **A case looks pinned when only its supervisor is.** After **Hand over cases**, the board draws each case's pin as pressed, just as for a whole team, and only its tooltip differs. The next run moved one such case to another pair. Clicking the pin to hold the pair takes off the colleague's pin instead.
+- **Common abbreviations raise no question:** "Dept. of Corrections" against "Department of Corrections", "Eastside Apts" against "Eastside Apartments", and "First Nat'l Bank" against "First National Bank". README.md promises "shortened words", and excepts only "St." for "Saint". If it meant these too, they belong with bug 7.
+- **A note beside each name hides a conflict.** "Walmart (cashier)" against "Walmart (defendant)" raises no question, and the student gets the case. The forms have nowhere else to put a role.
+- **"They're different" leaves no trace.** After a reload, Conflicts doesn't list the answer or offer to take it back, so a wrong one, as from bug 1, stays hidden.
+- **Looking at another tab ends a half-typed name.** Typing "Wells", switching tabs and back, and typing "Fargo" saves two parties. "Haitian Creole" likewise becomes two languages that the case needs.
+- **The planner's report outlives later edits.** "The planner found nothing worth changing" stays above a case that was added since and is ready to staff. A case that was entered as "Delgado v. Harbor" and then renamed keeps that name in the report, on the Teams screen.
