@@ -110,3 +110,27 @@ pub fn attendants(tab: BrowserTab) -> List<Text> {
   for at, edit line in found { line.add(": {supervisors[at]}") }
   found
 }
+
+// The ways to press a button once too often.
+pub type Press = double_click | enter_twice | enter_held | space_twice | space_held
+
+pub fn press(tab: BrowserTab, button: Str, how: Press) {
+  key = if how is :space_twice | :space_held { "space" } else { "enter" }
+  match how {
+    // The second press goes to whatever is at that point by then.
+    :double_click => {
+      tab.point_at(button, 8.0, 8.0)
+      tab.double_click(button)
+    }
+    :enter_twice | :space_twice => {
+      tab.press_in(button, key)
+      tab.press(key)
+    }
+    :enter_held | :space_held => {
+      tab.focus(button)
+      tab.key_down(key)
+      for _ in 0..5 { tab.key_repeat(key) }
+      tab.key_up(key)
+    }
+  }
+}
