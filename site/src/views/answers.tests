@@ -1,5 +1,5 @@
 // That an answer goes to the question that she was on, and to no other.
-import test_tabs { BrowserTab, css }
+import test_tabs { BrowserTab, css, wait }
 import ../rules/fixtures { clinic_of, matter, student, supervisor, term_of }
 import ./pages { Press, cases_of, go_to, open_cases, open_with, press, run_planner, table_column }
 
@@ -58,4 +58,57 @@ test "a double click on They're the same gives only Ana a tie, and one Undo take
   tab.click("Undo")
   go_to(tab, "Conflicts")
   expect questions(tab) == [about_ana, about_ben]
+}
+
+// Each question differs from the one before in its party, its case or its person. Ana's tie to
+// Acme Freight is only asked about once Acme Foods has been told apart, and takes that one's place.
+fn open_many_questions() -> BrowserTab {
+  students = [
+    student("Ana", worked: ["Acme Foods", "Acme Freight", "Bolt Foods", "Dell Foods"]),
+    student("Ben", worked: ["Dell Bank"]),
+  ]
+
+  cases = [matter("Wren", parties: ["Acme", "Bolt"]), matter("Kite", parties: ["Dell"])]
+  records = clinic_of(students, [supervisor("Ruth", worked: ["Dell Hotels"])], cases)
+  tab = open_with(term_of(records, []))
+  go_to(tab, "Conflicts")
+  expect questions(tab).size == 5
+  tab
+}
+
+test "wherever a question comes, pressing an answer once too often does what one click does" {
+  set_time_limit(120s)
+  (how, answer) = (Press.all[each(0..5)], each(Answer.same, Answer.different))
+  tab = open_many_questions()
+  for at, question in questions(tab) {
+    tab.click(button(at, answer))
+    expect not questions(tab).has(question)
+    after_one_click = (questions(tab), tab.stored(:local, "clinic"))
+    tab.click("Undo")
+
+    press(tab, button(at, answer), how)
+    expect (questions(tab), tab.stored(:local, "clinic")) == after_one_click
+    tab.click("Undo")
+    expect tab.is_disabled("Undo")
+  }
+}
+
+test "Tab goes on from an answer to the next question" {
+  tab = open_many_questions()
+  before = questions(tab)
+  tab.press_in(button(2, each(Answer.same, Answer.different)), "enter")
+  tab.press("tab")
+  expect tab.is_focused(button(2, :same))
+  for key in ["tab", "enter"] { tab.press(key) }
+  expect questions(tab) == before[..2] + before[4..]
+}
+
+test "a later click in the same place answers the next question" {
+  tab = open_two_questions()
+  press(tab, button(0, :different), :double_click)
+  expect questions(tab) == [about_ben]
+  wait(1s)
+  tab.pointer_down()
+  tab.pointer_up()
+  expect questions(tab) == []
 }
