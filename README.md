@@ -67,6 +67,7 @@ No proof says what the page draws, or that the code never panics or hangs. The s
 - A name that's entered twice in a field is kept once, unless the second spelling would match more.
 - The page asks about a name that's inside another or one slip from it, if it has five letters or more. It also asks about shortened words, initials, and names that begin with the same two words. So it asks about "Pepsi" and "PepsiCo", but not "St. Anne's" and "Saint Anne's".
 - "They're different" answers for the cases and people that have those two names at the time. If either name is entered anywhere new, the page asks again about all of them. "They're the same" adds the party's spelling to the ties of everyone who has that employer.
+- A double click on an answer, or a key that's held or pressed twice, answers only the question that you were on. The focus then goes to the next question, and Tab reaches its buttons. By mouse, a click in the same place counts again after half a second.
 - Until you answer a near match, its case isn't newly given to that supervisor, or to a pair with that student. If nobody else can take it, the case stays open and says whose possible conflict awaits your answer. Its panel says so beside each pair that's held back.
 - A question alone takes nobody off a case. The board marks a case that has a possible conflict on its team, in print too. The planner may leave that team or move the case, but gives that student no new partner on it. **Plan from scratch** gives out anew each case that has no pins, so there the team is held back like any other.
 - A near match isn't a conflict until you say so, and needs no ethical screen. The page knows nothing of subsidiaries or ties that weren't entered, so it doesn't replace the clinic's own conflict check.

@@ -17,30 +17,43 @@ pub view Doubts() {
       "These don't count as conflicts unless you say that they're the same. Until you answer, the "
       "case isn't newly given to that person or their partner."
     </p>
-    for i, doubt in @doubts key i { <Doubt doubt={doubt}/> }
+    // Stet drops the rest of a double click only if it lands on another button, so the next
+    // question mustn't inherit this one's.
+    for at, it in @doubts key (it.person.id, it.employer.text, it.case, it.party.text) {
+      <Doubt doubt={it} on.answer={go_on_from(at)}/>
+    }
   </section>
 }
 
-view Doubt(doubt: Lookalike) {
+// The focus goes to the next question itself, where a second Enter or Space answers nothing.
+fn go_on_from(answered: Int) {
+  if not @doubts.is_empty() {
+    Window.focus_match(".doubt", min(answered, @doubts.size - 1))
+  }
+}
+
+view Doubt(doubt: Lookalike, on.answer) {
+  fn answer(are_same: Bool) {
+    state.edit_records(it => {
+      if are_same {
+        lookalikes.confirm(edit it, doubt.party, doubt.employer)
+      } else {
+        lookalikes.dismiss(edit it, doubt.party, doubt.employer)
+      }
+    })
+
+    on.answer()
+  }
+
   case = state.clinic.cases.get(doubt.case) else return
 
-  <div class="notice doubt">
+  <div class="notice doubt" tabindex="-1">
     <p>
       "{doubt.person.name} has a tie to "<strong>{doubt.employer.text}</strong>
       ", and "<strong>{doubt.party.text}</strong>" is a party in {case.code_name}."
     </p>
-    <button
-      class="small"
-      on.click={state.edit_records(it => lookalikes.confirm(edit it, doubt.party, doubt.employer))}
-    >
-      "They're the same"
-    </button>
-    <button
-      class="small"
-      on.click={state.edit_records(it => lookalikes.dismiss(edit it, doubt.party, doubt.employer))}
-    >
-      "They're different"
-    </button>
+    <button class="small" on.click={answer(are_same: true)}>"They're the same"</button>
+    <button class="small" on.click={answer(are_same: false)}>"They're different"</button>
   </div>
 }
 
