@@ -1,7 +1,7 @@
 import test_tabs { BrowserTab, css }
 import ../rules/clinic { StudentId }
 import ../rules/fixtures { clinic_of, matter, student, supervisor, team_of, term_of }
-import ./pages { go_to, open_cases, open_with, small_term }
+import ./pages { cases_of, go_to, open_cases, open_with, run_planner, small_term }
 
 with test_tabs
 
@@ -166,4 +166,42 @@ test "names that differ only in a later ending are a conflict" {
 
   tab = open_conflicts(employer, party)
   expect tab.count(css(".trail")) == 1 and tab.count(css(".doubt")) == 0
+}
+
+test "everyday initials hold a student back, and the check before intake names her" {
+  students = [student("Ana", worked: ["Department of Justice"]), student("Ben")]
+  records = clinic_of(students, [supervisor("Ruth")], [matter("Wren", parties: ["DOJ"])])
+  tab = open_with(term_of(records, []))
+  run_planner(tab)
+  expect open_cases(tab) == ["Wren"]
+  go_to(tab, "Conflicts")
+  expect tab.texts(css(".doubt p"))
+    == ["Ana has a tie to Department of Justice, and DOJ is a party in Wren."]
+  expect findings(tab, "DOJ")[0] == "Ana may be conflicted, through Department of Justice."
+}
+
+test "a name and its initials are asked about, whichever is the party" {
+  set_time_limit(120s)
+  (initials, name, count) = each(
+    ("D.O.J.", "The Department of Justice", 1),
+    ("BOA", "Bank of America", 1),
+    ("FDIC", "Federal Deposit Insurance Corporation", 1),
+    ("DOHMH", "Department of Health and Mental Hygiene", 1),
+    ("DMV", "Department of Motor Vehicles", 1),
+    ("IBM", "International Business Machines Corporation", 1),
+    ("DOL", "Department of Justice", 0),
+  )
+
+  (employer, party) = each((name, initials), (initials, name))
+  expect open_conflicts(employer, party).count(css(".doubt")) == count
+}
+
+test "a saved team that has a party's initials keeps its case, which is marked and asked about" {
+  students = [student("Ana", worked: ["Department of Justice"]), student("Ben")]
+  records = clinic_of(students, [supervisor("Ruth")], [matter("Wren", parties: ["DOJ"])])
+  tab = open_with(term_of(records, [team_of(0, 1)]))
+  expect cases_of(tab, "Ana & Ben") == ["Wren"] and tab.is_visible("Possible conflict on its team")
+  go_to(tab, "Conflicts")
+  expect tab.texts(css(".doubt p"))
+    == ["Ana has a tie to Department of Justice, and DOJ is a party in Wren."]
 }
