@@ -251,3 +251,73 @@ test "an answer about other spellings doesn't settle names that differ in a lead
   dismiss(edit records, Name(answered), Name(employer))
   expect undecided(records).map(doubt => doubt.party.text) == [party]
 }
+
+// Several begin with the same letter, so that counting the wrong one can lead nowhere.
+const needed_words: List<Text> = ["Ohio", "Trust", "Federal", "Credit", "Labor", "Arts", "O'Neill"]
+const optional_words: List<Text> = ["of", "for", "The", "and"]
+const all_endings: List<Text> = endings + ["N.A.", "GmbH"]
+
+// These may also be read as a word for each letter.
+const spaced_endings: List<Text> = ["N. A.", "L. L. C.", "P. L. L. C."]
+
+// Returns the words of a name, and every set of initials that the ticket's rule gives them.
+fn name_with_initials(with_endings: [Text], edit rng: random.Rng) -> (List<Text>, List<Text>) {
+  var words = List<Text>(), all_initials: List<Text> = [""]
+  for at in 0..2 + rng.below(5) {
+    // Two endings in a row that are both spelled out can't be told from one.
+    follows_ending = at > 0 and words[at - 1].ends_with(".")
+    choices: [Text] = match rng.below(if follows_ending { 3 } else { 4 }) {
+      0 | 1 => needed_words
+      2 => optional_words
+      else => with_endings
+    }
+
+    word = choices[rng.below(choices.size)]
+    counted: List<Text> = all_initials.map(it => it + word.first_chars(1).upper_ascii())
+    all_initials = if needed_words.has(word) { counted } else { counted + all_initials }
+    words.push(word)
+  }
+
+  (words, all_initials.filter(it => it.size >= 2))
+}
+
+test "initials are noticed, whichever small words and endings they count" (seed: u32) {
+  var rng = random.new(seed)
+  (words, all_initials) = name_with_initials(all_endings + spaced_endings, edit rng)
+  name = words.join(" ")
+  for initials in all_initials {
+    spaced = joined(initials.char_list().map(letter => "{letter}"), edit rng)
+    spellings: List<Text> = [initials, spaced, "The {initials}, Inc."]
+    expect (name, spellings.filter(it => not (is_noticed(it, name) and is_noticed(name, it))))
+      == (name, [])
+  }
+}
+
+test "no other two or three letters are taken for a name's initials" (seed: u32) {
+  var rng = random.new(seed)
+  (words, all_initials) = name_with_initials(all_endings, edit rng)
+  name = Name(words.join(" "))
+  letters: List<Text> = words.map(word => word.first_chars(1).upper_ascii()) + ["X"]
+  for _ in 0..20 {
+    typed = List.filled_by(1 + rng.below(3), _ => letters[rng.below(letters.size)]).join("")
+    expect (typed, name.text, is_initials_of(Name(typed), name))
+      == (typed, name.text, all_initials.has(typed))
+  }
+}
+
+test "periods and spaces in a name don't hide its initials" {
+  (initials, name) = each(
+    ("JPMCB", "J. P. Morgan Chase Bank, N. A."),
+    ("JMC", "J.P. Morgan Chase"),
+    ("USDOJ", "U.S. Department of Justice"),
+    ("SLHA", "St.Louis Housing Authority"),
+    ("HM", "Harbor Motor Co.Ltd."),
+    ("AGE", "A. G. Edwards"),
+    ("P&G", "Procter and Gamble"),
+  )
+  expect are_alike(Name(initials), Name(name))
+}
+
+test "a name of many small words is compared at once" {
+  expect not is_initials_of(Name("O".repeat(50) + "X"), Name("of ".repeat(100) + "Ohio"))
+}
