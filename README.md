@@ -66,6 +66,7 @@ No proof says what the page draws, or that the code never panics or hangs. The s
 - An ending that comes before a name's first other word, not counting "the" and "and", is part of the name. Names that differ only there, such as "P.C. Richard" and "L.P. Richard", or "Co Nguyen" and "Nguyen", are a near match, in saved clinics too. Anywhere later it's ignored, so "Acme Inc. Pension Plan" matches "Acme Pension Plan".
 - A name that's entered twice in a field is kept once, unless the second spelling would match more.
 - The page asks about a name that's inside another or one slip from it, if it has five letters or more. It also asks about shortened words, initials, and names that begin with the same two words. So it asks about "Pepsi" and "PepsiCo", but not "St. Anne's" and "Saint Anne's".
+- A name of two letters or more is a near match if it spells the first letters of the other's words, in order. Each "of", "for", "the", "and" and legal ending may be counted or skipped, and here AG, BV, FSB, GmbH, LLLP, NA, NV, PA and SA are endings too. So the page asks about "DOJ" and "Department of Justice", and "BOA" and "Bank of America, N.A.". That holds in saved clinics: their teams stay, but a choice of a stand-in who now has a question ends, with a notice.
 - "They're different" answers for the cases and people that have those two names at the time. If either name is entered anywhere new, the page asks again about all of them. "They're the same" adds the party's spelling to the ties of everyone who has that employer.
 - A double click on an answer, or a key that's held or pressed twice, answers only the question that you were on. The focus then goes to the next question, and Tab reaches its buttons. By mouse, a click in the same place counts again after half a second.
 - Until you answer a near match, its case isn't newly given to that supervisor, or to a pair with that student. If nobody else can take it, the case stays open and says whose possible conflict awaits your answer. Its panel says so beside each pair that's held back.

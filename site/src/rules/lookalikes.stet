@@ -1,7 +1,7 @@
 // Names that don't match, but are close enough that the director should decide.
 import ./clinic { Case, CaseId, Clinic }
 import ./eligibility { is_conflicted }
-import ./names { Name, stems_match }
+import ./names { Initial, Name, stems_match }
 import ./people { Person, PersonId }
 import ./promises
 
@@ -151,12 +151,27 @@ fn is_made_of_beginnings(letters: Str, words: [Text]) -> Bool {
   covered == letters.size
 }
 
-// "CHA" and "C. H. A." are the initials of "City Housing Authority".
+// "DOJ", "D. O. J." and "DJ" are all initials of "The Department of Justice".
 fn is_initials_of(short: Name, long: Name) -> Bool {
-  if short.essence.char_count() > long.words.size { return false }
-  initials =
-    long.words.filter(word => word != "of" and word != "for").map(word => word.first_chars(1))
-  initials.size > 1 and initials.join("") == short.essence
+  long.initials.any(initials => short.readings.any(letters => spells(letters, initials)))
+}
+
+fn spells(letters: Str, initials: [Initial]) -> Bool {
+  if not 2 <= letters.char_count() <= initials.size { return false }
+
+  // How far through the letters each way of counting and skipping has come.
+  var places = Set.of([0])
+  for initial in initials {
+    var next = if initial.may_be_skipped { copy places } else { Set<Int>() }
+    for at in places {
+      if letters[at..].starts_with(initial.letter) { next.add(at + initial.letter.size) }
+    }
+
+    if next.is_empty() { return false }
+    places = next
+  }
+
+  places.has(letters.size)
 }
 
 // Whether two or more words at the start of one name spell the first word or words of the other.

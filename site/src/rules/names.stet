@@ -14,6 +14,12 @@ const legal_endings: List<Text> = [
 
 // These are legal endings too, but they count in a match, since some are also names, as in "Li Na".
 const other_legal_endings: List<Text> = ["ag", "bv", "fsb", "gmbh", "lllp", "na", "nv", "pa", "sa"]
+const all_endings = legal_endings + other_legal_endings
+
+// A name's initials may count each of these or skip it.
+const small_words: List<Text> = filler_words + all_endings + ["of", "for"]
+
+pub data Initial { letter: Text, may_be_skipped: Bool }
 
 // `text` is the name as it was typed. Two names match if they have a reading in common.
 pub type Name {
@@ -26,6 +32,8 @@ pub type Name {
   pub readonly readings: List<Text>,
   // The readings of each part between its commas, in case it was meant as a list.
   pub readonly parts: List<Text>,
+  // The first letters of all its words, for each way to read its periods.
+  pub readonly initials: List<List<Initial>>,
 }
 
 pub fn Name.new(typed: Str) -> Name {
@@ -58,8 +66,14 @@ fn undivided(typed: Str) -> Name {
     if not readings.has(reading) { readings.push(reading) }
   }
 
+  initials: List<List<Initial>> = [initials_of(all_words), initials_of(shortest_words(text))]
+
   prove every reading in readings_of(text) { readings.has(reading) }
-  Name { text, words, stem, essence, readings, parts: [] }
+  Name { text, words, stem, essence, readings, parts: [], initials }
+}
+
+fn initials_of(words: [Text]) -> List<Initial> {
+  words.map(word => Initial { letter: word.first_chars(1), may_be_skipped: small_words.has(word) })
 }
 
 // A common word may be run into its neighbor, as in "PepsiCo" and "Coop", so it can't just be
@@ -90,8 +104,7 @@ fn readings_of(text: Str) -> List<Text> {
 // This is true of "Inc.", "& Co. Ltd." and "N. A.", and of a blank, but not of "The Limited".
 fn is_only_an_ending(part: Str) -> Bool {
   words = plain_words(part).filter(word => word != "and")
-  endings = legal_endings + other_legal_endings
-  words.all(word => endings.has(word)) or endings.has(words.join(""))
+  words.all(word => all_endings.has(word)) or all_endings.has(words.join(""))
 }
 
 // Only the spelling is saved, so a saved name is always compared by today's rules.
@@ -142,6 +155,23 @@ fn words_between_periods(text: Str) -> List<Text> {
   }
 
   words
+}
+
+// Here every period ends a word, as in "J.P. Morgan", but not within an ending, as in "N. A.".
+fn shortest_words(text: Str) -> List<Text> {
+  pieces = words_in(folded(text))
+  var words = List<Text>(), at = 0
+  while at < pieces.size {
+    ending = all_endings.first_where(it => begins_with_letters_of(pieces[at..], it))
+    words.push(ending else pieces[at])
+    at += ending?.size else 1
+  }
+
+  words
+}
+
+fn begins_with_letters_of(pieces: [Text], word: Str) -> Bool {
+  pieces.size >= word.size and pieces[..word.size].join("") == word
 }
 
 // An apostrophe doesn't end a word, as in "O'Neill's".

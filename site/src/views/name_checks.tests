@@ -1,6 +1,7 @@
-import test_tabs { BrowserTab, css }
-import ../rules/clinic { StudentId }
-import ../rules/fixtures { clinic_of, matter, student, supervisor, team_of, term_of }
+import json
+import test_tabs { BrowserTab, css, open_blank_tab }
+import ../rules/clinic { CaseId, StudentId, SupervisorId }
+import ../rules/fixtures { clinic_of, march, matter, student, supervisor, team_of, term_of }
 import ./pages { cases_of, go_to, open_cases, open_with, run_planner, small_term }
 
 with test_tabs
@@ -204,4 +205,18 @@ test "a saved team that has a party's initials keeps its case, which is marked a
   go_to(tab, "Conflicts")
   expect tab.texts(css(".doubt p"))
     == ["Ana has a tie to Department of Justice, and DOJ is a party in Wren."]
+}
+
+test "a saved choice of a stand-in who has a party's initials ends, with a notice" {
+  supervisors = [supervisor("Ruth"), supervisor("Sam", worked: ["Department of Justice"])]
+  cases = [matter("Wren", parties: ["Zenith"], heard: [2])]
+  term = term_of(clinic_of([student("Ana"), student("Ben")], supervisors, cases), [team_of(0, 1)])
+  saved = json.fill(`{"term": ?}`, term.choosing(CaseId(0), march(2), SupervisorId(1)))
+
+  // An earlier version would have allowed that choice with "DOJ" as the party.
+  tab = open_blank_tab()
+  tab.store(:local, "clinic", saved.replace("Zenith", "DOJ"))
+  tab.visit("/")
+  expect cases_of(tab, "Ana & Ben") == ["Wren"]
+  expect tab.is_visible("Your choice of who attends Wren's hearing on Mar 2 has ended.")
 }
