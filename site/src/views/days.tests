@@ -1,0 +1,67 @@
+// The fields for hearings, exam days and days away. They take the month, the day and then the year.
+import test_tabs { BrowserTab, css }
+import ../rules/fixtures { clinic_of, matter, student, supervisor, team_of, term_of }
+import ./pages { go_to, open_with, table_column }
+
+with test_tabs
+
+table Form | screen: Str   | button: Str | noun: Str  | column: Int {
+  wren     | "Cases"       | "Edit Wren" | "Hearing"  | 4
+  ana      | "Students"    | "Edit Ana"  | "Exam day" | 4
+  ruth     | "Supervisors" | "Edit Ruth" | "Day away" | 3
+}
+
+// The first day is 1.
+fn Form.field(self, number: Int) -> Text { "{@noun} {number}" }
+fn Form.remover(self, number: Int) -> Text { "Remove {@field(number).lower_ascii()}" }
+
+fn open_form(form: Form, days: [Int]) -> BrowserTab {
+  students = [student("Ana", exams: days), student("Ben")]
+  records = clinic_of(students, [supervisor("Ruth", away: days)], [matter("Wren", heard: days)])
+  tab = open_with(term_of(records, [team_of(0, 1)]))
+  go_to(tab, form.screen)
+  tab.click(form.button)
+  tab
+}
+
+// Starts at the month.
+fn press_keys(tab: BrowserTab, field: Str, keys: [Str]) {
+  tab.focus(field)
+  for _ in 0..2 { tab.press("left") }
+  for key in keys { tab.press(key) }
+}
+
+fn expect_refusal(tab: BrowserTab, field: Str) {
+  before = tab.stored(:local, "clinic")
+  tab.click("Save")
+  expect tab.count(css("dialog")) == 1 and tab.stored(:local, "clinic") == before
+  expect tab.name_of(css("input:invalid")) == field and tab.is_focused(field)
+}
+
+fn save_days(tab: BrowserTab, form: Form) -> Text {
+  tab.click("Save")
+  expect tab.count(css("dialog")) == 0
+  table_column(tab, form.column)[0]
+}
+
+test "April 31 stays in a hearing's field, and is refused until it's corrected" {
+  tab = open_form(:wren, [15])
+  press_keys(tab, "Hearing 1", ["0", "4", "3", "1"])
+  if each(true, false) { tab.click("Add a day") }
+  tab.type("Parties on all sides", "Acme")
+  expect_refusal(tab, "Hearing 1")
+
+  press_keys(tab, "Hearing 1", ["right", "3", "0"])
+  expect save_days(tab, :wren) == "Apr 30, 2027" and table_column(tab, 2) == ["Acme"]
+}
+
+test "an exam day or a day away that has lost its month is refused until it's removed" {
+  form = each(Form.ana, Form.ruth)
+  tab = open_form(form, [15])
+  press_keys(tab, form.field(1), ["backspace"])
+  tab.click("Add a day")
+  expect_refusal(tab, form.field(1))
+
+  tab.click(form.remover(1))
+  expect save_days(tab, form) == ""
+}
