@@ -1,7 +1,7 @@
 // The fields for hearings, exam days and days away. They take the month, the day and then the year.
 import test_tabs { BrowserTab, css }
 import ../rules/fixtures { clinic_of, matter, student, supervisor, team_of, term_of }
-import ./pages { go_to, open_with, table_column }
+import ./pages { Press, go_to, open_with, press, table_column }
 
 with test_tabs
 
@@ -64,4 +64,65 @@ test "an exam day or a day away that has lost its month is refused until it's re
 
   tab.click(form.remover(1))
   expect save_days(tab, form) == ""
+}
+
+// Each spoils March 15, 2027. Its mend retypes only the part that's wrong, so the result shows that
+// the other parts have lasted.
+table Slip   | keys: Str               | mend: Str             | mended: Str {
+  impossible | "0 2 3 0"               | "right 2 8"           | "Feb 28, 2027"
+  no_month   | "backspace"             | "0 1"                 | "Jan 15, 2027"
+  no_day     | "0 2 backspace"         | "right 0 9"           | "Feb 9, 2027"
+  no_year    | "right right backspace" | "right right 2 0 2 6" | "Mar 15, 2026"
+  short_year | "0 1 0 5 2 7"           | "right right 2 0 2 7" | "Jan 5, 2027"
+}
+
+test "a bad date stays as it was typed, whatever else is done in its form" {
+  set_time_limit(120s)
+  (form, slip) = (Form.all[each(0..3)], Slip.all[each(0..5)])
+  tab = open_form(form, [1, 15, 20, 25])
+  press_keys(tab, form.field(2), slip.keys.split(' ').list())
+
+  tab.click("Add a day")
+  tab.click(form.remover(4))
+  tab.type(form.field(3), "2027-03-21")
+  tab.type(css("#parties, #employers"), "Acme; Bolt")
+  tab.click("Remove: Acme")
+  expect_refusal(tab, form.field(2))
+  tab.click(form.remover(1))
+  tab.type(css("#name"), "Abe")
+  tab.press("enter")
+  expect_refusal(tab, form.field(1))
+
+  press_keys(tab, form.field(1), slip.mend.split(' ').list())
+  expect save_days(tab, form) == "{slip.mended} · Mar 21, 2027"
+}
+
+test "a bad date in a new field is refused too" {
+  tab = open_form(:wren, [])
+  press_keys(tab, "Hearing 1", ["0", "4", "3", "0"])
+  tab.click("Add a day")
+  expect_refusal(tab, "Hearing 1")
+  press_keys(tab, "Hearing 1", ["right", "right", "2", "0", "2", "7"])
+  expect save_days(tab, :wren) == "Apr 30, 2027"
+}
+
+test "a bad date that's removed, or wholly erased, is no day and leaves the others" {
+  tab = open_form(:wren, [15, 20])
+  press_keys(tab, "Hearing 1", ["backspace"])
+  tab.click("Add a day")
+  expect_refusal(tab, "Hearing 1")
+  if each(true, false) {
+    tab.click("Remove hearing 1")
+  } else {
+    press_keys(tab, "Hearing 1", ["right", "backspace", "right", "backspace"])
+  }
+
+  expect save_days(tab, :wren) == "Mar 20, 2027"
+}
+
+test "pressing a day's × once too often removes only that day" {
+  set_time_limit(120s)
+  tab = open_form(:wren, [1, 15, 20])
+  press(tab, "Remove hearing 1", Press.all[each(0..5)])
+  expect save_days(tab, :wren) == "Mar 15, 2027 · Mar 20, 2027"
 }
