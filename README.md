@@ -98,6 +98,7 @@ No proof says what the page draws, or that the code never panics or hangs. The s
 - The page ignores today's date. A hearing counts until it's removed, and so does a finished case.
 - A case has 1 to 9,999 hours, which count in full for its pair and for its supervisor. No two students, supervisors or cases can be given the same name.
 - The Teams and Hearings screens and the roster name no party. A case's own panel, the other screens and a backup do.
+- An impossible or unfinished date stays as you typed it, whatever else you do in its form, and Save refuses it until you correct it or remove it. A wholly blank date means no day.
 - Escape closes a form and discards what was typed, as Cancel does.
 - A crash of the browser can lose the last minute of changes.
 - Undo goes back 100 steps, until a reload or a change in another tab. A form starts over if another tab changes its record, or its student's pinned partner.

@@ -68,6 +68,9 @@ main { padding: 0.5rem var(--gutter) 4rem }
   grid-template-columns: repeat(auto-fit, minmax(9rem, 1fr));
 }
 
+/* Stet adds this message itself, so a view's own styles don't reach it. */
+.day .field-error { margin: 0 0.35rem }
+
 .row-title { font-weight: 600 }
 .data-table td.row-title { white-space: normal }
 

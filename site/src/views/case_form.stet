@@ -1,3 +1,4 @@
+import time { Date }
 import ../rules/clinic { Case, CaseId, Hours, Pins, StudentId, SupervisorId }
 import ../state
 import ./forms { DaysField, FormDialog, LanguagesField, NameField }
@@ -27,13 +28,12 @@ pub view CaseForm(id: CaseId, on.close) {
   var draft =
     copy (state.clinic.cases.get(id) else Case { code_name: unused_code_name(), hours: 40 })
   var hours: Hours? = @draft.hours
-  var hearings = forms.days_to_edit(@draft.hearings)
   var first_student = @draft.pins.students.get(0).map(pinned => Int(pinned))
   var second_student = @draft.pins.students.get(1).map(pinned => Int(pinned))
   var supervisor = @draft.pins.supervisor.map(pinned => Int(pinned))
   var problem: Text? = none
 
-  fn save() {
+  fn save(hearings: List<Date>) {
     others = state.clinic.cases.filter((other, _) => other != id)
     @problem = forms.name_problem(@draft.code_name, others.map((_, other) => other.code_name))
     if @problem is not none { return Window.focus("name") }
@@ -42,7 +42,7 @@ pub view CaseForm(id: CaseId, on.close) {
       ..@draft,
       code_name: @draft.code_name.trim(),
       hours: @hours else return,
-      hearings: forms.days_to_save(@hearings),
+      hearings,
       pins: pins_for([@first_student, @second_student], @supervisor),
     }
 
@@ -52,12 +52,14 @@ pub view CaseForm(id: CaseId, on.close) {
 
   <FormDialog
     title={if state.clinic.cases.has(id) { "Edit case" } else { "New case" }}
-    on.save={save()}
+    on.save={save(value)}
     on.close={on.close()}
   >
     <div class="side-by-side">
       <NameField label="Code name" name={edit @draft.code_name} problem={edit @problem}/>
-      <label>"Expected hours" <input required inputmode="numeric" value={edit @hours}/></label>
+      <div class="field">
+        <label>"Expected hours" <input required inputmode="numeric" value={edit @hours}/></label>
+      </div>
     </div>
     <NamesField id="parties" label="Parties on all sides" chosen={edit @draft.parties}/>
     <LanguagesField
@@ -65,7 +67,7 @@ pub view CaseForm(id: CaseId, on.close) {
       hint="Besides the one that the clinic works in. One of the pair has to speak each."
       chosen={edit @draft.languages}
     />
-    <DaysField label="Hearing dates" noun="Hearing" days={edit @hearings}/>
+    <DaysField label="Hearing dates" noun="Hearing" saved={@draft.hearings}/>
     <div class="side-by-side">
       <StudentSelect label="Pinned student 1" chosen={edit @first_student}/>
       <StudentSelect label="Pinned student 2" chosen={edit @second_student}/>

@@ -12,10 +12,13 @@ import ./names_field { NamesField }
 // Ids are random so that two tabs can't hand out the same one, and none is used again.
 pub fn new_id() -> Int { Random.below(1 << 50) }
 
-// A click outside doesn't close it, since that would lose a form that's half filled.
-pub view FormDialog(title: Str, on.save, on.close, children: view()) {
+// A click outside doesn't close it, since that would lose a form that's half filled. `on.save` is
+// given the days in its DaysField.
+pub view FormDialog(title: Str, on.save: List<Date>, on.close, children: view()) {
+  fn save(days: List<Date?>) { on.save(days_to_save(days)) }
+
   <dialog.AlertDialog class="record-form" aria-label={title} on.close={on.close()}>
-    <form on.submit={on.save()}>
+    <form on.submit={save(form)}>
       <h2>{title}</h2>
       children()
       <footer>
@@ -90,42 +93,49 @@ fn to_option(name: Name) -> combobox.Option {
   combobox.Option { value: name.text, label: name.text }
 }
 
-// A field for each day. Any of them may be left blank.
-pub view DaysField(label: Str, noun: Str, edit days: List<Date?>) {
-  <div class="field" role="group" aria-label={label}>
+data DayRow { key id: Int, saved: Date? = none }
+
+// A field for each day. Any of them may be left blank. Only the browser's own field can hold an
+// impossible or unfinished date, so no var is tied to one, and each stays with its row until Save.
+pub view DaysField(label: Str, noun: Str, saved: [Date]) {
+  var rows = rows_for(saved)
+
+  <div class="field" role="group" aria-label={label} tabindex="-1">
     <span class="caption">{label}</span>
     <div class="days">
-      for i in 0..@days.size {
+      for i, row in @rows {
         <span class="day">
           <input
             type="date"
+            name="days"
             aria-label="{noun} {i + 1}"
             min="2000-01-01"
             max="9999-12-31"
-            value={edit @days[i]}
+            value={row.saved}
           />
           <button
             type="button"
             class="ghost icon small"
             aria-label="Remove {noun.lower_ascii()} {i + 1}"
-            on.click={_ = @days.remove(i)}
+            on.click={_ = @rows.remove(i)}
           >
             <Icon name={icons.x}/>
           </button>
         </span>
       }
-      <button type="button" class="ghost small" on.click={@days.push(none)}>
+      <button type="button" class="ghost small" on.click={@rows.push(DayRow { id: new_id() })}>
         <Icon name={icons.plus}/>"Add a day"
       </button>
     </div>
   </div>
 }
 
-pub fn days_to_edit(days: [Date]) -> List<Date?> {
-  if days.is_empty() { [none] } else { days.map(day => some(day)) }
+fn rows_for(days: [Date]) -> List<DayRow> {
+  if days.is_empty() { return [DayRow { id: new_id() }] }
+  days.map(day => DayRow { id: new_id(), saved: day })
 }
 
-pub fn days_to_save(entered: [Date?]) -> List<Date> {
+fn days_to_save(entered: [Date?]) -> List<Date> {
   var days = List<Date>()
   for entry in entered {
     if entry is some(day) and not days.has(day) { days.push(day) }

@@ -1,5 +1,6 @@
 import fields
 import icons { Icon }
+import time { Date }
 import extra/data_table { DataTable, actions_column, column }
 import widgets/dialog
 import ../rules/clinic { Student, StudentId }
@@ -88,7 +89,6 @@ pub view Students() {
 
 view StudentForm(id: StudentId, on.close) {
   var draft = copy (state.clinic.students.get(id) else Student { name: "" })
-  var exam_days = forms.days_to_edit(@draft.exam_days)
   var partner = state.clinic.pinned_partner(id).map(pinned => Int(pinned))
   var problem: Text? = none
 
@@ -110,7 +110,7 @@ view StudentForm(id: StudentId, on.close) {
     @problem is none
   }
 
-  action save() {
+  action save(exam_days: List<Date>) {
     skip if running
 
     if not check_name() { return }
@@ -121,11 +121,7 @@ view StudentForm(id: StudentId, on.close) {
       if @parted == asked { break }
     }
 
-    student = Student {
-      ..@draft,
-      name: @draft.name.trim(),
-      exam_days: forms.days_to_save(@exam_days),
-    }
+    student = Student { ..@draft, name: @draft.name.trim(), exam_days }
 
     pinned_partner = @chosen_partner
     state.edit_records(it => it.put_student(id, student, pinned_partner))
@@ -134,7 +130,7 @@ view StudentForm(id: StudentId, on.close) {
 
   <FormDialog
     title={if state.clinic.students.has(id) { "Edit student" } else { "New student" }}
-    on.save={save()}
+    on.save={save(value)}
     on.close={on.close()}
   >
     <NameField label="Full name" name={edit @draft.name} problem={edit @problem}/>
@@ -144,7 +140,7 @@ view StudentForm(id: StudentId, on.close) {
       hint="Besides the one that the clinic works in."
       chosen={edit @draft.languages}
     />
-    <DaysField label="Exam days" noun="Exam day" days={edit @exam_days}/>
+    <DaysField label="Exam days" noun="Exam day" saved={@draft.exam_days}/>
     <StudentSelect label="Pinned partner" except={id} chosen={edit @partner}/>
   </FormDialog>
 }

@@ -1,5 +1,6 @@
 import fields
 import icons { Icon }
+import time { Date }
 import extra/data_table { Column, actions_column, column }
 import ../rules/clinic { Supervisor, SupervisorId }
 import ../rules/workload
@@ -91,19 +92,14 @@ pub view Supervisors() {
 
 view SupervisorForm(id: SupervisorId, on.close) {
   var draft = copy (state.clinic.supervisors.get(id) else Supervisor { name: "" })
-  var days_away = forms.days_to_edit(@draft.days_away)
   var problem: Text? = none
 
-  fn save() {
+  fn save(days_away: List<Date>) {
     others = state.clinic.supervisors.filter((other, _) => other != id)
     @problem = forms.name_problem(@draft.name, others.map((_, other) => other.name))
     if @problem is not none { return Window.focus("name") }
 
-    supervisor = Supervisor {
-      ..@draft,
-      name: @draft.name.trim(),
-      days_away: forms.days_to_save(@days_away),
-    }
+    supervisor = Supervisor { ..@draft, name: @draft.name.trim(), days_away }
 
     state.edit_records(it => it.supervisors[id] = supervisor)
     on.close()
@@ -111,11 +107,11 @@ view SupervisorForm(id: SupervisorId, on.close) {
 
   <FormDialog
     title={if state.clinic.supervisors.has(id) { "Edit supervisor" } else { "New supervisor" }}
-    on.save={save()}
+    on.save={save(value)}
     on.close={on.close()}
   >
     <NameField label="Full name" name={edit @draft.name} problem={edit @problem}/>
     <forms.EmployersField chosen={edit @draft.employers}/>
-    <DaysField label="Days away" noun="Day away" days={edit @days_away}/>
+    <DaysField label="Days away" noun="Day away" saved={@draft.days_away}/>
   </FormDialog>
 }
