@@ -1,7 +1,10 @@
 // How many cases a rerun moves from one pair to another.
-import ../rules/clinic { CaseId, Hours, StudentId }
+import random
+import ../rules/clinic { CaseId, Hours, Pair, StudentId }
+import ../rules/drawn { doubtful_clinic, haphazard_term, some_of }
 import ../rules/fixtures { clinic_of, matter, pair_of, student, supervisor, team_of, term_of }
-import ../rules/term { Term }
+import ../rules/holds { Hold }
+import ../rules/term { Plan, Term }
 import ../rules/workload
 import ./planner { rerun }
 
@@ -58,4 +61,79 @@ test "two new students become a pair, only their cases move, and a second run mo
   expect moved(before, after).map(id => after.teams[id].pair)
     == List.filled(moves, pair_of(2 * pairs, 2 * pairs + 1))
   expect hours_in(after) == hours and moved(after, rerun(after)) == []
+}
+
+// Adds up the squares of the differences between each two pairs' hours.
+fn differences(term: Term) -> Int {
+  hours = hours_in(term)
+  hours.sum(one => hours.sum(other => (one - other).pow(2)))
+}
+
+// Whether the run could have given these cases to these pairs, with hours at least as even.
+fn costs_nothing(before: Term, after: Term, given: [(CaseId, Pair)]) -> Bool {
+  var teams = copy after.teams
+  for (id, pair) in given { teams[id].pair = pair }
+  other = Term.following(after.clinic, Plan { pairs: after.pairs, teams })
+  other.teams.size == teams.size
+    and differences(other) <= differences(after)
+    and given.all(((id, _)) => Hold.on(before, id).allows(teams[id]))
+}
+
+// The slow model tries each moved case with its old pair, alone and for each of their new cases.
+fn could_go_back(before: Term, after: Term) -> List<CaseId> {
+  moved(before, after).filter(id => {
+    (former, present) = (before.teams[id].pair, after.teams[id].pair)
+    newly_given =
+      workload.of_pair(after, former).cases.filter(it => before.teams.get(it)?.pair != former)
+    costs_nothing(before, after, [(id, former)])
+      or newly_given.any(other => costs_nothing(before, after, [(id, former), (other, present)]))
+  })
+}
+
+fn with_some_open(term: Term, seed: Int) -> Term {
+  teams = term.teams.filter((id, _) => Int(id) >= seed % 4)
+  Term.following(term.clinic, Plan { pairs: term.pairs, teams })
+}
+
+test "in a small clinic with pins and near matches, no case that a run moves could go back" {
+  set_time_limit(120s)
+  (seed, steps) = (each(0..300), each(10, 200))
+  before = with_some_open(haphazard_term(doubtful_clinic(seed), seed), seed)
+  expect could_go_back(before, rerun(before, steps: steps)) == []
+}
+
+// Up to 16 students have 20 to 30 cases, many of which are of one length or heard on one day.
+fn middling_term(seed: Int) -> Term {
+  var rng = random.new(seed)
+  days = [1, 2, 3, 4, 5, 6]
+  students = List.filled_by(
+    8 + rng.below(9),
+    n => student(
+      "Student {n}",
+      worked: some_of<Text>(["Acme", "Bolt", "Dell Foods"], 0.1, edit rng),
+      speaks: some_of<Text>(["Thai"], 0.4, edit rng),
+      exams: some_of(days, 0.3, edit rng),
+    ),
+  )
+  cases = List.filled_by(
+    20 + rng.below(11),
+    n => matter(
+      "Case {n}",
+      hours: if seed % 2 == 0 { 20 * (1 + rng.below(3)) } else { 10 + rng.below(70) },
+      parties: some_of<Text>(["Acme", "Bolt", "Dell"], 0.2, edit rng),
+      needs: some_of<Text>(["Thai"], 0.2, edit rng),
+      heard: some_of(days, 0.1 * F64(seed % 5), edit rng),
+      pinned: some_of([n % 8], 0.1, edit rng),
+    ),
+  )
+
+  records = clinic_of(students, [supervisor("Ruth"), supervisor("Sam")], cases)
+  term = with_some_open(haphazard_term(records, seed), seed)
+  if seed % 3 == 0 { with_two_new_students(term) } else { term }
+}
+
+test "however short the search, no case that it moves in a larger clinic could go back" {
+  set_time_limit(120s)
+  before = middling_term(each(0..60))
+  expect could_go_back(before, rerun(before, steps: each(40, 1000))) == []
 }
