@@ -3,7 +3,7 @@
 import random { Rng }
 import ../rules/clinic { CaseId, Pair }
 import ../rules/term { Term }
-import ./puzzle { Duo, Puzzle }
+import ./puzzle { Duo, Job, Puzzle }
 import ./search
 
 // Desk 0 has seats 0 and 1, and so on. With an odd number of students, the last seat has no desk.
@@ -20,6 +20,9 @@ type Cost {
 
 Cost is Ordered
 
+// Takes a job to another desk, and perhaps brings one of that desk's back.
+type Move { job: Int, from: Int, to: Int, exchange: Int? }
+
 pub data Pairing { pairs: List<Pair>, holders: Map<CaseId, Pair> }
 
 pub fn choose_pairs(term: Term, steps: Size, minds_changes: Bool = true) -> Pairing {
@@ -32,6 +35,11 @@ pub fn choose_pairs(term: Term, steps: Size, minds_changes: Bool = true) -> Pair
       it => it.cost(puzzle, minds_changes),
       (it, rng) => it.alter(puzzle, edit rng),
     )
+  }
+
+  // The search keeps whatever it happened to move on the way to its best plan.
+  if minds_changes and puzzle.jobs.any(job => job.held_by is not none) {
+    seating = polished(seating, puzzle)
   }
 
   pairs = seating.seats.chunks(2)
@@ -161,6 +169,72 @@ fn Seating.upheaval(self, puzzle: Puzzle) -> Int {
   }
 
   parted = puzzle.present_pairs.count(((one, other)) => @seat_of(one) / 2 != @seat_of(other) / 2)
+  (moved + 10 * parted) * price_of_moving(puzzle)
+}
+
+fn price_of_moving(puzzle: Puzzle) -> Int {
   typical_hours = puzzle.jobs.sum(job => job.hours) / puzzle.jobs.size
-  (moved + 10 * parted) * (1 + typical_hours * typical_hours / 16)
+  1 + typical_hours * typical_hours / 16
+}
+
+// Makes the move that lowers the cost most, until none would. Returning a job to its old pair
+// always does if the hours stay as even, so no such return is left.
+fn polished(take seating: Seating, puzzle: Puzzle) -> Seating {
+  loop {
+    move = seating.best_move(puzzle) else return seating
+    seating.make(move)
+    seating.place_open_jobs(puzzle)
+  }
+}
+
+fn Seating.best_move(self, puzzle: Puzzle) -> Move? {
+  (hours, price) = (@hours_by_desk(puzzle), price_of_moving(puzzle))
+  var best: Move? = none, best_saving = 0
+  @each_move(move => {
+    var shifted = puzzle.jobs[move.job].hours
+    var returns = @returns_by(puzzle.jobs[move.job], move.from, move.to)
+    if move.exchange is some(other) {
+      shifted -= puzzle.jobs[other].hours
+      returns += @returns_by(puzzle.jobs[other], move.to, move.from)
+    }
+
+    // The first term is how far the squares of the two desks' hours fall.
+    saving = 2 * shifted * (hours[move.from] - hours[move.to] - shifted) + returns * price
+    if saving > best_saving and @allows(puzzle, move) { (best, best_saving) = (move, saving) }
+  })
+
+  best
+}
+
+fn Seating.each_move(self, visit: fn(Move)) {
+  for job, place in @desk_of_job {
+    from = place else continue
+    for to in 0..@desk_count() {
+      if to != from { visit(Move { job, from, to, exchange: none }) }
+    }
+
+    for other in 0..job {
+      if @desk_of_job[other] is some(to) and to != from {
+        visit(Move { job, from, to, exchange: other })
+      }
+    }
+  }
+}
+
+// This is 1 if the job would go back to its old pair, and -1 if it would leave them.
+fn Seating.returns_by(self, job: Job, from: Int, to: Int) -> Int {
+  holders = job.held_by else return 0
+  Int(@is_at(holders, to)) - Int(@is_at(holders, from))
+}
+
+fn Seating.allows(self, puzzle: Puzzle, move: Move) -> Bool {
+  var next = copy self
+  next.make(move)
+  if move.exchange is some(other) and not next.fits(puzzle, other, move.from) { return false }
+  next.fits(puzzle, move.job, move.to)
+}
+
+fn Seating.make(edit self, move: Move) {
+  @desk_of_job[move.job] = move.to
+  if move.exchange is some(other) { @desk_of_job[other] = move.from }
 }
