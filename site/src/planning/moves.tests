@@ -63,6 +63,32 @@ test "two new students become a pair, only their cases move, and a second run mo
   expect hours_in(after) == hours and moved(after, rerun(after)) == []
 }
 
+test "no more cases move, and no pair is parted, however the cases had been dealt" {
+  set_time_limit(120s)
+  var rng = random.new(each(0..12))
+  in_turn = even_term(20, 5)
+  var teams = in_turn.teams.values()
+  rng.shuffle(edit teams)
+
+  before = with_two_new_students(term_of(in_turn.clinic, teams))
+  after = rerun(before)
+  expect moved(before, after).map(id => after.teams[id].pair) == List.filled(4, pair_of(40, 41))
+  expect hours_in(after) == List.filled(5, 160) + List.filled(16, 200)
+}
+
+test "with cases of many lengths, two new students move under a quarter, and hours stay even" {
+  set_time_limit(120s)
+  var rng = random.new(each(0..4))
+  var records = even_term(20, 5).clinic
+  for _, edit case in records.cases { case.hours = 10 + rng.below(70) }
+
+  before = with_two_new_students(rerun(Term(records)))
+  after = rerun(before)
+  hours = hours_in(after)
+  average_case = hours.sum() / 100
+  expect moved(before, after).size < 25 and hours[20] - hours[0] <= average_case / 2
+}
+
 // Adds up the squares of the differences between each two pairs' hours.
 fn differences(term: Term) -> Int {
   hours = hours_in(term)
