@@ -40,7 +40,7 @@ A first visit shows a made-up clinic. Try things on that, or choose **Start your
 | [Unanswered near matches](site/src/rules/holds.stet) | Neither the planner nor **Give and pin** newly gives anyone a case while they or their partner have an unanswered near match with it, whatever is pinned. In **Plan from scratch**, every case with no pins counts as newly given. | That the Conflicts screen asks about each one that holds someone back, and that a rerun keeps a case staffed if its own team has one. |
 | [Ethical screens](site/src/rules/trails.stet) | Every conflict is listed, with the student's present partner. It needs a screen just when the conflicted person now shares another case with someone on the case's team, and all such cases are named. Stand-ins count on both cases. | Who is named as the go-between, and that the planner avoids screens. |
 | [Open cases](site/src/rules/obstacles.stet) | An open case has an obstacle listed just when no present pair and supervisor could take it, within the rules and with no unanswered near match. | Which obstacles are named, and that each is real. |
-| [The planner](site/src/planning/planner.stet) | It changes no student, supervisor, case or pin. It leaves a case open only if none of the pairs that it ends with could be given it, though other pairs might. [Its report](site/src/rules/changes.stet) has every change of partner or team in the latest run. | That it pairs everyone it can and evens out the hours. That a staffed case with a pin stays staffed, even from scratch. Its priorities, that it avoids stand-ins, and how few cases it hands over. |
+| [The planner](site/src/planning/planner.stet) | It changes no student, supervisor, case or pin. It leaves a case open only if none of the pairs that it ends with could be given it, though other pairs might. [Its report](site/src/rules/changes.stet) has every change of partner or team in the latest run. | That it pairs everyone it can and evens out the hours. That a staffed case with a pin stays staffed, even from scratch. Its priorities, that it avoids stand-ins, and how few cases it moves or hands over. |
 | [Edits](site/src/rules/term.stet) | An edit keeps each pair and team that's still within the rules, and takes no team off a case that it could be given straight back. [Removing someone's pins](site/src/rules/clinic.stet) when they leave takes off nobody else's. | Which of two teams stays when their hearings clash. |
 | [Give and pin](site/src/planning/placing.stet) | It gives the case to that pair, pins it to them, and leaves every other case's team alone. | That it's offered whenever the rules allow, and which supervisor the case gets. |
 | [Hand over cases](site/src/rules/takeover.stet) | Each of a supervisor's staffed cases goes to the colleague, unless he has a conflict or an unanswered near match with it. Each that goes keeps its pair and its pins to students, and is pinned to him. No pair changes, no case reopens, and every other team, pin and record stays as it was. The lists of which cases go, and which stay and why, are right. | Who is offered the button. |
@@ -51,6 +51,8 @@ A first visit shows a made-up clinic. Try things on that, or choose **Start your
 | [The whole page](site/src/app.stet) | Its code makes no network request. Opening a backup, the example or an empty clinic always goes through the step that asks "Replace this clinic?". Discarding an unreadable clinic always takes a yes in a dialog. These rest on Stet's experimental model of a page. | That the question is skipped only for an empty clinic or the untouched example. That nothing else loses your clinic or an unreadable one, and that a form asks before it parts pinned partners. |
 
 The planner is a search, and may miss the best plan. It matches an exhaustive search on 60 small clinics, and fully staffs one of 40 students and 100 cases. On 300 small clinics with pins, no plan does better at putting pinned and staffed cases first. On 60 with clashing hearings, no other supervisors for its teams would need fewer stand-ins. On a full calendar it can leave screens, and now and then a stand-in, that a longer search would avoid. So a later run may hand over cases to save one, even if nothing has changed.
+
+**The limit on fewest moves between pairs.** When a run ends, no case that it moved could go back to its old pair, alone or in exchange for a case that this pair was newly given, within the rules and with the pairs' hours at least as even. Hours are at least as even if those two pairs end up no further apart. This covers old pairs that still stand, and not **Plan from scratch**. A run tries every move of one case and every trade of two, starting both from the present teams and from its search's plan, and keeps the better result. Beyond that it only searches. So it may keep moves that could only be undone among three or more cases at once, or by reuniting a pair, and its moves needn't be the fewest possible. The promise isn't proved, but is tested on 300 clinics of five cases and 60 of 20 to 30.
 
 **The limit on fewest handovers.** A run tries every way to hand over two cases or fewer, and every way to take back one or two of its own handovers, with its pairs and its new cases' supervisors held as they are. Beyond that it only searches, so a plan of four handovers or more may have some that another could do without, and so may a plan that staffs new cases. The first promise is tested on 60 clinics of 20 to 30 cases, and the second on 40 clinics of 40. In 300 clinics of five cases, with new cases and without, no other supervisors at all are as good with fewer handovers.
 
@@ -85,7 +87,7 @@ No proof says what the page draws, or that the code never panics or hangs. The s
 - With an odd number of students, one stays unpaired and has no cases. The board says who.
 - A supervisor's languages don't count, so one of the pair has to speak each. If that student can't attend a hearing, the case is still staffed, and the page says to book an interpreter.
 - An edit that rules out a team reopens its case at once, with a notice.
-- The planner puts pinned cases first, then keeps staffed cases staffed, then staffs as many as it can, and then weighs even hours against changing the teams. Anything that isn't pinned may move. **Plan from scratch** sets the unpinned teams aside first, and doesn't weigh changes. Either way, a staffed case with anyone pinned to it stays staffed.
+- The planner puts pinned cases first, then keeps staffed cases staffed, then staffs as many as it can, and then weighs even hours against changing the teams. Anything that isn't pinned may move, though no case moves that could go back at no cost, as above. **Plan from scratch** sets the unpinned teams aside first, and doesn't weigh changes. Either way, a staffed case with anyone pinned to it stays staffed.
 - In choosing supervisors, the planner first leaves as few hearings as it can without one, and then needs as few stand-ins as it can, changing unpinned supervisors to do so. Only then does it weigh ethical screens, including those that a stand-in brings, against even hours and changes. So it accepts a screen to save a stand-in, and never the reverse. Pin a case's supervisor if you'd rather have the stand-in.
 - A run hands a case to another supervisor only to cover a hearing, save a stand-in or a screen, or make hours more even. A hearing or a stand-in is worth any number of handovers, and a screen about eight. Hours that are within an average case of each other are even enough, so none is made just for them. The average is that of the staffed cases.
 - A run that staffs no new case, and moves none to another pair, hands over at most two whenever two or fewer would do. They'd do if they left no more unsupervised hearings, stand-ins or screens than its plan, and put the supervisors' hours within an average case of each other. Screens count as on the Conflicts screen, one for each person and case.

@@ -37,9 +37,11 @@ pub fn choose_pairs(term: Term, steps: Size, minds_changes: Bool = true) -> Pair
     )
   }
 
-  // The search keeps whatever it happened to move on the way to its best plan.
+  // The search keeps whatever it happened to move or part on the way to its best plan, so a few
+  // moves from the present teams may do better.
   if minds_changes and puzzle.jobs.any(job => job.held_by is not none) {
-    seating = polished(seating, puzzle)
+    (gentle, bold) = (polished(Seating(puzzle), puzzle), polished(seating, puzzle))
+    seating = if bold.cost(puzzle, true) < gentle.cost(puzzle, true) { bold } else { gentle }
   }
 
   pairs = seating.seats.chunks(2)
