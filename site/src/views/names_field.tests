@@ -1,7 +1,7 @@
 import random
 import test_tabs { BrowserTab, css, open_blank_tab, wait }
 import ../rules/fixtures { clinic_of, matter, student, supervisor, term_of }
-import ./pages { cases_of, go_to, open_cases, open_with, run_planner, table_column }
+import ./pages { cases_of, go_to, open_cases, open_with, press, run_planner, table_column }
 
 with test_tabs
 
@@ -214,6 +214,28 @@ test "a name is removed by its button, by the keys, or by erasing it" {
   tab.key_up("backspace")
   tab.click("Save")
   expect saved_names(tab) == `"Bolt; Nut"`
+}
+
+test "a double click on a name's × removes only that name" {
+  set_time_limit(120s)
+  three: List<Text> = ["Acme", "Dell", "Crown"]
+  students = [student("Ana", worked: ["Dell"]), student("Ben")]
+  records = clinic_of(students, [supervisor("Ruth")], [matter("Wren", parties: three)])
+  tab = open_with(term_of(records, []))
+  open_form(tab, :wren)
+  press(tab, "Remove: Acme", :double_click)
+  tab.click("Save")
+  expect saved_names(tab) == "Dell · Crown"
+  go_to(tab, "Teams")
+  run_planner(tab)
+  expect open_cases(tab) == ["Wren"]
+
+  go_to(tab, "Students")
+  tab.click("Edit Ben")
+  tab.type(employers, "Acme; Dell; Crown;")
+  press(tab, "Remove: Acme", :double_click)
+  tab.click("Save")
+  expect table_column(tab, 2) == ["Dell", "Dell · Crown"]
 }
 
 test "a paste goes where the caret is" {
