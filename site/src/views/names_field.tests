@@ -1,7 +1,7 @@
 import random
 import test_tabs { BrowserTab, css, open_blank_tab, wait }
 import ../rules/fixtures { clinic_of, matter, student, supervisor, term_of }
-import ./pages { cases_of, go_to, open_cases, open_with, press, run_planner, table_column }
+import ./pages { Press, cases_of, go_to, open_cases, open_with, press, run_planner, table_column }
 
 with test_tabs
 
@@ -236,6 +236,36 @@ test "a double click on a name's × removes only that name" {
   press(tab, "Remove: Acme", :double_click)
   tab.click("Save")
   expect table_column(tab, 2) == ["Dell", "Dell · Crown"]
+}
+
+// These are equally wide, so each slides into just the place of the one before.
+const alike: List<Text> = ["Local 1", "Local 2", "Local 3"]
+
+fn open_with_alike(field: Str) -> BrowserTab {
+  tab = open_clinic()
+  open_form(tab, :wren)
+  for name in alike { enter_name(tab, field, name, :enter) }
+  tab
+}
+
+test "pressing any name's × once too often loses no other name" {
+  set_time_limit(120s)
+  (field, column) = each((parties, 2), ("Languages needed", 3))
+  removed = alike[each(0, 2)]
+  tab = open_with_alike(field)
+  press(tab, "Remove: {removed}", Press.all[each(0..5)])
+
+  // A second Enter is pressed in the field, and saves the form.
+  if tab.count(css("dialog")) == 1 { tab.click("Save") }
+  expect table_column(tab, column) == [alike.filter(name => name != removed).join(" · ")]
+}
+
+test "a double click on a name corrects that one, and not the next" {
+  tab = open_with_alike(parties)
+  press(tab, css(".chip-name", text: "Local 1"), :double_click)
+  tab.type(parties, "Local 9")
+  tab.click("Save")
+  expect saved_names(tab) == "Local 9 · Local 2 · Local 3"
 }
 
 test "a paste goes where the caret is" {
