@@ -66,6 +66,7 @@ No proof says what the page draws, or that the code never panics or hangs. The s
 - If the saved clinic can't be read, the page says so and shows the example. That notice and the menu offer the text as a file, exactly as it was stored. The menu keeps offering it until you discard it and confirm, which can't be undone, and if there are several it numbers them. Once it's repaired, the part under "term" opens as a backup.
 - Names match regardless of case, accents, spacing, punctuation, "the", "and" and these legal endings: Co, Company, Corp, Corporation, Inc, Incorporated, Limited, LLC, LLP, LP, Ltd, PC, PLC and PLLC. Such a word is only ignored where it stands apart, so "Pepsi Co" matches both "Pepsi" and "PepsiCo", but those two don't match each other. Any other ending counts, so "Meridian Bank, N.A." against "Meridian Bank" is only a question.
 - An ending that comes before a name's first other word, not counting "the" and "and", is part of the name. Names that differ only there, such as "P.C. Richard" and "L.P. Richard", or "Co Nguyen" and "Nguyen", are a near match, in saved clinics too. Anywhere later it's ignored, so "Acme Inc. Pension Plan" matches "Acme Pension Plan".
+- A double click on the × of a name or a day removes only that one.
 - A name that's entered twice in a field is kept once, unless the second spelling would match more.
 - The page asks about a name that's inside another or one slip from it, if it has five letters or more. It also asks about shortened words, initials, and names that begin with the same two words. So it asks about "Pepsi" and "PepsiCo", but not "St. Anne's" and "Saint Anne's".
 - A name of two letters or more is a near match if it spells the first letters of the other's words, in order. Each "of", "for", "the", "and" and legal ending may be counted or skipped, and here AG, BV, FSB, GmbH, LLLP, NA, NV, PA and SA are endings too. So the page asks about "DOJ" and "Department of Justice", and "BOA" and "Bank of America, N.A.". That holds in saved clinics: their teams stay, but a choice of a stand-in who now has a question ends, with a notice.

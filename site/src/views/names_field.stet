@@ -124,7 +124,8 @@ pub view NamesField(id: HtmlName, label: Str, hint: Str = "", edit chosen: List<
       on.click={if event.target_is_self { Window.focus(id) }}
       on.keydown={if event.in_text_field { press_in_field(event) }}
     >
-      for at, name in @chips key at {
+      // If the next name inherited this one's buttons, it would get the rest of a double click.
+      for at, name in @chips key name.text {
         // A press leaves the focus in the field, so that the chips don't move before the click.
         <span class="chip" on.mousedown={event.prevent_default()}>
           <button type="button" class="plain chip-name" tabindex="-1" on.click={correct(name)}>
