@@ -6,7 +6,7 @@ It's written in Stet, whose pages are experimental, and has only been tried in C
 
 ## An open question
 
-Should **Hand over cases** go ahead when the colleague can't take them all? Its ticket says that her staffed cases go to the colleague, and that none reopens. But nobody may have a case that they're conflicted on, or be newly given one while their near match with it is unanswered. For now those cases stay with her and the rest go, and the page says so before and after. The other way would be to hand over nothing.
+Should one answer settle every question about the same two names? If Ana has a tie to "John Smith", and Wren and Kite each have a "J. Smith", answering for Wren answers for Kite too. The latest ticket says that no question is answered unless you chose that for that very one, but also that the rest of [REVIEWS.md](REVIEWS.md), which lists this, stays as it behaves. For now it stays.
 
 ## Using it
 
@@ -17,6 +17,16 @@ A first visit shows a made-up clinic. Try things on that, or choose **Start your
 3. **Pin** the partners and teams that have begun work. Run the planner again as cases arrive. It lists what it changed, and there's Undo.
 4. **Conflicts** follows each conflict through partners and shared supervisors, asks about names that nearly match, which hold people back until you answer, and checks a party before you take a case. **Hearings** says which students can go to each and which supervisor attends, and lets you choose that supervisor.
 5. When a supervisor goes on leave, choose **Hand over cases** in her row on **Supervisors**, and say which colleague takes them.
+
+## What isn't asked about
+
+The page doesn't notice any of these, so it would give the student the case. Don't rely on it for them.
+
+- **Other initials** than [the rule below](#the-rules) covers. That means those that add, skip or reorder any other word, such as "USDOJ" for "Department of Justice", "HUD" for "Department of Housing and Urban Development", "CFR" for "Council on Foreign Relations" and "DOJ" for "Justice Department", and those in a longer name, such as "DOJ Civil Division".
+- **Contractions,** such as "Dept." for "Department", "Apts" for "Apartments", "Nat'l" for "National" and "St." for "Saint".
+- **Some slips:** where either name has under five letters, as with "Chse" and "Chase" or "Smth" and "Smith", and where the names differ in another way too, as with "Pepsy Co" and "PepsiCo" or "Wells Fagro Bank" and "Wells Fargo".
+- **Names with different notes beside them,** such as "Walmart (cashier)" and "Walmart (defendant)". Enter the name alone.
+- **A name of under five letters inside a longer word,** such as "Ford" in "FordMotor" or "腾讯" in "腾讯科技".
 
 ## The rules
 
@@ -30,13 +40,13 @@ A first visit shows a made-up clinic. Try things on that, or choose **Start your
 - Pinned partners are always paired, and a staffed case has everyone who is pinned to it. A pin never overrides the rules above: the case stays open instead.
 - Each of your choices of who attends is for a hearing of a staffed case, and names a supervisor who isn't away, conflicted, or a stand-in with an unanswered near match. No hearing has two, and nobody is chosen for two hearings on a day.
 
-**Also proved,** each with the place where its proof stops. All of these rules share two gaps. First, apart from what the first row says, which names match or nearly match is only tested. Second, so is the page itself: that a click acts on the case, person or question that you meant, and that screens and notices show the rules' answers. [REVIEWS.md](REVIEWS.md) has bugs in both.
+**Also proved,** each with the place where its proof stops. All of these rules share two gaps. First, apart from what the first row says, which names match or nearly match is only tested. Second, so is the page itself: that a click acts on the case, person or question that you meant, and that screens and notices show the rules' answers. [REVIEWS.md](REVIEWS.md) found bugs in both, of which 3, 4 and 5 stand as limits.
 
 | About | Proved | Only tested |
 |-|-|-|
 | [Names](site/src/rules/names.stet) | Two names match if they have the same letters, wherever the words break, or the same words apart from ignored ones such as "the" and "Inc.". Names that differ only in a legal ending at the start, such as "P.C. Richard" and "Richard", either match or are a near match. Dropping a repeated name from a field never loses a match, though it can lose a near match. | Finding a name's letters and words, and which words are ignored. Names that differ in both spacing and ignored words. That different names don't match. That names which the last version matched still match, or are asked about. |
 | [Entering names](site/src/rules/entries.stet) | Text with no semicolon, tab or line break is never cut into several names. | Where a name does end, and that the forms save it as it was entered. |
-| [Near matches](site/src/rules/lookalikes.stet) | One that you confirm becomes a conflict for everyone who has that employer, and nobody else gains a tie. | Which near matches an answer covers, when it lapses, and the check before intake. |
+| [Near matches](site/src/rules/lookalikes.stet) | One that you confirm becomes a conflict for everyone who has that employer, and nobody else gains a tie. | The rule for initials, which near matches an answer covers, when it lapses, and the check before intake. |
 | [Unanswered near matches](site/src/rules/holds.stet) | Neither the planner nor **Give and pin** newly gives anyone a case while they or their partner have an unanswered near match with it, whatever is pinned. In **Plan from scratch**, every case with no pins counts as newly given. | That the Conflicts screen asks about each one that holds someone back, and that a rerun keeps a case staffed if its own team has one. |
 | [Ethical screens](site/src/rules/trails.stet) | Every conflict is listed, with the student's present partner. It needs a screen just when the conflicted person now shares another case with someone on the case's team, and all such cases are named. Stand-ins count on both cases. | Who is named as the go-between, and that the planner avoids screens. |
 | [Open cases](site/src/rules/obstacles.stet) | An open case has an obstacle listed just when no present pair and supervisor could take it, within the rules and with no unanswered near match. | Which obstacles are named, and that each is real. |
@@ -56,7 +66,7 @@ The planner is a search, and may miss the best plan. It matches an exhaustive se
 
 **The limit on fewest handovers.** A run tries every way to hand over two cases or fewer, and every way to take back one or two of its own handovers, with its pairs and its new cases' supervisors held as they are. Beyond that it only searches, so a plan of four handovers or more may have some that another could do without, and so may a plan that staffs new cases. The first promise is tested on 60 clinics of 20 to 30 cases, and the second on 40 clinics of 40. In 300 clinics of five cases, with new cases and without, no other supervisors at all are as good with fewer handovers.
 
-No proof says what the page draws, or that the code never panics or hangs. The screens, their totals, the forms and the roster are only tested, and so is their naming no party. That each screen prints all of its rows is tested, but its layout on paper has only been looked at. That a case's hours are in range is checked as they're typed or loaded.
+No proof says what the page draws, or that the code never panics or hangs. The screens, their totals, the forms and the roster are only tested, and so is their naming no party. So is that a press too many answers no other question and removes no other name or day, and that a bad date is kept and refused. That each screen prints all of its rows is tested, but its layout on paper has only been looked at. That a case's hours are in range is checked as they're typed or loaded.
 
 **Other rules that you'd notice:**
 
@@ -67,8 +77,8 @@ No proof says what the page draws, or that the code never panics or hangs. The s
 - Names match regardless of case, accents, spacing, punctuation, "the", "and" and these legal endings: Co, Company, Corp, Corporation, Inc, Incorporated, Limited, LLC, LLP, LP, Ltd, PC, PLC and PLLC. Such a word is only ignored where it stands apart, so "Pepsi Co" matches both "Pepsi" and "PepsiCo", but those two don't match each other. Any other ending counts, so "Meridian Bank, N.A." against "Meridian Bank" is only a question.
 - An ending that comes before a name's first other word, not counting "the" and "and", is part of the name. Names that differ only there, such as "P.C. Richard" and "L.P. Richard", or "Co Nguyen" and "Nguyen", are a near match, in saved clinics too. Anywhere later it's ignored, so "Acme Inc. Pension Plan" matches "Acme Pension Plan".
 - A double click on the × of a name or a day removes only that one.
-- A name that's entered twice in a field is kept once, unless the second spelling would match more.
-- The page asks about a name that's inside another or one slip from it, if it has five letters or more. It also asks about shortened words, initials, and names that begin with the same two words. So it asks about "Pepsi" and "PepsiCo", but not "St. Anne's" and "Saint Anne's".
+- A name that's entered twice in a field is kept once, unless the second spelling would match more. Near matches don't count in that, so one can be lost: "Jane Doe" is dropped after "JaneDoe", and the page then doesn't ask about "J. Doe". Initials can be lost in the same way. To respell a name, click it and correct it.
+- The page asks about a name of five letters or more that's inside another, such as "Pepsi" and "PepsiCo", and about two that are one slip apart, if both have five letters or more. It also asks about names that begin with the same two words, and about one that keeps a word whole and drops others or cuts off their ends, such as "J. Doe" and "Jane Doe".
 - A name of two letters or more is a near match if it spells the first letters of the other's words, in order. Each "of", "for", "the", "and" and legal ending may be counted or skipped, and here AG, BV, FSB, GmbH, LLLP, NA, NV, PA and SA are endings too. So the page asks about "DOJ" and "Department of Justice", and "BOA" and "Bank of America, N.A.". That holds in saved clinics: their teams stay, but a choice of a stand-in who now has a question ends, with a notice.
 - "They're different" answers for the cases and people that have those two names at the time. If either name is entered anywhere new, the page asks again about all of them. "They're the same" adds the party's spelling to the ties of everyone who has that employer.
 - A double click on an answer, or a key that's held or pressed twice, answers only the question that you were on. The focus then goes to the next question, and Tab reaches its buttons. By mouse, a click in the same place counts again after half a second.
@@ -89,6 +99,7 @@ No proof says what the page draws, or that the code never panics or hangs. The s
 - A supervisor's languages don't count, so one of the pair has to speak each. If that student can't attend a hearing, the case is still staffed, and the page says to book an interpreter.
 - An edit that rules out a team reopens its case at once, with a notice.
 - The planner puts pinned cases first, then keeps staffed cases staffed, then staffs as many as it can, and then weighs even hours against changing the teams. Anything that isn't pinned may move, though no case moves that could go back at no cost, as above. **Plan from scratch** sets the unpinned teams aside first, and doesn't weigh changes. Either way, a staffed case with anyone pinned to it stays staffed.
+- The planner's report is only of its latest run. A double click on **Run the planner** can run it twice, and the report may then say that it found nothing worth changing, though the first run changed the teams. Undo still takes those changes back.
 - In choosing supervisors, the planner first leaves as few hearings as it can without one, and then needs as few stand-ins as it can, changing unpinned supervisors to do so. Only then does it weigh ethical screens, including those that a stand-in brings, against even hours and changes. So it accepts a screen to save a stand-in, and never the reverse. Pin a case's supervisor if you'd rather have the stand-in.
 - A run hands a case to another supervisor only to cover a hearing, save a stand-in or a screen, or make hours more even. A hearing or a stand-in is worth any number of handovers, and a screen about eight. Hours that are within an average case of each other are even enough, so none is made just for them. The average is that of the staffed cases.
 - A run that staffs no new case, and moves none to another pair, hands over at most two whenever two or fewer would do. They'd do if they left no more unsupervised hearings, stand-ins or screens than its plan, and put the supervisors' hours within an average case of each other. Screens count as on the Conflicts screen, one for each person and case.

@@ -321,3 +321,25 @@ test "periods and spaces in a name don't hide its initials" {
 test "a name of many small words is compared at once" {
   expect not is_initials_of(Name("O".repeat(50) + "X"), Name("of ".repeat(100) + "Ohio"))
 }
+
+test "README.md is right about what isn't asked about" {
+  (one, other) = each(
+    ("USDOJ", "Department of Justice"),
+    ("HUD", "Department of Housing and Urban Development"),
+    ("CFR", "Council on Foreign Relations"),
+    ("DOJ", "Justice Department"),
+    ("DOJ Civil Division", "Department of Justice"),
+    ("Dept. of Corrections", "Department of Corrections"),
+    ("Eastside Apts", "Eastside Apartments"),
+    ("First Nat'l Bank", "First National Bank"),
+    ("St. Anne's", "Saint Anne's"),
+    ("Chse", "Chase"),
+    ("Smth", "Smith"),
+    ("Pepsy Co", "PepsiCo"),
+    ("Wells Fagro Bank", "Wells Fargo"),
+    ("Walmart (cashier)", "Walmart (defendant)"),
+    ("Ford", "FordMotor"),
+    ("腾讯", "腾讯科技"),
+  )
+  expect not is_noticed(one, other)
+}
