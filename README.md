@@ -4,10 +4,6 @@ A web page that gives each of a law clinic's cases a pair of students and a supe
 
 It's written in Stet, whose pages are experimental, and has only been tried in Chromium.
 
-## An open question
-
-Should one answer settle every question about the same two names? If Ana has a tie to "John Smith", and Wren and Kite each have a "J. Smith", answering for Wren answers for Kite too. The latest ticket says that no question is answered unless you chose that for that very one, but also that the rest of [REVIEWS.md](REVIEWS.md), which lists this, stays as it behaves. For now it stays.
-
 ## Using it
 
 A first visit shows a made-up clinic. Try things on that, or choose **Start your own clinic**.
@@ -28,6 +24,14 @@ The page doesn't notice any of these, so it would give the student the case. Don
 - **Names with different notes beside them,** such as "Walmart (cashier)" and "Walmart (defendant)". Enter the name alone.
 - **A name of under five letters inside a longer word,** such as "Ford" in "FordMotor" or "腾讯" in "腾讯科技".
 
+## Other limits
+
+- Two people with one name are always a conflict.
+- A party in two cases shows only in the check before intake.
+- "They're different" isn't listed afterward, and only Undo takes it back, unless it lapses.
+- A case's pin looks pressed even if only its supervisor is pinned.
+- The planner's report can outlast an edit, and keeps a renamed case's old name.
+
 ## The rules
 
 **Proved,** for every set of teams that the page can hold, whether it came from the planner, an edit or a file ([term.stet](site/src/rules/term.stet), [promises.stet](site/src/rules/promises.stet)):
@@ -40,7 +44,7 @@ The page doesn't notice any of these, so it would give the student the case. Don
 - Pinned partners are always paired, and a staffed case has everyone who is pinned to it. A pin never overrides the rules above: the case stays open instead.
 - Each of your choices of who attends is for a hearing of a staffed case, and names a supervisor who isn't away, conflicted, or a stand-in with an unanswered near match. No hearing has two, and nobody is chosen for two hearings on a day.
 
-**Also proved,** each with the place where its proof stops. All of these rules share two gaps. First, apart from what the first row says, which names match or nearly match is only tested. Second, so is the page itself: that a click acts on the case, person or question that you meant, and that screens and notices show the rules' answers. [REVIEWS.md](REVIEWS.md) found bugs in both, of which 3, 4 and 5 stand as limits.
+**Also proved,** each with the place where its proof stops. All of these rules share two gaps. First, apart from what the first row says, which names match or nearly match is only tested. Second, so is the page itself: that a click acts on the case, person or question that you meant, and that screens and notices show the rules' answers.
 
 | About | Proved | Only tested |
 |-|-|-|
@@ -80,6 +84,7 @@ No proof says what the page draws, or that the code never panics or hangs. The s
 - A name that's entered twice in a field is kept once, unless the second spelling would match more. Near matches don't count in that, so one can be lost: "Jane Doe" is dropped after "JaneDoe", and the page then doesn't ask about "J. Doe". Initials can be lost in the same way. To respell a name, click it and correct it.
 - The page asks about a name of five letters or more that's inside another, such as "Pepsi" and "PepsiCo", and about two that are one slip apart, if both have five letters or more. It also asks about names that begin with the same two words, and about one that keeps a word whole and drops others or cuts off their ends, such as "J. Doe" and "Jane Doe".
 - A name of two letters or more is a near match if it spells the first letters of the other's words, in order. Each "of", "for", "the", "and" and legal ending may be counted or skipped, and here AG, BV, FSB, GmbH, LLLP, NA, NV, PA and SA are endings too. So the page asks about "DOJ" and "Department of Justice", and "BOA" and "Bank of America, N.A.". That holds in saved clinics: their teams stay, but a choice of a stand-in who now has a question ends, with a notice.
+- One answer covers every question about the same two names. If Ana has a tie to "John Smith", and Wren and Kite each have a "J. Smith", answering for Wren answers for Kite too.
 - "They're different" answers for the cases and people that have those two names at the time. If either name is entered anywhere new, the page asks again about all of them. "They're the same" adds the party's spelling to the ties of everyone who has that employer.
 - A double click on an answer, or a key that's held or pressed twice, answers only the question that you were on. The focus then goes to the next question, and Tab reaches its buttons. By mouse, a click in the same place counts again after half a second.
 - Until you answer a near match, its case isn't newly given to that supervisor, or to a pair with that student. If nobody else can take it, the case stays open and says whose possible conflict awaits your answer. Its panel says so beside each pair that's held back.
