@@ -201,6 +201,23 @@ test "a choice ends with a notice when its supervisor is no longer allowed, unti
   expect tab.texts(css(".choice option:checked")) == ["Noor", "No choice"]
 }
 
+test "two choices that end together get one notice, and one Undo brings both back" {
+  cases = [matter("Wren", parties: ["Dell"], heard: [2, 9])]
+  supervisors = [supervisor("Ruth"), supervisor("Sam")]
+  var term =
+    term_of(clinic_of([student("Ana"), student("Ben")], supervisors, cases), [team_of(0, 1)])
+  for day in [2, 9] { term = term.choosing(CaseId(0), march(day), SupervisorId(1)) }
+
+  tab = open_with(term)
+  edit_record(tab, "Supervisors", "Sam", "Past employers and other ties", "Dell")
+  expect tab.texts(css(".toast > :not(button)")) == [
+    "Your choices of who attends Wren's hearing on Mar 2 and Wren's hearing on Mar 9 have ended.",
+  ]
+  expect attendants(tab) == ["Wren: Ruth", "Wren: Ruth"]
+  tab.click("Undo")
+  expect attendants(tab) == ["Wren: Sam, standing in for Ruth", "Wren: Sam, standing in for Ruth"]
+}
+
 type Ending = supervisor_removed | date_changed | reopened | hearing_removed | case_removed
 
 test "a choice ends with its supervisor, date or team, and goes in silence with its hearing" {

@@ -44,6 +44,14 @@ fn save_days(tab: BrowserTab, form: Form) -> Text {
   table_column(tab, form.column)[0]
 }
 
+test "hearings are saved in order and once each, and a blank field is no day" {
+  tab = open_form(:wren, [16])
+  for _ in 0..3 { tab.click("Add a day") }
+  tab.type("Hearing 2", "2027-03-02")
+  tab.type("Hearing 4", "2027-03-16")
+  expect save_days(tab, :wren) == "Mar 2, 2027 · Mar 16, 2027"
+}
+
 test "April 31 stays in a hearing's field, and is refused until it's corrected" {
   tab = open_form(:wren, [15])
   press_keys(tab, "Hearing 1", ["0", "4", "3", "1"])

@@ -98,6 +98,23 @@ test "a supervisor whose near match is unanswered is passed over" {
   expect tab.texts(css(".standing strong")) == ["Cy & Di, under Sam"]
 }
 
+test "a case waits for the answer about its only supervisor who isn't conflicted" {
+  supervisors = [supervisor("Ruth", worked: ["Dell"]), supervisor("Sam", worked: ["Dell Foods"])]
+  cases = [matter("Wren", parties: ["Dell"])]
+  tab = open_with(term_of(clinic_of([student("Ana"), student("Ben")], supervisors, cases), []))
+  run_planner(tab)
+  expect open_cases(tab) == ["Wren"]
+  expect tab.texts(css(".open-case p")) == ["Sam's possible conflict awaits your answer."]
+  tab.click("Wren")
+  expect tab.count(css(".verdicts li")) == 1 and tab.count(css(".verdicts button")) == 0
+  tab.click("Close")
+
+  answer(tab, "They're different")
+  tab.click("Wren")
+  tab.click("Give and pin to Ana & Ben")
+  expect tab.texts(css(".standing strong")) == ["Ana & Ben, under Sam"]
+}
+
 test "a pin doesn't override an unanswered near match" {
   name = each("Ruth", "Cy")
   var records = if name == "Ruth" { with_tie_for_ruth() } else { with_tie_for_cy() }

@@ -1,5 +1,5 @@
 import json
-import test_tabs { BrowserTab, css, open_blank_tab }
+import test_tabs { BrowserTab, css, open_blank_tab, open_tab }
 import ../rules/clinic { CaseId, StudentId, SupervisorId }
 import ../rules/fixtures { clinic_of, march, matter, student, supervisor, team_of, term_of }
 import ./pages { cases_of, go_to, open_cases, open_with, run_planner, small_term }
@@ -104,6 +104,16 @@ test "a party can be checked without entering a case" {
   expect findings(tab, "Bolt") == ["Sam would be conflicted."]
   expect findings(tab, "Crown Hotels") == ["Cy may be conflicted, through Crown."]
   expect findings(tab, "Zenith") == ["No employer or party has that name, or one like it."]
+}
+
+test "the check before intake finds the example's employers and parties by their initials" {
+  tab = open_tab("/")
+  go_to(tab, "Conflicts")
+  expect findings(tab, "CHA") == [
+    "Elena Marín may be conflicted, through City Housing Authority.",
+    "Marcus Bell may be conflicted, through City Housing Authority.",
+    "City Housing Authority is already a party in Dunlin.",
+  ]
 }
 
 fn findings(tab: BrowserTab, party: Str) -> List<Text> {

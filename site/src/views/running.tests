@@ -29,6 +29,20 @@ test "a new case goes to the least busy pair, and each change is reported" {
   expect tab.is_visible("The planner found nothing worth changing") and tab.is_disabled("Undo")
 }
 
+test "a run on the example staffs Osprey as README.md says, and one Undo takes it back" {
+  set_time_limit(120s)
+  tab = open_tab("/")
+  expect figures(tab)[0] == "13 of 15" and open_cases(tab) == ["Heron", "Osprey"]
+  run_planner(tab)
+  report = tab.texts(css(".report li"))
+  expect tab.is_visible("The planner made 10 changes") and report.size == 10
+  expect report[9] == "Osprey goes to Imani Brooks & Luis Ortega, under Ruth Adler."
+  expect figures(tab) == ["14 of 15", "12 of 12", "100–125", "17 of 18"]
+  expect open_cases(tab) == ["Heron"]
+  tab.click("Undo")
+  expect figures(tab)[0] == "13 of 15"
+}
+
 test "after one day away, the report has just a trade of two cases" {
   set_time_limit(120s)
   tab = open_with(with_ruth_away(dealt_out(6, 3, 24), [1]))
