@@ -1,59 +1,25 @@
+// How many cases a rerun hands from one supervisor to another.
 import random
 import ../rules/changes
-import ../rules/clinic { CaseId, Hours, SupervisorId }
+import ../rules/clinic { CaseId, SupervisorId }
+import ../rules/drawn { busy_term, several, with_some_choices }
 import ../rules/fixtures {
-  clinic_of, march, matter, pair_of, student, supervisor, team_of, term_of,
+  clinic_of, firm, four_students, march, matter, student, supervisor, team_of, term_of,
 }
-import ../rules/drawn { busy_term, with_some_choices }
 import ../rules/holds { Hold }
 import ../rules/names { Name }
 import ../rules/term { Plan, Team, Term }
-import ../rules/workload
+import ./measures { differences, gaps_and_stand_ins, screens_in, supervisor_hours }
 import ./planner { rerun }
-import ./supervision { full_calendar, screens_in, several, shortfall, two_pairs }
-
-const ruth = SupervisorId(0)
-
-// The cases go to each pair and each supervisor in turn, and two are heard a day from March 1.
-// Everyone is pinned but the supervisors.
-pub fn dealt_out(pairs: Size, supervisors: Size, cases: Size, hours: List<Hours> = [40]) -> Term {
-  var records = clinic_of(
-    List.filled_by(2 * pairs, n => student("Student {n}")),
-    List.filled_by(
-      supervisors,
-      n => supervisor(if n == 0 { "Ruth" } else { "Supervisor {n + 1}" }),
-    ),
-    List.filled_by(cases, n => matter("Case {n + 1}", hours: hours[n % hours.size])),
-  )
-
-  teams = List.filled_by(
-    cases,
-    n => team_of(2 * (n % pairs), 2 * (n % pairs) + 1, under: n % supervisors),
-  )
-  for n in 0..pairs { records.pin_pair(pair_of(2 * n, 2 * n + 1)) }
-  for id, edit case in records.cases {
-    case.hearings = [march(1).plus_days(Int(id) / 2) else panic("the term ends in 2027")]
-    case.pins.students = teams[Int(id)].pair.members()
-  }
-
-  term_of(records, teams)
+import ./samples {
+  day_of_term, dealt_out, full_calendar, ruth, under_way, with_first_cases_open, with_ruth_away,
 }
 
-fn large() -> Term { dealt_out(12, 6, 96) }
-fn small() -> Term { dealt_out(6, 3, 24) }
-
-pub fn with_ruth_away(term: Term, days: [Int]) -> Term {
-  var records = copy term.clinic
-  records.supervisors[ruth].days_away = days.map(march)
-  term.with_records(records)
-}
+fn large() -> Term { under_way(dealt_out(12, 6, 96)) }
+fn small() -> Term { under_way(dealt_out(6, 3, 24)) }
 
 fn handed_over(before: Term, after: Term) -> List<CaseId> {
   before.teams.keys().filter(id => after.teams[id].supervisor != before.teams[id].supervisor)
-}
-
-fn hours_in(term: Term) -> List<Int> {
-  term.clinic.supervisors.keys().map(id => workload.of_supervisor(term, id).hours)
 }
 
 fn spread(hours: [Int]) -> Int { hours.sorted()[hours.size - 1] - hours.sorted()[0] }
@@ -69,7 +35,7 @@ test "one day away in the large clinic hands over two cases, and a second run no
   before = with_ruth_away(large(), [1])
   after = rerun(before)
   expect handed_over(before, after).size == 2 and handed_over(before, after).has(CaseId(0))
-  expect hours_in(after) == List.filled(6, 640) and shortfall(after) == (0, 0)
+  expect supervisor_hours(after) == List.filled(6, 640) and gaps_and_stand_ins(after) == (0, 0)
   expect rerun(after) == after
 }
 
@@ -77,15 +43,15 @@ test "one day away in the small clinic hands over two cases" {
   before = with_ruth_away(small(), [1])
   after = rerun(before)
   expect handed_over(before, after).size == 2
-  expect hours_in(after) == [320, 320, 320] and shortfall(after) == (0, 0)
+  expect supervisor_hours(after) == [320, 320, 320] and gaps_and_stand_ins(after) == (0, 0)
 }
 
 test "one day away among cases of different lengths hands over one or two" {
-  before = with_ruth_away(dealt_out(8, 4, 28, hours: [20, 30, 40, 50, 60]), [1])
+  before = with_ruth_away(under_way(dealt_out(8, 4, 28, hours: [20, 30, 40, 50, 60])), [1])
   after = rerun(before)
   expect 1 <= handed_over(before, after).size <= 2
-  expect spread(hours_in(before)) == 40 and spread(hours_in(after)) <= 40
-  expect shortfall(after) == (0, 0)
+  expect spread(supervisor_hours(before)) == 40 and spread(supervisor_hours(after)) <= 40
+  expect gaps_and_stand_ins(after) == (0, 0)
 }
 
 test "choosing who attends a hearing hands over two cases, and the choice lasts" {
@@ -93,7 +59,7 @@ test "choosing who attends a hearing hands over two cases, and the choice lasts"
   before = large().choosing(CaseId(0), march(1), SupervisorId(2))
   after = rerun(before)
   expect handed_over(before, after).size == 2
-  expect hours_in(after) == List.filled(6, 640) and shortfall(after) == (0, 0)
+  expect supervisor_hours(after) == List.filled(6, 640) and gaps_and_stand_ins(after) == (0, 0)
   expect after.chosen_for(CaseId(0), march(1)) == SupervisorId(2)
 }
 
@@ -102,7 +68,7 @@ test "three days away hand over six cases" {
   before = with_ruth_away(large(), [1, 4, 7])
   after = rerun(before)
   expect handed_over(before, after).size == 6
-  expect hours_in(after) == List.filled(6, 640) and shortfall(after) == (0, 0)
+  expect supervisor_hours(after) == List.filled(6, 640) and gaps_and_stand_ins(after) == (0, 0)
 }
 
 test "two new cases are staffed, and no old one is handed over" {
@@ -114,7 +80,7 @@ test "two new cases are staffed, and no old one is handed over" {
 
   before = large().with_records(records)
   after = rerun(before)
-  expect after.open_cases() == [] and shortfall(after) == (0, 0)
+  expect after.open_cases() == [] and gaps_and_stand_ins(after) == (0, 0)
   expect handed_over(before, after) == []
 }
 
@@ -123,7 +89,7 @@ test "a supervisor who is pinned and away keeps the case, and someone stands in"
   var records = with_ruth_away(large(), [1]).clinic
   records.cases[CaseId(0)].pins.supervisor = ruth
   before = large().with_records(records)
-  expect rerun(before) == before and shortfall(before) == (0, 1)
+  expect rerun(before) == before and gaps_and_stand_ins(before) == (0, 1)
 }
 
 test "a new supervisor is handed her share, and nothing else changes" {
@@ -134,14 +100,14 @@ test "a new supervisor is handed her share, and nothing else changes" {
   after = rerun(before)
   found = changes.between(before, after)
   expect found.size == 6 and found.all(change => change is :handed_over(_, who) and who == noor)
-  expect hours_in(after) == [240, 240, 240, 240] and shortfall(after) == (0, 0)
+  expect supervisor_hours(after) == [240, 240, 240, 240] and gaps_and_stand_ins(after) == (0, 0)
 }
 
 // A planned clinic in which every pair has begun work, and a few supervisors are pinned too.
 fn settled(seed: Int, case_count: Size, steps: Size = 400) -> Term {
   var rng = random.new(seed)
   days = List.filled_by(31, n => 1 + n)
-  firms: List<Text> = List.filled_by(3 * case_count, n => "{100 + n}-{100 + n}")
+  firms = List.filled_by(3 * case_count, firm)
   students = List.filled_by(
     case_count / 2,
     n => student("Student {n}", worked: several(firms, rng.below(3), edit rng)),
@@ -223,14 +189,14 @@ fn hours_with(term: Term, teams: Teams) -> List<Int> {
 }
 
 fn has_no_more_faults(one: Term, other: Term) -> Bool {
-  shortfall(one).0 <= shortfall(other).0
-    and shortfall(one).1 <= shortfall(other).1
+  gaps_and_stand_ins(one).0 <= gaps_and_stand_ins(other).0
+    and gaps_and_stand_ins(one).1 <= gaps_and_stand_ins(other).1
     and screens_in(one) <= screens_in(other)
 }
 
 // Returns the cases of a way to hand over at most two that would do in place of the run's plan.
 fn two_that_would_do(before: Term, after: Term) -> List<CaseId>? {
-  average_case = hours_in(after).sum() / after.teams.size
+  average_case = supervisor_hours(after).sum() / after.teams.size
   every_way(before, before.teams, before.teams.keys(), 2)
     .filter(teams => spread(hours_with(after, teams)) <= average_case)
     .filter_map(teams => with_teams(before, after, teams))
@@ -251,13 +217,10 @@ test "however short the search, a run hands over at most two whenever two or few
   expect handed_over(before, after).size <= 2 or two_that_would_do(before, after) is none
 }
 
-// Adds up the squares of the differences between each two supervisors' hours.
-fn differences(hours: [Int]) -> Int { hours.sum(one => hours.sum(other => (one - other).pow(2))) }
-
 // Returns the cases of each plan that's as good as the run's, and hands over fewer.
 fn thriftier_plans(before: Term, after: Term) -> List<List<CaseId>> {
   every_way(before, after.teams, after.teams.keys(), handed_over(before, after).size - 1)
-    .filter(teams => differences(hours_with(after, teams)) <= differences(hours_in(after)))
+    .filter(teams => differences(hours_with(after, teams)) <= differences(supervisor_hours(after)))
     .filter_map(teams => with_teams(before, after, teams))
     .filter(other => has_no_more_faults(other, after))
     .map(other => handed_over(before, other))
@@ -270,15 +233,10 @@ test "in a small clinic, no plan that's as good as a run's hands over fewer case
   expect thriftier_plans(before, rerun(before, steps: 400)) == []
 }
 
-fn with_new_cases(term: Term, count: Int) -> Term {
-  teams = term.teams.filter((id, _) => Int(id) >= count)
-  Term.following(term.clinic, Plan { pairs: term.pairs, teams })
-}
-
 test "nor does one when a small clinic has new cases to staff" {
   set_time_limit(120s)
   seed = each(0..300)
-  before = with_new_cases(busy_term(seed), 1 + seed % 3)
+  before = with_first_cases_open(busy_term(seed), 1 + seed % 3)
   expect thriftier_plans(before, rerun(before, steps: 400)) == []
 }
 
@@ -286,7 +244,7 @@ test "nor does one when a small clinic has new cases to staff" {
 test "a new case goes to the supervisor whom its pair reports to already" {
   under = each(0, 1)
   cases = [[0, 1], [2, 3], [0, 1], [2, 3]].map(pair => matter("Wren", pinned: pair))
-  records = clinic_of(two_pairs(), [supervisor("Ruth"), supervisor("Sam")], cases)
+  records = clinic_of(four_students(), [supervisor("Ruth"), supervisor("Sam")], cases)
   after = rerun(term_of(records, [team_of(0, 1, under: under), team_of(2, 3, under: 1 - under)]))
   expect records.cases.keys().map(id => Int(after.teams[id].supervisor))
     == [under, 1 - under, under, 1 - under]
@@ -299,7 +257,7 @@ fn needless_handovers(before: Term, after: Term) -> List<CaseId>? {
     for other in handed[..=at] {
       var teams = copy after.teams
       for id in [one, other] { teams[id].supervisor = before.teams[id].supervisor }
-      if differences(hours_with(after, teams)) > differences(hours_in(after)) { continue }
+      if differences(hours_with(after, teams)) > differences(supervisor_hours(after)) { continue }
       if with_teams(before, after, teams) is some(it) and has_no_more_faults(it, after) {
         return [one, other]
       }
@@ -324,8 +282,8 @@ test "however short the search, no one or two of a run's handovers could be take
 // out that needs no stand-in, but one case in five has strayed from it.
 fn strayed(seed: Int) -> Term {
   var rng = random.new(seed)
-  dealt = dealt_out(20, 6, 100)
-  days = List.filled_by(60, n => march(1).plus_days(n) else panic("the term ends in 2027"))
+  dealt = under_way(dealt_out(20, 6, 100))
+  days = List.filled_by(60, day_of_term)
   var diaries = List.filled_by(6, _ => several(days, days.size, edit rng))
   var records = copy dealt.clinic, teams = copy dealt.teams
   for id, edit team in teams {
@@ -340,13 +298,13 @@ fn strayed(seed: Int) -> Term {
 test "on a tight calendar, a run finds its way back to needing no stand-in" {
   set_time_limit(120s)
   before = strayed(each(0..8))
-  expect shortfall(before).1 > 20 and shortfall(rerun(before)) == (0, 0)
+  expect gaps_and_stand_ins(before).1 > 20 and gaps_and_stand_ins(rerun(before)) == (0, 0)
 }
 
 test "sparing handovers costs no stand-in, even if saving one takes a long chain of them" {
   set_time_limit(120s)
   before = rerun(Term(full_calendar(58, each(0..4), hearings_each: 3)), steps: 400)
   after = rerun(before)
-  expect shortfall(before).1 > 0 and shortfall(after).1 == 0
-  expect shortfall(after) <= shortfall(rerun(before, from_scratch: true))
+  expect gaps_and_stand_ins(before).1 > 0 and gaps_and_stand_ins(after).1 == 0
+  expect gaps_and_stand_ins(after) <= gaps_and_stand_ins(rerun(before, from_scratch: true))
 }

@@ -2,19 +2,13 @@
 import random
 import ../rules/clinic { CaseId, Hours, Pair, StudentId }
 import ../rules/drawn { doubtful_clinic, haphazard_term, some_of }
-import ../rules/fixtures { clinic_of, matter, pair_of, student, supervisor, team_of, term_of }
+import ../rules/fixtures { clinic_of, matter, pair_of, student, supervisor, term_of }
 import ../rules/holds { Hold }
 import ../rules/term { Plan, Term }
 import ../rules/workload
+import ./measures { differences, pair_hours }
 import ./planner { rerun }
-
-// Each pair has the same number of 40-hour cases, and nothing is pinned.
-fn even_term(pairs: Size, cases_each: Size) -> Term {
-  students = List.filled_by(2 * pairs, n => student("Student {n}"))
-  cases = List.filled_by(pairs * cases_each, n => matter("Case {n}", hours: 40))
-  teams = List.filled_by(cases.size, n => team_of(2 * (n % pairs), 2 * (n % pairs) + 1))
-  term_of(clinic_of(students, [supervisor("Ruth")], cases), teams)
-}
+import ./samples { dealt_out, with_first_cases_open }
 
 fn with_new_case(term: Term, hours: Hours) -> Term {
   var records = copy term.clinic
@@ -36,17 +30,13 @@ fn moved(before: Term, after: Term) -> List<CaseId> {
     .filter(id => after.teams.get(id) is some(it) and it.pair != before.teams[id].pair)
 }
 
-fn hours_in(term: Term) -> List<Int> {
-  term.pairs.map(pair => workload.of_pair(term, pair).hours).sorted()
-}
-
 test "a long new case moves three old ones, and parts no pair" {
   set_time_limit(120s)
-  before = with_new_case(even_term(10, 4), 160)
+  before = with_new_case(dealt_out(10, 1, 40), 160)
   after = rerun(before)
   expect after.open_cases() == [] and moved(before, after).size == 3
   expect Set.of(after.pairs) == Set.of(before.pairs)
-  expect hours_in(after) == List.filled(6, 160) + List.filled(4, 200)
+  expect pair_hours(after) == List.filled(6, 160) + List.filled(4, 200)
 }
 
 test "two new students become a pair, only their cases move, and a second run moves none" {
@@ -56,43 +46,37 @@ test "two new students become a pair, only their cases move, and a second run mo
     (20, 5, 4, List.filled(5, 160) + List.filled(16, 200)),
   )
 
-  before = with_two_new_students(even_term(pairs, cases_each))
+  before = with_two_new_students(dealt_out(pairs, 1, pairs * cases_each))
   after = rerun(before)
   expect moved(before, after).map(id => after.teams[id].pair)
     == List.filled(moves, pair_of(2 * pairs, 2 * pairs + 1))
-  expect hours_in(after) == hours and moved(after, rerun(after)) == []
+  expect pair_hours(after) == hours and moved(after, rerun(after)) == []
 }
 
 test "no more cases move, and no pair is parted, however the cases had been dealt" {
   set_time_limit(120s)
   var rng = random.new(each(0..12))
-  in_turn = even_term(20, 5)
+  in_turn = dealt_out(20, 1, 100)
   var teams = in_turn.teams.values()
   rng.shuffle(edit teams)
 
   before = with_two_new_students(term_of(in_turn.clinic, teams))
   after = rerun(before)
   expect moved(before, after).map(id => after.teams[id].pair) == List.filled(4, pair_of(40, 41))
-  expect hours_in(after) == List.filled(5, 160) + List.filled(16, 200)
+  expect pair_hours(after) == List.filled(5, 160) + List.filled(16, 200)
 }
 
 test "with cases of many lengths, two new students move under a quarter, and hours stay even" {
   set_time_limit(120s)
   var rng = random.new(each(0..4))
-  var records = even_term(20, 5).clinic
+  var records = dealt_out(20, 1, 100).clinic
   for _, edit case in records.cases { case.hours = 10 + rng.below(70) }
 
   before = with_two_new_students(rerun(Term(records)))
   after = rerun(before)
-  hours = hours_in(after)
+  hours = pair_hours(after)
   average_case = hours.sum() / 100
   expect moved(before, after).size < 25 and hours[20] - hours[0] <= average_case / 2
-}
-
-// Adds up the squares of the differences between each two pairs' hours.
-fn differences(term: Term) -> Int {
-  hours = hours_in(term)
-  hours.sum(one => hours.sum(other => (one - other).pow(2)))
 }
 
 // Whether the run could have given these cases to these pairs, with hours at least as even.
@@ -101,7 +85,7 @@ fn costs_nothing(before: Term, after: Term, given: [(CaseId, Pair)]) -> Bool {
   for (id, pair) in given { teams[id].pair = pair }
   other = Term.following(after.clinic, Plan { pairs: after.pairs, teams })
   other.teams.size == teams.size
-    and differences(other) <= differences(after)
+    and differences(pair_hours(other)) <= differences(pair_hours(after))
     and given.all(((id, _)) => Hold.on(before, id).allows(teams[id]))
 }
 
@@ -116,15 +100,10 @@ fn could_go_back(before: Term, after: Term) -> List<CaseId> {
   })
 }
 
-fn with_some_open(term: Term, seed: Int) -> Term {
-  teams = term.teams.filter((id, _) => Int(id) >= seed % 4)
-  Term.following(term.clinic, Plan { pairs: term.pairs, teams })
-}
-
 test "in a small clinic with pins and near matches, no case that a run moves could go back" {
   set_time_limit(120s)
   (seed, steps) = (each(0..300), each(10, 200))
-  before = with_some_open(haphazard_term(doubtful_clinic(seed), seed), seed)
+  before = with_first_cases_open(haphazard_term(doubtful_clinic(seed), seed), seed % 4)
   expect could_go_back(before, rerun(before, steps: steps)) == []
 }
 
@@ -154,7 +133,7 @@ fn middling_term(seed: Int) -> Term {
   )
 
   records = clinic_of(students, [supervisor("Ruth"), supervisor("Sam")], cases)
-  term = with_some_open(haphazard_term(records, seed), seed)
+  term = with_first_cases_open(haphazard_term(records, seed), seed % 4)
   if seed % 3 == 0 { with_two_new_students(term) } else { term }
 }
 

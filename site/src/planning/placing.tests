@@ -1,5 +1,5 @@
 import ../rules/fixtures {
-  clinic_of, march, matter, pair_of, student, supervisor, team_of, term_of,
+  clinic_of, four_students, march, matter, pair_of, supervisor, team_of, term_of,
 }
 
 // Gives out the last case, and returns its supervisor's name.
@@ -11,7 +11,7 @@ fn given_to(term: Term) -> Text? {
 
 // On March 2 Ruth is away, and Sam stands in for her. Tom has the most hours.
 test "whoever is free is preferred, then a stand-in whom she didn't choose, then the fewest hours" {
-  students = ["Ana", "Ben", "Cy", "Di"].map(name => student(name))
+  students = four_students()
   supervisors = [
     supervisor("Ruth", away: [2]),
     supervisor("Sam"),

@@ -2,11 +2,11 @@ import random
 import ../rules/clinic { CaseId, Clinic, Pair, Pins, StudentId }
 import ../rules/drawn { crowded_clinic, doubtful_clinic, haphazard_term, pinned_clinic, some_of }
 import ../rules/fixtures {
-  clinic_of, matter, open_names, pair_of, student, supervisor, team_of, term_of,
+  clinic_of, firm, four_students, matter, open_names, student, supervisor, team_of, term_of,
 }
 import ../rules/obstacles { obstacles }
 import ../rules/term { Team }
-import ../rules/workload
+import ./measures { differences, pair_hours }
 
 fn supervisors_in(term: Term) -> List<Int> {
   term.clinic.cases.keys().map(id => Int(term.teams[id].supervisor))
@@ -56,8 +56,7 @@ fn score(term: Term) -> (Int, Int) {
       .map((id, team) => if team.pair == pair { Int(term.clinic.cases[id].hours) } else { 0 })
       .sum()
   )
-  gaps = hours.sum(one => hours.sum(other => (one - other) * (one - other)))
-  (term.open_cases().size, gaps.ceil_div(2 * hours.size))
+  (term.open_cases().size, differences(hours).ceil_div(2 * hours.size))
 }
 
 fn best_score(term: Term, cases: [CaseId]) -> (Int, Int) {
@@ -107,7 +106,7 @@ test "a case that the search passed over is staffed if anyone can take it" {
 
 // Counts the open cases in README's order of importance: pinned ones that had a team, all pinned
 // ones, any that had a team, and then all of them.
-fn shortfall(before: Term, after: Term) -> (Int, Int, Int, Int) {
+fn open_by_priority(before: Term, after: Term) -> (Int, Int, Int, Int) {
   open = after.open_cases()
   pinned = open.filter(id => after.clinic.cases[id].pins != Pins {})
   (
@@ -118,13 +117,13 @@ fn shortfall(before: Term, after: Term) -> (Int, Int, Int, Int) {
   )
 }
 
-fn least_shortfall(before: Term, term: Term, cases: [CaseId]) -> (Int, Int, Int, Int) {
-  id = cases.first() else return shortfall(before, term)
-  var least = least_shortfall(before, term, cases[1..])
+fn fewest_open_by_priority(before: Term, term: Term, cases: [CaseId]) -> (Int, Int, Int, Int) {
+  id = cases.first() else return open_by_priority(before, term)
+  var least = fewest_open_by_priority(before, term, cases[1..])
   for pair in term.pairs {
     var next = copy term
     if term.clinic.supervisors.any((supervisor, _) => next.staff(id, Team { pair, supervisor })) {
-      least = min(least, least_shortfall(before, next, cases[1..]))
+      least = min(least, fewest_open_by_priority(before, next, cases[1..]))
     }
   }
 
@@ -138,10 +137,10 @@ test "pinned cases come first, then staffed ones, as well as trying every plan c
   before = if seed % 3 == 0 { Term(records) } else { haphazard_term(records, seed) }
   least = every_pairing(records.students.keys())
     .map(pairs => Term.following(records, Plan { pairs }))
-    .map(paired => least_shortfall(before, paired, records.cases.keys()))
+    .map(paired => fewest_open_by_priority(before, paired, records.cases.keys()))
     .min()
 
-  expect shortfall(before, rerun(before, steps: 200)) == least
+  expect open_by_priority(before, rerun(before, steps: 200)) == least
 }
 
 test "however short the search, a rerun takes no pinned case from its team" (
@@ -196,20 +195,17 @@ test "from scratch, a team with a near match keeps its case only if that has a p
 }
 
 test "planning from scratch still moves the students on a case whose supervisor is pinned" {
-  students = ["Ana", "Ben", "Cy", "Di"].map(name => student(name))
+  students = four_students()
   cases = [42, 42, 40, 40].map(hours => matter("Wren", hours: hours, pinned_supervisor: 0))
   teams = [team_of(0, 1), team_of(0, 1), team_of(2, 3), team_of(2, 3)]
   before = term_of(clinic_of(students, [supervisor("Ruth")], cases), teams)
   after = rerun(before, steps: 200, from_scratch: true)
-  expect after.pairs.map(pair => workload.of_pair(after, pair).hours) == [82, 82]
+  expect pair_hours(after) == [82, 82]
 }
-
-// No two of these look alike, as "Firm1" and "Firm2" would.
-fn firm(n: Int) -> Text { "{100 + n}-{100 + n}" }
 
 // A clinic that's built around a hidden answer: student n and student n + 20 can take the five
 // cases whose ids leave n when divided by 20, and those come to 200 hours.
-pub fn large_clinic() -> Clinic {
+fn large_clinic() -> Clinic {
   var rng = random.new(7)
   students = List.filled_by(
     40,
@@ -237,8 +233,7 @@ test "a large clinic is staffed in full, with hours that are close to even" {
   set_time_limit(120s)
   term = rerun(Term(large_clinic()))
   expect term.open_cases() == []
-  hours = term.pairs.map(pair => workload.of_pair(term, pair).hours)
-  expect hours.filter(total => not 180 <= total <= 220) == []
+  expect pair_hours(term).filter(total => not 180 <= total <= 220) == []
 }
 
 test "a new case disturbs no team, and a rerun for it leaves no staffed case open" (seed: u32) {

@@ -1,12 +1,10 @@
 import ../rules/clinic { Case, Clinic, Student }
-import ../rules/fixtures { clinic_of, matter, pair_of, student, supervisor, team_of, term_of }
+import ../rules/fixtures {
+  clinic_of, matter, numbered_students, pair_of, student, supervisor, team_of, term_of,
+}
 
 fn with_ruth(students: [Student], cases: [Case]) -> Clinic {
   clinic_of(students, [supervisor("Ruth")], cases)
-}
-
-fn plain_students(count: Size) -> List<Student> {
-  List.filled_by(count, n => student("Student {n}"))
 }
 
 fn holders_in(term: Term) -> List<Pair?> {
@@ -29,17 +27,18 @@ test "students are paired so that their languages and free days cover a case" {
 
 test "hours are evened out where placing the longest case first wouldn't do it" {
   cases = [30, 30, 20, 20, 20].map(hours => matter("Wren", hours: hours))
-  holders = holders_in(Term(with_ruth(plain_students(4), cases)))
+  holders = holders_in(Term(with_ruth(numbered_students(4), cases)))
   expect holders.map(pair => pair == holders[0]) == [true, true, false, false, false]
 }
 
 test "a rerun leaves teams alone for a small gain, and moves a case for a large one" {
   teams = [team_of(0, 1), team_of(0, 1), team_of(2, 3), team_of(2, 3)]
-  close = with_ruth(plain_students(4), [42, 42, 40, 40].map(hours => matter("Wren", hours: hours)))
+  close =
+    with_ruth(numbered_students(4), [42, 42, 40, 40].map(hours => matter("Wren", hours: hours)))
   expect holders_in(term_of(close, teams))
     == [pair_of(0, 1), pair_of(0, 1), pair_of(2, 3), pair_of(2, 3)]
 
-  far = with_ruth(plain_students(4), [60, 40, 10, 10].map(hours => matter("Wren", hours: hours)))
+  far = with_ruth(numbered_students(4), [60, 40, 10, 10].map(hours => matter("Wren", hours: hours)))
   expect holders_in(term_of(far, teams))
     == [pair_of(0, 1), pair_of(2, 3), pair_of(2, 3), pair_of(2, 3)]
 }
@@ -60,8 +59,8 @@ test "a staffed case gives way to a pinned one, but not to two new ones" {
 }
 
 test "a clinic with no cases is still paired, and one with no pairs staffs nothing" {
-  expect choose_pairs(Term(with_ruth(plain_students(5), [])), 500).pairs.size == 2
-  expect holders_in(Term(with_ruth(plain_students(each(0, 1)), [matter("Wren")]))) == [none]
+  expect choose_pairs(Term(with_ruth(numbered_students(5), [])), 500).pairs.size == 2
+  expect holders_in(Term(with_ruth(numbered_students(each(0, 1)), [matter("Wren")]))) == [none]
 }
 
 test "a pinned case keeps its team, even if that keeps two other pinned cases open" {

@@ -1,35 +1,30 @@
 import random
-import ../rules/clinic { Student, SupervisorId }
+import ../rules/clinic { SupervisorId }
 import ../rules/cover { Cover, staffed_hearings }
 import ../rules/drawn { busy_clinic, busy_term, haphazard_term, some_of, with_some_choices }
-import ../rules/fixtures { clinic_of, march, matter, student, supervisor, team_of, term_of }
+import ../rules/fixtures {
+  clinic_of, four_students, march, matter, student, supervisor, team_of, term_of,
+}
 import ../rules/names { Name }
 import ../rules/term { Plan }
 import ../rules/trails
-import ../rules/workload
+import ./measures { gaps_and_stand_ins, screens_in, supervisor_hours }
 import ./planner { rerun }
-
-// Returns how many hearings have no supervisor, and how many have a stand-in.
-pub fn shortfall(term: Term) -> (Int, Int) {
-  cover = Cover(term)
-  stand_ins = staffed_hearings(term)
-    .count(((id, day)) => cover.at(id, day) is some(who) and who != term.teams[id].supervisor)
-  (cover.gaps(term).size, stand_ins)
-}
+import ./samples { full_calendar }
 
 // The slow model tries every supervisor who may have each case, and keeps every choice.
-fn least_shortfall(term: Term, teams: Map<CaseId, Team>, ids: [CaseId]) -> (Int, Int)? {
+fn fewest_gaps_and_stand_ins(term: Term, teams: Map<CaseId, Team>, ids: [CaseId]) -> (Int, Int)? {
   if ids.is_empty() {
     next = Term.following(term.clinic, Plan { pairs: term.pairs, teams }).with_choices(term.choices)
     is_whole = next.teams.size == teams.size and next.choices == term.choices
-    return if is_whole { shortfall(next) } else { none }
+    return if is_whole { gaps_and_stand_ins(next) } else { none }
   }
 
   found = term.clinic.supervisors.keys().filter_map(who => {
     if not Hold.on(term, ids[0]).allows_supervisor(who) { return none }
     var others = copy teams
     others[ids[0]].supervisor = who
-    least_shortfall(term, others, ids[1..])
+    fewest_gaps_and_stand_ins(term, others, ids[1..])
   })
 
   found.min()
@@ -41,7 +36,8 @@ test "a run needs as few stand-ins as trying every supervisor would, and keeps e
   before = if seed % 2 == 0 { busy_term(seed) } else { with_some_choices(busy_term(seed), seed) }
   after = rerun(before, steps: 1000)
   expect after.choices == before.choices
-  expect shortfall(after) == least_shortfall(after, after.teams, after.teams.keys())
+  expect gaps_and_stand_ins(after)
+    == fewest_gaps_and_stand_ins(after, after.teams, after.teams.keys())
 }
 
 test "however short the search, a rerun ends no choice" (seed: u32) {
@@ -49,12 +45,10 @@ test "however short the search, a rerun ends no choice" (seed: u32) {
   expect rerun(before, steps: 10).choices == before.choices
 }
 
-pub fn two_pairs() -> List<Student> { ["Ana", "Ben", "Cy", "Di"].map(name => student(name)) }
-
 test "a supervisor who is chosen despite a near match keeps the case, unless it's given out anew" {
   supervisors = [supervisor("Ruth", worked: ["Acme Foods"], away: [3, 4]), supervisor("Sam")]
   cases = [matter("Kite", parties: ["Acme"], heard: [2, 3, 4])]
-  term = term_of(clinic_of(two_pairs(), supervisors, cases), [team_of(0, 1)])
+  term = term_of(clinic_of(four_students(), supervisors, cases), [team_of(0, 1)])
   expect rerun(term, steps: 200).teams[CaseId(0)].supervisor == SupervisorId(1)
 
   chosen = term.choosing(CaseId(0), march(2), SupervisorId(0))
@@ -65,16 +59,12 @@ test "a supervisor who is chosen despite a near match keeps the case, unless it'
 
 test "a plan from scratch keeps the choices of unpinned cases, and plans around them" {
   cases = [matter("Wren", heard: [2]), matter("Kite", heard: [2])]
-  records = clinic_of(two_pairs(), [supervisor("Ruth"), supervisor("Sam")], cases)
+  records = clinic_of(four_students(), [supervisor("Ruth"), supervisor("Sam")], cases)
   who = SupervisorId(each(0, 1))
   before = term_of(records, [team_of(0, 1), team_of(2, 3)]).choosing(CaseId(0), march(2), who)
   after = rerun(before, steps: 200, from_scratch: true)
   expect after.choices == before.choices and after.teams[CaseId(0)].supervisor == who
-  expect shortfall(after) == (0, 0)
-}
-
-pub fn screens_in(term: Term) -> Int {
-  trails.follow_all(term, Cover(term)).count(trail => trail.needs_screen())
+  expect gaps_and_stand_ins(after) == (0, 0)
 }
 
 // Sam has to stand in at Wren, so Kite needs a screen if it shares Wren's supervisor.
@@ -90,7 +80,7 @@ test "a screen that a stand-in would bring is avoided, at the cost of even hours
     matter("Lark", hours: 20, pinned: [2, 3], pinned_supervisor: 2),
   ]
 
-  before = term_of(clinic_of(two_pairs(), supervisors, cases), [
+  before = term_of(clinic_of(four_students(), supervisors, cases), [
     team_of(0, 1),
     team_of(2, 3),
     team_of(2, 3, under: 2),
@@ -100,7 +90,7 @@ test "a screen that a stand-in would bring is avoided, at the cost of even hours
 
 // Only Sam can have Lark without a stand-in, but he's also on Wren, where Ana is conflicted.
 test "a screen is accepted to save a stand-in" {
-  students = [student("Ana", worked: ["Acme"])] + two_pairs()[1..]
+  students = [student("Ana", worked: ["Acme"])] + four_students()[1..]
   supervisors = [supervisor("Ruth", away: [2]), supervisor("Sam"), supervisor("Tom", away: [3])]
   cases = [
     matter("Wren", parties: ["Acme"], pinned: [2, 3], pinned_supervisor: 1),
@@ -110,9 +100,9 @@ test "a screen is accepted to save a stand-in" {
   teams = [team_of(2, 3, under: 1), team_of(0, 1)]
   before = term_of(clinic_of(students, supervisors, cases), teams)
     .choosing(CaseId(1), march(2), SupervisorId(2))
-  expect (shortfall(before), screens_in(before)) == ((0, 1), 0)
+  expect (gaps_and_stand_ins(before), screens_in(before)) == ((0, 1), 0)
   after = rerun(before.with_choices([]), steps: 200)
-  expect (shortfall(after), screens_in(after)) == ((0, 0), 1)
+  expect (gaps_and_stand_ins(after), screens_in(after)) == ((0, 0), 1)
 }
 
 // Lark needs a screen for both Ana and Ben if it's Ruth's, and for Ana alone if it's Sam's.
@@ -124,41 +114,17 @@ test "partners who are both conflicted count as two screens" {
     matter("Lark", pinned: [0, 1]),
   ]
 
-  records = clinic_of(students + two_pairs()[2..], [supervisor("Ruth"), supervisor("Sam")], cases)
+  records =
+    clinic_of(students + four_students()[2..], [supervisor("Ruth"), supervisor("Sam")], cases)
   before = term_of(records, [team_of(2, 3), team_of(2, 3, under: 1), team_of(0, 1)])
   expect screens_in(before) == 2 and screens_in(rerun(before, steps: 200)) == 1
-}
-
-// Forty students, six supervisors who are each away on three days, and 100 cases.
-pub fn full_calendar(day_count: Int, seed: Int, hearings_each: Size = 2) -> Clinic {
-  var rng = random.new(seed)
-  days = List.filled_by(day_count, n => march(1).plus_days(n) else panic("the term ends in 2027"))
-  firms: List<Text> = List.filled_by(150, n => "{100 + n}-{100 + n}")
-  var records = clinic_of(
-    List.filled_by(40, n => student("Student {n}", worked: several(firms, 2, edit rng))),
-    List.filled_by(6, n => supervisor("Supervisor {n}", worked: several(firms, 3, edit rng))),
-    List.filled_by(
-      100,
-      n => matter("Case {n}", hours: 10 + rng.below(70), parties: several(firms, 1, edit rng)),
-    ),
-  )
-
-  for _, edit person in records.supervisors { person.days_away = several(days, 3, edit rng) }
-  for _, edit case in records.cases { case.hearings = several(days, hearings_each, edit rng) }
-  records
-}
-
-pub fn several<T: Copy + Owned>(choices: [T], count: Size, edit rng: Rng) -> List<T> {
-  var shuffled: List<T> = choices.map(it => it)
-  rng.shuffle(edit shuffled)
-  shuffled[..count]
 }
 
 test "a full calendar is planned with no stand-ins, and hours that are close to even" {
   set_time_limit(120s)
   term = rerun(Term(full_calendar(each(30, 70), 1)))
-  expect term.open_cases() == [] and shortfall(term).1 == 0
-  hours = term.clinic.supervisors.keys().map(id => workload.of_supervisor(term, id).hours)
+  expect term.open_cases() == [] and gaps_and_stand_ins(term).1 == 0
+  hours = supervisor_hours(term)
   average = hours.sum() / hours.size
   expect hours.filter(total => (total - average).abs() > average / 10) == []
 }

@@ -1,7 +1,7 @@
-import ./fixtures { clinic_of, matter, pair_of, student, supervisor, team_of, term_of }
+import ./fixtures { clinic_of, four_students, matter, pair_of, supervisor, team_of, term_of }
 
 test "each kind of change is found, and a team that stays isn't listed" {
-  students = ["Ana", "Ben", "Cy", "Di"].map(name => student(name))
+  students = four_students()
   cases = ["Wren", "Lark", "Kite"].map(name => matter(name))
   records = clinic_of(students, [supervisor("Ruth"), supervisor("Sam")], cases)
   before = term_of(records, [team_of(0, 1), team_of(0, 1)])

@@ -15,7 +15,7 @@ fn is_allowed(term: Term, id: CaseId, day: Date, who: SupervisorId) -> Bool {
     and (who == term.teams[id].supervisor or not is_in_doubt)
 }
 
-pub fn every_attendance(term: Term, day: Date) -> List<Attendance> {
+fn every_attendance(term: Term, day: Date) -> List<Attendance> {
   var found: List<Attendance> = [Map()]
   for id, _ in term.teams {
     if not term.clinic.cases[id].hearings.has(day) { continue }
@@ -38,7 +38,7 @@ fn drawn_term(seed: Int, has_choices: Bool) -> Term {
 }
 
 // Returns how many hearings have a supervisor, and how many have their own.
-pub fn score(term: Term, attending: Attendance) -> (Int, Int) {
+fn score(term: Term, attending: Attendance) -> (Int, Int) {
   (attending.size, attending.count((id, who) => term.teams[id].supervisor == who))
 }
 

@@ -1,12 +1,18 @@
 // Small clinics and terms that are drawn from a seed.
 import random { Rng }
 import ./clinic { Clinic, Pins, SupervisorId }
-import ./fixtures { clinic_of, matter, pair_of, student, supervisor }
+import ./fixtures { clinic_of, matter, numbered_students, pair_of, student, supervisor }
 import ./names { Name }
 import ./term { Plan, Team, Term }
 
 pub fn some_of<T: Copy + Owned>(choices: [T], chance: F64, edit rng: Rng) -> List<T> {
   choices.filter(_ => rng.chance(chance))
+}
+
+pub fn several<T: Copy + Owned>(choices: [T], count: Size, edit rng: Rng) -> List<T> {
+  var shuffled: List<T> = choices.map(it => it)
+  rng.shuffle(edit shuffled)
+  shuffled[..count]
 }
 
 // There are few employers, languages and days, so that they often collide.
@@ -121,7 +127,7 @@ pub fn busy_clinic(seed: Int) -> Clinic {
     ),
   )
 
-  var records = clinic_of(List.filled_by(6, n => student("Student {n}")), supervisors, cases)
+  var records = clinic_of(numbered_students(6), supervisors, cases)
   for _, edit person in records.supervisors { blur(edit person.employers, edit rng) }
   if rng.chance(0.3) { records.told_apart.push((Name("Acme"), Name("Acme Foods"))) }
   records

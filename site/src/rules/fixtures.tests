@@ -24,6 +24,15 @@ pub fn student(
   }
 }
 
+pub fn four_students() -> List<Student> { ["Ana", "Ben", "Cy", "Di"].map(name => student(name)) }
+
+pub fn numbered_students(count: Size) -> List<Student> {
+  List.filled_by(count, n => student("Student {n}"))
+}
+
+// No two of these look alike, as "Firm1" and "Firm2" would.
+pub fn firm(n: Int) -> Text { "{100 + n}-{100 + n}" }
+
 pub fn supervisor(name: Str, worked: List<Text> = [], away: List<Int> = []) -> Supervisor {
   Supervisor { name, employers: to_names(worked), days_away: away.map(march) }
 }

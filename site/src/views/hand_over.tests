@@ -2,7 +2,9 @@ import csv
 import json
 import test_tabs { BrowserTab, becomes_true, css }
 import ../rules/clinic { CaseId, Clinic, StudentId }
-import ../rules/fixtures { clinic_of, march, matter, student, supervisor, team_of, term_of }
+import ../rules/fixtures {
+  clinic_of, four_students, march, matter, student, supervisor, team_of, term_of,
+}
 import ../rules/names { Name }
 import ../rules/term { Term }
 import ./pages { attendants, choose, go_to, open_with, table_column }
@@ -17,16 +19,12 @@ const kite = CaseId(1)
 const lark = CaseId(2)
 
 fn four_cases() -> Clinic {
-  clinic_of(
-    ["Ana", "Ben", "Cy", "Di"].map(name => student(name)),
-    ["Ruth", "Sam", "Noor"].map(name => supervisor(name)),
-    [
-      matter("Wren", hours: 30, heard: [2]),
-      matter("Kite", hours: 20, heard: [3]),
-      matter("Lark", hours: 10, heard: [4]),
-      matter("Tern", hours: 40, heard: [5]),
-    ],
-  )
+  clinic_of(four_students(), ["Ruth", "Sam", "Noor"].map(name => supervisor(name)), [
+    matter("Wren", hours: 30, heard: [2]),
+    matter("Kite", hours: 20, heard: [3]),
+    matter("Lark", hours: 10, heard: [4]),
+    matter("Tern", hours: 40, heard: [5]),
+  ])
 }
 
 // Ruth has Wren and Kite, Sam has Lark, and Noor has Tern.

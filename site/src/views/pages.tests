@@ -3,7 +3,7 @@ import json
 import test_tabs { BrowserTab, becomes_true, css, open_blank_tab, role }
 import ../rules/clinic { Case, CaseId, Supervisor }
 import ../rules/fixtures {
-  clinic_of, march, matter, pair_of, student, supervisor, team_of, term_of,
+  clinic_of, four_students, march, matter, pair_of, student, supervisor, team_of, term_of,
 }
 import ../rules/term { Term }
 
@@ -53,7 +53,7 @@ pub fn clashing_term(
   sam: Supervisor = supervisor("Sam"),
   cases: List<Case> = [wren(), kite()],
 ) -> Term {
-  var records = clinic_of(["Ana", "Ben", "Cy", "Di"].map(name => student(name)), [ruth, sam], cases)
+  var records = clinic_of(four_students(), [ruth, sam], cases)
   records.pinned_pairs = [pair_of(0, 1), pair_of(2, 3)]
   var term = Term(records)
   for id, case in records.cases {

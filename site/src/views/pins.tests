@@ -1,13 +1,15 @@
 import test_tabs { BrowserTab, css, open_tab, wait }
 import ../rules/clinic { Clinic }
-import ../rules/fixtures { clinic_of, matter, pair_of, student, supervisor, team_of, term_of }
+import ../rules/fixtures {
+  clinic_of, four_students, matter, pair_of, student, supervisor, team_of, term_of,
+}
 import ../rules/term { Term }
 import ./pages { cases_of, go_to, open_cases, open_with, run_planner, small_term, table_column }
 
 with test_tabs
 
 test "pinned teams stay, however uneven, until a pin is taken off" {
-  students = ["Ana", "Ben", "Cy", "Di"].map(name => student(name))
+  students = four_students()
   records =
     clinic_of(students, [supervisor("Ruth"), supervisor("Sam")], [matter("Wren"), matter("Lark")])
   tab = open_with(term_of(records, [team_of(0, 1), team_of(0, 1)]))

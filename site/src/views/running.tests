@@ -1,7 +1,7 @@
 import test_tabs { css, open_tab, wait }
-import ../planning/handovers { dealt_out, with_ruth_away }
+import ../planning/samples { dealt_out, under_way, with_ruth_away }
 import ../rules/clinic { CaseId }
-import ../rules/fixtures { clinic_of, matter, student, supervisor, team_of, term_of }
+import ../rules/fixtures { clinic_of, four_students, matter, supervisor, team_of, term_of }
 import ../rules/term { Term }
 import ./pages {
   cases_of, figures, open_cases, open_with, run_planner, small_term, small_term_without_clash,
@@ -45,7 +45,7 @@ test "a run on the example staffs Osprey as README.md says, and one Undo takes i
 
 test "after one day away, the report has just a trade of two cases" {
   set_time_limit(120s)
-  tab = open_with(with_ruth_away(dealt_out(6, 3, 24), [1]))
+  tab = open_with(with_ruth_away(under_way(dealt_out(6, 3, 24)), [1]))
   run_planner(tab)
   report = tab.texts(css(".report li"))
   expect report.size == 2 and report[0] == "Case 1 is now supervised by Supervisor 3."
@@ -93,7 +93,7 @@ test "another tab's work shows here, and can't be overwritten by Redo" {
 }
 
 test "planning from scratch evens out hours that a rerun would leave alone" {
-  students = ["Ana", "Ben", "Cy", "Di"].map(name => student(name))
+  students = four_students()
   cases = [42, 42, 40, 40].map(hours => matter("Wren", hours: hours))
   teams = [team_of(0, 1), team_of(0, 1), team_of(2, 3), team_of(2, 3)]
   tab = open_with(term_of(clinic_of(students, [supervisor("Ruth")], cases), teams))
