@@ -2,8 +2,8 @@ import json
 import ./drawn { busy_term, with_some_choices }
 import ./fixtures { clinic_of, march, matter, student, supervisor, team_of, term_of }
 
-// The slow model goes by the ticket's words. In a drawn clinic, a near match is a party's name with
-// "Foods" after it.
+// The slow model goes by README.md's rules for who attends, and reads the records itself. In a
+// drawn clinic, a near match is a party's name with "Foods" after it.
 fn is_allowed(term: Term, id: CaseId, day: Date, who: SupervisorId) -> Bool {
   person = term.clinic.supervisors[who]
   ties = person.employers.map(it => it.text)

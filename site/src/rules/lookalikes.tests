@@ -260,7 +260,7 @@ const all_endings: List<Text> = endings + ["N.A.", "GmbH"]
 // These may also be read as a word for each letter.
 const spaced_endings: List<Text> = ["N. A.", "L. L. C.", "P. L. L. C."]
 
-// Returns the words of a name, and every set of initials that the ticket's rule gives them.
+// Returns the words of a name, and every set of initials that README.md's rule gives them.
 fn name_with_initials(with_endings: [Text], edit rng: random.Rng) -> (List<Text>, List<Text>) {
   var words = List<Text>(), all_initials: List<Text> = [""]
   for at in 0..2 + rng.below(5) {

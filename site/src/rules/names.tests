@@ -213,7 +213,8 @@ test "names that differ in a telling word don't match, however they're spelled" 
   }
 }
 
-// How an earlier version read a name, which was to ignore an ending wherever it came.
+// Some saved clinics date from when an ending was ignored even at the start of a name. This is how
+// a name was read then.
 fn former_readings(text: Str) -> List<Text> {
   words = plain_words(text)
   counted = if words.any(is_telling) { words.filter(is_telling) } else { words }

@@ -1,15 +1,15 @@
 import json
-import test_tabs { BrowserTab, becomes_true, css, open_blank_tab, open_tab }
+import test_tabs { BrowserTab, css, open_blank_tab, open_tab }
 import ../rules/fixtures { clinic_of, march, matter, student, supervisor, team_of, term_of }
 import ../rules/term { Term }
 import ./pages {
-  attendants, cases_of, choose, clashing_term, figures, go_to, kite, open_file, open_with,
+  attendants, cases_of, choose, clashing_term, figures, go_to, kite, notices, open_file, open_with,
   run_planner, table_column, wren,
 }
 
 with test_tabs
 
-// This is what the last version wrote for `clashing_term()`.
+// The page wrote this for `clashing_term()` before it had days away or choices of who attends.
 const old_backup = """
   \{"clinic":\{"students":[
     [0,\{"name":"Ana","employers":[],"languages":[],"exam_days":[]}],
@@ -32,7 +32,7 @@ fn names_a_party(tab: BrowserTab) -> Bool {
   ["Acme", "Dell"].any(party => tab.screen().contains(party))
 }
 
-test "a clinic from the last version opens with its teams, and a stand-in gains no hours" {
+test "a clinic from before days away opens with its teams, and a stand-in gains no hours" {
   tab = open_blank_tab()
   is_backup = each(false, true)
   if not is_backup { tab.store(:local, "clinic", `{"term":` + old_backup + `}`) }
@@ -135,7 +135,8 @@ fn offers(tab: BrowserTab, label: Str) -> List<Text> {
   tab.texts(css("select[aria-label='{label}'] option:not([value=''])"))
 }
 
-fn notices(tab: BrowserTab) -> List<Text> {
+// Returns each line on the screen that tells of a choice that has ended.
+fn endings_told(tab: BrowserTab) -> List<Text> {
   tab.screen().lines().filter(line => line.contains(" ended.")).map(line => "{line}")
 }
 
@@ -167,12 +168,10 @@ test "a choice lasts through a run, a plan from scratch, a reload and a backup" 
 
   go_to(tab, "Teams")
   run_planner(tab)
-  tab.click("Hide")
-  tab.click("Plan from scratch")
-  expect becomes_true(30s, () => tab.count(css(".report")) == 1)
-  expect attendants(tab) == with_noor and notices(tab) == []
+  run_planner(tab, button: "Plan from scratch")
+  expect attendants(tab) == with_noor and endings_told(tab) == []
   tab.reload()
-  expect attendants(tab) == with_noor and notices(tab) == []
+  expect attendants(tab) == with_noor and endings_told(tab) == []
 
   choose(tab, "Download a backup")
   other = open_tab("/", browser: "laptop")
@@ -210,7 +209,7 @@ test "two choices that end together get one notice, and one Undo brings both bac
 
   tab = open_with(term)
   edit_record(tab, "Supervisors", "Sam", "Past employers and other ties", "Dell")
-  expect tab.texts(css(".toast > :not(button)")) == [
+  expect notices(tab) == [
     "Your choices of who attends Wren's hearing on Mar 2 and Wren's hearing on Mar 9 have ended.",
   ]
   expect attendants(tab) == ["Wren: Ruth", "Wren: Ruth"]
@@ -235,7 +234,7 @@ test "a choice ends with its supervisor, date or team, and goes in silence with 
   }
 
   is_told = ending is not (:hearing_removed | :case_removed)
-  expect tab.is_visible(wren_notice) == is_told and notices(tab).size == Int(is_told)
+  expect tab.is_visible(wren_notice) == is_told and endings_told(tab).size == Int(is_told)
   expect tab.stored(:local, "clinic") is some(saved) and saved.contains(`"choices":[]`)
   tab.click("Undo")
   expect attendants(tab) == with_noor
@@ -253,7 +252,8 @@ test "a choice comes before covering the most hearings, until it's taken off" {
   tab.click("Wren")
   tab.type(for_wren, "No choice")
   tab.click("Close")
-  expect attendants(tab) == ["Wren: Sam, standing in for Ruth", "Kite: Ruth"] and notices(tab) == []
+  expect attendants(tab) == ["Wren: Sam, standing in for Ruth", "Kite: Ruth"]
+    and endings_told(tab) == []
   tab.click("Undo")
   expect attendants(tab) == ["Wren: Ruth", "Kite: No supervisor"]
 }
@@ -266,7 +266,7 @@ test "a choice lasts when its case is given to another pair" {
   tab.click("Wren")
   tab.click("Give and pin to Cy & Di")
   expect tab.texts(css(".standing strong")) == ["Cy & Di, under Ruth"]
-  expect tab.texts(css(".choice option:checked")) == ["Sam"] and notices(tab) == []
+  expect tab.texts(css(".choice option:checked")) == ["Sam"] and endings_told(tab) == []
 }
 
 // Lark is pinned to Ana and Ben, who have only Ben to send on March 2.

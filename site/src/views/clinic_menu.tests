@@ -27,7 +27,7 @@ test "a backup opens in another browser" {
   expect other.count(css("dialog, .example")) == 0
 }
 
-// An earlier version didn't see that Ana's employer is Wren's party.
+// Such a clinic may have been saved before the page could match "Acme L. L. C." with Ana's "Acme".
 test "a saved team that turns out to be conflicted isn't taken off its case in silence" {
   saved = json.encode(small_term()).replace(`"Dell"`, `"Acme L. L. C."`)
   tab = open_blank_tab()

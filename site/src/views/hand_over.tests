@@ -1,13 +1,15 @@
 import csv
 import json
-import test_tabs { BrowserTab, becomes_true, css }
+import test_tabs { BrowserTab, css }
 import ../rules/clinic { CaseId, Clinic, StudentId }
 import ../rules/fixtures {
   clinic_of, four_students, march, matter, student, supervisor, team_of, term_of,
 }
 import ../rules/names { Name }
 import ../rules/term { Term }
-import ./pages { attendants, choose, go_to, open_with, table_column }
+import ./pages {
+  attendants, choose, go_to, notices, open_with, run_buttons, run_planner, table_column,
+}
 
 with test_tabs
 
@@ -46,8 +48,6 @@ fn handed_to_sam(term: Term) -> BrowserTab {
   tab.click("Hand over")
   tab
 }
-
-fn notices(tab: BrowserTab) -> List<Text> { tab.texts(css(".toast > :not(button)")) }
 
 fn backed_up(tab: BrowserTab) -> Term {
   choose(tab, "Download a backup")
@@ -100,10 +100,8 @@ test "one Undo puts everything back, and Redo lasts through a reload" {
 test "neither a run nor a plan from scratch gives the cases back" {
   tab = handed_to_sam(staffed())
   go_to(tab, "Teams")
-  for button in ["Run the planner", "Plan from scratch"] {
-    tab.click(button)
-    expect becomes_true(30s, () => tab.count(css(".report")) == 1)
-    tab.click("Hide")
+  for button in run_buttons {
+    run_planner(tab, button: button)
     teams = backed_up(tab).teams
     expect teams[wren].supervisor == sam and teams[kite].supervisor == sam
   }

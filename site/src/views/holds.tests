@@ -1,9 +1,11 @@
 // What the page does while a near match is unanswered.
-import test_tabs { BrowserTab, becomes_true, css, open_tab }
+import test_tabs { BrowserTab, css, open_tab }
 import ../rules/clinic { CaseId, Clinic, StudentId, SupervisorId }
 import ../rules/fixtures { clinic_of, matter, pair_of, student, supervisor, team_of, term_of }
 import ../rules/names { Name }
-import ./pages { cases_of, choose, go_to, open_cases, open_file, open_with, run_planner }
+import ./pages {
+  cases_of, choose, go_to, open_cases, open_file, open_with, run_buttons, run_planner,
+}
 
 with test_tabs
 
@@ -13,7 +15,7 @@ const avocet = CaseId(2)
 const tie = Name("Wal-Mart Stores, Inc.")
 
 // Cy and Di have the fewest hours, and so has Ruth, so they would be the first choice for Avocet.
-fn two_pairs() -> Clinic {
+fn awaiting_avocet() -> Clinic {
   students = [student("Ana"), student("Ben"), student("Cy"), student("Di", speaks: ["Spanish"])]
   cases = [
     matter("Wren", hours: 50, pinned: [0, 1], pinned_supervisor: 1),
@@ -28,25 +30,19 @@ fn two_pairs() -> Clinic {
 }
 
 fn with_tie_for_cy() -> Clinic {
-  var records = two_pairs()
+  var records = awaiting_avocet()
   records.students[cy].employers = [tie]
   records
 }
 
 fn with_tie_for_ruth() -> Clinic {
-  var records = two_pairs()
+  var records = awaiting_avocet()
   records.supervisors[ruth].employers = [tie]
   records
 }
 
 fn open_staffed(records: Clinic) -> BrowserTab {
   open_with(term_of(records, [team_of(0, 1, under: 1), team_of(2, 3)]))
-}
-
-fn plan(tab: BrowserTab, button: Str) {
-  if tab.count(css(".report")) > 0 { tab.click("Hide") }
-  tab.click(button)
-  expect becomes_true(30s, () => tab.count(css(".report")) == 1)
 }
 
 fn answer(tab: BrowserTab, button: Str) {
@@ -57,7 +53,7 @@ fn answer(tab: BrowserTab, button: Str) {
 
 test "the planner passes over a pair whose near match is unanswered" {
   tab = open_staffed(with_tie_for_cy())
-  plan(tab, each("Run the planner", "Plan from scratch"))
+  run_planner(tab, button: each(run_buttons))
   expect cases_of(tab, "Ana & Ben") == ["Wren", "Avocet"]
 }
 
@@ -80,7 +76,7 @@ test "a case that nobody else can take waits for the answer" {
   are_different = each(true, false)
   answer(tab, if are_different { "They're different" } else { "They're the same" })
   expect tab.is_visible("Ready to staff") == are_different
-  plan(tab, "Run the planner")
+  run_planner(tab)
   if are_different {
     expect cases_of(tab, "Cy & Di") == ["Kite", "Avocet"]
   } else {
@@ -158,8 +154,8 @@ test "a question takes nobody off a case, and the board marks it" {
   open_file(other, tab.downloads()[0].body)
   expect_kite_kept_and_marked(other)
 
-  for button in ["Run the planner", "Plan from scratch"] {
-    plan(tab, button)
+  for button in run_buttons {
+    run_planner(tab, button: button)
     expect_kite_kept_and_marked(tab)
   }
 

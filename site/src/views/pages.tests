@@ -79,10 +79,17 @@ pub fn cases_of(tab: BrowserTab, pair: Str) -> List<Text> {
   tab.texts(css(".pair[aria-label='{pair}'] h3"))
 }
 
-pub fn run_planner(tab: BrowserTab) {
-  tab.click("Run the planner")
+pub const run_buttons: List<Text> = ["Run the planner", "Plan from scratch"]
+
+// Waits for the run's report, so any earlier one is hidden first.
+pub fn run_planner(tab: BrowserTab, button: Str = "Run the planner") {
+  if tab.count(css(".report")) > 0 { tab.click("Hide") }
+  tab.click(button)
   expect becomes_true(30s, () => tab.count(css(".report")) == 1)
 }
+
+// Returns every notice that's showing, the newest first.
+pub fn notices(tab: BrowserTab) -> List<Text> { tab.texts(css(".toast > :not(button)")) }
 
 pub fn go_to(tab: BrowserTab, screen: Str) { tab.click(role(:tab, screen)) }
 

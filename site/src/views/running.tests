@@ -9,7 +9,8 @@ import ./pages {
 
 with test_tabs
 
-fn with_new_case() -> Term {
+// Swift has just arrived, and has no team yet.
+fn awaiting_swift() -> Term {
   var records = small_term_without_clash().clinic
   records.cases[CaseId(4)] = matter("Swift", hours: 10)
   small_term_without_clash().with_records(records)
@@ -17,7 +18,7 @@ fn with_new_case() -> Term {
 
 // Handing Wren to Sam gives each supervisor 50 hours, and takes Ana away from Kite's supervisor.
 test "a new case goes to the least busy pair, and each change is reported" {
-  tab = open_with(with_new_case())
+  tab = open_with(awaiting_swift())
   run_planner(tab)
   expect tab.texts(css(".report li"))
     == ["Wren is now supervised by Sam.", "Swift goes to Cy & Di, under Ruth."]
@@ -53,7 +54,7 @@ test "after one day away, the report has just a trade of two cases" {
 }
 
 test "a run can be undone and redone, and its report goes with it" {
-  tab = open_with(with_new_case())
+  tab = open_with(awaiting_swift())
   run_planner(tab)
   tab.click("Undo")
   expect open_cases(tab) == ["Tern", "Swift"] and tab.count(css(".report")) == 0
@@ -75,7 +76,7 @@ test "Undo goes back 100 steps, and no further" {
 }
 
 test "a change that's made while the planner works isn't overwritten" {
-  tab = open_with(with_new_case())
+  tab = open_with(awaiting_swift())
   run_planner(tab)
   tab.click("Plan from scratch")
   tab.click("Undo")
@@ -85,7 +86,7 @@ test "a change that's made while the planner works isn't overwritten" {
 }
 
 test "another tab's work shows here, and can't be overwritten by Redo" {
-  tab = open_with(with_new_case())
+  tab = open_with(awaiting_swift())
   run_planner(tab)
   tab.click("Undo")
   run_planner(open_tab("/"))
