@@ -1,9 +1,8 @@
 // The director's own choice of a pair for one case.
 import time { Date }
+import ../rules/candidates { Candidates }
 import ../rules/clinic { Case, CaseId, Pair, SupervisorId }
 import ../rules/cover { Cover }
-import ../rules/eligibility { supervisor_qualifies }
-import ../rules/holds { Hold }
 import ../rules/promises
 import ../rules/term { Team, Term }
 import ../rules/workload
@@ -32,11 +31,10 @@ pub fn give(term: Term, cover: Cover, id: CaseId, pair: Pair) -> Term? {
   case = try term.clinic.cases.get(id)
   if not term.can_take(pair, case) { return none }
 
-  hold = Hold.on(term, id)
-  if not hold.allows_pair(pair) { return none }
+  candidates = Candidates.on(term, id)
+  if not candidates.has_pair(pair) { return none }
 
-  able = term.clinic.supervisors.keys()
-    .filter(it => supervisor_qualifies(term.clinic, it, case) and hold.allows_supervisor(it))
+  able = term.clinic.supervisors.keys().filter(it => candidates.has_supervisor(it))
   least_busy = try able.min_by(it => busyness(term, cover, case, it))
   team = Team { pair, supervisor: term.teams.get(id)?.supervisor else least_busy }
 

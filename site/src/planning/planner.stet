@@ -1,5 +1,6 @@
 // Plans a term. The searches only propose, and Hold and Term decide what may stand, so a mistake in
 // a search could make a plan worse but couldn't make it break a rule.
+import ../rules/candidates { Candidates }
 import ../rules/clinic { CaseId, Pins }
 import ../rules/eligibility { supervisor_qualifies }
 import ../rules/holds { Hold }
@@ -132,17 +133,15 @@ fn offer_to_everyone(edit term: Term, start: Term, id: CaseId) {
   claim adds_only_clear_teams(old term, term, start) and has_no_taker(term, start, id)
 
   case = term.clinic.cases.get(id) else return
-  hold = Hold.on(start, id)
+  candidates = Candidates.on(start, id)
   prove every team: Team {
     if would_keep_rules(term, id, team) {
       term.can_take(team.pair, case) and supervisor_qualifies(term.clinic, team.supervisor, case)
     }
   }
 
-  pair = term.pairs.first_where(it => term.can_take(it, case) and hold.allows_pair(it)) else return
-  supervisor = term.clinic.supervisors.keys()
-      .first_where(it => supervisor_qualifies(term.clinic, it, case) and hold.allows_supervisor(it))
-    else return
+  pair = candidates.first_pair_in(term) else return
+  supervisor = candidates.first_supervisor() else return
   _ = term.staff(id, Team { pair, supervisor })
 }
 

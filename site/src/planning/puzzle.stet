@@ -1,9 +1,9 @@
 // A term boiled down for the search, which asks the same questions many thousands of times. Here a
 // student or a job is known by its position, and the rules' answers are worked out in advance.
 import time { Date }
+import ../rules/candidates { Candidates }
 import ../rules/clinic { CaseId, Clinic, Pair, StudentId }
-import ../rules/eligibility { is_free, pair_qualifies, supervisor_qualifies }
-import ../rules/holds { Hold }
+import ../rules/eligibility { is_free }
 import ../rules/term { Term }
 
 // The positions of two students.
@@ -49,14 +49,9 @@ pub fn Puzzle.new(term: Term) -> Puzzle {
 
 // Returns the pairs that could be given a case, and none of them if no supervisor could.
 fn able_pairs(term: Term, id: CaseId, possible: [Pair]) -> List<Pair> {
-  clinic = term.clinic
-  case = clinic.cases[id]
-  hold = Hold.on(term, id)
-  has_supervisor = clinic.supervisors.any(
-    (it, _) => supervisor_qualifies(clinic, it, case) and hold.allows_supervisor(it)
-  )
-  if not has_supervisor { return [] }
-  possible.filter(pair => pair_qualifies(clinic, pair, case) and hold.allows_pair(pair))
+  candidates = Candidates.on(term, id)
+  if candidates.first_supervisor() is none { return [] }
+  possible.filter(pair => candidates.has_pair(pair))
 }
 
 fn job_for(term: Term, id: CaseId, pairs: [Pair], all_ids: [CaseId]) -> Job {

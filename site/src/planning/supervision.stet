@@ -1,8 +1,8 @@
 // Chooses a supervisor for each case that has a pair.
 import random { Rng }
-import ../rules/clinic { CaseId, Clinic, Pair }
-import ../rules/eligibility { fit_for, is_conflicted, supervisor_qualifies }
-import ../rules/holds { Hold }
+import ../rules/candidates { Candidates }
+import ../rules/clinic { CaseId, Clinic }
+import ../rules/eligibility { fit_for, is_conflicted }
 import ../rules/term { Choice, Team, Term }
 import ./court_days { CourtDay }
 import ./handovers
@@ -69,16 +69,14 @@ fn duty_for(
   clinic = term.clinic
   case = clinic.cases[id]
   position = pairing.holders.position(id) else panic("a duty is a case that has a pair")
-  hold = Hold.on(term, id)
+  candidates = Candidates.on(term, id)
   kept = choices.first_where(choice => choice.case == id and needs_own(clinic, choice))?.supervisor
   Duty {
     hours: case.hours,
     pair: pairing.pairs.find(pairing.holders[id]) else panic("a case is held by one of the pairs"),
     able: positions_where(
       clinic.supervisors.keys(),
-      it => supervisor_qualifies(clinic, it, case)
-        and hold.allows_supervisor(it)
-        and (kept else it) == it,
+      it => candidates.has_supervisor(it) and (kept else it) == it,
     ),
     held_by: holder_of(term, id, minds_changes),
     days: positions_where(days, day => day.duties.has(position)),

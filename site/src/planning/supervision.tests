@@ -5,6 +5,7 @@ import ../rules/drawn { busy_clinic, busy_term, haphazard_term, some_of, with_so
 import ../rules/fixtures {
   clinic_of, four_students, march, matter, student, supervisor, team_of, term_of,
 }
+import ../rules/holds { Hold }
 import ../rules/names { Name }
 import ../rules/term { Plan }
 import ../rules/trails

@@ -1,6 +1,7 @@
-// Who could take a case, leaving aside whatever else they've been given.
+// Who qualifies for a case, leaving aside whatever else they've been given. That's enough to stay
+// on one. To be given one takes more, so code that gives out a case asks candidates.stet.
 import time { Date }
-import ./clinic { Case, Clinic, Pair, Student, StudentId, SupervisorId }
+import ./clinic { Case, Clinic, Pair, StudentId, SupervisorId }
 import ./lookalikes { awaits_answer }
 import ./matching { Fit }
 import ./names { Name }

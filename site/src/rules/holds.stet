@@ -1,5 +1,6 @@
 // An unanswered near match holds people back from a case that they don't have yet. That's a rule
 // about giving a case out, so unlike the rules in term.stet, it never takes a team off one.
+// candidates.stet joins it to the other rules of who may be given a case.
 import ./clinic { Case, CaseId, Clinic, Pair, SupervisorId }
 import ./lookalikes { awaits_answer }
 import ./people { PersonId }

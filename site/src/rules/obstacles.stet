@@ -1,10 +1,8 @@
 // Why a case is open: what stops each pair from taking it, and what that comes to overall.
 import time { Date }
+import ./candidates { Candidates }
 import ./clinic { Case, Clinic, Pair, StudentId, SupervisorId }
-import ./eligibility {
-  free_count, is_conflicted, is_free, pair_qualifies, speaks, supervisor_qualifies,
-}
-import ./holds { Hold }
+import ./eligibility { free_count, is_conflicted, is_free, speaks, supervisor_qualifies }
 import ./lookalikes { awaits_answer }
 import ./names { Name }
 import ./people { PersonId }
@@ -74,21 +72,22 @@ pub fn obstacles(term: Term, case: Case) -> List<Obstacle> {
 
   claim result.is_empty() == (has_pair and has_supervisor)
 
-  hold = Hold(term.clinic, case)
+  candidates = Candidates(term.clinic, case)
   var found = List<Obstacle>()
-  if not term.pairs.any(pair => term.can_take(pair, case) and hold.allows_pair(pair)) {
+  if candidates.first_pair_in(term) is none {
     found = roster_obstacles(term.clinic, case)
-    if found.is_empty() { found = pairing_obstacles(term, case, hold) }
+    if found.is_empty() { found = pairing_obstacles(term, candidates) }
   }
 
-  found + supervisor_obstacles(term.clinic, case, hold)
+  found + supervisor_obstacles(term.clinic, case, candidates)
 }
 
-fn supervisor_obstacles(clinic: Clinic, case: Case, hold: Hold) -> List<Obstacle> {
-  qualified = clinic.supervisors.keys().filter(id => supervisor_qualifies(clinic, id, case))
-  if qualified.any(id => hold.allows_supervisor(id)) { return [] }
-  if not qualified.is_empty() {
-    return qualified.map(id => Obstacle.unanswered(:supervisor(id)))
+fn supervisor_obstacles(clinic: Clinic, case: Case, candidates: Candidates) -> List<Obstacle> {
+  if candidates.first_supervisor() is not none { return [] }
+
+  held_back = candidates.held_back_supervisors()
+  if not held_back.is_empty() {
+    return held_back.map(id => Obstacle.unanswered(:supervisor(id)))
   }
 
   if clinic.supervisors.is_empty() { return [:no_supervisors] }
@@ -133,14 +132,12 @@ fn roster_obstacles(clinic: Clinic, case: Case) -> List<Obstacle> {
 }
 
 // Explains a case that none of the present pairs can take, though the students have all it needs.
-fn pairing_obstacles(term: Term, case: Case, hold: Hold) -> List<Obstacle> {
+fn pairing_obstacles(term: Term, candidates: Candidates) -> List<Obstacle> {
   claim not result.is_empty()
 
-  qualified = term.clinic.possible_pairs().filter(pair => pair_qualifies(term.clinic, pair, case))
-  able = qualified.filter(pair => hold.allows_pair(pair))
-  var found = hold.awaited
-    .filter(person => person is :student(id) and qualified.any(pair => pair.has(id)))
-    .map(person => Obstacle.unanswered(person))
+  possible = term.clinic.possible_pairs()
+  able = possible.filter(pair => candidates.has_pair(pair))
+  var found = candidates.held_back_students(possible).map(id => Obstacle.unanswered(:student(id)))
   if found.is_empty() or not able.is_empty() { found.push(pairing_obstacle(term, able)) }
   found
 }

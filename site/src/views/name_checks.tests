@@ -223,8 +223,7 @@ test "a saved choice of a stand-in who has a party's initials ends, with a notic
   term = term_of(clinic_of([student("Ana"), student("Ben")], supervisors, cases), [team_of(0, 1)])
   saved = json.fill(`{"term": ?}`, term.choosing(CaseId(0), march(2), SupervisorId(1)))
 
-  // Before the page asked about initials like these, it allowed that choice with "DOJ" as the
-  // party.
+  // Until the page asked about such initials, it allowed that choice with "DOJ" as the party.
   tab = open_blank_tab()
   tab.store(:local, "clinic", saved.replace("Zenith", "DOJ"))
   tab.visit("/")
