@@ -6,8 +6,8 @@ import ../rules/cover { fits_for }
 import ../rules/matching { Fit }
 import ../rules/term { Choice }
 
-// `duties` are the cases that are heard that day, and `fits` has a row for each.
-pub data CourtDay { duties: List<Int>, fits: List<List<Fit>>, most_covered: Int }
+// `cases` are those that are heard that day, and `fits` has a row for each.
+pub data CourtDay { cases: List<Int>, fits: List<List<Fit>>, most_covered: Int }
 
 // Each stand-in is a case and the supervisor who attends it.
 pub data Outcome { unsupervised: Int, stand_ins: List<(Int, Int)> = [] }
@@ -20,22 +20,22 @@ pub fn of_cases(clinic: Clinic, ids: [CaseId], choices: [Choice]) -> List<CourtD
     for day in case.hearings { heard.get_or_insert(day, []).push(position) }
   }
 
-  heard.map((day, duties) => {
-    fits = duties.map(duty => fits_for(clinic, choices, ids[duty], day))
+  heard.map((day, cases) => {
+    fits = cases.map(case => fits_for(clinic, choices, ids[case], day))
     var on_hand = 0
     for supervisor in 0..clinic.supervisors.size {
       on_hand += Int(fits.any(row => row[supervisor] != :barred))
     }
 
-    CourtDay { duties, fits, most_covered: min(duties.size, on_hand) }
+    CourtDay { cases, fits, most_covered: min(cases.size, on_hand) }
   })
 }
 
 // Returns the most hearings that their own supervisors could attend. `chosen` has each case's own.
 pub fn CourtDay.most_with_own(self, chosen: [Int]) -> Int {
   var at_own = List<Int>()
-  for at, duty in @duties {
-    owner = chosen[duty]
+  for at, case in @cases {
+    owner = chosen[case]
     if @fits[at][owner] != :barred and not at_own.has(owner) { at_own.push(owner) }
   }
 
@@ -45,16 +45,16 @@ pub fn CourtDay.most_with_own(self, chosen: [Int]) -> Int {
 pub fn CourtDay.outcome(self, chosen: [Int], supervisor_count: Size) -> Outcome {
   // On most days there's nothing for a stand-in to add, which is far quicker to see.
   if @most_with_own(chosen) == @most_covered {
-    return Outcome { unsupervised: @duties.size - @most_covered }
+    return Outcome { unsupervised: @cases.size - @most_covered }
   }
 
-  owners = @duties.map(duty => chosen[duty])
+  owners = @cases.map(case => chosen[case])
   var outcome = Outcome { unsupervised: 0 }
   for at, seat in matching.best(@fits, owners, supervisor_count) {
     match seat {
       none => outcome.unsupervised += 1
       some(supervisor) => if supervisor != owners[at] {
-        outcome.stand_ins.push((@duties[at], supervisor))
+        outcome.stand_ins.push((@cases[at], supervisor))
       }
     }
   }

@@ -1,7 +1,7 @@
 // The searches that change few cases at a time, for a term that's under way. Each handover is a
 // client to tell and a file to learn.
 import random { Rng }
-import ./rota { Draft, Duty, Rota }
+import ./rota { Draft, RotaCase, Rota }
 import ./search { positions_where }
 
 // Hands over, trades and takes back single cases, wherever that's worth it.
@@ -12,9 +12,9 @@ pub fn refine(rota: Rota, start: Draft, steps: Size) -> Draft {
 // Gives one case to another supervisor, often its former one, who may give up a case in return.
 fn nudge(rota: Rota, edit draft: Draft, edit rng: Rng) {
   suspect = if rng.chance(0.7) { rng.choice(suspects(rota, draft, edit rng)) } else { none }
-  picked = suspect else rng.below(rota.duties.size)
+  picked = suspect else rng.below(rota.cases.size)
   giver = draft.chosen[picked]
-  taker = next_taker(rota.duties[picked], giver, true, edit rng)
+  taker = next_taker(rota.cases[picked], giver, true, edit rng)
 
   var chosen = copy draft.chosen
   chosen[picked] = taker
@@ -24,8 +24,8 @@ fn nudge(rota: Rota, edit draft: Draft, edit rng: Rng) {
     must_be_new = rng.chance(0.5)
     returns = positions_where(chosen, it => it == taker).filter(
       it => it != picked
-        and not (must_be_new and rota.duties[it].held_by == taker)
-        and rota.duties[it].is_open_to(giver, chosen)
+        and not (must_be_new and rota.cases[it].held_by == taker)
+        and rota.cases[it].is_open_to(giver, chosen)
     )
     if rng.choice(returns) is some(returned) { chosen[returned] = giver }
   }
@@ -35,12 +35,12 @@ fn nudge(rota: Rota, edit draft: Draft, edit rng: Rng) {
   if rng.chance(0.15) or rota.most_gained(draft, chosen) >= 0 { rota.redraft(edit draft, chosen) }
 }
 
-fn next_taker(duty: Duty, giver: Int, favors_holder: Bool, edit rng: Rng) -> Int {
-  if favors_holder and duty.held_by is some(holder) and holder != giver and rng.chance(0.5) {
+fn next_taker(case: RotaCase, giver: Int, favors_holder: Bool, edit rng: Rng) -> Int {
+  if favors_holder and case.held_by is some(holder) and holder != giver and rng.chance(0.5) {
     return holder
   }
 
-  search.pick(duty.able, edit rng)
+  search.pick(case.able, edit rng)
 }
 
 // Returns the cases behind the stand-ins, or those behind one screen, or those that are new to
@@ -48,22 +48,22 @@ fn next_taker(duty: Duty, giver: Int, favors_holder: Bool, edit rng: Rng) -> Int
 fn suspects(rota: Rota, draft: Draft, edit rng: Rng) -> List<Int> {
   chosen = draft.chosen
   if rng.chance(0.5) and rng.choice(draft.stand_ins()) is some((position, _)) {
-    return rota.duties[position].rivals.filter(it => chosen[it] == chosen[position]) + [position]
+    return rota.cases[position].rivals.filter(it => chosen[it] == chosen[position]) + [position]
   }
 
   var found = List<Int>()
   if rng.chance(0.5) and rng.choice(draft.screened) is some(position) {
-    screened = rota.duties[position]
-    for at, duty in rota.duties {
+    screened = rota.cases[position]
+    for at, case in rota.cases {
       if at == position
-          or (screened.conflicted_pairs.has(duty.pair) and chosen[at] == chosen[position])
-          or (screened.conflicted_supervisors.has(chosen[at]) and duty.pair == screened.pair) {
+          or (screened.conflicted_pairs.has(case.pair) and chosen[at] == chosen[position])
+          or (screened.conflicted_supervisors.has(chosen[at]) and case.pair == screened.pair) {
         found.push(at)
       }
     }
   } else {
-    for at, duty in rota.duties {
-      if duty.held_by != chosen[at] { found.push(at) }
+    for at, case in rota.cases {
+      if case.held_by != chosen[at] { found.push(at) }
     }
   }
 
@@ -79,13 +79,13 @@ pub fn untangle(rota: Rota, start: Draft, steps: Size) -> Draft {
   var least = shortfalls.sum()
   for step in 0..steps {
     short_day = rng.choice(positions_where(shortfalls, it => it > 0)) else break
-    picked = search.pick(rota.days[short_day].duties, edit rng)
+    picked = search.pick(rota.days[short_day].cases, edit rng)
     giver = chosen[picked]
 
     // It looks near the present supervisors first.
-    chosen[picked] = next_taker(rota.duties[picked], giver, step < steps / 2, edit rng)
+    chosen[picked] = next_taker(rota.cases[picked], giver, step < steps / 2, edit rng)
     var next = copy shortfalls
-    for at in rota.duties[picked].days {
+    for at in rota.cases[picked].days {
       next[at] = rota.days[at].most_covered - rota.days[at].most_with_own(chosen)
     }
 

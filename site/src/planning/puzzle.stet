@@ -1,5 +1,5 @@
 // A term boiled down for the search, which asks the same questions many thousands of times. Here a
-// student or a job is known by its position, and the rules' answers are worked out in advance.
+// student or a case is known by its position, and the rules' answers are worked out in advance.
 import time { Date }
 import ../rules/candidates { Candidates }
 import ../rules/clinic { CaseId, Clinic, Pair, StudentId }
@@ -9,12 +9,13 @@ import ../rules/term { Term }
 // The positions of two students.
 pub type Duo = (Int, Int)
 
-// `is_free` has an entry for each student, and `rivals` are the other jobs that are heard that day.
+// `is_free` has an entry for each student, and `rivals` are the other cases that are heard that
+// day.
 pub data Hearing { is_free: List<Bool>, rivals: List<Int> }
 
 // A case that some pair and some supervisor could take. `is_able` has a row and a column for each
 // student, and says whether those two are in `able`.
-pub data Job {
+pub data PuzzleCase {
   id: CaseId,
   hours: Int,
   is_pinned: Bool,
@@ -28,10 +29,10 @@ pub data Puzzle {
   students: List<StudentId>,
   present_pairs: List<Duo>,
   possible_pairs: List<Duo>,
-  jobs: List<Job>,
+  cases: List<PuzzleCase>,
 }
 
-// The jobs are in the order in which they should be placed: pinned ones, and then the longest.
+// The cases are in the order in which they should be placed: pinned ones, and then the longest.
 pub fn Puzzle.new(term: Term) -> Puzzle {
   clinic = term.clinic
   possible = clinic.possible_pairs()
@@ -43,7 +44,7 @@ pub fn Puzzle.new(term: Term) -> Puzzle {
     students: clinic.students.keys(),
     present_pairs: term.pairs.map(pair => duo_of(clinic, pair)),
     possible_pairs: possible.map(pair => duo_of(clinic, pair)),
-    jobs: ids.map(id => job_for(term, id, able[id], ids)),
+    cases: ids.map(id => puzzle_case(term, id, able[id], ids)),
   }
 }
 
@@ -54,7 +55,7 @@ fn able_pairs(term: Term, id: CaseId, possible: [Pair]) -> List<Pair> {
   possible.filter(pair => candidates.has_pair(pair))
 }
 
-fn job_for(term: Term, id: CaseId, pairs: [Pair], all_ids: [CaseId]) -> Job {
+fn puzzle_case(term: Term, id: CaseId, pairs: [Pair], all_ids: [CaseId]) -> PuzzleCase {
   clinic = term.clinic
   case = clinic.cases[id]
   able = pairs.map(pair => duo_of(clinic, pair))
@@ -64,7 +65,7 @@ fn job_for(term: Term, id: CaseId, pairs: [Pair], all_ids: [CaseId]) -> Job {
     is_able[other][one] = true
   }
 
-  Job {
+  PuzzleCase {
     id,
     hours: case.hours,
     is_pinned: not case.pins.is_empty(),

@@ -5,9 +5,9 @@ import ./court_days { CourtDay, Outcome }
 import ./search
 
 // A case that needs a supervisor. `away` are the supervisors who are away on one of its `days`, and
-// `rivals` the other duties heard on one. `familiar` are those whom its pair reports to already.
+// `rivals` the other cases heard on one. `familiar` are those whom its pair reports to already.
 // A pair is in `conflicted_pairs` once for each of its students who's conflicted.
-pub data Duty {
+pub data RotaCase {
   hours: Int,
   pair: Int,
   able: List<Int>,
@@ -20,9 +20,14 @@ pub data Duty {
   conflicted_supervisors: List<Int>,
 }
 
-pub data Rota { duties: List<Duty>, days: List<CourtDay>, pair_count: Size, supervisor_count: Size }
+pub data Rota {
+  cases: List<RotaCase>,
+  days: List<CourtDay>,
+  pair_count: Size,
+  supervisor_count: Size,
+}
 
-// A supervisor for each duty, and what that comes to on each day. A duty is in `screened` once for
+// A supervisor for each case, and what that comes to on each day. A case is in `screened` once for
 // each ethical screen that it needs.
 pub data Draft { chosen: List<Int>, outcomes: List<Outcome>, screened: List<Int> }
 
@@ -68,16 +73,16 @@ pub fn Rota.redraft(self, edit draft: Draft, take chosen: List<Int>) {
 pub fn Rota.most_gained(self, draft: Draft, chosen: [Int]) -> Int {
   @days_changed(draft.chosen, chosen).sum(at => {
     outcome = draft.outcomes[at]
-    with_own = @days[at].duties.size - outcome.unsupervised - outcome.stand_ins.size
+    with_own = @days[at].cases.size - outcome.unsupervised - outcome.stand_ins.size
     @days[at].most_with_own(chosen) - with_own
   })
 }
 
 fn Rota.days_changed(self, before: [Int], after: [Int]) -> List<Int> {
   var changed = List<Int>()
-  for position, duty in @duties {
+  for position, case in @cases {
     if after[position] == before[position] { continue }
-    for day in duty.days {
+    for day in case.days {
       if not changed.has(day) { changed.push(day) }
     }
   }
@@ -86,7 +91,7 @@ fn Rota.days_changed(self, before: [Int], after: [Int]) -> List<Int> {
 }
 
 // Whether a supervisor could have the case, and is free on all of its days.
-pub fn Duty.is_open_to(self, supervisor: Int, chosen: [Int]) -> Bool {
+pub fn RotaCase.is_open_to(self, supervisor: Int, chosen: [Int]) -> Bool {
   @able.has(supervisor)
     and not @away.has(supervisor)
     and @rivals.all(rival => chosen[rival] != supervisor)
@@ -95,16 +100,16 @@ pub fn Duty.is_open_to(self, supervisor: Int, chosen: [Int]) -> Bool {
 // Hands on the other cases that a case's supervisor has on its days, where someone is free for
 // them. Otherwise most changes would need a stand-in, and be thrown away.
 pub fn Rota.make_way(self, edit chosen: List<Int>, picked: Int, edit rng: Rng) {
-  for rival in @duties[picked].rivals {
+  for rival in @cases[picked].rivals {
     if chosen[rival] != chosen[picked] { continue }
-    free = @duties[rival].able.filter(it => @duties[rival].is_open_to(it, chosen))
+    free = @cases[rival].able.filter(it => @cases[rival].is_open_to(it, chosen))
     if rng.choice(free) is some(other) { chosen[rival] = other }
   }
 }
 
 pub fn Rota.hours(self, chosen: [Int]) -> List<Int> {
   var hours = List.filled(@supervisor_count, 0)
-  for position, duty in @duties { hours[chosen[position]] += duty.hours }
+  for position, case in @cases { hours[chosen[position]] += case.hours }
   hours
 }
 
@@ -115,13 +120,13 @@ pub fn Rota.hours(self, chosen: [Int]) -> List<Int> {
 pub fn Rota.cost(self, draft: Draft) -> Cost {
   var handovers = 0, handed_to_strangers = 0, new_cases = 0, introductions = 0
   var is_introduced = List.filled(@pair_count * @supervisor_count, false)
-  for position, duty in @duties {
+  for position, case in @cases {
     supervisor = draft.chosen[position]
-    if duty.held_by == supervisor { continue }
-    is_stranger = not duty.familiar.has(supervisor)
-    if duty.held_by is none {
+    if case.held_by == supervisor { continue }
+    is_stranger = not case.familiar.has(supervisor)
+    if case.held_by is none {
       new_cases += 1
-      cell = duty.pair * @supervisor_count + supervisor
+      cell = case.pair * @supervisor_count + supervisor
       introductions += Int(is_stranger and not is_introduced[cell])
       is_introduced[cell] = true
     } else {
@@ -131,11 +136,11 @@ pub fn Rota.cost(self, draft: Draft) -> Cost {
   }
 
   hours = @hours(draft.chosen)
-  typical_hours = hours.sum() / @duties.size
+  typical_hours = hours.sum() / @cases.size
   fault = 1 + typical_hours * typical_hours / 4
 
   // Saving introductions is no reason for a handover, so together they have to cost less than one.
-  introduction = if new_cases == @duties.size { fault } else { 2 * fault / (new_cases + 1) }
+  introduction = if new_cases == @cases.size { fault } else { 2 * fault / (new_cases + 1) }
   Cost {
     unsupervised: draft.outcomes.sum(outcome => outcome.unsupervised),
     stand_ins: draft.outcomes.sum(outcome => outcome.stand_ins.size),
@@ -154,9 +159,9 @@ fn Rota.screened(self, chosen: [Int], outcomes: [Outcome]) -> List<Int> {
   width = @supervisor_count
   var pair_meets = List.filled(@pair_count * width, false)
   var supervisor_meets = List.filled(width * width, false)
-  for position, duty in @duties { pair_meets[duty.pair * width + chosen[position]] = true }
+  for position, case in @cases { pair_meets[case.pair * width + chosen[position]] = true }
   for (position, who) in stand_ins {
-    pair_meets[@duties[position].pair * width + who] = true
+    pair_meets[@cases[position].pair * width + who] = true
     supervisor_meets[who * width + chosen[position]] = true
     supervisor_meets[chosen[position] * width + who] = true
     for (heard, other) in stand_ins {
@@ -165,15 +170,15 @@ fn Rota.screened(self, chosen: [Int], outcomes: [Outcome]) -> List<Int> {
   }
 
   var found = List<Int>()
-  for position, duty in @duties {
-    for pair in duty.conflicted_pairs {
+  for position, case in @cases {
+    for pair in case.conflicted_pairs {
       if any_supervisor(position, chosen, stand_ins, it => pair_meets[pair * width + it]) {
         found.push(position)
       }
     }
 
-    for other in duty.conflicted_supervisors {
-      if pair_meets[duty.pair * width + other]
+    for other in case.conflicted_supervisors {
+      if pair_meets[case.pair * width + other]
           or any_supervisor(
             position,
             chosen,
@@ -190,10 +195,10 @@ fn Rota.screened(self, chosen: [Int], outcomes: [Outcome]) -> List<Int> {
 
 // Whether a case's own supervisor passes the test, or anyone who stands in on it.
 fn any_supervisor(
-  duty: Int,
+  case: Int,
   chosen: [Int],
   stand_ins: [(Int, Int)],
   test: fn(Int) -> Bool,
 ) -> Bool {
-  test(chosen[duty]) or stand_ins.any(((heard, who)) => heard == duty and test(who))
+  test(chosen[case]) or stand_ins.any(((heard, who)) => heard == case and test(who))
 }

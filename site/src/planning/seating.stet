@@ -1,13 +1,13 @@
 // Chooses the pairs and their cases together, since who should be partners depends on what the
-// cases need. The students sit two to a desk, and each job lies on one desk or on none.
+// cases need. The students sit two to a desk, and each case lies on one desk or on none.
 import random { Rng }
 import ../rules/clinic { CaseId, Pair }
 import ../rules/term { Term }
-import ./puzzle { Duo, Job, Puzzle }
+import ./puzzle { Duo, PuzzleCase, Puzzle }
 import ./search
 
 // Desk 0 has seats 0 and 1, and so on. With an odd number of students, the last seat has no desk.
-type Seating { seats: List<Int>, desk_of_job: List<Int?> }
+type Seating { seats: List<Int>, desk_of_case: List<Int?> }
 
 // Each field matters more than all those after it.
 type Cost {
@@ -20,15 +20,15 @@ type Cost {
 
 Cost is Ordered
 
-// Takes a job to another desk, and perhaps brings one of that desk's back.
-type Move { job: Int, from: Int, to: Int, exchange: Int? }
+// Takes a case to another desk, and perhaps brings one of that desk's back.
+type Move { case: Int, from: Int, to: Int, exchange: Int? }
 
 pub data Pairing { pairs: List<Pair>, holders: Map<CaseId, Pair> }
 
 pub fn choose_pairs(term: Term, steps: Size, minds_changes: Bool = true) -> Pairing {
   puzzle = Puzzle(term)
   var seating = Seating(puzzle)
-  if not puzzle.jobs.is_empty() {
+  if not puzzle.cases.is_empty() {
     seating = search.improve(
       seating,
       steps,
@@ -39,7 +39,7 @@ pub fn choose_pairs(term: Term, steps: Size, minds_changes: Bool = true) -> Pair
 
   // The search keeps whatever it happened to move or part on the way to its best plan, so a few
   // moves from the present teams may do better.
-  if minds_changes and puzzle.jobs.any(job => job.held_by is not none) {
+  if minds_changes and puzzle.cases.any(case => case.held_by is not none) {
     (gentle, bold) = (polished(Seating(puzzle), puzzle), polished(seating, puzzle))
     seating = if bold.cost(puzzle, true) < gentle.cost(puzzle, true) { bold } else { gentle }
   }
@@ -48,8 +48,8 @@ pub fn choose_pairs(term: Term, steps: Size, minds_changes: Bool = true) -> Pair
     .filter(desk => desk.size == 2)
     .map(desk => Pair.between(puzzle.students[desk[0]], puzzle.students[desk[1]]))
   var holders = Map<CaseId, Pair>()
-  for job, place in seating.desk_of_job {
-    if place is some(desk) { holders[puzzle.jobs[job].id] = pairs[desk] }
+  for case, place in seating.desk_of_case {
+    if place is some(desk) { holders[puzzle.cases[case].id] = pairs[desk] }
   }
 
   Pairing { pairs, holders }
@@ -62,9 +62,9 @@ fn Seating.new(puzzle: Puzzle) -> Seating {
     if not seats.has(student) { seats.push(student) }
   }
 
-  desk_of_job: List<Int?> = puzzle.jobs.map(job => puzzle.present_pairs.find(try job.held_by))
-  var seating = Seating { seats, desk_of_job }
-  seating.place_open_jobs(puzzle)
+  desk_of_case: List<Int?> = puzzle.cases.map(case => puzzle.present_pairs.find(try case.held_by))
+  var seating = Seating { seats, desk_of_case }
+  seating.place_open_cases(puzzle)
   seating
 }
 
@@ -80,32 +80,32 @@ fn Seating.is_at(self, duo: Duo, desk: Int) -> Bool {
   duo == (one, other) or duo == (other, one)
 }
 
-fn Seating.fits(self, puzzle: Puzzle, job: Int, desk: Int) -> Bool {
+fn Seating.fits(self, puzzle: Puzzle, case: Int, desk: Int) -> Bool {
   (one, other) = @duo_at(desk)
-  puzzle.jobs[job].is_able[one][other] and puzzle.jobs[job].hearings.all(hearing => {
-    booked = hearing.rivals.count(rival => @desk_of_job[rival] == desk)
+  puzzle.cases[case].is_able[one][other] and puzzle.cases[case].hearings.all(hearing => {
+    booked = hearing.rivals.count(rival => @desk_of_case[rival] == desk)
     booked < Int(hearing.is_free[one]) + Int(hearing.is_free[other])
   })
 }
 
 fn Seating.hours_by_desk(self, puzzle: Puzzle) -> List<Int> {
   var hours = List.filled(@desk_count(), 0)
-  for job, place in @desk_of_job {
-    if place is some(desk) { hours[desk] += puzzle.jobs[job].hours }
+  for case, place in @desk_of_case {
+    if place is some(desk) { hours[desk] += puzzle.cases[case].hours }
   }
 
   hours
 }
 
-// Puts each open job on the least busy desk that it fits.
-fn Seating.place_open_jobs(edit self, puzzle: Puzzle) {
+// Puts each open case on the least busy desk that it fits.
+fn Seating.place_open_cases(edit self, puzzle: Puzzle) {
   var hours = @hours_by_desk(puzzle)
-  for job in 0..puzzle.jobs.size {
-    if @desk_of_job[job] is not none { continue }
-    desks = List.filled_by(@desk_count(), desk => desk).filter(desk => @fits(puzzle, job, desk))
+  for case in 0..puzzle.cases.size {
+    if @desk_of_case[case] is not none { continue }
+    desks = List.filled_by(@desk_count(), desk => desk).filter(desk => @fits(puzzle, case, desk))
     lightest = desks.min_by(desk => hours[desk]) else continue
-    @desk_of_job[job] = lightest
-    hours[lightest] += puzzle.jobs[job].hours
+    @desk_of_case[case] = lightest
+    hours[lightest] += puzzle.cases[case].hours
   }
 }
 
@@ -120,41 +120,43 @@ fn Seating.unite(edit self, duo: Duo, edit rng: Rng) -> Int {
 }
 
 fn Seating.trade_caseloads(edit self, one: Int, other: Int) {
-  for edit place in @desk_of_job {
+  for edit place in @desk_of_case {
     if place == one { place = other } else if place == other { place = one }
   }
 }
 
-// Makes one random change, and then moves whichever jobs no longer fit.
+// Makes one random change, and then moves whichever cases no longer fit.
 fn Seating.alter(edit self, puzzle: Puzzle, edit rng: Rng) {
-  chosen = rng.below(puzzle.jobs.size)
+  chosen = rng.below(puzzle.cases.size)
   match rng.below(7) {
-    0 => @desk_of_job[chosen] = @unite(search.pick(puzzle.jobs[chosen].able, edit rng), edit rng)
+    0 => @desk_of_case[chosen] = @unite(search.pick(puzzle.cases[chosen].able, edit rng), edit rng)
     1 => _ = @unite(search.pick(puzzle.possible_pairs, edit rng), edit rng)
     2 => @trade_caseloads(rng.below(@desk_count()), rng.below(@desk_count()))
-    3 | 4 => @desk_of_job[chosen] = rng.below(@desk_count())
-    else => @desk_of_job.swap(chosen, rng.below(puzzle.jobs.size))
+    3 | 4 => @desk_of_case[chosen] = rng.below(@desk_count())
+    else => @desk_of_case.swap(chosen, rng.below(puzzle.cases.size))
   }
 
-  // The chosen job is checked last, so that it can push a rival off its new desk.
-  for offset in 1..=puzzle.jobs.size {
-    job = (chosen + offset) % puzzle.jobs.size
-    if @desk_of_job[job] is some(desk) and not @fits(puzzle, job, desk) { @desk_of_job[job] = none }
+  // The chosen case is checked last, so that it can push a rival off its new desk.
+  for offset in 1..=puzzle.cases.size {
+    case = (chosen + offset) % puzzle.cases.size
+    if @desk_of_case[case] is some(desk) and not @fits(puzzle, case, desk) {
+      @desk_of_case[case] = none
+    }
   }
 
-  @place_open_jobs(puzzle)
+  @place_open_cases(puzzle)
 }
 
 fn Seating.cost(self, puzzle: Puzzle, minds_changes: Bool) -> Cost {
   upheaval = if minds_changes { @upheaval(puzzle) } else { 0 }
   var cost = Cost { unevenness_and_upheaval: search.unevenness(@hours_by_desk(puzzle)) + upheaval }
 
-  for position, job in puzzle.jobs {
-    if @desk_of_job[position] is not none { continue }
+  for position, case in puzzle.cases {
+    if @desk_of_case[position] is not none { continue }
     cost.open += 1
-    cost.open_pinned += Int(job.is_pinned)
-    cost.newly_open += Int(job.held_by is not none)
-    cost.newly_open_pinned += Int(job.is_pinned and job.held_by is not none)
+    cost.open_pinned += Int(case.is_pinned)
+    cost.newly_open += Int(case.held_by is not none)
+    cost.newly_open_pinned += Int(case.is_pinned and case.held_by is not none)
   }
 
   cost
@@ -164,8 +166,10 @@ fn Seating.cost(self, puzzle: Puzzle, minds_changes: Bool) -> Cost {
 // hours are more than half a typical case apart. Parting a pair costs as much as moving ten cases.
 fn Seating.upheaval(self, puzzle: Puzzle) -> Int {
   var moved = 0
-  for position, job in puzzle.jobs {
-    if job.held_by is some(duo) and @desk_of_job[position] is some(desk) and not @is_at(duo, desk) {
+  for position, case in puzzle.cases {
+    if case.held_by is some(duo)
+        and @desk_of_case[position] is some(desk)
+        and not @is_at(duo, desk) {
       moved += 1
     }
   }
@@ -175,17 +179,17 @@ fn Seating.upheaval(self, puzzle: Puzzle) -> Int {
 }
 
 fn price_of_moving(puzzle: Puzzle) -> Int {
-  typical_hours = puzzle.jobs.sum(job => job.hours) / puzzle.jobs.size
+  typical_hours = puzzle.cases.sum(case => case.hours) / puzzle.cases.size
   1 + typical_hours * typical_hours / 16
 }
 
-// Makes the move that lowers the cost most, until none would. Returning a job to its old pair
+// Makes the move that lowers the cost most, until none would. Returning a case to its old pair
 // always does if the hours stay as even, so no such return is left.
 fn polished(take seating: Seating, puzzle: Puzzle) -> Seating {
   loop {
     move = seating.best_move(puzzle) else return seating
     seating.make(move)
-    seating.place_open_jobs(puzzle)
+    seating.place_open_cases(puzzle)
   }
 }
 
@@ -193,11 +197,11 @@ fn Seating.best_move(self, puzzle: Puzzle) -> Move? {
   (hours, price) = (@hours_by_desk(puzzle), price_of_moving(puzzle))
   var best: Move? = none, best_saving = 0
   @each_move(move => {
-    var shifted = puzzle.jobs[move.job].hours
-    var returns = @returns_by(puzzle.jobs[move.job], move.from, move.to)
+    var shifted = puzzle.cases[move.case].hours
+    var returns = @returns_by(puzzle.cases[move.case], move.from, move.to)
     if move.exchange is some(other) {
-      shifted -= puzzle.jobs[other].hours
-      returns += @returns_by(puzzle.jobs[other], move.to, move.from)
+      shifted -= puzzle.cases[other].hours
+      returns += @returns_by(puzzle.cases[other], move.to, move.from)
     }
 
     // The first term is how far the squares of the two desks' hours fall.
@@ -209,23 +213,23 @@ fn Seating.best_move(self, puzzle: Puzzle) -> Move? {
 }
 
 fn Seating.each_move(self, visit: fn(Move)) {
-  for job, place in @desk_of_job {
+  for case, place in @desk_of_case {
     from = place else continue
     for to in 0..@desk_count() {
-      if to != from { visit(Move { job, from, to, exchange: none }) }
+      if to != from { visit(Move { case, from, to, exchange: none }) }
     }
 
-    for other in 0..job {
-      if @desk_of_job[other] is some(to) and to != from {
-        visit(Move { job, from, to, exchange: other })
+    for other in 0..case {
+      if @desk_of_case[other] is some(to) and to != from {
+        visit(Move { case, from, to, exchange: other })
       }
     }
   }
 }
 
-// This is 1 if the job would go back to its old pair, and -1 if it would leave them.
-fn Seating.returns_by(self, job: Job, from: Int, to: Int) -> Int {
-  holders = job.held_by else return 0
+// This is 1 if the case would go back to its old pair, and -1 if it would leave them.
+fn Seating.returns_by(self, case: PuzzleCase, from: Int, to: Int) -> Int {
+  holders = case.held_by else return 0
   Int(@is_at(holders, to)) - Int(@is_at(holders, from))
 }
 
@@ -233,10 +237,10 @@ fn Seating.allows(self, puzzle: Puzzle, move: Move) -> Bool {
   var next = copy self
   next.make(move)
   if move.exchange is some(other) and not next.fits(puzzle, other, move.from) { return false }
-  next.fits(puzzle, move.job, move.to)
+  next.fits(puzzle, move.case, move.to)
 }
 
 fn Seating.make(edit self, move: Move) {
-  @desk_of_job[move.job] = move.to
-  if move.exchange is some(other) { @desk_of_job[other] = move.from }
+  @desk_of_case[move.case] = move.to
+  if move.exchange is some(other) { @desk_of_case[other] = move.from }
 }

@@ -6,7 +6,7 @@ import ../rules/eligibility { fit_for, is_conflicted }
 import ../rules/term { Choice, Team, Term }
 import ./court_days { CourtDay }
 import ./handovers
-import ./rota { Draft, Duty, Rota }
+import ./rota { Draft, RotaCase, Rota }
 import ./search { positions_where }
 import ./seating { Pairing }
 import ./trimming
@@ -23,7 +23,7 @@ pub fn choose_supervisors(
 
   rota = rota_for(term, pairing, choices, minds_changes)
   var best = with_new_cases_placed(rota, steps)
-  if rota.duties.any(duty => duty.held_by is not none) { best = with_handovers(rota, best, steps) }
+  if rota.cases.any(case => case.held_by is not none) { best = with_handovers(rota, best, steps) }
 
   for position, id in pairing.holders.keys() {
     teams[id] = Team {
@@ -39,8 +39,8 @@ fn rota_for(term: Term, pairing: Pairing, choices: [Choice], minds_changes: Bool
   lasting = choices.filter(choice => pairing.holders.has(choice.case) and can_last(term, choice))
   days = court_days.of_cases(term.clinic, pairing.holders.keys(), lasting)
   Rota {
-    duties: pairing.holders.map(
-      (id, _) => duty_for(term, pairing, lasting, days, id, minds_changes)
+    cases: pairing.holders.map(
+      (id, _) => rota_case(term, pairing, lasting, days, id, minds_changes)
     ),
     days,
     pair_count: pairing.pairs.size,
@@ -58,20 +58,21 @@ fn can_last(term: Term, choice: Choice) -> Bool {
   not needs_own(term.clinic, choice) or term.teams.get(choice.case)?.supervisor == choice.supervisor
 }
 
-fn duty_for(
+fn rota_case(
   term: Term,
   pairing: Pairing,
   choices: [Choice],
   days: [CourtDay],
   id: CaseId,
   minds_changes: Bool,
-) -> Duty {
+) -> RotaCase {
   clinic = term.clinic
   case = clinic.cases[id]
-  position = pairing.holders.position(id) else panic("a duty is a case that has a pair")
+  position =
+    pairing.holders.position(id) else panic("only a case that has a pair needs a supervisor")
   candidates = Candidates.on(term, id)
   kept = choices.first_where(choice => choice.case == id and needs_own(clinic, choice))?.supervisor
-  Duty {
+  RotaCase {
     hours: case.hours,
     pair: pairing.pairs.find(pairing.holders[id]) else panic("a case is held by one of the pairs"),
     able: positions_where(
@@ -79,7 +80,7 @@ fn duty_for(
       it => candidates.has_supervisor(it) and (kept else it) == it,
     ),
     held_by: holder_of(term, id, minds_changes),
-    days: positions_where(days, day => day.duties.has(position)),
+    days: positions_where(days, day => day.cases.has(position)),
     away: positions_where(
       clinic.supervisors.values(),
       it => it.days_away.any(day => case.hearings.has(day)),
@@ -109,14 +110,14 @@ fn holder_of(term: Term, id: CaseId, minds_changes: Bool) -> Int? {
 
 // Shares out the cases that have no supervisor yet, and leaves the others where they are.
 fn with_new_cases_placed(take rota: Rota, steps: Size) -> Draft {
-  for edit duty in rota.duties {
-    if duty.held_by is some(holder) { duty.able = [holder] }
+  for edit case in rota.cases {
+    if case.held_by is some(holder) { case.able = [holder] }
   }
 
-  start = rota.draft(rota.duties.map(duty => duty.able[0]))
-  new_cases = positions_where(rota.duties, duty => duty.held_by is none)
+  start = rota.draft(rota.cases.map(case => case.able[0]))
+  new_cases = positions_where(rota.cases, case => case.held_by is none)
   if new_cases.is_empty() { return start }
-  reshuffle(rota, start, new_cases, steps * new_cases.size / rota.duties.size)
+  reshuffle(rota, start, new_cases, steps * new_cases.size / rota.cases.size)
 }
 
 // Small changes come first, so that the two bolder searches have a good plan to beat. Those may
@@ -124,27 +125,27 @@ fn with_new_cases_placed(take rota: Rota, steps: Size) -> Draft {
 fn with_handovers(rota: Rota, present: Draft, steps: Size) -> Draft {
   var best = handovers.refine(rota, present, steps)
   best = handovers.untangle(rota, best, 20 * steps)
-  best = reshuffle(rota, best, positions_where(rota.duties, _ => true), steps)
+  best = reshuffle(rota, best, positions_where(rota.cases, _ => true), steps)
   trimming.trim(rota, handovers.refine(rota, best, steps))
 }
 
-fn reshuffle(rota: Rota, start: Draft, cases: [Int], steps: Size) -> Draft {
+fn reshuffle(rota: Rota, start: Draft, movable: [Int], steps: Size) -> Draft {
   search.improve(
     start,
     steps,
     it => rota.cost(it),
-    (it, rng) => alter(rota, edit it, search.pick(cases, edit rng), edit rng),
+    (it, rng) => alter(rota, edit it, search.pick(movable, edit rng), edit rng),
   )
 }
 
 // Hands a supervisor one case, or with it all of its pair's cases that they're free for.
 fn alter(rota: Rota, edit draft: Draft, picked: Int, edit rng: Rng) {
   var chosen = copy draft.chosen
-  supervisor = search.pick(rota.duties[picked].able, edit rng)
+  supervisor = search.pick(rota.cases[picked].able, edit rng)
   chosen[picked] = supervisor
   if not rng.chance(0.5) {
-    for position, duty in rota.duties {
-      if duty.pair == rota.duties[picked].pair and duty.is_open_to(supervisor, chosen) {
+    for position, case in rota.cases {
+      if case.pair == rota.cases[picked].pair and case.is_open_to(supervisor, chosen) {
         chosen[position] = supervisor
       }
     }

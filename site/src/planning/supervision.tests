@@ -136,7 +136,7 @@ test "the search sees the same stand-ins and gaps as the page shows" (seed: u32)
   chosen = ids.map(id => Int(term.teams[id].supervisor))
   outcomes = court_days.of_cases(term.clinic, ids, term.choices)
     .map(day => day.outcome(chosen, supervisors.size))
-  seen = outcomes.flat_map(it => it.stand_ins).map(((duty, who)) => (Int(ids[duty]), who))
+  seen = outcomes.flat_map(it => it.stand_ins).map(((case, who)) => (Int(ids[case]), who))
 
   cover = Cover(term)
   shown = staffed_hearings(term).filter_map(((id, day)) => {
@@ -159,6 +159,6 @@ test "the search sees the same screens as the page shows" (seed: u32) {
   draft =
     rota_for(term, pairing, term.choices, true).draft(ids.map(id => Int(term.teams[id].supervisor)))
   shown = trails.follow_all(term, Cover(term)).filter(trail => trail.needs_screen())
-  expect draft.screened.map(duty => Int(ids[duty])).sorted()
+  expect draft.screened.map(case => Int(ids[case])).sorted()
     == shown.map(trail => Int(trail.case)).sorted()
 }

@@ -2,8 +2,8 @@
 import ./rota { Draft, Rota }
 import ./search
 
-// Gives one case to one supervisor.
-type Move { duty: Int, to: Int }
+// Gives one case to one supervisor, which may make a handover or take one back.
+type Assignment { case: Int, to: Int }
 
 // Looks among the plans that take back one or two handovers, and those that have at most two. If
 // one has fewer and would do as well, it takes the plan's place, until none is left that would.
@@ -12,11 +12,13 @@ pub fn trim(rota: Rota, take plan: Draft) -> Draft {
 }
 
 fn with_fewer_handovers(rota: Rota, plan: Draft) -> Draft? {
-  var possible = List<Move>(), returns = List<Move>()
-  for position, duty in rota.duties {
-    holder = duty.held_by else continue
-    possible.extend(duty.able.filter(to => to != holder).map(to => Move { duty: position, to }))
-    if plan.chosen[position] != holder { returns.push(Move { duty: position, to: holder }) }
+  var possible = List<Assignment>(), returns = List<Assignment>()
+  for position, case in rota.cases {
+    holder = case.held_by else continue
+    possible.extend(case.able
+      .filter(to => to != holder)
+      .map(to => Assignment { case: position, to }))
+    if plan.chosen[position] != holder { returns.push(Assignment { case: position, to: holder }) }
   }
 
   for count in 1..=2 {
@@ -31,22 +33,28 @@ fn with_fewer_handovers(rota: Rota, plan: Draft) -> Draft? {
   none
 }
 
-// Tries each way to make `count` of the moves in `base`. One would do in place of the plan if it
-// has no more unsupervised hearings, stand-ins or screens, and its hours are as even as the plan's
-// or within a typical case of each other. The quickest tests come first.
-fn best_that_would_do(rota: Rota, plan: Draft, base: Draft, moves: [Move], count: Int) -> Draft? {
+// Tries each way to make `count` of the assignments in `base`. One would do in place of the plan if
+// it has no more unsupervised hearings, stand-ins or screens, and its hours are as even as the
+// plan's or within a typical case of each other. The quickest tests come first.
+fn best_that_would_do(
+  rota: Rota,
+  plan: Draft,
+  base: Draft,
+  assignments: [Assignment],
+  count: Int,
+) -> Draft? {
   (limit, base_cost) = (rota.cost(plan), rota.cost(base))
   to_gain = base_cost.unsupervised + base_cost.stand_ins - limit.unsupervised - limit.stand_ins
   most_uneven = search.unevenness(rota.hours(plan.chosen))
   base_hours = rota.hours(base.chosen)
-  typical_hours = base_hours.sum() / rota.duties.size
+  typical_hours = base_hours.sum() / rota.cases.size
 
   var best: Draft? = none
-  each_way(moves, count, way => {
+  each_way(assignments, count, way => {
     var hours = copy base_hours
-    for move in way {
-      hours[base.chosen[move.duty]] -= rota.duties[move.duty].hours
-      hours[move.to] += rota.duties[move.duty].hours
+    for assignment in way {
+      hours[base.chosen[assignment.case]] -= rota.cases[assignment.case].hours
+      hours[assignment.to] += rota.cases[assignment.case].hours
     }
 
     is_close = hours.all(one => hours.all(other => one - other <= typical_hours))
@@ -65,22 +73,22 @@ fn best_that_would_do(rota: Rota, plan: Draft, base: Draft, moves: [Move], count
   best
 }
 
-// Visits each choice of `count` moves that are of different cases.
-fn each_way(moves: [Move], count: Int, visit: fn([Move])) {
+// Visits each choice of `count` assignments that are of different cases.
+fn each_way(assignments: [Assignment], count: Int, visit: fn([Assignment])) {
   require 0 <= count <= 2
 
   if count == 0 { visit([]) }
-  for at, move in moves {
-    if count == 1 { visit([move]) }
+  for at, assignment in assignments {
+    if count == 1 { visit([assignment]) }
     if count != 2 { continue }
-    for earlier in moves[..at] {
-      if earlier.duty != move.duty { visit([earlier, move]) }
+    for earlier in assignments[..at] {
+      if earlier.case != assignment.case { visit([earlier, assignment]) }
     }
   }
 }
 
-fn after(chosen: [Int], moves: [Move]) -> List<Int> {
+fn after(chosen: [Int], assignments: [Assignment]) -> List<Int> {
   var next: List<Int> = chosen
-  for move in moves { next[move.duty] = move.to }
+  for assignment in assignments { next[assignment.case] = assignment.to }
   next
 }

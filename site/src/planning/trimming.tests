@@ -1,8 +1,8 @@
-import ./rota { Duty }
+import ./rota { RotaCase }
 
 // The first of two supervisors has every case, and none has a hearing.
 fn lopsided(lengths: [Int]) -> Rota {
-  duties = lengths.map(hours => Duty {
+  cases = lengths.map(hours => RotaCase {
     hours,
     pair: 0,
     able: [0, 1],
@@ -15,7 +15,7 @@ fn lopsided(lengths: [Int]) -> Rota {
     conflicted_supervisors: [],
   })
 
-  Rota { duties, days: [], pair_count: 1, supervisor_count: 2 }
+  Rota { cases, days: [], pair_count: 1, supervisor_count: 2 }
 }
 
 test "two handovers do in place of three if hours are an average case apart, and no further" {
