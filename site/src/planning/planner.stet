@@ -9,7 +9,7 @@ import ../rules/promises {
   allows_nothing_new, awaits_no_answer, keeps_the_choices, newcomers_are_clear, would_keep_rules,
 }
 import ../rules/term { Choice, Plan, Team, Term }
-import ./seating { choose_pairs }
+import ./pairing { choose_pairs }
 import ./supervision { choose_supervisors }
 
 // Staffs as many cases as it can and evens out the hours, with few changes to the present teams.

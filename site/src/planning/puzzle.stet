@@ -1,5 +1,6 @@
-// A term boiled down for the search, which asks the same questions many thousands of times. Here a
-// student or a case is known by its position, and the rules' answers are worked out in advance.
+// A term boiled down for the searches for pairs, which ask the same questions many thousands of
+// times. Here a student or a case is known by its position, and the rules' answers are worked out
+// in advance.
 import time { Date }
 import ../rules/candidates { Candidates }
 import ../rules/clinic { CaseId, Clinic, Pair, StudentId }
@@ -9,8 +10,7 @@ import ../rules/term { Term }
 // The positions of two students.
 pub type Duo = (Int, Int)
 
-// `is_free` has an entry for each student, and `rivals` are the other cases that are heard that
-// day.
+// `is_free` has an entry for each student, and `rivals` are the other cases heard that day.
 pub data Hearing { is_free: List<Bool>, rivals: List<Int> }
 
 // A case that some pair and some supervisor could take. `is_able` has a row and a column for each
@@ -25,26 +25,32 @@ pub data PuzzleCase {
   hearings: List<Hearing>,
 }
 
+// Unless it `minds_changes`, the search may change the present teams for nothing.
 pub data Puzzle {
   students: List<StudentId>,
   present_pairs: List<Duo>,
   possible_pairs: List<Duo>,
   cases: List<PuzzleCase>,
+  typical_hours: Int,
+  minds_changes: Bool,
 }
 
 // The cases are in the order in which they should be placed: pinned ones, and then the longest.
-pub fn Puzzle.new(term: Term) -> Puzzle {
+pub fn Puzzle.new(term: Term, minds_changes: Bool = true) -> Puzzle {
   clinic = term.clinic
   possible = clinic.possible_pairs()
   able = Map.of(clinic.cases.keys(), id => (id, able_pairs(term, id, possible)))
   var ids = clinic.cases.keys().filter(id => not able[id].is_empty())
   ids.sort_by(id => (clinic.cases[id].pins.is_empty(), -clinic.cases[id].hours))
+  total_hours = ids.sum(id => clinic.cases[id].hours)
 
   Puzzle {
     students: clinic.students.keys(),
     present_pairs: term.pairs.map(pair => duo_of(clinic, pair)),
     possible_pairs: possible.map(pair => duo_of(clinic, pair)),
     cases: ids.map(id => puzzle_case(term, id, able[id], ids)),
+    typical_hours: if ids.is_empty() { 0 } else { total_hours / ids.size },
+    minds_changes,
   }
 }
 

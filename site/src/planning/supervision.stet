@@ -6,9 +6,9 @@ import ../rules/eligibility { fit_for, is_conflicted }
 import ../rules/term { Choice, Team, Term }
 import ./court_days { CourtDay }
 import ./handovers
+import ./pairing { Pairing }
 import ./rota { Draft, RotaCase, Rota }
 import ./search { positions_where }
-import ./seating { Pairing }
 import ./trimming
 
 pub fn choose_supervisors(
