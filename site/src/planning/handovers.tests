@@ -1,4 +1,5 @@
-// How many cases a rerun hands from one supervisor to another.
+// How many cases a rerun hands from one supervisor to another. The Hand over cases button is
+// tested in views/hand_over.tests and rules/takeover.tests.
 import random
 import ../rules/changes
 import ../rules/clinic { CaseId, SupervisorId }

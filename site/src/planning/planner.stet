@@ -1,5 +1,14 @@
 // Plans a term. The searches only propose, and Hold and Term decide what may stand, so a mistake in
 // a search could make a plan worse but couldn't make it break a rule.
+//
+// There are two stages, and both build on search.stet.
+// - pairing.stet chooses the pairs and their cases. It boils the term down to a Puzzle, searches at
+//   random (reseating.stet), and then tries every small move (polishing.stet).
+// - supervision.stet then chooses the supervisors. It boils the term down to a Rota, searches at
+//   random (there and in refining.stet), and then takes back needless handovers (trimming.stet).
+//
+// In this folder, a *move* gives a case to another pair, and a *handover* gives it to another
+// supervisor. The Hand over cases button is unrelated, and its rule is in rules/takeover.stet.
 import ../rules/candidates { Candidates }
 import ../rules/clinic { CaseId, Pins }
 import ../rules/eligibility { supervisor_qualifies }

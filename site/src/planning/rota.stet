@@ -4,6 +4,11 @@ import random { Rng }
 import ./court_days { CourtDay, Outcome }
 import ./search
 
+// What each fault weighs against uneven hours, in units of `price_of_fault`. An introduction, where
+// a new case goes to a stranger, weighs one at most.
+const screen_weight = 16
+const handover_weight = 2
+
 // A case that needs a supervisor. `away` are the supervisors who are away on one of its `days`, and
 // `rivals` the other cases heard on one. `familiar` are those whom its pair reports to already.
 // A pair is in `conflicted_pairs` once for each of its students who's conflicted.
@@ -115,8 +120,7 @@ pub fn Rota.hours(self, chosen: [Int]) -> List<Int> {
 
 // Weighs uneven hours against three faults. The worst is a team that shares other work with
 // someone who's conflicted on its case, then a handover, and then a new case that introduces its
-// pair to a stranger. At this price, no handover pays for evening out hours that are within a
-// typical case of each other.
+// pair to a stranger.
 pub fn Rota.cost(self, draft: Draft) -> Cost {
   var handovers = 0, handed_to_strangers = 0, new_cases = 0, introductions = 0
   var is_introduced = List.filled(@pair_count * @supervisor_count, false)
@@ -136,20 +140,28 @@ pub fn Rota.cost(self, draft: Draft) -> Cost {
   }
 
   hours = @hours(draft.chosen)
-  typical_hours = hours.sum() / @cases.size
-  fault = 1 + typical_hours * typical_hours / 4
+  fault = price_of_fault(hours.sum() / @cases.size)
 
   // Saving introductions is no reason for a handover, so together they have to cost less than one.
-  introduction = if new_cases == @cases.size { fault } else { 2 * fault / (new_cases + 1) }
+  introduction = if new_cases == @cases.size {
+    fault
+  } else {
+    handover_weight * fault / (new_cases + 1)
+  }
+
   Cost {
     unsupervised: draft.outcomes.sum(outcome => outcome.unsupervised),
     stand_ins: draft.outcomes.sum(outcome => outcome.stand_ins.size),
     unevenness_and_faults: search.unevenness(hours)
-      + (16 * draft.screened.size + 2 * handovers) * fault
+      + (screen_weight * draft.screened.size + handover_weight * handovers) * fault
       + introductions * introduction,
     handed_to_strangers,
   }
 }
+
+// Evening out two supervisors who are a typical case apart saves half its square at most. At this
+// price a handover costs more, so none is made just for hours that are so close.
+fn price_of_fault(typical_hours: Int) -> Int { 1 + typical_hours * typical_hours / 4 }
 
 // Finds the conflicts that need an ethical screen. A stand-in is one of a case's team here.
 fn Rota.screened(self, chosen: [Int], outcomes: [Outcome]) -> List<Int> {

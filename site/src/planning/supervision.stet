@@ -5,11 +5,14 @@ import ../rules/clinic { CaseId, Clinic }
 import ../rules/eligibility { fit_for, is_conflicted }
 import ../rules/term { Choice, Team, Term }
 import ./court_days { CourtDay }
-import ./handovers
 import ./pairing { Pairing }
-import ./rota { Draft, RotaCase, Rota }
+import ./refining
+import ./rota { Draft, Rota, RotaCase }
 import ./search { positions_where }
 import ./trimming
+
+// How often `alter` hands over a case alone, without the rest of its pair's.
+const chance_to_hand_one_case = 0.5
 
 pub fn choose_supervisors(
   term: Term,
@@ -21,7 +24,7 @@ pub fn choose_supervisors(
   var teams = Map<CaseId, Team>()
   if pairing.holders.is_empty() { return teams }
 
-  rota = rota_for(term, pairing, choices, minds_changes)
+  rota = rota_for(term, pairing, choices, minds_changes: minds_changes)
   var best = with_new_cases_placed(rota, steps)
   if rota.cases.any(case => case.held_by is not none) { best = with_handovers(rota, best, steps) }
 
@@ -35,7 +38,7 @@ pub fn choose_supervisors(
   teams
 }
 
-fn rota_for(term: Term, pairing: Pairing, choices: [Choice], minds_changes: Bool) -> Rota {
+fn rota_for(term: Term, pairing: Pairing, choices: [Choice], minds_changes: Bool = true) -> Rota {
   lasting = choices.filter(choice => pairing.holders.has(choice.case) and can_last(term, choice))
   days = court_days.of_cases(term.clinic, pairing.holders.keys(), lasting)
   Rota {
@@ -123,10 +126,10 @@ fn with_new_cases_placed(take rota: Rota, steps: Size) -> Draft {
 // Small changes come first, so that the two bolder searches have a good plan to beat. Those may
 // hand over far more cases than their gain needs, which the last two steps take back.
 fn with_handovers(rota: Rota, present: Draft, steps: Size) -> Draft {
-  var best = handovers.refine(rota, present, steps)
-  best = handovers.untangle(rota, best, 20 * steps)
+  var best = refining.refine(rota, present, steps)
+  best = refining.untangle(rota, best, 20 * steps)
   best = reshuffle(rota, best, positions_where(rota.cases, _ => true), steps)
-  trimming.trim(rota, handovers.refine(rota, best, steps))
+  trimming.trim(rota, refining.refine(rota, best, steps))
 }
 
 fn reshuffle(rota: Rota, start: Draft, movable: [Int], steps: Size) -> Draft {
@@ -143,7 +146,7 @@ fn alter(rota: Rota, edit draft: Draft, picked: Int, edit rng: Rng) {
   var chosen = copy draft.chosen
   supervisor = search.pick(rota.cases[picked].able, edit rng)
   chosen[picked] = supervisor
-  if not rng.chance(0.5) {
+  if not rng.chance(chance_to_hand_one_case) {
     for position, case in rota.cases {
       if case.pair == rota.cases[picked].pair and case.is_open_to(supervisor, chosen) {
         chosen[position] = supervisor

@@ -156,8 +156,7 @@ test "the search sees the same screens as the page shows" (seed: u32) {
 
   ids = term.teams.keys()
   pairing = Pairing { pairs: term.pairs, holders: Map.of(ids, id => (id, term.teams[id].pair)) }
-  draft =
-    rota_for(term, pairing, term.choices, true).draft(ids.map(id => Int(term.teams[id].supervisor)))
+  draft = rota_for(term, pairing, term.choices).draft(ids.map(id => Int(term.teams[id].supervisor)))
   shown = trails.follow_all(term, Cover(term)).filter(trail => trail.needs_screen())
   expect draft.screened.map(case => Int(ids[case])).sorted()
     == shown.map(trail => Int(trail.case)).sorted()

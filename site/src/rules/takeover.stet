@@ -1,4 +1,5 @@
-// A colleague takes over a supervisor's cases, as when she goes on leave.
+// A colleague takes over a supervisor's cases, as when she goes on leave. This is the rule behind
+// the Hand over cases button (views/hand_over.stet), and the planner's handovers don't use it.
 import ./clinic { Case, CaseId, Clinic, Pins, SupervisorId }
 import ./eligibility { is_conflicted }
 import ./lookalikes { awaits_answer }

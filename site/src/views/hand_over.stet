@@ -1,4 +1,5 @@
-// The dialog in which the director hands a supervisor's cases to a colleague.
+// The dialog in which the director hands a supervisor's cases to a colleague. Its rule is in
+// rules/takeover.stet.
 import locale
 import widgets/dialog
 import ../rules/clinic { SupervisorId }

@@ -1,8 +1,21 @@
-// The searches that change few cases at a time, for a term that's under way. Each handover is a
-// client to tell and a file to learn.
+// The searches for supervisors that change few cases at a time, for a term that's under way. Each
+// handover is a client to tell and a file to learn.
 import random { Rng }
-import ./rota { Draft, RotaCase, Rota }
+import ./rota { Draft, Rota, RotaCase }
 import ./search { positions_where }
+
+// How often `nudge` and its helpers do each thing. Changing one changes the plans that a run finds.
+const chance_to_pick_a_suspect = 0.7
+const chance_to_make_way = 0.7
+const chance_to_trade = 0.5
+const chance_to_trade_only_a_new_case = 0.5
+const chance_to_keep_a_jolt = 0.15
+const chance_to_favor_the_holder = 0.5
+const chance_to_suspect_a_stand_in = 0.5
+const chance_to_suspect_a_screen = 0.5
+
+// How often `untangle` mends one day at the cost of two others, which can get it out of a dead end.
+const chance_to_step_back = 0.3
 
 // Hands over, trades and takes back single cases, wherever that's worth it.
 pub fn refine(rota: Rota, start: Draft, steps: Size) -> Draft {
@@ -11,17 +24,22 @@ pub fn refine(rota: Rota, start: Draft, steps: Size) -> Draft {
 
 // Gives one case to another supervisor, often its former one, who may give up a case in return.
 fn nudge(rota: Rota, edit draft: Draft, edit rng: Rng) {
-  suspect = if rng.chance(0.7) { rng.choice(suspects(rota, draft, edit rng)) } else { none }
+  suspect = if rng.chance(chance_to_pick_a_suspect) {
+    rng.choice(suspects(rota, draft, edit rng))
+  } else {
+    none
+  }
+
   picked = suspect else rng.below(rota.cases.size)
   giver = draft.chosen[picked]
-  taker = next_taker(rota.cases[picked], giver, true, edit rng)
+  taker = next_taker(rota.cases[picked], giver, edit rng)
 
   var chosen = copy draft.chosen
   chosen[picked] = taker
-  if rng.chance(0.7) { rota.make_way(edit chosen, picked, edit rng) }
-  if rng.chance(0.5) {
+  if rng.chance(chance_to_make_way) { rota.make_way(edit chosen, picked, edit rng) }
+  if rng.chance(chance_to_trade) {
     // A case that's new to the taker can be passed on without one more handover.
-    must_be_new = rng.chance(0.5)
+    must_be_new = rng.chance(chance_to_trade_only_a_new_case)
     returns = positions_where(chosen, it => it == taker).filter(
       it => it != picked
         and not (must_be_new and rota.cases[it].held_by == taker)
@@ -32,11 +50,16 @@ fn nudge(rota: Rota, edit draft: Draft, edit rng: Rng) {
 
   // Working out who would stand in is slow, and a change that adds a stand-in is thrown away unless
   // it's a jolt. So just enough of those are made to jolt the search out of a dead end.
-  if rng.chance(0.15) or rota.most_gained(draft, chosen) >= 0 { rota.redraft(edit draft, chosen) }
+  if rng.chance(chance_to_keep_a_jolt) or rota.most_gained(draft, chosen) >= 0 {
+    rota.redraft(edit draft, chosen)
+  }
 }
 
-fn next_taker(case: RotaCase, giver: Int, favors_holder: Bool, edit rng: Rng) -> Int {
-  if favors_holder and case.held_by is some(holder) and holder != giver and rng.chance(0.5) {
+fn next_taker(case: RotaCase, giver: Int, edit rng: Rng, favors_holder: Bool = true) -> Int {
+  if favors_holder
+      and case.held_by is some(holder)
+      and holder != giver
+      and rng.chance(chance_to_favor_the_holder) {
     return holder
   }
 
@@ -47,12 +70,13 @@ fn next_taker(case: RotaCase, giver: Int, favors_holder: Bool, edit rng: Rng) ->
 // their supervisors. Few other changes can help.
 fn suspects(rota: Rota, draft: Draft, edit rng: Rng) -> List<Int> {
   chosen = draft.chosen
-  if rng.chance(0.5) and rng.choice(draft.stand_ins()) is some((position, _)) {
+  if rng.chance(chance_to_suspect_a_stand_in)
+      and rng.choice(draft.stand_ins()) is some((position, _)) {
     return rota.cases[position].rivals.filter(it => chosen[it] == chosen[position]) + [position]
   }
 
   var found = List<Int>()
-  if rng.chance(0.5) and rng.choice(draft.screened) is some(position) {
+  if rng.chance(chance_to_suspect_a_screen) and rng.choice(draft.screened) is some(position) {
     screened = rota.cases[position]
     for at, case in rota.cases {
       if at == position
@@ -83,14 +107,14 @@ pub fn untangle(rota: Rota, start: Draft, steps: Size) -> Draft {
     giver = chosen[picked]
 
     // It looks near the present supervisors first.
-    chosen[picked] = next_taker(rota.cases[picked], giver, step < steps / 2, edit rng)
+    chosen[picked] =
+      next_taker(rota.cases[picked], giver, edit rng, favors_holder: step < steps / 2)
     var next = copy shortfalls
     for at in rota.cases[picked].days {
       next[at] = rota.days[at].most_covered - rota.days[at].most_with_own(chosen)
     }
 
-    // Mending this day at the cost of two others can get it out of a dead end.
-    slack = Int(next[short_day] < shortfalls[short_day] and rng.chance(0.3))
+    slack = Int(next[short_day] < shortfalls[short_day] and rng.chance(chance_to_step_back))
     if next.sum() <= shortfalls.sum() + slack { shortfalls = next } else { chosen[picked] = giver }
 
     if shortfalls.sum() < least { (best, least) = (chosen, shortfalls.sum()) }
