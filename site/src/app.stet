@@ -5,6 +5,7 @@ import widgets/tabs
 import widgets/toasts
 import widgets/tooltips
 import ./state
+import ./unreadable
 import ./views/board { Board }
 import ./views/case_form { CaseForm }
 import ./views/case_sheet { CaseSheet }
@@ -27,7 +28,7 @@ claim never uses network
 claim before state.replace_term(_, _) { clinic_menu.may_replace_clinic() returned true }
 
 // Nor does one discard a clinic that couldn't be read.
-claim before state.discard_unread(_) { dialog.confirm returned true }
+claim before unreadable.discard(_) { dialog.confirm returned true }
 
 type Shortcut = undo | redo
 

@@ -1,12 +1,13 @@
-// The term that the page shows, which is saved in the browser. Every change goes through here.
+// The term that the page shows, which is saved in the browser, and its Undo. Every change goes
+// through here.
 import json { Json }
 import locale
 import storage
 import time { Date }
 import worker
 import extra/undo { History }
-import widgets/toasts
 import ./example { example_term }
+import ./loading
 import ./planning/placing
 import ./planning/planner
 import ./rules/changes
@@ -14,22 +15,15 @@ import ./rules/clinic { CaseId, Clinic, Pair, SupervisorId }
 import ./rules/cover { Cover }
 import ./rules/lookalikes
 import ./rules/takeover { Takeover }
-import ./rules/term { Choice, Plan, Term }
-import ./views/wording { ended_choices_text, handed_over_text, staying_text }
+import ./rules/term { Term }
+import ./views/notices
 
 data Saved { term: Term, is_example: Bool = false }
 Saved is Json
 
-// The teams and choices as they were written, before the rules have checked them.
-pub data Unchecked { plan: Plan, choices: List<Choice> = [] }
-pub Unchecked is Json
-
-data UncheckedSaved { term: Unchecked }
-UncheckedSaved is Json
-
 pub data Run { before: Term, after: Term }
 
-const storage_key = "clinic"
+pub const storage_key = "clinic"
 
 var history = History<Saved>.new(max_steps: 100)
 
@@ -45,9 +39,10 @@ live store = storage.slot(
 
 task check_at_start { check_stored_teams() }
 
-// Each text that was saved as the clinic but couldn't be read, and hasn't been discarded.
-pub var unread_texts = find_unread_texts()
-live other_tabs = storage.watch(storage_key, on.outside_change: @unread_texts = find_unread_texts())
+fn check_stored_teams() {
+  text = Storage.get(:local, storage_key) else return
+  if not @is_unreadable { loading.check_stored(text, @term) }
+}
 
 pub live term = @store.value.term
 pub live clinic = @term.clinic
@@ -100,13 +95,13 @@ pub action run_planner(from_scratch: Bool = false) {
   after = await worker.run(() => planner.rerun(before, from_scratch: from_scratch))
     else planner.rerun(before, from_scratch: from_scratch)
   if @term != before {
-    toasts.show("The clinic changed while the planner was working. Run it again.", kind: :warning)
+    notices.warn_of_stale_run()
     return
   }
 
   save_term(after)
   @last_run = Run { before, after }
-  warn_of_ended_choices(changes.ended_choices(before, after))
+  notices.warn_of_ended_choices(after.clinic, changes.ended_choices(before, after))
 }
 
 pub fn dismiss_run() { @last_run = none }
@@ -123,41 +118,8 @@ fn save_and_warn(next: Term) {
   opened = next.open_cases().filter(id => @term.teams.has(id))
   ended = changes.ended_choices(@term, next)
   save_term(next)
-  warn_of_ended_choices(ended)
-  if opened.is_empty() { return }
-
-  code_names = locale.list(opened.map(id => next.clinic.cases[id].code_name))
-  toasts.show("That change reopened {code_names}.", kind: :warning, duration: 10s)
-}
-
-fn warn_of_ended_choices(ended: [Choice], duration: Duration = 10s) {
-  if ended.is_empty() { return }
-  toasts.show(ended_choices_text(@clinic, ended), kind: :warning, duration: duration)
-}
-
-fn check_stored_teams() {
-  text = Storage.get(:local, storage_key) else return
-  if json.try_decode<UncheckedSaved>(text) is some(saved) and not @is_unreadable {
-    warn_of_refused_teams(saved.term)
-  }
-}
-
-// Follows the loading of a term. The notice stays, since she did nothing to make her expect one.
-pub fn warn_of_refused_teams(saved: Unchecked) {
-  ended = saved.choices.filter(it => @clinic.cases.has(it.case) and not @term.choices.has(it))
-  warn_of_ended_choices(ended, duration: 0s)
-
-  opened = @term.open_cases().filter(id => saved.plan.teams.has(id))
-  if opened.is_empty() { return }
-
-  code_names = locale.list(opened.map(id => @clinic.cases[id].code_name))
-  reason = if opened.size == 1 {
-    "team that was saved breaks"
-  } else {
-    "teams that were saved break"
-  }
-
-  toasts.show("Reopened {code_names}, since the {reason} a rule.", kind: :warning, duration: 0s)
+  notices.warn_of_ended_choices(next.clinic, ended)
+  notices.warn_of_reopened(next.clinic, opened)
 }
 
 pub fn give_case(id: CaseId, pair: Pair) {
@@ -166,10 +128,8 @@ pub fn give_case(id: CaseId, pair: Pair) {
 
 pub fn hand_over(from: SupervisorId, to: SupervisorId) {
   offer = Takeover(@term, from, to)
-  staying = staying_text(@clinic, from, to, offer)
   save_and_warn(takeover.hand_over(@term, from, to))
-  if not staying.is_empty() { toasts.show(staying, kind: :warning, duration: 10s) }
-  toasts.show(handed_over_text(@clinic, to, offer.taken), kind: :success, duration: 10s)
+  notices.tell_of_takeover(@clinic, from, to, offer)
 }
 
 pub fn choose_attendant(id: CaseId, day: Date, chosen: SupervisorId?) {
@@ -180,28 +140,12 @@ pub fn replace_term(next: Term, is_example: Bool = false) { save(Saved { term: n
 
 pub fn hide_example_notice() { save(Saved { ..@store.value, is_example: false }) }
 
-// Such a text stays under the slot's key until the next save, when the slot moves it to
-// "clinic.unread", or to "clinic.unread.2" and so on if that's taken.
-fn unread_keys() -> List<Text> {
-  moved = Storage.keys(:local).filter(key => key.starts_with("{storage_key}.unread"))
-  if unread_in_place() is none { moved } else { moved + [storage_key] }
-}
+pub fn can_read(stored: Str) -> Bool { json.try_decode<Saved>(stored) is not none }
 
-pub fn unread_in_place() -> Text? {
-  text = try Storage.get(:local, storage_key)
-  if json.try_decode<Saved>(text) is none { text } else { none }
-}
-
-fn find_unread_texts() -> List<Text> { unread_keys().filter_map(key => Storage.get(:local, key)) }
-
-// This goes by the text, since another tab's save may have moved it to another key.
-pub fn discard_unread(text: Str) {
-  // If there was no room to move the text, the work that's been done since isn't saved yet.
+// Removing what's stored makes the slot start over. So if its last save failed, as it does when
+// there's no room, this saves that work again afterward.
+pub fn keep_unsaved_work_through(remove: fn()) {
   unsaved: Saved? = if @store.has_failed { copy @store.value } else { none }
-  for key in unread_keys() {
-    if Storage.get(:local, key) == text { _ = Storage.set(:local, key, none) }
-  }
-
+  remove()
   if unsaved is some(work) { @store.set(work) }
-  @unread_texts = find_unread_texts()
 }

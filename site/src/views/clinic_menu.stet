@@ -7,6 +7,7 @@ import widgets/dialog
 import widgets/menus { Menu, MenuItem }
 import widgets/toasts
 import ../example { example_term }
+import ../loading
 import ../rules/clinic { Clinic }
 import ../rules/roster
 import ../rules/term { Term }
@@ -77,9 +78,7 @@ view OpenBackup(on.close) {
     if restored is some(term) and await may_replace_clinic() {
       state.replace_term(term)
       toasts.show("The backup is open.", kind: :success)
-      state.warn_of_refused_teams(
-        json.try_decode<state.Unchecked>(text) else panic("a term has a plan")
-      )
+      loading.check_backup(text, state.term)
       await on.close()
     }
   }

@@ -1,7 +1,9 @@
 import csv
-import test_tabs { BrowserTab, css, open_blank_tab, open_tab }
+import test_tabs { BrowserTab, css, open_blank_tab, open_tab, wait }
+import ../rules/clinic { CaseId, SupervisorId }
 import ../rules/drawn { crowded_clinic, haphazard_term, pinned_clinic }
-import ./pages { choose, figures, open_cases, open_file, open_with, small_term }
+import ../rules/fixtures { march }
+import ./pages { choose, figures, notices, open_cases, open_file, open_with, small_term }
 
 with test_tabs
 
@@ -69,6 +71,17 @@ test "just the cases whose saved teams are refused are named, wherever a term is
   for _, case in records.cases {
     expect notices.any(notice => notice.contains(case.code_name)) == lost.has(case.code_name)
   }
+}
+
+test "the notices about a load stay" {
+  term = small_term().choosing(CaseId(0), march(2), SupervisorId(0))
+  saved = json.encode(term).replace(`"Ruth","employers":[]`, `"Ruth","employers":["Dell","Acme"]`)
+  tab = load(saved, each(Source.all))
+  wait(1m)
+  expect notices(tab) == [
+    "Reopened Wren and Kite, since the teams that were saved break a rule.",
+    "Your choice of who attends Wren's hearing on Mar 2 has ended.",
+  ]
 }
 
 test "a file that isn't a backup changes nothing" {

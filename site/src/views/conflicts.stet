@@ -6,7 +6,7 @@ import ../state
 import ./case_sheet { CaseLink }
 import ./name_checks { Doubts, IntakeCheck }
 import ./screens
-import ./wording { names_text }
+import ./wording { code_names_text, names_text }
 
 live all_trails = trails.follow_all(state.term, state.cover)
 
@@ -99,7 +99,7 @@ fn go_between(trail: Trail) -> Text {
 }
 
 fn advice(trail: Trail) -> Text {
-  shared = locale.list(trail.shared_cases.map(id => state.clinic.cases[id].code_name))
+  shared = code_names_text(state.clinic, trail.shared_cases)
   code_name = state.clinic.cases[trail.case].code_name
   "Needs an ethical screen: {trail.person.name} works on {shared} with {go_between(trail)}, who mustn't discuss {code_name} there."
 }

@@ -1,14 +1,14 @@
-// What was saved as the clinic, but couldn't be read. Someone may be able to repair it.
+// The menu's items for a clinic that couldn't be read. Someone may be able to repair it.
 import browser
 import widgets/dialog
 import widgets/menus { MenuItem }
-import ../state
+import ../unreadable
 
 pub fn download_unread(text: Str) { Files.download(File([text], "unreadable-clinic.txt")) }
 
 pub view UnreadItems() {
-  for at, text in state.unread_texts key at {
-    name = if state.unread_texts.size == 1 {
+  for at, text in unreadable.texts key at {
+    name = if unreadable.texts.size == 1 {
       "the unreadable clinic"
     } else {
       "unreadable clinic {at + 1}"
@@ -28,5 +28,5 @@ action ask_to_discard(text: Text, name: Text) {
     accept: "Discard",
     is_destructive: true,
   )
-  if is_sure { state.discard_unread(text) }
+  if is_sure { unreadable.discard(text) }
 }

@@ -1,6 +1,7 @@
 // What someone sees before they have a clinic of their own.
 import icons { Icon }
 import ../state
+import ../unreadable
 import ./clinic_menu
 import ./screens { Screen }
 import ./unread { download_unread }
@@ -12,7 +13,7 @@ pub view ExampleNotice() {
     <p>
       if state.is_unreadable {
         <strong>"The clinic that was saved here couldn't be read. "</strong>
-        <button class="link" on.click={download_unread(state.unread_in_place() else return)}>
+        <button class="link" on.click={download_unread(unreadable.text_in_place() else return)}>
           "Download it"
         </button>
         ". "

@@ -17,6 +17,10 @@ pub fn dates_text(days: [Date]) -> Text { days.map(day => locale.date(day)).join
 
 pub fn names_text(listed: [Name]) -> Text { names.texts(listed).join(" · ") }
 
+pub fn code_names_text(clinic: Clinic, ids: [CaseId]) -> Text {
+  locale.list(ids.map(id => clinic.cases[id].code_name))
+}
+
 pub fn obstacle_text(clinic: Clinic, case: Case, obstacle: Obstacle) -> Text {
   match obstacle {
     :no_supervisors => "The clinic has no supervisors yet."
@@ -112,10 +116,6 @@ pub fn staying_text(clinic: Clinic, from: SupervisorId, to: SupervisorId, offer:
     .join(" ")
 }
 
-fn code_names_text(clinic: Clinic, ids: [CaseId]) -> Text {
-  locale.list(ids.map(id => clinic.cases[id].code_name))
-}
-
 pub fn ended_choices_text(clinic: Clinic, ended: [Choice]) -> Text {
   hearings = locale.list(
     ended.map(it => "{clinic.cases[it.case].code_name}'s hearing on {short_date(it.day)}")
@@ -126,3 +126,18 @@ pub fn ended_choices_text(clinic: Clinic, ended: [Choice]) -> Text {
     "Your choices of who attends {hearings} have ended."
   }
 }
+
+pub fn reopened_text(clinic: Clinic, opened: [CaseId]) -> Text {
+  "That change reopened {code_names_text(clinic, opened)}."
+}
+
+pub fn refused_teams_text(clinic: Clinic, opened: [CaseId]) -> Text {
+  code_names = code_names_text(clinic, opened)
+  if opened.size == 1 {
+    "Reopened {code_names}, since the team that was saved breaks a rule."
+  } else {
+    "Reopened {code_names}, since the teams that were saved break a rule."
+  }
+}
+
+pub const stale_run_text = "The clinic changed while the planner was working. Run it again."
