@@ -1,7 +1,7 @@
 import time { Date }
 import ../rules/clinic { Case, CaseId, Hours, Pins, StudentId, SupervisorId }
 import ../state
-import ./forms { DaysField, FormDialog, LanguagesField, NameField }
+import ./forms { DaysField, FormDialog, LanguagesField, NameField, check_name }
 import ./names_field { NamesField }
 import ./pins { StudentSelect, SupervisorSelect }
 
@@ -34,9 +34,8 @@ pub view CaseForm(id: CaseId, on.close) {
   var problem: Text? = none
 
   fn save(hearings: List<Date>) {
-    others = state.clinic.cases.filter((other, _) => other != id)
-    @problem = forms.name_problem(@draft.code_name, others.map((_, other) => other.code_name))
-    if @problem is not none { return Window.focus("name") }
+    cases = state.clinic.cases
+    if not check_name(@draft.code_name, id, cases, it => it.code_name, edit @problem) { return }
 
     case = Case {
       ..@draft,

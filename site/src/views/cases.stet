@@ -4,7 +4,8 @@ import extra/data_table { DataTable, actions_column, column }
 import ../rules/clinic { Case, CaseId }
 import ../state
 import ./case_sheet { CaseLink }
-import ./forms { RowButtons }
+import ./forms
+import ./row_buttons { RowButtons }
 import ./screens
 import ./wording { dates_text, names_text, team_text }
 

@@ -4,4 +4,4 @@
 .field label, .caption { margin: 0; font-weight: 500 }
 
 .days { display: flex; flex-wrap: wrap; align-items: center; gap: 0.5rem }
-.day, .row-buttons { display: inline-flex; align-items: center; gap: 0.15rem }
+.day { display: inline-flex; align-items: center; gap: 0.15rem }

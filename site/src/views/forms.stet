@@ -15,6 +15,8 @@ pub fn new_id() -> Int { Random.below(1 << 50) }
 // A click outside doesn't close it, since that would lose a form that's half filled. `on.save` is
 // given the days in its DaysField.
 pub view FormDialog(title: Str, on.save: List<Date>, on.close, children: view()) {
+  // Passing `form` fills each parameter from the inputs that have its name. So `days` has to be the
+  // name of the inputs in DaysField, and nothing else connects the two.
   fn save(days: List<Date?>) { on.save(days_to_save(days)) }
 
   <dialog.AlertDialog class="record-form" aria-label={title} on.close={on.close()}>
@@ -29,8 +31,27 @@ pub view FormDialog(title: Str, on.save: List<Date>, on.close, children: view())
   </dialog.AlertDialog>
 }
 
+// Returns whether the record `id` may have this name among the others of its kind. If not, it sets
+// the `problem` that NameField shows, and takes the focus there.
+pub fn check_name<Id: Key, Record>(
+  name: Str,
+  id: Id,
+  records: Map<Id, Record>,
+  name_of: fn(Record) -> Text,
+  edit problem: Text?,
+) -> Bool {
+  var taken = List<Text>()
+  for other, record in records {
+    if other != id { taken.push(name_of(record)) }
+  }
+
+  problem = name_problem(name, taken)
+  if problem is not none { Window.focus("name") }
+  problem is none
+}
+
 // People and cases are shown by name alone, so each needs one that no other has.
-pub fn name_problem(name: Str, taken: [Text]) -> Text? {
+fn name_problem(name: Str, taken: [Text]) -> Text? {
   wanted = unicode.name_key(name)
   if wanted.is_empty() { return "Enter a name." }
   if taken.any(other => unicode.name_key(other) == wanted) { return "That name is already in use." }
@@ -97,6 +118,8 @@ data DayRow { key id: Int, saved: Date? = none }
 
 // A field for each day. Any of them may be left blank. Only the browser's own field can hold an
 // impossible or unfinished date, so no var is tied to one, and each stays with its row until Save.
+// FormDialog's `save` then reads them by their name, "days". So this has to be in a FormDialog, and
+// the only one in it.
 pub view DaysField(label: Str, noun: Str, saved: [Date]) {
   var rows = rows_for(saved)
 
@@ -142,25 +165,4 @@ fn days_to_save(entered: [Date?]) -> List<Date> {
   }
 
   days.sorted()
-}
-
-pub view RowButtons(name: Str, on.open, on.remove, children: view() = view() {}) {
-  <span class="row-buttons screen-only">
-    children()
-    <button class="ghost icon small" aria-label="Edit {name}" data-tip="Edit" on.click={on.open()}>
-      <Icon name={icons.pencil}/>
-    </button>
-    <button
-      class="ghost icon small"
-      aria-label="Remove {name}"
-      data-tip="Remove"
-      on.click={
-        if await dialog.confirm("Remove {name}?", accept: "Remove", is_destructive: true) {
-          await on.remove()
-        }
-      }
-    >
-      <Icon name={icons.trash_2}/>
-    </button>
-  </span>
 }

@@ -6,8 +6,9 @@ import widgets/dialog
 import ../rules/clinic { Student, StudentId }
 import ../rules/workload
 import ../state
-import ./forms { DaysField, FormDialog, LanguagesField, NameField, RowButtons }
+import ./forms { DaysField, FormDialog, LanguagesField, NameField }
 import ./pins { StudentSelect }
+import ./row_buttons { RowButtons }
 import ./wording { dates_text, names_text }
 
 data Row {
@@ -104,10 +105,7 @@ view StudentForm(id: StudentId, on.close) {
   }
 
   fn check_name() -> Bool {
-    others = state.clinic.students.filter((other, _) => other != id)
-    @problem = forms.name_problem(@draft.name, others.map((_, other) => other.name))
-    if @problem is not none { Window.focus("name") }
-    @problem is none
+    forms.check_name(@draft.name, id, state.clinic.students, it => it.name, edit @problem)
   }
 
   action save(exam_days: List<Date>) {

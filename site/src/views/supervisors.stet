@@ -5,8 +5,9 @@ import extra/data_table { Column, actions_column, column }
 import ../rules/clinic { Supervisor, SupervisorId }
 import ../rules/workload
 import ../state
-import ./forms { DaysField, FormDialog, NameField, RowButtons }
+import ./forms { DaysField, FormDialog, NameField, check_name }
 import ./hand_over { HandOverDialog }
+import ./row_buttons { RowButtons }
 import ./wording { dates_text, names_text }
 
 data Row { id: Int, name: Text, employers: Text, days_away: Text, cases: Int, hours: Int }
@@ -95,9 +96,8 @@ view SupervisorForm(id: SupervisorId, on.close) {
   var problem: Text? = none
 
   fn save(days_away: List<Date>) {
-    others = state.clinic.supervisors.filter((other, _) => other != id)
-    @problem = forms.name_problem(@draft.name, others.map((_, other) => other.name))
-    if @problem is not none { return Window.focus("name") }
+    supervisors = state.clinic.supervisors
+    if not check_name(@draft.name, id, supervisors, it => it.name, edit @problem) { return }
 
     supervisor = Supervisor { ..@draft, name: @draft.name.trim(), days_away }
 

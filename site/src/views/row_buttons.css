@@ -1,0 +1,1 @@
+.row-buttons { display: inline-flex; align-items: center; gap: 0.15rem }
