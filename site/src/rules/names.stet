@@ -1,35 +1,36 @@
 // The names of parties, employers and languages. A conflict of interest is found by comparing two
 // names that were typed at different times, so small differences in spelling mustn't hide one.
-import text_search
 import unicode
+import ./name_words {
+  all_endings, filler_words, folded, is_telling, legal_endings, words_ignoring_periods,
+  words_joining_initials, words_parting_initials,
+}
 
-// These words don't tell one organization from another, unless an ending leads a name.
-const filler_words: List<Text> = ["the", "and"]
+// A reading may leave out any one of these sets of words.
 const omissions: List<List<Text>> = [[], ["the"], ["and"], filler_words]
-
-const legal_endings: List<Text> = [
-  "co", "company", "corp", "corporation", "inc", "incorporated", "limited", "llc",
-  "llp", "lp", "ltd", "pc", "plc", "pllc",
-]
-
-// These are legal endings too, but they count in a match, since some are also names, as in "Li Na".
-const other_legal_endings: List<Text> = ["ag", "bv", "fsb", "gmbh", "lllp", "na", "nv", "pa", "sa"]
-const all_endings = legal_endings + other_legal_endings
 
 // A name's initials may count each of these or skip it.
 const small_words: List<Text> = filler_words + all_endings + ["of", "for"]
 
 pub data Initial { letter: Text, may_be_skipped: Bool }
 
-// `text` is the name as it was typed. Two names match if they have a reading in common.
 pub type Name {
+  // The name as it was typed.
   pub readonly text: Text,
-  // The words that count: any legal endings that lead it, as in "P.C. Richard", and then its stem.
-  pub readonly words: List<Text>,
-  pub readonly stem: List<Text>,
-  pub readonly essence: Text,
-  // Its letters, with and without its common words. "Pepsi Co" is both "pepsi" and "pepsico".
+
+  // This alone decides a match: two names match if they have a reading in common. A reading is the
+  // name's letters, with or without its common words, so "Pepsi Co" is both "pepsi" and "pepsico".
   pub readonly readings: List<Text>,
+
+  // The rest decide no match, and serve only to raise a question in lookalikes.stet.
+
+  // Its telling words. The stem of "The P.C. Richard Co." is just "richard".
+  pub readonly stem: List<Text>,
+  // The words that count: any legal endings that lead it, and then its stem, so "pc richard".
+  pub readonly words: List<Text>,
+  // Those words run together, as in "pcrichard". It's also the first of the readings, and it's how
+  // an answer of "They're different" knows the name again.
+  pub readonly essence: Text,
   // The readings of each part between its commas, in case it was meant as a list.
   pub readonly parts: List<Text>,
   // The first letters of all its words, for each way to read its periods.
@@ -39,37 +40,53 @@ pub type Name {
 pub fn Name.new(typed: Str) -> Name {
   claim is_read_as_typed(result, typed)
 
-  var name = undivided(typed)
+  var name = without_parts(typed)
   if not typed.has(',') { return name }
   for part in typed.split(',') {
-    if not is_only_an_ending(part) { name.parts.extend(undivided(part).as_stem().readings) }
+    if not is_only_an_ending(part) { name.parts.extend(without_parts(part).as_stem().readings) }
   }
 
   name
 }
 
-fn undivided(typed: Str) -> Name {
+// Reads the text as one name, whatever commas it has.
+fn without_parts(typed: Str) -> Name {
   claim is_read_as_typed(result, typed)
 
   text = unicode.trim(typed)
-  all_words = plain_words(text)
+  all_words = words_ignoring_periods(text)
   stem = all_words.filter(is_telling)
-  lead = all_words[..all_words.find_where(is_telling) else 0]
-  words = lead.filter(word => legal_endings.has(word)) + stem
+  words = leading_endings(all_words) + stem
+  essence = essence_of(text, all_words, words)
+  initials: List<List<Initial>> = [
+    initials_of(all_words),
+    initials_of(words_parting_initials(text)),
+  ]
 
-  // "The Limited, Inc." has no telling word, so all of its words count.
-  counted = if words.is_empty() { all_words } else { words }
-  essence = if counted.is_empty() { folded(text) } else { counted.join("") }
+  Name { text, readings: all_readings(text, essence), stem, words, essence, parts: [], initials }
+}
+
+// Returns the legal endings that come before the first telling word.
+fn leading_endings(all_words: [Text]) -> List<Text> {
+  all_words[..all_words.find_where(is_telling) else 0].filter(word => legal_endings.has(word))
+}
+
+// "The Limited, Inc." has no telling word, so all of its words count. And "&" has no words at all.
+fn essence_of(text: Str, all_words: [Text], counted: [Text]) -> Text {
+  if not counted.is_empty() { return counted.join("") }
+  if all_words.is_empty() { folded(text) } else { all_words.join("") }
+}
+
+fn all_readings(text: Str, essence: Str) -> List<Text> {
+  claim result.has(essence) and has_all_letters(result, text)
 
   var readings: List<Text> = [essence]
-  for reading in readings_of(text) {
+  for reading in readings_by_ending(text) {
     if not readings.has(reading) { readings.push(reading) }
   }
 
-  initials: List<List<Initial>> = [initials_of(all_words), initials_of(shortest_words(text))]
-
-  prove every reading in readings_of(text) { readings.has(reading) }
-  Name { text, words, stem, essence, readings, parts: [], initials }
+  prove every reading in readings_by_ending(text) { readings.has(reading) }
+  readings
 }
 
 fn initials_of(words: [Text]) -> List<Initial> {
@@ -79,10 +96,10 @@ fn initials_of(words: [Text]) -> List<Initial> {
 // A common word may be run into its neighbor, as in "PepsiCo" and "Coop", so it can't just be
 // dropped. These are the readings that stop after each ending in turn, with and without "the"
 // and "and".
-fn readings_of(text: Str) -> List<Text> {
+fn readings_by_ending(text: Str) -> List<Text> {
   claim has_all_letters(result, text)
 
-  words = words_between_periods(text)
+  words = words_joining_initials(text)
   first = words.find_where(word => not filler_words.has(word)) else 0
   last = words.find_last_where(is_telling) else first
 
@@ -103,7 +120,7 @@ fn readings_of(text: Str) -> List<Text> {
 
 // This is true of "Inc.", "& Co. Ltd." and "N. A.", and of a blank, but not of "The Limited".
 fn is_only_an_ending(part: Str) -> Bool {
-  words = plain_words(part).filter(word => word != "and")
+  words = words_ignoring_periods(part).filter(word => word != "and")
   words.all(word => all_endings.has(word)) or all_endings.has(words.join(""))
 }
 
@@ -128,66 +145,6 @@ pub fn Name.as_stem(self) -> Name {
 }
 
 pub fn stems_match(one: Name, other: Name) -> Bool { one.as_stem().is_among([other.as_stem()]) }
-
-// Takes away case, accents and invisible characters. `fold` alone doesn't know every alphabet's
-// capitals, or that a Korean or Hindi letter can be stored in two ways.
-fn folded(text: Str) -> Text {
-  visible = unicode.split_where(text, is_invisible_mark).join("")
-  text_search.fold(unicode.name_key(visible))
-}
-
-// These come along with pasted text, as after a trademark sign.
-fn is_invisible_mark(c: Char) -> Bool {
-  unicode.is_default_ignorable(c) and unicode.is_word_char(c)
-}
-
-// Returns a name's words, without their case, accents and punctuation. A period doesn't end a word
-// here, as in "L.L.C.".
-fn plain_words(text: Str) -> List<Text> { words_in(folded(text).replace(".", "")) }
-
-// Here a period does end a word, as in "Co.Ltd.", and a run of initials is one, as in "L. L. C.".
-fn words_between_periods(text: Str) -> List<Text> {
-  var words = List<Text>(), follows_initial = false
-  for word in words_in(folded(text)) {
-    is_initial = word.size == 1
-    if is_initial and follows_initial { words[words.size - 1].add(word) } else { words.push(word) }
-    follows_initial = is_initial
-  }
-
-  words
-}
-
-// Here every period ends a word, as in "J.P. Morgan", but not within an ending, as in "N. A.".
-fn shortest_words(text: Str) -> List<Text> {
-  pieces = words_in(folded(text))
-  var words = List<Text>(), at = 0
-  while at < pieces.size {
-    ending = all_endings.first_where(it => begins_with_letters_of(pieces[at..], it))
-    words.push(ending else pieces[at])
-    at += ending?.size else 1
-  }
-
-  words
-}
-
-fn begins_with_letters_of(pieces: [Text], word: Str) -> Bool {
-  pieces.size >= word.size and pieces[..word.size].join("") == word
-}
-
-// An apostrophe doesn't end a word, as in "O'Neill's".
-fn words_in(text: Str) -> List<Text> {
-  joined = text.replace("'", "").replace("’", "")
-  var words = List<Text>()
-  for piece in unicode.split_where(joined, c => not unicode.is_word_char(c)) {
-    // A mark at the start belonged to the symbol before it.
-    (_, word) = unicode.split_prefix_where(piece, c => unicode.mark_category(c) is not none)
-    if not word.is_empty() { words.push(word) }
-  }
-
-  words
-}
-
-fn is_telling(word: Text) -> Bool { not filler_words.has(word) and not legal_endings.has(word) }
 
 // Makes a list of names from a field's entries, without blanks or repeats.
 pub fn from_entries(entries: [Text]) -> List<Name> {
@@ -219,7 +176,7 @@ fn covers(one: Name, other: Name) -> Bool {
 pub fn texts(names: [Name]) -> List<Text> { names.map(name => name.text) }
 
 // Returns a name's letters and digits, with nothing between them.
-fn letters_of(text: Str) -> Text { words_between_periods(text).join("") }
+fn letters_of(text: Str) -> Text { words_joining_initials(text).join("") }
 
 spec fn has_all_letters(readings: [Text], text: Str) -> Bool {
   if letters_of(text) returns letters { letters.is_empty() or readings.has(letters) }

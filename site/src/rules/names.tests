@@ -216,13 +216,13 @@ test "names that differ in a telling word don't match, however they're spelled" 
 // Some saved clinics date from when an ending was ignored even at the start of a name. This is how
 // a name was read then.
 fn former_readings(text: Str) -> List<Text> {
-  words = plain_words(text)
+  words = words_ignoring_periods(text)
   counted = if words.any(is_telling) { words.filter(is_telling) } else { words }
-  [counted.join("")] + readings_of(text)
+  [counted.join("")] + readings_by_ending(text)
 }
 
 fn leads_with_an_ending(text: Str) -> Bool {
-  words = plain_words(text).filter(word => word != "the" and word != "and")
+  words = words_ignoring_periods(text).filter(word => word != "the" and word != "and")
   words.any(is_telling) and not is_telling(words[0])
 }
 
